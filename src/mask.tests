@@ -1,0 +1,41 @@
+import random
+
+table Cover | coverage: u8 {
+  outside   | 0
+  faint     | 1
+  soft      | 128
+  solid     | 255
+}
+
+type Column = Int where 0 <= it < 19
+type Row = Int where 0 <= it < 7
+
+fn noise(seed: u8) -> Grid<Pixel> {
+  var rng = random.new(seed)
+  Grid { width: 19, rows: List.filled_by(7, _ => List.filled_by(19, _ => u32.wrap(rng.next()))) }
+}
+
+test "a paste changes the color of each masked pixel, and nothing else" (
+  marks: List<(Column, Row, Cover)>,
+  solid: (Column, Row),
+  seed: u8,
+) {
+  var rows = List.filled(7, List.filled(19, u8(0)))
+  for (x, y, cover) in marks { rows[y][x] = cover.coverage }
+  rows[solid.1][solid.0] = 255
+  mask = Mask(Grid { width: 19, rows })
+  photo = noise(seed)
+
+  pasted = mask.paste(photo, mask.cut(photo).pixels.map(pixel => ~pixel))
+  expect pasted
+    == photo.zip(mask.coverage, (pixel, c) => if c > 0 { pixel ^ 0xff_ffff } else { pixel })
+}
+
+test "a swatch is the mask's rectangle, without what's outside the mask" {
+  mask = Mask(Grid { width: 3, rows: [[0, 0, 0], [0, 255, 0], [0, 9, 255]] })
+  swatch = mask.cut(Grid { width: 3, rows: [[1, 2, 3], [4, 5, 6], [7, 8, 9]] })
+  expect swatch.pixels.rows == [[5, 0], [8, 9]]
+  expect swatch.coverage.rows == [[255, 0], [9, 255]]
+}
+
+expect Mask(Grid { width: 2, rows: [[0, 249]] }) fails NothingSolid {}
