@@ -1,0 +1,43 @@
+import ./scene
+
+test "the layers of a made-up swatch are found again, even with no tint to go by" {
+  layers = separate(scene.swatch(each(scene.red, scene.nude, scene.gray)))
+  for y in 0..scene.side {
+    for x in 0..scene.side {
+      expect (layers.highlights.at(x, y) > 0.0) == (scene.highlight(x, y) > 0.0)
+      expect layers.highlights.at(x, y).is_near(scene.highlight(x, y), 0.08)
+      expect layers.shading.at(x, y).is_near(scene.shading(x), 0.08)
+      if scene.highlight(x, y) > 0.0 { continue }
+
+      light = layers.shading.at(x, y) * layers.texture.at(x, y)
+      expect light.is_near(scene.shading(x) * scene.texture(y), 0.03)
+
+      // A window at the border is lopsided, so a little shading counts as texture there.
+      is_inner = 4 <= x < scene.side - 4 and 4 <= y < scene.side - 4
+      tolerance: F32 = if is_inner { 0.03 } else { 0.09 }
+      expect layers.texture.at(x, y).is_near(scene.texture(y), tolerance)
+    }
+  }
+}
+
+test "the backdrop in a soft edge reaches no layer" {
+  on_green = separate(scene.swatch_with_soft_edge(scene.red, color.opaque(0, 255, 0)))
+  on_white = separate(scene.swatch_with_soft_edge(scene.red, color.opaque(255, 255, 255)))
+  expect on_green == Layers { ..on_white, swatch: on_green.swatch }
+}
+
+test "a flat swatch has flat layers and no highlights" (pixel: u32) {
+  layers = separate(Swatch {
+    pixels: grid.filled_by(3, 2, (_, _) => pixel),
+    coverage: grid.filled_by(3, 2, (_, _) => u8(255)),
+  })
+
+  expect layers.peak is none and layers.sample.size == 6
+  expect layers.shading.at(1, 1) == 1.0 and layers.texture.at(1, 1) == 1.0
+}
+
+test "a sample doesn't line up with stripes" {
+  spots = sample_of_solid(grid.filled_by(80, 100, (_, _) => u8(255)), 8)
+  expect 900 < spots.size < 1100
+  expect 400 < spots.count(spot => spot.x % 2 == 0) < 600
+}
