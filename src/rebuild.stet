@@ -1,0 +1,128 @@
+// Puts the layers back together around a new pigment.
+import ./color { Pixel, Rgb }
+import ./finish { Finish }
+import ./grid { Grid }
+import ./layers { Layers }
+import ./mask
+
+// Brightening faint highlights by more than this would turn noise into gloss.
+const max_highlight_gain: F32 = 3.0
+
+// Flecks grow with the swatch, so that about this many could fit across it.
+const flecks_across = 350
+
+const fleck_density: F32 = 0.06
+
+// A swatch in one finish, which only lacks its color.
+pub type Surface {
+  pub readonly layers: read Layers,
+  shading: F32,
+  texture: F32,
+  highlights: F32,
+  sheen: F32,
+  sparkle: F32,
+  fleck_shift: Int where 0 <= it < 32,  // A fleck is 2 to this power pixels wide.
+}
+
+pub fn Surface.new(layers: Layers, finish: Finish) -> Surface {
+  gain = if finish.peak is some(wanted) and layers.peak is some(found) {
+    min(wanted / found, max_highlight_gain)
+  } else {
+    1.0
+  }
+
+  span = (layers.shading.width * layers.shading.height()).isqrt()
+  Surface {
+    layers,
+    shading: finish.shading,
+    texture: finish.texture,
+    highlights: gain * (1.0 - finish.scatter),
+    sheen: gain * finish.scatter,
+    sparkle: finish.sparkle,
+    fleck_shift: (span / (2 * flecks_across)).bit_width(),
+  }
+}
+
+// The light at one pixel: how much falls on the pigment, and how much white is reflected.
+pub data Lighting { diffuse: F32, white: F32 }
+
+pub inline fn Lighting.on(self, pigment: F32) -> F32 { pigment * @diffuse + @white }
+
+pub fn Surface.lighting(self, x: Size, y: Size) -> Lighting { @mix(layer_row(@layers, y), x, y) }
+
+inline fn Surface.mix(self, row: LayerRow, x: Size, y: Size) -> Lighting {
+  diffuse = with_contrast(row.shading[x], @shading) * with_contrast(row.texture[x], @texture)
+  glint = @sparkle * fleck(u32.wrap(x) >> @fleck_shift, u32.wrap(y) >> @fleck_shift)
+  Lighting {
+    diffuse,
+    white: @highlights * row.highlights[x] + @sheen * row.sheen[x] + glint * diffuse,
+  }
+}
+
+data LayerRow { shading: [F32], texture: [F32], highlights: [F32], sheen: [F32] }
+
+// Slicing the rows to one width lets a loop over them run with no guards.
+inline fn layer_row(layers: Layers, y: Size) -> LayerRow {
+  width = layers.shading.width
+  LayerRow {
+    shading: layers.shading.rows[y][..width],
+    texture: layers.texture.rows[y][..width],
+    highlights: layers.highlights.rows[y][..width],
+    sheen: layers.sheen.rows[y][..width],
+  }
+}
+
+inline fn with_contrast(factor: F32, contrast: F32) -> F32 {
+  scaled = 1.0 + (factor - 1.0) * contrast
+  if scaled > 0.0 { scaled } else { 0.0 }
+}
+
+// From 0 to 1, and 0 at most places. It's a hash of the place, so every shade has the same flecks.
+inline fn fleck(x: u32, y: u32) -> F32 {
+  var hash = (x *% 0x9e37_79b1) ^ (y *% 0x85eb_ca77)
+  hash = (hash ^ (hash >> 15)) *% 0xc2b2_ae3d
+  hash = (hash ^ (hash >> 13)) *% 0x27d4_eb2f
+  facing = 1.0 - F32(i32(hash >> 16)) * (1.0 / (65_536.0 * fleck_density))
+  if facing > 0.0 { facing * facing * facing } else { 0.0 }
+}
+
+// Returns the swatch in this pigment. What it has outside the mask means nothing.
+pub fn Surface.paint(self, pigment: Rgb) -> Grid<Pixel> {
+  coverage = @layers.swatch.coverage
+  grid.from_rows(coverage.width, coverage.height(), y => {
+    var row = @paint_row(y, pigment)
+    for x, covered in coverage.rows[y] {
+      if covered > 0 and not mask.is_solid(covered) { row[x] = @paint_edge(x, y, pigment) }
+    }
+
+    row
+  })
+}
+
+simd fn Surface.paint_row(self, y: Size, pigment: Rgb) -> List<Pixel> {
+  row = layer_row(@layers, y)
+  List.filled_by(row.shading.size, x => {
+    lighting = @mix(row, x, y)
+    pigment.map(channel => lighting.on(channel)).pixel()
+  })
+}
+
+// A pixel on a soft edge is part lipstick and part backdrop. Blending the new color over it would
+// leave a fringe of the old one, so the old lipstick's share is taken out first.
+fn Surface.paint_edge(self, x: Size, y: Size, pigment: Rgb) -> Pixel {
+  share = F32(@layers.swatch.coverage.at(x, y)) / 255.0
+  photographed = Lighting {
+    diffuse: @layers.shading.at(x, y) * @layers.texture.at(x, y),
+    white: @layers.highlights.at(x, y),
+  }
+
+  // The mask is only an estimate, so what's left is held to what a backdrop could have given.
+  backdrop = Rgb.of(@layers.swatch.pixels.at(x, y)).zip(@layers.body, (seen, body) => {
+    (seen - share * photographed.on(body)).clamp(0.0, 1.0 - share)
+  })
+
+  lighting = @lighting(x, y)
+  pigment
+    .zip(backdrop, (channel, behind) => share * min(lighting.on(channel), 1.0) + behind)
+    .pixel()
+}

@@ -1,0 +1,55 @@
+import ./scene
+
+const teal = color.opaque(0x10, 0x80, 0x90)
+
+fn painted(swatch: mask.Swatch, finish: Finish, pigment: Pixel) -> Grid<Pixel> {
+  separated = layers.separate(swatch)
+  Surface(separated, finish).paint(Rgb.of(pigment))
+}
+
+fn worst_difference(first: Grid<Pixel>, second: Grid<Pixel>, y: Int) -> F64 {
+  differences = first.zip(second, (a, b) => Rgb.of(a).lab().difference(Rgb.of(b).lab()))
+  differences.rows[y].max() else panic("the row is empty")
+}
+
+test "a recolored swatch looks like a photo of that shade" {
+  shade = each(scene.red, scene.nude, teal)
+  recolored = painted(scene.swatch(each(scene.red, scene.nude)), :original, shade)
+  real = scene.swatch(shade).pixels
+  for y in [0, 7, 12, 25, 39] { expect worst_difference(recolored, real, y) < 1.0 }
+
+  // The texture under a strong highlight is lost.
+  for y in 8..12 { expect worst_difference(recolored, real, y) < 2.0 }
+}
+
+test "a soft edge keeps its backdrop, with no fringe of the old color" {
+  backdrop = each(color.opaque(0, 0, 0), color.opaque(230, 200, 120))
+  recolored = painted(scene.swatch_with_soft_edge(scene.red, backdrop), :original, teal)
+  real = scene.swatch_with_soft_edge(teal, backdrop).pixels
+
+  // The edge borrows its light from the row above, which is 17% brighter in this scene.
+  expect worst_difference(recolored, real, scene.side - 1) < 5.0
+}
+
+test "highlights grow from matte to gloss, and stay the color of the light" {
+  finishes: List<Finish> = [:matte, :velvet, :satin, :gloss]
+  whites = finishes.map(finish => Rgb.of(painted(scene.swatch(scene.red), finish, 0).at(20, 10)))
+  for i in 1..whites.size { expect whites[i].red > 2.0 * whites[i - 1].red }
+  expect whites.all(white => white.red == white.green == white.blue)
+}
+
+test "gloss smooths the texture that matte shows" {
+  contrasts = [Finish.gloss, Finish.matte].map(finish => {
+    tile = painted(scene.swatch(scene.red), finish, scene.nude)
+    Rgb.of(tile.at(20, 30)).luminance() / Rgb.of(tile.at(20, 31)).luminance()
+  })
+
+  expect 1.05 < contrasts[0] < 1.12 and 1.17 < contrasts[1] < 1.25
+}
+
+test "only shimmer has flecks" {
+  finish = each(Finish.all)
+  tile = painted(scene.swatch(scene.red), finish, 0)
+  flecks = tile.rows[20..].sum(row => row.count(pixel => pixel != color.opaque(0, 0, 0)))
+  expect if finish is :shimmer { 20 < flecks < 70 } else { flecks == 0 }
+}
