@@ -1,0 +1,37 @@
+import ./scene
+
+fn miss(target: Pixel, finish: Finish) -> F64 {
+  made = make(layers.separate(scene.swatch(scene.red)), target, finish)
+  made.average.lab().difference(Rgb.of(target).lab())
+}
+
+test "lipstick colors are met closely in every finish" {
+  target =
+    each(scene.red, scene.nude, color.opaque(0x4a, 0x18, 0x28), color.opaque(0xf0, 0x80, 0x78))
+  expect miss(target, each(Finish.all)) < 0.3
+}
+
+test "a color that's too bright is missed, and keeps its shading" {
+  yellow = color.opaque(255, 255, 0)
+  made = make(layers.separate(scene.swatch(scene.red)), yellow, :original)
+  expect Rgb.of(made.pixels.at(0, 30)).red < 0.8
+  expect miss(yellow, :original) > 1.0
+}
+
+test "the average is that of the pixels away from the scene's highlight and soft edge" (
+  target: u32,
+  finish: Finish,
+) {
+  made = make(layers.separate(scene.swatch_with_soft_edge(scene.red, 0)), target, finish)
+  var lights = List<Rgb>()
+  for y in 0..scene.side - 1 {
+    for x in 0..scene.side {
+      if scene.highlight(x, y) == 0.0 { lights.push(Rgb.of(made.pixels.at(x, y))) }
+    }
+  }
+
+  count = F32(lights.size)
+  expect made.average.red.is_near(lights.sum(light => light.red) / count, 0.0001)
+  expect made.average.green.is_near(lights.sum(light => light.green) / count, 0.0001)
+  expect made.average.blue.is_near(lights.sum(light => light.blue) / count, 0.0001)
+}
