@@ -1,0 +1,42 @@
+// The symbols and codes of DEFLATE (RFC 1951), which its reader and writer share.
+pub const end_of_block = 256
+pub const first_length_symbol = 257
+
+// A symbol that stands for `base` plus the number in the bits that follow it.
+pub data Span { base: u16, extra_bits: Int where 0 <= it <= 13 }
+
+pub const lengths: List<Span> = spans(28, 3, 4) + [Span { base: 258, extra_bits: 0 }]
+pub const distances: List<Span> = spans(30, 1, 2)
+
+fn spans(count: Size, first: Int, for_each_width: Int) -> List<Span> {
+  var all = List<Span>(), base = first
+  for symbol in 0..count {
+    extra_bits = max(symbol / for_each_width - 1, 0)
+    all.push(Span { base: u16(base), extra_bits })
+    base += 1 << extra_bits
+  }
+
+  all
+}
+
+// How many bits a symbol's code has, or 0 if the symbol isn't used.
+pub type CodeSize = u8 where it <= 15
+
+// `bits` has the code's first bit lowest, as the stream does.
+pub data Code { bits: u16, size: CodeSize }
+
+// The canonical Huffman codes of these sizes, or none if there isn't room for them all.
+pub fn codes(sizes: [CodeSize]) -> List<Code>? {
+  var all = List.filled(sizes.size, Code { bits: 0, size: 0 }), next = 0
+  for wanted in 1..=15 {
+    next *= 2
+    for symbol, size in sizes {
+      if size != wanted { continue }
+      if next >= (1 << wanted) { return none }
+      all[symbol] = Code { bits: u16(next).reverse_bits() >> (16 - wanted), size }
+      next += 1
+    }
+  }
+
+  all
+}

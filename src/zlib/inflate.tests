@@ -1,0 +1,38 @@
+import codec
+
+// These streams are from the C library, zlib.
+const stored = "7801010500faff636f72616c06340212"
+const fixed = "789c2bca2f4e55284210a92900419906c7"
+
+const dynamic: Text = "78daa590890d442108055b99123ea0a8fd37b6a32d6c628cc73bf9080687687252cd38f4"
+  + "6007450ec6622549059d1c11c5fa88641647b45c053c0fe6c7a627b9d89b39c864aba6d4"
+  + "2482ddb48c4d25219253ecc93a2cf77aeb5d7df4ab2f48a8046992e30929a7a8d21a68a3"
+  + "9996fb9a1be1068917aa6f40631ad6c806ef57226f1d4b59ad6e49ab5ab85e7947709c45"
+  + "f0fd35931fb3593bde"
+
+fn squares() -> Text { List.filled_by(120, i => "{i * i % 97}").join(" ") }
+fn unhex(digits: Str) -> List<u8> { codec.from_hex(digits) else panic("it isn't hex") }
+
+test "each kind of block is read" {
+  expect decompress(unhex(stored), 5) == "coral".bytes
+  expect decompress(unhex(fixed), 18) == "rose rose rose red".bytes
+  expect decompress(unhex(dynamic), squares().size) == squares().bytes
+}
+
+test "a stream of another size is refused" {
+  expect decompress(unhex(fixed), each(0, 17, 19, 1 << 50)) fails Damaged {}
+}
+
+test "a stream that's cut short is refused" {
+  stream = unhex(dynamic)
+  for size in 0..stream.size {
+    expect decompress(stream[..size], squares().size) fails Damaged {}
+  }
+}
+
+test "a changed byte is refused, or changes nothing" (place: u8, byte: u8) {
+  var stream = unhex(dynamic)
+  stream[place % stream.size] = byte
+  out = decompress(stream, squares().size) catch _ { return }
+  expect out == squares().bytes
+}
