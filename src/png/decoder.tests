@@ -1,0 +1,78 @@
+import /src/zlib/adler
+
+// A file with these lines in one stored block. `form` is the depth, color type and interlacing.
+fn file(width: u32, height: u32, form: [u8; 3], lines: [u8], extra: [Chunk] = []) -> List<u8> {
+  header = concat([width.be_bytes(), height.be_bytes(), [form[0], form[1], 0, 0, form[2]]])
+  size = u16(lines.size)
+  sum = adler.of(lines).value()
+  stream = concat([[0x78, 1, 1], size.le_bytes(), (~size).le_bytes(), lines, sum.be_bytes()])
+
+  var chunks: List<Chunk> = [chunk("IHDR", header)], out = copy picture.signature[..]
+  chunks.extend(extra)
+  chunks.extend([chunk("IDAT", stream[..3]), chunk("IDAT", stream[3..]), chunk("IEND", [])])
+  for Chunk { kind, body } in chunks {
+    out += concat([u32(body.size).be_bytes(), kind, body, picture.checksum(kind, body).be_bytes()])
+  }
+
+  out
+}
+
+fn chunk(kind: Str, body: [u8]) -> Chunk { Chunk { kind, body } }
+fn reds(bytes: [u8]) -> List<List<u8>> { decode(bytes).pixels.map(pixel => u8.wrap(pixel)).rows }
+
+test "each filter is undone" {
+  lines: List<u8> = [0, 10, 20, 1, 5, 255, 2, 1, 2, 3, 7, 1, 4, 1, 1]
+  expect reds(file(2, 5, [8, 0, 0], lines)) == [[10, 20], [5, 4], [6, 6], [10, 9], [11, 11]]
+}
+
+test "small depths are scaled to a byte" {
+  expect reds(file(3, 1, [1, 0, 0], [0, 0b1010_0000])) == [[255, 0, 255]]
+  expect reds(file(3, 1, [2, 0, 0], [0, 0b0110_1100])) == [[85, 170, 255]]
+}
+
+test "interlaced passes are woven together" {
+  lines: List<u8> = [0, 1, 0, 3, 0, 7, 9, 0, 2, 0, 8, 0, 4, 5, 6]
+  expect reds(file(3, 3, [8, 0, 1], lines)) == [[1, 2, 3], [4, 5, 6], [7, 8, 9]]
+}
+
+test "all 16 bits are kept" {
+  read = decode(file(1, 1, [16, 6, 0], [0, 1, 2, 3, 4, 5, 6, 7, 8]))
+  expect read.pixels.rows == [[0x0705_0301]] and read.low_bytes?.at(0, 0) == 0x0806_0402
+}
+
+test "palettes and a clear color give alpha" {
+  palette = [chunk("PLTE", [1, 2, 3, 4, 5, 6]), chunk("tRNS", [9])]
+  expect decode(file(2, 1, [8, 3, 0], [0, 1, 0], palette)).pixels.rows
+    == [[0xff06_0504, 0x0903_0201]]
+  expect decode(file(1, 1, [8, 3, 0], [0, 2], palette)) fails :bad_palette
+
+  keyed = decode(file(2, 1, [8, 2, 0], [0, 1, 2, 3, 1, 2, 4], [chunk("tRNS", [0, 1, 0, 2, 0, 3])]))
+  expect keyed.has_alpha and keyed.pixels.rows == [[0x0003_0201, 0xff04_0201]]
+}
+
+test "a profile is kept, and a comment isn't" {
+  extra = [chunk("iCCP", [1]), chunk("tEXt", [2])]
+  expect decode(file(1, 1, [8, 2, 0], [0, 1, 2, 3], extra)).appearance == extra[..1]
+  expect decode(file(1, 1, [8, 0, 0], [0, 1], extra)).appearance == []
+}
+
+test "bad files are refused with the reason" {
+  var good = file(1, 1, [8, 0, 0], [0, 1])
+  for size in 8..good.size { expect decode(good[..size]) fails :truncated }
+  good[20] = 1
+  expect decode(good) fails :bad_checksum
+  expect decode([0xff, 0xd8, 0xff]) fails :not_png
+  expect decode(file(0, 1, [8, 0, 0], [])) fails :bad_header
+  expect decode(file(0x7fff_ffff, 0x7fff_ffff, [16, 6, 0], [])) fails :bad_header
+  expect decode(file(1_000_000, 1_000_000, [8, 6, 0], [0])) fails :bad_pixels
+  expect decode(file(1, 1, [8, 0, 0], [5, 1])) fails :bad_pixels
+  expect decode(file(1, 1, [8, 0, 0], [0, 1], [chunk("CgBI", [])])) fails :unknown_chunk
+}
+
+test "no header makes it panic, whatever the amount of data" {
+  form: [u8; 3] = [each(0, 1, 3, 4, 8, 16, 32), u8(each(0..8)), each(0, 1)]
+  for size in 0..60 {
+    read = decode(file(3, 2, form, List.filled(size, u8(4)))) catch _ { continue }
+    expect read.pixels.width == 3 and read.pixels.height() == 2
+  }
+}
