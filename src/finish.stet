@@ -11,3 +11,17 @@ pub table Finish | shading: F32 | texture: F32 | peak: F32? | scatter: F32 | spa
   gloss          | 1.0          | 0.55         | 0.9        | 0.1          | 0.0
   shimmer        | 1.0          | 0.9          | 0.45       | 0.45         | 0.55
 }
+
+table from_chinese(word: Str) -> Finish? {
+  "原样"           => :original
+  "哑光" or "雾面" => :matte
+  "丝绒"           => :velvet
+  "缎光" or "缎面" => :satin
+  "水光" or "镜面" => :gloss
+  "珠光"           => :shimmer
+  else             => none
+}
+
+pub fn Finish.parse(word: Str) -> Finish? {
+  Finish.from_name(word.lower_ascii()) else from_chinese(word)
+}

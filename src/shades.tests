@@ -1,0 +1,34 @@
+test "a list is read as Excel saves it" {
+  file = "\u{feff}SKU,Name,Finish,Color\r\nA1,豆沙\u{3000},丝绒,#A5575b\r\n,,,\r\nA2,\"Red,\nhot\",Gloss,ff0010\r\n"
+  expect parse(file) == [
+    Shade { number: 1, name: "豆沙", target: color.opaque(0xa5, 0x57, 0x5b), finish: :velvet },
+    Shade { number: 2, name: "Red, hot", target: color.opaque(255, 0, 16), finish: :gloss },
+  ]
+}
+
+fn refusal(file: [u8]) -> Text {
+  _ = parse(file) catch e { return e.reason }
+  "accepted"
+}
+
+fn row_refusal(row: Str) -> Text { refusal("name,color,finish\na,#000000,matte\n{row}\n") }
+
+expect refusal([0xb6, 0xb9, 0xc9, 0xb3]).contains("CSV UTF-8")
+expect refusal("name,color\n") == "its first line has no column called finish"
+expect refusal("name,color,finish\n") == "it has no shades"
+expect row_refusal(" ,#000000,matte") == "line 3: the name is blank"
+expect row_refusal("b,#000000,wet").starts_with("line 3: the finish isn't one of original, matte")
+expect row_refusal("b,#000000").contains("line 3")
+
+test "a color has six hex digits" {
+  cell = each("#fff", "#12345g", "+12345", "red", "#11223344", "")
+  expect row_refusal("b,{cell},matte").starts_with("line 3: the color")
+}
+
+fn file_name_of(name: Str) -> Text {
+  Shade { number: 7, name, target: 0, finish: :matte }.file_name()
+}
+
+expect file_name_of("M01 豆沙") == "07-M01-豆沙.png"
+expect file_name_of("../a\\b:") == "07----a-b-.png"
+expect file_name_of("红".repeat(100)).size == 127
