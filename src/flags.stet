@@ -11,8 +11,6 @@ pub fn Reading.miss(self) -> F64 { @average.difference(@target) }
 // `lookalikes` are the indexes of the other variants that are too similar to this one.
 pub data Flags { is_off_target: Bool, lookalikes: List<Int> }
 
-pub fn Flags.is_flagged(self) -> Bool { @is_off_target or not @lookalikes.is_empty() }
-
 // Variants are compared by their measured colors and not their targets, as a shopper sees them.
 pub fn judge(readings: [Reading], limits: Limits) -> List<Flags> {
   claim result.size == readings.size

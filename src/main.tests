@@ -1,0 +1,127 @@
+// These tests run the real main on a simulated machine.
+import server/scenarios { CommandResult, read_file_bytes, run_command, write_file }
+import ./color { Pixel }
+import ./finish { Finish }
+import ./grid { Grid }
+import ./scene
+
+// A disc with a soft edge, and a hole in it.
+fn coverage(x: Int, y: Int) -> u8 {
+  match ((x - 20).pow(2) + (y - 18).pow(2)).isqrt() {
+    2..=14 => 255
+    15 => 100
+    else => 0
+  }
+}
+
+fn png_of(pixel: pure fn(Int, Int) -> Pixel) -> List<u8> {
+  encoder.encode(Picture { pixels: grid.filled_by(scene.side, scene.side, pixel) })
+}
+
+// The swatch on packaging of wild colors, which differ for each seed.
+fn photo(seed: u32) -> List<u8> {
+  png_of((x, y) => {
+    if coverage(x, y) > 0 { return scene.light(scene.red, x, y).pixel() }
+    ((seed +% u32(x + 40 * y)) *% 0x9e37_79b1) | color.alpha_bits
+  })
+}
+
+fn with_inputs(rows: Str, steps: fn()) {
+  scenarios.run(main, autostart: false, () => {
+    write_file("photo.png", photo(0))
+    write_file(
+      "mask.png",
+      png_of((x, y) => color.opaque(coverage(x, y), coverage(x, y), coverage(x, y))),
+    )
+    write_file("shades.csv", "name,color,finish\n{rows}")
+    steps()
+  })
+}
+
+const usual = "photo.png mask.png shades.csv --out out"
+
+fn saved_pixels(path: Str) -> Grid<Pixel> {
+  decoder.decode(read_file_bytes(path) else panic("the file is missing")).pixels
+}
+
+test "the packaging stays the same, and has no effect on the swatch" (
+  finish: Finish,
+  target: u32,
+  seed: u32,
+) with scenarios {
+  with_inputs("a,{color.hex(target)},{finish.name}\n", () => {
+    write_file("other.png", photo(seed))
+    expect run_command(usual).exit_code == 0
+    expect run_command("other.png mask.png shades.csv -o again").exit_code == 0
+
+    original = saved_pixels("photo.png")
+    first = saved_pixels("out/01-a.png")
+    second = saved_pixels("again/01-a.png")
+    for y in 0..scene.side {
+      for x in 0..scene.side {
+        expect first.at(x, y)
+          == if coverage(x, y) == 0 { original.at(x, y) } else { second.at(x, y) }
+      }
+    }
+  })
+}
+
+// Onyx can't be met, since its flecks lighten it.
+const range = "豆沙,#A5575B,丝绒\nRose,#A6585B,satin\nOnyx,#000000,shimmer\nPlum,#5A2040,gloss\n"
+
+test "each shade is reported with its flags" with scenarios {
+  with_inputs(range, () => {
+    printed = run_command(usual).stdout
+    lines = printed.lines()
+    expect lines[..2] == [
+      "01 豆沙  velvet   #A5575B -> #A5575B  ΔE 0.01  TOO SIMILAR to 02 Rose (ΔE 0.51, another finish)",
+      "02 Rose  satin    #A6585B -> #A6585B  ΔE 0.01  TOO SIMILAR to 01 豆沙 (ΔE 0.51, another finish)",
+    ]
+    expect lines[2].starts_with("03 Onyx") and lines[2].ends_with("OFF TARGET")
+    expect lines[3..] == [
+      "04 Plum  gloss    #5A2040 -> #5A2040  ΔE 0.01",
+      "4 shades: 1 off target, 2 too similar to another",
+    ]
+
+    loose = run_command("{usual} --tolerance 10 --similar 0.1")
+    expect loose.stdout.ends_with("4 shades: 0 off target, 0 too similar to another\n")
+  })
+}
+
+fn refused(message: Str) -> CommandResult {
+  CommandResult { exit_code: 2, stderr: "shades: {message}\n" }
+}
+
+test "a bad input is named, and nothing is written" with scenarios {
+  with_inputs("a,#112233,matte\n", () => {
+    expect run_command("x mask.png shades.csv -o out") == refused("x: no such file or folder")
+    expect run_command("shades.csv mask.png shades.csv -o out")
+      == refused("shades.csv: it isn't a PNG file, so export it as one")
+    expect run_command("{usual} --tolerance=-1").exit_code == 2
+
+    write_file("mask.png", png_of((_, _) => color.opaque(0, 0, 0)))
+    expect run_command(usual)
+      == refused("mask.png: no part of it is white, so there's nothing to recolor")
+    write_file("mask.png", encoder.encode(Picture { pixels: Grid { width: 1, rows: [[0]] } }))
+    expect run_command(usual) == refused("mask.png: it's 1x1, but the photo is 40x40")
+    write_file("shades.csv", "name,color,finish\n")
+    expect run_command(usual) == refused("shades.csv: it has no shades")
+    expect read_file_bytes("out/01-a.png") is none
+  })
+}
+
+test "an input isn't overwritten" with scenarios {
+  with_inputs("a,#112233,matte\n", () => {
+    write_file("01-a.png", photo(0))
+    expect run_command("01-a.png mask.png shades.csv -o .")
+      == refused("01-a.png: the output 01-a.png would overwrite it, so choose another --out")
+    expect read_file_bytes("01-a.png") == photo(0)
+  })
+}
+
+test "a folder that can't be made is reported" with scenarios {
+  with_inputs(range, () => {
+    write_file("out", "a file")
+    expect run_command(usual).exit_code == 3
+  })
+}
