@@ -11,6 +11,8 @@ import ./png/picture { Picture }
 import ./product { Product }
 import ./report { Outcome, Report }
 import ./shades { Shade }
+import ./sheet
+import ./thumbnail
 import ./variant
 
 type Difference = F64 where it.is_finite() and it >= 0.0, "has to be 0 or more"
@@ -75,18 +77,23 @@ fn save_variants(options: Options, product: Product, wanted: [Shade]) -> List<Ou
     made = variant.make(product.layers, shade.target, shade.finish)
     whole = product.with_swatch(made.pixels)
     io.save_with(options.output(shade.file_name()), durable: false, add => png.write(whole, add))
-    Outcome { shade, average: made.average }
+    small = Picture { pixels: thumbnail.of(whole.pixels, product.mask.bounds) }
+    Outcome { shade, average: made.average, thumbnail: encoder.encode(small) }
   })
 }
 
 fn run(options: Options) {
   wanted = read_shades(options.shades)
   product = read_product(options)
-  protect_inputs(options, wanted.map(shade => shade.file_name()))
+  protect_inputs(options, wanted.map(shade => shade.file_name()) + [sheet.file_name])
 
+  // The sheet goes first and comes back last, so a run that stops leaves none that's out of date.
   io.make_folders(options.out.path())
+  io.remove(options.output(sheet.file_name))
   outcomes = save_variants(options, product, wanted)
   results = Report(outcomes, Limits { tolerance: options.tolerance, similar: options.similar })
+  io.save(options.output(sheet.file_name), sheet.page(results).text(), durable: false)
+
   for line in results.lines() { Console.print(printf.replace_control_chars(line)) }
 }
 

@@ -125,3 +125,32 @@ test "a folder that can't be made is reported" with scenarios {
     expect run_command(usual).exit_code == 3
   })
 }
+
+fn saved_sheet() -> Text {
+  scenarios.read_file("out/contact-sheet.html") else panic("there's no sheet")
+}
+
+test "the sheet has a card for each shade, with its flags" with scenarios {
+  with_inputs("{range}<b>#1,#D08060,matte\n", () => {
+    expect run_command(usual).exit_code == 0
+    page = saved_sheet()
+    cards = page.split_text("<figure ")
+    expect cards[1..].map(card => card.starts_with(`class="flagged"`))
+      == [true, true, true, false, false]
+    expect cards[1].contains("01 豆沙") and cards[1].contains("TOO SIMILAR to 02 Rose")
+    expect cards[2].contains("TOO SIMILAR to 01 豆沙")
+    expect cards[3].contains("OFF TARGET")
+    expect cards[4].contains(`<a href="./04-Plum.png"><img src="data:image/png;base64,iVBOR`)
+    expect cards[5].contains("05 &lt;b&gt;#1") and not page.contains("<b>")
+  })
+}
+
+test "a run that fails partway leaves no sheet from the run before" with scenarios {
+  with_inputs("a,#112233,matte\n", () => {
+    expect run_command(usual).exit_code == 0
+    write_file("shades.csv", "name,color,finish\na,#445566,matte\nb,#778899,matte\n")
+    write_file("out/02-b.png/in-the-way", "")
+    expect run_command(usual).exit_code == 3
+    expect read_file_bytes("out/contact-sheet.html") is none
+  })
+}

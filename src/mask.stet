@@ -12,11 +12,11 @@ pub inline fn is_solid(coverage: u8) -> Bool { coverage >= solid_coverage }
 pub type NothingSolid {}
 
 // `right` and `bottom` are just past the last column and row.
-data Bounds { left: Size, top: Size, right: Size, bottom: Size }
+pub data Bounds { left: Size, top: Size, right: Size, bottom: Size }
 
 spec fn Bounds.has(self, x: Int, y: Int) -> Bool { @left <= x < @right and @top <= y < @bottom }
 
-pub type Mask { pub readonly coverage: Grid<u8>, bounds: Bounds }
+pub type Mask { pub readonly coverage: Grid<u8>, pub readonly bounds: Bounds }
   claim @bounds.left < @bounds.right <= @coverage.width
   claim @bounds.top < @bounds.bottom <= @coverage.height()
   claim encloses(@bounds, @coverage, @coverage.height())

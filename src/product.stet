@@ -5,7 +5,11 @@ import ./layers { Layers }
 import ./mask { Mask }
 import ./png/picture { Picture }
 
-pub type Product { pub readonly photo: Picture, mask: Mask, pub readonly layers: Layers }
+pub type Product {
+  pub readonly photo: Picture,
+  pub readonly mask: Mask,
+  pub readonly layers: Layers,
+}
 
 pub data BadMask { reason: Text }
 

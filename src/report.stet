@@ -4,7 +4,8 @@ import ./color { Rgb }
 import ./flags { Flags, Limits, Reading }
 import ./shades { Shade }
 
-pub data Outcome { shade: Shade, average: Rgb }
+// `thumbnail` is a PNG file.
+pub data Outcome { shade: Shade, average: Rgb, thumbnail: List<u8> }
 
 pub type Report {
   pub readonly outcomes: List<Outcome>,
