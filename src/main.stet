@@ -5,6 +5,7 @@ import io
 import printf
 import system
 import ./flags { Limits }
+import ./layer_views { View }
 import ./png/decoder
 import ./png/encoder { Encoder }
 import ./png/picture { Picture }
@@ -26,6 +27,7 @@ data Options {
   // flag a variant that's further than this from its target (CIEDE2000)
   tolerance: Difference = 1.0,
   similar: Difference = 2.0,  // flag two variants that are closer than this (CIEDE2000)
+  layers: Bool,               // also write pictures of the separated layers
 }
 
 Options is cli.Cli {
@@ -85,11 +87,17 @@ fn save_variants(options: Options, product: Product, wanted: [Shade]) -> List<Ou
 fn run(options: Options) {
   wanted = read_shades(options.shades)
   product = read_product(options)
-  protect_inputs(options, wanted.map(shade => shade.file_name()) + [sheet.file_name])
+  views = View.all.filter(_ => options.layers)
+  pictures = wanted.map(shade => shade.file_name()) + views.map(view => view.file_name())
+  protect_inputs(options, pictures + [sheet.file_name])
 
   // The sheet goes first and comes back last, so a run that stops leaves none that's out of date.
   io.make_folders(options.out.path())
   io.remove(options.output(sheet.file_name))
+  for view in views {
+    io.save(options.output(view.file_name()), encoder.encode(view.picture(product)), durable: false)
+  }
+
   outcomes = save_variants(options, product, wanted)
   results = Report(outcomes, Limits { tolerance: options.tolerance, similar: options.similar })
   io.save(options.output(sheet.file_name), sheet.page(results).text(), durable: false)

@@ -154,3 +154,18 @@ test "a run that fails partway leaves no sheet from the run before" with scenari
     expect read_file_bytes("out/contact-sheet.html") is none
   })
 }
+
+test "the layers are written only when they're asked for" with scenarios {
+  with_inputs("a,#112233,matte\n", () => {
+    expect run_command(usual).exit_code == 0
+    expect read_file_bytes("out/layer-measured.png") is none
+
+    expect run_command("{usual} --layers").exit_code == 0
+    expect saved_pixels("out/layer-measured.png") == grid.filled_by(40, 40, (x, y) => {
+      level: u8 = if coverage(x, y) == 255 and scene.highlight(x, y) == 0.0 { 255 } else { 0 }
+      color.opaque(level, level, level)
+    })
+
+    expect run_command("photo.png out/layer-measured.png shades.csv -o out --layers").exit_code == 2
+  })
+}
