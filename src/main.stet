@@ -100,9 +100,11 @@ fn run(options: Options) {
 
   outcomes = save_variants(options, product, wanted)
   results = Report(outcomes, Limits { tolerance: options.tolerance, similar: options.similar })
-  io.save(options.output(sheet.file_name), sheet.page(results).text(), durable: false)
+  cautions = product.cautions()
+  io.save(options.output(sheet.file_name), sheet.page(results, cautions).text(), durable: false)
 
   for line in results.lines() { Console.print(printf.replace_control_chars(line)) }
+  for caution in cautions { Log.line("shades: {system.unquoted_line(caution)}") }
 }
 
 fn main() -> u8 {

@@ -169,3 +169,16 @@ test "the layers are written only when they're asked for" with scenarios {
     expect run_command("photo.png out/layer-measured.png shades.csv -o out --layers").exit_code == 2
   })
 }
+
+test "a flat photo in another color space gets both cautions" with scenarios {
+  with_inputs("a,#112233,gloss\n", () => {
+    expect run_command(usual).stderr == ""
+
+    linear = picture.Chunk { kind: "gAMA", body: u32(100_000).be_bytes()[..] }
+    flat = Picture { pixels: grid.filled_by(40, 40, (_, _) => scene.red), appearance: [linear] }
+    write_file("photo.png", encoder.encode(flat))
+    for text in [run_command(usual).stderr, saved_sheet()] {
+      expect text.contains("in sRGB") and text.contains("no highlights")
+    }
+  })
+}

@@ -4,6 +4,7 @@ import ./grid { Grid }
 import ./layers { Layers }
 import ./mask { Mask }
 import ./png/picture { Picture }
+import ./png/profile
 
 pub type Product {
   pub readonly photo: Picture,
@@ -37,6 +38,20 @@ inline fn coverage(drawn: Pixel, photo: Pixel) -> u8 {
 
   brightness = max(drawn & 255, max((drawn >> 8) & 255, (drawn >> 16) & 255))
   if (photo >> 24) == 0 { 0 } else { u8(brightness * (drawn >> 24) / 255) }
+}
+
+// What the user should know about this photo before trusting any of its variants.
+pub fn Product.cautions(self) -> List<Text> {
+  var cautions = List<Text>()
+  if not profile.is_srgb(@photo.appearance) {
+    cautions.push("The photo isn't in sRGB, so no shade will show as its target. Convert it first.")
+  }
+
+  if @layers.peak is none {
+    cautions.push("The swatch has no highlights, so satin and gloss have nothing to shine with.")
+  }
+
+  cautions
 }
 
 // The whole photo, with `swatch` in place of its own.

@@ -9,7 +9,7 @@ pub const file_name = "contact-sheet.html"
 
 const style: Html = embed "sheet_style.html"
 
-pub fn page(results: Report) -> Html {
+pub fn page(results: Report, cautions: [Text]) -> Html {
   cards = List.filled_by(results.outcomes.size, index => card(results, index))
   """
     <!doctype html>
@@ -19,6 +19,7 @@ pub fn page(results: Report) -> Html {
     <title>Shade previews</title>
     {style}
     <h1>{results.summary()}</h1>
+    {cautions.map(warning)}
     <p>Colors are averaged away from highlights, and compared by CIEDE2000. A shade is off target
     above ΔE {results.limits.tolerance}, and two are too similar below ΔE {results.limits.similar}.
     Each bar has the target on its left and the result on its right.</p>

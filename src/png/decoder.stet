@@ -27,9 +27,9 @@ pub fn decode(file: [u8]) -> Picture fails Problem {
     if chunk.kind == "IDAT" { stream.extend(chunk.body) }
   }
 
-  var lines = inflate.decompress(stream, passes.sum(pass => pass.size())) catch _ {
-    fail Problem.bad_pixels
-  }
+  size = passes.sum(pass => pass.size())
+  var lines = inflate.decompress(stream, size) catch _ { fail Problem.bad_pixels }
+  if lines.size != size { fail Problem.bad_pixels }
 
   for pass in passes {
     unfilter(

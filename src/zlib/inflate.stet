@@ -6,19 +6,19 @@ import ./alphabet { CodeSize, Span }
 
 pub type Damaged {}
 
-// Fails unless the stream holds exactly `size` bytes. Memory is only taken as they arrive.
-pub fn decompress(stream: [u8], size: Size) -> List<u8> fails Damaged {
+// Fails if the stream holds more than `limit` bytes. Memory is only taken as they arrive.
+pub fn decompress(stream: [u8], limit: Size) -> List<u8> fails Damaged {
   header = stream.be16(0) else fail Damaged {}
   is_plain_deflate = (header & 0x8f20) == 0x0800 and header % 31 == 0
   if not is_plain_deflate { fail Damaged {} }
 
   var input = low_bits.reader(stream[2..]), out = List<u8>(), is_last = false
   while not is_last {
-    is_last = read_block(edit input, edit out, size) catch cursor.Error(_) { fail Damaged {} }
+    is_last = read_block(edit input, edit out, limit) catch cursor.Error(_) { fail Damaged {} }
   }
 
   checksum = stream.be32(2 + input.position.ceil_div(8))
-  if out.size != size or checksum != adler.of(out).value() { fail Damaged {} }
+  if out.size > limit or checksum != adler.of(out).value() { fail Damaged {} }
   out
 }
 

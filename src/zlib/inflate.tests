@@ -19,8 +19,9 @@ test "each kind of block is read" {
   expect decompress(unhex(dynamic), squares().size) == squares().bytes
 }
 
-test "a stream of another size is refused" {
-  expect decompress(unhex(fixed), each(0, 17, 19, 1 << 50)) fails Damaged {}
+test "a stream over the limit is refused, and a limit takes no memory" {
+  expect decompress(unhex(fixed), each(0, 17)) fails Damaged {}
+  expect decompress(unhex(fixed), each(19, 1 << 50)).size == 18
 }
 
 test "a stream that's cut short is refused" {
