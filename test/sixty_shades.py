@@ -1,0 +1,107 @@
+#!/usr/bin/env python3
+"""Runs the demo, and checks the saved files with a PNG reader and color math of its own."""
+
+import csv
+import html.parser
+import math
+import os
+import struct
+import subprocess
+import sys
+import urllib.parse
+import zlib
+from pathlib import Path
+
+DEMO = Path(__file__).resolve().parent.parent / "demo"
+sys.dont_write_bytecode = True
+sys.path.insert(0, str(DEMO))
+import draw
+
+
+def filtered_lines(path):
+    """Checks every checksum on the way."""
+    file, at, stream = Path(path).read_bytes(), 8, []
+    while at < len(file):
+        size, kind = struct.unpack_from(">I4s", file, at)
+        body = file[at + 8 : at + 8 + size]
+        assert struct.unpack_from(">I", file, at + 8 + size)[0] == zlib.crc32(kind + body)
+        if kind == b"IDAT":
+            stream.append(body)
+        at += size + 12
+    return zlib.decompress(b"".join(stream))
+
+
+def triples(rows):
+    return [tuple(row[at : at + 3]) for row in rows for at in range(0, len(row), 3)]
+
+
+def read_pixels(path):
+    lines, stride = filtered_lines(path), 3 * draw.WIDTH + 1
+    rows, above = [], bytes(stride + 2)
+    for start in range(0, len(lines), stride):
+        assert lines[start] == 4
+        row = bytearray(3) + lines[start + 1 : start + stride]
+        for i in range(3, len(row)):
+            a, b, c = row[i - 3], above[i], above[i - 3]
+            to_a, to_b, to_c = abs(b - c), abs(a - c), abs(a + b - 2 * c)
+            row[i] = (row[i] + (a if to_a <= min(to_b, to_c) else b if to_b <= to_c else c)) % 256
+        rows.append(row[3:])
+        above = row
+    return triples(rows)
+
+
+def mean_lab(pixels):
+    light = [v / 255 / 12.92 if v <= 10 else ((v / 255 + 0.055) / 1.055) ** 2.4 for v in range(256)]
+    rgb = [sum(light[value] for value in channel) / len(pixels) for channel in zip(*pixels)]
+    matrix = [(0.4124, 0.3576, 0.1805), (0.2126, 0.7152, 0.0722), (0.0193, 0.1192, 0.9505)]
+    shares = [sum(weight * value for weight, value in zip(row, rgb)) / sum(row) for row in matrix]
+    x, y, z = [t ** (1 / 3) if t > 0.008856 else 7.787 * t + 16 / 116 for t in shares]
+    return 116 * y - 16, 500 * (x - y), 200 * (y - z)
+
+
+def run(width, photo, mask, shades, *options):
+    draw.save_png("photo.png", width, photo)
+    draw.save_png("mask.png", width, mask)
+    command = [os.environ["PROGRAM"], "photo.png", "mask.png", shades, *options]
+    return subprocess.check_output(command, encoding="utf-8").splitlines()
+
+
+class Sheet(html.parser.HTMLParser):
+    def __init__(self, path):
+        super().__init__()
+        self.links = []
+        self.feed(Path(path).read_text(encoding="utf-8"))
+
+    def handle_starttag(self, tag, attributes):
+        if tag == "a":
+            self.links.append(urllib.parse.unquote(dict(attributes)["href"]))
+
+
+def check_demo(photo, mask):
+    lines = run(draw.WIDTH, photo, mask, DEMO / "shades.csv", "--out", "out", "--layers")
+    assert lines[-1] == "60 shades: 2 off target, 4 too similar to another", lines[-1]
+    files = [Path("out", link) for link in Sheet("out/contact-sheet.html").links]
+    assert len(set(files)) == 60 and all(filtered_lines(file) for file in files)
+
+    shades = list(csv.DictReader((DEMO / "shades.csv").read_text(encoding="utf-8").splitlines()))
+    before, covers, measured = triples(photo), triples(mask), read_pixels("out/layer-measured.png")
+    assert sum(mark[0] == 255 for mark in measured) > sum(cover[0] >= 250 for cover in covers) / 2
+    for index in [0, 1, 2, 3, 51, 59]:  # five finishes, and a shade that's off target
+        after = read_pixels(files[index])
+        assert all(old == new for old, new, cover in zip(before, after, covers) if cover[0] == 0)
+        average = mean_lab([pixel for pixel, mark in zip(after, measured) if mark[0]])
+        target = mean_lab([bytes.fromhex(shades[index]["color"][1:])])
+        assert (math.dist(average, target) > 1) == ("OFF TARGET" in lines[index]), lines[index]
+
+
+def check_24_megapixels(photo, mask):
+    Path("two.csv").write_text("name,color,finish\na,#A5575B,gloss\nb,#C8102E,matte\n")
+    photo, mask = ([row * 8 for row in rows] * 8 for rows in (photo, mask))
+    lines = run(6000, photo, mask, "two.csv", "--out", "large")
+    assert lines[-1] == "2 shades: 0 off target, 0 too similar to another", lines[-1]
+    assert len(filtered_lines("large/01-a.png")) == 4000 * (3 * 6000 + 1)
+
+
+drawn = draw.draw()
+check_demo(*drawn)
+check_24_megapixels(*drawn)
