@@ -50,7 +50,8 @@ pub fn separate(take swatch: Swatch) -> Layers {
   // Windows grow with the swatch, so that a photo separates alike at any resolution.
   span = area.isqrt()
   solid = swatch.coverage.map(coverage => F32(if mask.is_solid(coverage) { 1 } else { 0 }))
-  broad = Window(max(span / 30, 2), solid)
+  broad_radius = max(span / 30, 2)
+  broad = Window(broad_radius, solid)
 
   luminance = swatch.pixels.map(pixel => Rgb.of(pixel).luminance())
   surround = Window(max(span / 5, 3), solid).mean(luminance)
@@ -58,7 +59,7 @@ pub fn separate(take swatch: Swatch) -> Layers {
   steady_white = Window(max(span / 300, 1), solid).smooth(white, highlight_rim)
   highlights = fill.gaps(standing_out(steady_white, spots, body), solid)
 
-  stops = stops_of_light(luminance, highlights, solid, body)
+  stops = stops_of_light(luminance, highlights, solid, body, broad_radius)
   broad_stops = broad.smooth(stops, crease_stops)
   strengths = spots.map(spot => highlights.at(spot.x, spot.y)).filter(strength => strength > 0.0)
   Layers {
@@ -131,13 +132,34 @@ fn standing_out(white: Plane, spots: [Spot], body: Rgb) -> Plane {
   })
 }
 
-// The light on the pigment, in stops above the body color. A highlight that's as bright as the body
-// drowns it, and there it's filled in from around.
-fn stops_of_light(luminance: Plane, highlights: Plane, solid: Plane, body: Rgb) -> Plane {
+// The light on the pigment, in stops above the body color.
+fn stops_of_light(
+  luminance: Plane,
+  highlights: Plane,
+  solid: Plane,
+  body: Rgb,
+  radius: Size,
+) -> Plane {
   usual = body.luminance() + noise_floor
-  stops = luminance.zip(
-    highlights,
-    (all, white) => ((max(all - white, 0.0) + noise_floor) / usual).log2(),
-  )
-  fill.gaps(stops, highlights.zip(solid, (white, weight) => weight * max(1.0 - white / usual, 0.0)))
+  seen = luminance.map(light => stops_above(light, usual))
+  clear = solid.zip(highlights, (weight, white) => if white == 0.0 { weight } else { 0.0 })
+  nearby = fill.gaps(Window(radius, clear).mean(seen), clear)
+
+  stops = grid.filled_by(seen.width, seen.height(), (x, y) => {
+    white = highlights.at(x, y)
+    if white == 0.0 { return seen.at(x, y) }
+
+    // A camera squeezes the tint out of a highlight, which then seems stronger than it is. Taking
+    // it all away would leave a dark smudge, so that stops at the level of the clear pixels nearby.
+    around = nearby.at(x, y)
+    remainder = stops_above(max(luminance.at(x, y) - white, 0.0), usual)
+    beneath = max(remainder, min(around, seen.at(x, y)))
+
+    // A highlight that's as bright as the body drowns it altogether.
+    around + (beneath - around) * max(1.0 - white / usual, 0.0)
+  })
+
+  fill.gaps(stops, solid)
 }
+
+inline fn stops_above(light: F32, usual: F32) -> F32 { ((light + noise_floor) / usual).log2() }

@@ -41,3 +41,15 @@ test "a sample doesn't line up with stripes" {
   expect 900 < spots.size < 1100
   expect 400 < spots.count(spot => spot.x % 2 == 0) < 600
 }
+
+// A camera clips the red of a highlight on coral, which takes tint away as a shadow would.
+test "a clipped highlight leaves no dark smudge" {
+  coral = color.opaque(0xfc, 0x90, 0x78)
+  pixels = grid.filled_by(scene.side, scene.side, (x, y) => {
+    Rgb.of(coral).map(channel => channel + scene.highlight(x, y) / 2.5).pixel()
+  })
+
+  layers = separate(Swatch { ..scene.swatch(coral), pixels })
+  expect layers.highlights.at(20, 10) > 0.0
+  expect (layers.shading.at(20, 10) * layers.texture.at(20, 10)).is_near(1.0, 0.01)
+}
