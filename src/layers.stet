@@ -7,7 +7,7 @@ import random
 import ./color { Pixel, Rgb }
 import ./fill
 import ./grid { Grid, Plane }
-import ./mask { Swatch }
+import ./mask { Run, Swatch }
 import ./window { Window }
 
 // Estimates are made from about this many pixels, which puts a mean within a fraction of a percent.
@@ -26,13 +26,14 @@ pub data Spot { x: Size, y: Size }
 
 pub data Layers {
   swatch: Swatch,
-  body: Rgb,           // the lipstick's typical color
-  shading: Plane,      // broad light and shadow, as a factor around 1
-  texture: Plane,      // fine grain and streaks, as a factor around 1
-  highlights: Plane,   // reflected white light, which is exactly 0 away from highlights
-  sheen: Plane,        // the highlights as a rough surface would scatter them
-  peak: F32?,          // how bright the strong highlights are, if there are any
-  sample: List<Spot>,  // some of the pixels for which `is_measured` holds, and at least one
+  runs: List<List<Run>>,  // the masked parts of each row
+  body: Rgb,              // the lipstick's typical color
+  shading: Plane,         // broad light and shadow, as a factor around 1
+  texture: Plane,         // fine grain and streaks, as a factor around 1
+  highlights: Plane,      // reflected white light, which is exactly 0 away from highlights
+  sheen: Plane,           // the highlights as a rough surface would scatter them
+  peak: F32?,             // how bright the strong highlights are, if there are any
+  sample: List<Spot>,     // some of the pixels for which `is_measured` holds, and at least one
 }
 
 // Whether a pixel counts toward a variant's average color: it's all lipstick, with no highlight.
@@ -63,6 +64,7 @@ pub fn separate(take swatch: Swatch) -> Layers {
   broad_stops = broad.smooth(stops, crease_stops)
   strengths = spots.map(spot => highlights.at(spot.x, spot.y)).filter(strength => strength > 0.0)
   Layers {
+    runs: swatch.coverage.rows.map(row => mask.runs_in(row)),
     swatch,
     body,
     shading: broad_stops.map(level => level.exp2()),

@@ -9,6 +9,22 @@ const solid_coverage = 250
 
 pub inline fn is_solid(coverage: u8) -> Bool { coverage >= solid_coverage }
 
+// Masked pixels side by side, which are either all solid or all on a soft edge.
+pub data Run { left: Size, right: Size, is_solid: Bool }
+
+pub fn runs_in(row: [u8]) -> List<Run> {
+  var runs = List<Run>(), done = 0
+  while row[done..].find_where(c => c > 0) is some(gap) {
+    left = done + gap
+    solid = is_solid(row[left])
+    done =
+      left + (row[left..].find_where(c => c == 0 or is_solid(c) != solid) else (row.size - left))
+    runs.push(Run { left, right: done, is_solid: solid })
+  }
+
+  runs
+}
+
 pub type NothingSolid {}
 
 // `right` and `bottom` are just past the last column and row.

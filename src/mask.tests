@@ -39,3 +39,17 @@ test "a swatch is the mask's rectangle, without what's outside the mask" {
 }
 
 expect Mask(Grid { width: 2, rows: [[0, 249]] }) fails NothingSolid {}
+
+test "runs hold each masked pixel once, with its kind" (covers: List<Cover>) {
+  var found = List<Bool?>.filled(covers.size, none)
+  for run in runs_in(covers.map(cover => cover.coverage)) {
+    for x in run.left..run.right {
+      expect found[x] is none
+      found[x] = run.is_solid
+    }
+  }
+
+  for x, cover in covers {
+    expect found[x] == if cover is :outside { none } else { cover is :solid }
+  }
+}

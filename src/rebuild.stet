@@ -3,7 +3,7 @@ import ./color { Pixel, Rgb }
 import ./finish { Finish }
 import ./grid { Grid }
 import ./layers { Layers }
-import ./mask
+import ./mask { Run }
 
 // Brightening faint highlights by more than this would turn noise into gloss.
 const max_highlight_gain: F32 = 3.0
@@ -90,21 +90,27 @@ inline fn fleck(x: u32, y: u32) -> F32 {
 pub fn Surface.paint(self, pigment: Rgb) -> Grid<Pixel> {
   coverage = @layers.swatch.coverage
   grid.from_rows(coverage.width, coverage.height(), y => {
-    var row = @paint_row(y, pigment)
-    for x, covered in coverage.rows[y] {
-      if covered > 0 and not mask.is_solid(covered) { row[x] = @paint_edge(x, y, pigment) }
+    var row = List.filled(coverage.width, u32(0))
+    for run in @layers.runs[y] {
+      if run.is_solid {
+        @paint_solid(edit row, run, y, pigment)
+      } else {
+        for x in run.left..run.right { row[x] = @paint_edge(x, y, pigment) }
+      }
     }
 
     row
   })
 }
 
-simd fn Surface.paint_row(self, y: Size, pigment: Rgb) -> List<Pixel> {
+simd fn Surface.paint_solid(self, edit out: [Pixel], run: Run, y: Size, pigment: Rgb) {
+  require run.right <= out.size, out.size == @layers.shading.width
+
   row = layer_row(@layers, y)
-  List.filled_by(row.shading.size, x => {
+  for x in run.left..run.right {
     lighting = @mix(row, x, y)
-    pigment.map(channel => lighting.on(channel)).pixel()
-  })
+    out[x] = pigment.map(channel => lighting.on(channel)).pixel()
+  }
 }
 
 // A pixel on a soft edge is part lipstick and part backdrop. Blending the new color over it would

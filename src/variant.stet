@@ -45,13 +45,15 @@ fn average_color(layers: Layers, pixels: Grid<Pixel>) -> Rgb {
   for y, row in pixels.rows {
     coverage = layers.swatch.coverage.rows[y]
     highlights = layers.highlights.rows[y]
-    for x, pixel in row {
-      if not is_measured(coverage[x], highlights[x]) { continue }
-      light = Rgb.of(pixel)
-      red += F64(light.red)
-      green += F64(light.green)
-      blue += F64(light.blue)
-      count += 1
+    for run in layers.runs[y] {
+      for x in run.left..run.right {
+        if not is_measured(coverage[x], highlights[x]) { continue }
+        light = Rgb.of(row[x])
+        red += F64(light.red)
+        green += F64(light.green)
+        blue += F64(light.blue)
+        count += 1
+      }
     }
   }
 

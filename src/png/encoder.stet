@@ -109,18 +109,22 @@ fn channels(image: Picture) -> Size {
 }
 
 fn samples(image: Picture, y: Size) -> List<u8> {
-  high = pack(image.pixels.rows[y], channels(image))
+  high = pack(image.pixels.rows[y], image.has_alpha)
   low_bytes = image.low_bytes else return high
-  interleave(high, pack(low_bytes.rows[y], channels(image)))
+  interleave(high, pack(low_bytes.rows[y], image.has_alpha))
 }
 
-// Each pixel is stored whole. With 3 channels, the next one overwrites its alpha.
-fn pack(row: [Pixel], channel_count: Size) -> List<u8> {
-  require 3 <= channel_count <= 4
+simd fn pack(row: [Pixel], has_alpha: Bool) -> List<u8> {
+  if has_alpha { pack_channels(row, 4) } else { pack_channels(row, 3) }
+}
 
-  var bytes = List.filled(row.size * channel_count + 1, u8(0))
-  for x, pixel in row { bytes.store_le32(x * channel_count, pixel) }
-  bytes.pop()
+// The loop is only vectorized where `count` is a constant.
+inline fn pack_channels(row: [Pixel], count: Size) -> List<u8> {
+  var bytes = List.filled(row.size * count, u8(0))
+  for x, pixel in row {
+    for channel in 0..count { bytes[count * x + channel] = u8.wrap(pixel >> (8 * channel)) }
+  }
+
   bytes
 }
 

@@ -66,16 +66,26 @@ fn find_runs(bytes: [u8]) -> List<Run> {
 }
 
 fn count_symbols(bytes: [u8], runs: [Run]) -> List<Int> {
-  var counts = [0; symbol_count], done = 0
+  var counts = List.filled(symbol_count, 0), tallies = [[0; 256]; 4], done = 0
   for run in runs {
-    for byte in bytes[done..run.start] { counts[byte] += 1 }
+    tally(bytes[done..run.start], edit tallies)
     counts[alphabet.first_length_symbol + length_index[run.length]] += 1
     done = run.start + run.length
   }
 
-  for byte in bytes[done..] { counts[byte] += 1 }
+  tally(bytes[done..], edit tallies)
+  for byte in 0..256 { counts[byte] = tallies.sum(part => part[byte]) }
   counts[alphabet.end_of_block] = 1
-  copy counts[..]
+  counts
+}
+
+// Neighbors are often equal. With one tally, each would wait for the store of the one before.
+fn tally(bytes: [u8], edit tallies: [[Int; 256]; 4]) {
+  for group in 0..bytes.size / 4 {
+    for i in 0..4 { tallies[i][bytes[4 * group + i]] += 1 }
+  }
+
+  for byte in bytes.last_items(bytes.size % 4) { tallies[0][byte] += 1 }
 }
 
 // Huffman's sizes. While the tree is too deep, the counts are evened out and it's built again.
