@@ -1,3 +1,4 @@
+import ./mask
 import ./scene
 
 fn miss(target: Pixel, finish: Finish) -> F64 {
@@ -34,4 +35,23 @@ test "the average is that of the pixels away from the scene's highlight and soft
   expect made.average.red.is_near(lights.sum(light => light.red) / count, 0.0001)
   expect made.average.green.is_near(lights.sum(light => light.green) / count, 0.0001)
   expect made.average.blue.is_near(lights.sum(light => light.blue) / count, 0.0001)
+}
+
+// Ragged masks, single pixels and noise give the estimates the least to go on.
+test "any swatch has a real average, and a target is met by a lone pixel" (
+  cells: List<(u32, u8)>,
+  solid: u32,
+  columns: u8,
+  finish: Finish,
+) {
+  all = cells + [(solid, 255)]
+  width = 1 + Int(columns) % 7
+  both =
+    grid.filled_by(width, all.size.ceil_div(width), (x, y) => all.get(y * width + x) else (0, 0))
+  swatch = mask.Swatch { pixels: both.map(cell => cell.0), coverage: both.map(cell => cell.1) }
+
+  made = make(layers.separate(swatch), scene.nude, finish)
+  difference = made.average.lab().difference(Rgb.of(scene.nude).lab())
+  expect difference.is_finite()
+  if finish is not :shimmer and cells.all(cell => cell.1 < 250) { expect difference < 0.01 }
 }
