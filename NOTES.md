@@ -13,3 +13,16 @@
 4. Any two shades that are too similar to tell apart are both flagged on the contact sheet.
 5. A variant still looks real: it keeps the photo's shading and texture, and its highlights stay the color of the light.
 6. My photo, mask and list of shades are never overwritten.
+
+## Other rules
+- A mask pixel's coverage is its brightest channel times its alpha. Only 0 is outside, and 250 to 255 is solid. A mask with nothing solid is refused.
+- A fully transparent pixel of the photo is outside the mask, and recoloring never changes alpha.
+- A pixel on a soft edge keeps its own share of the backdrop, and counts toward no filter or average.
+- The average is taken in linear light, over the solid pixels where the photo has no highlight. They're the same pixels for every shade, so sheen and shimmer's flecks count.
+- A target that could only be met by flattening the shading or dropping the finish, such as black in shimmer, is still written, and is flagged.
+- Shades are compared by their measured colors, and not by their targets.
+- A variant keeps the photo's color profile, resolution and EXIF, but not its comments. A gray or indexed photo becomes RGB, and a gray one loses its profile.
+- A 16-bit photo stays 16-bit, but its swatch has 8 bits of precision.
+- A photo that isn't in sRGB, or has no highlights, is still recolored, with a caution on the sheet and on standard error.
+- A file is named by the shade's place in the list and the first 120 bytes of its name, with dashes for ASCII spaces and punctuation.
+- A run replaces its own files and leaves any others, even an earlier run's. It removes the old contact sheet first, and writes the new one last.
