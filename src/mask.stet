@@ -63,6 +63,7 @@ fn bounds_of(coverage: Grid<u8>) -> Bounds {
 
   var bounds = Bounds { left: coverage.width, top: coverage.height(), right: 0, bottom: 0 }
   for y, row in coverage.rows {
+    // The bounds only grow, so they still hold the rows above.
     invariant encloses(bounds, coverage, y)
 
     if row.find_where(c => c > 0) is some(first) and row.find_last_where(c => c > 0) is some(last) {
