@@ -22,6 +22,9 @@ fn spans(count: Size, first: Int, for_each_width: Int) -> List<Span> {
 // How many bits a symbol's code has, or 0 if the symbol isn't used.
 pub type CodeSize = u8 where it <= 15
 
+// The order in which a block gives the sizes of the codes that it uses for code sizes.
+pub const size_order = [16, 17, 18, 0, 8, 7, 9, 6, 10, 5, 11, 4, 12, 3, 13, 2, 14, 1, 15]
+
 // `bits` has the code's first bit lowest, as the stream does.
 pub data Code { bits: u16, size: CodeSize }
 

@@ -1,4 +1,6 @@
 import codec
+import /src/plain/inflate as plain
+import ./streams
 
 // These streams are from the C library, zlib.
 const stored = "7801010500faff636f72616c06340212"
@@ -36,4 +38,23 @@ test "a changed byte is refused, or changes nothing" (place: u8, byte: u8) {
   stream[place % stream.size] = byte
   out = decompress(stream, squares().size) catch _ { return }
   expect out == squares().bytes
+}
+
+test "literals and matches with codes of every size are read" (seed: u16, matches: u8) {
+  sample = streams.generate(seed, 3, 200, matches % 100)
+  expect decompress(sample.stream, sample.bytes.size) == sample.bytes
+}
+
+test "a block that outgrows its room several times is read" {
+  sample = streams.generate(1, 1, 20_000, 30)
+  expect sample.bytes.size > 200_000
+  expect decompress(sample.stream, sample.bytes.size) == sample.bytes
+}
+
+test "a damaged stream gets the plain reader's answer" (seed: u8, place: u16, byte: u8) {
+  var stream = streams.generate(seed, 2, 30, 20).stream
+  stream[place % stream.size] = byte
+  expected: List<u8>? = plain.decompress(stream, 5000) catch _ { none }
+  found: List<u8>? = decompress(stream, 5000) catch _ { none }
+  expect found == expected
 }
