@@ -3,7 +3,8 @@ import cursor
 import parallel
 import /src/color { Pixel }
 import /src/grid { Grid }
-import /src/zlib/inflate
+import /src/zlib/inflate { Piece }
+import ./lines { Lines }
 import ./picture { Chunk, Picture }
 
 pub table Problem | message: Str {
@@ -27,18 +28,7 @@ pub fn decode(file: [u8]) -> Picture fails Problem {
     if chunk.kind == "IDAT" { stream.extend(chunk.body) }
   }
 
-  size = passes.sum(pass => pass.size())
-  var lines = inflate.decompress(stream, size) catch _ { fail Problem.bad_pixels }
-  if lines.size != size { fail Problem.bad_pixels }
-
-  for pass in passes {
-    unfilter(
-      edit lines[pass.start..pass.start + pass.size()],
-      pass.stride,
-      header.pixel_bits().ceil_div(8),
-    )
-  }
-
+  lines = read_lines(stream, header, passes)
   Picture {
     pixels: read_pixels(lines, passes, format, :high),
     low_bytes: if header.depth == 16 { read_pixels(lines, passes, format, :low) } else { none },
@@ -138,39 +128,22 @@ fn passes_of(header: Header) -> List<Pass> {
   passes
 }
 
-// `step` is how many bytes back the pixel to the left is.
-fn unfilter(edit lines: [u8], stride: Size, step: Size) {
-  zeros = List.filled(stride - 1, u8(0))
-  unfilter_line(lines[0], edit lines[1..stride], zeros, step)
-  for y in 1..lines.size / stride {
-    edit pair = lines[(y - 1) * stride..(y + 1) * stride]
-    unfilter_line(pair[stride], edit pair[stride + 1..], pair[1..stride], step)
-  }
+// The lines of each pass.
+fn read_lines(stream: [u8], header: Header, passes: [Pass]) -> List<Lines> {
+  size = passes.sum(pass => pass.size())
+  pieces = inflate.in_pieces(stream, size) catch _ { fail Problem.bad_pixels }
+  if pieces.sum(piece => piece.own().size) != size { fail Problem.bad_pixels }
+  if passes.size == 1 { return [unfiltered(pieces, header, passes[0])] }
+
+  bytes = inflate.joined(pieces)
+  parallel.map(passes, pass => {
+    unfiltered([Piece { bytes: bytes[pass.start..][..pass.size()], start: 0 }], header, pass)
+  })
 }
 
-fn unfilter_line(filter: u8, edit line: [u8], previous: [u8], step: Size) {
-  match filter {
-    0 => {}
-    1 => add_predictions(edit line, previous, step, (left, _, _) => left)
-    2 => add_predictions(edit line, previous, step, (_, above, _) => above)
-    3 => add_predictions(edit line, previous, step, (left, above, _) => u8((Int(left) + above) / 2))
-    4 => add_predictions(edit line, previous, step, picture.paeth)
-    else => fail Problem.bad_pixels
-  }
-}
-
-inline fn add_predictions(
-  edit line: [u8],
-  previous: [u8],
-  step: Size,
-  predict: fn(u8, u8, u8) -> u8,
-) {
-  require step <= line.size == previous.size
-
-  for i in 0..step { line[i] +%= predict(0, previous[i], 0) }
-  for i in step..line.size {
-    line[i] +%= predict(line[i - step], previous[i], previous[i - step])
-  }
+fn unfiltered(take pieces: List<Piece>, header: Header, pass: Pass) -> Lines {
+  step = header.pixel_bits().ceil_div(8)
+  Lines.unfiltered(pieces, pass.stride, step) catch _ { fail Problem.bad_pixels }
 }
 
 // `clear_color` has the samples of the one color that's transparent, or is empty.
@@ -202,13 +175,13 @@ inline fn with_alpha(pixel: Pixel, alpha: u8) -> Pixel {
 // Which byte to take from a sample of 16 bits.
 type Half = high | low
 
-fn read_pixels(lines: [u8], passes: [Pass], format: Format, half: Half) -> Grid<Pixel> {
+fn read_pixels(lines: [Lines], passes: [Pass], format: Format, half: Half) -> Grid<Pixel> {
   rows = parallel.filled_by(format.header.height, y => {
     var row = List.filled(format.header.width, u32(0))
-    for pass in passes {
+    for i, pass in passes {
       Lattice { left, top, x_step, y_step } = pass.lattice
       if y % y_step != top { continue }
-      line = lines[pass.start + y / y_step * pass.stride + 1..]
+      line = lines[i].line(y / y_step)
       for x in 0..pass.width { row[left + x * x_step] = format.pixel(line, x, half) }
     }
 

@@ -7,6 +7,9 @@ import ./code_table { Table, has_literals, literal_count, size_of, value_of }
 
 pub data Damaged {}
 
+// A match reaches back at most this far.
+pub const window_size = 32_768
+
 // Room is made for this many bytes at a time, so that it's still in the cache when they arrive.
 const growth = 1 << 16
 
@@ -16,15 +19,32 @@ const margin = 320
 pub type Decoder {
   pub readonly position: Size,         // in bits
   pub readonly is_done: Bool = false,  // whether the stream's last block has been read
+  pub readonly start: Size,            // the size of the window that it was given
   limit: Size,
-  size: Size = 0,  // What follows this many bytes of `out` is scratch space.
-  out: List<u8> = [],
+  size: Size,  // What follows this many bytes of `out` is scratch space.
+  out: List<u8>,
 }
 
-// It fails once it has more than `limit` bytes.
-pub fn Decoder.new(position: Size, limit: Size) -> Decoder { Decoder { position, limit } }
+// `window` is what came just before `position`. It fails once it has read more than `limit` bytes.
+pub fn Decoder.new(position: Size, window: [u8], limit: Size) -> Decoder {
+  Decoder { position, limit, start: window.size, size: window.size, out: copy window }
+}
 
+// These begin with the window that it was given.
 pub fn Decoder.bytes(self) -> [u8] { @out[..@size] }
+
+pub fn Decoder.window(self) -> [u8] { @bytes().last_items(window_size) }
+
+pub fn Decoder.reserve(edit self, more: Size) { @out.reserve_exact(more) }
+
+pub fn Decoder.set_limit(edit self, limit: Size) { @limit = limit }
+
+pub fn Decoder.replace_start(edit self, bytes: [u8]) { @out[..bytes.size].copy_from(bytes) }
+
+// Reads whole blocks, until it's at or past this bit, or the stream has ended.
+pub fn Decoder.read_to(edit self, stream: [u8], position: Int) fails Damaged {
+  while @position < position and not @is_done { @read_block(stream) }
+}
 
 pub fn Decoder.into_bytes(take self) -> List<u8> {
   @out.truncate(@size)
@@ -47,14 +67,14 @@ pub fn Decoder.read_block(edit self, stream: [u8]) fails Damaged {
     :dynamic(sizes) => @read_symbols(stream, Tables.of(sizes) else fail Damaged {})
   }
 
-  if @size > @limit { fail Damaged {} }
+  if @size - @start > @limit { fail Damaged {} }
 }
 
 fn Decoder.read_symbols(edit self, stream: [u8], tables: Tables) {
   loop {
     @out.grow_to(@size + margin + min(growth, @limit), 0)
     has_ended = decode(stream, tables, edit @position, edit @out, edit @size)
-    if @size > @limit or @position > 8 * stream.size { fail Damaged {} }
+    if @size - @start > @limit or @position > 8 * stream.size { fail Damaged {} }
     if has_ended { return }
   }
 }
@@ -216,4 +236,31 @@ fn read_sizes(edit input: Reader) -> Sizes {
   if sizes.size != count { fail Damaged {} }
   distances = sizes.split_off(literals)
   Sizes { literals: sizes, distances }
+}
+
+// The first bit in `from..to` where a block with codes of its own seems to start. Only reading the
+// stream up to there can tell for sure.
+pub fn likely_start(stream: [u8], from: Size, to: Size) -> Size? {
+  for position in from..to {
+    // It isn't the last block, and has no more than 286 literals and lengths, and 30 distances.
+    bits = low_bits.peek_at(stream, position)
+    if ((bits & 7) != 0b100) | (((bits >> 3) & 31) > 29) | (((bits >> 8) & 31) > 29) { continue }
+
+    size_sizes = low_bits.peek_at(stream, position + 17)
+    var room = 128
+    for i in 0..4 + Int((bits >> 13) & 15) {
+      room -= (128 >> Int((size_sizes >> (3 * i)) & 7)) & 127
+    }
+
+    if room == 0 and has_complete_code(stream, position) { return position }
+  }
+
+  none
+}
+
+fn has_complete_code(stream: [u8], position: Size) -> Bool {
+  var input = low_bits.reader(stream)
+  kind = read_header(edit input, position) catch _ { return false }
+  :dynamic(sizes) = kind else return false
+  sizes.literals.sum(size => (32_768 >> Int(size)) & 32_767) == 32_768
 }

@@ -67,7 +67,7 @@ pub fn of<n>(sizes: [CodeSize], literals: Size = 0) -> Table<n>? {
 }
 
 // How many more codes of 15 bits would fit beside this many of each size.
-pub fn spare_room(counts: [Size; 16]) -> Int {
+fn spare_room(counts: [Size; 16]) -> Int {
   var room = 1 << 15
   for size in 1..16 { room -= counts[size] << (15 - size) }
   room

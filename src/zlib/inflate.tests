@@ -58,3 +58,30 @@ test "a damaged stream gets the plain reader's answer" (seed: u8, place: u16, by
   found: List<u8>? = decompress(stream, 5000) catch _ { none }
   expect found == expected
 }
+
+test "a stream is read in pieces, however long wrong bytes live on" {
+  (matches, blocks) = each((1, 90), (20, 24), (90, 8))
+  sample = streams.generate(matches, blocks, 1500, matches)
+  pieces = in_pieces(sample.stream, sample.bytes.size, min_share: 1000)
+  expect pieces.size > 3 and joined(pieces) == sample.bytes
+  expect in_pieces(sample.stream, sample.bytes.size - 1, min_share: 1000) fails Damaged {}
+}
+
+test "pieces get the plain reader's answer, even from a damaged stream" (
+  seed: u8,
+  damage: (u16, u8)?,
+) {
+  var stream = streams.generate(seed, 10, 150, 90).stream + streams.generate(seed, 3, 9, 0).stream
+  if damage is some((place, byte)) { stream[place % stream.size] = byte }
+  expected: List<u8>? = plain.decompress(stream, 99_999) catch _ { none }
+  found: List<u8>? = joined(in_pieces(stream, 99_999, min_share: 100)) catch _ { none }
+  expect found == expected
+}
+
+test "a stored copy of a stream isn't taken for blocks of this one" {
+  inner = streams.generate(1, 60, 500, 0).stream
+  size = u16(inner.size)
+  block = concat([[0], size.le_bytes(), (~size).le_bytes(), inner])
+  stream = concat([[0x78, 1], block, block, [3, 0], adler.of(inner + inner).value().be_bytes()])
+  expect joined(in_pieces(stream, 2 * inner.size, min_share: 1000)) == inner + inner
+}
