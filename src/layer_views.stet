@@ -1,7 +1,7 @@
 // Gray pictures of the layers, for checking a mask or a surprising result.
 import ./color { Pixel }
 import ./grid { Grid }
-import ./layers { Layers, is_measured }
+import ./layers { Layers }
 import ./png/picture { Picture }
 import ./product { Product }
 
@@ -20,13 +20,15 @@ pub fn View.picture(self, product: Product) -> Picture {
 const middle_gray: F32 = 0.216
 
 fn View.tile(self, layers: Layers) -> Grid<Pixel> {
+  layers.region.unpack(layers.region.map_rows(y => @row(layers, y)), 0)
+}
+
+simd fn View.row(self, layers: Layers, y: Size) -> List<Pixel> {
   match self {
-    :shading => layers.shading.map(factor => gray(factor * middle_gray))
-    :texture => layers.texture.map(factor => gray(factor * middle_gray))
-    :highlights => layers.highlights.map(gray)
-    :measured => layers.swatch.coverage.zip(layers.highlights, (coverage, highlight) => {
-      gray(if is_measured(coverage, highlight) { 1.0 } else { 0.0 })
-    })
+    :shading => layers.shading[y].map(factor => gray(factor * middle_gray))
+    :texture => layers.texture[y].map(factor => gray(factor * middle_gray))
+    :highlights => layers.highlights[y].map(gray)
+    :measured => layers.measured[y].map(is_measured => gray(if is_measured { 1.0 } else { 0.0 }))
   }
 }
 

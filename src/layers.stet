@@ -3,11 +3,12 @@
 //     pixel = body color × shading × texture + highlight × white
 //
 // since pigment colors the light that enters the lipstick, but not what its surface reflects.
+import parallel
 import random
 import ./color { Pixel, Rgb }
 import ./fill
-import ./grid { Grid, Plane }
-import ./mask { Run, Swatch }
+import ./mask { Swatch }
+import ./region { Packed, Plane, Region }
 import ./window { Window }
 
 // Estimates are made from about this many pixels, which puts a mean within a fraction of a percent.
@@ -22,76 +23,124 @@ const crease_stops: F32 = 0.5
 // A step of this much white is the rim of a highlight. Smaller ones are noise.
 const highlight_rim: F32 = 0.02
 
-pub data Spot { x: Size, y: Size }
+// `at` is its place in the packed row.
+pub data Spot { x: Size, y: Size, at: Size }
 
 pub data Layers {
-  swatch: Swatch,
-  runs: List<List<Run>>,  // the masked parts of each row
-  body: Rgb,              // the lipstick's typical color
-  shading: Plane,         // broad light and shadow, as a factor around 1
-  texture: Plane,         // fine grain and streaks, as a factor around 1
-  highlights: Plane,      // reflected white light, which is exactly 0 away from highlights
-  sheen: Plane,           // the highlights as a rough surface would scatter them
-  peak: F32?,             // how bright the strong highlights are, if there are any
-  sample: List<Spot>,     // some of the pixels for which `is_measured` holds, and at least one
+  region: Region,
+  body: Rgb,          // the lipstick's typical color
+  shading: Plane,     // broad light and shadow, as a factor around 1
+  texture: Plane,     // fine grain and streaks, as a factor around 1
+  highlights: Plane,  // reflected white light, which is exactly 0 away from highlights
+  sheen: Plane,       // the highlights as a rough surface would scatter them
+  peak: F32?,         // how bright the strong highlights are, if there are any
+  // the pixels that count toward an average: all lipstick, with no highlight
+  measured: Packed<Bool>,
+  sample: List<Spot>,           // some of those, and at least one
+  soft: List<List<SoftPixel>>,  // for each row
 }
 
-// Whether a pixel counts toward a variant's average color: it's all lipstick, with no highlight.
-pub inline fn is_measured(coverage: u8, highlight: F32) -> Bool {
-  mask.is_solid(coverage) & (highlight == 0.0)
-}
+// A pixel on a soft edge, as it was photographed.
+pub data SoftPixel { at: Size, pixel: Pixel }
 
 // Only solid pixels are read. Those on a soft edge are part backdrop, and get their layers from the
-// solid ones nearby.
+// solid ones nearby. Each plane is dropped as soon as it can be, since they take most of the
+// memory.
 pub fn separate(take swatch: Swatch) -> Layers {
-  area = swatch.coverage.rows.sum(row => row.count(mask.is_solid))
-  spots = sample_of_solid(swatch.coverage, area.ceil_div(sample_size))
-  body = median_color(spots.map(spot => Rgb.of(swatch.pixels.at(spot.x, spot.y))))
+  Swatch { region: area, pixels } = take swatch
+  solid = area.map_rows(y => solid_in(area.rows[y].coverage))
+  counts = area.map_rows(y => count_of(solid[y]))
+  spots = sample_of_solid(area, solid, counts, counts.sum().ceil_div(sample_size))
+  body = median_color(spots.map(spot => Rgb.of(pixels[spot.y][spot.at])))
+  soft = area.map_rows(y => soft_pixels(area.rows[y].coverage, pixels[y]))
 
   // Windows grow with the swatch, so that a photo separates alike at any resolution.
-  span = area.isqrt()
-  solid = swatch.coverage.map(coverage => F32(if mask.is_solid(coverage) { 1 } else { 0 }))
-  broad_radius = max(span / 30, 2)
-  broad = Window(broad_radius, solid)
+  span = counts.sum().isqrt()
+  broad = Window { region: area, chosen: solid, radius: max(span / 30, 2) }
+  fine = Window { ..broad, radius: max(span / 300, 1) }
 
-  luminance = swatch.pixels.map(pixel => Rgb.of(pixel).luminance())
-  surround = Window(max(span / 5, 3), solid).mean(luminance)
-  white = swatch.pixels.zip(surround, (pixel, around) => reflected_white(pixel, around, body))
-  steady_white = Window(max(span / 300, 1), solid).smooth(white, highlight_rim)
-  highlights = fill.gaps(standing_out(steady_white, spots, body), solid)
+  // A column of luminances adds up exactly, so this window can have bands to suit its size.
+  wide = Window { ..broad, radius: max(span / 5, 3), band_height: area.height().ceil_div(8) }
 
-  stops = stops_of_light(luminance, highlights, solid, body, broad_radius)
-  broad_stops = broad.smooth(stops, crease_stops)
-  strengths = spots.map(spot => highlights.at(spot.x, spot.y)).filter(strength => strength > 0.0)
+  (luminance, tints) = luminance_and_tints(pixels, body)
+  var highlights = steady_white(luminance, tints, body, wide, fine)
+  keep_what_stands_out(edit highlights, spots, body)
+  fill.gaps(area, edit highlights, solid)
+  measured = area.map_rows(y => clear_in(solid[y], highlights[y]))
+
+  var stops = stops_of_light(luminance, highlights, body, Window { ..broad, chosen: measured })
+  fill.gaps(area, edit stops, solid)
+  var shading = broad.smooth(stops, crease_stops)
+  parallel.each_index(area.height(), y => to_factors(edit shading[y], edit stops[y]))
+
+  sheen = broad.mean(broad.mean(highlights))  // One mean alone would leave square edges.
+  strengths = spots.map(spot => highlights[spot.y][spot.at]).filter(strength => strength > 0.0)
   Layers {
-    runs: swatch.coverage.rows.map(row => mask.runs_in(row)),
-    swatch,
+    region: area,
     body,
-    shading: broad_stops.map(level => level.exp2()),
-    texture: stops.zip(broad_stops, (level, broad_level) => (level - broad_level).exp2()),
-    sheen: broad.mean(broad.mean(highlights)),  // One mean alone would leave square edges.
+    shading,
+    texture: stops,
+    sheen,
     peak: if strengths.is_empty() { none } else { percentile(strengths, 95) },
-    sample: spots.filter(spot => highlights.at(spot.x, spot.y) == 0.0),
+    sample: spots.filter(spot => measured[spot.y][spot.at]),
     highlights,
+    measured,
+    soft,
   }
+}
+
+simd fn solid_in(coverage: [u8]) -> List<Bool> { coverage.map(mask.is_solid) }
+
+pub simd fn count_of(marks: [Bool]) -> Size { marks.count(is_marked => is_marked) }
+
+simd fn clear_in(solid: [Bool], highlights: [F32]) -> List<Bool> {
+  require highlights.size == solid.size
+
+  List.filled_by(solid.size, i => solid[i] & (highlights[i] == 0.0))
+}
+
+simd fn soft_pixels(coverage: [u8], pixels: [Pixel]) -> List<SoftPixel> {
+  var soft = List<SoftPixel>(), at = 0
+  while coverage[at..].find_where(c => (c > 0) & (not mask.is_solid(c))) is some(skipped) {
+    at += skipped
+    soft.push(SoftPixel { at, pixel: pixels[at] })
+    at += 1
+  }
+
+  soft
 }
 
 // Takes about one solid pixel in `stride`. The gaps vary, or they could line up with a pattern.
-fn sample_of_solid(coverage: Grid<u8>, stride: Int) -> List<Spot> {
-  var spots = List<Spot>(), rng = random.new(0), to_skip = 0
-  for y, row in coverage.rows {
-    for x, covered in row {
-      if not mask.is_solid(covered) { continue }
-      if to_skip == 0 {
-        spots.push(Spot { x, y })
-        to_skip = rng.below(2 * stride - 1)
-      } else {
-        to_skip -= 1
-      }
+fn sample_of_solid(area: Region, solid: Packed<Bool>, counts: [Size], stride: Int) -> List<Spot> {
+  var rng = random.new(0), next = 0, ranks = List<List<Int>>()
+  for count in counts {
+    var row = List<Int>()
+    while next < count {
+      row.push(next)
+      next += 1 + rng.below(2 * stride - 1)
     }
+
+    ranks.push(row)
+    next -= count
   }
 
-  spots
+  area.map_rows(y => spots_in(area.rows[y], y, solid[y], ranks[y])).flatten()
+}
+
+// `ranks` rise, and say how many solid pixels of the row come before each spot.
+fn spots_in(row: region.Row, y: Size, solid: [Bool], ranks: [Int]) -> List<Spot> {
+  var at = 0, passed = 0
+  ranks.map(rank => {
+    while passed < rank {
+      skipped = rank - passed
+      passed += count_of(solid[at..at + skipped])
+      at += skipped
+    }
+
+    while not solid[at] { at += 1 }
+    span = row.spans[row.spans.partition_point(span => span.at <= at) - 1]
+    Spot { x: span.left + at - span.at, y, at }
+  })
 }
 
 fn percentile(take values: List<F32>, percent: Int) -> F32 {
@@ -109,59 +158,128 @@ fn median_color(colors: [Rgb]) -> Rgb {
   }
 }
 
-// How much of a pixel's luminance the pigment doesn't explain. White has no tint, so the pixel's
+inline fn tint_of(body: Rgb) -> Rgb {
+  body.map(channel => channel - (body.red + body.green + body.blue) / 3.0)
+}
+
+// A pixel's tint is how much it has of the body's.
+fn luminance_and_tints(take pixels: Packed<Pixel>, body: Rgb) -> (Plane, Plane) {
+  region.unzip(parallel.map(pixels, row => luminance_and_tints_in(row, tint_of(body))))
+}
+
+simd fn luminance_and_tints_in(pixels: [Pixel], tint: Rgb) -> (List<F32>, List<F32>) {
+  var luminance = List.filled(pixels.size, F32(0)), tints = List.filled(pixels.size, F32(0))
+  for i, pixel in pixels {
+    rgb = Rgb.of(pixel)
+    (luminance[i], tints[i]) = (rgb.luminance(), rgb.dot(tint))
+  }
+
+  (luminance, tints)
+}
+
+fn steady_white(
+  luminance: Plane,
+  take tints: Plane,
+  body: Rgb,
+  wide: Window,
+  fine: Window,
+) -> Plane {
+  tints = wide.map_means(
+    luminance,
+    (y, surround) => reflected_white(luminance[y], tints[y], surround, body),
+  )
+  fine.smooth(tints, highlight_rim)
+}
+
+// How much of each pixel's luminance the pigment doesn't explain. White has no tint, so the pixel's
 // share of the body's tint says how well the pigment is lit. A gray or black lipstick has no tint
 // to go by, and there a highlight is whatever is far brighter than its surround.
-inline fn reflected_white(pixel: Pixel, surround: F32, body: Rgb) -> F32 {
-  rgb = Rgb.of(pixel)
-  tint = body.map(channel => channel - (body.red + body.green + body.blue) / 3.0)
+simd fn reflected_white(luminance: [F32], tints: [F32], surround: [F32], body: Rgb) -> List<F32> {
+  require tints.size == luminance.size, surround.size == luminance.size
+
   faint_tint = 0.15 * body.luminance() + 5.0 * noise_floor
   doubt = faint_tint * faint_tint
-
-  by_tint = body.luminance() * rgb.dot(tint)
-  by_surround = doubt * min(rgb.luminance(), 1.4 * surround)
-  rgb.luminance() - (by_tint + by_surround) / (tint.dot(tint) + doubt)
+  full_tint = tint_of(body).dot(tint_of(body))
+  List.filled_by(luminance.size, i => {
+    by_tint = body.luminance() * tints[i]
+    by_surround = doubt * min(luminance[i], 1.4 * surround[i])
+    luminance[i] - (by_tint + by_surround) / (full_tint + doubt)
+  })
 }
 
 // Keeps the white that's clearly more than the typical pixel's, and fades it in to avoid an
 // outline. So at least half of the spots are left with no highlight.
-fn standing_out(white: Plane, spots: [Spot], body: Rgb) -> Plane {
-  typical = max(percentile(spots.map(spot => white.at(spot.x, spot.y)), 50), 0.0)
+fn keep_what_stands_out(edit white: Plane, spots: [Spot], body: Rgb) {
+  typical = max(percentile(spots.map(spot => white[spot.y][spot.at]), 50), 0.0)
   margin = 0.004 + 0.04 * body.luminance()
-  white.map(amount => {
-    excess = amount - typical
-    if excess > margin { excess - margin * margin / excess } else { 0.0 }
-  })
+  white.parallel_each((_, edit row) => keep_excess(edit row, typical, margin))
 }
 
-// The light on the pigment, in stops above the body color.
-fn stops_of_light(
-  luminance: Plane,
-  highlights: Plane,
-  solid: Plane,
-  body: Rgb,
-  radius: Size,
-) -> Plane {
-  usual = body.luminance() + noise_floor
-  seen = luminance.map(light => stops_above(light, usual))
-  clear = solid.zip(highlights, (weight, white) => if white == 0.0 { weight } else { 0.0 })
-  nearby = fill.gaps(Window(radius, clear).mean(seen), clear)
+simd fn keep_excess(edit white: [F32], typical: F32, margin: F32) {
+  for edit amount in white {
+    excess = amount - typical
+    amount = if excess > margin { excess - margin * margin / excess } else { 0.0 }
+  }
+}
 
-  stops = grid.filled_by(seen.width, seen.height(), (x, y) => {
-    white = highlights.at(x, y)
-    if white == 0.0 { return seen.at(x, y) }
+// The light on the pigment, in stops above the body color. `clear` counts no highlights.
+fn stops_of_light(take luminance: Plane, highlights: Plane, body: Rgb, clear: Window) -> Plane {
+  usual = body.luminance() + noise_floor
+  var stops = parallel.map(luminance, row => stops_in(row, usual))
+  var nearby = clear.mean(stops)
+  fill.gaps(clear.region, edit nearby, clear.chosen)
+  stops.parallel_each((y, edit row) => {
+    for at in 0..row.size by region.row_unit {
+      end = at + region.row_unit
+      see_beneath(
+        edit row[at..end],
+        luminance[y][at..end],
+        highlights[y][at..end],
+        nearby[y][at..end],
+        usual,
+      )
+    }
+  })
+
+  stops
+}
+
+simd fn stops_in(luminance: [F32], usual: F32) -> List<F32> {
+  List.filled_by(luminance.size, i => stops_above(luminance[i], usual))
+}
+
+// Replaces the stops that are seen in a highlight by those of the pigment beneath it.
+simd fn see_beneath(
+  edit stops: [F32],
+  luminance: [F32],
+  highlights: [F32],
+  nearby: [F32],
+  usual: F32,
+) {
+  require luminance.size == stops.size, highlights.size == stops.size, nearby.size == stops.size
+
+  if highlights.all(white => white == 0.0) { return }
+  for i in 0..stops.size {
+    (seen, white, around) = (stops[i], highlights[i], nearby[i])
 
     // A camera squeezes the tint out of a highlight, which then seems stronger than it is. Taking
     // it all away would leave a dark smudge, so that stops at the level of the clear pixels nearby.
-    around = nearby.at(x, y)
-    remainder = stops_above(max(luminance.at(x, y) - white, 0.0), usual)
-    beneath = max(remainder, min(around, seen.at(x, y)))
+    remainder = stops_above(max(luminance[i] - white, 0.0), usual)
+    beneath = max(remainder, min(around, seen))
 
     // A highlight that's as bright as the body drowns it altogether.
-    around + (beneath - around) * max(1.0 - white / usual, 0.0)
-  })
+    blended = around + (beneath - around) * max(1.0 - white / usual, 0.0)
+    stops[i] = if white == 0.0 { seen } else { blended }
+  }
+}
 
-  fill.gaps(stops, solid)
+// Turns the broad stops into shading, and all the stops into texture.
+simd fn to_factors(edit broad: [F32], edit stops: [F32]) {
+  require stops.size == broad.size
+
+  for i in 0..broad.size {
+    (broad[i], stops[i]) = (broad[i].exp2(), (stops[i] - broad[i]).exp2())
+  }
 }
 
 inline fn stops_above(light: F32, usual: F32) -> F32 { ((light + noise_floor) / usual).log2() }

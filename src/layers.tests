@@ -1,7 +1,24 @@
+import ./grid
+import ./plain/layers as plain
 import ./scene
 
+// The layers as whole rectangles.
+fn unpacked(whole: plain.Swatch) -> plain.Layers {
+  found = scene.separated(whole)
+  plain.Layers {
+    swatch: whole,
+    body: found.body,
+    shading: found.region.unpack(found.shading, 0.0),
+    texture: found.region.unpack(found.texture, 0.0),
+    highlights: found.region.unpack(found.highlights, 0.0),
+    sheen: found.region.unpack(found.sheen, 0.0),
+    peak: found.peak,
+    sample: found.sample.map(spot => plain.Spot { x: spot.x, y: spot.y }),
+  }
+}
+
 test "the layers of a made-up swatch are found again, even with no tint to go by" {
-  layers = separate(scene.swatch(each(scene.red, scene.nude, scene.gray)))
+  layers = unpacked(scene.swatch(each(scene.red, scene.nude, scene.gray)))
   for y in 0..scene.side {
     for x in 0..scene.side {
       expect (layers.highlights.at(x, y) > 0.0) == (scene.highlight(x, y) > 0.0)
@@ -21,13 +38,13 @@ test "the layers of a made-up swatch are found again, even with no tint to go by
 }
 
 test "the backdrop in a soft edge reaches no layer" {
-  on_green = separate(scene.swatch_with_soft_edge(scene.red, color.opaque(0, 255, 0)))
-  on_white = separate(scene.swatch_with_soft_edge(scene.red, color.opaque(255, 255, 255)))
-  expect on_green == Layers { ..on_white, swatch: on_green.swatch }
+  on_green = unpacked(scene.swatch_with_soft_edge(scene.red, color.opaque(0, 255, 0)))
+  on_white = unpacked(scene.swatch_with_soft_edge(scene.red, color.opaque(255, 255, 255)))
+  expect on_green == plain.Layers { ..on_white, swatch: on_green.swatch }
 }
 
 test "a flat swatch has flat layers and no highlights" (pixel: u32) {
-  layers = separate(Swatch {
+  layers = unpacked(plain.Swatch {
     pixels: grid.filled_by(3, 2, (_, _) => pixel),
     coverage: grid.filled_by(3, 2, (_, _) => u8(255)),
   })
@@ -37,7 +54,13 @@ test "a flat swatch has flat layers and no highlights" (pixel: u32) {
 }
 
 test "a sample doesn't line up with stripes" {
-  spots = sample_of_solid(grid.filled_by(80, 100, (_, _) => u8(255)), 8)
+  area = scene.region_of(grid.filled_by(80, 100, (_, _) => u8(255)))
+  spots = sample_of_solid(
+    area,
+    area.rows.map(row => solid_in(row.coverage)),
+    List<Size>.filled(100, 80),
+    8,
+  )
   expect 900 < spots.size < 1100
   expect 400 < spots.count(spot => spot.x % 2 == 0) < 600
 }
@@ -49,7 +72,35 @@ test "a clipped highlight leaves no dark smudge" {
     Rgb.of(coral).map(channel => channel + scene.highlight(x, y) / 2.5).pixel()
   })
 
-  layers = separate(Swatch { ..scene.swatch(coral), pixels })
+  layers = unpacked(plain.Swatch { ..scene.swatch(coral), pixels })
   expect layers.highlights.at(20, 10) > 0.0
   expect (layers.shading.at(20, 10) * layers.texture.at(20, 10)).is_near(1.0, 0.01)
+}
+
+fn matches_plain(whole: plain.Swatch) -> Bool {
+  expected = plain.separate(whole)
+  unpacked(whole) == plain.Layers {
+    ..expected,
+    shading: masked(expected.shading, whole),
+    texture: masked(expected.texture, whole),
+    highlights: masked(expected.highlights, whole),
+    sheen: masked(expected.sheen, whole),
+  }
+}
+
+fn masked(plane: grid.Plane, whole: plain.Swatch) -> grid.Plane {
+  plane.zip(whole.coverage, (value, coverage) => if coverage > 0 { value } else { 0.0 })
+}
+
+type Side = Int where 1 <= it <= 45
+
+test "the layers are exactly the plain version's" (width: Side, height: Side, seed: u16) {
+  expect matches_plain(scene.blotted(width, height, seed))
+}
+
+test "they're the same for a swatch that has several bands, and is sampled" {
+  set_time_limit(120s)
+  whole = scene.blotted(300, 290, 3)
+  expect whole.coverage.rows.sum(row => row.count(mask.is_solid)) > sample_size
+  expect matches_plain(whole)
 }

@@ -1,29 +1,15 @@
 // The mask, and the only two ways across it: `cut` takes the swatch out of a photo, and `paste`
 // puts a recolored one back. Recoloring only ever sees what was cut.
+import parallel
 import ./color { Pixel }
 import ./grid { Grid }
+import ./region { Packed, Region, Row }
 
 // A pixel with this much coverage is all lipstick. It's a little under 255, since masks from
 // editors often are. A pixel with less is on a soft edge, and holds some of the backdrop's color.
 const solid_coverage = 250
 
 pub inline fn is_solid(coverage: u8) -> Bool { coverage >= solid_coverage }
-
-// Masked pixels side by side, which are either all solid or all on a soft edge.
-pub data Run { left: Size, right: Size, is_solid: Bool }
-
-pub fn runs_in(row: [u8]) -> List<Run> {
-  var runs = List<Run>(), done = 0
-  while row[done..].find_where(c => c > 0) is some(gap) {
-    left = done + gap
-    solid = is_solid(row[left])
-    done =
-      left + (row[left..].find_where(c => c == 0 or is_solid(c) != solid) else (row.size - left))
-    runs.push(Run { left, right: done, is_solid: solid })
-  }
-
-  runs
-}
 
 pub type NothingSolid {}
 
@@ -46,8 +32,8 @@ spec fn encloses(bounds: Bounds, coverage: Grid<u8>, rows: Int) -> Bool {
   }
 }
 
-// The smallest rectangle that holds the mask, with 0 for each pixel that's outside the mask.
-pub data Swatch { pixels: Grid<Pixel>, coverage: Grid<u8> }
+// The masked pixels, in the smallest rectangle that holds them.
+pub data Swatch { region: Region, pixels: Packed<Pixel> }
 
 pub fn Mask.new(take coverage: Grid<u8>) -> Mask {
   claim if succeeds { result.coverage == old coverage }
@@ -82,14 +68,10 @@ fn bounds_of(coverage: Grid<u8>) -> Bounds {
 pub fn Mask.cut(self, photo: Grid<Pixel>) -> Swatch {
   require photo.is_size_of(@coverage)
 
-  Swatch {
-    pixels: @bounds.crop((x, y) => if @coverage.at(x, y) > 0 { photo.at(x, y) } else { 0 }),
-    coverage: @bounds.crop((x, y) => @coverage.at(x, y)),
-  }
-}
-
-inline fn Bounds.crop<T>(self, value: pure fn(Int, Int) -> T) -> Grid<T> {
-  grid.filled_by(@right - @left, @bottom - @top, (x, y) => value(@left + x, @top + y))
+  Bounds { left, top, right, bottom } = @bounds
+  rows = parallel.filled_by(bottom - top, y => Row.of(@coverage.rows[top + y][left..right]))
+  pixels = parallel.filled_by(rows.size, y => rows[y].pack(photo.rows[top + y][left..right], 0))
+  Swatch { region: Region { width: right - left, rows }, pixels }
 }
 
 // Two photos that differ only outside the mask have the same swatch.
@@ -101,7 +83,7 @@ pub proof fn outside_never_bleeds_in(mask: Mask, first: Grid<Pixel>, second: Gri
     }
   }
 
-  claim mask.cut(first) == mask.cut(second)
+  tested claim mask.cut(first) == mask.cut(second)
 }
 
 // Returns the photo with the colors of `tile`, which is the size of the swatch, inside the mask.

@@ -8,7 +8,7 @@ table Cover | coverage: u8 {
 }
 
 type Column = Int where 0 <= it < 19
-type Row = Int where 0 <= it < 7
+type Line = Int where 0 <= it < 7
 
 fn noise(seed: u8) -> Grid<Pixel> {
   var rng = random.new(seed)
@@ -16,8 +16,8 @@ fn noise(seed: u8) -> Grid<Pixel> {
 }
 
 test "a paste changes the color of each masked pixel, and nothing else" (
-  marks: List<(Column, Row, Cover)>,
-  solid: (Column, Row),
+  marks: List<(Column, Line, Cover)>,
+  solid: (Column, Line),
   seed: u8,
 ) {
   var rows = List.filled(7, List.filled(19, u8(0)))
@@ -26,7 +26,8 @@ test "a paste changes the color of each masked pixel, and nothing else" (
   mask = Mask(Grid { width: 19, rows })
   photo = noise(seed)
 
-  pasted = mask.paste(photo, mask.cut(photo).pixels.map(pixel => ~pixel))
+  swatch = mask.cut(photo)
+  pasted = mask.paste(photo, swatch.region.unpack(swatch.pixels, 0).map(pixel => ~pixel))
   expect pasted
     == photo.zip(mask.coverage, (pixel, c) => if c > 0 { pixel ^ 0xff_ffff } else { pixel })
 }
@@ -34,22 +35,9 @@ test "a paste changes the color of each masked pixel, and nothing else" (
 test "a swatch is the mask's rectangle, without what's outside the mask" {
   mask = Mask(Grid { width: 3, rows: [[0, 0, 0], [0, 255, 0], [0, 9, 255]] })
   swatch = mask.cut(Grid { width: 3, rows: [[1, 2, 3], [4, 5, 6], [7, 8, 9]] })
-  expect swatch.pixels.rows == [[5, 0], [8, 9]]
-  expect swatch.coverage.rows == [[255, 0], [9, 255]]
+  expect swatch.region.unpack(swatch.pixels, 0).rows == [[5, 0], [8, 9]]
+  expect swatch.region.unpack(swatch.region.rows.map(row => copy row.coverage), 0).rows
+    == [[255, 0], [9, 255]]
 }
 
 expect Mask(Grid { width: 2, rows: [[0, 249]] }) fails NothingSolid {}
-
-test "runs hold each masked pixel once, with its kind" (covers: List<Cover>) {
-  var found = List<Bool?>.filled(covers.size, none)
-  for run in runs_in(covers.map(cover => cover.coverage)) {
-    for x in run.left..run.right {
-      expect found[x] is none
-      found[x] = run.is_solid
-    }
-  }
-
-  for x, cover in covers {
-    expect found[x] == if cover is :outside { none } else { cover is :solid }
-  }
-}

@@ -1,9 +1,7 @@
 // Puts the layers back together around a new pigment.
 import ./color { Pixel, Rgb }
 import ./finish { Finish }
-import ./grid { Grid }
-import ./layers { Layers }
-import ./mask { Run }
+import ./layers { Layers, SoftPixel, Spot }
 
 // Brightening faint highlights by more than this would turn noise into gloss.
 const max_highlight_gain: F32 = 3.0
@@ -31,7 +29,7 @@ pub fn Surface.new(layers: Layers, finish: Finish) -> Surface {
     1.0
   }
 
-  span = (layers.shading.width * layers.shading.height()).isqrt()
+  span = (layers.region.width * layers.region.height()).isqrt()
   Surface {
     layers,
     shading: finish.shading,
@@ -48,27 +46,58 @@ pub data Lighting { diffuse: F32, white: F32 }
 
 pub inline fn Lighting.on(self, pigment: F32) -> F32 { pigment * @diffuse + @white }
 
-pub fn Surface.lighting(self, x: Size, y: Size) -> Lighting { @mix(layer_row(@layers, y), x, y) }
+pub fn Surface.lighting(self, spot: Spot) -> Lighting {
+  Spot { x, y, at } = spot
+  @with_fleck(@mix(layer_row(@layers, y), at), x, y)
+}
 
-inline fn Surface.mix(self, row: LayerRow, x: Size, y: Size) -> Lighting {
-  diffuse = with_contrast(row.shading[x], @shading) * with_contrast(row.texture[x], @texture)
-  glint = @sparkle * fleck(u32.wrap(x) >> @fleck_shift, u32.wrap(y) >> @fleck_shift)
-  Lighting {
-    diffuse,
-    white: @highlights * row.highlights[x] + @sheen * row.sheen[x] + glint * diffuse,
+// The lighting of each pixel in a packed row.
+pub data LitRow { diffuse: List<F32>, white: List<F32> }
+
+pub simd fn Surface.light(self, y: Size) -> LitRow {
+  row = layer_row(@layers, y)
+  var diffuse = List.filled(row.shading.size, F32(0)), white = List.filled(row.shading.size, F32(0))
+  for i in 0..row.shading.size {
+    lighting = @mix(row, i)
+    (diffuse[i], white[i]) = (lighting.diffuse, lighting.white)
   }
+
+  if @sparkle > 0.0 {
+    for span in @layers.region.rows[y].spans {
+      edit whites = white[span.at..][..span.size()]
+      diffuses = diffuse[span.at..][..whites.size]
+      for i in 0..whites.size {
+        whites[i] =
+          @with_fleck(Lighting { diffuse: diffuses[i], white: whites[i] }, span.left + i, y).white
+      }
+    }
+  }
+
+  LitRow { diffuse, white }
+}
+
+inline fn Surface.mix(self, row: LayerRow, at: Size) -> Lighting {
+  Lighting {
+    diffuse: with_contrast(row.shading[at], @shading) * with_contrast(row.texture[at], @texture),
+    white: @highlights * row.highlights[at] + @sheen * row.sheen[at],
+  }
+}
+
+inline fn Surface.with_fleck(self, lighting: Lighting, x: Int, y: Int) -> Lighting {
+  glint = @sparkle * fleck(u32.wrap(x) >> @fleck_shift, u32.wrap(y) >> @fleck_shift)
+  Lighting { ..lighting, white: lighting.white + glint * lighting.diffuse }
 }
 
 data LayerRow { shading: [F32], texture: [F32], highlights: [F32], sheen: [F32] }
 
-// Slicing the rows to one width lets a loop over them run with no guards.
+// Slicing the rows to one size lets a loop over them run with no guards.
 inline fn layer_row(layers: Layers, y: Size) -> LayerRow {
-  width = layers.shading.width
+  size = layers.shading[y].size
   LayerRow {
-    shading: layers.shading.rows[y][..width],
-    texture: layers.texture.rows[y][..width],
-    highlights: layers.highlights.rows[y][..width],
-    sheen: layers.sheen.rows[y][..width],
+    shading: layers.shading[y][..size],
+    texture: layers.texture[y][..size],
+    highlights: layers.highlights[y][..size],
+    sheen: layers.sheen[y][..size],
   }
 }
 
@@ -86,48 +115,36 @@ inline fn fleck(x: u32, y: u32) -> F32 {
   if facing > 0.0 { facing * facing * facing } else { 0.0 }
 }
 
-// Returns the swatch in this pigment. What it has outside the mask means nothing.
-pub fn Surface.paint(self, pigment: Rgb) -> Grid<Pixel> {
-  coverage = @layers.swatch.coverage
-  grid.from_rows(coverage.width, coverage.height(), y => {
-    var row = List.filled(coverage.width, u32(0))
-    for run in @layers.runs[y] {
-      if run.is_solid {
-        @paint_solid(edit row, run, y, pigment)
-      } else {
-        for x in run.left..run.right { row[x] = @paint_edge(x, y, pigment) }
-      }
-    }
-
-    row
+// Returns a packed row of the swatch in this pigment.
+pub simd fn Surface.paint(self, y: Size, pigment: Rgb) -> List<Pixel> {
+  LitRow { diffuse, white } = @light(y)
+  whites = white[..diffuse.size]
+  var row = List.filled_by(diffuse.size, i => {
+    pigment.map(channel => Lighting { diffuse: diffuse[i], white: whites[i] }.on(channel)).pixel()
   })
-}
 
-simd fn Surface.paint_solid(self, edit out: [Pixel], run: Run, y: Size, pigment: Rgb) {
-  require run.right <= out.size, out.size == @layers.shading.width
-
-  row = layer_row(@layers, y)
-  for x in run.left..run.right {
-    lighting = @mix(row, x, y)
-    out[x] = pigment.map(channel => lighting.on(channel)).pixel()
+  for soft in @layers.soft[y] {
+    row[soft.at] =
+      @paint_edge(soft, y, Lighting { diffuse: diffuse[soft.at], white: white[soft.at] }, pigment)
   }
+
+  row
 }
 
 // A pixel on a soft edge is part lipstick and part backdrop. Blending the new color over it would
 // leave a fringe of the old one, so the old lipstick's share is taken out first.
-fn Surface.paint_edge(self, x: Size, y: Size, pigment: Rgb) -> Pixel {
-  share = F32(@layers.swatch.coverage.at(x, y)) / 255.0
+fn Surface.paint_edge(self, soft: SoftPixel, y: Size, lighting: Lighting, pigment: Rgb) -> Pixel {
+  share = F32(@layers.region.rows[y].coverage[soft.at]) / 255.0
   photographed = Lighting {
-    diffuse: @layers.shading.at(x, y) * @layers.texture.at(x, y),
-    white: @layers.highlights.at(x, y),
+    diffuse: @layers.shading[y][soft.at] * @layers.texture[y][soft.at],
+    white: @layers.highlights[y][soft.at],
   }
 
   // The mask is only an estimate, so what's left is held to what a backdrop could have given.
-  backdrop = Rgb.of(@layers.swatch.pixels.at(x, y)).zip(@layers.body, (seen, body) => {
+  backdrop = Rgb.of(soft.pixel).zip(@layers.body, (seen, body) => {
     (seen - share * photographed.on(body)).clamp(0.0, 1.0 - share)
   })
 
-  lighting = @lighting(x, y)
   pigment
     .zip(backdrop, (channel, behind) => share * min(lighting.on(channel), 1.0) + behind)
     .pixel()

@@ -1,10 +1,13 @@
+import ./grid { Grid }
+import ./plain/layers as plain_layers { Swatch }
 import ./scene
 
 const teal = color.opaque(0x10, 0x80, 0x90)
 
-fn painted(swatch: mask.Swatch, finish: Finish, pigment: Pixel) -> Grid<Pixel> {
-  separated = layers.separate(swatch)
-  Surface(separated, finish).paint(Rgb.of(pigment))
+fn painted(swatch: Swatch, finish: Finish, pigment: Pixel) -> Grid<Pixel> {
+  separated = scene.separated(swatch)
+  surface = Surface(separated, finish)
+  separated.region.unpack(separated.region.map_rows(y => surface.paint(y, Rgb.of(pigment))), 0)
 }
 
 fn worst_difference(first: Grid<Pixel>, second: Grid<Pixel>, y: Int) -> F64 {

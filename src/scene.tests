@@ -1,7 +1,11 @@
 // A small made-up swatch whose shading, texture and highlight are known.
+import random
 import ./color { Pixel, Rgb }
-import ./grid
-import ./mask { Swatch }
+import ./grid { Grid }
+import ./layers { Layers }
+import ./mask { Mask }
+import ./plain/layers as plain_layers { Swatch }
+import ./region { Region, Row }
 
 pub const side = 40
 pub const red = color.opaque(0xb2, 0x22, 0x34)
@@ -42,4 +46,33 @@ pub fn swatch_with_soft_edge(body: Pixel, backdrop: Pixel) -> Swatch {
   })
 
   Swatch { pixels, coverage }
+}
+
+pub fn region_of(coverage: Grid<u8>) -> Region {
+  Region { width: coverage.width, rows: coverage.rows.map(row => Row.of(row)) }
+}
+
+pub fn separated(whole: Swatch) -> Layers {
+  layers.separate(Mask(whole.coverage).cut(whole.pixels))
+}
+
+// A noisy swatch with highlights, under a mask of blots with soft edges and holes. The mask touches
+// every side.
+pub fn blotted(width: Size, height: Size, seed: Int) -> Swatch {
+  var rng = random.new(seed), pixels = List<List<Pixel>>(), coverage = List<List<u8>>()
+  body = [red, nude, gray, color.opaque(255, 150, 20)][rng.below(4)]
+  (across, down) = (rng.float(), rng.float())
+  for y in 0..height {
+    pixels.push(List.filled_by(width, x => {
+      light(body, x % side, y % side).map(channel => channel * F32(0.9 + 0.2 * rng.float())).pixel()
+    }))
+
+    coverage.push(List.filled_by(width, x => {
+      if (x, y) == (0, 0) or (x, y) == (width - 1, height - 1) { return 255 }
+      inside = (F64(x) * across * across).sin() + (F64(y) * down * down).cos() + 0.1 * rng.float()
+      u8((600.0 * inside).to_int_clamped(0, 255))
+    }))
+  }
+
+  Swatch { pixels: Grid { width, rows: pixels }, coverage: Grid { width, rows: coverage } }
 }

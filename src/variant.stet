@@ -3,7 +3,7 @@ import math
 import ./color { Pixel, Rgb }
 import ./finish { Finish }
 import ./grid { Grid }
-import ./layers { Layers, is_measured }
+import ./layers { Layers }
 import ./rebuild { Lighting, Surface }
 
 // A pigment may be a little brighter than white, to make up for its lit side clipping. Much more
@@ -20,8 +20,9 @@ pub fn make(layers: Layers, target: Pixel, finish: Finish) -> Variant {
   claim identical(result.average, average_color(layers, result.pixels))
 
   surface = Surface(layers, finish)
-  sample = layers.sample.map(spot => surface.lighting(spot.x, spot.y))
-  pixels = surface.paint(Rgb.of(target).map(wanted => pigment_for(wanted, sample)))
+  sample = layers.sample.map(spot => surface.lighting(spot))
+  pigment = Rgb.of(target).map(wanted => pigment_for(wanted, sample))
+  pixels = layers.region.unpack(layers.region.map_rows(y => surface.paint(y, pigment)), 0)
   average = average_color(layers, pixels)
   Variant { pixels, average }
 }
@@ -43,11 +44,9 @@ fn pigment_for(wanted: F32, sample: [Lighting]) -> F32 {
 fn average_color(layers: Layers, pixels: Grid<Pixel>) -> Rgb {
   var red = 0.0, green = 0.0, blue = 0.0, count = 0
   for y, row in pixels.rows {
-    coverage = layers.swatch.coverage.rows[y]
-    highlights = layers.highlights.rows[y]
-    for run in layers.runs[y] {
-      for x in run.left..run.right {
-        if not is_measured(coverage[x], highlights[x]) { continue }
+    for span in layers.region.rows[y].spans {
+      for x in span.left..span.right {
+        if not layers.measured[y][span.at + x - span.left] { continue }
         light = Rgb.of(row[x])
         red += F64(light.red)
         green += F64(light.green)

@@ -1,22 +1,24 @@
 import random
+import ./grid { Grid }
+import ./scene
 
 type Side = Int where 1 <= it <= 20
 type Radius = Int where 0 <= it <= 6
 
-fn noise(width: Size, height: Size, seed: Int) -> Plane {
+fn noise(width: Size, height: Size, seed: Int) -> grid.Plane {
   var rng = random.new(seed)
   Grid { width, rows: List.filled_by(height, _ => List.filled_by(width, _ => F32(rng.float()))) }
 }
 
-fn coin_flips(width: Size, height: Size, seed: Int) -> Plane {
+fn coin_flips(width: Size, height: Size, seed: Int) -> grid.Plane {
   noise(width, height, seed + 1000).map(value => value.round())
 }
 
-fn is_close(first: Plane, second: Plane) -> Bool {
+fn is_close(first: grid.Plane, second: grid.Plane) -> Bool {
   first.zip(second, (a, b) => a.is_near(b, 0.0001)).rows.all(row => not row.has(false))
 }
 
-fn plain_mean(plane: Plane, chosen: Plane, radius: Int) -> Plane {
+fn plain_mean(plane: grid.Plane, chosen: grid.Plane, radius: Int) -> grid.Plane {
   grid.filled_by(plane.width, plane.height(), (center_x, center_y) => {
     var total = 0.0, count = 0
     for y in max(center_y - radius, 0)..min(center_y + radius + 1, plane.height()) {
@@ -33,7 +35,7 @@ fn plain_mean(plane: Plane, chosen: Plane, radius: Int) -> Plane {
 }
 
 // The guided filter as its paper writes it: q = mean(a) p + mean(b).
-fn plain_smooth(p: Plane, chosen: Plane, radius: Int, edge: F32) -> Plane {
+fn plain_smooth(p: grid.Plane, chosen: grid.Plane, radius: Int, edge: F32) -> grid.Plane {
   means = plain_mean(p, chosen, radius)
   variances = plain_mean(p.map(v => v * v), chosen, radius).zip(means, (s, m) => s - m * m)
   a = variances.map(variance => variance / (variance + edge * edge))
@@ -44,12 +46,25 @@ fn plain_smooth(p: Plane, chosen: Plane, radius: Int, edge: F32) -> Plane {
   })
 }
 
+fn filtered(
+  plane: grid.Plane,
+  chosen: grid.Plane,
+  radius: Size,
+  filter: fn(Window, Plane) -> Plane,
+) -> grid.Plane {
+  area = scene.region_of(plane.map(_ => u8(255)))
+  marks = area.map_rows(y => area.rows[y].pack(chosen.rows[y].map(mark => mark > 0.0), false))
+  packed = area.map_rows(y => area.rows[y].pack(plane.rows[y], 0.0))
+  area.unpack(filter(Window { region: area, chosen: marks, radius }, packed), 0.0)
+}
+
 fn matches_plain(width: Size, height: Size, radius: Size, seed: Int) -> Bool {
   plane = noise(width, height, seed)
   chosen = coin_flips(width, height, seed)
-  window = Window(radius, chosen)
-  is_close(window.mean(plane), plain_mean(plane, chosen, radius))
-    and is_close(window.smooth(plane, 0.3), plain_smooth(plane, chosen, radius, 0.3))
+  means = filtered(plane, chosen, radius, (window, packed) => window.mean(packed))
+  smoothed = filtered(plane, chosen, radius, (window, packed) => window.smooth(packed, 0.3))
+  is_close(means, plain_mean(plane, chosen, radius))
+    and is_close(smoothed, plain_smooth(plane, chosen, radius, 0.3))
 }
 
 test "the filters match plain ones" (width: Side, height: Side, radius: Radius, seed: u8) {
@@ -57,13 +72,14 @@ test "the filters match plain ones" (width: Side, height: Side, radius: Radius, 
 }
 
 test "they match across bands, and with a window wider than the plane" {
-  expect matches_plain(3, 2 * band_height + 5, each(1, 40), 1)
+  expect matches_plain(3, 2 * usual_band_height + 5, each(1, 40), 1)
 }
 
 test "smoothing removes grain and keeps a step" {
   step = grid.filled_by(40, 20, (x, _) => F32(if x < 20 { 0 } else { 4 }))
   grainy = step.zip(noise(40, 20, 1), (level, grain) => level + 0.2 * (grain - 0.5))
-  smoothed = Window(4, step.map(_ => F32(1))).smooth(grainy, 0.2)
+  smoothed =
+    filtered(grainy, step.map(_ => F32(1)), 4, (window, packed) => window.smooth(packed, 0.2))
   for y in 0..20 {
     expect smoothed.at(20, y) - smoothed.at(19, y) > 3.6
     expect smoothed.at(5, y).abs() < 0.03
