@@ -11,10 +11,13 @@ pub const alpha_bits: Pixel = 0xff00_0000
 // Linear light, in which 1 is the brightest that a picture can hold.
 pub data Rgb { red: F32, green: F32, blue: F32 }
 
+// A row of sRGB bytes, with each channel in a list of its own.
+pub data Levels { red: List<u8> = [], green: List<u8> = [], blue: List<u8> = [] }
+
 // CIELAB, with D65 as its white.
 pub data Lab { lightness: F64, a: F64, b: F64 }
 
-const light_of_byte: List<F32> =
+pub const light_of_byte: List<F32> =
   List.filled_by(256, byte => F32(colors.srgb_to_linear(F64(byte) / 255.0)))
 
 pub inline fn opaque(red: u8, green: u8, blue: u8) -> Pixel {
@@ -23,14 +26,29 @@ pub inline fn opaque(red: u8, green: u8, blue: u8) -> Pixel {
 
 pub fn hex(pixel: Pixel) -> Text { "#{(pixel.swap_bytes() >> 8).hex(6).upper_ascii()}" }
 
-// Encodes linear light as an sRGB byte, and clips it as a camera would. The curve's power is a
-// polynomial in the fourth root, which vectorizes, and is within 0.02 of a step of the true curve.
+// sRGB's curve is a straight line below this much light.
+pub const knee: F32 = 0.0031308
+
+const slope: F32 = 12.92 * 255.0
+
+// Above the knee it's a polynomial in the fourth root, within 0.02 of a step of the true curve.
+const powers: [F32; 5] = [-16.595734, 50.988174, 283.58286, -82.47508, 19.505587]
+
+// Encodes linear light as an sRGB byte, and clips it as a camera would.
 pub inline fn to_byte(light: F32) -> u8 {
   root = light.abs().sqrt().sqrt()
   curved =
-    (((19.505587 * root - 82.47508) * root + 283.58286) * root + 50.988174) * root - 16.595734
-  level = if light < 0.0031308 { light * (12.92 * 255.0) } else { curved }
+    (((powers[4] * root + powers[3]) * root + powers[2]) * root + powers[1]) * root + powers[0]
+  level = if light < knee { light * slope } else { curved }
   u8((level + 0.5).to_int_clamped(0, 255))
+}
+
+// What `to_byte` rounds, without the errors of an F32.
+pub fn unrounded_level(light: F64) -> F64 {
+  if light < F64(knee) { return light * F64(slope) }
+  var level = 0.0
+  for coefficient in reverse powers { level = level * light.sqrt().sqrt() + F64(coefficient) }
+  level
 }
 
 pub inline fn Rgb.of(pixel: Pixel) -> Rgb {
@@ -42,6 +60,8 @@ pub inline fn Rgb.of(pixel: Pixel) -> Rgb {
 }
 
 pub inline fn Rgb.pixel(self) -> Pixel { opaque(to_byte(@red), to_byte(@green), to_byte(@blue)) }
+
+pub inline fn Rgb.channels(self) -> [F32; 3] { [@red, @green, @blue] }
 
 pub inline fn Rgb.map(self, f: fn(F32) -> F32) -> Rgb {
   Rgb { red: f(@red), green: f(@green), blue: f(@blue) }
@@ -110,3 +130,8 @@ fn hue_weight(hue: F64) -> F64 {
 
 fn sine(degrees: F64) -> F64 { degrees.to_radians().sin() }
 fn cosine(degrees: F64) -> F64 { degrees.to_radians().cos() }
+
+pub simd fn Levels.pixels(self) -> List<Pixel> {
+  (green, blue) = (@green[..@red.size], @blue[..@red.size])
+  List.filled_by(@red.size, i => opaque(@red[i], green[i], blue[i]))
+}

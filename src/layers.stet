@@ -9,6 +9,7 @@ import ./color { Pixel, Rgb }
 import ./fill
 import ./mask { Swatch }
 import ./region { Packed, Plane, Region }
+import ./tally { count_of }
 import ./window { Window }
 
 // Estimates are made from about this many pixels, which puts a mean within a fraction of a percent.
@@ -23,6 +24,11 @@ const crease_stops: F32 = 0.5
 // A step of this much white is the rim of a highlight. Smaller ones are noise.
 const highlight_rim: F32 = 0.02
 
+// The light at one pixel: how much falls on the pigment, and how much white is reflected.
+pub data Lighting { diffuse: F32, white: F32 }
+
+pub inline fn Lighting.on(self, pigment: F32) -> F32 { pigment * @diffuse + @white }
+
 // `at` is its place in the packed row.
 pub data Spot { x: Size, y: Size, at: Size }
 
@@ -36,12 +42,17 @@ pub data Layers {
   peak: F32?,         // how bright the strong highlights are, if there are any
   // the pixels that count toward an average: all lipstick, with no highlight
   measured: Packed<Bool>,
-  sample: List<Spot>,           // some of those, and at least one
-  soft: List<List<SoftPixel>>,  // for each row
+  sample: List<Spot>,       // some of those, and at least one
+  edges: List<List<Edge>>,  // for each row
 }
 
-// A pixel on a soft edge, as it was photographed.
-pub data SoftPixel { at: Size, pixel: Pixel }
+pub const edge_size = 16
+
+// Pixels from `at` in a packed row, of which some are on a soft edge. Such a pixel's light is a
+// share of the lipstick's, plus the backdrop's. The others have a share of 1, and no backdrop.
+pub data Edge { at: Size, shares: [F32; edge_size], backdrop: [[F32; edge_size]; 3] }
+
+data SoftPixel { at: Size, pixel: Pixel }
 
 // Only solid pixels are read. Those on a soft edge are part backdrop, and get their layers from the
 // solid ones nearby. Each plane is dropped as soon as it can be, since they take most of the
@@ -74,6 +85,11 @@ pub fn separate(take swatch: Swatch) -> Layers {
   parallel.each_index(area.height(), y => to_factors(edit shading[y], edit stops[y]))
 
   sheen = broad.mean(broad.mean(highlights))  // One mean alone would leave square edges.
+  edges = area.map_rows(y => edges_in(soft[y], area.rows[y].coverage, body, at => Lighting {
+    diffuse: shading[y][at] * stops[y][at],
+    white: highlights[y][at],
+  }))
+
   strengths = spots.map(spot => highlights[spot.y][spot.at]).filter(strength => strength > 0.0)
   Layers {
     region: area,
@@ -85,13 +101,11 @@ pub fn separate(take swatch: Swatch) -> Layers {
     sample: spots.filter(spot => measured[spot.y][spot.at]),
     highlights,
     measured,
-    soft,
+    edges,
   }
 }
 
 simd fn solid_in(coverage: [u8]) -> List<Bool> { coverage.map(mask.is_solid) }
-
-pub simd fn count_of(marks: [Bool]) -> Size { marks.count(is_marked => is_marked) }
 
 simd fn clear_in(solid: [Bool], highlights: [F32]) -> List<Bool> {
   require highlights.size == solid.size
@@ -108,6 +122,34 @@ simd fn soft_pixels(coverage: [u8], pixels: [Pixel]) -> List<SoftPixel> {
   }
 
   soft
+}
+
+// Blending a new color over a soft edge would leave a fringe of the old one, so the old lipstick's
+// share is taken out first.
+fn edges_in(
+  soft: [SoftPixel],
+  coverage: [u8],
+  body: Rgb,
+  lighting: fn(Size) -> Lighting,
+) -> List<Edge> {
+  soft.chunks_by(found => found.at / edge_size).map(block => {
+    start = block[0].at / edge_size * edge_size
+    var edge = Edge { at: start, shares: [1.0; edge_size], backdrop: [[0.0; edge_size]; 3] }
+    for SoftPixel { at, pixel } in block {
+      share = F32(coverage[at]) / 255.0
+      photographed = lighting(at)
+
+      // The mask is only an estimate, so what's left is held to what a backdrop could have given.
+      backdrop = Rgb.of(pixel).zip(body, (seen, pigment) => {
+        (seen - share * photographed.on(pigment)).clamp(0.0, 1.0 - share)
+      })
+
+      edge.shares[at - start] = share
+      for channel, light in backdrop.channels() { edge.backdrop[channel][at - start] = light }
+    }
+
+    edge
+  })
 }
 
 // Takes about one solid pixel in `stride`. The gaps vary, or they could line up with a pattern.

@@ -1,7 +1,9 @@
 // Puts the layers back together around a new pigment.
-import ./color { Pixel, Rgb }
+import masks
+import ./color { Levels, Rgb }
+import ./curve
 import ./finish { Finish }
-import ./layers { Layers, SoftPixel, Spot }
+import ./layers { Edge, Layers, Lighting, Spot, edge_size }
 
 // Brightening faint highlights by more than this would turn noise into gloss.
 const max_highlight_gain: F32 = 3.0
@@ -41,18 +43,13 @@ pub fn Surface.new(layers: Layers, finish: Finish) -> Surface {
   }
 }
 
-// The light at one pixel: how much falls on the pigment, and how much white is reflected.
-pub data Lighting { diffuse: F32, white: F32 }
-
-pub inline fn Lighting.on(self, pigment: F32) -> F32 { pigment * @diffuse + @white }
-
 pub fn Surface.lighting(self, spot: Spot) -> Lighting {
   Spot { x, y, at } = spot
   @with_fleck(@mix(layer_row(@layers, y), at), x, y)
 }
 
 // The lighting of each pixel in a packed row.
-pub data LitRow { diffuse: List<F32>, white: List<F32> }
+pub data LitRow { diffuse: List<F32>, white: List<F32>, edges: [Edge] }
 
 pub simd fn Surface.light(self, y: Size) -> LitRow {
   row = layer_row(@layers, y)
@@ -73,7 +70,7 @@ pub simd fn Surface.light(self, y: Size) -> LitRow {
     }
   }
 
-  LitRow { diffuse, white }
+  LitRow { diffuse, white, edges: @layers.edges[y] }
 }
 
 inline fn Surface.mix(self, row: LayerRow, at: Size) -> Lighting {
@@ -115,37 +112,110 @@ inline fn fleck(x: u32, y: u32) -> F32 {
   if facing > 0.0 { facing * facing * facing } else { 0.0 }
 }
 
-// Returns a packed row of the swatch in this pigment.
-pub simd fn Surface.paint(self, y: Size, pigment: Rgb) -> List<Pixel> {
-  LitRow { diffuse, white } = @light(y)
-  whites = white[..diffuse.size]
-  var row = List.filled_by(diffuse.size, i => {
-    pigment.map(channel => Lighting { diffuse: diffuse[i], white: whites[i] }.on(channel)).pixel()
-  })
-
-  for soft in @layers.soft[y] {
-    row[soft.at] =
-      @paint_edge(soft, y, Lighting { diffuse: diffuse[soft.at], white: white[soft.at] }, pigment)
-  }
-
-  row
+// Sets `out` to this row in a pigment.
+pub fn LitRow.paint(self, pigment: Rgb, edit out: Levels) {
+  size = @diffuse.size
+  resize(edit out.red, size)
+  resize(edit out.green, size)
+  resize(edit out.blue, size)
+  paint_solid(@diffuse, @white, pigment.channels(), edit out.red, edit out.green, edit out.blue)
+  paint_edges(self, 0, pigment.red, edit out.red)
+  paint_edges(self, 1, pigment.green, edit out.green)
+  paint_edges(self, 2, pigment.blue, edit out.blue)
 }
 
-// A pixel on a soft edge is part lipstick and part backdrop. Blending the new color over it would
-// leave a fringe of the old one, so the old lipstick's share is taken out first.
-fn Surface.paint_edge(self, soft: SoftPixel, y: Size, lighting: Lighting, pigment: Rgb) -> Pixel {
-  share = F32(@layers.region.rows[y].coverage[soft.at]) / 255.0
-  photographed = Lighting {
-    diffuse: @layers.shading[y][soft.at] * @layers.texture[y][soft.at],
-    white: @layers.highlights[y][soft.at],
+fn resize(edit levels: List<u8>, size: Size) {
+  levels.truncate(size)
+  levels.grow_to(size, 0)
+}
+
+const lanes = 16
+
+simd fn paint_solid(
+  diffuse: [F32],
+  white: [F32],
+  pigment: [F32; 3],
+  edit red: [u8],
+  edit green: [u8],
+  edit blue: [u8],
+) {
+  require white.size == diffuse.size, diffuse.size % lanes == 0
+  require red.size == diffuse.size, green.size == diffuse.size, blue.size == diffuse.size
+
+  pieces = curve.pieces
+  scaled = [curve.scale * pigment[0], curve.scale * pigment[1], curve.scale * pigment[2]]
+  var at: Size = 0
+  while at + lanes <= diffuse.size {
+    var bases = [F32(0); lanes], levels = [[u32(0); lanes]; 3]
+    for k in 0..lanes { bases[k] = curve.place_of(white[at + k]) }
+    for channel in 0..3 {
+      for k in 0..lanes {
+        levels[channel][k] =
+          curve.estimate(pieces, scaled[channel].mul_add(diffuse[at + k], bases[k]))
+      }
+    }
+
+    for k in 0..lanes { red[at + k] = curve.byte(levels[0][k]) }
+    for k in 0..lanes { green[at + k] = curve.byte(levels[1][k]) }
+    for k in 0..lanes { blue[at + k] = curve.byte(levels[2][k]) }
+
+    sure = masks.bitmask_x16(k => {
+      curve.is_sure(levels[0][k]) & curve.is_sure(levels[1][k]) & curve.is_sure(levels[2][k])
+    })
+
+    if sure != 0xffff {
+      settle(levels[0], diffuse, white, at, pigment[0], edit red)
+      settle(levels[1], diffuse, white, at, pigment[1], edit green)
+      settle(levels[2], diffuse, white, at, pigment[2], edit blue)
+    }
+
+    at += lanes
+  }
+}
+
+// Paints these pixels the slow way, unless all their estimates are sure.
+inline fn settle(
+  estimates: [u32; lanes],
+  diffuse: [F32],
+  white: [F32],
+  at: Size,
+  pigment: F32,
+  edit out: [u8],
+) {
+  require at + lanes <= out.size, diffuse.size == out.size, white.size == out.size
+
+  if masks.bitmask_x16(k => curve.is_sure(estimates[k])) == 0xffff { return }
+  var bytes = [u8(0); lanes]
+  for k in 0..lanes {
+    bytes[k] =
+      color.to_byte(Lighting { diffuse: diffuse[at + k], white: white[at + k] }.on(pigment))
   }
 
-  // The mask is only an estimate, so what's left is held to what a backdrop could have given.
-  backdrop = Rgb.of(soft.pixel).zip(@layers.body, (seen, body) => {
-    (seen - share * photographed.on(body)).clamp(0.0, 1.0 - share)
-  })
+  for k in 0..lanes { out[at + k] = bytes[k] }
+}
 
-  pigment
-    .zip(backdrop, (channel, behind) => share * min(lighting.on(channel), 1.0) + behind)
-    .pixel()
+simd fn paint_edges(row: LitRow, channel: Int, pigment: F32, edit out: [u8]) {
+  require 0 <= channel < 3
+
+  pieces = curve.pieces
+  for edge in row.edges {
+    (diffuse, white) = (row.diffuse[edge.at..][..edge_size], row.white[edge.at..][..edge_size])
+    var lights = [F32(0); edge_size], levels = [u32(0); edge_size]
+    for k in 0..edge_size {
+      light = Lighting { diffuse: diffuse[k], white: white[k] }.on(pigment)
+      lights[k] =
+        edge.shares[k] * (if light < 1.0 { light } else { 1.0 }) + edge.backdrop[channel][k]
+    }
+
+    for k in 0..edge_size {
+      levels[k] = curve.estimate(pieces, curve.place_of(lights[k]))
+    }
+
+    edit bytes = out[edge.at..][..edge_size]
+    if masks.bitmask_x16(k => curve.is_sure(levels[k])) == 0xffff {
+      for k in 0..edge_size { bytes[k] = curve.byte(levels[k]) }
+    } else {
+      for k in 0..edge_size { bytes[k] = color.to_byte(lights[k]) }
+    }
+  }
 }

@@ -1,3 +1,4 @@
+import ./color { Pixel }
 import ./grid { Grid }
 import ./plain/layers as plain_layers { Swatch }
 import ./scene
@@ -7,7 +8,13 @@ const teal = color.opaque(0x10, 0x80, 0x90)
 fn painted(swatch: Swatch, finish: Finish, pigment: Pixel) -> Grid<Pixel> {
   separated = scene.separated(swatch)
   surface = Surface(separated, finish)
-  separated.region.unpack(separated.region.map_rows(y => surface.paint(y, Rgb.of(pigment))), 0)
+  rows = separated.region.map_rows(y => {
+    var levels = Levels {}
+    surface.light(y).paint(Rgb.of(pigment), edit levels)
+    levels.pixels()
+  })
+
+  separated.region.unpack(rows, 0)
 }
 
 fn worst_difference(first: Grid<Pixel>, second: Grid<Pixel>, y: Int) -> F64 {

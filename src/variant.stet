@@ -1,10 +1,11 @@
 // Makes one variant of the swatch, with its average color corrected toward a target.
 import math
-import ./color { Pixel, Rgb }
+import ./color { Levels, Pixel, Rgb }
 import ./finish { Finish }
 import ./grid { Grid }
-import ./layers { Layers }
-import ./rebuild { Lighting, Surface }
+import ./layers { Layers, Lighting }
+import ./rebuild { Surface }
+import ./tally { Tally }
 
 // A pigment may be a little brighter than white, to make up for its lit side clipping. Much more
 // would reach the target by clipping all the shading away, so such a shade is flagged instead.
@@ -17,19 +18,22 @@ const bisections = 16
 pub data Variant { pixels: Grid<Pixel>, average: Rgb }
 
 pub fn make(layers: Layers, target: Pixel, finish: Finish) -> Variant {
-  claim identical(result.average, average_color(layers, result.pixels))
-
   surface = Surface(layers, finish)
   sample = layers.sample.map(spot => surface.lighting(spot))
   pigment = Rgb.of(target).map(wanted => pigment_for(wanted, sample))
-  pixels = layers.region.unpack(layers.region.map_rows(y => surface.paint(y, pigment)), 0)
-  average = average_color(layers, pixels)
-  Variant { pixels, average }
+  var levels = Levels {}, measured = Tally(), rows = List<List<Pixel>>()
+  for y in 0..layers.region.height() {
+    surface.light(y).paint(pigment, edit levels)
+    measured.add(levels, layers.measured[y])
+    rows.push(levels.pixels())
+  }
+
+  Variant { pixels: layers.region.unpack(rows, 0), average: measured.mean() }
 }
 
 // Shading, sheen and clipping all move a channel's mean away from its pigment. But the mean never
 // falls as the pigment rises, so bisection finds the pigment that comes closest.
-fn pigment_for(wanted: F32, sample: [Lighting]) -> F32 {
+simd fn pigment_for(wanted: F32, sample: [Lighting]) -> F32 {
   var low = F32(0), high = max_pigment
   for _ in 0..bisections {
     middle = (low + high) / 2.0
@@ -38,23 +42,4 @@ fn pigment_for(wanted: F32, sample: [Lighting]) -> F32 {
   }
 
   high
-}
-
-// The mean in linear light, which is the color that the swatch blends to from a distance.
-fn average_color(layers: Layers, pixels: Grid<Pixel>) -> Rgb {
-  var red = 0.0, green = 0.0, blue = 0.0, count = 0
-  for y, row in pixels.rows {
-    for span in layers.region.rows[y].spans {
-      for x in span.left..span.right {
-        if not layers.measured[y][span.at + x - span.left] { continue }
-        light = Rgb.of(row[x])
-        red += F64(light.red)
-        green += F64(light.green)
-        blue += F64(light.blue)
-        count += 1
-      }
-    }
-  }
-
-  Rgb { red: F32(red), green: F32(green), blue: F32(blue) }.map(total => total / F32(count))
 }
