@@ -1,26 +1,52 @@
 // The Adler-32 checksum that ends a zlib stream (RFC 1950).
+import /src/dot
+
 const modulus = 65_521
 
-// Short enough that a block's weighted sum fits in a u32.
-const block_size = 4096
+// Short enough that each lane's sums over a block fit in an i32.
+const block_size = 1 << 16
+
+const ones: [i8; 64] = [1; 64]
+const falling: [i8; 64] = falling_weights()
+
+fn falling_weights() -> [i8; 64] {
+  var weights = [i8(0); 64]
+  for k in 0..64 { weights[k] = i8(64 - k) }
+  weights
+}
 
 pub type Checksum { low: Int, high: Int, size: Size }
 
+// `high` adds up every running total, so each byte counts once for each byte from it onward.
 pub simd fn of(bytes: [u8]) -> Checksum {
   var low = 1, high = 0
-  for block in bytes.chunks(block_size) {
-    // `high` adds up every running total, so each byte counts once for each byte from it onward.
-    var plain: u32 = 0, weighted: u32 = 0
-    for i, byte in block {
-      plain +%= u32(byte)
-      weighted +%= u32.wrap(block.size - i) *% u32(byte)
+  rest = bytes.last_items(bytes.size % 64)
+  for block in bytes[..bytes.size - rest.size].chunks(block_size) {
+    var plain = [i32(0); 16], earlier = [i32(0); 16], weighted = [i32(0); 16]
+    for group in 0..block.size / 64 {
+      var some_bytes = [u8(0); 64]
+      for k in 0..64 { some_bytes[k] = block[64 * group + k] }
+      for k in 0..16 { earlier[k] +%= plain[k] }
+      for k in 0..16 { plain[k] +%= dot.of(some_bytes, ones, k) }
+      for k in 0..16 { weighted[k] +%= dot.of(some_bytes, falling, k) }
     }
 
-    high = (high + low * block.size + weighted) % modulus
-    low = (low + plain) % modulus
+    high = (high + low * block.size + 64 * total(earlier) + total(weighted)) % modulus
+    low = (low + total(plain)) % modulus
   }
 
-  Checksum { low, high, size: bytes.size }
+  for byte in rest {
+    low += byte
+    high += low
+  }
+
+  Checksum { low: low % modulus, high: high % modulus, size: bytes.size }
+}
+
+inline fn total(lanes: [i32; 16]) -> Int {
+  var sum = 0
+  for k in 0..16 { sum += lanes[k] }
+  sum
 }
 
 // The checksum of these bytes followed by those of `next`.

@@ -30,16 +30,14 @@ pub data Code { bits: u16, size: CodeSize }
 
 // The canonical Huffman codes of these sizes, or none if there isn't room for them all.
 pub fn codes(sizes: [CodeSize]) -> List<Code>? {
-  var all = List.filled(sizes.size, Code { bits: 0, size: 0 }), next = 0
-  for wanted in 1..=15 {
-    next *= 2
-    for symbol, size in sizes {
-      if size != wanted { continue }
-      if next >= (1 << wanted) { return none }
-      all[symbol] = Code { bits: u16(next).reverse_bits() >> (16 - wanted), size }
-      next += 1
-    }
-  }
+  var counts = [0; 16], next = [0; 16]
+  for size in sizes { counts[size] += 1 }
+  for size in 2..16 { next[size] = 2 * (next[size - 1] + counts[size - 1]) }
+  if next[15] + counts[15] > (1 << 15) { return none }
 
-  all
+  sizes.map(size => {
+    if size == 0 { return Code { bits: 0, size } }
+    next[size] += 1
+    Code { bits: u16(next[size] - 1).reverse_bits() >> (16 - size), size }
+  })
 }

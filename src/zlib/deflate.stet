@@ -3,41 +3,174 @@
 //
 // A filtered photo is mostly noise, which has few repeats worth searching for. So the only matches
 // are runs of one byte, which cover a flat backdrop, and Huffman codes do the rest.
-import cursor/low_bits
 import ./adler { Checksum }
 import ./alphabet { Code, CodeSize }
+import ./huffman { total_weight }
+import ./literals { Bits, Codes }
 
 const symbol_count = 286
 const max_match = 258
 
-// Four codes of this size fit in a word, beside the 7 bits that may be waiting there.
-const max_code_size = 14
+// A sample has this many stretches of 64 bytes.
+const sample_stretches = 32
 
 pub const header: [u8; 2] = [0x78, 0x01]
 
 // An empty last block, and the checksum of all the segments' bytes.
 pub fn trailer(checksum: Checksum) -> List<u8> { concat([[3, 0], checksum.value().be_bytes()]) }
 
-pub fn segment(bytes: [u8]) -> List<u8> {
-  runs = find_runs(bytes)
-  sizes = code_sizes(count_symbols(bytes, runs))
-  codes = alphabet.codes(sizes) else panic("a Huffman tree's codes fit")
+const max_header_bytes = 200
 
-  // No byte takes more than 16 bits, and the rest takes under 200 bytes.
-  var out = BitWriter { bytes: List.filled(2 * bytes.size + 200, u8(0)) }, done = 0
-  out.put_block_header(sizes)
-  for run in runs {
-    out.put_literals(bytes[done..run.start], codes)
+// No byte takes more than 16 bits.
+pub fn room_for(size: Size) -> Size { max_header_bytes + 2 * size + literals.stretch }
+
+// A Huffman code, which can write any bytes, and is short for those that it was made for.
+pub type Coder {
+  codes: Codes,
+  block_header: List<u8>,
+  header_bits: Size,
+  sample_bits: Int?,  // what its sample took, or none if it was made from every byte, with its runs
+}
+
+pub fn Coder.new(bytes: [u8]) -> Coder {
+  sample = noisy_sample(bytes) else {
+    counts = count_symbols(bytes, find_runs(bytes))
+    total = counts.sum()
+    return Coder.of(counts.map(count => count * total_weight / total))
+  }
+
+  var coder = Coder.of(noise_weights(sample))
+  coder.sample_bits = coder.bits_for(sample)
+  coder
+}
+
+// Changes the code unless it still suits these bytes, since making one is slow.
+pub fn Coder.adapt(edit self, bytes: [u8]) {
+  if @sample_bits is some(usual)
+      and noisy_sample(bytes) is some(sample)
+      and (@bits_for(sample) - usual).abs() < usual / 10 {
+    return
+  }
+
+  self = Coder(bytes)
+}
+
+fn Coder.bits_for(self, sample: [u8]) -> Int { sample.sum(byte => Int(@codes.all[byte].size)) }
+
+// Returns none if the bytes are few, or have enough runs to be worth finding.
+fn noisy_sample(bytes: [u8]) -> List<u8>? {
+  if bytes.size < 4 * 64 * sample_stretches { return none }
+
+  var sample = List<u8>()
+  sample.reserve(64 * sample_stretches)
+  for i in 0..sample_stretches {
+    // Even gaps could put every stretch in the same columns of a picture.
+    gap = (bytes.size - 64) / sample_stretches
+    sample.extend(bytes[i * gap + i * 2_654_435_761 % gap..][..64])
+  }
+
+  if find_runs(sample).sum(run => run.length) > sample.size / 16 { return none }
+  sample
+}
+
+// Bytes near zero get codes of at most about 8 bits, even if they're rare, so that vectors can
+// write them.
+fn noise_weights(sample: [u8]) -> List<Int> {
+  var weights = List.filled(alphabet.end_of_block + 1, 0)
+  each_weight = total_weight / sample.size
+  for byte in sample { weights[byte] += each_weight }
+
+  // Two outliers are let go, and the tail that the sample missed is allowed for.
+  var reach = literals.reach, beyond = 0
+  while reach > 0 {
+    beyond += weights[reach] + weights[256 - reach]
+    if beyond > 2 * each_weight { break }
+    reach -= 1
+  }
+
+  reach = min(reach + 2, literals.reach)
+  for near in -reach..=reach {
+    weights[near & 255] = max(weights[near & 255], total_weight / 200)
+  }
+
+  weights
+}
+
+fn Coder.of(weights: [Int]) -> Coder {
+  sizes = huffman.code_sizes(weights)
+  var block_header = List.filled(max_header_bytes, u8(0)), bits = Bits {}
+  put_block_header(edit block_header, edit bits, sizes)
+  Coder { codes: Codes(sizes), block_header, header_bits: bits.position, sample_bits: none }
+}
+
+// Writes a segment at the start of `out`, and returns its size.
+pub fn Coder.put_segment(self, bytes: [u8], edit out: [u8]) -> Size {
+  require out.size >= room_for(bytes.size)
+
+  whole = @header_bits / 8
+  out[..whole].copy_from(@block_header[..whole])
+  var bits = Bits { position: @header_bits, partial: @block_header[whole] }, done = 0
+  for run in if @sample_bits is none { find_runs(bytes) } else { [] } {
+    @codes.put(bytes[done..run.start], edit out, edit bits)
     index = length_index[run.length]
-    out.put_code(codes[alphabet.first_length_symbol + index])
-    out.put(run.length - alphabet.lengths[index].base, alphabet.lengths[index].extra_bits)
-    out.put(0, 1)  // the distance, which is always 1
+    bits.put_code(edit out, @codes.all[alphabet.first_length_symbol + index])
+
+    // The last bit is the distance, which is always 1.
+    bits.put(
+      edit out,
+      run.length - alphabet.lengths[index].base,
+      alphabet.lengths[index].extra_bits + 1,
+    )
     done = run.start + run.length
   }
 
-  out.put_literals(bytes[done..], codes)
-  out.put_code(codes[alphabet.end_of_block])
-  out.finish()
+  @codes.put(bytes[done..], edit out, edit bits)
+  bits.put_code(edit out, @codes.all[alphabet.end_of_block])
+
+  // An empty stored block brings the segment to the end of a byte.
+  bits.put(edit out, 0, (bits.position + 3).round_up(8) - bits.position)
+  bits.put(edit out, 0xffff_0000, 32)
+  bits.position / 8
+}
+
+pub fn segment(bytes: [u8]) -> List<u8> {
+  var out = List.filled(room_for(bytes.size), u8(0))
+  out.truncate(Coder(bytes).put_segment(bytes, edit out))
+  out
+}
+
+// The code for sizes is always the same: a repeat is a 0, and a size is a 1 and four more bits.
+fn put_block_header(edit out: [u8], edit bits: Bits, sizes: [CodeSize]) {
+  bits.put(edit out, 0b100, 3)  // not the last block, and with codes of its own
+  bits.put(edit out, sizes.size - 257, 5)
+  bits.put(edit out, 0, 5)   // one distance code
+  bits.put(edit out, 15, 4)  // all 19 codes for sizes
+  for symbol in alphabet.size_order {
+    bits.put(edit out, if symbol < 16 { 5 } else if symbol == 16 { 1 } else { 0 }, 3)
+  }
+
+  var at = 0
+  while at < sizes.size {
+    repeats = if at == 0 {
+      0
+    } else {
+      sizes[at - 1..].common_prefix(sizes[at..].first_items(6)).size
+    }
+
+    if repeats >= 3 {
+      bits.put(edit out, (repeats - 3) << 1, 3)
+      at += repeats
+    } else {
+      put_size(edit out, edit bits, sizes[at])
+      at += 1
+    }
+  }
+
+  put_size(edit out, edit bits, 1)  // the distance code's
+}
+
+fn put_size(edit out: [u8], edit bits: Bits, size: CodeSize) {
+  bits.put(edit out, (size.reverse_bits() >> 3) | 1, 5)
 }
 
 // Bytes that repeat the one before `start`.
@@ -86,95 +219,4 @@ fn tally(bytes: [u8], edit tallies: [[Int; 256]; 4]) {
   }
 
   for byte in bytes.last_items(bytes.size % 4) { tallies[0][byte] += 1 }
-}
-
-// Huffman's sizes. While the tree is too deep, the counts are evened out and it's built again.
-fn code_sizes(counts: [Int]) -> List<CodeSize> {
-  var used = List.filled_by(counts.size, symbol => symbol).filter(symbol => counts[symbol] > 0)
-  used.sort_by(symbol => counts[symbol])
-  var weights = used.map(symbol => counts[symbol]), depths = leaf_depths(weights)
-  while depths.any(depth => depth > max_code_size) {
-    for edit weight in weights { weight = weight.ceil_div(2) }
-    depths = leaf_depths(weights)
-  }
-
-  var sizes = List<CodeSize>.filled(counts.size, 0)
-  for i, symbol in used { sizes[symbol] = u8(max(depths[i], 1)) }  // A lone symbol needs a bit too.
-  sizes
-}
-
-// `leaves` are rising weights. Branches are made in rising order too, so the lightest node that's
-// left is always the next leaf or the next branch.
-fn leaf_depths(leaves: [Int]) -> List<Int> {
-  node_count = 2 * leaves.size - 1
-  var weights = copy leaves, parents = List.filled(node_count, 0), leaf = 0, branch = leaves.size
-  for parent in leaves.size..node_count {
-    var weight = 0
-    for _ in 0..2 {
-      is_leaf = leaf < leaves.size and (branch == parent or weights[leaf] <= weights[branch])
-      child = if is_leaf { leaf } else { branch }
-      if is_leaf { leaf += 1 } else { branch += 1 }
-      parents[child] = parent
-      weight += weights[child]
-    }
-
-    weights.push(weight)
-  }
-
-  var depths = List.filled(node_count, 0)
-  for node in reverse 0..node_count - 1 { depths[node] = depths[parents[node]] + 1 }
-  depths.truncate(leaves.size)
-  depths
-}
-
-// `count` bits are waiting in `word`, to be written at `at`.
-type BitWriter { bytes: List<u8>, at: Int = 0, word: u64 = 0, count: Int = 0 }
-
-inline fn BitWriter.put(edit self, value: Int, size: Int) {
-  low_bits.add_bits(edit @word, edit @count, u64(value), size)
-  low_bits.flush_bytes(edit @bytes, edit @at, edit @word, edit @count)
-}
-
-inline fn BitWriter.put_code(edit self, code: Code) { @put(code.bits, code.size) }
-
-// Each code size is written in 4 plain bits. Compressing them would save under 100 bytes a segment.
-fn BitWriter.put_block_header(edit self, sizes: [CodeSize]) {
-  @put(0b100, 3)  // not the last block, and with codes of its own
-  @put(symbol_count - 257, 5)
-  @put(0, 5)   // one distance code
-  @put(15, 4)  // all 19 codes for sizes, of which the 3 for repeats aren't used
-  for i in 0..19 {
-    @put(if i < 3 { 0 } else { 4 }, 3)
-  }
-
-  for size in sizes { @put(size.reverse_bits() >> 4, 4) }
-  @put(0b1000, 4)  // The distance code has 1 bit.
-}
-
-fn BitWriter.put_literals(edit self, literals: [u8], codes: [Code]) {
-  require codes.size == symbol_count
-
-  // Local copies stay in registers.
-  var at = @at, word = @word, count = @count, done = 0
-  while done + 4 <= literals.size {
-    for i in 0..4 {
-      code = codes[literals[done + i]]
-      word |= u64(code.bits) <<% count
-      count += code.size
-    }
-
-    low_bits.flush_bytes(edit @bytes, edit at, edit word, edit count)
-    done += 4
-  }
-
-  (@at, @word, @count) = (at, word, count)
-  for byte in literals[done..] { @put_code(codes[byte]) }
-}
-
-// An empty stored block brings the segment to the end of a byte.
-fn BitWriter.finish(take self) -> List<u8> {
-  @put(0, 3)
-  @put(0, (8 - @count) % 8)
-  @put(0xffff_0000, 32)
-  copy @bytes[..@at]
 }
