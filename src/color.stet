@@ -51,12 +51,12 @@ pub fn unrounded_level(light: F64) -> F64 {
   level
 }
 
+pub inline fn Rgb.of_bytes(red: u8, green: u8, blue: u8) -> Rgb {
+  Rgb { red: light_of_byte[red], green: light_of_byte[green], blue: light_of_byte[blue] }
+}
+
 pub inline fn Rgb.of(pixel: Pixel) -> Rgb {
-  Rgb {
-    red: light_of_byte[pixel & 255],
-    green: light_of_byte[(pixel >> 8) & 255],
-    blue: light_of_byte[(pixel >> 16) & 255],
-  }
+  Rgb.of_bytes(u8.wrap(pixel), u8.wrap(pixel >> 8), u8.wrap(pixel >> 16))
 }
 
 pub inline fn Rgb.pixel(self) -> Pixel { opaque(to_byte(@red), to_byte(@green), to_byte(@blue)) }

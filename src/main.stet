@@ -75,11 +75,14 @@ fn protect_inputs(options: Options, output_names: [Text]) {
 // Outputs can be made again, so saves don't wait for the disk.
 fn save_variants(options: Options, product: Product, wanted: [Shade]) -> List<Outcome> {
   png = Encoder(product.photo)
+  plan = thumbnail.Plan(product.photo.pixels, product.mask.bounds, product.layers.region)
   cores.map(wanted, shade => {
-    made = variant.make(product.layers, shade.target, shade.finish)
+    var view = plan.start()
+    made =
+      variant.make(product.layers, shade.target, shade.finish, (y, levels) => view.add(y, levels))
     whole = product.with_swatch(made.pixels)
     io.save_with(options.output(shade.file_name()), durable: false, add => png.write(whole, add))
-    small = Picture { pixels: thumbnail.of(whole.pixels, product.mask.bounds) }
+    small = Picture { pixels: view.finish() }
     Outcome { shade, average: made.average, thumbnail: encoder.encode(small) }
   })
 }

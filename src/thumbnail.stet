@@ -1,42 +1,161 @@
-// A small view of the swatch and what's just around it, for the contact sheet.
-import ./color { Pixel, Rgb }
+// A small view of the swatch and what's just around it, for the contact sheet. It's made from a
+// variant's rows as they go by, and the cells that have no masked pixel are only worked out once.
+import parallel
+import ./color { Levels, Pixel, Rgb }
 import ./grid { Grid }
 import ./mask { Bounds }
+import ./region { Region, Span }
 
 const max_side = 360
 
 // A thumbnail's pixel averages at most this many of the photo's each way, so its cost is bounded.
 const max_taps = 4
 
-pub fn of(photo: Grid<Pixel>, swatch: Bounds) -> Grid<Pixel> {
-  margin = max(swatch.right - swatch.left, swatch.bottom - swatch.top) / 16
-  view = Bounds {
-    left: max(swatch.left - margin, 0),
-    top: max(swatch.top - margin, 0),
-    right: min(swatch.right + margin, photo.width),
-    bottom: min(swatch.bottom + margin, photo.height()),
-  }
+// `base` has the cells that no variant changes, and `scans` are in the order of their rows.
+pub type Plan { base: Grid<Pixel>, taps: Size, scans: List<Scan> }
 
-  (width, height) = (view.right - view.left, view.bottom - view.top)
-  scale = max(width, height).ceil_div(max_side)
-  grid.filled_by(width.ceil_div(scale), height.ceil_div(scale), (x, y) => {
-    (left, top) = (view.left + x * scale, view.top + y * scale)
-    (right, bottom) = (min(left + scale, view.right), min(top + scale, view.bottom))
-    average(photo, Bounds { left, top, right, bottom }, min(scale, max_taps))
+// What one row of the photo adds to some cells of a row of the thumbnail.
+data Scan {
+  y: Int,  // in the swatch, which it may be above or below
+  row: Size,
+  columns: List<Size>,
+  taps: List<Tap>,  // side by side, for each column
+  is_last: Bool,    // for this row of the thumbnail
+}
+
+// A pixel of the photo, with its place in a packed row if it's masked.
+data Tap { pixel: Pixel, at: u32 }
+
+const unmasked = u32.max_value()
+
+pub fn Plan.new(photo: Grid<Pixel>, swatch: Bounds, area: Region) -> Plan {
+  margin = max(swatch.right - swatch.left, swatch.bottom - swatch.top) / 16
+  (left, right) = (max(swatch.left - margin, 0), min(swatch.right + margin, photo.width))
+  (top, bottom) = (max(swatch.top - margin, 0), min(swatch.bottom + margin, photo.height()))
+  scale = max(right - left, bottom - top).ceil_div(max_side)
+  taps = min(scale, max_taps)
+  (xs, ys) = (tap_places(left, right, scale, taps), tap_places(top, bottom, scale, taps))
+
+  (rows, scans) = region.unzip(parallel.filled_by(ys.size / taps, row => {
+    whole = List.filled_by(taps, down => {
+      y = ys[row * taps + down]
+      spans = area.rows.get(y - swatch.top)?.spans else []
+      Scan {
+        y: y - swatch.top,
+        row,
+        columns: List.filled_by(xs.size / taps, column => column),
+        taps: taps_in(xs, spans, swatch.left, x => photo.at(x, y)),
+        is_last: down == taps - 1,
+      }
+    })
+
+    (unchanged_row(whole), changing_part(whole))
+  }))
+
+  Plan { base: Grid { width: xs.size / taps, rows }, taps, scans: scans.flatten() }
+}
+
+// The taps of each cell in turn, along one side.
+fn tap_places(start: Size, end: Size, scale: Size, taps: Size) -> List<Size> {
+  List.filled_by((end - start).ceil_div(scale) * taps, i => {
+    cell = start + i / taps * scale
+    cell + min(scale, end - cell) * (i % taps) / taps
   })
 }
 
-// Transparent pixels count as the sheet's white.
-fn average(photo: Grid<Pixel>, cell: Bounds, taps: Int) -> Pixel {
-  var total = Rgb { red: 0.0, green: 0.0, blue: 0.0 }
-  for down in 0..taps {
-    row = photo.rows[cell.top + (cell.bottom - cell.top) * down / taps]
-    for across in 0..taps {
-      pixel = row[cell.left + (cell.right - cell.left) * across / taps]
-      alpha = F32(pixel >> 24) / 255.0
-      total = total.zip(Rgb.of(pixel), (sum, light) => sum + alpha * light + (1.0 - alpha))
+fn taps_in(xs: [Size], spans: [Span], left: Size, pixel_at: fn(Size) -> Pixel) -> List<Tap> {
+  var next = 0
+  xs.map(x => {
+    while next < spans.size and left + spans[next].right <= x { next += 1 }
+    if spans.get(next) is some(span) and left + span.left <= x {
+      Tap { pixel: pixel_at(x), at: u32(span.at + x - left - span.left) }
+    } else {
+      Tap { pixel: pixel_at(x), at: unmasked }
     }
+  })
+}
+
+fn unchanged_row(scans: [Scan]) -> List<Pixel> {
+  var totals = List.filled(scans[0].columns.size, black)
+  for scan in scans { add_taps(edit totals, scan.taps, scans.size, Levels {}) }
+  means(totals, scans.size)
+}
+
+fn changing_part(scans: [Scan]) -> List<Scan> {
+  columns = scans[0].columns.filter(column => {
+    scans.any(scan => scan.taps.chunk(column, scans.size).any(tap => tap.at != unmasked))
+  })
+
+  scans.map(scan => {
+    var taps = List<Tap>()
+    for column in columns { taps.extend(scan.taps.chunk(column, scans.size)) }
+    Scan { y: scan.y, row: scan.row, columns, taps, is_last: scan.is_last }
+  })
+}
+
+const black = Rgb { red: 0.0, green: 0.0, blue: 0.0 }
+
+// Transparent pixels count as the sheet's white.
+fn add_taps(edit totals: [Rgb], taps: [Tap], count: Size, levels: Levels) {
+  (red, green, blue) =
+    (levels.red[..], levels.green[..levels.red.size], levels.blue[..levels.red.size])
+  for column, edit cell in totals {
+    var total = cell
+    for tap in taps.chunk(column, count) {
+      rgb = if tap.at < red.size {
+        Rgb.of_bytes(red[tap.at], green[tap.at], blue[tap.at])
+      } else {
+        Rgb.of(tap.pixel)
+      }
+
+      if tap.pixel >= color.alpha_bits {
+        total = total.zip(rgb, (sum, light) => sum + light)
+      } else {
+        alpha = F32(tap.pixel >> 24) / 255.0
+        total = total.zip(rgb, (sum, light) => sum + alpha * light + (1.0 - alpha))
+      }
+    }
+
+    cell = total
+  }
+}
+
+simd fn means(totals: [Rgb], taps: Size) -> List<Pixel> {
+  totals.map(total => total.map(sum => sum / F32(taps * taps)).pixel())
+}
+
+// `totals` are for the cells of the row that's under way, and `changed` has those of earlier rows.
+pub type Thumbnail {
+  plan: read Plan,
+  done: Size = 0,
+  totals: List<Rgb> = [],
+  changed: List<Pixel> = [],
+}
+
+pub fn Plan.start(self) -> Thumbnail { Thumbnail { plan: self } }
+
+// Each row of the swatch has to be added, in order.
+pub fn Thumbnail.add(edit self, y: Int, levels: Levels) {
+  while @plan.scans.get(@done) is some(scan) and scan.y <= y {
+    @totals.grow_to(scan.columns.size, black)
+    add_taps(edit @totals, scan.taps, @plan.taps, levels)
+    if scan.is_last {
+      @changed.extend(means(@totals, @plan.taps))
+      @totals.clear()
+    }
+
+    @done += 1
+  }
+}
+
+pub fn Thumbnail.finish(take self) -> Grid<Pixel> {
+  @add(Int.max_value(), Levels {})
+  var rows = copy @plan.base.rows, next = 0
+  for scan in @plan.scans {
+    if not scan.is_last { continue }
+    for i, column in scan.columns { rows[scan.row][column] = @changed[next + i] }
+    next += scan.columns.size
   }
 
-  total.map(sum => sum / F32(taps * taps)).pixel()
+  Grid { width: @plan.base.width, rows }
 }

@@ -17,7 +17,12 @@ const bisections = 16
 // `average` is measured on the finished bytes, away from highlights.
 pub data Variant { pixels: Grid<Pixel>, average: Rgb }
 
-pub fn make(layers: Layers, target: Pixel, finish: Finish) -> Variant {
+pub fn make(
+  layers: Layers,
+  target: Pixel,
+  finish: Finish,
+  see_row: fn(Size, Levels) = ignore,
+) -> Variant {
   surface = Surface(layers, finish)
   sample = layers.sample.map(spot => surface.lighting(spot))
   pigment = Rgb.of(target).map(wanted => pigment_for(wanted, sample))
@@ -25,11 +30,14 @@ pub fn make(layers: Layers, target: Pixel, finish: Finish) -> Variant {
   for y in 0..layers.region.height() {
     surface.light(y).paint(pigment, edit levels)
     measured.add(levels, layers.measured[y])
+    see_row(y, levels)
     rows.push(levels.pixels())
   }
 
   Variant { pixels: layers.region.unpack(rows, 0), average: measured.mean() }
 }
+
+pub fn ignore(_y: Size, _levels: Levels) {}
 
 // Shading, sheen and clipping all move a channel's mean away from its pigment. But the mean never
 // falls as the pigment rises, so bisection finds the pigment that comes closest.
