@@ -24,6 +24,10 @@ pub inline fn opaque(red: u8, green: u8, blue: u8) -> Pixel {
   u32(red) | (u32(green) << 8) | (u32(blue) << 16) | alpha_bits
 }
 
+pub inline fn with_alpha(pixel: Pixel, alpha: u8) -> Pixel {
+  (pixel & color_bits) | (u32(alpha) << 24)
+}
+
 pub fn hex(pixel: Pixel) -> Text { "#{(pixel.swap_bytes() >> 8).hex(6).upper_ascii()}" }
 
 // sRGB's curve is a straight line below this much light.
@@ -130,8 +134,3 @@ fn hue_weight(hue: F64) -> F64 {
 
 fn sine(degrees: F64) -> F64 { degrees.to_radians().sin() }
 fn cosine(degrees: F64) -> F64 { degrees.to_radians().cos() }
-
-pub simd fn Levels.pixels(self) -> List<Pixel> {
-  (green, blue) = (@green[..@red.size], @blue[..@red.size])
-  List.filled_by(@red.size, i => opaque(@red[i], green[i], blue[i]))
-}

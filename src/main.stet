@@ -5,15 +5,15 @@ import io
 import printf
 import system
 import ./flags { Limits }
+import ./grid { Grid }
 import ./layer_views { View }
 import ./png/decoder
-import ./png/encoder { Encoder }
+import ./png/encoder
 import ./png/picture { Picture }
-import ./product { Product }
+import ./product { Product, coverage_in }
 import ./report { Outcome, Report }
 import ./shades { Shade }
 import ./sheet
-import ./thumbnail
 import ./variant
 
 type Difference = F64 where it.is_finite() and it >= 0.0, "has to be 0 or more"
@@ -44,20 +44,25 @@ fn read_input(file: cli.File) -> List<u8> {
   io.read(file.path()) catch e { fail BadInput { message: e.unquoted() } }
 }
 
-fn read_picture(file: cli.File) -> Picture {
-  bytes = read_input(file)
-  decoder.decode(bytes) catch problem { fail bad_input(file, problem.message) }
-}
-
 fn read_shades(file: cli.File) -> List<Shade> {
   bytes = read_input(file)
   shades.parse(bytes) catch e { fail bad_input(file, e.reason) }
 }
 
+fn read_photo(file: cli.File) -> Picture {
+  bytes = read_input(file)
+  decoder.decode(bytes) catch problem { fail bad_input(file, problem.message) }
+}
+
+fn read_mask(file: cli.File) -> Grid<u8> {
+  bytes = read_input(file)
+  decoder.decode_with(bytes, coverage_in) catch problem { fail bad_input(file, problem.message) }
+}
+
 fn read_product(options: Options) -> Product {
-  photo = read_picture(options.photo)
-  mask = read_picture(options.mask)
-  Product(photo, mask.pixels) catch e { fail bad_input(options.mask, e.reason) }
+  photo = read_photo(options.photo)
+  mask = read_mask(options.mask)
+  Product(photo, mask) catch e { fail bad_input(options.mask, e.reason) }
 }
 
 fn Options.output(self, name: Str) -> Path { "{@out.path()}/{name}" }
@@ -74,16 +79,14 @@ fn protect_inputs(options: Options, output_names: [Text]) {
 
 // Outputs can be made again, so saves don't wait for the disk.
 fn save_variants(options: Options, product: Product, wanted: [Shade]) -> List<Outcome> {
-  png = Encoder(product.photo)
-  plan = thumbnail.Plan(product.photo.pixels, product.mask.bounds, product.layers.region)
   cores.map(wanted, shade => {
-    var view = plan.start()
-    made =
-      variant.make(product.layers, shade.target, shade.finish, (y, levels) => view.add(y, levels))
-    whole = product.with_swatch(made.pixels)
-    io.save_with(options.output(shade.file_name()), durable: false, add => png.write(whole, add))
-    small = Picture { pixels: view.finish() }
-    Outcome { shade, average: made.average, thumbnail: encoder.encode(small) }
+    var outcome: Outcome? = none
+    io.save_with(options.output(shade.file_name()), durable: false, add => {
+      made = variant.make(product, shade.target, shade.finish, add)
+      outcome = Outcome { shade, average: made.average, thumbnail: made.thumbnail }
+    })
+
+    outcome else panic("a save that succeeds has been filled")
   })
 }
 
@@ -91,8 +94,8 @@ fn run(options: Options) {
   wanted = read_shades(options.shades)
   product = read_product(options)
   views = View.all.filter(_ => options.layers)
-  pictures = wanted.map(shade => shade.file_name()) + views.map(view => view.file_name())
-  protect_inputs(options, pictures + [sheet.file_name])
+  names = wanted.map(shade => shade.file_name()) + views.map(view => view.file_name())
+  protect_inputs(options, names + [sheet.file_name])
 
   // The sheet goes first and comes back last, so a run that stops leaves none that's out of date.
   io.make_folders(options.out.path())

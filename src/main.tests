@@ -2,7 +2,7 @@
 import server/scenarios { CommandResult, read_file_bytes, run_command, write_file }
 import ./color { Pixel }
 import ./finish { Finish }
-import ./grid { Grid }
+import ./plain/pictures { Whole }
 import ./scene
 
 // A disc with a soft edge, and a hole in it.
@@ -15,7 +15,7 @@ fn coverage(x: Int, y: Int) -> u8 {
 }
 
 fn png_of(pixel: pure fn(Int, Int) -> Pixel) -> List<u8> {
-  encoder.encode(Picture { pixels: grid.filled_by(scene.side, scene.side, pixel) })
+  Whole { pixels: grid.filled_by(scene.side, scene.side, pixel) }.encode()
 }
 
 // The swatch on packaging of wild colors, which differ for each seed.
@@ -41,7 +41,7 @@ fn with_inputs(rows: Str, steps: fn()) {
 const usual = "photo.png mask.png shades.csv --out out"
 
 fn saved_pixels(path: Str) -> Grid<Pixel> {
-  decoder.decode(read_file_bytes(path) else panic("the file is missing")).pixels
+  pictures.decode(read_file_bytes(path) else panic("the file is missing")).pixels
 }
 
 test "the packaging stays the same, and has no effect on the swatch" (
@@ -102,7 +102,7 @@ test "a bad input is named, and nothing is written" with scenarios {
     write_file("mask.png", png_of((_, _) => color.opaque(0, 0, 0)))
     expect run_command(usual)
       == refused("mask.png: no part of it is white, so there's nothing to recolor")
-    write_file("mask.png", encoder.encode(Picture { pixels: Grid { width: 1, rows: [[0]] } }))
+    write_file("mask.png", Whole { pixels: Grid { width: 1, rows: [[0]] } }.encode())
     expect run_command(usual) == refused("mask.png: it's 1x1, but the photo is 40x40")
     write_file("shades.csv", "name,color,finish\n")
     expect run_command(usual) == refused("shades.csv: it has no shades")
@@ -175,8 +175,8 @@ test "a flat photo in another color space gets both cautions" with scenarios {
     expect run_command(usual).stderr == ""
 
     linear = picture.Chunk { kind: "gAMA", body: u32(100_000).be_bytes()[..] }
-    flat = Picture { pixels: grid.filled_by(40, 40, (_, _) => scene.red), appearance: [linear] }
-    write_file("photo.png", encoder.encode(flat))
+    flat = Whole { pixels: grid.filled_by(40, 40, (_, _) => scene.red), appearance: [linear] }
+    write_file("photo.png", flat.encode())
     for text in [run_command(usual).stderr, saved_sheet()] {
       expect text.contains("in sRGB") and text.contains("no highlights")
     }

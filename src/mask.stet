@@ -1,8 +1,9 @@
 // The mask, and the only two ways across it: `cut` takes the swatch out of a photo, and `paste`
 // puts a recolored one back. Recoloring only ever sees what was cut.
 import parallel
-import ./color { Pixel }
+import ./color { Levels, Pixel }
 import ./grid { Grid }
+import ./png/picture { Form, Picture }
 import ./region { Packed, Region, Row }
 
 // A pixel with this much coverage is all lipstick. It's a little under 255, since masks from
@@ -65,73 +66,86 @@ fn bounds_of(coverage: Grid<u8>) -> Bounds {
   bounds
 }
 
-pub fn Mask.cut(self, photo: Grid<Pixel>) -> Swatch {
-  require photo.is_size_of(@coverage)
+pub fn Mask.cut(self, photo: Picture) -> Swatch {
+  require photo.form.width == @coverage.width, photo.form.height == @coverage.height()
 
   Bounds { left, top, right, bottom } = @bounds
   rows = parallel.filled_by(bottom - top, y => Row.of(@coverage.rows[top + y][left..right]))
-  pixels = parallel.filled_by(rows.size, y => rows[y].pack(photo.rows[top + y][left..right], 0))
+  pixels = parallel.filled_by(
+    rows.size,
+    y => cut_row(photo.form, photo.lines.line(top + y), rows[y], left),
+  )
   Swatch { region: Region { width: right - left, rows }, pixels }
 }
 
-// Two photos that differ only outside the mask have the same swatch.
-pub proof fn outside_never_bleeds_in(mask: Mask, first: Grid<Pixel>, second: Grid<Pixel>) {
-  require first.is_size_of(mask.coverage), second.is_size_of(mask.coverage)
-  require every y in 0..first.height() {
-    every x in 0..first.width {
-      if mask.coverage.at(x, y) != 0 { first.at(x, y) == second.at(x, y) }
-    }
+// The row's spans are counted from the line's pixel `left`.
+fn cut_row(form: Form, line: [u8], row: Row, left: Size) -> List<Pixel> {
+  var pixels = List.filled(row.coverage.size, Pixel(0))
+  for span in row.spans {
+    cut_span(
+      form,
+      line[(left + span.left) * form.pixel_size()..(left + span.right) * form.pixel_size()],
+      edit pixels[span.at..][..span.size()],
+    )
   }
 
-  tested claim mask.cut(first) == mask.cut(second)
+  pixels
 }
 
-// Returns the photo with the colors of `tile`, which is the size of the swatch, inside the mask.
-pub fn Mask.paste(self, photo: Grid<Pixel>, tile: Grid<Pixel>) -> Grid<Pixel> {
-  require photo.is_size_of(@coverage)
-  require tile.width == @bounds.right - @bounds.left, tile.height() == @bounds.bottom - @bounds.top
+simd fn cut_span(form: Form, bytes: [u8], edit pixels: [Pixel]) {
+  require bytes.size == pixels.size * form.pixel_size()
 
-  claim result.is_size_of(photo)
-  claim every y in 0..photo.height() {
-    every x in 0..photo.width {
-      if @coverage.at(x, y) == 0 {
-        result.at(x, y) == photo.at(x, y)
-      } else {
-        result.at(x, y) == recolored(photo.at(x, y), tile.at(x - @bounds.left, y - @bounds.top))
-      }
+  if form.pixel_size() == 3 {
+    for x in 0..pixels.size {
+      pixels[x] = color.opaque(bytes[3 * x], bytes[3 * x + 1], bytes[3 * x + 2])
     }
+  } else {
+    for x in 0..pixels.size { pixels[x] = form.pixel(bytes, x) }
   }
-
-  grid.from_rows(photo.width, photo.height(), y => {
-    if @bounds.top <= y < @bounds.bottom {
-      paste_row(photo.rows[y], @coverage.rows[y], tile.rows[y - @bounds.top], @bounds.left)
-    } else {
-      copy photo.rows[y]
-    }
-  })
 }
 
-simd fn paste_row(photo: [Pixel], coverage: [u8], tile: [Pixel], left: Size) -> List<Pixel> {
-  require coverage.size == photo.size, left + tile.size <= photo.size
-
-  claim result.size == photo.size
-  claim every x in 0..photo.size {
-    if coverage[x] == 0 {
-      result[x] == photo[x]
-    } else if left <= x < left + tile.size {
-      result[x] == recolored(photo[x], tile[x - left])
-    }
+// Gives the row's masked pixels the colors of `levels`, which is packed. They keep their alpha.
+pub fn paste_row(form: Form, edit line: [u8], row: Row, left: Size, levels: Levels) {
+  step = form.pixel_size()
+  for span in row.spans {
+    (start, end) = (span.at, span.at + span.size())
+    paste_span(
+      form,
+      edit line[(left + span.left) * step..(left + span.right) * step],
+      levels.red[start..end],
+      levels.green[start..end],
+      levels.blue[start..end],
+    )
   }
-
-  var row = copy photo
-  for x in left..left + tile.size {
-    row[x] = if coverage[x] == 0 { photo[x] } else { recolored(photo[x], tile[x - left]) }
-  }
-
-  row
 }
 
-// A recolored pixel keeps its own alpha.
-inline fn recolored(pixel: Pixel, paint: Pixel) -> Pixel {
-  (paint & color.color_bits) | (pixel & color.alpha_bits)
+simd fn paste_span(form: Form, edit bytes: [u8], red: [u8], green: [u8], blue: [u8]) {
+  require bytes.size == red.size * form.pixel_size(), green.size == red.size, blue.size == red.size
+
+  match form.pixel_size() {
+    3 => weave(edit bytes, red, green, blue, 3, 1)
+    4 => weave(edit bytes, red, green, blue, 4, 1)
+    6 => weave(edit bytes, red, green, blue, 6, 2)
+    else => weave(edit bytes, red, green, blue, 8, 2)
+  }
+}
+
+// A byte is widened to 16 bits by repeating it. The loop is only vectorized for constant sizes.
+inline fn weave(
+  edit bytes: [u8],
+  red: [u8],
+  green: [u8],
+  blue: [u8],
+  step: Size,
+  sample_size: Size,
+) {
+  require bytes.size == red.size * step, green.size == red.size, blue.size == red.size
+
+  for x in 0..red.size {
+    for half in 0..sample_size {
+      bytes[step * x + half] = red[x]
+      bytes[step * x + sample_size + half] = green[x]
+      bytes[step * x + 2 * sample_size + half] = blue[x]
+    }
+  }
 }

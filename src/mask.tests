@@ -1,4 +1,5 @@
 import random
+import ./plain/pictures { Whole }
 
 table Cover | coverage: u8 {
   outside   | 0
@@ -19,22 +20,44 @@ test "a paste changes the color of each masked pixel, and nothing else" (
   marks: List<(Column, Line, Cover)>,
   solid: (Column, Line),
   seed: u8,
+  has_alpha: Bool,
+  is_deep: Bool,
 ) {
   var rows = List.filled(7, List.filled(19, u8(0)))
   for (x, y, cover) in marks { rows[y][x] = cover.coverage }
   rows[solid.1][solid.0] = 255
   mask = Mask(Grid { width: 19, rows })
-  photo = noise(seed)
+  photo = Whole {
+    pixels: noise(seed),
+    low_bytes: if is_deep { noise(~seed) } else { none },
+    has_alpha,
+  }.picture()
 
   swatch = mask.cut(photo)
-  pasted = mask.paste(photo, swatch.region.unpack(swatch.pixels, 0).map(pixel => ~pixel))
-  expect pasted
-    == photo.zip(mask.coverage, (pixel, c) => if c > 0 { pixel ^ 0xff_ffff } else { pixel })
+  var lines = List.filled_by(7, y => copy photo.lines.line(y))
+  for y, row in swatch.region.rows {
+    levels = pictures.levels_of(swatch.pixels[y].map(pixel => ~pixel))
+    paste_row(photo.form, edit lines[mask.bounds.top + y], row, mask.bounds.left, levels)
+  }
+
+  (step, sample) = (photo.form.pixel_size(), photo.form.sample_size())
+  for y, line in lines {
+    before = photo.lines.line(y)
+    for i, byte in line {
+      is_recolored = rows[y][i / step] > 0 and i % step < 3 * sample
+      expect byte == if is_recolored { ~before[i - i % sample] } else { before[i] }
+    }
+  }
 }
 
 test "a swatch is the mask's rectangle, without what's outside the mask" {
   mask = Mask(Grid { width: 3, rows: [[0, 0, 0], [0, 255, 0], [0, 9, 255]] })
-  swatch = mask.cut(Grid { width: 3, rows: [[1, 2, 3], [4, 5, 6], [7, 8, 9]] })
+  swatch = mask.cut(
+    Whole {
+      pixels: Grid { width: 3, rows: [[1, 2, 3], [4, 5, 6], [7, 8, 9]] },
+      has_alpha: true,
+    }.picture()
+  )
   expect swatch.region.unpack(swatch.pixels, 0).rows == [[5, 0], [8, 9]]
   expect swatch.region.unpack(swatch.region.rows.map(row => copy row.coverage), 0).rows
     == [[255, 0], [9, 255]]

@@ -1,49 +1,103 @@
 // A product photo with its mask: all that the variants have in common.
-import ./color { Pixel }
+import ./color { Levels }
 import ./grid { Grid }
 import ./layers { Layers }
-import ./mask { Mask }
-import ./png/picture { Picture }
+import ./mask { Bounds, Mask, Swatch }
+import ./png/picture { Form, Picture }
 import ./png/profile
+import ./png/template { Template }
+import ./ranges { Range }
+import ./region
+import ./thumbnail { Plan }
 
+// The photo itself isn't kept.
 pub type Product {
-  pub readonly photo: Picture,
-  pub readonly mask: Mask,
+  pub readonly template: Template,
+  pub readonly thumbnail: Plan,
+  pub readonly bounds: Bounds,
   pub readonly layers: Layers,
+  is_srgb: Bool,
 }
 
 pub data BadMask { reason: Text }
 
-pub fn Product.new(take photo: Picture, drawn_mask: Grid<Pixel>) -> Product {
-  if not drawn_mask.is_size_of(photo.pixels) {
+// `drawn_mask` has the `coverage_in` each line of the mask's file.
+pub fn Product.new(take photo: Picture, take drawn_mask: Grid<u8>) -> Product {
+  Form { width, height, .. } = photo.form
+  if drawn_mask.width != width or drawn_mask.height() != height {
     fail BadMask {
-      reason: "it's {dimensions(drawn_mask)}, but the photo is {dimensions(photo.pixels)}",
+      reason: "it's {drawn_mask.width}x{drawn_mask.height()}, but the photo is {width}x{height}",
     }
   }
 
-  region = Mask(drawn_mask.zip(photo.pixels, coverage)) catch _ {
+  is_srgb = profile.is_srgb(photo.appearance)
+  (bounds, swatch) = cut(photo, drawn_mask)
+  (shared, plan) = prepare(photo, bounds, swatch.region)
+  Product { template: shared, thumbnail: plan, bounds, layers: layers.separate(swatch), is_srgb }
+}
+
+fn cut(photo: Picture, take drawn_mask: Grid<u8>) -> (Bounds, Swatch) {
+  var rows = take drawn_mask.rows
+  if photo.form.has_alpha {
+    rows.parallel_each(
+      (y, edit row) => leave_out_transparent(edit row, photo.form, photo.lines.line(y))
+    )
+  }
+
+  area = Mask(Grid { width: photo.form.width, rows }) catch _ {
     fail BadMask { reason: "no part of it is white, so there's nothing to recolor" }
   }
 
-  separated = layers.separate(region.cut(photo.pixels))
-  Product { photo, mask: region, layers: separated }
+  (area.bounds, area.cut(photo))
 }
 
-fn dimensions(pixels: Grid<Pixel>) -> Text { "{pixels.width}x{pixels.height()}" }
+// This is the last use of the photo, so its memory is free for the layers.
+fn prepare(take photo: Picture, bounds: Bounds, area: region.Region) -> (Template, Plan) {
+  shared = Template(photo, y => {
+    row = area.rows.get(y - bounds.top) else return []
+    row.spans.map(span => Range { start: bounds.left + span.left, end: bounds.left + span.right })
+  })
 
-// White is inside the mask, and black or transparent is outside. So is a transparent pixel of the
-// photo, whose hidden color would otherwise count toward the average.
-inline fn coverage(drawn: Pixel, photo: Pixel) -> u8 {
-  claim if drawn % 0x100_0000 == 0 or drawn < 0x100_0000 { result == 0 }
+  (shared, Plan(photo, bounds, area))
+}
 
-  brightness = max(drawn & 255, max((drawn >> 8) & 255, (drawn >> 16) & 255))
-  if (photo >> 24) == 0 { 0 } else { u8(brightness * (drawn >> 24) / 255) }
+pub simd fn coverage_in(form: Form, line: [u8]) -> List<u8> {
+  match form.pixel_size() {
+    3 => List.filled_by(
+      line.size / 3,
+      x => coverage(line[3 * x], line[3 * x + 1], line[3 * x + 2], 255),
+    )
+    4 => List.filled_by(
+      line.size / 4,
+      x => coverage(line[4 * x], line[4 * x + 1], line[4 * x + 2], line[4 * x + 3]),
+    )
+    else => List.filled_by(form.width, x => {
+      [red, green, blue, alpha] = form.pixel(line, x).le_bytes()
+      coverage(red, green, blue, alpha)
+    })
+  }
+}
+
+// White is inside the mask, and black or transparent is outside.
+inline fn coverage(red: u8, green: u8, blue: u8, alpha: u8) -> u8 {
+  claim if (red == 0 and green == 0 and blue == 0) or alpha == 0 { result == 0 }
+
+  brightness = max(red, max(green, blue))
+  if alpha == 255 { brightness } else { u8(u16(brightness) * u16(alpha) / 255) }
+}
+
+// A transparent pixel of the photo is outside too, or its hidden color would count toward the
+// average.
+fn leave_out_transparent(edit row: [u8], form: Form, line: [u8]) {
+  for x, edit covered in row {
+    if covered > 0 and (form.pixel(line, x) >> 24) == 0 { covered = 0 }
+  }
 }
 
 // What the user should know about this photo before trusting any of its variants.
 pub fn Product.cautions(self) -> List<Text> {
   var cautions = List<Text>()
-  if not profile.is_srgb(@photo.appearance) {
+  if not @is_srgb {
     cautions.push("The photo isn't in sRGB, so no shade will show as its target. Convert it first.")
   }
 
@@ -54,13 +108,7 @@ pub fn Product.cautions(self) -> List<Text> {
   cautions
 }
 
-// The whole photo, with `swatch` in place of its own.
-pub fn Product.with_swatch(self, swatch: Grid<Pixel>) -> Picture {
-  Picture {
-    pixels: @mask.paste(@photo.pixels, swatch),
-    // A byte is widened to 16 bits by repeating it.
-    low_bytes: @photo.low_bytes.map(low => @mask.paste(low, swatch)),
-    has_alpha: @photo.has_alpha,
-    appearance: @photo.appearance,
-  }
+// Pastes row `y` of a swatch into its line of a picture that's as wide as the photo.
+pub fn Product.paste(self, y: Size, levels: Levels, form: Form, edit line: [u8]) {
+  mask.paste_row(form, edit line, @layers.region.rows[y], @bounds.left, levels)
 }

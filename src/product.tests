@@ -1,16 +1,37 @@
-expect coverage(0xffff_ffff, 0xff00_0000) == 255
-expect coverage(0xff80_8080, 0xff00_0000) == 128 and coverage(0x80ff_ffff, 0xff00_0000) == 128
-expect coverage(0xffff_ffff, 0x00ff_ffff) == 0
+import ./color { Pixel }
+import ./plain/pictures { Whole }
+
+expect coverage(255, 255, 255, 255) == 255
+expect coverage(128, 128, 128, 255) == 128 and coverage(255, 255, 255, 128) == 128
+
+test "a mask of any form gives its brightest channel times its alpha" {
+  pixels: Grid<Pixel> = Grid { width: 3, rows: [[0x80ff_0000, 0xff00_1020, 0x0000_ff00]] }
+  has_alpha = each(false, true)
+  drawn = Whole {
+    pixels,
+    has_alpha,
+    low_bytes: if each(false, true) { pixels.map(pixel => ~pixel) } else { none },
+  }.picture()
+
+  expect coverage_in(drawn.form, drawn.lines.line(0))
+    == if has_alpha { [128, 32, 0] } else { [255, 32, 255] }
+}
+
+test "a transparent pixel of the photo is outside the mask" {
+  photo = Whole { pixels: Grid { width: 2, rows: [[0x00ff_ffff, 0x0104_0506]] }, has_alpha: true }
+  expect Product(photo.picture(), Grid { width: 2, rows: [[255, 255]] }).bounds.left == 1
+}
 
 test "a 16-bit photo keeps its low bytes outside the mask, and its alpha inside" {
-  photo = Picture {
+  photo = Whole {
     pixels: Grid { width: 2, rows: [[0x8001_0203, 0x9004_0506]] },
     low_bytes: Grid { width: 2, rows: [[0x1112_1314, 0x2122_2324]] },
     has_alpha: true,
-  }
+  }.picture()
 
-  product = Product(photo, Grid { width: 2, rows: [[0xff00_0000, 0xffff_ffff]] })
-  recolored = product.with_swatch(Grid { width: 1, rows: [[0xffaa_bbcc]] })
-  expect recolored.pixels.rows == [[0x8001_0203, 0x90aa_bbcc]]
-  expect recolored.low_bytes is some(low) and low.rows == [[0x1112_1314, 0x21aa_bbcc]]
+  product = Product(photo, Grid { width: 2, rows: [[0, 255]] })
+  var line = copy photo.lines.line(0)
+  product.paste(0, pictures.levels_of([0xffaa_bbcc]), photo.form, edit line)
+  expect line[..8] == photo.lines.line(0)[..8]
+  expect line[8..] == [0xcc, 0xcc, 0xbb, 0xbb, 0xaa, 0xaa, 0x90, 0x21]
 }

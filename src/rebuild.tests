@@ -1,6 +1,7 @@
 import ./color { Pixel }
 import ./grid { Grid }
 import ./plain/layers as plain_layers { Swatch }
+import ./plain/pictures
 import ./scene
 
 const teal = color.opaque(0x10, 0x80, 0x90)
@@ -11,7 +12,7 @@ fn painted(swatch: Swatch, finish: Finish, pigment: Pixel) -> Grid<Pixel> {
   rows = separated.region.map_rows(y => {
     var levels = Levels {}
     surface.light(y).paint(Rgb.of(pigment), edit levels)
-    levels.pixels()
+    pictures.pixels_of(levels)
   })
 
   separated.region.unpack(rows, 0)

@@ -5,6 +5,7 @@ import ./grid { Grid }
 import ./layers { Layers }
 import ./mask { Mask }
 import ./plain/layers as plain_layers { Swatch }
+import ./plain/pictures { Whole }
 import ./region { Region, Row }
 
 pub const side = 40
@@ -53,7 +54,9 @@ pub fn region_of(coverage: Grid<u8>) -> Region {
 }
 
 pub fn separated(whole: Swatch) -> Layers {
-  layers.separate(Mask(whole.coverage).cut(whole.pixels))
+  layers.separate(
+    Mask(whole.coverage).cut(Whole { pixels: whole.pixels, has_alpha: true }.picture())
+  )
 }
 
 // A noisy swatch with highlights, under a mask of blots with soft edges and holes. The mask touches

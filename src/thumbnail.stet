@@ -4,6 +4,8 @@ import parallel
 import ./color { Levels, Pixel, Rgb }
 import ./grid { Grid }
 import ./mask { Bounds }
+import ./png/lines { Lines }
+import ./png/picture { Form, Picture }
 import ./region { Region, Span }
 
 const max_side = 360
@@ -28,10 +30,10 @@ data Tap { pixel: Pixel, at: u32 }
 
 const unmasked = u32.max_value()
 
-pub fn Plan.new(photo: Grid<Pixel>, swatch: Bounds, area: Region) -> Plan {
+pub fn Plan.new(photo: Picture, swatch: Bounds, area: Region) -> Plan {
   margin = max(swatch.right - swatch.left, swatch.bottom - swatch.top) / 16
-  (left, right) = (max(swatch.left - margin, 0), min(swatch.right + margin, photo.width))
-  (top, bottom) = (max(swatch.top - margin, 0), min(swatch.bottom + margin, photo.height()))
+  (left, right) = (max(swatch.left - margin, 0), min(swatch.right + margin, photo.form.width))
+  (top, bottom) = (max(swatch.top - margin, 0), min(swatch.bottom + margin, photo.form.height))
   scale = max(right - left, bottom - top).ceil_div(max_side)
   taps = min(scale, max_taps)
   (xs, ys) = (tap_places(left, right, scale, taps), tap_places(top, bottom, scale, taps))
@@ -40,11 +42,12 @@ pub fn Plan.new(photo: Grid<Pixel>, swatch: Bounds, area: Region) -> Plan {
     whole = List.filled_by(taps, down => {
       y = ys[row * taps + down]
       spans = area.rows.get(y - swatch.top)?.spans else []
+      line = photo.lines.line(y)
       Scan {
         y: y - swatch.top,
         row,
         columns: List.filled_by(xs.size / taps, column => column),
-        taps: taps_in(xs, spans, swatch.left, x => photo.at(x, y)),
+        taps: taps_in(xs, spans, swatch.left, x => photo.form.pixel(line, x)),
         is_last: down == taps - 1,
       }
     })
@@ -148,7 +151,7 @@ pub fn Thumbnail.add(edit self, y: Int, levels: Levels) {
   }
 }
 
-pub fn Thumbnail.finish(take self) -> Grid<Pixel> {
+pub fn Thumbnail.finish(take self) -> Picture {
   @add(Int.max_value(), Levels {})
   var rows = copy @plan.base.rows, next = 0
   for scan in @plan.scans {
@@ -157,5 +160,15 @@ pub fn Thumbnail.finish(take self) -> Grid<Pixel> {
     next += scan.columns.size
   }
 
-  Grid { width: @plan.base.width, rows }
+  form = Form { width: @plan.base.width, height: rows.size }
+  Picture { form, lines: Lines.of(form.line_size(), rows.map(row => bytes_of(row))) }
+}
+
+simd fn bytes_of(row: [Pixel]) -> List<u8> {
+  var bytes = List.filled(3 * row.size, u8(0))
+  for x, pixel in row {
+    for channel in 0..3 { bytes[3 * x + channel] = u8.wrap(pixel >> (8 * channel)) }
+  }
+
+  bytes
 }

@@ -1,21 +1,15 @@
 import random
 import ./mask { Mask }
+import ./plain/pictures { Whole }
 import ./plain/thumbnail as plain
 
 // The thumbnail of `painted`, given a photo that's the same outside the mask.
 fn streamed(photo: Grid<Pixel>, painted: Grid<Pixel>, area: Mask) -> Grid<Pixel> {
-  swatch = area.cut(painted)
-  plan = Plan(photo, area.bounds, swatch.region)
+  swatch = area.cut(Whole { pixels: painted, has_alpha: true }.picture())
+  plan = Plan(Whole { pixels: photo, has_alpha: true }.picture(), area.bounds, swatch.region)
   var thumbnail = plan.start()
-  for y, row in swatch.pixels {
-    thumbnail.add(y, Levels {
-      red: row.map(pixel => u8.wrap(pixel)),
-      green: row.map(pixel => u8.wrap(pixel >> 8)),
-      blue: row.map(pixel => u8.wrap(pixel >> 16)),
-    })
-  }
-
-  thumbnail.finish()
+  for y, row in swatch.pixels { thumbnail.add(y, pictures.levels_of(row)) }
+  pictures.of(thumbnail.finish()).pixels
 }
 
 fn of(photo: Grid<Pixel>, swatch: Bounds) -> Grid<Pixel> {

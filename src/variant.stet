@@ -2,8 +2,9 @@
 import math
 import ./color { Levels, Pixel, Rgb }
 import ./finish { Finish }
-import ./grid { Grid }
-import ./layers { Layers, Lighting }
+import ./layers { Lighting }
+import ./png/encoder { Encoder }
+import ./product { Product }
 import ./rebuild { Surface }
 import ./tally { Tally }
 
@@ -14,30 +15,31 @@ const max_pigment: F32 = 1.15
 // Enough to find a pigment to well within the darkest step of a byte.
 const bisections = 16
 
-// `average` is measured on the finished bytes, away from highlights.
-pub data Variant { pixels: Grid<Pixel>, average: Rgb }
+// `average` is measured on the finished bytes, away from highlights. `thumbnail` is a PNG file.
+pub data Variant { average: Rgb, thumbnail: List<u8> }
 
-pub fn make(
-  layers: Layers,
-  target: Pixel,
-  finish: Finish,
-  see_row: fn(Size, Levels) = ignore,
-) -> Variant {
-  surface = Surface(layers, finish)
-  sample = layers.sample.map(spot => surface.lighting(spot))
+// Passes `add` the pieces of the variant's PNG file.
+pub fn make<E>(product: Product, target: Pixel, finish: Finish, add: fn([u8]) fails E) -> Variant {
+  surface = Surface(product.layers, finish)
+  sample = product.layers.sample.map(spot => surface.lighting(spot))
   pigment = Rgb.of(target).map(wanted => pigment_for(wanted, sample))
-  var levels = Levels {}, measured = Tally(), rows = List<List<Pixel>>()
-  for y in 0..layers.region.height() {
-    surface.light(y).paint(pigment, edit levels)
-    measured.add(levels, layers.measured[y])
-    see_row(y, levels)
-    rows.push(levels.pixels())
+
+  var file = Encoder(product.template), measured = Tally(), small = product.thumbnail.start()
+  var levels = Levels {}, scratch = List<u8>()
+  for band in product.template.bands {
+    file.write_band(band, edit scratch, (photo_y, edit line) => {
+      if not (product.bounds.top <= photo_y < product.bounds.bottom) { return }
+      y = photo_y - product.bounds.top
+      surface.light(y).paint(pigment, edit levels)
+      measured.add(levels, product.layers.measured[y])
+      small.add(y, levels)
+      product.paste(y, levels, product.template.form, edit line)
+    }, add)
   }
 
-  Variant { pixels: layers.region.unpack(rows, 0), average: measured.mean() }
+  file.finish(add)
+  Variant { average: measured.mean(), thumbnail: encoder.encode(small.finish()) }
 }
-
-pub fn ignore(_y: Size, _levels: Levels) {}
 
 // Shading, sheen and clipping all move a channel's mean away from its pigment. But the mean never
 // falls as the pigment rises, so bisection finds the pigment that comes closest.

@@ -1,9 +1,20 @@
+import ./grid { Grid }
+import ./mask { Bounds }
 import ./plain/layers as plain_layers { Swatch }
+import ./plain/pictures { Whole }
+import ./plain/thumbnail as plain_thumbnail
 import ./plain/variant as plain
 import ./scene
 
+fn painted(swatch: Swatch, target: Pixel, finish: Finish) -> plain.Variant {
+  var file = List<u8>()
+  product = Product(Whole { pixels: swatch.pixels }.picture(), swatch.coverage)
+  made = make(product, target, finish, piece => file.extend(piece))
+  plain.Variant { pixels: pictures.decode(file).pixels, average: made.average }
+}
+
 fn miss(target: Pixel, finish: Finish) -> F64 {
-  made = make(scene.separated(scene.swatch(scene.red)), target, finish)
+  made = painted(scene.swatch(scene.red), target, finish)
   made.average.lab().difference(Rgb.of(target).lab())
 }
 
@@ -15,7 +26,7 @@ test "lipstick colors are met closely in every finish" {
 
 test "a color that's too bright is missed, and keeps its shading" {
   yellow = color.opaque(255, 255, 0)
-  made = make(scene.separated(scene.swatch(scene.red)), yellow, :original)
+  made = painted(scene.swatch(scene.red), yellow, :original)
   expect Rgb.of(made.pixels.at(0, 30)).red < 0.8
   expect miss(yellow, :original) > 1.0
 }
@@ -24,7 +35,7 @@ test "the average is that of the pixels away from the scene's highlight and soft
   target: u32,
   finish: Finish,
 ) {
-  made = make(scene.separated(scene.swatch_with_soft_edge(scene.red, 0)), target, finish)
+  made = painted(scene.swatch_with_soft_edge(scene.red, 0), target, finish)
   var lights = List<Rgb>()
   for y in 0..scene.side - 1 {
     for x in 0..scene.side {
@@ -51,7 +62,7 @@ test "any swatch has a real average, and a target is met by a lone pixel" (
     grid.filled_by(width, all.size.ceil_div(width), (x, y) => all.get(y * width + x) else (0, 0))
   swatch = Swatch { pixels: both.map(cell => cell.0), coverage: both.map(cell => cell.1) }
 
-  made = make(scene.separated(swatch), scene.nude, finish)
+  made = painted(swatch, scene.nude, finish)
   difference = made.average.lab().difference(Rgb.of(scene.nude).lab())
   expect difference.is_finite()
   if finish is not :shimmer and cells.all(cell => cell.1 < 250) { expect difference < 0.01 }
@@ -59,15 +70,39 @@ test "any swatch has a real average, and a target is met by a lone pixel" (
 
 type Side = Int where 1 <= it <= 45
 
-test "a variant is exactly the plain version's" (
+test "a variant's files and average are exactly the plain version's" (
   width: Side,
   height: Side,
   seed: u16,
   target: u32,
   finish: Finish,
+  has_alpha: Bool,
+  is_deep: Bool,
 ) {
+  // The photo has a border around the swatch.
   swatch = scene.blotted(width, height, seed)
-  made = make(scene.separated(swatch), target, finish)
+  bounds = Bounds { left: 3, top: 2, right: 3 + width, bottom: 2 + height }
+  coverage = grid.filled_by(
+    width + 4,
+    height + 4,
+    (x, y) => swatch.coverage.rows.get(y - 2)?.get(x - 3) else 0,
+  )
+  pixels = grid.filled_by(width + 4, height + 4, (x, y) => {
+    pixel = swatch.pixels.rows.get(y - 2)?.get(x - 3) else color.opaque(u8(x), u8(y), 9)
+    if has_alpha { color.with_alpha(pixel, u8(255 - x % 3 * 100)) } else { pixel }
+  })
+
+  photo = Whole {
+    pixels,
+    has_alpha,
+    low_bytes: if is_deep { pixels.map(pixel => pixel ^ 0x12_3456) } else { none },
+  }
+
+  var file = List<u8>()
+  made = make(Product(photo.picture(), coverage), target, finish, piece => file.extend(piece))
+
   expected = plain.make(plain_layers.separate(swatch), target, finish)
-  expect made.pixels == expected.pixels and made.average == expected.average
+  whole = photo.pasted(coverage, bounds, expected.pixels)
+  expect pictures.decode(file) == whole and made.average == expected.average
+  expect pictures.decode(made.thumbnail).pixels == plain_thumbnail.of(whole.pixels, bounds)
 }

@@ -39,12 +39,13 @@ def read_pixels(path):
     lines, stride = filtered_lines(path), 3 * draw.WIDTH + 1
     rows, above = [], bytes(stride + 2)
     for start in range(0, len(lines), stride):
-        assert lines[start] == 4
+        assert lines[start] in (3, 4)  # Average or Paeth
         row = bytearray(3) + lines[start + 1 : start + stride]
         for i in range(3, len(row)):
             a, b, c = row[i - 3], above[i], above[i - 3]
             to_a, to_b, to_c = abs(b - c), abs(a - c), abs(a + b - 2 * c)
-            row[i] = (row[i] + (a if to_a <= min(to_b, to_c) else b if to_b <= to_c else c)) % 256
+            nearest = a if to_a <= min(to_b, to_c) else b if to_b <= to_c else c
+            row[i] = (row[i] + (nearest if lines[start] == 4 else (a + b) // 2)) % 256
         rows.append(row[3:])
         above = row
     return triples(rows)

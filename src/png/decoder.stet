@@ -1,11 +1,12 @@
 // Reads a PNG file of any color type and depth, interlaced or not.
 import cursor
 import parallel
-import /src/color { Pixel }
+import /src/color { Pixel, with_alpha }
 import /src/grid { Grid }
+import /src/ranges { Range }
 import /src/zlib/inflate { Piece }
 import ./lines { Lines }
-import ./picture { Chunk, Picture }
+import ./picture { Chunk, Form, Picture }
 
 pub table Problem | message: Str {
   not_png         | "it isn't a PNG file, so export it as one"
@@ -17,22 +18,65 @@ pub table Problem | message: Str {
   bad_pixels      | "its pixel data is damaged"
 }
 
-pub fn decode(file: [u8]) -> Picture fails Problem {
-  chunks = read_chunks(file) catch cursor.Error(_) { fail Problem.truncated }
+pub fn decode(take file: List<u8>) -> Picture fails Problem {
+  raster = read(file)
+  (form, appearance) = (raster.form, raster.appearance)
+  if raster.is_direct() {
+    var lines = take raster.lines
+    return Picture { form, lines: lines.remove(0), appearance }
+  }
+
+  rows = parallel.filled_by(form.height, y => raster.converted_line(y))
+  Picture { form, lines: Lines.of(form.line_size(), rows), appearance }
+}
+
+// Returns what `f` makes of each line of the picture, without keeping a converted copy of it.
+pub fn decode_with<T: Owned>(take file: List<u8>, f: pure fn(Form, [u8]) -> List<T>) -> Grid<T>
+    fails Problem {
+  raster = read(file)
+  rows = parallel.filled_by(raster.form.height, y => {
+    if raster.is_direct() {
+      f(raster.form, raster.lines[0].line(y))
+    } else {
+      f(raster.form, raster.converted_line(y))
+    }
+  })
+
+  Grid { width: raster.form.width, rows }
+}
+
+// The pixels as the file has them. `form` is what they're converted to, and each pass has `lines`.
+data Raster {
+  form: Form,
+  format: Format,
+  passes: List<Pass>,
+  lines: List<Lines>,
+  appearance: List<Chunk>,
+}
+
+fn read(take file: List<u8>) -> Raster {
+  (chunks, bodies) = read_chunks(file) catch cursor.Error(_) { fail Problem.truncated }
   header = read_header(chunks[0])
   format = read_format(header, chunks)
   passes = passes_of(header)
 
-  var stream = List<u8>()
-  for chunk in chunks {
-    if chunk.kind == "IDAT" { stream.extend(chunk.body) }
+  // The IDAT chunks' bodies are joined where they are, over the rest of the file.
+  var size = 0
+  for body in bodies {
+    file.copy_items(body.start, size, body.size())
+    size += body.size()
   }
 
-  lines = read_lines(stream, header, passes)
-  Picture {
-    pixels: read_pixels(lines, passes, format, :high),
-    low_bytes: if header.depth == 16 { read_pixels(lines, passes, format, :low) } else { none },
-    has_alpha: header.kind.has_alpha or chunks.any(chunk => chunk.kind == "tRNS"),
+  Raster {
+    form: Form {
+      width: header.width,
+      height: header.height,
+      has_alpha: header.kind.has_alpha or chunks.any(chunk => chunk.kind == "tRNS"),
+      is_deep: header.depth == 16,
+    },
+    lines: read_lines(file[..size], header, passes),
+    format,
+    passes,
     appearance: chunks.filter(chunk => affects_appearance(chunk.kind, header.kind)),
   }
 }
@@ -44,9 +88,10 @@ table affects_appearance(chunk: Str, kind: Kind) -> Bool {
   _      | _                    => false
 }
 
-fn read_chunks(file: [u8]) -> List<Chunk> {
+// An IDAT chunk's body isn't copied. The second list says where in the file those are.
+fn read_chunks(file: [u8]) -> (List<Chunk>, List<Range>) {
   var input = cursor.new(file.strip_prefix(picture.signature) else fail Problem.not_png)
-  var chunks = List<Chunk>()
+  var chunks = List<Chunk>(), bodies = List<Range>(), at = picture.signature.size
   loop {
     size = input.be32()
     name = input.bytes(4)
@@ -56,8 +101,13 @@ fn read_chunks(file: [u8]) -> List<Chunk> {
     kind = name.utf8_lossy()
     is_known = kind is "IHDR" | "PLTE" | "IDAT" | "IEND"
     if name[0] is 'A'..='Z' and not is_known { fail Problem.unknown_chunk }
-    chunks.push(Chunk { kind, body })
-    if kind == "IEND" { return chunks }
+    if kind == "IDAT" {
+      bodies.push(Range { start: at + 8, end: at + 8 + body.size })
+    }
+
+    chunks.push(Chunk { kind, body: if kind == "IDAT" { [] } else { body } })
+    if kind == "IEND" { return (chunks, bodies) }
+    at += 12 + body.size
   }
 }
 
@@ -168,27 +218,60 @@ fn body_of(chunks: [Chunk], kind: Str) -> List<u8> {
   chunks.first_where(chunk => chunk.kind == kind)?.body else []
 }
 
-inline fn with_alpha(pixel: Pixel, alpha: u8) -> Pixel {
-  (pixel & color.color_bits) | (u32(alpha) << 24)
-}
-
 // Which byte to take from a sample of 16 bits.
 type Half = high | low
 
-fn read_pixels(lines: [Lines], passes: [Pass], format: Format, half: Half) -> Grid<Pixel> {
-  rows = parallel.filled_by(format.header.height, y => {
-    var row = List.filled(format.header.width, u32(0))
-    for i, pass in passes {
-      Lattice { left, top, x_step, y_step } = pass.lattice
-      if y % y_step != top { continue }
-      line = lines[i].line(y / y_step)
-      for x in 0..pass.width { row[left + x * x_step] = format.pixel(line, x, half) }
+// Whether its lines are already as a Picture has them.
+fn Raster.is_direct(self) -> Bool {
+  Header { kind, is_interlaced, .. } = @format.header
+  kind is :rgb | :rgba and not is_interlaced and @form.has_alpha == kind.has_alpha
+}
+
+fn Raster.converted_line(self, y: Size) -> List<u8> {
+  var row = List.filled(@form.line_size(), u8(0))
+  Header { kind, depth, is_interlaced, .. } = @format.header
+  if kind is :gray | :gray_alpha
+      and depth == 8
+      and not is_interlaced
+      and @form.has_alpha == kind.has_alpha {
+    spread_gray(@lines[0].line(y), kind.has_alpha, edit row)
+    return row
+  }
+
+  (step, sample_size) = (@form.pixel_size(), @form.sample_size())
+  for i, pass in @passes {
+    Lattice { left, top, x_step, y_step } = pass.lattice
+    if y % y_step != top { continue }
+    line = @lines[i].line(y / y_step)
+    for half in 0..sample_size {
+      for x in 0..pass.width {
+        pixel = @format.pixel(line, x, if half == 0 { :high } else { :low })
+        at = (left + x * x_step) * step + half
+        for channel in 0..3 {
+          row[at + channel * sample_size] = u8.wrap(pixel >> (8 * channel))
+        }
+
+        if @form.has_alpha { row[at + 3 * sample_size] = u8(pixel >> 24) }
+      }
     }
+  }
 
-    row
-  })
+  row
+}
 
-  Grid { width: format.header.width, rows }
+// Most masks are gray, with 8 bits.
+simd fn spread_gray(line: [u8], has_alpha: Bool, edit out: [u8]) {
+  if has_alpha {
+    edit pixels = out[..2 * line.size]
+    for x in 0..line.size / 2 {
+      for channel in 0..4 { pixels[4 * x + channel] = line[2 * x + channel / 3] }
+    }
+  } else {
+    edit pixels = out[..3 * line.size]
+    for x, level in line {
+      for channel in 0..3 { pixels[3 * x + channel] = level }
+    }
+  }
 }
 
 inline fn Format.pixel(self, line: [u8], x: Size, half: Half) -> Pixel {

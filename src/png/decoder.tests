@@ -1,3 +1,4 @@
+import /src/plain/pictures
 import /src/zlib/adler
 
 // A file with these lines in one stored block. `form` is the depth, color type and interlacing.
@@ -18,7 +19,10 @@ fn file(width: u32, height: u32, form: [u8; 3], lines: [u8], extra: [Chunk] = []
 }
 
 fn chunk(kind: Str, body: [u8]) -> Chunk { Chunk { kind, body } }
-fn reds(bytes: [u8]) -> List<List<u8>> { decode(bytes).pixels.map(pixel => u8.wrap(pixel)).rows }
+
+fn reds(bytes: [u8]) -> List<List<u8>> {
+  pictures.decode(bytes).pixels.map(pixel => u8.wrap(pixel)).rows
+}
 
 test "each filter is undone" {
   lines: List<u8> = [0, 10, 20, 1, 5, 255, 2, 1, 2, 3, 7, 1, 4, 1, 1]
@@ -36,43 +40,52 @@ test "interlaced passes are woven together" {
 }
 
 test "all 16 bits are kept" {
-  read = decode(file(1, 1, [16, 6, 0], [0, 1, 2, 3, 4, 5, 6, 7, 8]))
-  expect read.pixels.rows == [[0x0705_0301]] and read.low_bytes?.at(0, 0) == 0x0806_0402
+  found = pictures.decode(file(1, 1, [16, 6, 0], [0, 1, 2, 3, 4, 5, 6, 7, 8]))
+  expect found.pixels.rows == [[0x0705_0301]] and found.low_bytes?.at(0, 0) == 0x0806_0402
 }
 
 test "palettes and a clear color give alpha" {
   palette = [chunk("PLTE", [1, 2, 3, 4, 5, 6]), chunk("tRNS", [9])]
-  expect decode(file(2, 1, [8, 3, 0], [0, 1, 0], palette)).pixels.rows
+  expect pictures.decode(file(2, 1, [8, 3, 0], [0, 1, 0], palette)).pixels.rows
     == [[0xff06_0504, 0x0903_0201]]
-  expect decode(file(1, 1, [8, 3, 0], [0, 2], palette)) fails :bad_palette
+  expect pictures.decode(file(1, 1, [8, 3, 0], [0, 2], palette)) fails :bad_palette
 
-  keyed = decode(file(2, 1, [8, 2, 0], [0, 1, 2, 3, 1, 2, 4], [chunk("tRNS", [0, 1, 0, 2, 0, 3])]))
+  keyed = pictures.decode(
+    file(2, 1, [8, 2, 0], [0, 1, 2, 3, 1, 2, 4], [chunk("tRNS", [0, 1, 0, 2, 0, 3])])
+  )
   expect keyed.has_alpha and keyed.pixels.rows == [[0x0003_0201, 0xff04_0201]]
 }
 
 test "a profile is kept, and a comment isn't" {
   extra = [chunk("iCCP", [1]), chunk("tEXt", [2])]
-  expect decode(file(1, 1, [8, 2, 0], [0, 1, 2, 3], extra)).appearance == extra[..1]
-  expect decode(file(1, 1, [8, 0, 0], [0, 1], extra)).appearance == []
+  expect pictures.decode(file(1, 1, [8, 2, 0], [0, 1, 2, 3], extra)).appearance == extra[..1]
+  expect pictures.decode(file(1, 1, [8, 0, 0], [0, 1], extra)).appearance == []
 }
 
 test "bad files are refused with the reason" {
   var good = file(1, 1, [8, 0, 0], [0, 1])
-  for size in 8..good.size { expect decode(good[..size]) fails :truncated }
+  for size in 8..good.size { expect pictures.decode(good[..size]) fails :truncated }
   good[20] = 1
-  expect decode(good) fails :bad_checksum
-  expect decode([0xff, 0xd8, 0xff]) fails :not_png
-  expect decode(file(0, 1, [8, 0, 0], [])) fails :bad_header
-  expect decode(file(0x7fff_ffff, 0x7fff_ffff, [16, 6, 0], [])) fails :bad_header
-  expect decode(file(1_000_000, 1_000_000, [8, 6, 0], [0])) fails :bad_pixels
-  expect decode(file(1, 1, [8, 0, 0], [5, 1])) fails :bad_pixels
-  expect decode(file(1, 1, [8, 0, 0], [0, 1], [chunk("CgBI", [])])) fails :unknown_chunk
+  expect pictures.decode(good) fails :bad_checksum
+  expect pictures.decode([0xff, 0xd8, 0xff]) fails :not_png
+  expect pictures.decode(file(0, 1, [8, 0, 0], [])) fails :bad_header
+  expect pictures.decode(file(0x7fff_ffff, 0x7fff_ffff, [16, 6, 0], [])) fails :bad_header
+  expect pictures.decode(file(1_000_000, 1_000_000, [8, 6, 0], [0])) fails :bad_pixels
+  expect pictures.decode(file(1, 1, [8, 0, 0], [5, 1])) fails :bad_pixels
+  expect pictures.decode(file(1, 1, [8, 0, 0], [0, 1], [chunk("CgBI", [])])) fails :unknown_chunk
 }
 
 test "no header makes it panic, whatever the amount of data" {
   form: [u8; 3] = [each(0, 1, 3, 4, 8, 16, 32), u8(each(0..8)), each(0, 1)]
   for size in 0..60 {
-    read = decode(file(3, 2, form, List.filled(size, u8(4)))) catch _ { continue }
-    expect read.pixels.width == 3 and read.pixels.height() == 2
+    found = pictures.decode(file(3, 2, form, List.filled(size, u8(4)))) catch _ { continue }
+    expect found.pixels.width == 3 and found.pixels.height() == 2
   }
+}
+
+test "gray with or without alpha is spread over the colors" {
+  expect pictures.decode(file(2, 1, [8, 0, 0], [0, 1, 2])).pixels.rows
+    == [[0xff01_0101, 0xff02_0202]]
+  expect pictures.decode(file(2, 1, [8, 4, 0], [0, 1, 2, 3, 4])).pixels.rows
+    == [[0x0201_0101, 0x0403_0303]]
 }

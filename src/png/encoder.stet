@@ -1,151 +1,120 @@
-// Writes PNG files. Every variant of a photo has the same rows above and below the swatch, so a
-// file is made of bands of rows, and the bands that match the photo's are only compressed once.
-import parallel
-import /src/color { Pixel }
+// Writes a PNG file a band at a time, from a template and a variant's own pixels.
 import /src/zlib/adler { Checksum }
-import /src/zlib/deflate
+import /src/zlib/deflate { Coder }
+import ./filter { slack }
 import ./picture { Picture }
+import ./template { Band, LinePair, Template }
 
-// A band of about this many pixels is filtered and compressed within a core's cache.
-const band_pixels = 65_536
+// A file is passed on in multiples of this size, which the kernel stores fastest.
+const block_size = 128 * 1024
 
-const paeth_filter = 4
-
-pub type Encoder { base: read Picture, band_height: Size, bands: List<Band> }
-
-// `chunk` is a whole IDAT chunk, and `checksum` is that of the lines in it.
-data Band { chunk: List<u8>, checksum: Checksum }
-
-pub fn Encoder.new(base: Picture, pixels_per_band: Size = band_pixels) -> Encoder {
-  band_height = pixels_per_band.ceil_div(base.pixels.width)
-  bands = parallel.filled_by(base.pixels.height().ceil_div(band_height), index => {
-    compress_band(base, band_rows(base, band_height, index))
-  })
-
-  Encoder { base, band_height, bands }
+pub type Encoder {
+  pair: LinePair,
+  coder: Coder? = none,
+  checksum: Checksum,
+  out: List<u8>,  // Its first `size` bytes are waiting to be passed on.
+  size: Size,
 }
 
-// Passes `add` the pieces of a file for `image`, which has the size and depth of the base.
-pub fn Encoder.write<E>(self, image: Picture, add: fn([u8]) fails E) {
-  require header(image) == header(@base)
+pub fn Encoder.new(shared: Template) -> Encoder {
+  Encoder {
+    pair: LinePair(shared.form),
+    checksum: adler.of([]),
+    out: shared.head,
+    size: shared.head.size,
+  }
+}
 
-  add(picture.signature)
-  add(chunk("IHDR", header(image)))
-  for kept in image.appearance { add(chunk(kept.kind, kept.body)) }
-  add(chunk("IDAT", deflate.header))
-
-  var checksum = adler.of([])
-  for index, ready in @bands {
-    rows = band_rows(image, @band_height, index)
-    if is_same_band(image, @base, rows) {
-      add(ready.chunk)
-      checksum = checksum.then(ready.checksum)
+// The template's bands have to be written in order. `draw(y, line)` sets the color of each pixel
+// that the template says may change, and `add` gets the pieces of the file.
+pub fn Encoder.write_band<E>(
+  edit self,
+  band: Band,
+  edit scratch: List<u8>,
+  draw: fn(Size, edit [u8]),
+  add: fn([u8]) fails E,
+) {
+  own_size = band.stretches.sum(stretch => stretch.own_size)
+  scratch.grow_to(own_size + slack, 0)
+  @filter_own(band, edit scratch, draw)
+  if own_size > 0 {
+    if edit @coder is some(coder) {
+      coder.adapt(scratch[..own_size])
     } else {
-      band = compress_band(image, rows)
-      add(band.chunk)
-      checksum = checksum.then(band.checksum)
+      @coder = Coder(scratch[..own_size])
     }
   }
 
-  add(chunk("IDAT", deflate.trailer(checksum)))
-  add(chunk("IEND", []))
+  var shared_start: Size = 0, own_start: Size = 0
+  for stretch in band.stretches {
+    @put(band.chunks[shared_start..stretch.chunk_end], add)
+    @checksum = @checksum.then(stretch.checksum)
+    shared_start = stretch.chunk_end
+
+    if stretch.own_size > 0 and @coder is some(coder) {
+      own = scratch[own_start..][..stretch.own_size]
+      template.put_data(coder, own, edit @out, edit @size)
+      @checksum = @checksum.then(adler.of(own))
+      own_start += own.size
+    }
+  }
+}
+
+fn Encoder.filter_own(edit self, band: Band, edit out: [u8], draw: fn(Size, edit [u8])) {
+  step = @pair.step
+  var size: Size = 0
+  for i, row in band.rows {
+    @pair.advance()
+    edit line = @pair.line[step..]
+    var copied = 0
+    for range in row.kept {
+      line[range.start * step..range.end * step].copy_from(
+        row.bytes[copied..][..range.size() * step]
+      )
+      copied += range.size() * step
+    }
+
+    draw(band.top + i, edit line)
+    for range in row.own { @pair.filter(band.filter, range, edit out, edit size) }
+  }
+}
+
+// Passes on every whole block, straight from `bytes` where it can.
+fn Encoder.put<E>(edit self, bytes: [u8], add: fn([u8]) fails E) {
+  first = bytes.first_items(if @size == 0 { 0 } else { max(block_size - @size, 0) })
+  @keep(first)
+  if @size >= block_size {
+    ready = @size - @size % block_size
+    add(@out[..ready])
+    @out.copy_items(ready, 0, @size - ready)
+    @size -= ready
+    return @put(bytes[first.size..], add)
+  }
+
+  rest = bytes[first.size..]
+  direct = rest.size - rest.size % block_size
+  if direct > 0 { add(rest[..direct]) }
+  @keep(rest[direct..])
+}
+
+fn Encoder.keep(edit self, bytes: [u8]) {
+  @out.grow_to(@size + bytes.size, 0)
+  @out[@size..][..bytes.size].copy_from(bytes)
+  @size += bytes.size
+}
+
+pub fn Encoder.finish<E>(take self, add: fn([u8]) fails E) {
+  @keep(template.chunk("IDAT", deflate.trailer(@checksum)) + template.chunk("IEND", []))
+  add(@out[..@size])
 }
 
 pub fn encode(image: Picture) -> List<u8> {
-  var file = List<u8>()
-  Encoder(image).write(image, piece => file.extend(piece))
+  shared = Template(image, _ => [])
+  var file = List<u8>(), encoder = Encoder(shared), scratch = List<u8>()
+  for band in shared.bands {
+    encoder.write_band(band, edit scratch, (_, edit _line) => {}, piece => file.extend(piece))
+  }
+
+  encoder.finish(piece => file.extend(piece))
   file
-}
-
-fn chunk(kind: Str, body: [u8]) -> List<u8> {
-  concat([u32(body.size).be_bytes(), kind, body, picture.checksum(kind, body).be_bytes()])
-}
-
-fn header(image: Picture) -> List<u8> {
-  depth: u8 = if image.low_bytes is none { 8 } else { 16 }
-  color_type: u8 = if image.has_alpha { 6 } else { 2 }
-  concat([
-    u32(image.pixels.width).be_bytes(),
-    u32(image.pixels.height()).be_bytes(),
-    [depth, color_type, 0, 0, 0],
-  ])
-}
-
-data Rows { top: Size, bottom: Size }
-
-fn band_rows(image: Picture, band_height: Size, index: Size) -> Rows {
-  Rows { top: index * band_height, bottom: min((index + 1) * band_height, image.pixels.height()) }
-}
-
-// The row above a band counts too, since the band's first row is filtered against it.
-fn is_same_band(first: Picture, second: Picture, rows: Rows) -> Bool {
-  for y in max(rows.top - 1, 0)..rows.bottom {
-    if first.pixels.rows[y] != second.pixels.rows[y] { return false }
-    if first.low_bytes is some(ours) and second.low_bytes is some(theirs) {
-      if ours.rows[y] != theirs.rows[y] { return false }
-    }
-  }
-
-  true
-}
-
-fn compress_band(image: Picture, rows: Rows) -> Band {
-  step = channels(image) * if image.low_bytes is none { 1 } else { 2 }
-  size = step * image.pixels.width
-  var lines = List.filled((rows.bottom - rows.top) * (size + 1), u8(paeth_filter))
-  var previous = if rows.top == 0 { List.filled(size, u8(0)) } else { samples(image, rows.top - 1) }
-  for y in rows.top..rows.bottom {
-    line = samples(image, y)
-    start = (y - rows.top) * (size + 1) + 1
-    filter(line, previous, step, edit lines[start..start + size])
-    previous = line
-  }
-
-  Band { chunk: chunk("IDAT", deflate.segment(lines)), checksum: adler.of(lines) }
-}
-
-fn channels(image: Picture) -> Size {
-  if image.has_alpha { 4 } else { 3 }
-}
-
-fn samples(image: Picture, y: Size) -> List<u8> {
-  high = pack(image.pixels.rows[y], image.has_alpha)
-  low_bytes = image.low_bytes else return high
-  interleave(high, pack(low_bytes.rows[y], image.has_alpha))
-}
-
-simd fn pack(row: [Pixel], has_alpha: Bool) -> List<u8> {
-  if has_alpha { pack_channels(row, 4) } else { pack_channels(row, 3) }
-}
-
-// The loop is only vectorized where `count` is a constant.
-inline fn pack_channels(row: [Pixel], count: Size) -> List<u8> {
-  var bytes = List.filled(row.size * count, u8(0))
-  for x, pixel in row {
-    for channel in 0..count { bytes[count * x + channel] = u8.wrap(pixel >> (8 * channel)) }
-  }
-
-  bytes
-}
-
-simd fn interleave(high: [u8], low: [u8]) -> List<u8> {
-  require high.size == low.size
-
-  var bytes = List.filled(2 * high.size, u8(0))
-  for i in 0..high.size {
-    bytes[2 * i] = high[i]
-    bytes[2 * i + 1] = low[i]
-  }
-
-  bytes
-}
-
-// `step` is how many bytes back the pixel to the left is.
-simd fn filter(line: [u8], previous: [u8], step: Size, edit out: [u8]) {
-  require step <= line.size, previous.size == line.size, out.size == line.size
-
-  for i in 0..step { out[i] = line[i] -% previous[i] }
-  for i in step..line.size {
-    out[i] = line[i] -% picture.paeth(line[i - step], previous[i], previous[i - step])
-  }
 }

@@ -9,7 +9,7 @@ const min_column = 128
 
 pub type UnknownFilter {}
 
-// Each line has `stride` bytes, of which the first is the number of its filter.
+// Lines are `stride` bytes apart, and the number of a line's filter came just before it.
 pub type Lines { stride: Size, bands: List<Band> }
 
 // `count` lines from `start` on, of which the first is line `top` of the picture.
@@ -40,13 +40,23 @@ pub fn Lines.unfiltered(take pieces: List<Piece>, stride: Size, step: Size) -> L
   Lines { stride, bands }
 }
 
-// Without the filter's number.
+pub fn Lines.of(size: Size, take rows: List<List<u8>>) -> Lines {
+  var bands = List<Band>()
+  for bytes in take rows {
+    bands.push(Band { bytes, start: 0, top: bands.size, count: 1 })
+  }
+
+  Lines { stride: size + 1, bands }
+}
+
 pub fn Lines.line(self, y: Size) -> [u8] {
   band = @bands[@bands.partition_point(band => band.top <= y) - 1]
   band.line(y - band.top, @stride)
 }
 
-fn Band.line(self, index: Size, stride: Size) -> [u8] { @bytes[@start..].chunk(index, stride)[1..] }
+fn Band.line(self, index: Size, stride: Size) -> [u8] {
+  @bytes[@start + index * stride..][..stride - 1]
+}
 
 // A line that's split between pieces moves to the first of them.
 fn whole_lines(take pieces: List<Piece>, stride: Size) -> List<Band> {
@@ -59,7 +69,7 @@ fn whole_lines(take pieces: List<Piece>, stride: Size) -> List<Band> {
     size = piece.own().size - moved
     if size == 0 { continue }
     count = size.ceil_div(stride)
-    bands.push(Band { start: piece.start + moved, bytes: take piece.bytes, top, count })
+    bands.push(Band { start: piece.start + moved + 1, bytes: take piece.bytes, top, count })
     top += count
     missing = count * stride - size
   }
@@ -77,7 +87,7 @@ fn Column.at(index: Int, width: Size, line_size: Size, step: Size) -> Column? {
 }
 
 fn Band.unfilter(edit self, column: Column, above: [u8], stride: Size, step: Size) {
-  edit lines = @bytes[@start..]
+  edit lines = @bytes[@start - 1..]
   (start, end) = (1 + column.start, 1 + column.end)
   unfilter(lines[0], edit lines[start..end], above, column.done, step)
   for y in 1..@count {

@@ -1,5 +1,6 @@
 import random
-import ./picture
+import ./filter
+import /src/plain/pictures
 
 fn plain_unfilter(edit bytes: [u8], stride: Size, step: Size) {
   for at in 0..bytes.size {
@@ -9,7 +10,7 @@ fn plain_unfilter(edit bytes: [u8], stride: Size, step: Size) {
     above = if at > stride { bytes[at - stride] } else { 0 }
     corner = if x > step and at > stride { bytes[at - stride - step] } else { 0 }
     average = u8((Int(left) + above) / 2)
-    bytes[at] +%= [0, left, above, average, picture.paeth(left, above, corner)][bytes[at - x]]
+    bytes[at] +%= [0, left, above, average, pictures.paeth(left, above, corner)][bytes[at - x]]
   }
 }
 
@@ -39,12 +40,13 @@ test "lines cut anywhere are unfiltered as a plain loop does it" (
   for y in 0..6 { expect lines.line(y) == bytes.chunk(y, stride)[1..] }
 }
 
-test "the rearranged predictor is Paeth's, in its ties too" {
+test "the rearranged predictors are Paeth's, in its ties too" {
   levels: List<u8> = [0, 1, 2, 3, 4, 5, 6, 7, 100, 127, 128, 254, 255]
   for left in levels {
     for above in levels {
       for corner in levels {
-        expect nearest(left, above, corner) == picture.paeth(left, above, corner)
+        expect nearest(left, above, corner) == pictures.paeth(left, above, corner)
+        expect filter.paeth(left, above, corner) == pictures.paeth(left, above, corner)
       }
     }
   }

@@ -1,26 +1,37 @@
 // A picture as a PNG file holds it, and the parts of the format that reading and writing share.
 import crc
 import /src/color { Pixel }
-import /src/grid { Grid }
+import ./lines { Lines }
 
 pub const signature: [u8; 8] = [0x89, 'P', 'N', 'G', '\r', '\n', 0x1a, '\n']
 
 pub data Chunk { kind: Text, body: List<u8> }
 
+// A pixel is a sample each of red, green, blue and perhaps alpha. A deep picture's samples have two
+// bytes, of which the high one is first.
+pub data Form { width: Size, height: Size, has_alpha: Bool = false, is_deep: Bool = false }
+
+pub inline fn Form.sample_size(self) -> Size {
+  if @is_deep { 2 } else { 1 }
+}
+
+pub inline fn Form.pixel_size(self) -> Size {
+  @sample_size() * if @has_alpha { 4 } else { 3 }
+}
+
+pub inline fn Form.line_size(self) -> Size { @width * @pixel_size() }
+
+// The high bytes of a pixel in a line.
+pub inline fn Form.pixel(self, line: [u8], x: Int) -> Pixel {
+  (at, sample) = (x * @pixel_size(), @sample_size())
+  alpha = if @has_alpha { line[at + 3 * sample] } else { 255 }
+  color.with_alpha(color.opaque(line[at], line[at + sample], line[at + 2 * sample]), alpha)
+}
+
 pub data Picture {
-  pixels: Grid<Pixel>,
-  low_bytes: Grid<Pixel>? = none,  // the rest of each sample, in a picture with 16 bits
-  has_alpha: Bool = false,
+  form: Form,
+  lines: Lines,
   appearance: List<Chunk> = [],  // the color profile, and whatever else says how to show it
 }
 
 pub fn checksum(kind: [u8], body: [u8]) -> u32 { crc.crc32(crc.crc32(0, kind), body) }
-
-// Whichever neighbor is nearest to `left + above - corner`.
-pub inline fn paeth(left: u8, above: u8, corner: u8) -> u8 {
-  across = i16(above) - i16(corner)
-  down = i16(left) - i16(corner)
-  from_corner = (across + down).abs()
-  other = if down.abs() <= from_corner { above } else { corner }
-  if across.abs() <= min(down.abs(), from_corner) { left } else { other }
-}

@@ -1,0 +1,221 @@
+// What a picture's variants have in common as PNG files. All that can't change is filtered and
+// compressed once, even the stretches of a line beside and between the pixels that can.
+import parallel
+import /src/ranges { Range }
+import /src/zlib/adler { Checksum }
+import /src/zlib/deflate { Coder }
+import ./filter { Filter, slack }
+import ./picture { Form, Picture }
+
+// - `gap`: a stretch is shared if it has this many, since each takes about 60 to begin and end.
+// - `own`, `band`: a band ends once it has this many of a variant's own, or this many in all. So
+//   it's made within a core's cache.
+pub data ByteCounts { gap: Size = 1024, own: Size = 96 * 1024, band: Size = 512 * 1024 }
+
+// `head` is all that comes before the first band.
+pub type Template {
+  pub readonly form: Form,
+  pub readonly head: List<u8>,
+  pub readonly bands: List<Band>,
+}
+
+pub data Band {
+  top: Size,
+  filter: Filter,
+  rows: List<Row>,
+  chunks: List<u8>,  // the shared stretches, each as a whole IDAT chunk
+  stretches: List<Stretch>,
+}
+
+// `own` are the pixels that a variant filters itself, with the filter's number if they start the
+// line. `kept` are the pixels that it needs from the picture for that, and `bytes` are theirs.
+pub data Row { own: List<Range>, kept: List<Range>, bytes: List<u8> }
+
+// A shared stretch, which may be empty, and the size of the variant's own that follows it.
+pub data Stretch { chunk_end: Size, checksum: Checksum, own_size: Size }
+
+// `changing` gives the pixels of a row whose colors a variant sets.
+pub fn Template.new(
+  base: Picture,
+  changing: pure fn(Int) -> List<Range>,
+  counts: ByteCounts = ByteCounts {},
+) -> Template {
+  form = base.form
+  changes = parallel.filled_by(form.height, changing)
+  owns = parallel.filled_by(form.height, y => {
+    own_pixels(form, changes[y], if y > 0 { changes[y - 1][..] } else { [] }, counts.gap)
+  })
+
+  bands = parallel.map(band_rows(form, owns, counts), rows => {
+    make_band(base, rows.start, List.filled_by(rows.size(), i => {
+      y = rows.start + i
+      make_row(
+        form,
+        base.lines.line(y),
+        changes[y],
+        owns[y],
+        if y + 1 < form.height { owns[y + 1][..] } else { [] },
+      )
+    }))
+  })
+
+  Template { form, head: head_of(base), bands }
+}
+
+// A change alters how the pixels to its right and below it are filtered, too.
+fn own_pixels(
+  form: Form,
+  changes: [Range],
+  changes_above: [Range],
+  gap_bytes: Size,
+) -> List<Range> {
+  gap = gap_bytes / form.pixel_size()
+  ranges.union(changes, changes_above, gap + 2).map(range => Range {
+    start: if range.start <= gap / 2 { 0 } else { range.start },
+    end: if form.width - range.end <= gap / 2 { form.width } else { range.end + 1 },
+  })
+}
+
+fn band_rows(form: Form, owns: [List<Range>], counts: ByteCounts) -> List<Range> {
+  var bands = List<Range>(), top = 0, own = 0
+  for y, row in owns {
+    own += form.pixel_size() * row.sum(range => range.size())
+    if own >= counts.own
+        or (y + 1 - top) * form.line_size() >= counts.band
+        or y + 1 == form.height {
+      bands.push(Range { start: top, end: y + 1 })
+      (top, own) = (y + 1, 0)
+    }
+  }
+
+  bands
+}
+
+// Skipping fewer pixels than this would take longer than copying them.
+const min_skip = 64
+
+fn make_row(form: Form, line: [u8], changes: [Range], own: [Range], own_below: [Range]) -> Row {
+  filtered = ranges.union(own, own_below, 2)
+  needed = filtered.map(range => Range { start: max(range.start - 1, 0), end: range.end })
+  kept =
+    ranges.without(needed, changes.filter(range => range.size() >= min_skip and not form.has_alpha))
+
+  var bytes = List<u8>()
+  bytes.reserve_exact(form.pixel_size() * kept.sum(range => range.size()))
+  for range in kept {
+    bytes.extend(line[range.start * form.pixel_size()..range.end * form.pixel_size()])
+  }
+
+  Row { own, kept, bytes }
+}
+
+fn make_band(base: Picture, top: Size, take rows: List<Row>) -> Band {
+  (step, size) = (base.form.pixel_size(), base.form.line_size())
+  var pair = LinePair(base.form), shared = List<u8>(), ends = List<(Size, Size)>()
+  middle = top + rows.size / 2
+  pair.load(base, middle)
+  chosen = filter.best_for(pair.line, pair.above, step, size)
+
+  // `ends` has where each shared stretch ends, and the size of the variant's own that follows it.
+  pair.load(base, top - 1)
+  var filled: Size = 0
+  shared.grow_to(rows.size * (size + 1) + slack, 0)
+  for i, row in rows {
+    pair.advance()
+    pair.line[step..][..size].copy_from(base.lines.line(top + i))
+    var x = 0
+    for range in row.own + [Range { start: base.form.width, end: base.form.width }] {
+      if x < range.start {
+        pair.filter(chosen, Range { start: x, end: range.start }, edit shared, edit filled)
+      }
+
+      if ends.last()?.0 != filled { ends.push((filled, 0)) }
+      ends[ends.size - 1].1 += range.size() * step + Int(range.start == 0)
+      x = range.end
+    }
+  }
+
+  // A stretch that nothing follows runs on into the next line.
+  ends.retain(end => end.1 > 0 or end.0 == filled)
+  (chunks, stretches) = compress(shared[..filled], ends)
+  Band { top, filter: chosen, rows, chunks, stretches }
+}
+
+fn compress(shared: [u8], ends: [(Size, Size)]) -> (List<u8>, List<Stretch>) {
+  if shared.is_empty() {
+    return ([], ends.map(end => Stretch { chunk_end: 0, checksum: adler.of([]), own_size: end.1 }))
+  }
+
+  coder = Coder(shared)
+  var chunks = List<u8>(), start: Size = 0, size: Size = 0
+  stretches = ends.map(((end, own_size)) => {
+    bytes = shared[start..end]
+    start = end
+    if not bytes.is_empty() { put_data(coder, bytes, edit chunks, edit size) }
+    Stretch { chunk_end: size, checksum: adler.of(bytes), own_size }
+  })
+
+  (copy chunks[..size], stretches)
+}
+
+// Adds an IDAT chunk after the first `size` bytes of `out`, which grows if it has to.
+pub fn put_data(coder: Coder, bytes: [u8], edit out: List<u8>, edit size: Size) {
+  out.grow_to(size + 12 + deflate.room_for(bytes.size), 0)
+  edit room = out[size..]
+  length = coder.put_segment(bytes, edit room[8..])
+  room.store_be32(0, u32(length))
+  room[4..8].copy_from("IDAT")
+  room.store_be32(8 + length, picture.checksum([], room[4..8 + length]))
+  size += 12 + length
+}
+
+pub fn chunk(kind: Str, body: [u8]) -> List<u8> {
+  concat([u32(body.size).be_bytes(), kind, body, picture.checksum(kind, body).be_bytes()])
+}
+
+fn head_of(image: Picture) -> List<u8> {
+  Form { width, height, has_alpha, is_deep } = image.form
+  depth: u8 = if is_deep { 16 } else { 8 }
+  color_type: u8 = if has_alpha { 6 } else { 2 }
+  concat([
+    picture.signature,
+    chunk("IHDR", concat([
+      u32(width).be_bytes(),
+      u32(height).be_bytes(),
+      [depth, color_type, 0, 0, 0],
+    ])),
+    image.appearance.flat_map(kept => chunk(kept.kind, kept.body)),
+    chunk("IDAT", deflate.header),
+  ])
+}
+
+// A line and the one above it. Each begins with a pixel of zeros, as filters expect.
+pub data LinePair { step: Size, line: List<u8>, above: List<u8> }
+
+pub fn LinePair.new(form: Form) -> LinePair {
+  blank = List.filled(form.pixel_size() + form.line_size() + slack, u8(0))
+  LinePair { step: form.pixel_size(), line: blank, above: blank }
+}
+
+pub fn LinePair.advance(edit self) { swap(edit @line, edit @above) }
+
+fn LinePair.load(edit self, base: Picture, y: Int) {
+  for row in y - 1..=y {
+    @advance()
+    edit line = @line[@step..][..base.form.line_size()]
+    if row < 0 { line.fill(0) } else { line.copy_from(base.lines.line(row)) }
+  }
+}
+
+// Adds these pixels after the first `size` bytes of `out`, with the filter's number if they start
+// the line.
+pub fn LinePair.filter(self, chosen: Filter, pixels: Range, edit out: [u8], edit size: Size) {
+  if pixels.start == 0 {
+    out[size] = chosen.number
+    size += 1
+  }
+
+  start = pixels.start * @step
+  chosen.apply(@line[start..], @above[start..], @step, pixels.size() * @step, edit out[size..])
+  size += pixels.size() * @step
+}
