@@ -1,6 +1,7 @@
 // The command. Only this module touches files.
 import cli
 import cores
+import file_changes { Writer }
 import io
 import printf
 import system
@@ -14,7 +15,7 @@ import ./product { Product, coverage_in }
 import ./report { Outcome, Report }
 import ./shades { Shade }
 import ./sheet
-import ./variant
+import ./variant { Batch }
 
 type Difference = F64 where it.is_finite() and it >= 0.0, "has to be 0 or more"
 
@@ -77,17 +78,39 @@ fn protect_inputs(options: Options, output_names: [Text]) {
   }
 }
 
-// Outputs can be made again, so saves don't wait for the disk.
 fn save_variants(options: Options, product: Product, wanted: [Shade]) -> List<Outcome> {
-  cores.map(wanted, shade => {
-    var outcome: Outcome? = none
-    io.save_with(options.output(shade.file_name()), durable: false, add => {
-      made = variant.make(product, shade.target, shade.finish, add)
-      outcome = Outcome { shade, average: made.average, thumbnail: made.thumbnail }
-    })
-
-    outcome else panic("a save that succeeds has been filled")
+  outcomes = cores.map(variant.batches(wanted, cores.count()), batch => {
+    var files = List<Writer>()
+    save_batch(options, product, batch, edit files)
   })
+
+  outcomes.flatten().sorted_by(outcome => outcome.shade.number)
+}
+
+// `files` are open for the batch's first shades, and each call opens one more. Outputs can be made
+// again, so saves don't wait for the disk.
+fn save_batch(
+  options: Options,
+  product: Product,
+  batch: Batch,
+  edit files: List<Writer>,
+) -> List<Outcome> {
+  next = batch.shades.get(files.size) else {
+    targets = batch.shades.map(shade => shade.target)
+    made = variant.make(product, targets, batch.finish, (index, piece) => files[index].add(piece))
+    return List.filled_by(made.size, i => {
+      Outcome { shade: batch.shades[i], average: made[i].average, thumbnail: made[i].thumbnail }
+    })
+  }
+
+  var outcomes = List<Outcome>()
+  file_changes.save_by_writer(options.output(next.file_name()), durable: false, (edit file) => {
+    files.push(file.take())
+    outcomes = save_batch(options, product, batch, edit files)
+    file = files.pop() else panic("each call takes back the file that it added")
+  })
+
+  outcomes
 }
 
 fn run(options: Options) {

@@ -182,3 +182,16 @@ test "a flat photo in another color space gets both cautions" with scenarios {
     }
   })
 }
+
+test "shades that are made together get the files that they would alone" with scenarios {
+  rows =
+    List.filled_by(40, i => "a,#{(0x20_3040 + 0x04_0302 * i).hex(6)},{Finish.all[i % 2].name}\n")
+  with_inputs(rows.join(""), () => {
+    expect run_command(usual).exit_code == 0
+    for i in [0, 3, 5, 39] {
+      write_file("one.csv", "name,color,finish\n{rows[i]}")
+      expect run_command("photo.png mask.png one.csv -o alone").exit_code == 0
+      expect saved_pixels("out/{(i + 1).zero_pad(2)}-a.png") == saved_pixels("alone/01-a.png")
+    }
+  })
+}

@@ -1,4 +1,4 @@
-// Makes one variant of the swatch, with its average color corrected toward a target.
+// Makes variants of the photo, each with its average color corrected toward a target.
 import math
 import ./color { Levels, Pixel, Rgb }
 import ./finish { Finish }
@@ -6,7 +6,9 @@ import ./layers { Lighting }
 import ./png/encoder { Encoder }
 import ./product { Product }
 import ./rebuild { Surface }
+import ./shades { Shade }
 import ./tally { Tally }
+import ./thumbnail { Thumbnail }
 
 // A pigment may be a little brighter than white, to make up for its lit side clipping. Much more
 // would reach the target by clipping all the shading away, so such a shade is flagged instead.
@@ -18,27 +20,78 @@ const bisections = 16
 // `average` is measured on the finished bytes, away from highlights. `thumbnail` is a PNG file.
 pub data Variant { average: Rgb, thumbnail: List<u8> }
 
-// Passes `add` the pieces of the variant's PNG file.
-pub fn make<E>(product: Product, target: Pixel, finish: Finish, add: fn([u8]) fails E) -> Variant {
-  surface = Surface(product.layers, finish)
-  sample = product.layers.sample.map(spot => surface.lighting(spot))
-  pigment = Rgb.of(target).map(wanted => pigment_for(wanted, sample))
+// More variants than this wouldn't fit in a core's cache together.
+const max_batch = 5
 
-  var file = Encoder(product.template), measured = Tally(), small = product.thumbnail.start()
-  var levels = Levels {}, scratch = List<u8>()
-  for band in product.template.bands {
-    file.write_band(band, edit scratch, (photo_y, edit line) => {
-      if not (product.bounds.top <= photo_y < product.bounds.bottom) { return }
-      y = photo_y - product.bounds.top
-      surface.light(y).paint(pigment, edit levels)
-      measured.add(levels, product.layers.measured[y])
-      small.add(y, levels)
-      product.paste(y, levels, product.template.form, edit line)
-    }, add)
+// Shades of one finish, which are made together so that the layers are read and mixed only once.
+pub data Batch { finish: Finish, shades: List<Shade> }
+
+// The batches get smaller toward the end, so that this many cores finish at about the same time.
+pub fn batches(wanted: [Shade], cores: Int) -> List<Batch> {
+  require cores >= 1
+
+  var all = List<Batch>(), left = wanted.size
+  for finish in reverse Finish.all {
+    var shades = wanted.filter(shade => shade.finish == finish)
+    while not shades.is_empty() {
+      rest = shades.split_off(min(left.ceil_div(cores), min(max_batch, shades.size)))
+      left -= shades.size
+      all.push(Batch { finish, shades: replace(edit shades, rest) })
+    }
   }
 
-  file.finish(add)
-  Variant { average: measured.mean(), thumbnail: encoder.encode(small.finish()) }
+  all
+}
+
+data Unfinished { pigment: Rgb, file: Encoder, measured: Tally, small: Thumbnail }
+
+// Passes `add` the pieces of each variant's PNG file, with the index of its target.
+pub fn make<E>(
+  product: Product,
+  targets: [Pixel],
+  finish: Finish,
+  add: fn(Size, [u8]) fails E,
+) -> List<Variant> {
+  surface = Surface(product.layers, finish)
+  sample = product.layers.sample.map(spot => surface.lighting(spot))
+  var variants = targets.map(target => Unfinished {
+    pigment: Rgb.of(target).map(wanted => pigment_for(wanted, sample)),
+    file: Encoder(product.template),
+    measured: Tally(),
+    small: product.thumbnail.start(),
+  })
+
+  var levels = Levels {}, scratch = List<u8>()
+  for band in product.template.bands {
+    // These rows are counted from the top of the swatch.
+    first = max(band.top - product.bounds.top, 0)
+    end = min(band.top + band.rows.size, product.bounds.bottom) - product.bounds.top
+    lit = List.filled_by(max(end - first, 0), i => surface.light(first + i))
+
+    for index, edit variant in variants {
+      variant.file.write_band(
+        band,
+        edit scratch,
+        (photo_y, edit line) => {
+          y = photo_y - product.bounds.top
+          row = lit.get(y - first) else return
+          row.paint(variant.pigment, edit levels)
+          variant.measured.add(levels, product.layers.measured[y])
+          variant.small.add(y, levels)
+          product.paste(y, levels, product.template.form, edit line)
+        },
+        piece => add(index, piece),
+      )
+    }
+  }
+
+  var made = List<Variant>()
+  for Unfinished { file, measured, small, .. } in take variants {
+    file.finish(piece => add(made.size, piece))
+    made.push(Variant { average: measured.mean(), thumbnail: encoder.encode(small.finish()) })
+  }
+
+  made
 }
 
 // Shading, sheen and clipping all move a channel's mean away from its pigment. But the mean never

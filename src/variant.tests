@@ -9,7 +9,7 @@ import ./scene
 fn painted(swatch: Swatch, target: Pixel, finish: Finish) -> plain.Variant {
   var file = List<u8>()
   product = Product(Whole { pixels: swatch.pixels }.picture(), swatch.coverage)
-  made = make(product, target, finish, piece => file.extend(piece))
+  made = make(product, [target], finish, (_, piece) => file.extend(piece))[0]
   plain.Variant { pixels: pictures.decode(file).pixels, average: made.average }
 }
 
@@ -98,11 +98,26 @@ test "a variant's files and average are exactly the plain version's" (
     low_bytes: if is_deep { pixels.map(pixel => pixel ^ 0x12_3456) } else { none },
   }
 
-  var file = List<u8>()
-  made = make(Product(photo.picture(), coverage), target, finish, piece => file.extend(piece))
+  var files = List.filled(2, List<u8>())
+  product = Product(photo.picture(), coverage)
+  made = make(product, [~target, target], finish, (index, piece) => files[index].extend(piece))[1]
 
   expected = plain.make(plain_layers.separate(swatch), target, finish)
   whole = photo.pasted(coverage, bounds, expected.pixels)
-  expect pictures.decode(file) == whole and made.average == expected.average
+  expect pictures.decode(files[1]) == whole and made.average == expected.average
   expect pictures.decode(made.thumbnail).pixels == plain_thumbnail.of(whole.pixels, bounds)
+}
+
+test "each shade is in just one batch, of its own finish" (finishes: List<Finish>, cores: u8) {
+  wanted = List.filled_by(finishes.size, i => Shade {
+    number: i + 1,
+    name: "a",
+    target: 0,
+    finish: finishes[i],
+  })
+
+  all = batches(wanted, 1 + cores % 8)
+  expect all.flat_map(batch => copy batch.shades).sorted_by(shade => shade.number) == wanted
+  expect all.all(batch => 1 <= batch.shades.size <= max_batch)
+  expect all.all(batch => batch.shades.all(shade => shade.finish == batch.finish))
 }
