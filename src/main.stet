@@ -137,6 +137,7 @@ fn run(options: Options) {
 }
 
 fn main() -> u8 {
+  cores.use_huge_pages()
   options = cli.read<Options>("shades") catch e { return cli.report(e) }
   run(options) catch failure {
     return match failure {

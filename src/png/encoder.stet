@@ -6,7 +6,7 @@ import ./picture { Picture }
 import ./template { Band, LinePair, Template }
 
 // A file is passed on in multiples of this size, which the kernel stores fastest.
-const block_size = 128 * 1024
+const block_size = 256 * 1024
 
 pub type Encoder {
   pair: LinePair,

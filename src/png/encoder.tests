@@ -104,9 +104,9 @@ test "changes anywhere read back, whatever is shared around them" (
 test "a long file is passed on in whole blocks" {
   set_time_limit(120s)
   var rng = random.new(1)
-  rows = List.filled_by(400, _ => List.filled_by(500, _ => u32.wrap(rng.next()) | color.alpha_bits))
+  rows = List.filled_by(800, _ => List.filled_by(500, _ => u32.wrap(rng.next()) | color.alpha_bits))
   base = Whole { pixels: Grid { width: 500, rows } }
-  changes = List.filled_by(400, y => List.filled(Int(y > 300), Range { start: 20, end: 480 }))
+  changes = List.filled_by(800, y => List.filled(Int(y > 600), Range { start: 20, end: 480 }))
   changed = with_changes(base, changes)
 
   pieces = written(base, changed, changes, template.ByteCounts {})

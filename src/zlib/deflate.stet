@@ -69,7 +69,7 @@ fn noisy_sample(bytes: [u8]) -> List<u8>? {
     sample.extend(bytes[i * gap + i * 2_654_435_761 % gap..][..64])
   }
 
-  if find_runs(sample).sum(run => run.length) > sample.size / 16 { return none }
+  if find_runs(sample).sum(run => run.length) > sample.size / 5 { return none }
   sample
 }
 

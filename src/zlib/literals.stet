@@ -9,6 +9,9 @@ pub const reach = 31
 // Vectors write into a stretch of this size, whose places are u16s. That much has to be free.
 pub const stretch = 65_536 + 8
 
+// The vectors' words are stored this many at a time, so that nothing waits for a store's address.
+const batch = 256
+
 // Where a writer is, in bits. `partial` has those of a byte that it has begun.
 pub data Bits { position: Size = 0, partial: u64 = 0 }
 
@@ -46,15 +49,24 @@ pub fn Codes.new(sizes: [CodeSize]) -> Codes {
 }
 
 pub simd fn Codes.put(self, bytes: [u8], edit out: [u8], edit bits: Bits) {
-  var done: Size = 0
+  if bytes.size < 64 { return put_any(@all[..256], bytes, edit out, edit bits) }
+
+  var words = [u64(0); batch], places = [u64(0); batch], done: Size = 0
   while done < bytes.size {
-    if done + 64 <= bytes.size {
-      done += put_short(@short_bits, @short_sizes, bytes[done..], edit out, edit bits)
+    edit room = out[bits.position >> 3..][..stretch]
+    count = join_short(@short_bits, @short_sizes, bytes[done..], edit words, edit places, edit bits)
+    for group in 0..count / 8 {
+      for k in 0..8 {
+        room.store_le64(u16.wrap(places[8 * group + k]), words[8 * group + k])
+      }
     }
 
-    some_bytes = bytes[done..].first_items(64)
-    put_any(@all[..256], some_bytes, edit out, edit bits)
-    done += some_bytes.size
+    done += 8 * count
+    if count < batch {
+      some_bytes = bytes[done..].first_items(64)
+      put_any(@all[..256], some_bytes, edit out, edit bits)
+      done += some_bytes.size
+    }
   }
 }
 
@@ -79,27 +91,25 @@ inline fn put_any(codes: [Code], bytes: [u8], edit out: [u8], edit bits: Bits) {
 
 const ones: [i8; 64] = [1; 64]
 
-// Writes groups of 64 bytes, up to the first that it can't or a stretch's end. Returns how many
-// bytes that was.
-inline fn put_short(
+// Joins the codes of each 8 bytes into a word, and finds its place after the byte that `bits` is
+// in. Returns how many words it made, which is up to the first group of 64 bytes that it can't
+// join.
+inline fn join_short(
   short_bits: [u8; 64],
   short_sizes: [ShortSize; 64],
   bytes: [u8],
-  edit out: [u8],
+  edit words: [u64; batch],
+  edit places: [u64; batch],
   edit bits: Bits,
-) -> Size {
-  start = bits.position >> 3
-  edit room = out[start..][..stretch]
+) -> Int {
+  claim 0 <= result <= batch
 
   // Only their last lanes carry over to the next group.
-  var ends = [u64(bits.position & 7); 8], partials = [bits.partial; 8], done: Size = 0
-
-  // Going through memory is the cheapest way to take a vector apart.
-  var words = [[u64(0); 8]; 2], places = [[u64(0); 8]; 2]
-  while done + 64 <= min(bytes.size, 65_536) {
+  var ends = [u64(bits.position & 7); 8], partials = [bits.partial; 8], count: Size = 0
+  while count + 8 <= min(bytes.size / 8, batch) {
     var codes = [u8(0); 64], sizes = [u8(0); 64]
     for k in 0..64 {
-      index = Int(min(bytes[done + k] +% reach, 63))
+      index = Int(min(bytes[8 * count + k] +% reach, 63))
       (codes[k], sizes[k]) = (short_bits[index], short_sizes[index])
     }
 
@@ -140,19 +150,17 @@ inline fn put_short(
     }
 
     // Eight codes take a byte at least, so a word's partial byte comes from just the word before.
-    turn = (done >> 6) & 1
     for k in 0..8 {
-      words[turn][k] = shifted[k] | if k >= 1 { tops[k - 1] } else { partials[7] }
+      words[count + k] = shifted[k] | if k >= 1 { tops[k - 1] } else { partials[7] }
     }
 
-    for k in 0..8 { places[turn][k] = starts[k] >> 3 }
-    for k in 0..8 { room.store_le64(u16.wrap(places[turn][k]), words[turn][k]) }
+    for k in 0..8 { places[count + k] = starts[k] >> 3 }
     (ends, partials) = (next_ends, tops)
-    done += 64
+    count += 8
   }
 
-  bits = Bits { position: 8 * start + Int(ends[7]), partial: partials[7] }
-  done
+  bits = Bits { position: (bits.position & ~7) + Int(ends[7]), partial: partials[7] }
+  count
 }
 
 inline fn running_totals(sizes: [u64; 8]) -> [u64; 8] {
