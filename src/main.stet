@@ -3,6 +3,7 @@ import cli
 import cores
 import file_changes { Writer }
 import io
+import parallel
 import printf
 import system
 import ./flags { Limits }
@@ -50,20 +51,28 @@ fn read_shades(file: cli.File) -> List<Shade> {
   shades.parse(bytes) catch e { fail bad_input(file, e.reason) }
 }
 
-fn read_photo(file: cli.File) -> Picture {
-  bytes = read_input(file)
+// The two files are decoded side by side. If both are bad, it's the photo that's named.
+fn read_product(options: Options) -> Product {
+  var photo_file = read_input(options.photo)
+  var mask_file = read_input(options.mask) catch unreadable {
+    _ = decode_photo(options.photo, photo_file)
+    fail unreadable
+  }
+
+  (photo, mask) = parallel.both_complete(
+    () => decode_photo(options.photo, photo_file.take()),
+    () => decode_mask(options.mask, mask_file.take()),
+  )
+
+  Product(photo, mask) catch e { fail bad_input(options.mask, e.reason) }
+}
+
+fn decode_photo(file: cli.File, take bytes: List<u8>) -> Picture {
   decoder.decode(bytes) catch problem { fail bad_input(file, problem.message) }
 }
 
-fn read_mask(file: cli.File) -> Grid<u8> {
-  bytes = read_input(file)
+fn decode_mask(file: cli.File, take bytes: List<u8>) -> Grid<u8> {
   decoder.decode_with(bytes, coverage_in) catch problem { fail bad_input(file, problem.message) }
-}
-
-fn read_product(options: Options) -> Product {
-  photo = read_photo(options.photo)
-  mask = read_mask(options.mask)
-  Product(photo, mask) catch e { fail bad_input(options.mask, e.reason) }
 }
 
 fn Options.output(self, name: Str) -> Path { "{@out.path()}/{name}" }

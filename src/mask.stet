@@ -39,12 +39,14 @@ pub data Swatch { region: Region, pixels: Packed<Pixel> }
 pub fn Mask.new(take coverage: Grid<u8>) -> Mask {
   claim if succeeds { result.coverage == old coverage }
 
-  if not coverage.rows.any(row => row.any(is_solid)) { fail NothingSolid {} }
+  if parallel.find_where(coverage.rows, has_solid) is none { fail NothingSolid {} }
   bounds = bounds_of(coverage)
   Mask { coverage, bounds }
 }
 
-fn bounds_of(coverage: Grid<u8>) -> Bounds {
+simd fn has_solid(row: [u8]) -> Bool { row.any(c => is_solid(c)) }
+
+simd fn bounds_of(coverage: Grid<u8>) -> Bounds {
   claim result.right <= coverage.width and result.bottom <= coverage.height()
   claim encloses(result, coverage, coverage.height())
 

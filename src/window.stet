@@ -70,12 +70,12 @@ fn Window.slide<R: Owned>(self, terms: [Term], finish: pure fn(Int, [List<F32>])
   bands = parallel.filled_by(height.ceil_div(@band_height), band => {
     top = band * @band_height
     var sums = Sums(self, terms), rows = List<R>()
-    for y in max(top - @radius, 0)..min(top + @radius, height) { sums.add_row(y, 1.0) }
+    for y in max(top - @radius, 0)..min(top + @radius, height) { sums.add_row(y, 1) }
     for y in top..min(top + @band_height, height) {
-      if y + @radius < height { sums.add_row(y + @radius, 1.0) }
+      if y + @radius < height { sums.add_row(y + @radius, 1) }
       sums.take_means(@region.rows[y])
       rows.push(finish(y, sums.means))
-      if y >= @radius { sums.add_row(y - @radius, -1.0) }
+      if y >= @radius { sums.add_row(y - @radius, -1) }
     }
 
     rows
@@ -91,124 +91,233 @@ fn Window.slide<R: Owned>(self, terms: [Term], finish: pure fn(Int, [List<F32>])
 type Sums {
   window: Window,
   terms: [Term],
-  counts: List<F32>,
+  counts: List<u32>,
   columns: List<List<F64>>,  // for each term
   means: List<List<F32>>,  // for each term, packed
   shares: List<F32>,  // 1 over the count of chosen pixels in each window, or 0 if it has none
+  counts_so_far: List<u32>,
   across: Across,
 }
 
 fn Sums.new(window: Window, terms: [Term]) -> Sums {
-  width = window.region.width + 2 * window.radius
-  scratch = List.filled(width + lanes, F32(0))
+  width = window.region.width + 2 * window.radius + 2 * lanes
+  scratch = List.filled(width, F32(0))
   Sums {
     window,
     terms,
-    counts: List.filled(width, F32(0)),
+    counts: List.filled(width, u32(0)),
     columns: List.filled(terms.size, List.filled(width, 0.0)),
     means: List.filled(terms.size, List<F32>()),
     shares: scratch,
-    across: Across { runs: scratch, doubled: scratch, totals: scratch },
+    counts_so_far: List.filled(width, u32(0)),
+    across: Across { runs: scratch, longer: scratch, totals: scratch },
   }
 }
 
-simd fn Sums.add_row(edit self, y: Size, sign: F32) {
+// A `sign` of -1 takes the row away.
+fn Sums.add_row(edit self, y: Size, sign: i32) {
+  next_y = min(y + 1, @window.region.height() - 1)
   for span in @window.region.rows[y].spans {
     (left, size) = (@window.radius + span.left, span.size())
     chosen = @window.chosen[y][span.at..][..size]
-    edit counts = @counts[left..][..size]
-    for i in 0..size {
-      counts[i] += if chosen[i] { sign } else { 0.0 }
-    }
-
+    add_counts(edit @counts[left..][..size], chosen, sign, @window.chosen[next_y], span.at)
     for k, term in @terms {
       values = term.plane[y][span.at..][..size]
-      edit columns = @columns[k][left..][..size]
-      for i in 0..size {
-        value = values[i] * (sign * if term.is_squared { values[i] } else { 1.0 })
-        columns[i] += F64(if chosen[i] { value } else { 0.0 })
-      }
+      add_values(
+        edit @columns[k][left..][..size],
+        values,
+        chosen,
+        F32(sign),
+        term.is_squared,
+        term.plane[next_y],
+        span.at,
+      )
     }
   }
 }
 
-simd fn Sums.take_means(edit self, row: Row) {
-  for edit means in @means { means.clear() }
+// These two fetch the next row from `at` as they go, since they'd otherwise wait for memory.
+simd fn add_counts(edit counts: [u32], chosen: [Bool], sign: i32, next: [Bool], at: Size) {
+  require chosen.size == counts.size
+
+  for block in 0..counts.size / lanes {
+    next.prefetch(at +% block * lanes)
+    var sums = [u32(0); lanes]
+    for k in 0..lanes {
+      sums[k] = counts[block * lanes + k]
+        +% if chosen[block * lanes + k] { u32.wrap(sign) } else { 0 }
+    }
+
+    for k in 0..lanes { counts[block * lanes + k] = sums[k] }
+  }
+
+  for i in counts.size / lanes * lanes..counts.size {
+    counts[i] +%= if chosen[i] { u32.wrap(sign) } else { 0 }
+  }
+}
+
+simd fn add_values(
+  edit columns: [F64],
+  values: [F32],
+  chosen: [Bool],
+  sign: F32,
+  is_squared: Bool,
+  next: [F32],
+  at: Size,
+) {
+  require values.size == columns.size, chosen.size == columns.size
+
+  for block in 0..columns.size / lanes {
+    next.prefetch(at +% block * lanes)
+    var terms = [F32(0); lanes]
+    for k in 0..lanes {
+      terms[k] = term_of(values[block * lanes + k], chosen[block * lanes + k], sign, is_squared)
+    }
+
+    for k in 0..lanes { columns[block * lanes + k] += F64(terms[k]) }
+  }
+
+  for i in columns.size / lanes * lanes..columns.size {
+    columns[i] += F64(term_of(values[i], chosen[i], sign, is_squared))
+  }
+}
+
+inline fn term_of(value: F32, is_chosen: Bool, sign: F32, is_squared: Bool) -> F32 {
+  term = value * sign * if is_squared { value } else { 1.0 }
+  if is_chosen { term } else { 0.0 }
+}
+
+fn Sums.take_means(edit self, row: Row) {
+  for edit means in @means {
+    means.truncate(row.spans.sum(span => span.size()))
+    means.grow_to(row.coverage.size, 0.0)
+  }
+
   left = row.spans.first()?.left else return
   size = row.spans[row.spans.size - 1].right - left
-  reach = size + 2 * @window.radius
+  width = 2 * @window.radius + 1
+  reach = (size + width - 1).round_up(lanes)
 
-  @across.runs[..reach].copy_from(@counts[left..][..reach])
-  @across.sum(size, @window.radius)
+  running_counts(@counts[left..][..reach], edit @counts_so_far[1..][..reach])
   for span in row.spans {
-    counts = @across.totals[span.left - left..][..span.size()]
-    edit shares = @shares[span.left..][..counts.size]
-    for i in 0..counts.size {
-      shares[i] = if counts[i] > 0.0 { 1.0 / counts[i] } else { 0.0 }
-    }
+    before = @counts_so_far[span.left - left..]
+    set_shares(
+      edit @shares[span.at..][..span.size()],
+      before[..span.size()],
+      before[width..][..span.size()],
+    )
   }
 
   for k in 0..@terms.size {
-    columns = @columns[k][left..][..reach]
-    edit runs = @across.runs[..reach]
-    for i in 0..reach { runs[i] = F32(columns[i]) }
-    @across.sum(size, @window.radius)
-
-    edit means = @means[k]
+    narrow(@columns[k][left..][..reach], edit @across.runs[..reach])
+    @across.sum(size, width)
     for span in row.spans {
       totals = @across.totals[span.left - left..][..span.size()]
-      shares = @shares[span.left..][..totals.size]
-      for i in 0..totals.size { means.push(totals[i] * shares[i]) }
+      multiply(edit @means[k][span.at..][..totals.size], totals, @shares[span.at..][..totals.size])
     }
-
-    means.grow_to(row.coverage.size, 0.0)
   }
 }
 
-type Across { runs: List<F32>, doubled: List<F32>, totals: List<F32> }
+// Whole numbers add up alike in any order. These may wrap, since only differences are used.
+simd fn running_counts(counts: [u32], edit totals: [u32]) {
+  require totals.size == counts.size
 
-// Sets the first `size` totals to the sums of windows over `runs`.
+  var last = [u32(0); lanes]
+  for block in 0..counts.size / lanes {
+    var sums = [u32(0); lanes]
+    for k in 0..lanes { sums[k] = counts[block * lanes + k] }
+    sums = plus_earlier(plus_earlier(plus_earlier(plus_earlier(sums, 1), 2), 4), 8)
+    for k in 0..lanes { sums[k] +%= last[lanes - 1] }
+    for k in 0..lanes { totals[block * lanes + k] = sums[k] }
+    last = sums
+  }
+}
+
+inline fn plus_earlier(values: [u32; lanes], distance: Size) -> [u32; lanes] {
+  var sums = [u32(0); lanes]
+  for k in 0..lanes {
+    sums[k] = values[k] +% if k >= distance { values[k - distance] } else { 0 }
+  }
+
+  sums
+}
+
+simd fn set_shares(edit shares: [F32], before: [u32], through: [u32]) {
+  require before.size == shares.size, through.size == shares.size
+
+  for i in 0..shares.size {
+    count = F32(through[i] -% before[i])
+    shares[i] = if count > 0.0 { 1.0 / count } else { 0.0 }
+  }
+}
+
+simd fn narrow(columns: [F64], edit out: [F32]) {
+  require out.size == columns.size
+
+  for i in 0..out.size { out[i] = F32(columns[i]) }
+}
+
+simd fn multiply(edit out: [F32], first: [F32], second: [F32]) {
+  require first.size == out.size, second.size == out.size
+
+  for i in 0..out.size { out[i] = first[i] * second[i] }
+}
+
+type Across { runs: List<F32>, longer: List<F32>, totals: List<F32> }
+
+// Sets the first `size` totals to the sums of windows over `runs`. `width` is odd.
 //
-// A running total along a row can't be vectorized. So this makes the sums of runs of 1, 2, 4 …
+// A running total of floats can't be vectorized. So this makes the sums of runs of 1, 2, 4 …
 // columns, each from two of the last, and adds up the runs whose lengths make the window's width.
-fn Across.sum(edit self, size: Size, radius: Size) {
-  width = 2 * radius + 1
-  @totals[..size].copy_from(@runs[..size])
+fn Across.sum(edit self, size: Size, width: Size) {
+  count = size.round_up(lanes)
+  @totals[..count].copy_from(@runs[..count])
   var length = 1, covered = 1
   while covered < width {
-    count = (size + width - 2 * length).round_up(lanes)
-    set_to_sum(edit @doubled[..count], @runs[..count], @runs[length..][..count])
-    swap(edit @runs, edit @doubled)
-    length *= 2
+    // The runs of twice the length are only made on the way to those of four times it.
+    if (width & (2 * length)) != 0 {
+      add_pairs(
+        edit @totals[..count],
+        @runs[covered..][..count],
+        @runs[covered + length..][..count],
+      )
+      covered += 2 * length
+    }
+
+    if covered == width { return }
+    join_fours(edit @longer[..(size + width - 4 * length).round_up(lanes)], @runs, length)
+    swap(edit @runs, edit @longer)
+    length *= 4
     if (width & length) != 0 {
-      add(edit @totals[..size.round_up(lanes)], @runs[covered..][..size.round_up(lanes)])
+      add(edit @totals[..count], @runs[covered..][..count])
       covered += length
     }
   }
 }
 
-simd fn set_to_sum(edit out: [F32], first: [F32], second: [F32]) {
-  require first.size == out.size, second.size == out.size
+simd fn join_fours(edit out: [F32], runs: [F32], length: Size) {
+  (a, b) = (runs[..out.size], runs[length..][..out.size])
+  (c, d) = (runs[2 * length..][..out.size], runs[3 * length..][..out.size])
+  update(edit out, (i, _) => (a[i] + b[i]) + (c[i] + d[i]))
+}
 
-  for block in 0..out.size / lanes {
-    var sums = [F32(0); lanes]
-    for k in 0..lanes {
-      sums[k] = first[block * lanes + k] + second[block * lanes + k]
-    }
+simd fn add_pairs(edit totals: [F32], first: [F32], second: [F32]) {
+  require first.size == totals.size, second.size == totals.size
 
-    for k in 0..lanes { out[block * lanes + k] = sums[k] }
-  }
+  update(edit totals, (i, total) => total + (first[i] + second[i]))
 }
 
 simd fn add(edit totals: [F32], more: [F32]) {
   require more.size == totals.size
 
-  for block in 0..totals.size / lanes {
-    var sums = [F32(0); lanes]
-    for k in 0..lanes {
-      sums[k] = totals[block * lanes + k] + more[block * lanes + k]
-    }
+  update(edit totals, (i, total) => total + more[i])
+}
 
-    for k in 0..lanes { totals[block * lanes + k] = sums[k] }
+// Its size is a multiple of `lanes`. Unlike a plain loop, this gets the widest vectors.
+inline fn update(edit values: [F32], f: fn(Int, F32) -> F32) {
+  for block in 0..values.size / lanes {
+    var updated = [F32(0); lanes]
+    for k in 0..lanes { updated[k] = f(block * lanes + k, values[block * lanes + k]) }
+    for k in 0..lanes { values[block * lanes + k] = updated[k] }
   }
 }
