@@ -1,11 +1,11 @@
 // The command. Only this module touches files.
 import cli
 import cores
-import file_changes { Writer }
+import file_changes { SaveOptions }
 import io
 import parallel
 import printf
-import system
+import system { FileId, OpenFile }
 import ./flags { Limits }
 import ./grid { Grid }
 import ./layer_views { View }
@@ -88,38 +88,49 @@ fn protect_inputs(options: Options, output_names: [Text]) {
 }
 
 fn save_variants(options: Options, product: Product, wanted: [Shade]) -> List<Outcome> {
+  folder = io.Folder.open_to_edit(options.out.path())
   outcomes = cores.map(variant.batches(wanted, cores.count()), batch => {
-    var files = List<Writer>()
-    save_batch(options, product, batch, edit files)
+    var files = List<Output>()
+    save_batch(folder, product, batch, edit files)
   })
 
   outcomes.flatten().sorted_by(outcome => outcome.shade.number)
 }
 
-// `files` are open for the batch's first shades, and each call opens one more. Outputs can be made
-// again, so saves don't wait for the disk.
+// A picture that's still under a temporary name. It has no buffer, since its pieces come in blocks.
+data Output { name: Text, file: FileId, size: Size = 0 }
+
+fn Output.add(edit self, folder: io.Folder, piece: [u8]) {
+  OpenFile.write_at(@file, @size, piece) catch reason { fail folder.error(@name, reason) }
+  @size += piece.size
+}
+
+// `files` are open for the batch's first shades, and each call opens one more.
 fn save_batch(
-  options: Options,
+  folder: io.Folder,
   product: Product,
   batch: Batch,
-  edit files: List<Writer>,
+  edit files: List<Output>,
 ) -> List<Outcome> {
-  next = batch.shades.get(files.size) else {
+  name = batch.shades.get(files.size)?.file_name() else {
     targets = batch.shades.map(shade => shade.target)
-    made = variant.make(product, targets, batch.finish, (index, piece) => files[index].add(piece))
+    made = variant.make(
+      product,
+      targets,
+      batch.finish,
+      (index, piece) => files[index].add(folder, piece),
+    )
     return List.filled_by(made.size, i => {
       Outcome { shade: batch.shades[i], average: made[i].average, thumbnail: made[i].thumbnail }
     })
   }
 
-  var outcomes = List<Outcome>()
-  file_changes.save_by_writer(options.output(next.file_name()), durable: false, (edit file) => {
-    files.push(file.take())
-    outcomes = save_batch(options, product, batch, edit files)
-    file = files.pop() else panic("each call takes back the file that it added")
+  file_changes.with_uncommitted_file_in(folder, name, SaveOptions { mode: 0o666 }, pending => {
+    files.push(Output { name, file: pending.file })
+    outcomes = save_batch(folder, product, batch, edit files)
+    pending.commit_unsynced()  // Outputs can be made again, so saves don't wait for the disk.
+    outcomes
   })
-
-  outcomes
 }
 
 fn run(options: Options) {

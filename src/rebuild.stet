@@ -49,14 +49,30 @@ pub fn Surface.lighting(self, spot: Spot) -> Lighting {
 }
 
 // The lighting of each pixel in a packed row.
-pub data LitRow { diffuse: List<F32>, white: List<F32>, edges: [Edge] }
+pub data LitRow { diffuse: List<F32> = [], white: List<F32> = [] }
 
-pub simd fn Surface.light(self, y: Size) -> LitRow {
+const lanes = 16
+
+pub simd fn Surface.light(self, y: Size, edit out: LitRow) {
   row = layer_row(@layers, y)
-  var diffuse = List.filled(row.shading.size, F32(0)), white = List.filled(row.shading.size, F32(0))
-  for i in 0..row.shading.size {
-    lighting = @mix(row, i)
-    (diffuse[i], white[i]) = (lighting.diffuse, lighting.white)
+  next = layer_row(@layers, min(y + 1, @layers.region.height() - 1))
+  resize(edit out.diffuse, row.shading.size, 0.0)
+  resize(edit out.white, row.shading.size, 0.0)
+  edit diffuse = out.diffuse[..row.shading.size]
+  edit white = out.white[..row.shading.size]
+
+  var at: Size = 0
+  while at + lanes <= diffuse.size {
+    next.prefetch(at)
+    var diffuses = [F32(0); lanes], whites = [F32(0); lanes]
+    for k in 0..lanes {
+      lighting = @mix(row, at + k)
+      (diffuses[k], whites[k]) = (lighting.diffuse, lighting.white)
+    }
+
+    for k in 0..lanes { diffuse[at + k] = diffuses[k] }
+    for k in 0..lanes { white[at + k] = whites[k] }
+    at += lanes
   }
 
   if @sparkle > 0.0 {
@@ -69,8 +85,6 @@ pub simd fn Surface.light(self, y: Size) -> LitRow {
       }
     }
   }
-
-  LitRow { diffuse, white, edges: @layers.edges[y] }
 }
 
 inline fn Surface.mix(self, row: LayerRow, at: Size) -> Lighting {
@@ -86,6 +100,13 @@ inline fn Surface.with_fleck(self, lighting: Lighting, x: Int, y: Int) -> Lighti
 }
 
 data LayerRow { shading: [F32], texture: [F32], highlights: [F32], sheen: [F32] }
+
+inline fn LayerRow.prefetch(self, at: Size) {
+  @shading.prefetch(at)
+  @texture.prefetch(at)
+  @highlights.prefetch(at)
+  @sheen.prefetch(at)
+}
 
 // Slicing the rows to one size lets a loop over them run with no guards.
 inline fn layer_row(layers: Layers, y: Size) -> LayerRow {
@@ -113,23 +134,18 @@ inline fn fleck(x: u32, y: u32) -> F32 {
 }
 
 // Sets `out` to this row in a pigment.
-pub fn LitRow.paint(self, pigment: Rgb, edit out: Levels) {
-  size = @diffuse.size
-  resize(edit out.red, size)
-  resize(edit out.green, size)
-  resize(edit out.blue, size)
+pub fn LitRow.paint(self, edges: [Edge], pigment: Rgb, edit out: Levels) {
+  resize(edit out.red, @diffuse.size, 0)
+  resize(edit out.green, @diffuse.size, 0)
+  resize(edit out.blue, @diffuse.size, 0)
   paint_solid(@diffuse, @white, pigment.channels(), edit out.red, edit out.green, edit out.blue)
-  paint_edges(self, 0, pigment.red, edit out.red)
-  paint_edges(self, 1, pigment.green, edit out.green)
-  paint_edges(self, 2, pigment.blue, edit out.blue)
+  paint_edges(self, edges, pigment.channels(), edit out)
 }
 
-fn resize(edit levels: List<u8>, size: Size) {
-  levels.truncate(size)
-  levels.grow_to(size, 0)
+fn resize<T: Plain>(edit items: List<T>, size: Size, filler: T) {
+  items.truncate(size)
+  items.grow_to(size, filler)
 }
-
-const lanes = 16
 
 simd fn paint_solid(
   diffuse: [F32],
@@ -194,28 +210,36 @@ inline fn settle(
   for k in 0..lanes { out[at + k] = bytes[k] }
 }
 
-simd fn paint_edges(row: LitRow, channel: Int, pigment: F32, edit out: [u8]) {
-  require 0 <= channel < 3
-
+simd fn paint_edges(row: LitRow, edges: [Edge], pigment: [F32; 3], edit out: Levels) {
   pieces = curve.pieces
-  for edge in row.edges {
-    (diffuse, white) = (row.diffuse[edge.at..][..edge_size], row.white[edge.at..][..edge_size])
-    var lights = [F32(0); edge_size], levels = [u32(0); edge_size]
-    for k in 0..edge_size {
-      light = Lighting { diffuse: diffuse[k], white: white[k] }.on(pigment)
-      lights[k] =
-        edge.shares[k] * (if light < 1.0 { light } else { 1.0 }) + edge.backdrop[channel][k]
+  for i in 0..edges.size {
+    at = edges[i].at
+    (diffuse, white) = (row.diffuse[at..][..edge_size], row.white[at..][..edge_size])
+    var lights = [[F32(0); edge_size]; 3], levels = [[u32(0); edge_size]; 3]
+    for channel in 0..3 {
+      for k in 0..edge_size {
+        light = Lighting { diffuse: diffuse[k], white: white[k] }.on(pigment[channel])
+        lights[channel][k] = edges[i].shares[k] * (if light < 1.0 { light } else { 1.0 })
+          + edges[i].backdrop[channel][k]
+      }
+
+      for k in 0..edge_size {
+        levels[channel][k] = curve.estimate(pieces, curve.place_of(lights[channel][k]))
+      }
     }
 
-    for k in 0..edge_size {
-      levels[k] = curve.estimate(pieces, curve.place_of(lights[k]))
-    }
+    put_bytes(lights[0], levels[0], edit out.red[at..][..edge_size])
+    put_bytes(lights[1], levels[1], edit out.green[at..][..edge_size])
+    put_bytes(lights[2], levels[2], edit out.blue[at..][..edge_size])
+  }
+}
 
-    edit bytes = out[edge.at..][..edge_size]
-    if masks.bitmask_x16(k => curve.is_sure(levels[k])) == 0xffff {
-      for k in 0..edge_size { bytes[k] = curve.byte(levels[k]) }
-    } else {
-      for k in 0..edge_size { bytes[k] = color.to_byte(lights[k]) }
-    }
+inline fn put_bytes(lights: [F32; edge_size], estimates: [u32; edge_size], edit out: [u8]) {
+  require out.size == edge_size
+
+  if masks.bitmask_x16(k => curve.is_sure(estimates[k])) == 0xffff {
+    for k in 0..edge_size { out[k] = curve.byte(estimates[k]) }
+  } else {
+    for k in 0..edge_size { out[k] = color.to_byte(lights[k]) }
   }
 }

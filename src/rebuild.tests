@@ -10,8 +10,9 @@ fn painted(swatch: Swatch, finish: Finish, pigment: Pixel) -> Grid<Pixel> {
   separated = scene.separated(swatch)
   surface = Surface(separated, finish)
   rows = separated.region.map_rows(y => {
-    var levels = Levels {}
-    surface.light(y).paint(Rgb.of(pigment), edit levels)
+    var levels = Levels {}, lit = LitRow {}
+    surface.light(y, edit lit)
+    lit.paint(separated.edges[y], Rgb.of(pigment), edit levels)
     pictures.pixels_of(levels)
   })
 

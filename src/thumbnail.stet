@@ -99,12 +99,14 @@ fn changing_part(scans: [Scan]) -> List<Scan> {
 const black = Rgb { red: 0.0, green: 0.0, blue: 0.0 }
 
 // Transparent pixels count as the sheet's white.
-fn add_taps(edit totals: [Rgb], taps: [Tap], count: Size, levels: Levels) {
+inline fn add_taps(edit totals: [Rgb], taps: [Tap], count: Size, levels: Levels) {
   (red, green, blue) =
     (levels.red[..], levels.green[..levels.red.size], levels.blue[..levels.red.size])
   for column, edit cell in totals {
     var total = cell
-    for tap in taps.chunk(column, count) {
+    cell_taps = taps.chunk(column, count)
+    for i in 0..count {
+      tap = cell_taps[i]
       rgb = if tap.at < red.size {
         Rgb.of_bytes(red[tap.at], green[tap.at], blue[tap.at])
       } else {
@@ -141,7 +143,14 @@ pub fn Plan.start(self) -> Thumbnail { Thumbnail { plan: self } }
 pub fn Thumbnail.add(edit self, y: Int, levels: Levels) {
   while @plan.scans.get(@done) is some(scan) and scan.y <= y {
     @totals.grow_to(scan.columns.size, black)
-    add_taps(edit @totals, scan.taps, @plan.taps, levels)
+
+    // A constant count unrolls the loop.
+    if @plan.taps == max_taps {
+      add_taps(edit @totals, scan.taps, max_taps, levels)
+    } else {
+      add_taps(edit @totals, scan.taps, @plan.taps, levels)
+    }
+
     if scan.is_last {
       @changed.extend(means(@totals, @plan.taps))
       @totals.clear()

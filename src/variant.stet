@@ -5,7 +5,7 @@ import ./finish { Finish }
 import ./layers { Lighting }
 import ./png/encoder { Encoder }
 import ./product { Product }
-import ./rebuild { Surface }
+import ./rebuild { LitRow, Surface }
 import ./shades { Shade }
 import ./tally { Tally }
 import ./thumbnail { Thumbnail }
@@ -61,12 +61,13 @@ pub fn make<E>(
     small: product.thumbnail.start(),
   })
 
-  var levels = Levels {}, scratch = List<u8>()
+  var levels = Levels {}, scratch = List<u8>(), lit = List<LitRow>()
   for band in product.template.bands {
     // These rows are counted from the top of the swatch.
     first = max(band.top - product.bounds.top, 0)
     end = min(band.top + band.rows.size, product.bounds.bottom) - product.bounds.top
-    lit = List.filled_by(max(end - first, 0), i => surface.light(first + i))
+    lit.grow_to(max(end - first, 0), LitRow {})
+    for y in first..end { surface.light(y, edit lit[y - first]) }
 
     for index, edit variant in variants {
       variant.file.write_band(
@@ -74,8 +75,8 @@ pub fn make<E>(
         edit scratch,
         (photo_y, edit line) => {
           y = photo_y - product.bounds.top
-          row = lit.get(y - first) else return
-          row.paint(variant.pigment, edit levels)
+          if not (first <= y < end) { return }
+          lit[y - first].paint(product.layers.edges[y], variant.pigment, edit levels)
           variant.measured.add(levels, product.layers.measured[y])
           variant.small.add(y, levels)
           product.paste(y, levels, product.template.form, edit line)

@@ -5,8 +5,9 @@ import ./filter { slack }
 import ./picture { Picture }
 import ./template { Band, LinePair, Template }
 
-// A file is passed on in multiples of this size, which the kernel stores fastest.
-const block_size = 256 * 1024
+// A file is passed on in multiples of this size. The kernel is slower with less, or with uneven
+// pieces, and a batch of larger buffers wouldn't stay in the cache.
+const block_size = 64 * 1024
 
 pub type Encoder {
   pair: LinePair,
