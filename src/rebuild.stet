@@ -160,54 +160,49 @@ simd fn paint_solid(
 
   pieces = curve.pieces
   scaled = [curve.scale * pigment[0], curve.scale * pigment[1], curve.scale * pigment[2]]
-  var at: Size = 0
-  while at + lanes <= diffuse.size {
-    var bases = [F32(0); lanes], levels = [[u32(0); lanes]; 3]
-    for k in 0..lanes { bases[k] = curve.place_of(white[at + k]) }
-    for channel in 0..3 {
-      for k in 0..lanes {
-        levels[channel][k] =
-          curve.estimate(pieces, scaled[channel].mul_add(diffuse[at + k], bases[k]))
+  for start in 0..diffuse.size by 64 * lanes {
+    // A bit for each group of pixels that has an unsure estimate. A branch there would be missed.
+    var doubts = [u64(0); 3], at: Size = start, bit: u64 = 1
+    while at + lanes <= min(diffuse.size, start + 64 * lanes) {
+      var bases = [F32(0); lanes], levels = [[u32(0); lanes]; 3]
+      for k in 0..lanes { bases[k] = curve.place_of(white[at + k]) }
+      for channel in 0..3 {
+        for k in 0..lanes {
+          levels[channel][k] =
+            curve.estimate(pieces, scaled[channel].mul_add(diffuse[at + k], bases[k]))
+        }
+
+        is_sure = masks.bitmask_x16(k => not curve.is_sure(levels[channel][k])) == 0
+        doubts[channel] |= bit * u64(not is_sure)
       }
+
+      for k in 0..lanes { red[at + k] = curve.byte(levels[0][k]) }
+      for k in 0..lanes { green[at + k] = curve.byte(levels[1][k]) }
+      for k in 0..lanes { blue[at + k] = curve.byte(levels[2][k]) }
+      at += lanes
+      bit <<%= 1
     }
 
-    for k in 0..lanes { red[at + k] = curve.byte(levels[0][k]) }
-    for k in 0..lanes { green[at + k] = curve.byte(levels[1][k]) }
-    for k in 0..lanes { blue[at + k] = curve.byte(levels[2][k]) }
-
-    sure = masks.bitmask_x16(k => {
-      curve.is_sure(levels[0][k]) & curve.is_sure(levels[1][k]) & curve.is_sure(levels[2][k])
-    })
-
-    if sure != 0xffff {
-      settle(levels[0], diffuse, white, at, pigment[0], edit red)
-      settle(levels[1], diffuse, white, at, pigment[1], edit green)
-      settle(levels[2], diffuse, white, at, pigment[2], edit blue)
-    }
-
-    at += lanes
+    settle(doubts[0], diffuse[start..], white[start..], pigment[0], edit red[start..])
+    settle(doubts[1], diffuse[start..], white[start..], pigment[1], edit green[start..])
+    settle(doubts[2], diffuse[start..], white[start..], pigment[2], edit blue[start..])
   }
 }
 
-// Paints these pixels the slow way, unless all their estimates are sure.
-inline fn settle(
-  estimates: [u32; lanes],
-  diffuse: [F32],
-  white: [F32],
-  at: Size,
-  pigment: F32,
-  edit out: [u8],
-) {
-  require at + lanes <= out.size, diffuse.size == out.size, white.size == out.size
+// Paints the groups of pixels whose bits are set again, the slow way.
+inline fn settle(doubts: u64, diffuse: [F32], white: [F32], pigment: F32, edit out: [u8]) {
+  var rest = doubts
+  while rest != 0 {
+    at = lanes * masks.first_set_bit(rest)
+    (diffuses, whites) = (diffuse[at..][..lanes], white[at..][..lanes])
+    var bytes = [u8(0); lanes]
+    for k in 0..lanes {
+      bytes[k] = color.to_byte(Lighting { diffuse: diffuses[k], white: whites[k] }.on(pigment))
+    }
 
-  if masks.bitmask_x16(k => curve.is_sure(estimates[k])) == 0xffff { return }
-  var bytes = [u8(0); lanes]
-  for k in 0..lanes {
-    bytes[k] =
-      color.to_byte(Lighting { diffuse: diffuse[at + k], white: white[at + k] }.on(pigment))
+    out[at..][..lanes].copy_from(bytes)
+    rest = masks.clear_first_set_bit(rest)
   }
-
-  for k in 0..lanes { out[at + k] = bytes[k] }
 }
 
 simd fn paint_edges(row: LitRow, edges: [Edge], pigment: [F32; 3], edit out: Levels) {

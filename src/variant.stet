@@ -21,7 +21,10 @@ const bisections = 16
 pub data Variant { average: Rgb, thumbnail: List<u8> }
 
 // More variants than this wouldn't fit in a core's cache together.
-const max_batch = 5
+const max_batch = 10
+
+// Each variant of a batch has a file open, and some systems allow only a few hundred.
+const max_open_files = 96
 
 // Shades of one finish, which are made together so that the layers are read and mixed only once.
 pub data Batch { finish: Finish, shades: List<Shade> }
@@ -32,12 +35,17 @@ pub fn batches(wanted: [Shade], cores: Int) -> List<Batch> {
 
   var all = List<Batch>(), left = wanted.size
   for finish in reverse Finish.all {
-    var shades = wanted.filter(shade => shade.finish == finish)
-    while not shades.is_empty() {
-      rest = shades.split_off(min(left.ceil_div(cores), min(max_batch, shades.size)))
-      left -= shades.size
-      all.push(Batch { finish, shades: replace(edit shades, rest) })
+    shades = wanted.filter(shade => shade.finish == finish)
+    most = min(left.ceil_div(cores), max_open_files / cores).clamp(1, max_batch)
+    count = shades.size.ceil_div(most)
+    for i in reverse 0..count {
+      all.push(Batch {
+        finish,
+        shades: shades[i * shades.size / count..(i + 1) * shades.size / count],
+      })
     }
+
+    left -= shades.size
   }
 
   all
