@@ -1,11 +1,12 @@
 // The lines of a PNG file's pixels, kept in the pieces of memory that they were inflated into.
 import /src/zlib/inflate { Piece }
+import ./diagonal { lanes }
 
 // Each band is unfiltered in this many columns.
-const columns = 32
+const columns = 16
 
 // Narrower columns than this many pixels would cost more to share out than to unfilter.
-const min_column = 128
+const min_column = 256
 
 pub type UnknownFilter {}
 
@@ -90,16 +91,54 @@ fn Band.unfilter(edit self, column: Column, above: [u8], stride: Size, step: Siz
   edit lines = @bytes[@start - 1..]
   (start, end) = (1 + column.start, 1 + column.end)
   unfilter(lines[0], edit lines[start..end], above, column.done, step)
-  for y in 1..@count {
-    for ahead in start..end by 64 { lines.prefetch((y + 1) * stride + ahead) }
-    edit pair = lines[(y - 1) * stride..(y + 1) * stride]
-    unfilter(
-      pair[stride],
-      edit pair[stride..][start..end],
-      pair[..stride][start..end],
-      column.done,
+
+  var y = 1
+  while y < @count {
+    // Lines of zeros, as in a mask, are quicker one at a time.
+    edit rest = lines[(y - 1) * stride..]
+    if step is 3 | 4
+        and y + lanes <= @count
+        and end - start >= 2 * lanes * step
+        and not is_zero(rest[stride..][start + step..end]) {
+      unfilter_together(edit rest, column, stride, step)
+      y += lanes
+    } else {
+      unfilter_second(edit rest, column, stride, step)
+      y += 1
+    }
+  }
+}
+
+// Unfilters the second of these lines.
+fn unfilter_second(edit lines: [u8], column: Column, stride: Size, step: Size) {
+  (start, end) = (1 + column.start, 1 + column.end)
+  unfilter(
+    lines[stride],
+    edit lines[stride..][start..end],
+    lines[..stride][start..end],
+    column.done,
+    step,
+  )
+}
+
+// Unfilters the `lanes` lines after the first, each a pixel behind the one above it. The corners
+// that this leaves at either end are done a line at a time.
+fn unfilter_together(edit lines: [u8], column: Column, stride: Size, step: Size) {
+  head = column.start + (lanes + 1) * step
+  count = (column.end - head) / step - 1
+  for k in 0..lanes {
+    unfilter_second(
+      edit lines[k * stride..],
+      Column { ..column, end: head - k * step },
+      stride,
       step,
     )
+  }
+
+  diagonal.unfilter(edit lines, stride, step, 1 + head, count)
+  for k in 0..lanes {
+    tail = Column { start: head + (count - k - 1) * step, done: step, end: column.end }
+    unfilter_second(edit lines[k * stride..], tail, stride, step)
   }
 }
 

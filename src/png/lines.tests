@@ -15,7 +15,7 @@ fn plain_unfilter(edit bytes: [u8], stride: Size, step: Size) {
 }
 
 type Step = Int where 1 <= it <= 8
-type Width = Int where 1 <= it <= 400
+type Width = Int where 1 <= it <= 600
 
 test "lines cut anywhere are unfiltered as a plain loop does it" (
   step: Step,
@@ -50,4 +50,21 @@ test "the rearranged predictors are Paeth's, in its ties too" {
       }
     }
   }
+}
+
+test "so are enough lines to be done side by side" (width: Width, has_alpha: Bool, seed: u8) {
+  step = 3 + Int(has_alpha)
+  stride = 1 + step * width
+  var rng = random.new(seed)
+  var bytes =
+    List.filled_by(19 * stride, at => u8(rng.below(if at % stride == 0 { 5 } else { 256 })))
+  lines = Lines.unfiltered([Piece { bytes, start: 0 }], stride, step)
+  plain_unfilter(edit bytes, stride, step)
+  for y in 0..19 { expect lines.line(y) == bytes.chunk(y, stride)[1..] }
+}
+
+test "an unknown filter is refused wherever it is" {
+  var bytes = List.filled(20 * 301, u8(1))
+  bytes[each(0, 1, 16, 19) * 301] = 5
+  expect Lines.unfiltered([Piece { bytes, start: 0 }], 301, 3) fails UnknownFilter {}
 }

@@ -1,9 +1,10 @@
 // Reads the blocks of a DEFLATE stream (RFC 1951), from any block's start.
 import cursor
-import hint
 import cursor/low_bits { Reader }
-import ./alphabet { CodeSize, Span }
-import ./code_table { Table, has_literals, literal_count, size_of, value_of }
+import ./alphabet { CodeSize }
+import ./code_table {
+  Entry, Table, has_literals, is_span, literal_count, size_of, span_of, value_of,
+}
 
 pub data Damaged {}
 
@@ -81,61 +82,106 @@ fn Decoder.read_symbols(edit self, stream: [u8], tables: Tables) {
 
 // Returns true at the end of the block, and false when `out` is nearly full. Past the end of the
 // stream it reads zeros, which the caller has to notice.
-simd fn decode(
+fn decode(
   stream: [u8],
   tables: Tables,
   edit position: Size,
   edit out: [u8],
   edit size: Size,
 ) -> Bool {
-  var next: Int = position / 8, bits: u64 = 0, count = 0, at: Size = size, has_ended = false
-  low_bits.refill_padded(stream, edit next, edit bits, edit count)
+  while size + margin <= out.size {
+    if tables.has_many_matches {
+      read_mixed(stream, tables, edit position, edit out, edit size)
+    } else {
+      read_literals(stream, tables.literals, edit position, edit out, edit size)
+    }
+
+    // Those stop at whatever is unusual, which is read here.
+    var bits = low_bits.peek_at(stream, position)
+    entry = entry_at(tables.literals, bits)
+    position += size_of(entry)
+    if has_literals(entry) {
+      out.store_le16(size, value_of(entry))
+      size += literal_count(entry)
+    } else if is_span(entry) {
+      length = span_of(entry, bits)
+      bits >>= size_of(entry)
+      far = entry_at(tables.distances, bits)
+      position += size_of(far)
+      if span_of(far, bits) > size { fail Damaged {} }
+      repeat(edit out, size, span_of(far, bits), length)
+      size += length
+    } else {
+      return true
+    }
+  }
+
+  false
+}
+
+// The two quick loops leave at least `margin` - 16 bytes of room.
+simd fn read_literals(
+  stream: [u8],
+  codes: Table<2048>,
+  edit position: Size,
+  edit out: [u8],
+  edit size: Size,
+) {
+  var next: Int = position / 8, bits: u64 = 0, count = 0, at: Size = size
+  if next + 8 > stream.size { return }
+  low_bits.refill(stream, edit next, edit bits, edit count)
+  drop_bits(edit bits, edit count, position % 8)
+
+  var entry = codes.entry(bits)
+  while has_literals(entry) and at + margin <= out.size and next + 8 <= stream.size {
+    // The 56 bits cover four entries, and a look at the fifth.
+    low_bits.refill(stream, edit next, edit bits, edit count)
+    for _ in 0..4 {
+      out.store_le16(at, value_of(entry))
+      at += literal_count(entry)
+      drop_bits(edit bits, edit count, size_of(entry))
+      entry = codes.entry(bits)
+      if not has_literals(entry) { break }
+    }
+  }
+
+  (position, size) = (8 * next - count, at)
+}
+
+// A branch between literals and matches would often be missed. So each turn does the work of both,
+// and what isn't wanted lands beyond the bytes so far.
+simd fn read_mixed(
+  stream: [u8],
+  tables: Tables,
+  edit position: Size,
+  edit out: [u8],
+  edit size: Size,
+) {
+  var next: Int = position / 8, bits: u64 = 0, count = 0, at: Size = size
+  if next + 8 > stream.size { return }
+  low_bits.refill(stream, edit next, edit bits, edit count)
   drop_bits(edit bits, edit count, position % 8)
 
   var entry = tables.literals.entry(bits)
-  while at + margin <= out.size {
-    // The 56 bits cover four entries and a look at the fifth.
-    low_bits.refill_padded(stream, edit next, edit bits, edit count)
-    if has_literals(entry) {
-      for _ in 0..4 {
-        out.store_le16(at, value_of(entry))
-        at += literal_count(entry)
-        drop_bits(edit bits, edit count, size_of(entry))
-        entry = tables.literals.entry(bits)
-        if not has_literals(entry) { break }
-      }
+  while at + margin <= out.size and next + 8 <= stream.size {
+    // The 56 bits cover a match, and a look at the next entry.
+    low_bits.refill(stream, edit next, edit bits, edit count)
+    if_match = -Int(is_span(entry))
+    rest = bits >> size_of(entry)
+    far = tables.distances.entry(rest) & u32.wrap(if_match)
+    length = (span_of(entry, bits) & if_match) | literal_count(entry)
+    distance = span_of(far, rest) | (at & ~if_match)
+    if length < 1 or length > 16 or distance < length or distance > at { break }
 
-      continue
-    }
-
-    if entry == 0 { entry = search(tables.literals, bits) }
+    out.copy16(at - distance, at)
+    out.store_le16(at + (if_match & 16), value_of(entry))
+    at += length
     drop_bits(edit bits, edit count, size_of(entry))
-    symbol = Int(value_of(entry))
-    if symbol > alphabet.end_of_block {
-      length =
-        read_span(edit bits, edit count, alphabet.lengths, symbol - alphabet.first_length_symbol)
-      entry = tables.distances.entry(bits)
-      if entry == 0 { entry = search(tables.distances, bits) }
-      drop_bits(edit bits, edit count, size_of(entry))
-      distance = read_span(edit bits, edit count, alphabet.distances, value_of(entry))
-      if distance > at { fail Damaged {} }
-
-      repeat(edit out, at, distance, length)
-      at += length
-      low_bits.refill_padded(stream, edit next, edit bits, edit count)
-    } else if symbol < alphabet.end_of_block {
-      out[at] = u8(symbol)
-      at += 1
-    } else {
-      has_ended = true
-      break
-    }
-
+    drop_bits(edit bits, edit count, size_of(far))
     entry = tables.literals.entry(bits)
   }
 
   (position, size) = (8 * next - count, at)
-  has_ended
 }
 
 inline fn drop_bits(edit bits: u64, edit count: Int, size: Int) {
@@ -143,18 +189,11 @@ inline fn drop_bits(edit bits: u64, edit count: Int, size: Int) {
   count -= size
 }
 
-inline fn search<n>(codes: Table<n>, bits: u64) -> code_table.Entry {
-  hint.cold_path()
-  entry = codes.search(bits)
+inline fn entry_at<n>(codes: Table<n>, bits: u64) -> Entry {
+  quick = codes.entry(bits)
+  entry = if quick != 0 { quick } else { codes.search(bits) }
   if entry == 0 { fail Damaged {} }
   entry
-}
-
-inline fn read_span(edit bits: u64, edit count: Int, spans: [Span], index: Int) -> Int {
-  span = spans.get(index) else fail Damaged {}
-  extra = Int(bits & ((u64(1) << span.extra_bits) - 1))
-  drop_bits(edit bits, edit count, span.extra_bits)
-  span.base + extra
 }
 
 // Copies `length` bytes from `distance` back, and may write up to 15 more.
@@ -172,14 +211,27 @@ inline fn repeat(edit out: [u8], at: Size, distance: Int, length: Int) {
 
 data Sizes { literals: List<CodeSize>, distances: List<CodeSize> }
 
-data Tables { literals: Table<2048>, distances: Table<256> }
+data Tables { literals: Table<2048>, distances: Table<1024>, has_many_matches: Bool }
+
+const literal_meanings: List<Entry> = List.filled_by(alphabet.end_of_block, code_table.literal)
+  + [code_table.other(alphabet.end_of_block)]
+  + alphabet.lengths.map(code_table.span)
+
+const distance_meanings: List<Entry> = alphabet.distances.map(code_table.span)
+const size_meanings: List<Entry> = List.filled_by(19, code_table.other)
 
 fn Tables.of(sizes: Sizes) -> Tables? {
   Tables {
-    literals: try code_table.of<2048>(sizes.literals, alphabet.end_of_block),
-    distances: try code_table.of<256>(sizes.distances),
+    literals: try code_table.of<2048>(sizes.literals, literal_meanings),
+    distances: try code_table.of<1024>(sizes.distances, distance_meanings),
+    has_many_matches: room_taken(sizes.literals[alphabet.first_length_symbol..]) > all_room / 8,
   }
 }
+
+// A symbol's share of the room for codes is about its share of the block's symbols.
+const all_room = 1 << 15
+
+fn room_taken(sizes: [CodeSize]) -> Int { sizes.sum(size => (all_room >> Int(size)) % all_room) }
 
 table fixed_size(symbol: Int) -> CodeSize {
   144..=255 => 9
@@ -214,7 +266,7 @@ fn read_sizes(edit input: Reader) -> Sizes {
   count = literals + 1 + input.unsigned(5)
   var size_sizes: [CodeSize; 19] = [0; 19]
   for i in 0..4 + input.unsigned(4) { size_sizes[alphabet.size_order[i]] = u8(input.unsigned(3)) }
-  size_table = code_table.of<128>(size_sizes) else fail Damaged {}
+  size_table = code_table.of<128>(size_sizes, size_meanings) else fail Damaged {}
 
   var sizes = List<CodeSize>()
   sizes.reserve(count)
@@ -262,5 +314,5 @@ fn has_complete_code(stream: [u8], position: Size) -> Bool {
   var input = low_bits.reader(stream)
   kind = read_header(edit input, position) catch _ { return false }
   :dynamic(sizes) = kind else return false
-  sizes.literals.sum(size => (32_768 >> Int(size)) & 32_767) == 32_768
+  room_taken(sizes.literals) == all_room
 }
