@@ -193,11 +193,9 @@ fn percentile(take values: List<F32>, percent: Int) -> F32 {
 }
 
 fn median_color(colors: [Rgb]) -> Rgb {
-  Rgb {
-    red: percentile(colors.map(rgb => rgb.red), 50),
-    green: percentile(colors.map(rgb => rgb.green), 50),
-    blue: percentile(colors.map(rgb => rgb.blue), 50),
-  }
+  medians =
+    parallel.filled_by(3, channel => percentile(colors.map(rgb => rgb.channels()[channel]), 50))
+  Rgb { red: medians[0], green: medians[1], blue: medians[2] }
 }
 
 inline fn tint_of(body: Rgb) -> Rgb {

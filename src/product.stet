@@ -2,7 +2,7 @@
 import ./color { Levels }
 import ./grid { Grid }
 import ./layers { Layers }
-import ./mask { Bounds, Mask, Swatch }
+import ./mask { Bounds, Mask }
 import ./png/picture { Form, Picture }
 import ./png/profile
 import ./png/template { Template }
@@ -31,12 +31,13 @@ pub fn Product.new(take photo: Picture, take drawn_mask: Grid<u8>) -> Product {
   }
 
   is_srgb = profile.is_srgb(photo.appearance)
-  (bounds, swatch) = cut(photo, drawn_mask)
-  (shared, plan) = prepare(photo, bounds, swatch.region)
+  area = mask_for(photo, drawn_mask)
+  (bounds, swatch) = (area.bounds, area.cut(photo))
+  (shared, plan) = prepare(photo, area, swatch.region)
   Product { template: shared, thumbnail: plan, bounds, layers: layers.separate(swatch), is_srgb }
 }
 
-fn cut(photo: Picture, take drawn_mask: Grid<u8>) -> (Bounds, Swatch) {
+fn mask_for(photo: Picture, take drawn_mask: Grid<u8>) -> Mask {
   var rows = take drawn_mask.rows
   if photo.form.has_alpha {
     rows.parallel_each(
@@ -44,15 +45,14 @@ fn cut(photo: Picture, take drawn_mask: Grid<u8>) -> (Bounds, Swatch) {
     )
   }
 
-  area = Mask(Grid { width: photo.form.width, rows }) catch _ {
+  Mask(Grid { width: photo.form.width, rows }) catch _ {
     fail BadMask { reason: "no part of it is white, so there's nothing to recolor" }
   }
-
-  (area.bounds, area.cut(photo))
 }
 
-// This is the last use of the photo, so its memory is free for the layers.
-fn prepare(take photo: Picture, bounds: Bounds, area: region.Region) -> (Template, Plan) {
+// This is the last use of the photo and the mask, so their memory is free for the layers.
+fn prepare(take photo: Picture, take masked: Mask, area: region.Region) -> (Template, Plan) {
+  bounds = masked.bounds
   shared = Template(photo, y => {
     row = area.rows.get(y - bounds.top) else return []
     row.spans.map(span => Range { start: bounds.left + span.left, end: bounds.left + span.right })

@@ -2,6 +2,7 @@
 // itself, and so that the reader's own fonts show Chinese names.
 import codec
 import markup
+import parallel
 import ./color
 import ./report { Outcome, Report }
 
@@ -10,7 +11,7 @@ pub const file_name = "contact-sheet.html"
 const style: Html = embed "sheet_style.html"
 
 pub fn page(results: Report, cautions: [Text]) -> Html {
-  cards = List.filled_by(results.outcomes.size, index => card(results, index))
+  cards = parallel.filled_by(results.outcomes.size, index => card(results, index))
   """
     <!doctype html>
     <html lang="en">

@@ -46,21 +46,28 @@ pub fn Template.new(
     own_pixels(form, changes[y], if y > 0 { changes[y - 1][..] } else { [] }, counts.gap)
   })
 
-  bands = parallel.map(band_rows(form, owns, counts), rows => {
-    make_band(base, rows.start, List.filled_by(rows.size(), i => {
-      y = rows.start + i
-      make_row(
-        form,
-        base.lines.line(y),
-        changes[y],
-        owns[y],
-        if y + 1 < form.height { owns[y + 1][..] } else { [] },
-      )
-    }))
+  bands = parallel.map(band_rows(form, owns, counts).chunks(bands_per_core).list(), group => {
+    var scratch = Scratch { pair: LinePair(form) }
+    group.map(ys => {
+      rows = List.filled_by(ys.size(), i => {
+        y = ys.start + i
+        own_below = if y + 1 < form.height { owns[y + 1][..] } else { [] }
+        make_row(form, base.lines.line(y), changes[y], owns[y], own_below)
+      })
+
+      make_band(base, ys.start, rows, edit scratch)
+    })
   })
 
-  Template { form, head: head_of(base), bands }
+  var all = List<Band>()
+  for group in take bands { all.append(group) }
+  Template { form, head: head_of(base), bands: all }
 }
+
+// A core makes this many bands in a row, with the same scratch space.
+const bands_per_core = 12
+
+data Scratch { pair: LinePair, filtered: List<u8> = [], chunks: List<u8> = [] }
 
 // A change alters how the pixels to its right and below it are filtered, too.
 fn own_pixels(
@@ -109,16 +116,17 @@ fn make_row(form: Form, line: [u8], changes: [Range], own: [Range], own_below: [
   Row { own, kept, bytes }
 }
 
-fn make_band(base: Picture, top: Size, take rows: List<Row>) -> Band {
+fn make_band(base: Picture, top: Size, take rows: List<Row>, edit scratch: Scratch) -> Band {
   (step, size) = (base.form.pixel_size(), base.form.line_size())
-  var pair = LinePair(base.form), shared = List<u8>(), ends = List<(Size, Size)>()
+  edit pair = scratch.pair
+  edit shared = scratch.filtered
   middle = top + rows.size / 2
   pair.load(base, middle)
   chosen = filter.best_for(pair.line, pair.above, step, size)
 
   // `ends` has where each shared stretch ends, and the size of the variant's own that follows it.
   pair.load(base, top - 1)
-  var filled: Size = 0
+  var filled: Size = 0, ends = List<(Size, Size)>()
   shared.grow_to(rows.size * (size + 1) + slack, 0)
   for i, row in rows {
     pair.advance()
@@ -137,17 +145,21 @@ fn make_band(base: Picture, top: Size, take rows: List<Row>) -> Band {
 
   // A stretch that nothing follows runs on into the next line.
   ends.retain(end => end.1 > 0 or end.0 == filled)
-  (chunks, stretches) = compress(shared[..filled], ends)
+  (chunks, stretches) = compress(shared[..filled], ends, edit scratch.chunks)
   Band { top, filter: chosen, rows, chunks, stretches }
 }
 
-fn compress(shared: [u8], ends: [(Size, Size)]) -> (List<u8>, List<Stretch>) {
+fn compress(
+  shared: [u8],
+  ends: [(Size, Size)],
+  edit chunks: List<u8>,
+) -> (List<u8>, List<Stretch>) {
   if shared.is_empty() {
     return ([], ends.map(end => Stretch { chunk_end: 0, checksum: adler.of([]), own_size: end.1 }))
   }
 
   coder = Coder(shared)
-  var chunks = List<u8>(), start: Size = 0, size: Size = 0
+  var start: Size = 0, size: Size = 0
   stretches = ends.map(((end, own_size)) => {
     bytes = shared[start..end]
     start = end

@@ -6,14 +6,7 @@ const modulus = 65_521
 // Short enough that each lane's sums over a block fit in an i32.
 const block_size = 1 << 16
 
-const ones: [i8; 64] = [1; 64]
-const falling: [i8; 64] = falling_weights()
-
-fn falling_weights() -> [i8; 64] {
-  var weights = [i8(0); 64]
-  for k in 0..64 { weights[k] = i8(64 - k) }
-  weights
-}
+const falling: dot.Weights = dot.weights(k => 64 - k)
 
 pub type Checksum { low: Int, high: Int, size: Size }
 
@@ -27,7 +20,7 @@ pub simd fn of(bytes: [u8]) -> Checksum {
       var some_bytes = [u8(0); 64]
       for k in 0..64 { some_bytes[k] = block[64 * group + k] }
       for k in 0..16 { earlier[k] +%= plain[k] }
-      for k in 0..16 { plain[k] +%= dot.of(some_bytes, ones, k) }
+      for k in 0..16 { plain[k] +%= dot.of(some_bytes, dot.ones, k) }
       for k in 0..16 { weighted[k] +%= dot.of(some_bytes, falling, k) }
     }
 

@@ -30,16 +30,16 @@ pub inline fn Bits.put_code(edit self, edit out: [u8], code: Code) {
   @put(edit out, code.bits, code.size)
 }
 
-// The size of a code that fits in a byte, or 0 for any other.
-type ShortSize = u8 where it <= 8
+// This stands for the size of a code that doesn't fit in a byte. It's more than any four may take.
+const too_long = 32
 
 // The short tables start at the byte -`reach`, and their last entry stands for all that they lack.
-pub type Codes { pub readonly all: List<Code>, short_bits: [u8; 64], short_sizes: [ShortSize; 64] }
+pub type Codes { pub readonly all: List<Code>, short_bits: [u8; 64], short_sizes: [u8; 64] }
 
 // No code may have over 14 bits.
 pub fn Codes.new(sizes: [CodeSize]) -> Codes {
   all = alphabet.codes(sizes) else panic("a Huffman tree's codes fit")
-  var short_bits = [u8(0); 64], short_sizes: [ShortSize; 64] = [0; 64]
+  var short_bits = [u8(0); 64], short_sizes: [u8; 64] = [too_long; 64]
   for i in 0..=2 * reach {
     code = all[(i - reach) & 255]
     if code.size <= 8 { (short_bits[i], short_sizes[i]) = (u8(code.bits), code.size) }
@@ -89,14 +89,14 @@ inline fn put_any(codes: [Code], bytes: [u8], edit out: [u8], edit bits: Bits) {
   bits = local
 }
 
-const ones: [i8; 64] = [1; 64]
+const first_twos: [i8; 64] = dot.weights(k => Int(k % 4 < 2))
 
 // Joins the codes of each 8 bytes into a word, and finds its place after the byte that `bits` is
 // in. Returns how many words it made, which is up to the first group of 64 bytes that it can't
 // join.
 inline fn join_short(
   short_bits: [u8; 64],
-  short_sizes: [ShortSize; 64],
+  short_sizes: [u8; 64],
   bytes: [u8],
   edit words: [u64; batch],
   edit places: [u64; batch],
@@ -114,18 +114,17 @@ inline fn join_short(
     }
 
     // Codes are joined in twos, fours and eights.
-    var twos = [u16(0); 32], two_sizes = [u16(0); 32]
+    var twos = [u16(0); 32]
     for k in 0..32 {
       (pair, first_size) = (codes.load_le16(2 * k), sizes.load_le16(2 * k) & 15)
       twos[k] = (pair & 255) | ((pair >> 8) <<% Int(first_size))
-      two_sizes[k] = u16(sizes[2 * k]) +% u16(sizes[2 * k + 1])
     }
 
     var fours = [u32(0); 16], four_sizes = [u32(0); 16]
     for k in 0..16 {
-      first_size = (u32(two_sizes[2 * k]) | (u32(two_sizes[2 * k + 1]) << 16)) & 31
+      first_size = dot.of(sizes, first_twos, k) & 31
       fours[k] = u32(twos[2 * k]) | (u32(twos[2 * k + 1]) <<% Int(first_size))
-      four_sizes[k] = u32.wrap(dot.of(sizes, ones, k))
+      four_sizes[k] = u32.wrap(dot.of(sizes, dot.ones, k))
     }
 
     var eights = [u64(0); 8], eight_sizes = [u64(0); 8]
@@ -135,10 +134,7 @@ inline fn join_short(
       eight_sizes[k] = first_size +% u64(four_sizes[2 * k + 1])
     }
 
-    if masks.bitmask_x64(k => sizes[k] == 0) != 0
-        or masks.bitmask_x16(k => four_sizes[k] > 28) != 0 {
-      break
-    }
+    if masks.bitmask_x16(k => four_sizes[k] > 28) != 0 { break }
 
     totals = running_totals(eight_sizes)
     var starts = [u64(0); 8], shifted = [u64(0); 8], tops = [u64(0); 8], next_ends = [u64(0); 8]
