@@ -7,12 +7,12 @@ import parallel
 import printf
 import system { FileId, OpenFile }
 import ./flags { Limits }
-import ./grid { Grid }
 import ./layer_views { View }
 import ./png/decoder
 import ./png/encoder
 import ./png/picture { Picture }
-import ./product { Product, coverage_in }
+import ./product { Product, masked_in }
+import ./region { Region }
 import ./report { Outcome, Report }
 import ./shades { Shade }
 import ./sheet
@@ -71,8 +71,12 @@ fn decode_photo(file: cli.File, take bytes: List<u8>) -> Picture {
   decoder.decode(bytes) catch problem { fail bad_input(file, problem.message) }
 }
 
-fn decode_mask(file: cli.File, take bytes: List<u8>) -> Grid<u8> {
-  decoder.decode_with(bytes, coverage_in) catch problem { fail bad_input(file, problem.message) }
+fn decode_mask(file: cli.File, take bytes: List<u8>) -> Region {
+  (form, rows) = decoder.decode_with(bytes, masked_in) catch problem {
+    fail bad_input(file, problem.message)
+  }
+
+  Region { width: form.width, rows }
 }
 
 fn Options.output(self, name: Str) -> Path { "{@out.path()}/{name}" }
@@ -87,7 +91,8 @@ fn protect_inputs(options: Options, output_names: [Text]) {
   }
 }
 
-fn save_variants(options: Options, product: Product, wanted: [Shade]) -> List<Outcome> {
+// It drops the product, whose memory is then free for the sheet.
+fn save_variants(options: Options, take product: Product, wanted: [Shade]) -> List<Outcome> {
   folder = io.Folder.open_to_edit(options.out.path())
   outcomes = cores.map(variant.batches(wanted, cores.count()), batch => {
     var files = List<Output>()
@@ -147,9 +152,9 @@ fn run(options: Options) {
     io.save(options.output(view.file_name()), encoder.encode(view.picture(product)), durable: false)
   }
 
+  cautions = product.cautions()
   outcomes = save_variants(options, product, wanted)
   results = Report(outcomes, Limits { tolerance: options.tolerance, similar: options.similar })
-  cautions = product.cautions()
   io.save(options.output(sheet.file_name), sheet.page(results, cautions).text(), durable: false)
 
   for line in results.lines() { Console.print(printf.replace_control_chars(line)) }

@@ -2,6 +2,7 @@
 import server/scenarios { CommandResult, read_file_bytes, run_command, write_file }
 import ./color { Pixel }
 import ./finish { Finish }
+import ./grid { Grid }
 import ./plain/pictures { Whole }
 import ./scene
 

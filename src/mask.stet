@@ -1,10 +1,8 @@
 // The mask, and the only two ways across it: `cut` takes the swatch out of a photo, and `paste`
 // puts a recolored one back. Recoloring only ever sees what was cut.
-import parallel
 import ./color { Levels, Pixel }
-import ./grid { Grid }
 import ./png/picture { Form, Picture }
-import ./region { Packed, Region, Row }
+import ./region { Packed, Region, Row, Span }
 
 // A pixel with this much coverage is all lipstick. It's a little under 255, since masks from
 // editors often are. A pixel with less is on a soft edge, and holds some of the backdrop's color.
@@ -17,50 +15,44 @@ pub type NothingSolid {}
 // `right` and `bottom` are just past the last column and row.
 pub data Bounds { left: Size, top: Size, right: Size, bottom: Size }
 
-spec fn Bounds.has(self, x: Int, y: Int) -> Bool { @left <= x < @right and @top <= y < @bottom }
+// `region` is the smallest rectangle that holds the masked pixels, and `bounds` is where that is.
+pub data Mask { region: Region, bounds: Bounds }
 
-pub type Mask { pub readonly coverage: Grid<u8>, pub readonly bounds: Bounds }
-  claim @bounds.left < @bounds.right <= @coverage.width
-  claim @bounds.top < @bounds.bottom <= @coverage.height()
-  claim encloses(@bounds, @coverage, @coverage.height())
+// `rows` are the picture's, from top to bottom.
+pub fn Mask.new(take rows: List<Row>) -> Mask {
+  if not rows.any(row => has_solid(row.coverage)) { fail NothingSolid {} }
 
-// Whether `bounds` has every masked pixel in the first `rows` rows.
-spec fn encloses(bounds: Bounds, coverage: Grid<u8>, rows: Int) -> Bool {
-  every y in 0..rows {
-    every x in 0..coverage.width {
-      if coverage.at(x, y) != 0 { bounds.has(x, y) }
+  bounds = bounds_of(rows)
+  rows.truncate(bounds.bottom)
+  rows.remove_range(0, bounds.top)
+  for edit row in rows {
+    for edit span in row.spans {
+      span = Span { left: span.left - bounds.left, right: span.right - bounds.left, at: span.at }
     }
   }
+
+  Mask { region: Region { width: bounds.right - bounds.left, rows }, bounds }
 }
 
-// The masked pixels, in the smallest rectangle that holds them.
-pub data Swatch { region: Region, pixels: Packed<Pixel> }
+simd fn has_solid(coverage: [u8]) -> Bool { coverage.any(c => is_solid(c)) }
 
-pub fn Mask.new(take coverage: Grid<u8>) -> Mask {
-  claim if succeeds { result.coverage == old coverage }
+fn bounds_of(rows: [Row]) -> Bounds {
+  claim encloses(result, rows, rows.size)
 
-  if parallel.find_where(coverage.rows, has_solid) is none { fail NothingSolid {} }
-  bounds = bounds_of(coverage)
-  Mask { coverage, bounds }
-}
-
-simd fn has_solid(row: [u8]) -> Bool { row.any(c => is_solid(c)) }
-
-simd fn bounds_of(coverage: Grid<u8>) -> Bounds {
-  claim result.right <= coverage.width and result.bottom <= coverage.height()
-  claim encloses(result, coverage, coverage.height())
-
-  var bounds = Bounds { left: coverage.width, top: coverage.height(), right: 0, bottom: 0 }
-  for y, row in coverage.rows {
+  var bounds = Bounds { left: 1 << 56, top: rows.size, right: 0, bottom: 0 }
+  for y, row in rows {
     // The bounds only grow, so they still hold the rows above.
-    invariant encloses(bounds, coverage, y)
+    invariant encloses(bounds, rows, y)
 
-    if row.find_where(c => c > 0) is some(first) and row.find_last_where(c => c > 0) is some(last) {
+    for i, span in row.spans {
+      invariant encloses(bounds, rows, y)
+      invariant every earlier in row.spans[..i] { bounds.has(earlier, y) }
+
       bounds = Bounds {
-        left: min(bounds.left, first),
+        left: min(bounds.left, span.left),
         top: min(bounds.top, y),
-        right: max(bounds.right, last + 1),
-        bottom: y + 1,
+        right: max(bounds.right, span.right),
+        bottom: max(bounds.bottom, y + 1),
       }
     }
   }
@@ -68,16 +60,25 @@ simd fn bounds_of(coverage: Grid<u8>) -> Bounds {
   bounds
 }
 
-pub fn Mask.cut(self, photo: Picture) -> Swatch {
-  require photo.form.width == @coverage.width, photo.form.height == @coverage.height()
+spec fn Bounds.has(self, span: Span, y: Int) -> Bool {
+  @left <= span.left and span.right <= @right and @top <= y < @bottom
+}
 
-  Bounds { left, top, right, bottom } = @bounds
-  rows = parallel.filled_by(bottom - top, y => Row.of(@coverage.rows[top + y][left..right]))
-  pixels = parallel.filled_by(
-    rows.size,
-    y => cut_row(photo.form, photo.lines.line(top + y), rows[y], left),
+// Whether `bounds` has every masked pixel in the first `count` rows.
+spec fn encloses(bounds: Bounds, rows: [Row], count: Int) -> Bool {
+  every y in 0..count {
+    every span in rows[y].spans { bounds.has(span, y) }
+  }
+}
+
+// The masked pixels, in the smallest rectangle that holds them.
+pub data Swatch { region: Region, pixels: Packed<Pixel> }
+
+pub fn Mask.cut(take self, photo: Picture) -> Swatch {
+  pixels = @region.map_rows(
+    y => cut_row(photo.form, photo.lines.line(@bounds.top + y), @region.rows[y], @bounds.left)
   )
-  Swatch { region: Region { width: right - left, rows }, pixels }
+  Swatch { region: take @region, pixels }
 }
 
 // The row's spans are counted from the line's pixel `left`.

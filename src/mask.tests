@@ -1,4 +1,5 @@
 import random
+import ./grid { Grid }
 import ./plain/pictures { Whole }
 
 table Cover | coverage: u8 {
@@ -26,7 +27,7 @@ test "a paste changes the color of each masked pixel, and nothing else" (
   var rows = List.filled(7, List.filled(19, u8(0)))
   for (x, y, cover) in marks { rows[y][x] = cover.coverage }
   rows[solid.1][solid.0] = 255
-  mask = Mask(Grid { width: 19, rows })
+  mask = Mask(rows.map(row => Row.of(row)))
   photo = Whole {
     pixels: noise(seed),
     low_bytes: if is_deep { noise(~seed) } else { none },
@@ -51,7 +52,7 @@ test "a paste changes the color of each masked pixel, and nothing else" (
 }
 
 test "a swatch is the mask's rectangle, without what's outside the mask" {
-  mask = Mask(Grid { width: 3, rows: [[0, 0, 0], [0, 255, 0], [0, 9, 255]] })
+  mask = Mask([Row.of([0, 0, 0]), Row.of([0, 255, 0]), Row.of([0, 9, 255])])
   swatch = mask.cut(
     Whole {
       pixels: Grid { width: 3, rows: [[1, 2, 3], [4, 5, 6], [7, 8, 9]] },
@@ -63,4 +64,4 @@ test "a swatch is the mask's rectangle, without what's outside the mask" {
     == [[255, 0], [9, 255]]
 }
 
-expect Mask(Grid { width: 2, rows: [[0, 249]] }) fails NothingSolid {}
+expect Mask([Row.of([0, 249])]) fails NothingSolid {}

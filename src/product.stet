@@ -1,13 +1,12 @@
 // A product photo with its mask: all that the variants have in common.
 import ./color { Levels }
-import ./grid { Grid }
 import ./layers { Layers }
 import ./mask { Bounds, Mask }
 import ./png/picture { Form, Picture }
 import ./png/profile
 import ./png/template { Template }
 import ./ranges { Range }
-import ./region
+import ./region { Region, Row }
 import ./thumbnail { Plan }
 
 // The photo itself isn't kept.
@@ -21,8 +20,8 @@ pub type Product {
 
 pub data BadMask { reason: Text }
 
-// `drawn_mask` has the `coverage_in` each line of the mask's file.
-pub fn Product.new(take photo: Picture, take drawn_mask: Grid<u8>) -> Product {
+// `drawn_mask` is as wide as the mask's file, and has the `masked_in` each of its lines.
+pub fn Product.new(take photo: Picture, take drawn_mask: Region) -> Product {
   Form { width, height, .. } = photo.form
   if drawn_mask.width != width or drawn_mask.height() != height {
     fail BadMask {
@@ -30,29 +29,26 @@ pub fn Product.new(take photo: Picture, take drawn_mask: Grid<u8>) -> Product {
     }
   }
 
+  var rows = take drawn_mask.rows
+  if photo.form.has_alpha {
+    rows.parallel_each((y, edit row) => {
+      row = visible_part(row, photo.form, photo.lines.line(y))
+    })
+  }
+
+  area = Mask(rows) catch _ {
+    fail BadMask { reason: "no part of it is white, so there's nothing to recolor" }
+  }
+
   is_srgb = profile.is_srgb(photo.appearance)
-  area = mask_for(photo, drawn_mask)
-  (bounds, swatch) = (area.bounds, area.cut(photo))
-  (shared, plan) = prepare(photo, area, swatch.region)
+  bounds = area.bounds
+  swatch = area.cut(photo)
+  (shared, plan) = prepare(photo, bounds, swatch.region)
   Product { template: shared, thumbnail: plan, bounds, layers: layers.separate(swatch), is_srgb }
 }
 
-fn mask_for(photo: Picture, take drawn_mask: Grid<u8>) -> Mask {
-  var rows = take drawn_mask.rows
-  if photo.form.has_alpha {
-    rows.parallel_each(
-      (y, edit row) => leave_out_transparent(edit row, photo.form, photo.lines.line(y))
-    )
-  }
-
-  Mask(Grid { width: photo.form.width, rows }) catch _ {
-    fail BadMask { reason: "no part of it is white, so there's nothing to recolor" }
-  }
-}
-
-// This is the last use of the photo and the mask, so their memory is free for the layers.
-fn prepare(take photo: Picture, take masked: Mask, area: region.Region) -> (Template, Plan) {
-  bounds = masked.bounds
+// This is the last use of the photo, so its memory is free for the layers.
+fn prepare(take photo: Picture, bounds: Bounds, area: Region) -> (Template, Plan) {
   shared = Template(photo, y => {
     row = area.rows.get(y - bounds.top) else return []
     row.spans.map(span => Range { start: bounds.left + span.left, end: bounds.left + span.right })
@@ -61,7 +57,9 @@ fn prepare(take photo: Picture, take masked: Mask, area: region.Region) -> (Temp
   (shared, Plan(photo, bounds, area))
 }
 
-pub simd fn coverage_in(form: Form, line: [u8]) -> List<u8> {
+pub fn masked_in(form: Form, line: [u8]) -> Row { Row.of(coverage_in(form, line)) }
+
+simd fn coverage_in(form: Form, line: [u8]) -> List<u8> {
   match form.pixel_size() {
     3 => List.filled_by(
       line.size / 3,
@@ -88,10 +86,15 @@ inline fn coverage(red: u8, green: u8, blue: u8, alpha: u8) -> u8 {
 
 // A transparent pixel of the photo is outside too, or its hidden color would count toward the
 // average.
-fn leave_out_transparent(edit row: [u8], form: Form, line: [u8]) {
-  for x, edit covered in row {
-    if covered > 0 and (form.pixel(line, x) >> 24) == 0 { covered = 0 }
+fn visible_part(row: Row, form: Form, line: [u8]) -> Row {
+  var whole = row.unpack(row.coverage, form.width, 0)
+  for span in row.spans {
+    for x in span.left..span.right {
+      if (form.pixel(line, x) >> 24) == 0 { whole[x] = 0 }
+    }
   }
+
+  Row.of(whole)
 }
 
 // What the user should know about this photo before trusting any of its variants.

@@ -1,4 +1,5 @@
 import ./color { Pixel }
+import ./grid { Grid }
 import ./plain/pictures { Whole }
 
 expect coverage(255, 255, 255, 255) == 255
@@ -19,7 +20,7 @@ test "a mask of any form gives its brightest channel times its alpha" {
 
 test "a transparent pixel of the photo is outside the mask" {
   photo = Whole { pixels: Grid { width: 2, rows: [[0x00ff_ffff, 0x0104_0506]] }, has_alpha: true }
-  expect Product(photo.picture(), Grid { width: 2, rows: [[255, 255]] }).bounds.left == 1
+  expect Product(photo.picture(), Region { width: 2, rows: [Row.of([255, 255])] }).bounds.left == 1
 }
 
 test "a 16-bit photo keeps its low bytes outside the mask, and its alpha inside" {
@@ -29,7 +30,7 @@ test "a 16-bit photo keeps its low bytes outside the mask, and its alpha inside"
     has_alpha: true,
   }.picture()
 
-  product = Product(photo, Grid { width: 2, rows: [[0, 255]] })
+  product = Product(photo, Region { width: 2, rows: [Row.of([0, 255])] })
   var line = copy photo.lines.line(0)
   product.paste(0, pictures.levels_of([0xffaa_bbcc]), photo.form, edit line)
   expect line[..8] == photo.lines.line(0)[..8]

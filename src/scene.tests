@@ -55,7 +55,8 @@ pub fn region_of(coverage: Grid<u8>) -> Region {
 
 pub fn separated(whole: Swatch) -> Layers {
   layers.separate(
-    Mask(whole.coverage).cut(Whole { pixels: whole.pixels, has_alpha: true }.picture())
+    Mask(region_of(whole.coverage).rows)
+      .cut(Whole { pixels: whole.pixels, has_alpha: true }.picture())
   )
 }
 

@@ -4,7 +4,8 @@ import ./plain/pictures { Whole }
 import ./plain/thumbnail as plain
 
 // The thumbnail of `painted`, given a photo that's the same outside the mask.
-fn streamed(photo: Grid<Pixel>, painted: Grid<Pixel>, area: Mask) -> Grid<Pixel> {
+fn streamed(photo: Grid<Pixel>, painted: Grid<Pixel>, coverage: Grid<u8>) -> Grid<Pixel> {
+  area = Mask(coverage.rows.map(row => region.Row.of(row)))
   swatch = area.cut(Whole { pixels: painted, has_alpha: true }.picture())
   plan = Plan(Whole { pixels: photo, has_alpha: true }.picture(), area.bounds, swatch.region)
   var thumbnail = plan.start()
@@ -13,9 +14,9 @@ fn streamed(photo: Grid<Pixel>, painted: Grid<Pixel>, area: Mask) -> Grid<Pixel>
 }
 
 fn of(photo: Grid<Pixel>, swatch: Bounds) -> Grid<Pixel> {
-  streamed(photo, photo, Mask(grid.filled_by(photo.width, photo.height(), (x, y) => {
+  streamed(photo, photo, grid.filled_by(photo.width, photo.height(), (x, y) => {
     u8(if swatch.left <= x < swatch.right and swatch.top <= y < swatch.bottom { 255 } else { 0 })
-  })))
+  }))
 }
 
 test "a small swatch is shown as it is, with a margin" {
@@ -53,7 +54,7 @@ test "it's exactly the plain thumbnail of the painted picture" (
     ),
   }
 
-  area = Mask(grid.filled_by(width, height, (x, y) => {
+  marks = grid.filled_by(width, height, (x, y) => {
     u8(
       if (x, y) == (width / 2, height / 2) or (min(x, y) > 0 and (x + y + seed) % 61 < 30) {
         255
@@ -61,13 +62,11 @@ test "it's exactly the plain thumbnail of the painted picture" (
         0
       }
     )
-  }))
-
-  painted = photo.zip(area.coverage, (pixel, coverage) => if coverage > 0 {
-    pixel ^ 0x55_aa55
-  } else {
-    pixel
   })
 
-  expect streamed(photo, painted, area) == plain.of(painted, area.bounds)
+  painted =
+    photo.zip(marks, (pixel, coverage) => if coverage > 0 { pixel ^ 0x55_aa55 } else { pixel })
+
+  expect streamed(photo, painted, marks)
+    == plain.of(painted, Mask(marks.rows.map(row => region.Row.of(row))).bounds)
 }

@@ -8,7 +8,7 @@ import ./scene
 
 fn painted(swatch: Swatch, target: Pixel, finish: Finish) -> plain.Variant {
   var file = List<u8>()
-  product = Product(Whole { pixels: swatch.pixels }.picture(), swatch.coverage)
+  product = Product(Whole { pixels: swatch.pixels }.picture(), scene.region_of(swatch.coverage))
   made = make(product, [target], finish, (_, piece) => file.extend(piece))[0]
   plain.Variant { pixels: pictures.decode(file).pixels, average: made.average }
 }
@@ -99,7 +99,7 @@ test "a variant's files and average are exactly the plain version's" (
   }
 
   var files = List.filled(2, List<u8>())
-  product = Product(photo.picture(), coverage)
+  product = Product(photo.picture(), scene.region_of(coverage))
   made = make(product, [~target, target], finish, (index, piece) => files[index].extend(piece))[1]
 
   expected = plain.make(plain_layers.separate(swatch), target, finish)

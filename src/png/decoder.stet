@@ -2,7 +2,6 @@
 import cursor
 import parallel
 import /src/color { Pixel, with_alpha }
-import /src/grid { Grid }
 import /src/ranges { Range }
 import /src/zlib/inflate { Piece }
 import ./lines { Lines }
@@ -31,7 +30,7 @@ pub fn decode(take file: List<u8>) -> Picture fails Problem {
 }
 
 // Returns what `f` makes of each line of the picture, without keeping a converted copy of it.
-pub fn decode_with<T: Owned>(take file: List<u8>, f: pure fn(Form, [u8]) -> List<T>) -> Grid<T>
+pub fn decode_with<T: Owned>(take file: List<u8>, f: pure fn(Form, [u8]) -> T) -> (Form, List<T>)
     fails Problem {
   raster = read(file)
   rows = parallel.filled_by(raster.form.height, y => {
@@ -42,7 +41,7 @@ pub fn decode_with<T: Owned>(take file: List<u8>, f: pure fn(Form, [u8]) -> List
     }
   })
 
-  Grid { width: raster.form.width, rows }
+  (raster.form, rows)
 }
 
 // The pixels as the file has them. `form` is what they're converted to, and each pass has `lines`.
