@@ -1,5 +1,5 @@
-// The mask, and the only two ways across it: `cut` takes the swatch out of a photo, and `paste`
-// puts a recolored one back. Recoloring only ever sees what was cut.
+// The mask, and the only two ways across it: `cut` takes the swatch out of a photo, and
+// `paste_row` puts a recolored one back. Recoloring only ever sees what was cut.
 import ./color { Levels, Pixel }
 import ./png/picture { Form, Picture }
 import ./region { Packed, Region, Row, Span }
@@ -83,16 +83,41 @@ pub fn Mask.cut(take self, photo: Picture) -> Swatch {
 
 // The row's spans are counted from the line's pixel `left`.
 fn cut_row(form: Form, line: [u8], row: Row, left: Size) -> List<Pixel> {
+  pixels_in(form, masked_parts(form, line, row, left), row)
+}
+
+inline fn masked_parts(form: Form, line: [u8], row: Row, left: Size) -> List<[u8]> {
+  row.spans.map(span => line[start_of(span, form, left)..end_of(span, form, left)])
+}
+
+fn pixels_in(form: Form, parts: [[u8]], row: Row) -> List<Pixel> {
   var pixels = List.filled(row.coverage.size, Pixel(0))
-  for span in row.spans {
-    cut_span(
-      form,
-      line[(left + span.left) * form.pixel_size()..(left + span.right) * form.pixel_size()],
-      edit pixels[span.at..][..span.size()],
-    )
+  for i, span in row.spans {
+    cut_span(form, parts[i], edit pixels[span.at..][..span.size()])
   }
 
   pixels
+}
+
+// Two lines that differ only outside the mask give the same pixels.
+pub proof fn outside_never_bleeds_in(form: Form, first: [u8], second: [u8], row: Row, left: Size) {
+  require every span in row.spans {
+    0 <= start_of(span, form, left) <= end_of(span, form, left) <= min(first.size, second.size)
+      and first[start_of(span, form, left)..end_of(span, form, left)]
+        == second[start_of(span, form, left)..end_of(span, form, left)]
+  }
+
+  claim if cut_row(form, first, row, left) returns ours {
+    if cut_row(form, second, row, left) returns theirs { ours == theirs }
+  }
+}
+
+inline fn start_of(span: Span, form: Form, left: Size) -> Int {
+  (left + span.left) * form.pixel_size()
+}
+
+inline fn end_of(span: Span, form: Form, left: Size) -> Int {
+  (left + span.right) * form.pixel_size()
 }
 
 simd fn cut_span(form: Form, bytes: [u8], edit pixels: [Pixel]) {
@@ -109,12 +134,18 @@ simd fn cut_span(form: Form, bytes: [u8], edit pixels: [Pixel]) {
 
 // Gives the row's masked pixels the colors of `levels`, which is packed. They keep their alpha.
 pub fn paste_row(form: Form, edit line: [u8], row: Row, left: Size, levels: Levels) {
-  step = form.pixel_size()
+  // No byte outside the mask changes.
+  claim every i in 0..line.size {
+    if row.spans.all(span => not (start_of(span, form, left) <= i < end_of(span, form, left))) {
+      line[i] == (old line)[i]
+    }
+  }
+
   for span in row.spans {
     (start, end) = (span.at, span.at + span.size())
     paste_span(
       form,
-      edit line[(left + span.left) * step..(left + span.right) * step],
+      edit line[start_of(span, form, left)..end_of(span, form, left)],
       levels.red[start..end],
       levels.green[start..end],
       levels.blue[start..end],
@@ -124,6 +155,13 @@ pub fn paste_row(form: Form, edit line: [u8], row: Row, left: Size, levels: Leve
 
 simd fn paste_span(form: Form, edit bytes: [u8], red: [u8], green: [u8], blue: [u8]) {
   require bytes.size == red.size * form.pixel_size(), green.size == red.size, blue.size == red.size
+
+  // Each pixel gets its color, and keeps its alpha.
+  claim every i in 0..bytes.size {
+    x = i / form.pixel_size()
+    bytes[i]
+      == [red[x], green[x], blue[x], (old bytes)[i]][i % form.pixel_size() / form.sample_size()]
+  }
 
   match form.pixel_size() {
     3 => weave(edit bytes, red, green, blue, 3, 1)

@@ -21,9 +21,20 @@ pub type Plane = Packed<F32>
 
 pub inline fn Region.height(self) -> Size { @rows.size }
 
+pub spec fn Row.has(self, x: Int) -> Bool { @spans.any(span => span.left <= x < span.right) }
+
 pub simd fn Row.of(coverage: [u8]) -> Row {
+  // Its spans hold just the pixels that have some coverage.
+  claim every x in 0..coverage.size { result.has(x) == (coverage[x] > 0) }
+
   var spans = List<Span>(), packed = List<u8>(), done = 0
   while coverage[done..].find_where(c => c > 0) is some(gap) {
+    invariant 0 <= done <= coverage.size
+    invariant every span in spans { span.right <= done }
+    invariant every x in 0..done {
+      spans.any(span => span.left <= x < span.right) == (coverage[x] > 0)
+    }
+
     left = done + gap
     done = left + coverage[left..].find_or_end(0)
     spans.push(Span { left, right: done, at: packed.size })
