@@ -12,6 +12,12 @@ const share_bytes = 1 << 20
 
 const max_shares = 16
 
+// Few writers make blocks of more bits than this, so a search for one stops there.
+const max_search = 8 * 256 * 1024
+
+// No more than this is reserved on the word of `limit`, which a damaged file may overstate.
+const max_reserve = 1 << 26
+
 // Its own bytes are those from `start` on.
 pub data Piece { bytes: List<u8>, start: Size }
 
@@ -86,7 +92,7 @@ fn read_drafts(stream: [u8], limit: Size, shares: Size) -> List<Draft> {
       if i == 0 {
         first_block
       } else {
-        blocks.likely_start(stream, i * share, i * share + share / 4)
+        blocks.likely_start(stream, i * share, i * share + min(share / 4, max_search))
       }
     })
     .filter_map(start => start)
@@ -117,7 +123,7 @@ fn read_drafts(stream: [u8], limit: Size, shares: Size) -> List<Draft> {
 fn read_draft(stream: [u8], from: Size, to: Int, expected: Size) -> Draft? {
   window = List.filled(if from == first_block { 0 } else { window_size }, u8(0))
   var decoder = Decoder(from, window, 4 * expected + window_size)
-  decoder.reserve(expected + expected / 4 + 4 * window_size)
+  decoder.reserve(min(expected + expected / 4 + 4 * window_size, max_reserve))
   decoder.read_to(stream, to) catch _ { return none }
   Draft { position: from, decoder }
 }
