@@ -5,6 +5,7 @@ import csv
 import html.parser
 import math
 import os
+import random
 import struct
 import subprocess
 import sys
@@ -35,17 +36,21 @@ def triples(rows):
     return [tuple(row[at : at + 3]) for row in rows for at in range(0, len(row), 3)]
 
 
+def guess(kind, left, above, corner):
+    assert kind in (3, 4)  # Average or Paeth
+    if kind == 3:
+        return (left + above) // 2
+    to_left, to_above, to_corner = abs(above - corner), abs(left - corner), abs(left + above - 2 * corner)
+    return left if to_left <= min(to_above, to_corner) else above if to_above <= to_corner else corner
+
+
 def read_pixels(path):
     lines, stride = filtered_lines(path), 3 * draw.WIDTH + 1
     rows, above = [], bytes(stride + 2)
     for start in range(0, len(lines), stride):
-        assert lines[start] in (3, 4)  # Average or Paeth
         row = bytearray(3) + lines[start + 1 : start + stride]
         for i in range(3, len(row)):
-            a, b, c = row[i - 3], above[i], above[i - 3]
-            to_a, to_b, to_c = abs(b - c), abs(a - c), abs(a + b - 2 * c)
-            nearest = a if to_a <= min(to_b, to_c) else b if to_b <= to_c else c
-            row[i] = (row[i] + (nearest if lines[start] == 4 else (a + b) // 2)) % 256
+            row[i] = (row[i] + guess(lines[start], row[i - 3], above[i], above[i - 3])) % 256
         rows.append(row[3:])
         above = row
     return triples(rows)
@@ -95,12 +100,29 @@ def check_demo(photo, mask):
         assert (math.dist(average, target) > 1) == ("OFF TARGET" in lines[index]), lines[index]
 
 
+def with_noise(rows):
+    """Flips the low two bits of each byte at random, so that the file is large and is read in parts."""
+    rng, size = random.Random(1), len(rows[0])
+    low_bits = int.from_bytes(b"\3" * size, "big")
+    noisy = (int.from_bytes(row, "big") ^ rng.getrandbits(8 * size) & low_bits for row in rows)
+    return [row.to_bytes(size, "big") for row in noisy]
+
+
 def check_24_megapixels(photo, mask):
     Path("two.csv").write_text("name,color,finish\na,#A5575B,gloss\nb,#C8102E,matte\n")
     photo, mask = ([row * 8 for row in rows] * 8 for rows in (photo, mask))
+    photo = with_noise(photo)
     lines = run(6000, photo, mask, "two.csv", "--out", "large")
     assert lines[-1] == "2 shades: 0 off target, 0 too similar to another", lines[-1]
-    assert len(filtered_lines("large/01-a.png")) == 4000 * (3 * 6000 + 1)
+
+    # Unfiltering it all would take minutes. But outside the mask, a line is the photo's, filtered.
+    saved, stride = filtered_lines("large/01-a.png"), 3 * 6000 + 1
+    assert len(saved) == 4000 * stride
+    for y in range(1, 4000, 31):
+        line, row, above = saved[y * stride : (y + 1) * stride], photo[y], photo[y - 1]
+        for i in range(3, len(row)):
+            if not (mask[y][i] or mask[y][i - 3] or mask[y - 1][i] or mask[y - 1][i - 3]):
+                assert (line[1 + i] + guess(line[0], row[i - 3], above[i], above[i - 3])) % 256 == row[i]
 
 
 drawn = draw.draw()
