@@ -37,32 +37,38 @@ That draws a made-up photo and makes sixty shades of it. Open tmp/demo/out/conta
 
 It exits with 0 when everything was written, even if shades are flagged, with 2 for a bad input, and with 3 if an output couldn't be saved.
 
-On four cores, sixty shades of a 24-megapixel photo take about 4 seconds and 1 GB of memory, or 8 seconds and 1.5 GB if the mask covers all of it.
+On four cores with AVX-512, sixty shades of a 24-megapixel photo take about a second and 250 MB of memory if the mask covers a quarter of it, or 3 seconds and 630 MB if it covers all of it. Without AVX-512, allow up to twice as long.
 
 ## How it works
 
-These modules in src/ are the steps, in order. png/ and zlib/ read and write the files.
+These modules in src/ are the steps, in order.
 
 | Module | Step |
 |-|-|
-| mask | Cuts the swatch out, and at the end pastes each variant back. |
+| zlib/inflate, png/lines | Decode the photo and the mask, on all cores. |
+| region, mask | Keep the mask as spans of each row, and cut out just their pixels. No later step spends time or memory on the rest. |
 | layers | Finds highlights by their lack of tint, and splits the rest into shading and texture. It uses the SIMD guided filter in window. |
-| rebuild | Mixes the layers around a new pigment, as the table in finish says. |
-| variant | Fits the pigment to the target, and measures the finished pixels. |
+| png/template | Compresses what's outside the mask once, for all the files. |
+| rebuild | Mixes the layers around a new pigment, as the table in finish says. curve turns the light into bytes. |
+| variant | Fits the pigment to the target. Then it makes up to ten shades of one finish together, a band of rows at a time: each band is rebuilt, measured by tally, pasted, compressed and saved, so no variant is ever whole in memory. |
 | flags, report, sheet | Judge the measurements, and show them. |
+
+src/plain/ has slow, simple versions of the fast steps. Only the tests use them.
 
 ## What's proved
 
-- Pasting a variant into the photo changes no pixel outside the mask, and recolors each one inside it. A black or transparent pixel of the mask is outside.
-- Two photos that differ only outside the mask give the same swatch when it's cut out.
+- A black or transparent pixel of the mask has no coverage, and a row's spans hold just the pixels that have some. The swatch's rectangle holds every span.
+- Pasting into a line of the photo changes no byte outside that row's spans. Each pixel of a span gets the color that it's handed, and keeps its alpha.
+- Two lines that differ only outside their row's spans give the same pixels when they're cut out.
 - Given the measured colors, a variant is flagged as off target exactly when it isn't within tolerance, and two variants name each other exactly when they're too similar.
 
 ## What's only tested
 
-- Reading and writing PNG, and so that the saved files keep the pixels outside the mask. A script checks the demo's files with a reader of its own.
+- That each line is cut and pasted with the right row of spans, in the right place, and that each span is handed the right colors.
+- Reading and writing PNG, with the parts that the files share, and so that the saved files keep the pixels outside the mask. A script checks the demo's files, and a 24-megapixel one, with a reader of its own.
 - That the whole command gives the same swatch whatever surrounds it, and that the backdrop in a soft edge doesn't spread inward.
 - Correcting and measuring the average color, the CIEDE2000 formula (against published values), and showing the flags on the sheet.
-- The window filters, against plain versions.
+- That the fast steps give just what the plain versions do: inflating, the window filters, the layers, and each variant's pixels, average and thumbnail. The quick sRGB curve is tried on both sides of every boundary between two bytes.
 - That variants look real. The tests use drawn swatches whose layers are known, and no photo from a camera.
 
 Each run checks that no output would overwrite an input, before it writes anything. Many indexes and sums are checked as it runs, so it isn't proved never to panic.

@@ -1,5 +1,6 @@
 // A rectangle of values. Each row is a list of its own, so that rows can be made on all cores and
-// handed whole to vector loops.
+// handed whole to vector loops. The program keeps only small pictures so: see `region` for the
+// large ones. Most of the methods here serve the tests, and the plain versions in plain/.
 import parallel
 
 pub data Grid<T> { width: Size, rows: List<List<T>> } where every row in rows { row.size == width }
