@@ -68,7 +68,7 @@ src/plain/ has slow, simple versions of the fast steps. Only the tests use them.
 - Reading and writing PNG, with the parts that the files share, and so that the saved files keep the pixels outside the mask. A script checks the demo's files, and a 24-megapixel one, with a reader of its own.
 - That the whole command gives the same swatch whatever surrounds it, and that the backdrop in a soft edge doesn't spread inward.
 - Correcting and measuring the average color, the CIEDE2000 formula (against published values), and showing the flags on the sheet.
-- That the fast steps give just what the plain versions do: inflating, the window filters, the layers, and each variant's pixels, average and thumbnail. The quick sRGB curve is tried on both sides of every boundary between two bytes.
+- That the fast steps match the plain versions: inflating, the window filters, the layers, and each variant's pixels, average and thumbnail. The quick sRGB curve is tried on both sides of every boundary between two bytes.
 - That variants look real. The tests use drawn swatches whose layers are known, and no photo from a camera.
 
 Each run checks that no output would overwrite an input, before it writes anything. Many indexes and sums are checked as it runs, so it isn't proved never to panic.

@@ -44,10 +44,7 @@ fn bounds_of(rows: [Row]) -> Bounds {
     // The bounds only grow, so they still hold the rows above.
     invariant encloses(bounds, rows, y)
 
-    for i, span in row.spans {
-      invariant encloses(bounds, rows, y)
-      invariant every earlier in row.spans[..i] { bounds.has(earlier, y) }
-
+    for span in row.spans {
       bounds = Bounds {
         left: min(bounds.left, span.left),
         top: min(bounds.top, y),

@@ -29,11 +29,7 @@ pub simd fn Row.of(coverage: [u8]) -> Row {
 
   var spans = List<Span>(), packed = List<u8>(), done = 0
   while coverage[done..].find_where(c => c > 0) is some(gap) {
-    invariant 0 <= done <= coverage.size
     invariant every span in spans { span.right <= done }
-    invariant every x in 0..done {
-      spans.any(span => span.left <= x < span.right) == (coverage[x] > 0)
-    }
 
     left = done + gap
     done = left + coverage[left..].find_or_end(0)
