@@ -18,17 +18,60 @@ pub data Bounds { left: Size, top: Size, right: Size, bottom: Size }
 // `region` is the smallest rectangle that holds the masked pixels, and `bounds` is where that is.
 pub data Mask { region: Region, bounds: Bounds }
 
+// These three are about pixel (x, y) of the whole picture.
+pub spec fn Mask.has(self, x: Int, y: Int) -> Bool {
+  @region.rows.get(y - @bounds.top) is some(row) and row.has(x - @bounds.left)
+}
+
+pub spec fn Mask.coverage_at(self, x: Int, y: Int) -> u8 {
+  row = @region.rows.get(y - @bounds.top) else return 0
+  row.coverage_at(x - @bounds.left)
+}
+
+pub spec fn Mask.place(self, x: Int, y: Int) -> Int {
+  row = @region.rows.get(y - @bounds.top) else return -1
+  row.place(x - @bounds.left)
+}
+
 // `rows` are the picture's, from top to bottom.
 pub fn Mask.new(take rows: List<Row>) -> Mask {
+  claim succeeds == any row in rows {
+    any coverage in row.coverage { coverage >= 250 }
+  }
+
+  claim if succeeds {
+    result.bounds.bottom == result.bounds.top + result.region.rows.size
+  }
+
+  // Every pixel of the picture keeps the coverage that was drawn.
+  claim if succeeds {
+    every y, row in rows {
+      every x: Size {
+        result.has(x, y) == row.has(x) and result.coverage_at(x, y) == row.coverage_at(x)
+      }
+    }
+  }
+
+  claim if succeeds { result.bounds.bottom <= rows.size }
+
   if not rows.any(row => has_solid(row.coverage)) { fail NothingSolid {} }
 
+  spec drawn = rows
   bounds = bounds_of(rows)
   rows.truncate(bounds.bottom)
   rows.remove_range(0, bounds.top)
-  for edit row in rows {
-    for edit span in row.spans {
-      span = Span { left: span.left - bounds.left, right: span.right - bounds.left, at: span.at }
+  for edit row in rows { row.shift(bounds.left) }
+  prove every y in bounds.top..bounds.bottom {
+    rows[y - bounds.top].is_shifted(drawn[y], bounds.left)
+  }
+
+  prove every y in bounds.top..bounds.bottom {
+    every x: Size {
+      rows[y - bounds.top].has(x - bounds.left) == drawn[y].has(x)
+        and rows[y - bounds.top].coverage_at(x - bounds.left) == drawn[y].coverage_at(x)
     }
+  } by {
+    region.shifting_keeps_pixels(rows[y - bounds.top], drawn[y], bounds.left, x)
   }
 
   Mask { region: Region { width: bounds.right - bounds.left, rows }, bounds }

@@ -11,8 +11,21 @@ pub data Span { left: Size, right: Size, at: Size }
 
 pub inline fn Span.size(self) -> Size { @right - @left }
 
+pub spec fn Span.has(self, x: Int) -> Bool { @left <= x < @right }
+
 // `coverage` is packed, and is 0 only in its padding.
-pub data Row { spans: List<Span>, coverage: List<u8> }
+pub type Row { pub readonly spans: List<Span>, pub readonly coverage: List<u8> }
+  claim every span in @spans {
+    span.left < span.right and span.at + span.right - span.left <= @coverage.size
+  }
+  // The spans are in order, and no two share a pixel or a place in the packed row.
+  claim every j in 0..@spans.size {
+    every i in 0..j { @spans[i].is_before(@spans[j]) }
+  }
+
+pub spec fn Span.is_before(self, other: Span) -> Bool {
+  @right < other.left and @at + @right - @left <= other.at
+}
 
 pub data Region { width: Size, rows: List<Row> }
 
@@ -21,15 +34,48 @@ pub type Plane = Packed<F32>
 
 pub inline fn Region.height(self) -> Size { @rows.size }
 
-pub spec fn Row.has(self, x: Int) -> Bool { @spans.any(span => span.left <= x < span.right) }
+pub spec fn Row.has(self, x: Int) -> Bool {
+  any span in @spans { span.has(x) }
+}
+
+// Where pixel `x` is in a packed row, or -1 if it isn't masked.
+pub spec fn Row.place(self, x: Int) -> Int {
+  opaque
+
+  claim every span in @spans {
+    if span.has(x) { result == span.at + x - span.left }
+  }
+
+  claim if @has(x) { 0 <= result < @coverage.size } else { result == -1 }
+
+  i = @spans.find_where(span => span.has(x)) else return -1
+  @spans[i].at + x - @spans[i].left
+}
+
+pub spec fn Row.coverage_at(self, x: Int) -> u8 {
+  if @has(x) { @coverage[@place(x)] } else { 0 }
+}
 
 pub simd fn Row.of(coverage: [u8]) -> Row {
-  // Its spans hold just the pixels that have some coverage.
+  // Its spans hold just the pixels that have some coverage, and each keeps its own.
+  claim every span in result.spans { span.right <= coverage.size }
   claim every x in 0..coverage.size { result.has(x) == (coverage[x] > 0) }
+  claim every x in 0..coverage.size { result.coverage_at(x) == coverage[x] }
 
   var spans = List<Span>(), packed = List<u8>(), done = 0
   while coverage[done..].find_where(c => c > 0) is some(gap) {
-    invariant every span in spans { span.right <= done }
+    invariant every span in spans {
+      span.left < span.right <= done and span.at + span.right - span.left <= packed.size
+    }
+
+    invariant spans.is_empty() or done == coverage.size or coverage[done] == 0
+    invariant every j in 0..spans.size {
+      every i in 0..j { spans[i].is_before(spans[j]) }
+    }
+
+    invariant every span in spans {
+      every x in span.left..span.right { packed[span.at + x - span.left] == coverage[x] }
+    }
 
     left = done + gap
     done = left + coverage[left..].find_or_end(0)
@@ -40,6 +86,30 @@ pub simd fn Row.of(coverage: [u8]) -> Row {
   packed.grow_to(packed.size.round_up(row_unit), 0)
   packed.shrink_to_fit()
   Row { spans, coverage: packed }
+}
+
+// Counts the pixels from `left`.
+pub fn Row.shift(edit self, left: Size) {
+  claim @is_shifted(old self, left)
+
+  for edit span in @spans {
+    span = Span { left: span.left - left, right: span.right - left, at: span.at }
+  }
+}
+
+pub spec fn Row.is_shifted(self, from: Row, left: Int) -> Bool {
+  @coverage == from.coverage and @spans.size == from.spans.size and every i, span in @spans {
+    span.left == from.spans[i].left - left
+      and span.right == from.spans[i].right - left
+      and span.at == from.spans[i].at
+  }
+}
+
+pub proof fn shifting_keeps_pixels(row: Row, from: Row, left: Int, x: Int) {
+  require row.is_shifted(from, left)
+
+  claim row.has(x - left) == from.has(x)
+  claim row.coverage_at(x - left) == from.coverage_at(x)
 }
 
 // Takes the masked pixels out of a whole row.
