@@ -115,41 +115,58 @@ spec fn encloses(bounds: Bounds, rows: [Row], count: Int) -> Bool {
 pub data Swatch { region: Region, pixels: Packed<Pixel> }
 
 pub fn Mask.cut(take self, photo: Picture) -> Swatch {
+  claim result.region == @region and result.pixels.size == @region.rows.size
+  claim every y, row in @region.rows {
+    is_cut(photo.form, photo.lines.at(@bounds.top + y), row, @bounds.left, result.pixels[y])
+  }
+
   pixels = @region.map_rows(
     y => cut_row(photo.form, photo.lines.line(@bounds.top + y), @region.rows[y], @bounds.left)
   )
   Swatch { region: take @region, pixels }
 }
 
+// Two photos that differ only outside the mask have the same swatch.
+pub proof fn outside_never_bleeds_in(mask: Mask, first: Picture, second: Picture) {
+  require first.form == second.form
+  require every y: Int {
+    every x: Int {
+      if mask.has(x, y) { first.pixel_at(x, y) == second.pixel_at(x, y) }
+    }
+  }
+
+  claim if mask.cut(first) returns ours {
+    if mask.cut(second) returns theirs { ours == theirs }
+  }
+}
+
+// Whether `pixels` has each masked pixel of the line in its place, and nothing else.
+spec fn is_cut(form: Form, line: [u8], row: Row, left: Int, pixels: [Pixel]) -> Bool {
+  pixels.size == row.coverage.size
+    and (every span in row.spans {
+      every at in span.at..span.at + span.right - span.left {
+        pixels[at] == form.pixel_in(line, left + span.left + at - span.at)
+      }
+    })
+    and every at in 0..pixels.size {
+      pixels[at] == 0 or any span in row.spans { span.at <= at < span.at + span.right - span.left }
+    }
+}
+
 // The row's spans are counted from the line's pixel `left`.
 fn cut_row(form: Form, line: [u8], row: Row, left: Size) -> List<Pixel> {
-  pixels_in(form, masked_parts(form, line, row, left), row)
-}
+  claim is_cut(form, line, row, left, result)
 
-inline fn masked_parts(form: Form, line: [u8], row: Row, left: Size) -> List<[u8]> {
-  row.spans.map(span => line[start_of(span, form, left)..end_of(span, form, left)])
-}
-
-fn pixels_in(form: Form, parts: [[u8]], row: Row) -> List<Pixel> {
   var pixels = List.filled(row.coverage.size, Pixel(0))
-  for i, span in row.spans {
-    cut_span(form, parts[i], edit pixels[span.at..][..span.size()])
+  for span in row.spans {
+    cut_span(
+      form,
+      line[start_of(span, form, left)..end_of(span, form, left)],
+      edit pixels[span.at..][..span.size()],
+    )
   }
 
   pixels
-}
-
-// Two lines that differ only outside the mask give the same pixels.
-pub proof fn outside_never_bleeds_in(form: Form, first: [u8], second: [u8], row: Row, left: Size) {
-  require every span in row.spans {
-    0 <= start_of(span, form, left) <= end_of(span, form, left) <= min(first.size, second.size)
-      and first[start_of(span, form, left)..end_of(span, form, left)]
-        == second[start_of(span, form, left)..end_of(span, form, left)]
-  }
-
-  claim if cut_row(form, first, row, left) returns ours {
-    if cut_row(form, second, row, left) returns theirs { ours == theirs }
-  }
 }
 
 inline fn start_of(span: Span, form: Form, left: Size) -> Int {
@@ -162,6 +179,8 @@ inline fn end_of(span: Span, form: Form, left: Size) -> Int {
 
 simd fn cut_span(form: Form, bytes: [u8], edit pixels: [Pixel]) {
   require bytes.size == pixels.size * form.pixel_size()
+
+  claim every x in 0..pixels.size { pixels[x] == form.pixel_in(bytes, x) }
 
   if form.pixel_size() == 3 {
     for x in 0..pixels.size {

@@ -50,6 +50,12 @@ pub fn Lines.of(size: Size, take rows: List<List<u8>>) -> Lines {
   Lines { stride: size + 1, bands }
 }
 
+// Line `y` for claims, which need a value for every `y`.
+pub spec fn Lines.at(self, y: Int) -> [u8] {
+  opaque
+  if 0 <= y <= 1 << 56 and @line(y) returns _ { @line(y) } else { [] }
+}
+
 pub fn Lines.line(self, y: Size) -> [u8] {
   band = @bands[@bands.partition_point(band => band.top <= y) - 1]
   band.line(y - band.top, @stride)

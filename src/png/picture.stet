@@ -28,10 +28,20 @@ pub inline fn Form.pixel(self, line: [u8], x: Int) -> Pixel {
   color.with_alpha(color.opaque(line[at], line[at + sample], line[at + 2 * sample]), alpha)
 }
 
+// The same for claims, which need a value for every `x`.
+pub spec fn Form.pixel_in(self, line: [u8], x: Int) -> Pixel {
+  (at, sample) = (x * @pixel_size(), @sample_size())
+  if x < 0 or at + @pixel_size() > line.size { return 0 }
+  alpha = if @has_alpha { line[at + 3 * sample] } else { 255 }
+  color.with_alpha(color.opaque(line[at], line[at + sample], line[at + 2 * sample]), alpha)
+}
+
 pub data Picture {
   form: Form,
   lines: Lines,
   appearance: List<Chunk> = [],  // the color profile, and whatever else says how to show it
 }
+
+pub spec fn Picture.pixel_at(self, x: Int, y: Int) -> Pixel { @form.pixel_in(@lines.at(y), x) }
 
 pub fn checksum(kind: [u8], body: [u8]) -> u32 { crc.crc32(crc.crc32(0, kind), body) }
