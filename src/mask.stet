@@ -191,16 +191,56 @@ simd fn cut_span(form: Form, bytes: [u8], edit pixels: [Pixel]) {
   }
 }
 
+// Whether `after` is line `y` of the picture, with a packed row of `levels` pasted into `before`.
+// Each masked pixel has its own new color and its old alpha, and every other byte is as it was.
+pub spec fn Mask.is_pasted(
+  self,
+  form: Form,
+  y: Int,
+  levels: Levels,
+  before: [u8],
+  after: [u8],
+) -> Bool {
+  after.size == before.size and every i in 0..after.size {
+    x = i / form.pixel_size()
+    after[i]
+      == if @has(x, y) { recolored(form, i, before[i], levels, @place(x, y)) } else { before[i] }
+  }
+}
+
+// What byte `i` of a line becomes, if its pixel gets the color that's `at` this place in `levels`.
+pub spec fn recolored(form: Form, i: Int, byte: u8, levels: Levels, at: Int) -> u8? {
+  match i % form.pixel_size() / form.sample_size() {
+    0 => levels.red.get(at)
+    1 => levels.green.get(at)
+    2 => levels.blue.get(at)
+    else => byte
+  }
+}
+
 // Gives the row's masked pixels the colors of `levels`, which is packed. They keep their alpha.
 pub fn paste_row(form: Form, edit line: [u8], row: Row, left: Size, levels: Levels) {
-  // No byte outside the mask changes.
   claim every i in 0..line.size {
-    if row.spans.all(span => not (start_of(span, form, left) <= i < end_of(span, form, left))) {
-      line[i] == (old line)[i]
-    }
+    x = i / form.pixel_size() - left
+    line[i]
+      == if row.has(x) {
+        recolored(form, i, (old line)[i], levels, row.place(x))
+      } else {
+        (old line)[i]
+      }
   }
 
-  for span in row.spans {
+  for done, span in row.spans {
+    invariant every i in 0..line.size {
+      x = i / form.pixel_size() - left
+      line[i]
+        == if any j in 0..done { row.spans[j].has(x) } {
+          recolored(form, i, (old line)[i], levels, row.place(x))
+        } else {
+          (old line)[i]
+        }
+    }
+
     (start, end) = (span.at, span.at + span.size())
     paste_span(
       form,

@@ -18,6 +18,8 @@ pub type Product {
   is_srgb: Bool,
 }
 
+pub spec fn Product.mask(self) -> Mask { Mask { region: @layers.region, bounds: @bounds } }
+
 pub data BadMask { reason: Text }
 
 // `drawn_mask` is as wide as the mask's file, and has the `masked_in` each of its lines.
@@ -113,5 +115,7 @@ pub fn Product.cautions(self) -> List<Text> {
 
 // Pastes row `y` of a swatch into its line of a picture that's as wide as the photo.
 pub fn Product.paste(self, y: Size, levels: Levels, form: Form, edit line: [u8]) {
+  claim @mask().is_pasted(form, @bounds.top + y, levels, old line, line)
+
   mask.paste_row(form, edit line, @layers.region.rows[y], @bounds.left, levels)
 }
