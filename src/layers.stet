@@ -58,6 +58,8 @@ data SoftPixel { at: Size, pixel: Pixel }
 // solid ones nearby. Each plane is dropped as soon as it can be, since they take most of the
 // memory.
 pub fn separate(take swatch: Swatch) -> Layers {
+  claim result.region == swatch.region
+
   Swatch { region: area, pixels } = take swatch
   solid = area.map_rows(y => solid_in(area.rows[y].coverage))
   counts = area.map_rows(y => count_of(solid[y]))

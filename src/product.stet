@@ -24,29 +24,61 @@ pub data BadMask { reason: Text }
 
 // `drawn_mask` is as wide as the mask's file, and has the `masked_in` each of its lines.
 pub fn Product.new(take photo: Picture, take drawn_mask: Region) -> Product {
-  Form { width, height, .. } = photo.form
-  if drawn_mask.width != width or drawn_mask.height() != height {
-    fail BadMask {
-      reason: "it's {drawn_mask.width}x{drawn_mask.height()}, but the photo is {width}x{height}",
-    }
+  claim if succeeds { is_visible_part(result.mask(), drawn_mask, photo) }
+
+  // The layers are made from what was cut out, and from nothing else in the photo.
+  claim if succeeds {
+    identical(result.layers, layers.separate(result.mask().cut(photo)))
   }
 
-  var rows = take drawn_mask.rows
-  if photo.form.has_alpha {
-    rows.parallel_each((y, edit row) => {
-      row = visible_part(row, photo.form, photo.lines.line(y))
-    })
-  }
-
-  area = Mask(rows) catch _ {
-    fail BadMask { reason: "no part of it is white, so there's nothing to recolor" }
-  }
-
+  area = visible_mask(photo, drawn_mask)
   is_srgb = profile.is_srgb(photo.appearance)
   bounds = area.bounds
   swatch = area.cut(photo)
   (shared, plan) = prepare(photo, bounds, swatch.region)
   Product { template: shared, thumbnail: plan, bounds, layers: layers.separate(swatch), is_srgb }
+}
+
+// Whether `area` leaves out the photo's transparent pixels, and has the drawn coverage elsewhere.
+spec fn is_visible_part(area: Mask, drawn: Region, photo: Picture) -> Bool {
+  drawn.rows.size == photo.form.height and every y, row in drawn.rows {
+    every x in 0..photo.form.width {
+      if is_transparent(photo.form, photo.lines.at(y), x) {
+        not area.has(x, y)
+      } else {
+        area.has(x, y) == row.has(x) and area.coverage_at(x, y) == row.coverage_at(x)
+      }
+    }
+  }
+}
+
+fn visible_mask(photo: Picture, take drawn: Region) -> Mask {
+  claim if succeeds { is_visible_part(result, drawn, photo) }
+
+  Form { width, height, .. } = photo.form
+  if drawn.width != width or drawn.height() != height {
+    fail BadMask {
+      reason: "it's {drawn.width}x{drawn.height()}, but the photo is {width}x{height}",
+    }
+  }
+
+  var rows = take drawn.rows
+  spec drawn_rows = rows
+  if photo.form.has_alpha {
+    rows.parallel_each((y, edit row) => {
+      invariant every i in 0..y {
+        is_visible_row(rows[i], drawn_rows[i], photo.form, photo.lines.at(i))
+      }
+
+      invariant every i in y..rows.size { rows[i] == drawn_rows[i] }
+
+      row = visible_part(row, photo.form, photo.lines.line(y))
+    })
+  }
+
+  Mask(rows) catch _ {
+    fail BadMask { reason: "no part of it is white, so there's nothing to recolor" }
+  }
 }
 
 // This is the last use of the photo, so its memory is free for the layers.
@@ -59,9 +91,30 @@ fn prepare(take photo: Picture, bounds: Bounds, area: Region) -> (Template, Plan
   (shared, Plan(photo, bounds, area))
 }
 
-pub fn masked_in(form: Form, line: [u8]) -> Row { Row.of(coverage_in(form, line)) }
+pub fn masked_in(form: Form, line: [u8]) -> Row {
+  require line.size == form.line_size()
+
+  claim every x in 0..form.width {
+    drawn = drawn_coverage(form, line, x)
+    result.has(x) == (drawn > 0) and result.coverage_at(x) == drawn
+  }
+
+  Row.of(coverage_in(form, line))
+}
+
+// A mask pixel's brightest channel, times its alpha.
+spec fn drawn_coverage(form: Form, line: [u8], x: Int) -> Int {
+  brightness =
+    max(form.sample_in(line, x, 0), max(form.sample_in(line, x, 1), form.sample_in(line, x, 2)))
+  if form.has_alpha { brightness * form.sample_in(line, x, 3) / 255 } else { brightness }
+}
 
 simd fn coverage_in(form: Form, line: [u8]) -> List<u8> {
+  require line.size == form.line_size()
+
+  claim result.size == form.width
+  claim every x in 0..form.width { result[x] == drawn_coverage(form, line, x) }
+
   match form.pixel_size() {
     3 => List.filled_by(
       line.size / 3,
@@ -81,6 +134,7 @@ simd fn coverage_in(form: Form, line: [u8]) -> List<u8> {
 // White is inside the mask, and black or transparent is outside.
 inline fn coverage(red: u8, green: u8, blue: u8, alpha: u8) -> u8 {
   claim if (red == 0 and green == 0 and blue == 0) or alpha == 0 { result == 0 }
+  claim result == max(red, max(green, blue)) * alpha / 255
 
   brightness = max(red, max(green, blue))
   if alpha == 255 { brightness } else { u8(u16(brightness) * u16(alpha) / 255) }
@@ -89,14 +143,45 @@ inline fn coverage(red: u8, green: u8, blue: u8, alpha: u8) -> u8 {
 // A transparent pixel of the photo is outside too, or its hidden color would count toward the
 // average.
 fn visible_part(row: Row, form: Form, line: [u8]) -> Row {
+  require form.has_alpha
+
+  claim is_visible_row(result, row, form, line)
+
   var whole = row.unpack(row.coverage, form.width, 0)
-  for span in row.spans {
+  for done, span in row.spans {
+    invariant every x in 0..form.width {
+      is_done = any i in 0..done { row.spans[i].has(x) }
+      whole[x] == if is_done and is_transparent(form, line, x) { 0 } else { row.coverage_at(x) }
+    }
+
+    spec before = whole
     for x in span.left..span.right {
-      if (form.pixel(line, x) >> 24) == 0 { whole[x] = 0 }
+      invariant every k in 0..form.width {
+        whole[k] == if span.left <= k < x and is_transparent(form, line, k) { 0 } else { before[k] }
+      }
+
+      end = (x + 1) * form.pixel_size()
+      if line[end - form.sample_size()] == 0 and line[end - 1] == 0 { whole[x] = 0 }
     }
   }
 
   Row.of(whole)
+}
+
+spec fn is_visible_row(visible: Row, drawn: Row, form: Form, line: [u8]) -> Bool {
+  every x in 0..form.width {
+    if is_transparent(form, line, x) {
+      not visible.has(x)
+    } else {
+      visible.has(x) == drawn.has(x) and visible.coverage_at(x) == drawn.coverage_at(x)
+    }
+  }
+}
+
+// Whether every byte of the pixel's alpha is 0.
+spec fn is_transparent(form: Form, line: [u8], x: Int) -> Bool {
+  at = x * form.pixel_size() + 3 * form.sample_size()
+  form.has_alpha and line.get(at) == 0 and (not form.is_deep or line.get(at + 1) == 0)
 }
 
 // What the user should know about this photo before trusting any of its variants.

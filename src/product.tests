@@ -36,3 +36,14 @@ test "a 16-bit photo keeps its low bytes outside the mask, and its alpha inside"
   expect line[..8] == photo.lines.line(0)[..8]
   expect line[8..] == [0xcc, 0xcc, 0xbb, 0xbb, 0xaa, 0xaa, 0x90, 0x21]
 }
+
+test "a 16-bit pixel is only outside the mask if all of its alpha is 0" {
+  photo = Whole {
+    pixels: Grid { width: 3, rows: [[0x0004_0506, 0x0004_0506, 0x0104_0506]] },
+    low_bytes: Grid { width: 3, rows: [[0, 0x0100_0000, 0]] },
+    has_alpha: true,
+  }.picture()
+
+  product = Product(photo, Region { width: 3, rows: [Row.of([255, 255, 255])] })
+  expect product.bounds == Bounds { left: 1, top: 0, right: 3, bottom: 1 }
+}

@@ -18,6 +18,9 @@ pub type Row { pub readonly spans: List<Span>, pub readonly coverage: List<u8> }
   claim every span in @spans {
     span.left < span.right and span.at + span.right - span.left <= @coverage.size
   }
+  claim every span in @spans {
+    every at in span.at..span.at + span.right - span.left { @coverage.get(at) != 0 }
+  }
   // The spans are in order, and no two share a pixel or a place in the packed row.
   claim every j in 0..@spans.size {
     every i in 0..j { @spans[i].is_before(@spans[j]) }
@@ -122,6 +125,15 @@ pub inline fn Row.pack<T: Plain>(self, whole: [T], padding: T) -> List<T> {
 }
 
 pub inline fn Row.unpack<T: Plain>(self, packed: [T], width: Size, outside: T) -> List<T> {
+  claim result.size == width
+  claim every x in 0..width {
+    if @has(x) {
+      identical(some(result[x]), packed.get(@place(x)))
+    } else {
+      identical(result[x], outside)
+    }
+  }
+
   var whole = List.filled(width, outside)
   for span in @spans {
     whole[span.left..span.right].copy_from(packed[span.at..][..span.size()])

@@ -30,10 +30,13 @@ pub inline fn Form.pixel(self, line: [u8], x: Int) -> Pixel {
 
 // The same for claims, which need a value for every `x`.
 pub spec fn Form.pixel_in(self, line: [u8], x: Int) -> Pixel {
-  (at, sample) = (x * @pixel_size(), @sample_size())
-  if x < 0 or at + @pixel_size() > line.size { return 0 }
-  alpha = if @has_alpha { line[at + 3 * sample] } else { 255 }
-  color.with_alpha(color.opaque(line[at], line[at + sample], line[at + 2 * sample]), alpha)
+  rgb = color.opaque(@sample_in(line, x, 0), @sample_in(line, x, 1), @sample_in(line, x, 2))
+  color.with_alpha(rgb, if @has_alpha { @sample_in(line, x, 3) } else { 255 })
+}
+
+// The high byte of one of a pixel's samples.
+pub spec fn Form.sample_in(self, line: [u8], x: Int, channel: Int) -> u8 {
+  line.get(x * @pixel_size() + channel * @sample_size()) else 0
 }
 
 pub data Picture {
