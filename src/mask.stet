@@ -33,14 +33,15 @@ pub spec fn Mask.place(self, x: Int, y: Int) -> Int {
   row.place(x - @bounds.left)
 }
 
+pub spec fn Mask.fits(self, form: Form) -> Bool {
+  @bounds.top + @region.rows.size == @bounds.bottom <= form.height
+    and every row in @region.rows { row.fits(form.width - @bounds.left) }
+}
+
 // `rows` are the picture's, from top to bottom.
 pub fn Mask.new(take rows: List<Row>) -> Mask {
   claim succeeds == any row in rows {
     any coverage in row.coverage { coverage >= 250 }
-  }
-
-  claim if succeeds {
-    result.bounds.bottom == result.bounds.top + result.region.rows.size
   }
 
   // Every pixel of the picture keeps the coverage that was drawn.
@@ -52,7 +53,11 @@ pub fn Mask.new(take rows: List<Row>) -> Mask {
     }
   }
 
-  claim if succeeds { result.bounds.bottom <= rows.size }
+  claim every form: Form {
+    if succeeds and rows.size == form.height and (every row in rows { row.fits(form.width) }) {
+      result.fits(form)
+    }
+  }
 
   if not rows.any(row => has_solid(row.coverage)) { fail NothingSolid {} }
 
@@ -61,6 +66,7 @@ pub fn Mask.new(take rows: List<Row>) -> Mask {
   rows.truncate(bounds.bottom)
   rows.remove_range(0, bounds.top)
   for edit row in rows { row.shift(bounds.left) }
+  prove rows.size == bounds.bottom - bounds.top and bounds.bottom <= drawn.size
   prove every y in bounds.top..bounds.bottom {
     rows[y - bounds.top].is_shifted(drawn[y], bounds.left)
   }

@@ -1,4 +1,5 @@
 // A product photo with its mask: all that the variants have in common.
+import parallel
 import ./color { Levels }
 import ./layers { Layers }
 import ./mask { Bounds, Mask }
@@ -17,6 +18,8 @@ pub type Product {
   pub readonly layers: Layers,
   is_srgb: Bool,
 }
+  claim Mask { region: @layers.region, bounds: @bounds }.fits(@template.form)
+  claim changes_just(@template, Mask { region: @layers.region, bounds: @bounds })
 
 pub spec fn Product.mask(self) -> Mask { Mask { region: @layers.region, bounds: @bounds } }
 
@@ -53,7 +56,13 @@ spec fn is_visible_part(area: Mask, drawn: Region, photo: Picture) -> Bool {
 }
 
 fn visible_mask(photo: Picture, take drawn: Region) -> Mask {
-  claim if succeeds { is_visible_part(result, drawn, photo) }
+  require every row in drawn.rows {
+    every span in row.spans { span.right <= drawn.width }
+  }
+
+  claim if succeeds {
+    result.fits(photo.form) and is_visible_part(result, drawn, photo)
+  }
 
   Form { width, height, .. } = photo.form
   if drawn.width != width or drawn.height() != height {
@@ -67,7 +76,8 @@ fn visible_mask(photo: Picture, take drawn: Region) -> Mask {
   if photo.form.has_alpha {
     rows.parallel_each((y, edit row) => {
       invariant every i in 0..y {
-        is_visible_row(rows[i], drawn_rows[i], photo.form, photo.lines.at(i))
+        rows[i].fits(width)
+          and is_visible_row(rows[i], drawn_rows[i], photo.form, photo.lines.at(i))
       }
 
       invariant every i in y..rows.size { rows[i] == drawn_rows[i] }
@@ -83,12 +93,32 @@ fn visible_mask(photo: Picture, take drawn: Region) -> Mask {
 
 // This is the last use of the photo, so its memory is free for the layers.
 fn prepare(take photo: Picture, bounds: Bounds, area: Region) -> (Template, Plan) {
-  shared = Template(photo, y => {
-    row = area.rows.get(y - bounds.top) else return []
-    row.spans.map(span => Range { start: bounds.left + span.left, end: bounds.left + span.right })
-  })
+  spec masked = Mask { region: area, bounds }
+  proved require masked.fits(photo.form)
 
-  (shared, Plan(photo, bounds, area))
+  claim result.0.form == photo.form and result.0.layout.lines == photo.all_lines()
+  claim changes_just(result.0, masked)
+
+  changes = parallel.filled_by(photo.form.height, y => masked_ranges(bounds, area, y))
+  (Template(photo, changes), Plan(photo, bounds, area))
+}
+
+// Whether the pixels that the template lets a variant change are just those that get pasted.
+spec fn changes_just(shared: Template, area: Mask) -> Bool {
+  every y in 0..shared.form.height {
+    every x: Int { shared.layout.is_changed(x, y) == area.has(x, y) }
+  }
+}
+
+fn masked_ranges(bounds: Bounds, area: Region, y: Size) -> List<Range> {
+  spec masked = Mask { region: area, bounds }
+  claim every x: Int { ranges.has(result, x) == masked.has(x, y) }
+  claim every form: Form {
+    if masked.fits(form) { ranges.fit(result, form.width) }
+  }
+
+  row = area.rows.get(y - bounds.top) else return []
+  row.spans.map(span => Range { start: bounds.left + span.left, end: bounds.left + span.right })
 }
 
 pub fn masked_in(form: Form, line: [u8]) -> Row {
@@ -145,7 +175,7 @@ inline fn coverage(red: u8, green: u8, blue: u8, alpha: u8) -> u8 {
 fn visible_part(row: Row, form: Form, line: [u8]) -> Row {
   require form.has_alpha
 
-  claim is_visible_row(result, row, form, line)
+  claim result.fits(form.width) and is_visible_row(result, row, form, line)
 
   var whole = row.unpack(row.coverage, form.width, 0)
   for done, span in row.spans {

@@ -41,6 +41,10 @@ pub spec fn Row.has(self, x: Int) -> Bool {
   any span in @spans { span.has(x) }
 }
 
+pub spec fn Row.fits(self, width: Int) -> Bool {
+  every span in @spans { span.right <= width }
+}
+
 // Where pixel `x` is in a packed row, or -1 if it isn't masked.
 pub spec fn Row.place(self, x: Int) -> Int {
   opaque
@@ -61,7 +65,7 @@ pub spec fn Row.coverage_at(self, x: Int) -> u8 {
 
 pub simd fn Row.of(coverage: [u8]) -> Row {
   // Its spans hold just the pixels that have some coverage, and each keeps its own.
-  claim every span in result.spans { span.right <= coverage.size }
+  claim result.fits(coverage.size)
   claim every x in 0..coverage.size { result.has(x) == (coverage[x] > 0) }
   claim every x in 0..coverage.size { result.coverage_at(x) == coverage[x] }
 

@@ -1,4 +1,5 @@
 // Writes a PNG file a band at a time, from a template and a variant's own pixels.
+import /src/ranges { Range }
 import /src/zlib/adler { Checksum }
 import /src/zlib/deflate { Coder }
 import ./filter { slack }
@@ -110,7 +111,7 @@ pub fn Encoder.finish<E>(take self, add: fn([u8]) fails E) {
 }
 
 pub fn encode(image: Picture) -> List<u8> {
-  shared = Template(image, _ => [])
+  shared = Template(image, List.filled(image.form.height, List<Range>()))
   var file = List<u8>(), encoder = Encoder(shared), scratch = List<u8>()
   for band in shared.bands {
     encoder.write_band(band, edit scratch, (_, edit _line) => {}, piece => file.extend(piece))

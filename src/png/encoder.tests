@@ -2,7 +2,6 @@ import random
 import /src/color { Pixel }
 import /src/grid { Grid }
 import /src/plain/pictures { Whole }
-import /src/ranges { Range }
 
 type Side = Int where 1 <= it <= 14
 type Width = Int where 1 <= it <= 200
@@ -35,7 +34,7 @@ fn written(
   changes: [List<Range>],
   counts: template.ByteCounts,
 ) -> List<List<u8>> {
-  shared = Template(base.picture(), y => copy changes[y], counts)
+  shared = Template(base.picture(), changes, counts)
   wanted = changed.picture()
   (step, colors) = (wanted.form.pixel_size(), 3 * wanted.form.sample_size())
   var pieces = List<List<u8>>(), encoder = Encoder(shared), scratch = List<u8>()

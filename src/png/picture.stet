@@ -47,4 +47,8 @@ pub data Picture {
 
 pub spec fn Picture.pixel_at(self, x: Int, y: Int) -> Pixel { @form.pixel_in(@lines.at(y), x) }
 
+pub spec fn Picture.all_lines(self) -> List<List<u8>> {
+  range_list(0, @form.height).map(y => @lines.at(y))
+}
+
 pub fn checksum(kind: [u8], body: [u8]) -> u32 { crc.crc32(crc.crc32(0, kind), body) }

@@ -5,6 +5,7 @@ import /src/ranges { Range }
 import /src/zlib/adler { Checksum }
 import /src/zlib/deflate { Coder }
 import ./filter { Filter, slack }
+import ./layout { Layout }
 import ./picture { Form, Picture }
 
 // - `gap`: a stretch is shared if it has this many, since each takes about 60 to begin and end.
@@ -17,7 +18,11 @@ pub type Template {
   pub readonly form: Form,
   pub readonly head: List<u8>,
   pub readonly bands: List<Band>,
+  pub readonly layout: ProofOnly<Layout>,
 }
+  claim @layout.form == @form and @layout.shares_no_change()
+  claim layout.covers(@bands, @form.height)
+  claim every band in @bands { @layout.is_band(band) }
 
 pub data Band {
   top: Size,
@@ -34,34 +39,91 @@ pub data Row { own: List<Range>, kept: List<Range>, bytes: List<u8> }
 // A shared stretch, which may be empty, and the size of the variant's own that follows it.
 pub data Stretch { chunk_end: Size, checksum: Checksum, own_size: Size }
 
-// `changing` gives the pixels of a row whose colors a variant sets.
+// `changes` has the pixels of each line whose colors a variant sets.
 pub fn Template.new(
   base: Picture,
-  changing: pure fn(Int) -> List<Range>,
+  changes: [List<Range>],
   counts: ByteCounts = ByteCounts {},
 ) -> Template {
+  require changes.size == base.form.height
+  proved require every row in changes { ranges.fit(row, base.form.width) }
+
+  claim result.form == base.form
+  claim result.layout.lines == base.all_lines() and result.layout.changes == changes
+
   form = base.form
-  changes = parallel.filled_by(form.height, changing)
   owns = parallel.filled_by(form.height, y => {
     own_pixels(form, changes[y], if y > 0 { changes[y - 1][..] } else { [] }, counts.gap)
   })
 
-  bands = parallel.map(band_rows(form, owns, counts).chunks(bands_per_core).list(), group => {
-    var scratch = Scratch { pair: LinePair(form) }
-    group.map(ys => {
-      rows = List.filled_by(ys.size(), i => {
-        y = ys.start + i
-        own_below = if y + 1 < form.height { owns[y + 1][..] } else { [] }
-        make_row(form, base.lines.line(y), changes[y], owns[y], own_below)
-      })
+  plan: ProofOnly<Layout> = proof_only(Layout { form, lines: base.all_lines(), changes, owns })
+  Template {
+    form,
+    head: head_of(base),
+    bands: make_bands(base, changes, owns, band_rows(form, owns, counts)),
+    layout: plan,
+  }
+}
 
-      make_band(base, ys.start, rows, edit scratch)
-    })
+spec fn layout_of(base: Picture, changes: [List<Range>], owns: [List<Range>]) -> Layout {
+  Layout { form: base.form, lines: base.all_lines(), changes, owns }
+}
+
+fn make_bands(
+  base: Picture,
+  changes: [List<Range>],
+  owns: [List<Range>],
+  heights: [Range],
+) -> List<Band> {
+  require changes.size == base.form.height, owns.size == base.form.height
+  proved require every row in owns { ranges.fit(row, base.form.width) }
+
+  spec plan = layout_of(base, changes, owns)
+  claim are_bands(plan, result, heights)
+
+  groups = parallel.filled_by(heights.size.ceil_div(bands_per_core), group => {
+    make_group(base, changes, owns, heights[group * bands_per_core..].first_items(bands_per_core))
   })
 
   var all = List<Band>()
-  for group in take bands { all.append(group) }
-  Template { form, head: head_of(base), bands: all }
+  for done, group in take groups {
+    invariant are_bands(plan, all, heights[..min(done * bands_per_core, heights.size)])
+
+    all.append(group)
+  }
+
+  all
+}
+
+spec fn are_bands(plan: Layout, bands: [Band], heights: [Range]) -> Bool {
+  bands.size == heights.size and every i, band in bands {
+    band.top == heights[i].start
+      and band.top + band.rows.size == heights[i].end
+      and plan.is_band(band)
+  }
+}
+
+fn make_group(
+  base: Picture,
+  changes: [List<Range>],
+  owns: [List<Range>],
+  heights: [Range],
+) -> List<Band> {
+  require changes.size == base.form.height, owns.size == base.form.height
+  proved require every row in owns { ranges.fit(row, base.form.width) }
+
+  spec plan = layout_of(base, changes, owns)
+  claim are_bands(plan, result, heights)
+
+  var scratch = Scratch { pair: LinePair(base.form) }, bands = List<Band>()
+  for done, ys in heights {
+    invariant are_bands(plan, bands, heights[..done])
+
+    rows = List.filled_by(ys.size(), i => make_row(base, changes, owns, ys.start + i))
+    bands.push(make_band(base, ys.start, rows, edit scratch))
+  }
+
+  bands
 }
 
 // A core makes this many bands in a row, with the same scratch space.
@@ -76,6 +138,18 @@ fn own_pixels(
   changes_above: [Range],
   gap_bytes: Size,
 ) -> List<Range> {
+  proved require ranges.fit(changes, form.width), ranges.fit(changes_above, form.width)
+
+  claim ranges.fit(result, form.width)
+  claim every x in 0..form.width {
+    if ranges.has(changes, x)
+        or ranges.has(changes, x - 1)
+        or ranges.has(changes_above, x)
+        or ranges.has(changes_above, x - 1) {
+      ranges.has(result, x)
+    }
+  }
+
   gap = gap_bytes / form.pixel_size()
   ranges.union(changes, changes_above, gap + 2).map(range => Range {
     start: if range.start <= gap / 2 { 0 } else { range.start },
@@ -84,6 +158,11 @@ fn own_pixels(
 }
 
 fn band_rows(form: Form, owns: [List<Range>], counts: ByteCounts) -> List<Range> {
+  require owns.size == form.height
+
+  claim every i, band in result { band.start == (result.get(i - 1)?.end else 0) }
+  claim (result.last()?.end else 0) == form.height
+
   var bands = List<Range>(), top = 0, own = 0
   for y, row in owns {
     own += form.pixel_size() * row.sum(range => range.size())
@@ -101,22 +180,38 @@ fn band_rows(form: Form, owns: [List<Range>], counts: ByteCounts) -> List<Range>
 // Skipping fewer pixels than this would take longer than copying them.
 const min_skip = 64
 
-fn make_row(form: Form, line: [u8], changes: [Range], own: [Range], own_below: [Range]) -> Row {
-  filtered = ranges.union(own, own_below, 2)
+fn make_row(base: Picture, all_changes: [List<Range>], owns: [List<Range>], y: Size) -> Row {
+  require all_changes.size == base.form.height, owns.size == base.form.height
+  proved require every row in owns { ranges.fit(row, base.form.width) }
+
+  claim layout_of(base, all_changes, owns).is_row(y, result)
+
+  (form, line, changes, own) = (base.form, base.lines.line(y), all_changes[y][..], owns[y][..])
+  filtered = ranges.union(own, if y + 1 < form.height { owns[y + 1][..] } else { [] }, 2)
   needed = filtered.map(range => Range { start: max(range.start - 1, 0), end: range.end })
   kept =
     ranges.without(needed, changes.filter(range => range.size() >= min_skip and not form.has_alpha))
 
+  Row { own, kept, bytes: kept_bytes(line, kept, form.pixel_size()) }
+}
+
+fn kept_bytes(line: [u8], kept: [Range], step: Size) -> List<u8> {
+  claim result == layout.bytes_in(line, kept, step)
+
   var bytes = List<u8>()
-  bytes.reserve_exact(form.pixel_size() * kept.sum(range => range.size()))
-  for range in kept {
-    bytes.extend(line[range.start * form.pixel_size()..range.end * form.pixel_size()])
+  bytes.reserve_exact(step * kept.sum(range => range.size()))
+  for done, range in kept {
+    invariant bytes == layout.bytes_in(line, kept[..done], step)
+
+    bytes.extend(line[range.start * step..range.end * step])
   }
 
-  Row { own, kept, bytes }
+  bytes
 }
 
 fn make_band(base: Picture, top: Size, take rows: List<Row>, edit scratch: Scratch) -> Band {
+  claim result.top == top and result.rows == rows
+
   (step, size) = (base.form.pixel_size(), base.form.line_size())
   edit pair = scratch.pair
   edit shared = scratch.filtered
