@@ -3,8 +3,9 @@ import /src/ranges { Range }
 import /src/zlib/adler { Checksum }
 import /src/zlib/deflate { Coder }
 import ./filter { slack }
+import ./line_pair { LinePair }
 import ./picture { Picture }
-import ./template { Band, LinePair, Template }
+import ./template { Band, Template }
 
 // A file is passed on in multiples of this size. The kernel is slower with less, or with uneven
 // pieces, and a batch of larger buffers wouldn't stay in the cache.
@@ -67,7 +68,7 @@ fn Encoder.filter_own(edit self, band: Band, edit out: [u8], draw: fn(Size, edit
   var size: Size = 0
   for i, row in band.rows {
     @pair.advance()
-    edit line = @pair.line[step..]
+    edit line = @pair.line()
     var copied = 0
     for range in row.kept {
       line[range.start * step..range.end * step].copy_from(
@@ -77,7 +78,7 @@ fn Encoder.filter_own(edit self, band: Band, edit out: [u8], draw: fn(Size, edit
     }
 
     draw(band.top + i, edit line)
-    for range in row.own { @pair.filter(band.filter, range, edit out, edit size) }
+    @pair.filter(band.filter, row.own, edit out, edit size)
   }
 }
 

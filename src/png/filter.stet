@@ -8,8 +8,38 @@ pub table Filter | number: u8 {
 // The lists that a filter reads and writes need this many spare bytes at their ends.
 pub const slack = 64
 
+// What PNG's standard predicts a byte to be.
+pub spec fn Filter.prediction(self, left: u8, above: u8, corner: u8) -> u8 {
+  if self is :average { return u8((left + above) / 2) }
+  guess = Int(left) + above - corner
+  (to_left, to_above, to_corner) =
+    ((guess - left).abs(), (guess - above).abs(), (guess - corner).abs())
+  if to_left <= to_above and to_left <= to_corner {
+    left
+  } else if to_above <= to_corner {
+    above
+  } else {
+    corner
+  }
+}
+
+// Byte `at` of a filtered line, which begins with the filter's number.
+pub spec fn Filter.byte(self, line: [u8], above: [u8], step: Int, at: Int) -> u8 {
+  opaque
+
+  if at == 0 { return @number }
+  (i, left) = (at - 1, at - 1 - step)
+  (line.get(i) else 0)
+    -% @prediction(line.get(left) else 0, above.get(i) else 0, above.get(left) else 0)
+}
+
 // Filters `size` bytes. Both lines begin one pixel, of `step` bytes, before those.
 pub simd fn Filter.apply(self, line: [u8], above: [u8], step: Size, size: Size, edit out: [u8]) {
+  claim step + size <= min(line.size, above.size) and size <= out.size
+  claim every i in 0..size {
+    out[i] == line[step + i] -% @prediction(line[i], above[step + i], above[i])
+  }
+
   padded = size.round_up(64)
   (own, left) = (line[step..][..padded], line[..padded])
   (up, corner) = (above[step..][..padded], above[..padded])
@@ -29,6 +59,8 @@ pub simd fn Filter.apply(self, line: [u8], above: [u8], step: Size, size: Size, 
 
 // Whichever neighbor is nearest to `left + above - corner`, worked out within a byte.
 pub inline fn paeth(left: u8, above: u8, corner: u8) -> u8 {
+  claim result == Filter.paeth.prediction(left, above, corner)
+
   (across, down) = (distance(above, corner), distance(left, corner))
   is_same_way = (above >= corner) == (left >= corner)
   from_corner = if is_same_way { across.saturating_add(down) } else { distance(across, down) }

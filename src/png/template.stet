@@ -6,6 +6,7 @@ import /src/zlib/adler { Checksum }
 import /src/zlib/deflate { Coder }
 import ./filter { Filter, slack }
 import ./layout { Layout }
+import ./line_pair { LinePair }
 import ./picture { Form, Picture }
 
 // - `gap`: a stretch is shared if it has this many, since each takes about 60 to begin and end.
@@ -216,20 +217,20 @@ fn make_band(base: Picture, top: Size, take rows: List<Row>, edit scratch: Scrat
   edit pair = scratch.pair
   edit shared = scratch.filtered
   middle = top + rows.size / 2
-  pair.load(base, middle)
-  chosen = filter.best_for(pair.line, pair.above, step, size)
+  load(edit pair, base, middle - 1)
+  load(edit pair, base, middle)
+  chosen = pair.best_filter()
 
   // `ends` has where each shared stretch ends, and the size of the variant's own that follows it.
-  pair.load(base, top - 1)
+  load(edit pair, base, top - 1)
   var filled: Size = 0, ends = List<(Size, Size)>()
   shared.grow_to(rows.size * (size + 1) + slack, 0)
   for i, row in rows {
-    pair.advance()
-    pair.line[step..][..size].copy_from(base.lines.line(top + i))
+    load(edit pair, base, top + i)
     var x = 0
     for range in row.own + [Range { start: base.form.width, end: base.form.width }] {
       if x < range.start {
-        pair.filter(chosen, Range { start: x, end: range.start }, edit shared, edit filled)
+        pair.filter(chosen, [Range { start: x, end: range.start }], edit shared, edit filled)
       }
 
       if ends.last()?.0 != filled { ends.push((filled, 0)) }
@@ -242,6 +243,12 @@ fn make_band(base: Picture, top: Size, take rows: List<Row>, edit scratch: Scrat
   ends.retain(end => end.1 > 0 or end.0 == filled)
   (chunks, stretches) = compress(shared[..filled], ends, edit scratch.chunks)
   Band { top, filter: chosen, rows, chunks, stretches }
+}
+
+// Moves the pair down to line `y`. The line above a picture is all zeros.
+fn load(edit pair: LinePair, base: Picture, y: Int) {
+  pair.advance()
+  if y < 0 { pair.line().fill(0) } else { pair.line().copy_from(base.lines.line(y)) }
 }
 
 fn compress(
@@ -294,35 +301,4 @@ fn head_of(image: Picture) -> List<u8> {
     image.appearance.flat_map(kept => chunk(kept.kind, kept.body)),
     chunk("IDAT", deflate.header),
   ])
-}
-
-// A line and the one above it. Each begins with a pixel of zeros, as filters expect.
-pub data LinePair { step: Size, line: List<u8>, above: List<u8> }
-
-pub fn LinePair.new(form: Form) -> LinePair {
-  blank = List.filled(form.pixel_size() + form.line_size() + slack, u8(0))
-  LinePair { step: form.pixel_size(), line: blank, above: blank }
-}
-
-pub fn LinePair.advance(edit self) { swap(edit @line, edit @above) }
-
-fn LinePair.load(edit self, base: Picture, y: Int) {
-  for row in y - 1..=y {
-    @advance()
-    edit line = @line[@step..][..base.form.line_size()]
-    if row < 0 { line.fill(0) } else { line.copy_from(base.lines.line(row)) }
-  }
-}
-
-// Adds these pixels after the first `size` bytes of `out`, with the filter's number if they start
-// the line.
-pub fn LinePair.filter(self, chosen: Filter, pixels: Range, edit out: [u8], edit size: Size) {
-  if pixels.start == 0 {
-    out[size] = chosen.number
-    size += 1
-  }
-
-  start = pixels.start * @step
-  chosen.apply(@line[start..], @above[start..], @step, pixels.size() * @step, edit out[size..])
-  size += pixels.size() * @step
 }
