@@ -4,8 +4,9 @@ import parallel
 import /src/ranges { Range }
 import /src/zlib/adler { Checksum }
 import /src/zlib/deflate { Coder }
+import ./division { Division, Sizes, shared_before }
 import ./filter { Filter, slack }
-import ./layout { Layout }
+import ./layout { Extent, Layout, all_own, all_shared, filtered, in_order }
 import ./line_pair { LinePair }
 import ./picture { Form, Picture }
 
@@ -31,6 +32,7 @@ pub data Band {
   rows: List<Row>,
   chunks: List<u8>,  // the shared stretches, each as a whole IDAT chunk
   stretches: List<Stretch>,
+  extents: ProofOnly<List<Extent>>,  // for each stretch
 }
 
 // `own` are the pixels that a variant filters itself, with the filter's number if they start the
@@ -38,7 +40,7 @@ pub data Band {
 pub data Row { own: List<Range>, kept: List<Range>, bytes: List<u8> }
 
 // A shared stretch, which may be empty, and the size of the variant's own that follows it.
-pub data Stretch { chunk_end: Size, checksum: Checksum, own_size: Size }
+pub data Stretch { chunk_end: Size, checksum: Checksum, own_size: Size, bytes: ProofOnly<List<u8>> }
 
 // `changes` has the pixels of each line whose colors a variant sets.
 pub fn Template.new(
@@ -118,10 +120,10 @@ fn make_group(
 
   var scratch = Scratch { pair: LinePair(base.form) }, bands = List<Band>()
   for done, ys in heights {
-    invariant are_bands(plan, bands, heights[..done])
+    invariant are_bands(plan, bands, heights[..done]) and scratch.pair.is_for(base.form)
 
     rows = List.filled_by(ys.size(), i => make_row(base, changes, owns, ys.start + i))
-    bands.push(make_band(base, ys.start, rows, edit scratch))
+    bands.push(make_band(base, ys.start, rows, edit scratch, proof_only(plan)))
   }
 
   bands
@@ -188,8 +190,8 @@ fn make_row(base: Picture, all_changes: [List<Range>], owns: [List<Range>], y: S
   claim layout_of(base, all_changes, owns).is_row(y, result)
 
   (form, line, changes, own) = (base.form, base.lines.line(y), all_changes[y][..], owns[y][..])
-  filtered = ranges.union(own, if y + 1 < form.height { owns[y + 1][..] } else { [] }, 2)
-  needed = filtered.map(range => Range { start: max(range.start - 1, 0), end: range.end })
+  both = ranges.union(own, if y + 1 < form.height { owns[y + 1][..] } else { [] }, 2)
+  needed = both.map(range => Range { start: max(range.start - 1, 0), end: range.end })
   kept =
     ranges.without(needed, changes.filter(range => range.size() >= min_skip and not form.has_alpha))
 
@@ -210,10 +212,23 @@ fn kept_bytes(line: [u8], kept: [Range], step: Size) -> List<u8> {
   bytes
 }
 
-fn make_band(base: Picture, top: Size, take rows: List<Row>, edit scratch: Scratch) -> Band {
-  claim result.top == top and result.rows == rows
+fn make_band(
+  base: Picture,
+  top: Size,
+  take rows: List<Row>,
+  edit scratch: Scratch,
+  plan: ProofOnly<Layout>,
+) -> Band {
+  proved require plan.form == base.form
+    and plan.lines == base.all_lines()
+    and plan.owns.size == base.form.height
+  proved require scratch.pair.is_for(base.form)
+  proved require every i, row in rows { plan.is_row(top + i, row) }
 
-  (step, size) = (base.form.pixel_size(), base.form.line_size())
+  claim result.top == top and result.rows == rows and plan.is_band(result)
+  claim scratch.pair.is_for(base.form)
+
+  step = base.form.pixel_size()
   edit pair = scratch.pair
   edit shared = scratch.filtered
   middle = top + rows.size / 2
@@ -221,55 +236,102 @@ fn make_band(base: Picture, top: Size, take rows: List<Row>, edit scratch: Scrat
   load(edit pair, base, middle)
   chosen = pair.best_filter()
 
-  // `ends` has where each shared stretch ends, and the size of the variant's own that follows it.
   load(edit pair, base, top - 1)
-  var filled: Size = 0, ends = List<(Size, Size)>()
-  shared.grow_to(rows.size * (size + 1) + slack, 0)
+  var filled: Size = 0, divided = Division()
+  shared.grow_to(rows.size * (base.form.line_size() + 1) + slack, 0)
   for i, row in rows {
-    load(edit pair, base, top + i)
-    var x = 0
-    for range in row.own + [Range { start: base.form.width, end: base.form.width }] {
-      if x < range.start {
-        pair.filter(chosen, [Range { start: x, end: range.start }], edit shared, edit filled)
-      }
+    invariant pair.is_for(base.form) and is_line(pair.line(), base, top + i - 1)
+    invariant in_order(divided.extents) == plan.all_places(top, top + i)
+    invariant all_own(divided.extents) == plan.own_places(top, top + i)
+    invariant every place in all_shared(divided.extents) { plan.is_shared(place) }
+    invariant filled <= shared.size
+      and shared[..filled] == filtered(chosen, step, plan.lines, all_shared(divided.extents))
 
-      if ends.last()?.0 != filled { ends.push((filled, 0)) }
-      ends[ends.size - 1].1 += range.size() * step + Int(range.start == 0)
-      x = range.end
-    }
+    load(edit pair, base, top + i)
+    gaps = divided.add_line(top + i, row.own, base.form.width, step)
+    pair.filter(chosen, gaps, edit shared, edit filled)
+    proof filters_the_picture(pair, chosen, base, top + i, line_pair.offsets_in(gaps, step))
+    proof gaps_are_shared(plan, top + i, gaps)
   }
 
-  // A stretch that nothing follows runs on into the next line.
-  ends.retain(end => end.1 > 0 or end.0 == filled)
-  (chunks, stretches) = compress(shared[..filled], ends, edit scratch.chunks)
-  Band { top, filter: chosen, rows, chunks, stretches }
+  (chunks, stretches) = compress(shared[..filled], divided.sizes, edit scratch.chunks)
+  prove every i, stretch in stretches {
+    stretch.bytes == filtered(chosen, step, plan.lines, divided.extents[i].shared)
+  } by {
+    division.stretch_of_shared(divided, i)
+  }
+
+  Band { top, filter: chosen, rows, chunks, stretches, extents: divided.extents }
 }
 
-// Moves the pair down to line `y`. The line above a picture is all zeros.
+proof fn filters_the_picture(pair: LinePair, chosen: Filter, base: Picture, y: Int, wanted: [Int]) {
+  require 0 <= y < base.form.height,
+    is_line(pair.line(), base, y),
+    is_line(pair.above(), base, y - 1)
+
+  claim pair.filtered(chosen, wanted)
+    == filtered(chosen, pair.step, base.all_lines(), layout.places(y, wanted))
+}
+
+proof fn gaps_are_shared(plan: Layout, y: Int, gaps: [Range]) {
+  require every gap in gaps {
+    every x in gap.start..gap.end { not plan.is_own(x, y) }
+  }
+
+  claim every place in layout.places(y, line_pair.offsets_in(gaps, plan.form.pixel_size())) {
+    plan.is_shared(place)
+  }
+}
+
+// The line above a picture is all zeros.
+spec fn is_line(line: [u8], base: Picture, y: Int) -> Bool {
+  if y < 0 {
+    every byte in line { byte == 0 }
+  } else {
+    line == base.lines.at(y)
+  }
+}
+
+// Moves the pair down to line `y`.
 fn load(edit pair: LinePair, base: Picture, y: Int) {
+  claim is_line(pair.line(), base, y) and pair.above() == (old pair).line()
+  claim if (old pair).is_for(base.form) { pair.is_for(base.form) }
+
   pair.advance()
   if y < 0 { pair.line().fill(0) } else { pair.line().copy_from(base.lines.line(y)) }
 }
 
-fn compress(
-  shared: [u8],
-  ends: [(Size, Size)],
-  edit chunks: List<u8>,
-) -> (List<u8>, List<Stretch>) {
-  if shared.is_empty() {
-    return ([], ends.map(end => Stretch { chunk_end: 0, checksum: adler.of([]), own_size: end.1 }))
+fn compress(shared: [u8], sizes: [Sizes], edit chunks: List<u8>) -> (List<u8>, List<Stretch>) {
+  claim result.1.size == sizes.size
+  claim every i, stretch in result.1 {
+    stretch.own_size == sizes[i].own
+      and shared.slice(shared_before(sizes, i), shared_before(sizes, i + 1)) == stretch.bytes
   }
 
-  coder = Coder(shared)
-  var start: Size = 0, size: Size = 0
-  stretches = ends.map(((end, own_size)) => {
-    bytes = shared[start..end]
-    start = end
-    if not bytes.is_empty() { put_data(coder, bytes, edit chunks, edit size) }
-    Stretch { chunk_end: size, checksum: adler.of(bytes), own_size }
-  })
+  coder = if shared.is_empty() { none } else { Coder(shared) }
+  var start: Size = 0, end: Size = 0, stretches = List<Stretch>()
+  for done, size in sizes {
+    invariant start == shared_before(sizes, done) and stretches.size == done
+    invariant every i, stretch in stretches {
+      stretch.own_size == sizes[i].own
+        and shared.slice(shared_before(sizes, i), shared_before(sizes, i + 1)) == stretch.bytes
+    }
 
-  (copy chunks[..size], stretches)
+    bytes = shared[start..][..size.shared]
+    start += size.shared
+    if coder is some(codes) and not bytes.is_empty() {
+      put_data(codes, bytes, edit chunks, edit end)
+    }
+
+    stretches.push(Stretch {
+      chunk_end: end,
+      checksum: adler.of(bytes),
+      own_size: size.own,
+      bytes: proof_only(bytes),
+    })
+  }
+
+  (copy chunks[..end], stretches)
 }
 
 // Adds an IDAT chunk after the first `size` bytes of `out`, which grows if it has to.
