@@ -3,7 +3,10 @@ import math
 import ./color { Levels, Pixel, Rgb }
 import ./finish { Finish }
 import ./layers { Lighting }
+import ./png/canvas { Canvas, OwnBytes }
 import ./png/encoder { Encoder }
+import ./png/layout
+import ./png/template { Band, Row, Template }
 import ./product { Product }
 import ./rebuild { LitRow, Surface }
 import ./shades { Shade }
@@ -18,7 +21,38 @@ const max_pigment: F32 = 1.15
 const bisections = 16
 
 // `average` is measured on the finished bytes, away from highlights. `thumbnail` is a PNG file.
-pub data Variant { average: Rgb, thumbnail: List<u8> }
+pub data Variant { average: Rgb, thumbnail: List<u8>, history: ProofOnly<History> }
+
+// All that a variant has been on its way to its file. The program never holds any of it whole.
+pub spec data History {
+  painted: List<Levels>,     // the swatch's packed rows
+  lines: List<List<u8>>,     // the picture's lines
+  contents: List<List<u8>>,  // what was compressed for each band
+}
+
+// Whether each line is the photo's, with the painted colors in its masked pixels.
+pub spec fn History.is_pasted(self, product: Product) -> Bool {
+  every y, line in @lines {
+    levels = @painted.get(y - product.bounds.top) else Levels {}
+    product.template.layout.lines.get(y) is some(photo)
+      and product.mask().is_pasted(product.template.form, y, levels, photo, line)
+  }
+}
+
+// Whether each band has every byte of its lines, filtered, once and in order.
+pub spec fn History.is_written(self, shared: Template) -> Bool {
+  every i, content in @contents {
+    shared.bands.get(i) is some(band)
+      and band.top + band.rows.size <= @lines.size
+      and content == shared.layout.filtered_band(band, @lines[..band.top + band.rows.size])
+  }
+}
+
+pub spec fn History.is_whole(self, product: Product) -> Bool {
+  @painted.size == product.layers.region.rows.size
+    and @lines.size == product.template.form.height
+    and @contents.size == product.template.bands.size
+}
 
 // More variants than this wouldn't fit in a core's cache together.
 const max_batch = 10
@@ -51,7 +85,17 @@ pub fn batches(wanted: [Shade], cores: Int) -> List<Batch> {
   all
 }
 
-data Unfinished { pigment: Rgb, file: Encoder, measured: Tally, small: Thumbnail }
+data Unfinished {
+  pigment: Rgb,
+  canvas: Canvas,
+  file: Encoder,
+  measured: Tally,
+  small: Thumbnail,
+  painted: ProofOnly<List<Levels>> = proof_only([]),
+}
+
+// A batch's variants take turns with this.
+data Scratch { levels: Levels = Levels {}, own: OwnBytes = OwnBytes {} }
 
 // Passes `add` the pieces of each variant's PNG file, with the index of its target.
 pub fn make<E>(
@@ -60,47 +104,180 @@ pub fn make<E>(
   finish: Finish,
   add: fn(Size, [u8]) fails E,
 ) -> List<Variant> {
+  claim if succeeds {
+    result.size == targets.size and every made in result {
+      made.history.is_whole(product)
+        and made.history.is_pasted(product)
+        and made.history.is_written(product.template)
+    }
+  }
+
   surface = Surface(product.layers, finish)
   sample = product.layers.sample.map(spot => surface.lighting(spot))
-  var variants = targets.map(target => Unfinished {
-    pigment: Rgb.of(target).map(wanted => pigment_for(wanted, sample)),
-    file: Encoder(product.template),
-    measured: Tally(),
-    small: product.thumbnail.start(),
-  })
+  var variants = targets.map(
+    target => Unfinished(product, Rgb.of(target).map(wanted => pigment_for(wanted, sample)))
+  )
 
-  var levels = Levels {}, scratch = List<u8>(), lit = List<LitRow>()
-  for band in product.template.bands {
+  var scratch = Scratch {}, lit = List<LitRow>()
+  for done, band in product.template.bands {
+    invariant variants.size == targets.size
+      and every variant in variants { variant.has_bands(product, done) }
+
     // These rows are counted from the top of the swatch.
     first = max(band.top - product.bounds.top, 0)
     end = min(band.top + band.rows.size, product.bounds.bottom) - product.bounds.top
     lit.grow_to(max(end - first, 0), LitRow {})
     for y in first..end { surface.light(y, edit lit[y - first]) }
 
-    for index, edit variant in variants {
-      variant.file.write_band(
-        band,
-        edit scratch,
-        (photo_y, edit line) => {
-          y = photo_y - product.bounds.top
-          if not (first <= y < end) { return }
-          lit[y - first].paint(product.layers.edges[y], variant.pigment, edit levels)
-          variant.measured.add(levels, product.layers.measured[y])
-          variant.small.add(y, levels)
-          product.paste(y, levels, product.template.form, edit line)
-        },
-        piece => add(index, piece),
-      )
+    for index in 0..variants.size {
+      invariant variants.size == targets.size
+        and every i, variant in variants { variant.has_bands(product, done + Int(i < index)) }
+
+      edit variant = variants[index]
+      variant.draw_band(product, band, lit, first, edit scratch)
+      variant.write_band(proof_only(product), band, scratch.own, piece => add(index, piece))
     }
   }
 
   var made = List<Variant>()
-  for Unfinished { file, measured, small, .. } in take variants {
+  for Unfinished { file, measured, small, canvas, painted, .. } in take variants {
+    history: ProofOnly<History> =
+      proof_only(History { painted, lines: canvas.lines, contents: file.contents })
     file.finish(piece => add(made.size, piece))
-    made.push(Variant { average: measured.mean(), thumbnail: encoder.encode(small.finish()) })
+    made.push(Variant {
+      average: measured.mean(),
+      thumbnail: encoder.encode(small.finish()),
+      history,
+    })
   }
 
   made
+}
+
+fn Unfinished.new(product: Product, pigment: Rgb) -> Unfinished {
+  claim result.has_bands(product, 0)
+
+  Unfinished {
+    pigment,
+    canvas: Canvas(product.template),
+    file: Encoder(product.template),
+    measured: Tally(),
+    small: product.thumbnail.start(),
+  }
+}
+
+spec fn Unfinished.history(self) -> History {
+  History { painted: @painted, lines: @canvas.lines, contents: @file.contents }
+}
+
+spec fn Unfinished.has_lines(self, product: Product, count: Int) -> Bool {
+  @canvas.layout == product.template.layout
+    and @canvas.lines.size == count
+    and @painted.size == max(min(count, product.bounds.bottom) - product.bounds.top, 0)
+    and @history().is_pasted(product)
+    and @history().is_written(product.template)
+}
+
+spec fn Unfinished.has_bands(self, product: Product, count: Int) -> Bool {
+  @file.contents.size == count
+    and @has_lines(product, layout.lines_before(product.template.bands, count))
+}
+
+// `lit` has the swatch's rows from `first` on.
+fn Unfinished.draw_band(
+  edit self,
+  product: Product,
+  band: Band,
+  lit: [LitRow],
+  first: Size,
+  edit scratch: Scratch,
+) {
+  proved require @has_lines(product, band.top) and product.template.layout.is_band(band)
+
+  claim @has_lines(product, band.top + band.rows.size) and @canvas.has_filtered(band, scratch.own)
+  claim @file.contents == old @file.contents
+
+  scratch.own.start(band)
+  for i, row in band.rows {
+    invariant @has_lines(product, band.top + i) and @canvas.has_filtered(band, scratch.own)
+    invariant @file.contents == old @file.contents
+
+    @draw_line(product, band, row, band.top + i - product.bounds.top, lit, first, edit scratch)
+  }
+}
+
+// `y` is counted from the top of the swatch, which the line may be above or below.
+fn Unfinished.draw_line(
+  edit self,
+  product: Product,
+  band: Band,
+  row: Row,
+  y: Int,
+  lit: [LitRow],
+  first: Size,
+  edit scratch: Scratch,
+) {
+  spec done = product.bounds.top + y
+  proved require band.top <= done and product.template.layout.is_row(done, row)
+  proved require @has_lines(product, done) and @canvas.has_filtered(band, scratch.own)
+
+  claim @has_lines(product, done + 1) and @canvas.has_filtered(band, scratch.own)
+  claim @file.contents == old @file.contents
+
+  @canvas.restore(row)
+  spec restored = @canvas.line()
+  if 0 <= y < product.layers.region.height() {
+    lit[y - first].paint(product.layers.edges[y], @pigment, edit scratch.levels)
+    @painted = proof_only(@painted + [scratch.levels])
+    @measured.add(scratch.levels, product.layers.measured[y])
+    @small.add(y, scratch.levels)
+    product.paste(y, scratch.levels, product.template.form, edit @canvas.line())
+  }
+
+  proof pastes_the_whole_line(
+    product,
+    product.bounds.top + y,
+    @painted.get(y) else Levels {},
+    restored,
+    @canvas.line(),
+  )
+  @canvas.end_line(band, row, edit scratch.own)
+}
+
+// Pasting into what a canvas has of a line is as good as pasting into all of it.
+proof fn pastes_the_whole_line(
+  product: Product,
+  y: Int,
+  levels: Levels,
+  restored: [u8],
+  drawn: [u8],
+) {
+  spec plan = product.template.layout
+
+  require 0 <= y < plan.form.height, restored.size == plan.form.width * plan.form.pixel_size()
+  require plan.is_restored(y, restored),
+    product.mask().is_pasted(plan.form, y, levels, restored, drawn)
+
+  claim plan.is_undisturbed(y, drawn)
+  claim product.mask().is_pasted(plan.form, y, levels, plan.lines[y], plan.completed(y, drawn))
+}
+
+fn Unfinished.write_band<E>(
+  edit self,
+  product: ProofOnly<Product>,
+  band: Band,
+  own: OwnBytes,
+  add: fn([u8]) fails E,
+) {
+  spec done = (old @file.contents).size
+  proved require done < product.template.bands.size
+    and identical(band, product.template.bands[done])
+  proved require @has_lines(product, band.top + band.rows.size) and @canvas.has_filtered(band, own)
+
+  claim if succeeds { @has_bands(product, done + 1) }
+
+  proof layout.sharing_loses_nothing(product.template.layout, band, @canvas.lines)
+  @file.write_band(band, own.bytes[..own.size], add)
 }
 
 // Shading, sheen and clipping all move a channel's mean away from its pigment. But the mean never

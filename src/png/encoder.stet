@@ -1,9 +1,8 @@
-// Writes a PNG file a band at a time, from a template and a variant's own pixels.
+// Writes a PNG file a band at a time, from a template and a variant's own bytes.
 import /src/ranges { Range }
 import /src/zlib/adler { Checksum }
 import /src/zlib/deflate { Coder }
-import ./filter { slack }
-import ./line_pair { LinePair }
+import ./layout { woven }
 import ./picture { Picture }
 import ./template { Band, Template }
 
@@ -12,78 +11,54 @@ import ./template { Band, Template }
 const block_size = 64 * 1024
 
 pub type Encoder {
-  pair: LinePair,
   coder: Coder? = none,
   checksum: Checksum,
   out: List<u8>,  // Its first `size` bytes are waiting to be passed on.
   size: Size,
+  // what was compressed for each band so far, in the file's order
+  pub readonly contents: ProofOnly<List<List<u8>>> = proof_only([]),
 }
 
 pub fn Encoder.new(shared: Template) -> Encoder {
-  Encoder {
-    pair: LinePair(shared.form),
-    checksum: adler.of([]),
-    out: shared.head,
-    size: shared.head.size,
-  }
+  Encoder { checksum: adler.of([]), out: shared.head, size: shared.head.size }
 }
 
-// The template's bands have to be written in order. `draw(y, line)` sets the color of each pixel
-// that the template says may change, and `add` gets the pieces of the file.
-pub fn Encoder.write_band<E>(
-  edit self,
-  band: Band,
-  edit scratch: List<u8>,
-  draw: fn(Size, edit [u8]),
-  add: fn([u8]) fails E,
-) {
-  own_size = band.stretches.sum(stretch => stretch.own_size)
-  scratch.grow_to(own_size + slack, 0)
-  @filter_own(band, edit scratch, draw)
-  if own_size > 0 {
-    if edit @coder is some(coder) {
-      coder.adapt(scratch[..own_size])
-    } else {
-      @coder = Coder(scratch[..own_size])
-    }
+// The template's bands have to be written in order. `own` is what a Canvas has filtered for this
+// one, and `add` gets the pieces of the file.
+pub fn Encoder.write_band<E>(edit self, band: Band, own: [u8], add: fn([u8]) fails E) {
+  claim if succeeds { @contents == old @contents + [woven(band.stretches, own)] }
+
+  if not own.is_empty() {
+    if edit @coder is some(coder) { coder.adapt(own) } else { @coder = Coder(own) }
   }
 
   var shared_start: Size = 0, own_start: Size = 0
-  for stretch in band.stretches {
+  spec var content = List<u8>()
+  for done, stretch in band.stretches {
+    invariant own_start == band.stretches[..done].sum(earlier => earlier.own_size)
+    invariant content == woven(band.stretches[..done], own)
+
     @put(band.chunks[shared_start..stretch.chunk_end], add)
     @checksum = @checksum.then(stretch.checksum)
     shared_start = stretch.chunk_end
+    spec content += stretch.bytes
 
-    if stretch.own_size > 0 and @coder is some(coder) {
-      own = scratch[own_start..][..stretch.own_size]
-      template.put_data(coder, own, edit @out, edit @size)
-      @checksum = @checksum.then(adler.of(own))
-      own_start += own.size
+    bytes = own[own_start..][..stretch.own_size]
+    if not bytes.is_empty() and @coder is some(coder) {
+      template.put_data(coder, bytes, edit @out, edit @size)
+      @checksum = @checksum.then(adler.of(bytes))
+      own_start += bytes.size
+      spec content += bytes
     }
   }
-}
 
-fn Encoder.filter_own(edit self, band: Band, edit out: [u8], draw: fn(Size, edit [u8])) {
-  step = @pair.step
-  var size: Size = 0
-  for i, row in band.rows {
-    @pair.advance()
-    edit line = @pair.line()
-    var copied = 0
-    for range in row.kept {
-      line[range.start * step..range.end * step].copy_from(
-        row.bytes[copied..][..range.size() * step]
-      )
-      copied += range.size() * step
-    }
-
-    draw(band.top + i, edit line)
-    @pair.filter(band.filter, row.own, edit out, edit size)
-  }
+  @contents = proof_only(@contents + [content])
 }
 
 // Passes on every whole block, straight from `bytes` where it can.
 fn Encoder.put<E>(edit self, bytes: [u8], add: fn([u8]) fails E) {
+  claim @contents == old @contents and identical(@coder, old @coder)
+
   first = bytes.first_items(if @size == 0 { 0 } else { max(block_size - @size, 0) })
   @keep(first)
   if @size >= block_size {
@@ -113,11 +88,8 @@ pub fn Encoder.finish<E>(take self, add: fn([u8]) fails E) {
 
 pub fn encode(image: Picture) -> List<u8> {
   shared = Template(image, List.filled(image.form.height, List<Range>()))
-  var file = List<u8>(), encoder = Encoder(shared), scratch = List<u8>()
-  for band in shared.bands {
-    encoder.write_band(band, edit scratch, (_, edit _line) => {}, piece => file.extend(piece))
-  }
-
+  var file = List<u8>(), encoder = Encoder(shared)
+  for band in shared.bands { encoder.write_band(band, [], piece => file.extend(piece)) }
   encoder.finish(piece => file.extend(piece))
   file
 }

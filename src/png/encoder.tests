@@ -2,6 +2,7 @@ import random
 import /src/color { Pixel }
 import /src/grid { Grid }
 import /src/plain/pictures { Whole }
+import ./canvas { Canvas, OwnBytes }
 
 type Side = Int where 1 <= it <= 14
 type Width = Int where 1 <= it <= 200
@@ -37,20 +38,25 @@ fn written(
   shared = Template(base.picture(), changes, counts)
   wanted = changed.picture()
   (step, colors) = (wanted.form.pixel_size(), 3 * wanted.form.sample_size())
-  var pieces = List<List<u8>>(), encoder = Encoder(shared), scratch = List<u8>()
+  var pieces = List<List<u8>>()
+  var encoder = Encoder(shared)
+  var drawn = Canvas(shared)
+  var own = OwnBytes {}
   for band in shared.bands {
-    encoder.write_band(
-      band,
-      edit scratch,
-      (y, edit line) => {
-        for range in changes[y] {
-          for x in range.start..range.end {
-            line[x * step..][..colors].copy_from(wanted.lines.line(y)[x * step..][..colors])
-          }
+    own.start(band)
+    for i, row in band.rows {
+      drawn.restore(row)
+      line = wanted.lines.line(band.top + i)
+      for range in changes[band.top + i] {
+        for x in range.start..range.end {
+          drawn.line()[x * step..][..colors].copy_from(line[x * step..][..colors])
         }
-      },
-      piece => pieces.push(piece),
-    )
+      }
+
+      drawn.end_line(band, row, edit own)
+    }
+
+    encoder.write_band(band, own.bytes[..own.size], piece => pieces.push(piece))
   }
 
   encoder.finish(piece => pieces.push(piece))

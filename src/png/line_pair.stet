@@ -9,7 +9,7 @@ pub type LinePair { pub readonly step: Size, size: Size, lower: List<u8>, upper:
   claim every i in 0..@step { @lower[i] == 0 and @upper[i] == 0 }
 
 pub fn LinePair.new(form: Form) -> LinePair {
-  claim result.is_for(form) and every byte in result.line() { byte == 0 }
+  claim result.is_for(form) and every byte in result.above() { byte == 0 }
 
   blank = List.filled(form.pixel_size() + form.line_size() + slack, u8(0))
   LinePair { step: form.pixel_size(), size: form.line_size(), lower: blank, upper: blank }

@@ -22,7 +22,7 @@ pub type Template {
   pub readonly bands: List<Band>,
   pub readonly layout: ProofOnly<Layout>,
 }
-  claim @layout.form == @form and @layout.shares_no_change()
+  claim @layout.form == @form and @layout.is_valid()
   claim layout.covers(@bands, @form.height)
   claim every band in @bands { @layout.is_band(band) }
 
@@ -49,6 +49,7 @@ pub fn Template.new(
   counts: ByteCounts = ByteCounts {},
 ) -> Template {
   require changes.size == base.form.height
+  require every y in 0..base.form.height { base.lines.line(y).size == base.form.line_size() }
   proved require every row in changes { ranges.fit(row, base.form.width) }
 
   claim result.form == base.form
