@@ -60,6 +60,15 @@ data SoftPixel { at: Size, pixel: Pixel }
 pub fn separate(take swatch: Swatch) -> Layers {
   claim result.region == swatch.region
 
+  // Averages are taken from just the solid pixels that have no highlight.
+  claim every y, row in swatch.region.rows {
+    result.measured.get(y) is some(marks)
+      and marks.size == row.coverage.size
+      and every at, is_measured in marks {
+        is_measured == (row.coverage[at] >= 250 and result.highlights.get(y)?.get(at) == 0.0)
+      }
+  }
+
   Swatch { region: area, pixels } = take swatch
   solid = area.map_rows(y => solid_in(area.rows[y].coverage))
   counts = area.map_rows(y => count_of(solid[y]))

@@ -109,6 +109,7 @@ pub fn make<E>(
       made.history.is_whole(product)
         and made.history.is_pasted(product)
         and made.history.is_written(product.template)
+        and tally.is_mean(made.average, made.history.painted, product.layers.measured)
     }
   }
 
@@ -176,6 +177,7 @@ spec fn Unfinished.has_lines(self, product: Product, count: Int) -> Bool {
     and @painted.size == max(min(count, product.bounds.bottom) - product.bounds.top, 0)
     and @history().is_pasted(product)
     and @history().is_written(product.template)
+    and @measured.is_of(@painted, product.layers.measured)
 }
 
 spec fn Unfinished.has_bands(self, product: Product, count: Int) -> Bool {
