@@ -103,11 +103,22 @@ fn save_variants(options: Options, take product: Product, wanted: [Shade]) -> Li
 }
 
 // A picture that's still under a temporary name. It has no buffer, since its pieces come in blocks.
-data Output { name: Text, file: FileId, size: Size = 0 }
+data Output { shade: Shade, file: FileId, size: Size = 0 }
 
-fn Output.add(edit self, folder: io.Folder, piece: [u8]) {
-  OpenFile.write_at(@file, @size, piece) catch reason { fail folder.error(@name, reason) }
-  @size += piece.size
+fn save_piece(folder: io.Folder, edit files: [Output], shade: Shade, piece: [u8]) {
+  // A piece goes on the end of its own shade's file.
+  claim before OpenFile.write_at(file, at, bytes) {
+    bytes == piece and any output in old files {
+      output.shade == shade and output.file == file and output.size == at
+    }
+  }
+
+  edit output = files.first_where(open => open.shade == shade) else panic("each shade has a file")
+  OpenFile.write_at(output.file, output.size, piece) catch reason {
+    fail folder.error(shade.file_name(), reason)
+  }
+
+  output.size += piece.size
 }
 
 // `files` are open for the batch's first shades, and each call opens one more.
@@ -117,21 +128,19 @@ fn save_batch(
   batch: Batch,
   edit files: List<Output>,
 ) -> List<Outcome> {
-  name = batch.shades.get(files.size)?.file_name() else {
-    targets = batch.shades.map(shade => shade.target)
-    made = variant.make(
-      product,
-      targets,
-      batch.finish,
-      (index, piece) => files[index].add(folder, piece),
-    )
-    return List.filled_by(made.size, i => {
-      Outcome { shade: batch.shades[i], average: made[i].average, thumbnail: made[i].thumbnail }
+  shade = batch.shades.get(files.size) else {
+    made =
+      variant.make(product, batch, (owner, piece) => save_piece(folder, edit files, owner, piece))
+    return made.map(each => Outcome {
+      shade: each.shade,
+      average: each.average,
+      thumbnail: each.thumbnail,
     })
   }
 
+  name = shade.file_name()
   file_changes.with_uncommitted_file_in(folder, name, SaveOptions { mode: 0o666 }, pending => {
-    files.push(Output { name, file: pending.file })
+    files.push(Output { shade, file: pending.file })
     outcomes = save_batch(folder, product, batch, edit files)
     pending.commit_unsynced()  // Outputs can be made again, so saves don't wait for the disk.
     outcomes

@@ -135,12 +135,22 @@ pub type Thumbnail {
   done: Size = 0,
   totals: List<Rgb> = [],
   changed: List<Pixel> = [],
+  pub readonly rows: ProofOnly<List<Levels>> = proof_only([]),  // those that have been added
 }
 
 pub fn Plan.start(self) -> Thumbnail { Thumbnail { plan: self } }
 
 // Each row of the swatch has to be added, in order.
 pub fn Thumbnail.add(edit self, y: Int, levels: Levels) {
+  proved require y == @rows.size
+
+  claim @rows == old @rows + [levels]
+
+  @scan_to(y, levels)
+  @rows = proof_only(@rows + [levels])
+}
+
+fn Thumbnail.scan_to(edit self, y: Int, levels: Levels) {
   while @plan.scans.get(@done) is some(scan) and scan.y <= y {
     @totals.grow_to(scan.columns.size, black)
 
@@ -161,7 +171,7 @@ pub fn Thumbnail.add(edit self, y: Int, levels: Levels) {
 }
 
 pub fn Thumbnail.finish(take self) -> Picture {
-  @add(Int.max_value(), Levels {})
+  @scan_to(Int.max_value(), Levels {})
   var rows = copy @plan.base.rows, next = 0
   for scan in @plan.scans {
     if not scan.is_last { continue }

@@ -21,13 +21,30 @@ const max_pigment: F32 = 1.15
 const bisections = 16
 
 // `average` is measured on the finished bytes, away from highlights. `thumbnail` is a PNG file.
-pub data Variant { average: Rgb, thumbnail: List<u8>, history: ProofOnly<History> }
+pub data Variant { shade: Shade, average: Rgb, thumbnail: List<u8>, history: ProofOnly<History> }
+
+// Whether its file, its average and its thumbnail all come from one painting of its own shade.
+pub spec fn Variant.is_made_from(self, product: Product) -> Bool {
+  opaque
+
+  @history.is_whole(product)
+    and @history.is_pasted(product)
+    and @history.is_written(product.template)
+    and tally.is_mean(@average, @history.painted, product.layers.measured)
+    and @history.small.rows == @history.painted
+    and file_of(@history.small) == @thumbnail
+}
+
+// It's optional so that a claim can call it without knowing that it returns.
+fn file_of(take small: Thumbnail) -> List<u8>? { encoder.encode(small.finish()) }
 
 // All that a variant has been on its way to its file. The program never holds any of it whole.
 pub spec data History {
+  pigment: Rgb,
   painted: List<Levels>,     // the swatch's packed rows
   lines: List<List<u8>>,     // the picture's lines
   contents: List<List<u8>>,  // what was compressed for each band
+  small: Thumbnail,
 }
 
 // Whether each line is the photo's, with the painted colors in its masked pixels.
@@ -62,6 +79,7 @@ const max_open_files = 96
 
 // Shades of one finish, which are made together so that the layers are read and mixed only once.
 pub data Batch { finish: Finish, shades: List<Shade> }
+  where every shade in shades { shade.finish == finish }
 
 // The batches get smaller toward the end, so that this many cores finish at about the same time.
 pub fn batches(wanted: [Shade], cores: Int) -> List<Batch> {
@@ -86,6 +104,7 @@ pub fn batches(wanted: [Shade], cores: Int) -> List<Batch> {
 }
 
 data Unfinished {
+  shade: Shade,
   pigment: Rgb,
   canvas: Canvas,
   file: Encoder,
@@ -97,32 +116,32 @@ data Unfinished {
 // A batch's variants take turns with this.
 data Scratch { levels: Levels = Levels {}, own: OwnBytes = OwnBytes {} }
 
-// Passes `add` the pieces of each variant's PNG file, with the index of its target.
-pub fn make<E>(
-  product: Product,
-  targets: [Pixel],
-  finish: Finish,
-  add: fn(Size, [u8]) fails E,
-) -> List<Variant> {
+// Passes `add` the pieces of each shade's PNG file.
+pub fn make<E>(product: Product, batch: Batch, add: fn(Shade, [u8]) fails E) -> List<Variant> {
   claim if succeeds {
-    result.size == targets.size and every made in result {
-      made.history.is_whole(product)
-        and made.history.is_pasted(product)
-        and made.history.is_written(product.template)
-        and tally.is_mean(made.average, made.history.painted, product.layers.measured)
+    result.size == batch.shades.size
+      and every i, made in result { made.shade == batch.shades[i] and made.is_made_from(product) }
+  }
+
+  claim if succeeds {
+    every made in result {
+      identical(
+        made.history.pigment,
+        pigment_of(made.shade, sample_of(Surface(product.layers, made.shade.finish))),
+      )
     }
   }
 
-  surface = Surface(product.layers, finish)
-  sample = product.layers.sample.map(spot => surface.lighting(spot))
-  var variants = targets.map(
-    target => Unfinished(product, Rgb.of(target).map(wanted => pigment_for(wanted, sample)))
-  )
+  surface = Surface(product.layers, batch.finish)
+  sample = sample_of(surface)
+  var variants = batch.shades.map(shade => Unfinished(product, shade, sample))
+  spec begun = variants
 
   var scratch = Scratch {}, lit = List<LitRow>()
   for done, band in product.template.bands {
-    invariant variants.size == targets.size
-      and every variant in variants { variant.has_bands(product, done) }
+    invariant variants.size == batch.shades.size and every i, variant in variants {
+      variant.is_same_as(begun[i]) and variant.has_bands(product, done)
+    }
 
     // These rows are counted from the top of the swatch.
     first = max(band.top - product.bounds.top, 0)
@@ -131,35 +150,45 @@ pub fn make<E>(
     for y in first..end { surface.light(y, edit lit[y - first]) }
 
     for index in 0..variants.size {
-      invariant variants.size == targets.size
-        and every i, variant in variants { variant.has_bands(product, done + Int(i < index)) }
+      invariant variants.size == batch.shades.size and every i, variant in variants {
+        variant.is_same_as(begun[i]) and variant.has_bands(product, done + Int(i < index))
+      }
 
       edit variant = variants[index]
       variant.draw_band(product, band, lit, first, edit scratch)
-      variant.write_band(proof_only(product), band, scratch.own, piece => add(index, piece))
+      variant.write_band(proof_only(product), band, scratch.own, add)
     }
   }
 
   var made = List<Variant>()
-  for Unfinished { file, measured, small, canvas, painted, .. } in take variants {
-    history: ProofOnly<History> =
-      proof_only(History { painted, lines: canvas.lines, contents: file.contents })
-    file.finish(piece => add(made.size, piece))
-    made.push(Variant {
-      average: measured.mean(),
-      thumbnail: encoder.encode(small.finish()),
-      history,
-    })
+  for done, variant in take variants {
+    invariant made.size == done and every i, earlier in made {
+      earlier.shade == batch.shades[i]
+        and identical(earlier.history.pigment, begun[i].pigment)
+        and earlier.is_made_from(product)
+    }
+
+    made.push(variant.finish(proof_only(product), add))
   }
 
   made
 }
 
-fn Unfinished.new(product: Product, pigment: Rgb) -> Unfinished {
-  claim result.has_bands(product, 0)
+fn sample_of(surface: Surface) -> List<Lighting> {
+  surface.layers.sample.map(spot => surface.lighting(spot))
+}
+
+fn pigment_of(shade: Shade, sample: [Lighting]) -> Rgb {
+  Rgb.of(shade.target).map(wanted => pigment_for(wanted, sample))
+}
+
+fn Unfinished.new(product: Product, shade: Shade, sample: [Lighting]) -> Unfinished {
+  claim identical(result.pigment, pigment_of(shade, sample))
+  claim result.shade == shade and result.has_bands(product, 0)
 
   Unfinished {
-    pigment,
+    shade,
+    pigment: pigment_of(shade, sample),
     canvas: Canvas(product.template),
     file: Encoder(product.template),
     measured: Tally(),
@@ -167,8 +196,42 @@ fn Unfinished.new(product: Product, pigment: Rgb) -> Unfinished {
   }
 }
 
+fn Unfinished.finish<E>(
+  take self,
+  product: ProofOnly<Product>,
+  add: fn(Shade, [u8]) fails E,
+) -> Variant {
+  proved require @has_bands(product, product.template.bands.size)
+
+  claim if succeeds {
+    result.shade == @shade
+      and identical(result.history.pigment, @pigment)
+      and result.is_made_from(product)
+  }
+
+  claim before pass_on(shade, _, _) { shade == @shade }
+
+  history: ProofOnly<History> = proof_only(@history())
+  Unfinished { shade, file, measured, small, .. } = take self
+  file.finish(piece => pass_on(shade, piece, add))
+  Variant { shade, average: measured.mean(), thumbnail: encoder.encode(small.finish()), history }
+}
+
+// Pieces go through here so that claims can say whose they are.
+fn pass_on<E>(shade: Shade, piece: [u8], add: fn(Shade, [u8]) fails E) { add(shade, piece) }
+
+spec fn Unfinished.is_same_as(self, other: Unfinished) -> Bool {
+  @shade == other.shade and identical(@pigment, other.pigment)
+}
+
 spec fn Unfinished.history(self) -> History {
-  History { painted: @painted, lines: @canvas.lines, contents: @file.contents }
+  History {
+    pigment: @pigment,
+    painted: @painted,
+    lines: @canvas.lines,
+    contents: @file.contents,
+    small: @small,
+  }
 }
 
 spec fn Unfinished.has_lines(self, product: Product, count: Int) -> Bool {
@@ -178,6 +241,7 @@ spec fn Unfinished.has_lines(self, product: Product, count: Int) -> Bool {
     and @history().is_pasted(product)
     and @history().is_written(product.template)
     and @measured.is_of(@painted, product.layers.measured)
+    and @small.rows == @painted
 }
 
 spec fn Unfinished.has_bands(self, product: Product, count: Int) -> Bool {
@@ -197,12 +261,12 @@ fn Unfinished.draw_band(
   proved require @has_lines(product, band.top) and product.template.layout.is_band(band)
 
   claim @has_lines(product, band.top + band.rows.size) and @canvas.has_filtered(band, scratch.own)
-  claim @file.contents == old @file.contents
+  claim @is_same_as(old self) and @file.contents == old @file.contents
 
   scratch.own.start(band)
   for i, row in band.rows {
     invariant @has_lines(product, band.top + i) and @canvas.has_filtered(band, scratch.own)
-    invariant @file.contents == old @file.contents
+    invariant @is_same_as(old self) and @file.contents == old @file.contents
 
     @draw_line(product, band, row, band.top + i - product.bounds.top, lit, first, edit scratch)
   }
@@ -224,7 +288,7 @@ fn Unfinished.draw_line(
   proved require @has_lines(product, done) and @canvas.has_filtered(band, scratch.own)
 
   claim @has_lines(product, done + 1) and @canvas.has_filtered(band, scratch.own)
-  claim @file.contents == old @file.contents
+  claim @is_same_as(old self) and @file.contents == old @file.contents
 
   @canvas.restore(row)
   spec restored = @canvas.line()
@@ -269,17 +333,18 @@ fn Unfinished.write_band<E>(
   product: ProofOnly<Product>,
   band: Band,
   own: OwnBytes,
-  add: fn([u8]) fails E,
+  add: fn(Shade, [u8]) fails E,
 ) {
   spec done = (old @file.contents).size
   proved require done < product.template.bands.size
     and identical(band, product.template.bands[done])
   proved require @has_lines(product, band.top + band.rows.size) and @canvas.has_filtered(band, own)
 
-  claim if succeeds { @has_bands(product, done + 1) }
+  claim if succeeds { @is_same_as(old self) and @has_bands(product, done + 1) }
+  claim before pass_on(shade, _, _) { shade == old @shade }
 
   proof layout.sharing_loses_nothing(product.template.layout, band, @canvas.lines)
-  @file.write_band(band, own.bytes[..own.size], add)
+  @file.write_band(band, own.bytes[..own.size], piece => pass_on(@shade, piece, add))
 }
 
 // Shading, sheen and clipping all move a channel's mean away from its pigment. But the mean never

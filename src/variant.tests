@@ -6,10 +6,22 @@ import ./plain/thumbnail as plain_thumbnail
 import ./plain/variant as plain
 import ./scene
 
+fn batch_of(targets: [Pixel], finish: Finish) -> Batch {
+  Batch {
+    finish,
+    shades: List.filled_by(targets.size, i => Shade {
+      number: i + 1,
+      name: "a",
+      target: targets[i],
+      finish,
+    }),
+  }
+}
+
 fn painted(swatch: Swatch, target: Pixel, finish: Finish) -> plain.Variant {
   var file = List<u8>()
   product = Product(Whole { pixels: swatch.pixels }.picture(), scene.region_of(swatch.coverage))
-  made = make(product, [target], finish, (_, piece) => file.extend(piece))[0]
+  made = make(product, batch_of([target], finish), (_, piece) => file.extend(piece))[0]
   plain.Variant { pixels: pictures.decode(file).pixels, average: made.average }
 }
 
@@ -100,7 +112,11 @@ test "a variant's files and average are exactly the plain version's" (
 
   var files = List.filled(2, List<u8>())
   product = Product(photo.picture(), scene.region_of(coverage))
-  made = make(product, [~target, target], finish, (index, piece) => files[index].extend(piece))[1]
+  made = make(
+    product,
+    batch_of([~target, target], finish),
+    (shade, piece) => files[shade.number - 1].extend(piece),
+  )[1]
 
   expected = plain.make(plain_layers.separate(swatch), target, finish)
   whole = photo.pasted(coverage, bounds, expected.pixels)

@@ -59,17 +59,21 @@ pub fn Encoder.write_band<E>(edit self, band: Band, own: [u8], add: fn([u8]) fai
 fn Encoder.put<E>(edit self, bytes: [u8], add: fn([u8]) fails E) {
   claim @contents == old @contents and identical(@coder, old @coder)
 
-  first = bytes.first_items(if @size == 0 { 0 } else { max(block_size - @size, 0) })
-  @keep(first)
-  if @size >= block_size {
+  var rest = bytes
+  while @size > 0 {
+    invariant @contents == old @contents and identical(@coder, old @coder)
+
+    first = rest.first_items(max(block_size - @size, 0))
+    @keep(first)
+    rest = rest[first.size..]
+    if @size < block_size { return }
+
     ready = @size - @size % block_size
     add(@out[..ready])
     @out.copy_items(ready, 0, @size - ready)
     @size -= ready
-    return @put(bytes[first.size..], add)
   }
 
-  rest = bytes[first.size..]
   direct = rest.size - rest.size % block_size
   if direct > 0 { add(rest[..direct]) }
   @keep(rest[direct..])
