@@ -28,6 +28,11 @@ pub fn judge(readings: [Reading], limits: Limits) -> List<Flags> {
     }
   }
 
+  // None names itself, or a variant that isn't there.
+  claim every i, flagged in result {
+    every other in flagged.lookalikes { 0 <= other < readings.size and other != i }
+  }
+
   List.filled_by(readings.size, i => Flags {
     is_off_target: not (readings[i].miss() <= limits.tolerance),
     lookalikes: lookalikes_of(i, readings, limits.similar),

@@ -13,10 +13,10 @@ import ./png/encoder
 import ./png/picture { Picture }
 import ./product { Product, masked_in }
 import ./region { Region }
-import ./report { Outcome, Report }
+import ./report { Report }
 import ./shades { Shade }
 import ./sheet
-import ./variant { Batch }
+import ./variant { Batch, Variant }
 
 type Difference = F64 where it.is_finite() and it >= 0.0, "has to be 0 or more"
 
@@ -92,14 +92,24 @@ fn protect_inputs(options: Options, output_names: [Text]) {
 }
 
 // It drops the product, whose memory is then free for the sheet.
-fn save_variants(options: Options, take product: Product, wanted: [Shade]) -> List<Outcome> {
+fn save_variants(options: Options, take product: Product, wanted: [Shade]) -> List<Variant> {
+  proved require shades.are_numbered(wanted)
+
+  claim if succeeds { variant.are_variants(result, wanted, product) }
+
   folder = io.Folder.open_to_edit(options.out.path())
-  outcomes = cores.map(variant.batches(wanted, cores.count()), batch => {
+  batches = variant.batches(wanted, cores.count())
+  made = cores.map(batches, batch => {
     var files = List<Output>()
     save_batch(folder, product, batch, edit files)
   })
 
-  outcomes.flatten().sorted_by(outcome => outcome.shade.number)
+  prove made.size == batches.size
+  prove every i, batch in batches { made[i].size == batch.shades.size }
+  prove every i, batch in batches { variant.are_variants(made[i], batch.shades, product) }
+  sorted = variant.in_list_order(made)
+  proof variant.no_shade_is_lost(product, wanted, batches, made, sorted)
+  sorted
 }
 
 // A picture that's still under a temporary name. It has no buffer, since its pieces come in blocks.
@@ -127,27 +137,63 @@ fn save_batch(
   product: Product,
   batch: Batch,
   edit files: List<Output>,
-) -> List<Outcome> {
-  shade = batch.shades.get(files.size) else {
-    made =
-      variant.make(product, batch, (owner, piece) => save_piece(folder, edit files, owner, piece))
-    return made.map(each => Outcome {
-      shade: each.shade,
-      average: each.average,
-      thumbnail: each.thumbnail,
-    })
-  }
+) -> List<Variant> {
+  claim if succeeds { variant.are_variants(result, batch.shades, product) }
+  claim before save_picture(_, shade, _) { batch.shades.has(shade) }
 
-  name = shade.file_name()
-  file_changes.with_uncommitted_file_in(folder, name, SaveOptions { mode: 0o666 }, pending => {
-    files.push(Output { shade, file: pending.file })
-    outcomes = save_batch(folder, product, batch, edit files)
-    pending.commit_unsynced()  // Outputs can be made again, so saves don't wait for the disk.
-    outcomes
+  shade = batch.shades.get(files.size) else return variant.make(
+    product,
+    batch,
+    (owner, piece) => save_piece(folder, edit files, owner, piece),
+  )
+
+  save_picture(folder, shade, output => {
+    files.push(output)
+    save_batch(folder, product, batch, edit files)
   })
 }
 
+// The file gets its shade's name once `write` has succeeded.
+fn save_picture(
+  folder: io.Folder,
+  shade: Shade,
+  write: fn(Output) -> List<Variant> fails io.Error,
+) -> List<Variant> {
+  claim before file_changes.with_uncommitted_file_in(_, name, _, _) {
+    name == shade.file_name()
+  } except [write]
+
+  file_changes.with_uncommitted_file_in(
+    folder,
+    shade.file_name(),
+    SaveOptions { mode: 0o666 },
+    pending => {
+      made = write(Output { shade, file: pending.file })
+      pending.commit_unsynced()  // Outputs can be made again, so saves don't wait for the disk.
+      made
+    },
+  )
+}
+
+spec fn is_report_of_run(results: Report, options: Options) -> Bool {
+  identical(results.limits, Limits { tolerance: options.tolerance, similar: options.similar })
+    and any save_variants(_, _, wanted) returned made {
+      identical(made, results.variants) and any read_shades(_) returned listed { listed == wanted }
+    }
+}
+
 fn run(options: Options) {
+  // The sheet and the printed lines are of all that was made, by the user's own limits.
+  claim before sheet.page(results, _) { is_report_of_run(results, options) }
+  claim before Report.lines(results) { is_report_of_run(results, options) }
+  claim if succeeds {
+    any sheet.page(_, _) returned page {
+      any io.save(path, bytes, _) returned _ {
+        path == options.output(sheet.file_name) and bytes == page.text()
+      }
+    }
+  }
+
   wanted = read_shades(options.shades)
   product = read_product(options)
   views = View.all.filter(_ => options.layers)
@@ -162,8 +208,8 @@ fn run(options: Options) {
   }
 
   cautions = product.cautions()
-  outcomes = save_variants(options, product, wanted)
-  results = Report(outcomes, Limits { tolerance: options.tolerance, similar: options.similar })
+  variants = save_variants(options, product, wanted)
+  results = Report(variants, Limits { tolerance: options.tolerance, similar: options.similar })
   io.save(options.output(sheet.file_name), sheet.page(results, cautions).text(), durable: false)
 
   for line in results.lines() { Console.print(printf.replace_control_chars(line)) }

@@ -12,7 +12,13 @@ pub data Shade { number: Size, name: Text, target: Pixel, finish: Finish }
 
 pub data Invalid { reason: Text }
 
+pub spec fn are_numbered(shades: [Shade]) -> Bool {
+  every i, shade in shades { shade.number == i + 1 }
+}
+
 pub fn parse(file: [u8]) -> List<Shade> fails Invalid {
+  claim if succeeds { are_numbered(result) }
+
   text = file.utf8() else fail Invalid { reason: "it isn't UTF-8. In Excel, save it as CSV UTF-8" }
   shades = read_rows(text) catch csv.ParseError(e) { fail Invalid { reason: "{e}" } }
   if shades.is_empty() { fail Invalid { reason: "it has no shades" } }

@@ -4,14 +4,43 @@ import codec
 import markup
 import parallel
 import ./color
-import ./report { Outcome, Report }
+import ./report { Report }
+import ./variant { Variant }
 
 pub const file_name = "contact-sheet.html"
 
 const style: Html = embed "sheet_style.html"
 
+spec fn shows(whole: Html, inner: Html) -> Bool { whole.text().contains(inner.text()) }
+
+spec fn is_flagged(card_html: Html) -> Bool {
+  card_html.text().starts_with(`<figure class="flagged">`)
+}
+
 pub fn page(results: Report, cautions: [Text]) -> Html {
-  cards = parallel.filled_by(results.outcomes.size, index => card(results, index))
+  claim every index in 0..results.variants.size { shows(result, card(results, index)) }
+
+  cards = parallel.filled_by(results.variants.size, index => card(results, index))
+  page_of(introduction(results, cautions), cards)
+}
+
+fn page_of(start: Html, cards: [Html]) -> Html {
+  claim every each in cards { shows(result, each) }
+
+  all = joined(cards)
+  whole: Html = """
+    {start}
+    <main>
+    {all}
+    </main>
+    </html>
+    """
+
+  prove every each in cards { shows(whole, each) } by { shows_what_is_inside(whole, all, each) }
+  whole
+}
+
+fn introduction(results: Report, cautions: [Text]) -> Html {
   """
     <!doctype html>
     <html lang="en">
@@ -24,32 +53,89 @@ pub fn page(results: Report, cautions: [Text]) -> Html {
     <p>Colors are averaged away from highlights, and compared by CIEDE2000. A shade is off target
     above ΔE {results.limits.tolerance}, and two are too similar below ΔE {results.limits.similar}.
     Each bar has the target on its left and the result on its right.</p>
-    <main>
-    {cards}
-    </main>
-    </html>
     """
 }
 
 fn card(results: Report, index: Int) -> Html {
-  Outcome { shade, average, thumbnail } = results.outcomes[index]
-  source = Url.picture("data:image/png;base64,{codec.base64(thumbnail)}") else panic("it's a PNG")
-  (target, reached) = (color.hex(shade.target), color.hex(average.pixel()))
-  warnings = results.warnings(index).map(warning)
-  """
-    <figure class="{if warnings.is_empty() { "passed" } else { "flagged" }}">
-      <a href="./{shade.file_name()}"><img src="{source}" alt="{shade.name}"></a>
-      <svg aria-hidden="true">
-        <rect width="50%" height="100%" fill="{target}"/>
-        <rect x="50%" width="50%" height="100%" fill="{reached}"/>
-      </svg>
+  claim is_flagged(result) == not results.warning_texts(index).is_empty()
+  claim shows(result, preview(results.variants[index]))
+  claim shows(result, heading(results.variants[index], results.miss(index)))
+  claim every text in results.warning_texts(index) { shows(result, warning(text)) }
+
+  made = results.variants[index]
+  figure(
+    preview(made),
+    heading(made, results.miss(index)),
+    results.warning_texts(index).map(warning),
+  )
+}
+
+fn figure(picture: Html, title: Html, warnings: [Html]) -> Html {
+  claim is_flagged(result) == not warnings.is_empty()
+  claim shows(result, picture) and shows(result, title)
+  claim every each in warnings { shows(result, each) }
+
+  all = joined(warnings)
+  start: Html = if warnings.is_empty() {
+    `<figure class="passed">`
+  } else {
+    `<figure class="flagged">`
+  }
+
+  whole: Html = """
+    {start}
+      {picture}
       <figcaption>
-        <h2>{shade.label()} <small>{shade.finish.name}</small></h2>
-        <p>{target} → {reached} · {results.miss(index)}</p>
-        {warnings}
+        {title}
+        {all}
       </figcaption>
     </figure>
+    """
+
+  prove every each in warnings { shows(whole, each) } by { shows_what_is_inside(whole, all, each) }
+  whole
+}
+
+fn preview(made: Variant) -> Html {
+  Variant { shade, average, thumbnail, .. } = made
+  source = Url.picture("data:image/png;base64,{codec.base64(thumbnail)}") else panic("it's a PNG")
+  """
+    <a href="./{shade.file_name()}"><img src="{source}" alt="{shade.name}"></a>
+    <svg aria-hidden="true">
+      <rect width="50%" height="100%" fill="{color.hex(shade.target)}"/>
+      <rect x="50%" width="50%" height="100%" fill="{color.hex(average.pixel())}"/>
+    </svg>
+    """
+}
+
+fn heading(made: Variant, miss: Str) -> Html {
+  """
+    <h2>{made.shade.label()} <small>{made.shade.finish.name}</small></h2>
+    <p>{color.hex(made.shade.target)} → {color.hex(made.average.pixel())} · {miss}</p>
     """
 }
 
 fn warning(text: Text) -> Html { "<p class='warning'>{text}</p>" }
+
+fn joined(parts: [Html]) -> Html {
+  claim every each in parts { shows(result, each) }
+
+  var all: Html = ""
+  for done, next in parts {
+    invariant every each in parts[..done] { shows(all, each) }
+
+    spec earlier = all
+    all.add(next)
+    prove every each in parts[..done] { shows(all, each) } by {
+      shows_what_is_inside(all, earlier, each)
+    }
+  }
+
+  all
+}
+
+proof fn shows_what_is_inside(whole: Html, middle: Html, inner: Html) {
+  require shows(whole, middle), shows(middle, inner)
+
+  claim shows(whole, inner)
+}

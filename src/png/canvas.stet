@@ -31,6 +31,8 @@ pub fn OwnBytes.start(edit self, band: Band) {
 }
 
 pub fn Canvas.new(shared: Template) -> Canvas {
+  proved require shared.layout.form == shared.form
+
   claim result.layout == shared.layout and result.lines.is_empty()
 
   Canvas { pair: LinePair(shared.form), layout: shared.layout, lines: proof_only([]) }
