@@ -81,7 +81,18 @@ fn decode_mask(file: cli.File, take bytes: List<u8>) -> Region {
 
 fn Options.output(self, name: Str) -> Path { "{@out.path()}/{name}" }
 
+// Whether this path has been found not to lead to any of the inputs.
+spec fn is_cleared(options: Options, path: Path) -> Bool {
+  io.is_same_file(options.photo.path(), path) returned false
+    and io.is_same_file(options.mask.path(), path) returned false
+    and io.is_same_file(options.shades.path(), path) returned false
+}
+
 fn protect_inputs(options: Options, output_names: [Text]) {
+  claim if succeeds {
+    every name in output_names { is_cleared(options, options.output(name)) }
+  }
+
   for name in output_names {
     for input in [options.photo, options.mask, options.shades] {
       if io.is_same_file(input.path(), options.output(name)) {
@@ -183,6 +194,23 @@ spec fn is_report_of_run(results: Report, options: Options) -> Bool {
 }
 
 fn run(options: Options) {
+  // No file is written or removed unless it was first found not to be an input.
+  claim before io.save(path, _, _) { is_cleared(options, path) }
+  claim before io.remove(path, _) { is_cleared(options, path) }
+  claim before save_variants(_, _, wanted) {
+    every shade in wanted { is_cleared(options, options.output(shade.file_name())) }
+  }
+
+  claim never uses files except [
+    files.read,
+    io.make_folders,
+    io.save,
+    io.remove,
+    io.Folder.open_to_edit,
+    save_picture,
+    save_piece,
+  ]
+
   // The sheet and the printed lines are of all that was made, by the user's own limits.
   claim before sheet.page(results, _) { is_report_of_run(results, options) }
   claim before Report.lines(results) { is_report_of_run(results, options) }

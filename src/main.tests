@@ -120,6 +120,21 @@ test "an input isn't overwritten" with scenarios {
   })
 }
 
+test "no input is overwritten by any kind of output, however it's spelled" with scenarios {
+  at = each(0..3)
+  name = each("02-b.png", "layer-texture.png", "contact-sheet.html")
+  with_inputs("a,#112233,matte\nb,#445566,gloss\n", () => {
+    var inputs: List<Text> = ["photo.png", "mask.png", "shades.csv"]
+    bytes = read_file_bytes(inputs[at]) else panic("it was just written")
+    write_file("out/{name}", bytes)
+    inputs[at] = "./out/{name}"
+
+    expect run_command("{inputs.join(" ")} -o out --layers")
+      == refused("./out/{name}: the output {name} would overwrite it, so choose another --out")
+    expect read_file_bytes("out/{name}") == bytes and read_file_bytes("out/01-a.png") is none
+  })
+}
+
 test "a folder that can't be made is reported" with scenarios {
   with_inputs(range, () => {
     write_file("out", "a file")
