@@ -134,6 +134,14 @@ fn save_piece(folder: io.Folder, edit files: [Output], shade: Shade, piece: [u8]
     }
   }
 
+  claim if succeeds {
+    OpenFile.write_at.calls.size == 1 and any i, output in old files {
+      output.shade == shade
+        and files[i].size == output.size + piece.size
+        and files == (old files).with_item_at(i, Output { ..output, size: files[i].size })
+    }
+  }
+
   edit output = files.first_where(open => open.shade == shade) else panic("each shade has a file")
   OpenFile.write_at(output.file, output.size, piece) catch reason {
     fail folder.error(shade.file_name(), reason)
@@ -164,7 +172,8 @@ fn save_batch(
   })
 }
 
-// The file gets its shade's name once `write` has succeeded.
+// The file gets its shade's name once `write` has filled it. The claims leave out the files that
+// `write` opens, since those come through here too.
 fn save_picture(
   folder: io.Folder,
   shade: Shade,
@@ -174,16 +183,25 @@ fn save_picture(
     name == shade.file_name()
   } except [write]
 
+  claim before file_changes.PendingFile.commit_unsynced(pending) {
+    any fill(output, _) returned _ { output.shade == shade and output.file == pending.file }
+  } except [write]
+
   file_changes.with_uncommitted_file_in(
     folder,
     shade.file_name(),
     SaveOptions { mode: 0o666 },
     pending => {
-      made = write(Output { shade, file: pending.file })
+      made = fill(Output { shade, file: pending.file }, write)
       pending.commit_unsynced()  // Outputs can be made again, so saves don't wait for the disk.
       made
     },
   )
+}
+
+// `write` is called through this so that a claim can say which file it got.
+fn fill(output: Output, write: fn(Output) -> List<Variant> fails io.Error) -> List<Variant> {
+  write(output)
 }
 
 spec fn is_report_of_run(results: Report, options: Options) -> Bool {

@@ -211,3 +211,20 @@ test "shades that are made together get the files that they would alone" with sc
     }
   })
 }
+
+test "a full disk leaves each picture whole or missing, and no sheet" with scenarios {
+  quarters = each(0..4)
+  with_inputs("a,#112233,matte\n".repeat(8), () => {
+    expect run_command("photo.png mask.png shades.csv -o whole").exit_code == 0
+    whole = read_file_bytes("whole/01-a.png") else panic("it was just saved")
+
+    scenarios.main_host()
+      .edit_disk((edit disk) => disk.free_bytes = (2 * quarters + 1) * whole.size - 1)
+    expect run_command(usual).exit_code == 3
+    for number in 1..=8 {
+      expect (read_file_bytes("out/0{number}-a.png") else whole) == whole
+    }
+
+    expect read_file_bytes("out/contact-sheet.html") is none
+  })
+}

@@ -29,6 +29,10 @@ pub data BadMask { reason: Text }
 pub fn Product.new(take photo: Picture, take drawn_mask: Region) -> Product {
   claim if succeeds { is_visible_part(result.mask(), drawn_mask, photo) }
 
+  claim if succeeds {
+    result.template.form == photo.form and result.template.layout.lines == photo.all_lines()
+  }
+
   // The layers are made from what was cut out, and from nothing else in the photo.
   claim if succeeds {
     identical(result.layers, layers.separate(result.mask().cut(photo)))

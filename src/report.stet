@@ -95,6 +95,8 @@ pub fn Report.lines(self) -> List<Text> {
 
 fn Report.cells(self, index: Int) -> List<Text> {
   claim result.first() == @variants[index].shade.label()
+  claim result.get(2)
+    == "{color.hex(@variants[index].shade.target)} -> {color.hex(@variants[index].average.pixel())}"
   claim result.last() == @warning_texts(index).join("; ")
 
   Variant { shade, average, .. } = @variants[index]
