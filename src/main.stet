@@ -6,6 +6,7 @@ import io
 import parallel
 import printf
 import system { FileId, OpenFile }
+import ./batching { Batch }
 import ./flags { Limits }
 import ./layer_views { View }
 import ./png/decoder
@@ -16,7 +17,7 @@ import ./region { Region }
 import ./report { Report }
 import ./shades { Shade }
 import ./sheet
-import ./variant { Batch, Variant }
+import ./variant { Variant }
 
 type Difference = F64 where it.is_finite() and it >= 0.0, "has to be 0 or more"
 
@@ -109,7 +110,7 @@ fn save_variants(options: Options, take product: Product, wanted: [Shade]) -> Li
   claim if succeeds { variant.are_variants(result, wanted, product) }
 
   folder = io.Folder.open_to_edit(options.out.path())
-  batches = variant.batches(wanted, cores.count())
+  batches = batching.batches(wanted, cores.count())
   made = cores.map(batches, batch => {
     var files = List<Output>()
     save_batch(folder, product, batch, edit files)
@@ -118,8 +119,8 @@ fn save_variants(options: Options, take product: Product, wanted: [Shade]) -> Li
   prove made.size == batches.size
   prove every i, batch in batches { made[i].size == batch.shades.size }
   prove every i, batch in batches { variant.are_variants(made[i], batch.shades, product) }
-  sorted = variant.in_list_order(made)
-  proof variant.no_shade_is_lost(product, wanted, batches, made, sorted)
+  sorted = batching.in_list_order(made)
+  proof batching.no_shade_is_lost(product, wanted, batches, made, sorted)
   sorted
 }
 

@@ -1,7 +1,11 @@
 // Makes variants of the photo, each with its average color corrected toward a target.
+part proofs/variant
+
 import math
-import ./color { Levels, Pixel, Rgb }
+import ./batching { Batch }
+import ./color { Levels, Rgb }
 import ./finish { Finish }
+import ./history { History }
 import ./layers { Lighting }
 import ./png/canvas { Canvas, OwnBytes }
 import ./png/encoder { Encoder }
@@ -9,7 +13,7 @@ import ./png/layout
 import ./png/template { Band, Row, Template }
 import ./product { Product }
 import ./rebuild { LitRow, Surface }
-import ./shades { Shade, are_numbered }
+import ./shades { Shade }
 import ./tally { Tally }
 import ./thumbnail { Thumbnail }
 
@@ -43,136 +47,8 @@ pub spec fn Variant.is_made_from(self, product: Product) -> Bool {
     and file_of(@history.small) == @thumbnail
 }
 
-// It's optional so that a claim can call it without knowing that it returns.
+// Only claims use this. It's optional so that they needn't know that it returns.
 fn file_of(take small: Thumbnail) -> List<u8>? { encoder.encode(small.finish()) }
-
-// All that a variant has been on its way to its file. The program never holds any of it whole.
-pub spec data History {
-  pigment: Rgb,
-  painted: List<Levels>,     // the swatch's packed rows
-  lines: List<List<u8>>,     // the picture's lines
-  contents: List<List<u8>>,  // what was compressed for each band
-  small: Thumbnail,
-}
-
-// Whether each line is the photo's, with the painted colors in its masked pixels.
-pub spec fn History.is_pasted(self, product: Product) -> Bool {
-  every y, line in @lines {
-    levels = @painted.get(y - product.bounds.top) else Levels {}
-    product.template.layout.lines.get(y) is some(photo)
-      and product.mask().is_pasted(product.template.form, y, levels, photo, line)
-  }
-}
-
-// Whether each band has every byte of its lines, filtered, once and in order.
-pub spec fn History.is_written(self, shared: Template) -> Bool {
-  every i, content in @contents {
-    shared.bands.get(i) is some(band)
-      and band.top + band.rows.size <= @lines.size
-      and content == shared.layout.filtered_band(band, @lines[..band.top + band.rows.size])
-  }
-}
-
-pub spec fn History.is_whole(self, product: Product) -> Bool {
-  @painted.size == product.layers.region.rows.size
-    and @lines.size == product.template.form.height
-    and @contents.size == product.template.bands.size
-}
-
-// More variants than this wouldn't fit in a core's cache together.
-const max_batch = 10
-
-// Each variant of a batch has a file open, and some systems allow only a few hundred.
-const max_open_files = 96
-
-// Shades of one finish, which are made together so that the layers are read and mixed only once.
-pub data Batch { finish: Finish, shades: List<Shade> }
-  where every shade in shades { shade.finish == finish }
-
-// The batches get smaller toward the end, so that this many cores finish at about the same time.
-pub fn batches(wanted: [Shade], cores: Int) -> List<Batch> {
-  require cores >= 1
-
-  claim is_permutation(shades_in(result), wanted)
-
-  var all = List<Batch>(), left = wanted.size
-  for at, finish in reverse Finish.all {
-    invariant is_permutation(shades_in(all), wanted.filter(shade => Int(shade.finish) >= at))
-
-    shades = wanted.filter(shade => shade.finish == finish)
-    most = min(left.ceil_div(cores), max_open_files / cores).clamp(1, max_batch)
-    all.append(split(shades, finish, shades.size.ceil_div(most)))
-    left -= shades.size
-  }
-
-  all
-}
-
-pub spec fn shades_in(all: [Batch]) -> [Shade] { all.flat_map(batch => batch.shades) }
-
-fn split(shades: [Shade], finish: Finish, count: Size) -> List<Batch> {
-  require count > 0 or shades.is_empty()
-
-  claim is_permutation(shades_in(result), shades)
-
-  var all = List<Batch>(), end = shades.size
-  for i in reverse 0..count {
-    invariant end <= shades.size and is_permutation(shades_in(all), shades[end..])
-    invariant i > 0 or end == 0
-
-    start = i * shades.size / count
-    all.push(Batch { finish, shades: shades[start..end] })
-    end = start
-  }
-
-  all
-}
-
-// Puts the batches' variants back in the order of the list.
-pub fn in_list_order(made: [List<Variant>]) -> List<Variant> {
-  claim is_sorted_from(result, made)
-
-  made.flatten().sorted_by(each => each.shade.number)
-}
-
-pub spec fn is_sorted_from(sorted: [Variant], made: [List<Variant>]) -> Bool {
-  is_permutation(sorted, made.flat_map(batch => batch)) and every j, later in sorted {
-    every i in 0..j { sorted[i].shade.number <= later.shade.number }
-  }
-}
-
-pub proof fn no_shade_is_lost(
-  product: Product,
-  wanted: [Shade],
-  all: [Batch],
-  made: [List<Variant>],
-  sorted: [Variant],
-) {
-  require are_numbered(wanted), is_permutation(shades_in(all), wanted), made.size == all.size
-  require every i, batch in all { are_variants(made[i], batch.shades, product) }
-  require is_sorted_from(sorted, made)
-
-  claim are_variants(sorted, wanted, product)
-
-  joined = made.flat_map(batch => batch)
-  prove every i, batch in all { made[i].map(each => each.shade) == batch.shades }
-  prove every n in 0..all.size + 1 {
-    made[..n].flat_map(batch => batch).map(each => each.shade) == shades_in(all[..n])
-  }
-
-  prove every each in joined { each.is_made_from(product) }
-  permutation_all(sorted, joined, each => each.is_made_from(product))
-  permutation_map(sorted, joined, each => each.shade)
-  found = sorted.map(each => each.shade)
-  prove is_permutation(found, wanted)
-  permutation_map(found, wanted, shade => Int(shade.number))
-  permutation_sorted(
-    found.map(shade => Int(shade.number)),
-    wanted.map(shade => Int(shade.number)),
-    (a, b) => a < b,
-  )
-  prove every shade in found { wanted.has(shade) }
-}
 
 data Unfinished {
   shade: Shade,
@@ -287,35 +163,6 @@ fn Unfinished.finish<E>(
 // Pieces go through here so that claims can say whose they are.
 fn pass_on<E>(shade: Shade, piece: [u8], add: fn(Shade, [u8]) fails E) { add(shade, piece) }
 
-spec fn Unfinished.is_same_as(self, other: Unfinished) -> Bool {
-  @shade == other.shade and identical(@pigment, other.pigment)
-}
-
-spec fn Unfinished.history(self) -> History {
-  History {
-    pigment: @pigment,
-    painted: @painted,
-    lines: @canvas.lines,
-    contents: @file.contents,
-    small: @small,
-  }
-}
-
-spec fn Unfinished.has_lines(self, product: Product, count: Int) -> Bool {
-  @canvas.layout == product.template.layout
-    and @canvas.lines.size == count
-    and @painted.size == max(min(count, product.bounds.bottom) - product.bounds.top, 0)
-    and @history().is_pasted(product)
-    and @history().is_written(product.template)
-    and @measured.is_of(@painted, product.layers.measured)
-    and @small.rows == @painted
-}
-
-spec fn Unfinished.has_bands(self, product: Product, count: Int) -> Bool {
-  @file.contents.size == count
-    and @has_lines(product, layout.lines_before(product.template.bands, count))
-}
-
 // `lit` has the swatch's rows from `first` on.
 fn Unfinished.draw_band(
   edit self,
@@ -375,24 +222,6 @@ fn Unfinished.draw_line(
     @canvas.line(),
   )
   @canvas.end_line(band, row, edit scratch.own)
-}
-
-// Pasting into what a canvas has of a line is as good as pasting into all of it.
-proof fn pastes_the_whole_line(
-  product: Product,
-  y: Int,
-  levels: Levels,
-  restored: [u8],
-  drawn: [u8],
-) {
-  spec plan = product.template.layout
-
-  require 0 <= y < plan.form.height, restored.size == plan.form.width * plan.form.pixel_size()
-  require plan.is_restored(y, restored),
-    product.mask().is_pasted(plan.form, y, levels, restored, drawn)
-
-  claim plan.is_undisturbed(y, drawn)
-  claim product.mask().is_pasted(plan.form, y, levels, plan.lines[y], plan.completed(y, drawn))
 }
 
 fn Unfinished.write_band<E>(

@@ -1,3 +1,4 @@
+import ./color { Pixel }
 import ./grid { Grid }
 import ./mask { Bounds }
 import ./plain/layers as plain_layers { Swatch }
@@ -122,18 +123,4 @@ test "a variant's files and average are exactly the plain version's" (
   whole = photo.pasted(coverage, bounds, expected.pixels)
   expect pictures.decode(files[1]) == whole and made.average == expected.average
   expect pictures.decode(made.thumbnail).pixels == plain_thumbnail.of(whole.pixels, bounds)
-}
-
-test "each shade is in just one batch, of its own finish" (finishes: List<Finish>, cores: u8) {
-  wanted = List.filled_by(finishes.size, i => Shade {
-    number: i + 1,
-    name: "a",
-    target: 0,
-    finish: finishes[i],
-  })
-
-  all = batches(wanted, 1 + cores % 8)
-  expect all.flat_map(batch => copy batch.shades).sorted_by(shade => shade.number) == wanted
-  expect all.all(batch => 1 <= batch.shades.size <= max_batch)
-  expect all.all(batch => batch.shades.all(shade => shade.finish == batch.finish))
 }

@@ -15,7 +15,7 @@ pub type Encoder {
   checksum: Checksum,
   out: List<u8>,  // Its first `size` bytes are waiting to be passed on.
   size: Size,
-  // what was compressed for each band so far, in the file's order
+  // what was compressed for each band so far, in order. That the file holds this is only tested.
   pub readonly contents: ProofOnly<List<List<u8>>> = proof_only([]),
 }
 

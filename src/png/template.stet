@@ -1,5 +1,7 @@
 // What a picture's variants have in common as PNG files. All that can't change is filtered and
 // compressed once, even the stretches of a line beside and between the pixels that can.
+part proofs/template
+
 import parallel
 import /src/ranges { Range }
 import /src/zlib/adler { Checksum }
@@ -39,7 +41,8 @@ pub data Band {
 // line. `kept` are the pixels that it needs from the picture for that, and `bytes` are theirs.
 pub data Row { own: List<Range>, kept: List<Range>, bytes: List<u8> }
 
-// A shared stretch, which may be empty, and the size of the variant's own that follows it.
+// A shared stretch, which may be empty, and the size of the variant's own that follows it. `bytes`
+// are what its chunk was compressed from.
 pub data Stretch { chunk_end: Size, checksum: Checksum, own_size: Size, bytes: ProofOnly<List<u8>> }
 
 // `changes` has the pixels of each line whose colors a variant sets.
@@ -69,10 +72,7 @@ pub fn Template.new(
   }
 }
 
-spec fn layout_of(base: Picture, changes: [List<Range>], owns: [List<Range>]) -> Layout {
-  Layout { form: base.form, lines: base.all_lines(), changes, owns }
-}
-
+// `heights` has the lines of each band.
 fn make_bands(
   base: Picture,
   changes: [List<Range>],
@@ -97,14 +97,6 @@ fn make_bands(
   }
 
   all
-}
-
-spec fn are_bands(plan: Layout, bands: [Band], heights: [Range]) -> Bool {
-  bands.size == heights.size and every i, band in bands {
-    band.top == heights[i].start
-      and band.top + band.rows.size == heights[i].end
-      and plan.is_band(band)
-  }
 }
 
 fn make_group(
@@ -263,34 +255,6 @@ fn make_band(
   }
 
   Band { top, filter: chosen, rows, chunks, stretches, extents: divided.extents }
-}
-
-proof fn filters_the_picture(pair: LinePair, chosen: Filter, base: Picture, y: Int, wanted: [Int]) {
-  require 0 <= y < base.form.height,
-    is_line(pair.line(), base, y),
-    is_line(pair.above(), base, y - 1)
-
-  claim pair.filtered(chosen, wanted)
-    == filtered(chosen, pair.step, base.all_lines(), layout.places(y, wanted))
-}
-
-proof fn gaps_are_shared(plan: Layout, y: Int, gaps: [Range]) {
-  require every gap in gaps {
-    every x in gap.start..gap.end { not plan.is_own(x, y) }
-  }
-
-  claim every place in layout.places(y, line_pair.offsets_in(gaps, plan.form.pixel_size())) {
-    plan.is_shared(place)
-  }
-}
-
-// The line above a picture is all zeros.
-spec fn is_line(line: [u8], base: Picture, y: Int) -> Bool {
-  if y < 0 {
-    every byte in line { byte == 0 }
-  } else {
-    line == base.lines.at(y)
-  }
 }
 
 // Moves the pair down to line `y`.
