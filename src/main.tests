@@ -1,4 +1,5 @@
 // These tests run the real main on a simulated machine.
+import codec
 import server/scenarios { CommandResult, read_file_bytes, run_command, write_file }
 import ./color { Pixel }
 import ./finish { Finish }
@@ -226,5 +227,48 @@ test "a full disk leaves each picture whole or missing, and no sheet" with scena
     }
 
     expect read_file_bytes("out/contact-sheet.html") is none
+  })
+}
+
+test "each line and card of a long list has its own shade's average and picture" with scenarios {
+  targets = List.filled_by(30, i => "#{(0x70_4050 + 0x04_0201 * i).hex(6).upper_ascii()}")
+  rows = List.filled_by(30, i => "a,{targets[i]},{Finish.all[i % 3].name}\n")
+  with_inputs(rows.join(""), () => {
+    printed = run_command(usual).stdout
+    page = saved_sheet()
+    (lines, cards) = (printed.lines(), page.split_text("<figure "))
+    expect lines.size == 31 and cards.size == 31
+    for i, target in targets {
+      (number, card) = ((i + 1).zero_pad(2), cards[i + 1])
+      expect lines[i].starts_with("{number} a") and lines[i].contains("{target} -> {target}")
+      expect card.contains("./{number}-a.png") and card.contains("{target} → {target}")
+
+      // A swatch this small isn't shrunk.
+      (encoded, _) = card.split_text("base64,")[1].cut('"')
+      small = pictures.decode(codec.from_base64(encoded) else panic("it isn't base64")).pixels
+      saved = saved_pixels("out/{number}-a.png")
+      expect small == grid.filled_by(33, 33, (x, y) => saved.at(x + 4, y + 2))
+    }
+  })
+}
+
+test "a missed shade shows its target, its result and the default limits" with scenarios {
+  with_inputs("Onyx,#000000,shimmer\n", () => {
+    printed = run_command("{usual} --layers").stdout
+    (saved, measured) = (saved_pixels("out/01-Onyx.png"), saved_pixels("out/layer-measured.png"))
+    lights = saved
+      .zip(measured, (pixel, mark) => (pixel, u8.wrap(mark))).rows
+      .flatten()
+      .filter(pair => pair.1 > 0)
+      .map(pair => color.Rgb.of(pair.0).red)
+    level = color.to_byte(lights.sum() / F32(lights.size))
+    reached = color.hex(color.opaque(level, level, level))
+    expect level > 0 and printed.contains("#000000 -> {reached}")
+
+    page = saved_sheet()
+    expect page.contains("#000000 → {reached}")
+    expect page.contains(`<rect width="50%" height="100%" fill="#000000"/>`)
+    expect page.contains("<rect x=\"50%\" width=\"50%\" height=\"100%\" fill=\"{reached}\"/>")
+    expect page.contains("above ΔE 1, and two are too similar below ΔE 2.\n")
   })
 }

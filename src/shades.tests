@@ -32,3 +32,11 @@ fn file_name_of(name: Str) -> Text {
 expect file_name_of("M01 豆沙") == "07-M01-豆沙.png"
 expect file_name_of("../a\\b:") == "07----a-b-.png"
 expect file_name_of("红".repeat(100)).size == 127
+
+test "no two shades of a list share a file" (first: u8, second: u8, name: Text, other: Text) {
+  one = Shade { number: first, name, target: 0, finish: :matte }
+  another = Shade { number: second, name: each(name, other), target: 0, finish: :matte }
+  if first != second {
+    expect one.file_name().lower_ascii() != another.file_name().lower_ascii()
+  }
+}

@@ -92,6 +92,24 @@ test "a variant's files and average are exactly the plain version's" (
   has_alpha: Bool,
   is_deep: Bool,
 ) {
+  expect_plain_variant(width, height, seed, target, finish, has_alpha, is_deep)
+}
+
+test "they're the same for a swatch that's lit in several bands" {
+  set_time_limit(120s)
+  expect 120 * 210 * 8 > 2 * template.ByteCounts {}.own
+  expect_plain_variant(120, 210, 1, scene.nude, :shimmer, true, true)
+}
+
+fn expect_plain_variant(
+  width: Size,
+  height: Size,
+  seed: u16,
+  target: Pixel,
+  finish: Finish,
+  has_alpha: Bool,
+  is_deep: Bool,
+) {
   // The photo has a border around the swatch.
   swatch = scene.blotted(width, height, seed)
   bounds = Bounds { left: 3, top: 2, right: 3 + width, bottom: 2 + height }

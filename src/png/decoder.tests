@@ -89,3 +89,20 @@ test "gray with or without alpha is spread over the colors" {
   expect pictures.decode(file(2, 1, [8, 4, 0], [0, 1, 2, 3, 4])).pixels.rows
     == [[0x0201_0101, 0x0403_0303]]
 }
+
+// Masks are read this way, and are often gray or indexed.
+test "`decode_with` is given the lines that `decode` keeps, in every form" {
+  palette = [chunk("PLTE", [1, 2, 3, 4, 5, 6]), chunk("tRNS", [9])]
+  bytes = each(
+    file(2, 2, [8, 0, 0], [0, 0, 255, 0, 100, 1]),
+    file(3, 2, [1, 0, 0], [0, 0b1010_0000, 0, 0b0110_0000]),
+    file(1, 2, [16, 4, 0], [0, 1, 2, 3, 4, 0, 5, 6, 7, 8]),
+    file(2, 2, [8, 3, 0], [0, 1, 0, 0, 0, 1], palette),
+    file(3, 3, [8, 0, 1], [0, 1, 0, 3, 0, 7, 9, 0, 2, 0, 8, 0, 4, 5, 6]),
+    file(1, 2, [8, 2, 0], [0, 1, 2, 3, 0, 4, 5, 6]),
+  )
+
+  whole = decode(bytes)
+  expect decode_with(bytes, (_, line) => copy line)
+    == (whole.form, List.filled_by(whole.form.height, y => copy whole.lines.line(y)))
+}
