@@ -80,21 +80,17 @@ pub proof fn no_shade_is_lost(
   claim are_variants(sorted, wanted, product)
 
   joined = made.flat_map(batch => batch)
-  prove every i, batch in all { made[i].map(each => each.shade) == batch.shades }
   prove every n in 0..all.size + 1 {
     made[..n].flat_map(batch => batch).map(each => each.shade) == shades_in(all[..n])
   }
 
   prove every each in joined { each.is_made_from(product) }
-  permutation_all(sorted, joined, each => each.is_made_from(product))
   permutation_map(sorted, joined, each => each.shade)
   found = sorted.map(each => each.shade)
   prove is_permutation(found, wanted)
-  permutation_map(found, wanted, shade => Int(shade.number))
   permutation_sorted(
     found.map(shade => Int(shade.number)),
     wanted.map(shade => Int(shade.number)),
     (a, b) => a < b,
   )
-  prove every shade in found { wanted.has(shade) }
 }

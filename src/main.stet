@@ -116,9 +116,7 @@ fn save_variants(options: Options, take product: Product, wanted: [Shade]) -> Li
     save_batch(folder, product, batch, edit files)
   })
 
-  prove made.size == batches.size
   prove every i, batch in batches { made[i].size == batch.shades.size }
-  prove every i, batch in batches { variant.are_variants(made[i], batch.shades, product) }
   sorted = batching.in_list_order(made)
   proof batching.no_shade_is_lost(product, wanted, batches, made, sorted)
   sorted

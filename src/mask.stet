@@ -71,15 +71,6 @@ pub fn Mask.new(take rows: List<Row>) -> Mask {
     rows[y - bounds.top].is_shifted(drawn[y], bounds.left)
   }
 
-  prove every y in bounds.top..bounds.bottom {
-    every x: Size {
-      rows[y - bounds.top].has(x - bounds.left) == drawn[y].has(x)
-        and rows[y - bounds.top].coverage_at(x - bounds.left) == drawn[y].coverage_at(x)
-    }
-  } by {
-    region.shifting_keeps_pixels(rows[y - bounds.top], drawn[y], bounds.left, x)
-  }
-
   Mask { region: Region { width: bounds.right - bounds.left, rows }, bounds }
 }
 

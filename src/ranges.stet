@@ -33,7 +33,6 @@ pub fn union(first: [Range], second: [Range], min_gap: Size = 1) -> List<Range> 
 
   var all = List<Range>(), i = 0, j = 0
   while i + j < first.size + second.size {
-    invariant are_apart(all, min_gap)
     invariant if all.last() is some(last) {
       (i >= first.size or last.start <= first[i].start)
         and (j >= second.size or last.start <= second[j].start)

@@ -76,9 +76,6 @@ pub simd fn Row.of(coverage: [u8]) -> Row {
     }
 
     invariant spans.is_empty() or done == coverage.size or coverage[done] == 0
-    invariant every j in 0..spans.size {
-      every i in 0..j { spans[i].is_before(spans[j]) }
-    }
 
     invariant every span in spans {
       every x in span.left..span.right { packed[span.at + x - span.left] == coverage[x] }
@@ -110,13 +107,6 @@ pub spec fn Row.is_shifted(self, from: Row, left: Int) -> Bool {
       and span.right == from.spans[i].right - left
       and span.at == from.spans[i].at
   }
-}
-
-pub proof fn shifting_keeps_pixels(row: Row, from: Row, left: Int, x: Int) {
-  require row.is_shifted(from, left)
-
-  claim row.has(x - left) == from.has(x)
-  claim row.coverage_at(x - left) == from.coverage_at(x)
 }
 
 // Takes the masked pixels out of a whole row.

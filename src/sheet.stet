@@ -27,17 +27,13 @@ pub fn page(results: Report, cautions: [Text]) -> Html {
 fn page_of(start: Html, cards: [Html]) -> Html {
   claim every each in cards { shows(result, each) }
 
-  all = joined(cards)
-  whole: Html = """
+  """
     {start}
     <main>
-    {all}
+    {joined(cards)}
     </main>
     </html>
     """
-
-  prove every each in cards { shows(whole, each) } by { shows_what_is_inside(whole, all, each) }
-  whole
 }
 
 fn introduction(results: Report, cautions: [Text]) -> Html {
@@ -75,25 +71,21 @@ fn figure(picture: Html, title: Html, warnings: [Html]) -> Html {
   claim shows(result, picture) and shows(result, title)
   claim every each in warnings { shows(result, each) }
 
-  all = joined(warnings)
   start: Html = if warnings.is_empty() {
     `<figure class="passed">`
   } else {
     `<figure class="flagged">`
   }
 
-  whole: Html = """
+  """
     {start}
       {picture}
       <figcaption>
         {title}
-        {all}
+        {joined(warnings)}
       </figcaption>
     </figure>
     """
-
-  prove every each in warnings { shows(whole, each) } by { shows_what_is_inside(whole, all, each) }
-  whole
 }
 
 fn preview(made: Variant) -> Html {
@@ -121,21 +113,7 @@ fn joined(parts: [Html]) -> Html {
   claim every each in parts { shows(result, each) }
 
   var all: Html = ""
-  for done, next in parts {
-    invariant every each in parts[..done] { shows(all, each) }
-
-    spec earlier = all
-    all.add(next)
-    prove every each in parts[..done] { shows(all, each) } by {
-      shows_what_is_inside(all, earlier, each)
-    }
-  }
+  for next in parts { all.add(next) }
 
   all
-}
-
-proof fn shows_what_is_inside(whole: Html, middle: Html, inner: Html) {
-  require shows(whole, middle), shows(middle, inner)
-
-  claim shows(whole, inner)
 }

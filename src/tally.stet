@@ -52,6 +52,8 @@ pub fn Tally.add(edit self, levels: Levels, is_counted: [Bool]) {
     @totals[1] += light_in(levels.green[at..][..marks.size], marks)
     @totals[2] += light_in(levels.blue[at..][..marks.size], marks)
     @count += count_of(marks)
+
+    // Each channel's pieces add up to its whole row.
     proof light_joins(levels.red, is_counted, at, marks.size)
     proof light_joins(levels.green, is_counted, at, marks.size)
     proof light_joins(levels.blue, is_counted, at, marks.size)
@@ -230,9 +232,6 @@ inline fn add_range(edit sums: [[i32; 16]; 5], bytes: [u8; 64], counted: [u8; 64
   for k in 0..64 { places[k] = bytes[k] -% lowest }
   for digit in 0..5 {
     invariant every d in digit..5 { sums[d] == (old sums)[d] }
-    invariant every d in 0..digit {
-      every k in 0..16 { 0 <= sums[d][k] <= (old sums)[d][k] + 1020 }
-    }
 
     invariant every d in 0..digit {
       sums[d].sum() == (old sums)[d].sum() + block_digits(d, bytes, counted)
@@ -242,8 +241,6 @@ inline fn add_range(edit sums: [[i32; 16]; 5], bytes: [u8; 64], counted: [u8; 64
     for k in 0..64 { range[k] = digits[digit][Int(lowest) + k] }
     for k in 0..64 { found[k] = range[Int(places[k] & 63)] }
     add_lanes(edit sums[digit], found, weights)
-    prove block_digits(digit, bytes, counted)
-      == range_list(0, 64).sum(k => if weights[k] == 0 { 0 } else { Int(found[k]) })
   }
 }
 

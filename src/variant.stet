@@ -179,6 +179,7 @@ fn Unfinished.draw_band(
 
   scratch.own.start(band)
   for i, row in band.rows {
+    // Every line so far has been pasted, measured and filtered, and none of this band is written.
     invariant @has_lines(product, band.top + i) and @canvas.has_filtered(band, scratch.own)
     invariant @is_same_as(old self) and @file.contents == old @file.contents
 

@@ -114,9 +114,4 @@ pub proof fn stretch_of_shared(divided: Division, index: Int) {
   prove every i in 0..divided.sizes.size + 1 {
     all_shared(divided.extents[..i]).size == shared_before(divided.sizes, i)
   }
-
-  prove all_shared(divided.extents)
-    == all_shared(divided.extents[..index])
-      + divided.extents[index].shared
-      + all_shared(divided.extents[index + 1..])
 }

@@ -36,7 +36,6 @@ pub fn Encoder.write_band<E>(edit self, band: Band, own: [u8], add: fn([u8]) fai
   spec var content = List<u8>()
   for done, stretch in band.stretches {
     invariant own_start == band.stretches[..done].sum(earlier => earlier.own_size)
-    invariant content == woven(band.stretches[..done], own)
 
     @put(band.chunks[shared_start..stretch.chunk_end], add)
     @checksum = @checksum.then(stretch.checksum)
@@ -61,8 +60,6 @@ fn Encoder.put<E>(edit self, bytes: [u8], add: fn([u8]) fails E) {
 
   var rest = bytes
   while @size > 0 {
-    invariant @contents == old @contents and identical(@coder, old @coder)
-
     first = rest.first_items(max(block_size - @size, 0))
     @keep(first)
     rest = rest[first.size..]

@@ -212,7 +212,6 @@ pub proof fn sharing_loses_nothing(plan: Layout, band: Band, lines: [List<u8>]) 
     shared_byte_is_the_same(plan, band.filter, lines, place)
   }
 
-  prove are_stretches(band.stretches, band.extents, band.filter, step, lines)
   weaves_in_order(band.stretches, band.extents, band.filter, step, lines, band.stretches.size)
 }
 

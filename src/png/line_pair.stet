@@ -57,10 +57,8 @@ pub fn LinePair.filter(self, chosen: Filter, pixels: [Range], edit out: [u8], ed
   claim size <= out.size
   claim out[..size] == (old out)[..old size] + @filtered(chosen, offsets_in(pixels, @step))
 
-  for done, range in pixels {
+  for range in pixels {
     invariant size <= out.size
-    invariant out[..size]
-      == (old out)[..old size] + @filtered(chosen, offsets_in(pixels[..done], @step))
 
     if range.start < range.end { @filter_range(chosen, range, edit out, edit size) }
   }
@@ -80,9 +78,6 @@ fn LinePair.filter_range(self, chosen: Filter, pixels: Range, edit out: [u8], ed
 
   (start, count) = (pixels.start * @step, pixels.size() * @step)
   chosen.apply(@lower[start..], @upper[start..], @step, count, edit out[size..])
-  prove every i in 0..count {
-    out[size + i] == chosen.byte(@line(), @above(), @step, 1 + start + i)
-  }
 
   size += count
 }

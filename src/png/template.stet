@@ -112,9 +112,7 @@ fn make_group(
   claim are_bands(plan, result, heights)
 
   var scratch = Scratch { pair: LinePair(base.form) }, bands = List<Band>()
-  for done, ys in heights {
-    invariant are_bands(plan, bands, heights[..done]) and scratch.pair.is_for(base.form)
-
+  for ys in heights {
     rows = List.filled_by(ys.size(), i => make_row(base, changes, owns, ys.start + i))
     bands.push(make_band(base, ys.start, rows, edit scratch, proof_only(plan)))
   }
@@ -196,11 +194,7 @@ fn kept_bytes(line: [u8], kept: [Range], step: Size) -> List<u8> {
 
   var bytes = List<u8>()
   bytes.reserve_exact(step * kept.sum(range => range.size()))
-  for done, range in kept {
-    invariant bytes == layout.bytes_in(line, kept[..done], step)
-
-    bytes.extend(line[range.start * step..range.end * step])
-  }
+  for range in kept { bytes.extend(line[range.start * step..range.end * step]) }
 
   bytes
 }
@@ -277,10 +271,6 @@ fn compress(shared: [u8], sizes: [Sizes], edit chunks: List<u8>) -> (List<u8>, L
   var start: Size = 0, end: Size = 0, stretches = List<Stretch>()
   for done, size in sizes {
     invariant start == shared_before(sizes, done) and stretches.size == done
-    invariant every i, stretch in stretches {
-      stretch.own_size == sizes[i].own
-        and shared.slice(shared_before(sizes, i), shared_before(sizes, i + 1)) == stretch.bytes
-    }
 
     bytes = shared[start..][..size.shared]
     start += size.shared

@@ -28,6 +28,4 @@ proof fn filters_the_whole_line(
 proof fn earlier_bytes_stay(plan: Layout, chosen: Filter, top: Int, lines: [List<u8>], line: [u8]) {
   spec (step, wanted) = (plan.form.pixel_size(), plan.own_places(top, lines.size))
   claim filtered(chosen, step, lines + [line], wanted) == filtered(chosen, step, lines, wanted)
-
-  prove every place in plan.own_places(top, lines.size) { place.y < lines.size }
 }
