@@ -272,3 +272,33 @@ test "a missed shade shows its target, its result and the default limits" with s
     expect page.contains("above ΔE 1, and two are too similar below ΔE 2.\n")
   })
 }
+
+test "every shade of a crowd of lookalikes names all the others" with scenarios {
+  with_inputs("Plum,#5A2040,gloss\n" + "a,#A5575B,matte\n".repeat(5), () => {
+    printed = run_command(usual).stdout
+    expect printed.ends_with("6 shades: 0 off target, 5 too similar to another\n")
+
+    page = saved_sheet()
+    for one in 1..=6 {
+      for text in [printed.lines()[one - 1], page.split_text("<figure ")[one]] {
+        for other in 2..=6 {
+          expect text.contains("TOO SIMILAR to 0{other} a (ΔE 0.00)") == (one != 1 and one != other)
+        }
+      }
+    }
+  })
+}
+
+test "a variant keeps the photo's profile, resolution and EXIF, but not its comments"
+    with scenarios {
+  with_inputs("a,#112233,matte\n", () => {
+    kinds: List<Text> = ["iCCP", "sRGB", "gAMA", "cHRM", "cICP", "pHYs", "eXIf", "tEXt"]
+    var tagged = pictures.decode(photo(0))
+    tagged.appearance = kinds.map(kind => picture.Chunk { kind, body: kind.bytes })
+    write_file("photo.png", tagged.encode())
+
+    expect run_command(usual).exit_code == 0
+    saved = pictures.decode(read_file_bytes("out/01-a.png") else panic("the file is missing"))
+    expect saved.appearance == tagged.appearance[..7]
+  })
+}

@@ -65,3 +65,4 @@ test "a swatch is the mask's rectangle, without what's outside the mask" {
 }
 
 expect Mask([Row.of([0, 249])]) fails NothingSolid {}
+expect Mask([Row.of([0, 250])]) succeeds

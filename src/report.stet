@@ -63,6 +63,11 @@ pub fn Report.warnings(self, index: Int) -> List<Warning> {
 }
 
 pub fn Report.wording(self, index: Int, warning: Warning) -> Text {
+  claim match warning {
+    :off_target => result == "OFF TARGET"
+    :too_similar(other) => result.starts_with("TOO SIMILAR to {@variants[other].shade.label()} (")
+  }
+
   :too_similar(other) = warning else return "OFF TARGET"
   shade = @variants[other].shade
   gap = flags.gap(@readings, index, other).to_fixed(2)
