@@ -183,6 +183,9 @@ test "the layers are written only when they're asked for" with scenarios {
       color.opaque(level, level, level)
     })
 
+    expect saved_pixels("out/layer-shading.png").map(pixel => u8.wrap(pixel) > 0)
+      == grid.filled_by(40, 40, (x, y) => coverage(x, y) > 0)
+
     expect run_command("photo.png out/layer-measured.png shades.csv -o out --layers").exit_code == 2
   })
 }

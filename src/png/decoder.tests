@@ -1,3 +1,4 @@
+import random
 import /src/plain/pictures
 import /src/zlib/adler
 
@@ -105,4 +106,78 @@ test "`decode_with` is given the lines that `decode` keeps, in every form" {
   whole = decode(bytes)
   expect decode_with(bytes, (_, line) => copy line)
     == (whole.form, List.filled_by(whole.form.height, y => copy whole.lines.line(y)))
+}
+
+// The pass that each pixel of an interlaced picture is in, as PNG's standard draws it.
+const pass_numbers: List<Text> = [
+  "16462646", "77777777", "56565656", "77777777", "36463646", "77777777", "56565656", "77777777",
+]
+
+// The file's lines, with no filter. A pixel is a list of its samples.
+fn plain_lines(rows: [List<List<Int>>], depth: Int, is_interlaced: Bool) -> List<u8> {
+  var out = List<u8>()
+  for pass in 1..=7 {
+    for y, row in rows {
+      var bits = List<Int>()
+      for x, samples in row {
+        number = if is_interlaced { Int(pass_numbers[y % 8][x % 8] - '0') } else { 1 }
+        if number != pass { continue }
+        for value in samples {
+          for shift in reverse 0..depth { bits.push((value >> shift) & 1) }
+        }
+      }
+
+      if bits.is_empty() { continue }
+      out.push(0)
+      for i, bit in bits {
+        if i % 8 == 0 { out.push(0) }
+        out[out.size - 1] |= u8(bit << (7 - i % 8))
+      }
+    }
+  }
+
+  out
+}
+
+// A pixel's bytes in a Picture. `clear` is the color that's transparent, or is empty.
+fn plain_pixel(samples: [Int], depth: Int, clear: [Int]) -> List<u8> {
+  most = (1 << depth) - 1
+  var all = if samples.size <= 2 { List.filled(2, samples[0]) + samples } else { copy samples }
+  if not clear.is_empty() {
+    all.push(if samples == clear { 0 } else { most })
+  }
+
+  if depth < 16 { return all.map(value => u8(value * 255 / most)) }
+  all.flat_map(value => copy u16(value).be_bytes()[..])
+}
+
+type Few = Int where 1 <= it <= 19
+
+test "every sample is read, at any depth and interlaced or not" (
+  width: Few,
+  height: Few,
+  seed: u8,
+  is_interlaced: Bool,
+  has_clear: Bool,
+) {
+  var rng = random.new(seed)
+  for (code, channels) in [(0, 1), (4, 2), (2, 3), (6, 4)] {
+    for depth in [1, 2, 4, 8, 16].filter(bits => bits >= 8 or channels == 1) {
+      rows = List.filled_by(
+        height,
+        _ => List.filled_by(width, _ => List.filled_by(channels, _ => Int(rng.below(1 << depth)))),
+      )
+      clear = if has_clear and channels % 2 == 1 { rows[height - 1][width - 1][..] } else { [] }
+      extra = List.filled(
+        Int(not clear.is_empty()),
+        chunk("tRNS", clear.flat_map(value => copy u16(value).be_bytes()[..])),
+      )
+      form = [u8(depth), u8(code), u8(is_interlaced)]
+      found =
+        decode(file(u32(width), u32(height), form, plain_lines(rows, depth, is_interlaced), extra))
+      for y, row in rows {
+        expect found.lines.line(y) == row.flat_map(samples => plain_pixel(samples, depth, clear))
+      }
+    }
+  }
 }
