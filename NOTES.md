@@ -15,8 +15,8 @@
 6. My photo, mask and list of shades are never overwritten.
 
 ## Other rules
-- A mask pixel's coverage is its brightest channel times its alpha. Only 0 is outside, and 250 to 255 is solid. A mask with nothing solid is refused.
-- A fully transparent pixel of the photo is outside the mask, and recoloring never changes alpha.
+- A mask pixel's coverage is its brightest channel times its alpha, from 0 to 255 and rounded down. A 16-bit mask is read by its high bytes. Only 0 is outside, and 250 to 255 is solid. A mask with nothing solid is refused.
+- A fully transparent pixel of the photo is outside the mask. In a 16-bit photo, that takes all 16 bits of its alpha being 0. Recoloring never changes alpha.
 - A pixel on a soft edge keeps its own share of the backdrop, and counts toward no filter or average.
 - The average is taken in linear light, over the solid pixels where the photo has no highlight. They're the same pixels for every shade, so sheen and shimmer's flecks count.
 - A target that could only be met by flattening the shading or dropping the finish, such as black in shimmer, is still written, and is flagged.

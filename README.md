@@ -48,27 +48,41 @@ These modules in src/ are the steps, in order.
 | zlib/inflate, png/lines | Decode the photo and the mask, on all cores. |
 | region, mask | Keep the mask as spans of each row, and cut out just their pixels. No later step spends time or memory on the rest. |
 | layers | Finds highlights by their lack of tint, and splits the rest into shading and texture. It uses the SIMD guided filter in window. |
-| png/template | Compresses what's outside the mask once, for all the files. |
+| png/template, png/division | Compress what's outside the mask once, for all the files. |
+| batching | Deals the shades out to the cores, up to ten of one finish at a time. |
 | rebuild | Mixes the layers around a new pigment, as the table in finish says. curve turns the light into bytes. |
-| variant | Fits the pigment to the target. Then it makes up to ten shades of one finish together, a band of rows at a time: each band is rebuilt, measured by tally, pasted, compressed and saved, so no variant is ever whole in memory. |
+| variant | Fits the pigment to the target. Then it makes a batch's shades together, a band of rows at a time: each band is rebuilt, measured by tally, pasted on a png/canvas, compressed and saved, so no variant is ever whole in memory. |
 | flags, report, sheet | Judge the measurements, and show them. |
 
-src/plain/ has slow, simple versions of the fast steps. Only the tests use them.
+src/plain/ has slow, simple versions of the fast steps. Only the tests use them. history, png/layout and the proofs/ folders hold only definitions and lemmas for the claims.
 
 ## What's proved
 
-- A black or transparent pixel of the mask has no coverage, and a row's spans hold just the pixels that have some. The swatch's rectangle holds every span.
-- Pasting into a line of the photo changes no byte outside that row's spans. Each pixel of a span gets the color that it's handed, and keeps its alpha.
-- Two lines that differ only outside their row's spans give the same pixels when they're cut out.
-- Given the measured colors, a variant is flagged as off target exactly when it isn't within tolerance, and two variants name each other exactly when they're too similar.
+The proofs begin with the decoded lines of the photo and the mask, and end with the bytes that are compressed. They cover runs that finish.
+
+| What holds | Claimed by | Where it stops, and tests take over |
+|-|-|-|
+| A mask pixel's coverage is its brightest channel times its alpha. A fully transparent pixel of the photo is outside the mask, and every other keeps the coverage that was drawn. | `masked_in`, `Mask.new`, `Product.new` | Decoding both files, and handing each line of the mask to `masked_in`. |
+| Two photos of one size and format that differ only outside the mask have the same swatch, and the layers are made from the swatch alone. | `outside_never_bleeds_in`, `Product.new` | That painting reads only the layers, and that the backdrop in a soft edge doesn't spread inward. |
+| Over the whole of a variant's picture, each byte outside the mask is the photo's. Each pixel inside has the color that was painted for it, and keeps its alpha. | `Product.paste`, `variant.make` | Which colors are painted. |
+| The template lets just the pasted pixels change. Its shared stretches and a variant's own have each byte of each line exactly once, in order, and together they're that whole picture, filtered as PNG's standard says. | The types `Product` and `Template`, `variant.make` | Compressing the stretches, and joining their chunks into a file with its header and checksums. |
+| A variant's average is the mean light of the pixels that it pasted, over the solid ones with no highlight. The sums are exact. | `variant.make`, `Tally.add`, `layers.separate` | Finding the highlights, and the table of each byte's light. |
+| Every shade of the list comes back from the batches once, in order. Its pigment is worked out from its own target and finish, and its picture, average and thumbnail are made from the same painted rows. | `variant.make`, `save_variants` | Lighting each row and painting it in that pigment, how close that comes to the target, and shrinking the thumbnail. |
+| A variant sends out its file's pieces with its own shade. A piece is written to the end of its shade's file, and that file gets the shade's name only after the writing has succeeded. | `Unfinished.write_band` and `finish`, `save_piece`, `save_picture` | The one-line callback in `save_batch` that joins these, and that no two shades' files have the same name. |
+| A shade has a warning exactly when its average isn't within tolerance, and one for each other shade that's too similar. Its row of the report has just those. Its card has them all, with its own preview and heading, and is marked as flagged exactly when there's one. The sheet that's saved has every card. | `Report.warnings` and `lines`, `sheet.card` and `page`, `run` | CIELAB and CIEDE2000, lining up and printing the rows, the summary's counts, and the markup within a preview or a heading. |
+| No output is saved or removed until its path has been found not to lead to an input. | `run` | That the pictures are saved in the folder that was checked. |
+
+No variant is ever whole in memory, so the claims about its picture read a record that only proofs keep (src/history.stet).
 
 ## What's only tested
 
-- That each line is cut and pasted with the right row of spans, in the right place, and that each span is handed the right colors.
-- Reading and writing PNG, with the parts that the files share, and so that the saved files keep the pixels outside the mask. A script checks the demo's files, and a 24-megapixel one, with a reader of its own.
-- That the whole command gives the same swatch whatever surrounds it, and that the backdrop in a soft edge doesn't spread inward.
-- Correcting and measuring the average color, the CIEDE2000 formula (against published values), and showing the flags on the sheet.
-- That the fast steps match the plain versions: inflating, the window filters, the layers, and each variant's pixels, average and thumbnail. The quick sRGB curve is tried on both sides of every boundary between two bytes.
-- That variants look real. The tests use drawn swatches whose layers are known, and no photo from a camera.
+Besides the last column above:
 
-Each run checks that no output would overwrite an input, before it writes anything. Many indexes and sums are checked as it runs, so it isn't proved never to panic.
+- That the saved files keep the pixels outside the mask. The decoder is compared with a plain writer, and a script checks the demo's files, and a 24-megapixel one, with a reader of its own.
+- That the fast steps match the plain versions: inflating, the window filters, the layers, and each variant's pixels and thumbnail. The quick sRGB curve is tried on both sides of every boundary between two bytes.
+- That variants look real. The tests use drawn swatches whose layers are known, and no photo from a camera.
+- Reading the list of shades, the cautions, and the pictures of `--layers`.
+
+## What's checked as it runs
+
+Whether an output would overwrite an input is asked of the file system once, before anything is written, so a file that another program moves afterward isn't covered. Many indexes, sizes and sums are checked as it runs, so it isn't proved never to panic.
