@@ -1,3 +1,4 @@
+import random
 import ./color { Pixel }
 import ./grid { Grid }
 import ./plain/layers as plain_layers { Swatch }
@@ -64,4 +65,28 @@ test "only shimmer has flecks" {
   tile = painted(scene.swatch(scene.red), finish, 0)
   flecks = tile.rows[20..].sum(row => row.count(pixel => pixel != color.opaque(0, 0, 0)))
   expect if finish is :shimmer { 20 < flecks < 70 } else { flecks == 0 }
+}
+
+// The scene with a camera's noise, and a faint white glare over its last `rows`.
+fn imperfect(body: Pixel, noise: F32, glare: F32, rows: Int) -> Swatch {
+  var rng = random.new(1)
+  pixels = List.filled_by(scene.side, y => List.filled_by(scene.side, x => {
+    white = if y >= scene.side - rows { glare } else { 0.0 }
+    scene.light(body, x, y)
+      .map(light => (light + white) * (1.0 + noise * F32(2.0 * rng.float() - 1.0)))
+      .pixel()
+  }))
+
+  Swatch { ..scene.swatch(body), pixels: Grid { width: scene.side, rows: pixels } }
+}
+
+// How much white the scene's highlight has in this finish.
+fn shine(swatch: Swatch, finish: Finish) -> F32 {
+  Rgb.of(painted(swatch, finish, 0).at(20, 10)).red
+}
+
+test "beside a faint glare, matte still has no highlight and satin a soft one" {
+  swatch = imperfect(scene.red, 0.0, 0.03, 12)
+  expect shine(swatch, :matte) < 0.02
+  expect shine(swatch, :satin) < shine(swatch, :original)
 }
