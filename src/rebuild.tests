@@ -90,3 +90,18 @@ test "beside a faint glare, matte still has no highlight and satin a soft one" {
   expect shine(swatch, :matte) < 0.02
   expect shine(swatch, :satin) < shine(swatch, :original)
 }
+
+type Percent = Int where 0 <= it <= 15
+type Rows = Int where 0 <= it <= 16
+
+test "no noise or faint glare changes much how a finish shows the highlight" (
+  finish: Finish,
+  is_nude: Bool,
+  noise: Percent,
+  glare: Percent,
+  rows: Rows,
+) {
+  body = if is_nude { scene.nude } else { scene.red }
+  swatch = imperfect(body, F32(noise) / 100.0, F32(glare) / 100.0, rows)
+  expect 0.5 < shine(swatch, finish) / shine(scene.swatch(body), finish) < 1.5
+}
