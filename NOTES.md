@@ -20,6 +20,7 @@
 - A pixel on a soft edge keeps its own share of the backdrop, and counts toward no filter or average.
 - The average is taken in linear light, over the solid pixels where the photo has no highlight. They're the same pixels for every shade, so sheen and shimmer's flecks count.
 - A target that could only be met by flattening the shading or dropping the finish, such as black in shimmer, is still written, and is flagged.
+- A finish scales the highlights by how bright the strong ones are, and never by more than 3 times. Highlights on less than 1/4096 of the swatch may be taken for dust.
 - Shades are compared by their measured colors, and not by their targets.
 - A variant keeps the photo's color profile, resolution and EXIF, but not its comments. A gray or indexed photo becomes RGB, and a gray one loses its profile.
 - A 16-bit photo stays 16-bit, but its swatch has 8 bits of precision.

@@ -24,6 +24,9 @@ const crease_stops: F32 = 0.5
 // A step of this much white is the rim of a highlight. Smaller ones are noise.
 const highlight_rim: F32 = 0.02
 
+// Up to one pixel in this many may be a speck of dust, which says nothing of the lipstick's shine.
+const pixels_per_speck = 4096
+
 // The light at one pixel: how much falls on the pigment, and how much white is reflected.
 pub data Lighting { diffuse: F32, white: F32 }
 
@@ -101,14 +104,13 @@ pub fn separate(take swatch: Swatch) -> Layers {
     white: highlights[y][at],
   }))
 
-  strengths = spots.map(spot => highlights[spot.y][spot.at]).filter(strength => strength > 0.0)
   Layers {
     region: area,
     body,
     shading,
     texture: stops,
     sheen,
-    peak: if strengths.is_empty() { none } else { percentile(strengths, 95) },
+    peak: peak_of(spots.map(spot => highlights[spot.y][spot.at])),
     sample: spots.filter(spot => measured[spot.y][spot.at]),
     highlights,
     measured,
@@ -201,6 +203,17 @@ fn percentile(take values: List<F32>, percent: Int) -> F32 {
 
   values.sort_by_int(value => value.ordered_bits())
   values[values.size * percent / 100]
+}
+
+// Noise or a wide glare can make so many faint highlights that they outnumber the strong ones. So
+// the peak is never far below the brightest.
+fn peak_of(highlights: [F32]) -> F32? {
+  strengths = highlights.filter(white => white > 0.0).sorted_by(white => -white)
+  if strengths.is_empty() { return none }
+
+  typical = percentile(strengths, 95)
+  brightest = strengths.get(highlights.size / pixels_per_speck) else return typical
+  max(typical, 0.75 * brightest)
 }
 
 fn median_color(colors: [Rgb]) -> Rgb {

@@ -60,14 +60,20 @@ pub fn separate(take swatch: Swatch) -> Layers {
 
   stops = stops_of_light(luminance, highlights, solid, body, broad_radius)
   broad_stops = broad.smooth(stops, crease_stops)
-  strengths = spots.map(spot => highlights.at(spot.x, spot.y)).filter(strength => strength > 0.0)
+  whites = spots.map(spot => highlights.at(spot.x, spot.y)).sorted_by(strength => strength)
+  strengths = whites.filter(strength => strength > 0.0)
+  brightest = whites[whites.size - 1 - whites.size / 4096]  // Any above this may be dust.
   Layers {
     swatch,
     body,
     shading: broad_stops.map(level => level.exp2()),
     texture: stops.zip(broad_stops, (level, broad_level) => (level - broad_level).exp2()),
     sheen: broad.mean(broad.mean(highlights)),  // One mean alone would leave square edges.
-    peak: if strengths.is_empty() { none } else { percentile(strengths, 95) },
+    peak: if strengths.is_empty() {
+      none
+    } else {
+      max(percentile(strengths, 95), 0.75 * brightest)
+    },
     sample: spots.filter(spot => highlights.at(spot.x, spot.y) == 0.0),
     highlights,
   }
