@@ -3,6 +3,8 @@ import ./color { Pixel }
 import ./grid { Grid }
 import ./plain/layers as plain_layers { Swatch }
 import ./plain/pictures
+import ./mask
+import ./region { Region, Row }
 import ./scene
 
 const teal = color.opaque(0x10, 0x80, 0x90)
@@ -104,4 +106,27 @@ test "no noise or faint glare changes much how a finish shows the highlight" (
   body = if is_nude { scene.nude } else { scene.red }
   swatch = imperfect(body, F32(noise) / 100.0, F32(glare) / 100.0, rows)
   expect 0.5 < shine(swatch, finish) / shine(scene.swatch(body), finish) < 1.5
+}
+
+// The flecks on a flat patch, if the mask also has a speck this far to the right and down.
+fn flecks_with_speck(distance: Size, coverage: u8) -> List<List<u8>> {
+  side = scene.side + distance + 1
+  rows = List.filled(scene.side, Row.of([255; scene.side]))
+    + List.filled(distance, Row.of([]))
+    + [Row.of(List.filled(side - 1, u8(0)) + [coverage])]
+  separated = layers.separate(mask.Swatch {
+    pixels: rows.map(row => List.filled(row.coverage.size, scene.red)),
+    region: Region { width: side, rows },
+  })
+
+  surface = Surface(separated, :shimmer)
+  List.filled_by(scene.side, y => {
+    var lit = LitRow {}
+    surface.light(y, edit lit)
+    lit.white.map(color.to_byte)
+  })
+}
+
+test "a faint speck in a far corner of the mask doesn't turn flecks into blocks" {
+  expect flecks_with_speck(1400, 1) == flecks_with_speck(0, 1)
 }
