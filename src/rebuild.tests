@@ -130,3 +130,9 @@ fn flecks_with_speck(distance: Size, coverage: u8) -> List<List<u8>> {
 test "a faint speck in a far corner of the mask doesn't turn flecks into blocks" {
   expect flecks_with_speck(1400, 1) == flecks_with_speck(0, 1)
 }
+
+type Distance = Int where 0 <= it <= 1500
+
+test "flecks don't depend on how far the mask is spread" (distance: Distance, coverage: u8) {
+  expect flecks_with_speck(distance, coverage) == flecks_with_speck(0, 255)
+}
