@@ -37,6 +37,7 @@ pub data Spot { x: Size, y: Size, at: Size }
 
 pub data Layers {
   region: Region,
+  span: Size,         // the side of a square with as many pixels as are solid
   body: Rgb,          // the lipstick's typical color
   shading: Plane,     // broad light and shadow, as a factor around 1
   texture: Plane,     // fine grain and streaks, as a factor around 1
@@ -106,6 +107,7 @@ pub fn separate(take swatch: Swatch) -> Layers {
 
   Layers {
     region: area,
+    span,
     body,
     shading,
     texture: stops,

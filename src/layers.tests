@@ -7,6 +7,7 @@ fn unpacked(whole: plain.Swatch) -> plain.Layers {
   found = scene.separated(whole)
   plain.Layers {
     swatch: whole,
+    span: found.span,
     body: found.body,
     shading: found.region.unpack(found.shading, 0.0),
     texture: found.region.unpack(found.texture, 0.0),

@@ -136,3 +136,9 @@ type Distance = Int where 0 <= it <= 1500
 test "flecks don't depend on how far the mask is spread" (distance: Distance, coverage: u8) {
   expect flecks_with_speck(distance, coverage) == flecks_with_speck(0, 255)
 }
+
+test "flecks grow with the swatch" {
+  (span, width) = each((350, 1), (700, 2), (2800, 8))
+  separated = Layers { ..scene.separated(scene.swatch(scene.red)), span }
+  expect (1 << Surface(separated, :shimmer).fleck_shift) == width
+}

@@ -25,6 +25,7 @@ pub data Spot { x: Size, y: Size }
 
 pub data Layers {
   swatch: Swatch,
+  span: Size,          // the side of a square with as many pixels as are solid
   body: Rgb,           // the lipstick's typical color
   shading: Plane,      // broad light and shadow, as a factor around 1
   texture: Plane,      // fine grain and streaks, as a factor around 1
@@ -65,6 +66,7 @@ pub fn separate(take swatch: Swatch) -> Layers {
   brightest = whites[whites.size - 1 - whites.size / 4096]  // Any above this may be dust.
   Layers {
     swatch,
+    span,
     body,
     shading: broad_stops.map(level => level.exp2()),
     texture: stops.zip(broad_stops, (level, broad_level) => (level - broad_level).exp2()),

@@ -31,7 +31,6 @@ pub fn Surface.new(layers: Layers, finish: Finish) -> Surface {
     1.0
   }
 
-  span = (layers.shading.width * layers.shading.height()).isqrt()
   Surface {
     layers,
     shading: finish.shading,
@@ -39,7 +38,7 @@ pub fn Surface.new(layers: Layers, finish: Finish) -> Surface {
     highlights: gain * (1.0 - finish.scatter),
     sheen: gain * finish.scatter,
     sparkle: finish.sparkle,
-    fleck_shift: (span / (2 * flecks_across)).bit_width(),
+    fleck_shift: (layers.span / (2 * flecks_across)).bit_width(),
   }
 }
 
