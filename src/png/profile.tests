@@ -56,3 +56,66 @@ expect not is_srgb([Chunk { kind: "iCCP", body: [1, 0, 0, 9] }])
 test "a linear profile isn't sRGB, though it has the same primaries" {
   expect not is_srgb([icc_with("gTRC", sampled([0x100]))])
 }
+
+fn table_of(size: Int, light: fn(F64) -> F64) -> List<u8> {
+  sampled(List.filled_by(size, i => {
+    u16((65_535.0 * light(F64(i) / F64(size - 1))).round().to_int_clamped(0, 65_535))
+  }))
+}
+
+test "sRGB's curve is known in each form that profiles give it" {
+  curve = each(
+    formula(4, srgb_formula + [0, 0]),
+    table_of(26, colors.srgb_to_linear),
+    table_of(1024, colors.srgb_to_linear),
+  )
+
+  expect is_srgb([icc_with(each("rTRC", "gTRC", "bTRC"), curve)])
+}
+
+// In 256ths.
+type Gamma = u16 where 128 <= it <= 768
+
+test "no plain gamma is sRGB's curve, in any form or channel" (power: Gamma) {
+  curve = each(
+    sampled([]),
+    sampled([power]),
+    formula(0, [256 * Int(power)]),
+    formula(3, [256 * Int(power), 0x1_0000, 0, 0, 0]),
+    table_of(256, level => level.pow(F64(power) / 256.0)),
+  )
+
+  expect not is_srgb([icc_with(each("rTRC", "gTRC", "bTRC"), curve)])
+}
+
+test "each number of each primary has to be sRGB's" {
+  (name, usual) = srgb_tags[each(0..3)]
+  at = each(8, 12, 16)
+  var value = copy usual
+  value.store_be32(at, u32.wrap(Int(usual.load_be32(at)) + each(-1000, 1000)))
+  expect not is_srgb([icc_with(name, value)])
+}
+
+test "each number of a cHRM chunk has to be sRGB's" {
+  var numbers: List<Int> = [31_269, 32_899, 63_999, 33_001, 30_000, 60_000, 15_000, 5_999]
+  expect is_srgb([Chunk { kind: "cHRM", body: words(numbers) }])
+  numbers[each(0..8)] += each(-1000, 1000)
+  expect not is_srgb([Chunk { kind: "cHRM", body: words(numbers) }])
+}
+
+test "each code of a cICP chunk has to be sRGB's" {
+  var codes: List<u8> = [1, 13, 0, 1]
+  expect is_srgb([Chunk { kind: "cICP", body: codes }])
+  codes[each(0..4)] ^= 1
+  expect not is_srgb([Chunk { kind: "cICP", body: codes }])
+}
+
+test "a damaged profile is read without a panic, and one that's cut short isn't sRGB" (
+  place: u16,
+  byte: u8,
+) {
+  var profile = profile_with("rTRC", table_of(26, colors.srgb_to_linear))
+  expect not is_srgb([packed(profile[..place % profile.size])])
+  profile[place % profile.size] = byte
+  _ = is_srgb([packed(profile)])
+}
