@@ -40,3 +40,14 @@ test "no two shades of a list share a file" (first: u8, second: u8, name: Text, 
     expect one.file_name().lower_ascii() != another.file_name().lower_ascii()
   }
 }
+
+test "two color columns are refused, and two other columns are ignored" {
+  expect refusal("name,Color,color,finish\na,#112233,#AA0000,matte\n")
+    == "its first line has more than one column called color"
+  expect refusal("name,color,finish,note,note\na,#112233,matte,,\n") == "accepted"
+}
+
+test "a title's wide space and a line of spaces are ignored, as a cell's are" {
+  expect refusal("name\u{3000},color,finish\na,#112233,matte\n") == "accepted"
+  expect row_refusal(" ") == "accepted"
+}
