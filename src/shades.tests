@@ -51,3 +51,41 @@ test "a title's wide space and a line of spaces are ignored, as a cell's are" {
   expect refusal("name\u{3000},color,finish\na,#112233,matte\n") == "accepted"
   expect row_refusal(" ") == "accepted"
 }
+
+table Title | cell: Str {
+  name      | "a"
+  color     | "#112233"
+  finish    | "matte"
+  note      | "?"
+}
+
+type Spelling = plain | capitals | padded | wide
+
+fn spelled(word: Str, spelling: Spelling) -> Text {
+  match spelling {
+    :plain => word
+    :capitals => word.upper_ascii()
+    :padded => " {word} "
+    :wide => "{word}\u{3000}"
+  }
+}
+
+test "a list is read just when it has each of its columns once, however they're spelled" (
+  spelling: Spelling,
+  before: (Title, Spelling)?,
+  after: (Title, Spelling)?,
+) {
+  var columns = Title.all.map(title => (title, spelling))
+  if before is some(column) { columns.insert(0, column) }
+  if after is some(column) { columns.push(column) }
+  titles = columns.map(column => spelled(column.0.name, column.1)).join(",")
+  file = "{titles}\n{columns.map(column => column.0.cell).join(",")}\n"
+
+  if columns.count(column => column.0 is not :note) == 3 {
+    expect parse(file) == parse("name,color,finish\na,#112233,matte\n")
+  } else {
+    expect refusal(file).contains("more than one column")
+  }
+}
+
+expect row_refusal("b,#000000,matte,gloss").contains("line 3")
