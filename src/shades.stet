@@ -26,16 +26,21 @@ pub fn parse(file: [u8]) -> List<Shade> fails Invalid {
 }
 
 fn read_rows(text: Str) -> List<Shade> {
-  var reader = csv.named_reader(text, ','), shades = List<Shade>()
+  var reader = csv.reader(text, ','), shades = List<Shade>()
+  titles: List<Text> = if reader.next() { reader.row } else { [] }
   columns = Columns {
-    name: find_column(reader.names, "name"),
-    color: find_column(reader.names, "color"),
-    finish: find_column(reader.names, "finish"),
+    name: find_column(titles, "name"),
+    color: find_column(titles, "color"),
+    finish: find_column(titles, "finish"),
   }
 
   while reader.next() {
     cells = reader.row.map(cell => unicode.trim(cell))
     if cells.all(cell => cell.is_empty()) { continue }
+    if cells.size != titles.size {
+      fail Invalid { reason: "line {reader.line}: it doesn't have one cell for each column" }
+    }
+
     shade = read_shade(shades.size + 1, cells, columns) catch e {
       fail Invalid { reason: "line {reader.line}: {e.reason}" }
     }
@@ -49,8 +54,12 @@ fn read_rows(text: Str) -> List<Shade> {
 data Columns { name: Size, color: Size, finish: Size }
 
 fn find_column(titles: [Text], wanted: Str) -> Size {
-  titles.find_where(title => title.trim().equals_no_case_ascii(wanted))
-    else fail Invalid { reason: "its first line has no column called {wanted}" }
+  is_wanted = titles.map(title => unicode.trim(title).equals_no_case_ascii(wanted))
+  if is_wanted.count(is_match => is_match) > 1 {
+    fail Invalid { reason: "its first line has more than one column called {wanted}" }
+  }
+
+  is_wanted.find(true) else fail Invalid { reason: "its first line has no column called {wanted}" }
 }
 
 fn read_shade(number: Size, cells: [Str], columns: Columns) -> Shade {
