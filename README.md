@@ -35,7 +35,7 @@ That draws a made-up photo and makes sixty shades of it. Open tmp/demo/out/conta
 | `--similar N` | Flag two variants that are less than N apart. The default is 2. |
 | `--layers` | Also write pictures of the three layers, and of the pixels that averages are taken from. |
 
-It exits with 0 when everything was written, even if shades are flagged, with 2 for a bad input, and with 3 if an output couldn't be saved.
+It exits with 0 when everything was written, even if shades are flagged, with 2 for a bad input, and with 3 if an output couldn't be saved or printed. If the report's reader stops early, as `head` does, it exits with 141, and the files are all there.
 
 On four cores with AVX-512, sixty shades of a 24-megapixel photo take about a second and 250 MB of memory if the mask covers a quarter of it, or 3 seconds and 630 MB if it covers all of it. Without AVX-512, allow up to twice as long.
 

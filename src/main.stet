@@ -257,7 +257,16 @@ fn run(options: Options) {
   results = Report(variants, Limits { tolerance: options.tolerance, similar: options.similar })
   io.save(options.output(sheet.file_name), sheet.page(results, cautions).text(), durable: false)
 
-  for line in results.lines() { Console.print(printf.replace_control_chars(line)) }
+  printed = results.lines().map(line => "{printf.replace_control_chars(line)}\n").join("")
+  io.write_stdout(printed) catch lost {
+    log_cautions(cautions)
+    fail lost
+  }
+
+  log_cautions(cautions)
+}
+
+fn log_cautions(cautions: [Text]) {
   for caution in cautions { Log.line("shades: {system.unquoted_line(caution)}") }
 }
 
@@ -267,6 +276,7 @@ fn main() -> u8 {
   run(options) catch failure {
     return match failure {
       BadInput(e) => io.report(2, "shades: {system.unquoted_line(e.message)}")
+      io.Error(e) if e.reason is :closed => 141  // as other commands do after `| head`
       io.Error(e) => io.report(3, "shades: the output is incomplete: {e}")
     }
   }
