@@ -33,11 +33,20 @@ test "a stream that's cut short is refused" {
   }
 }
 
-test "a changed byte is refused, or changes nothing" (place: u8, byte: u8) {
-  var stream = unhex(dynamic)
-  stream[place % stream.size] = byte
-  out = decompress(stream, squares().size) catch _ { return }
-  expect out == squares().bytes
+test "a changed byte is refused or changes nothing, unless the checksum can't tell" {
+  (stream, text) = (unhex(dynamic), squares())
+  var unnoticed = List<(Int, Int)>()
+  for place in 0..stream.size {
+    var changed = copy stream
+    for byte in 0..256 {
+      changed[place] = u8(byte)
+      out = decompress(changed, text.size) catch _ { continue }
+      if out != text.bytes { unnoticed.push((place, byte)) }
+    }
+  }
+
+  // These give other bytes with the same Adler-32. The C library accepts just these too.
+  expect unnoticed == [(47, 65), (48, 139), (51, 73), (66, 111), (117, 160), (139, 97)]
 }
 
 test "literals and matches with codes of every size are read" (seed: u16, matches: u8) {
