@@ -218,6 +218,9 @@ fn run(options: Options) {
     every shade in wanted { is_cleared(options, options.output(shade.file_name())) }
   }
 
+  // The pictures go in the folder that was checked.
+  claim before io.Folder.open_to_edit(path) { path == options.out.path() }
+
   claim never uses files except [
     files.read,
     io.make_folders,
