@@ -1,6 +1,8 @@
+import random
 import ./color { Pixel }
 import ./grid { Grid }
 import ./plain/pictures { Whole }
+import ./scene
 
 expect coverage(255, 255, 255, 255) == 255
 expect coverage(128, 128, 128, 255) == 128 and coverage(255, 255, 255, 128) == 128
@@ -46,4 +48,23 @@ test "a 16-bit pixel is only outside the mask if all of its alpha is 0" {
 
   product = Product(photo, Region { width: 3, rows: [Row.of([255, 255, 255])] })
   expect product.bounds == Bounds { left: 1, top: 0, right: 3, bottom: 1 }
+}
+
+// The scene's shading, with a camera's noise, and this share of its highlight.
+fn is_called_dull(body: Pixel, noise: F32, shine: F32) -> Bool {
+  var rng = random.new(1)
+  rows = List.filled_by(scene.side, y => List.filled_by(scene.side, x => {
+    color.Rgb.of(body)
+      .map(light => light * scene.shading(x) + shine * scene.highlight(x, y))
+      .map(light => light * (1.0 + noise * F32(2.0 * rng.float() - 1.0)))
+      .pixel()
+  }))
+
+  photo = Whole { pixels: Grid { width: scene.side, rows } }
+  product = Product(photo.picture(), scene.region_of(scene.swatch(body).coverage))
+  product.cautions().any(caution => caution.contains("no highlights"))
+}
+
+test "a camera's noise doesn't count as something to shine with" {
+  expect is_called_dull(scene.nude, 0.08, 0.0)
 }
