@@ -68,3 +68,11 @@ fn is_called_dull(body: Pixel, noise: F32, shine: F32) -> Bool {
 test "a camera's noise doesn't count as something to shine with" {
   expect is_called_dull(scene.nude, 0.08, 0.0)
 }
+
+type Percent = Int where 0 <= it <= 15
+
+test "however noisy a swatch is, it's cautioned just when it has no highlight" (noise: Percent) {
+  body = each(scene.red, scene.nude, scene.gray)
+  shine: F32 = each(0.0, 0.5, 1.0)
+  expect is_called_dull(body, F32(noise) / 100.0, shine) == (shine == 0.0)
+}
