@@ -24,7 +24,7 @@
 - Shades are compared by their measured colors, and not by their targets.
 - A variant keeps the photo's color profile, resolution and EXIF, but not its comments. A gray or indexed photo becomes RGB, and a gray one loses its profile.
 - A 16-bit photo stays 16-bit, but its swatch has 8 bits of precision.
-- A photo that isn't in sRGB, or has no highlights, is still recolored, with a caution on the sheet and on standard error. A color profile counts as sRGB only if its three primaries and their curves are sRGB's. With no profile, a gamma of 2.2 counts too.
+- A photo that isn't in sRGB, or whose highlights are missing or under a tenth of white, is still recolored, with a caution on the sheet and on standard error. A color profile counts as sRGB only if its three primaries and their curves are sRGB's. With no profile, a gamma of 2.2 counts too.
 - The list needs exactly one column each called name, color and finish, in any case, and each row needs a cell for every column. Blank rows are skipped.
 - A file is named by the shade's place in the list and the first 120 bytes of its name, with dashes for ASCII spaces and punctuation.
 - A run replaces its own files and leaves any others, even an earlier run's. It removes the old contact sheet first, and writes the new one last. A picture gets its name only once it's whole, and pictures are made up to ten at a time, so a run that fails may leave any of them unwritten.

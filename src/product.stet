@@ -218,6 +218,9 @@ spec fn is_transparent(form: Form, line: [u8], x: Int) -> Bool {
   form.has_alpha and line.get(at) == 0 and (not form.is_deep or line.get(at + 1) == 0)
 }
 
+// Noise alone makes fainter highlights than this, and no finish can brighten those to satin's.
+const min_peak: F32 = 0.1
+
 // What the user should know about this photo before trusting any of its variants.
 pub fn Product.cautions(self) -> List<Text> {
   var cautions = List<Text>()
@@ -225,8 +228,8 @@ pub fn Product.cautions(self) -> List<Text> {
     cautions.push("The photo isn't in sRGB, so no shade will show as its target. Convert it first.")
   }
 
-  if @layers.peak is none {
-    cautions.push("The swatch has no highlights, so satin and gloss have nothing to shine with.")
+  if (@layers.peak else 0.0) < min_peak {
+    cautions.push("The swatch has no highlights, or only faint ones, so gloss will look dull.")
   }
 
   cautions
