@@ -5,6 +5,10 @@
 - **Are two finishes of one color too similar?** They are flagged, since a small picture may not show the finish. The sheet says that the finish differs.
 - **What does "byte for byte" cover?** Each decoded pixel, with its alpha and all 16 bits if it has them, and not the compressed file. So pictures are PNG, in and out: JPEG can't keep this promise.
 - **Which color space?** Photos and targets are taken to be sRGB.
+- **Should a cut-out's partly transparent pixels count for less?** They count in full wherever the mask is white. So a nearly invisible haze under a loose mask can pull the visible swatch far off its target, with no flag. Averages could be weighted by alpha instead.
+- **What's behind a cut-out's soft edge?** Gray in the mask always means that the pixel's color is part backdrop. So using the photo's own alpha as the mask leaves a fringe of the old shade. Coverage could be divided by alpha instead.
+- **Should EXIF's rotation be followed?** It's kept, but the mask is laid on the pixels as they're stored, and the sheet shows those. So a mask that was drawn on a photo turned by 180° lands in the wrong place, with no caution. Such photos could be refused, or the mask turned.
+- **Should a folder hold just one run?** An earlier run's pictures stay beside the new ones. Two runs at once don't take turns, so one's sheet may describe the other's pictures. A run could lock its folder, and clear it.
 
 ## Rules that must always hold
 1. Everything outside my mask, including the packaging, stays byte for byte the same.
@@ -22,9 +26,9 @@
 - A target that could only be met by flattening the shading or dropping the finish, such as black in shimmer, is still written, and is flagged.
 - A finish scales the highlights by how bright the strong ones are, and never by more than 3 times. Highlights on less than 1/4096 of the swatch may be taken for dust.
 - Shades are compared by their measured colors, and not by their targets.
-- A variant keeps the photo's color profile, resolution and EXIF, but not its comments. A gray or indexed photo becomes RGB, and a gray one loses its profile.
+- A variant keeps the photo's color profile, resolution and EXIF, but not its comments. A gray or indexed photo becomes RGB, and a gray one loses its profile, with no caution.
 - A 16-bit photo stays 16-bit, but its swatch has 8 bits of precision.
 - A photo that isn't in sRGB, or whose highlights are missing or under a tenth of white, is still recolored, with a caution on the sheet and on standard error. A color profile counts as sRGB only if its three primaries and their curves are sRGB's. With no profile, a gamma of 2.2 counts too.
 - The list needs exactly one column each called name, color and finish, in any case, and each row needs a cell for every column. Blank rows are skipped.
 - A file is named by the shade's place in the list and the first 120 bytes of its name, with dashes for ASCII spaces and punctuation.
-- A run replaces its own files and leaves any others, even an earlier run's. It removes the old contact sheet first, and writes the new one last. A picture gets its name only once it's whole, and pictures are made up to ten at a time, so a run that fails may leave any of them unwritten.
+- A run replaces its own files and leaves any others, even an earlier run's. It removes the old contact sheet first, and writes the new one last. A picture gets its name only once it's whole, and pictures are made up to ten at a time, so a run that fails may leave any of them unwritten. A run that's killed leaves hidden files, which the next run of that list removes. Saves don't wait for the disk, so run it again after a power cut.

@@ -12,8 +12,8 @@ That draws a made-up photo and makes sixty shades of it. Open tmp/demo/out/conta
 
 ## Your own photo
 
-- **The photo** is a PNG in sRGB. Export a JPEG as PNG first. A well-lit shade of medium depth with some highlights works best. A very dark one gives grainy pale variants, and gloss can only brighten highlights that the photo has.
-- **The mask** is a PNG of the same size. It's white on the lipstick, black or transparent elsewhere, and gray on soft edges.
+- **The photo** is a PNG in sRGB. Export a JPEG as PNG first, with any rotation applied. A well-lit shade of medium depth with some highlights works best. A very dark one gives grainy pale variants, and gloss can only brighten highlights that the photo has.
+- **The mask** is a PNG of the same size. It's white on the lipstick, black or transparent elsewhere, and gray on soft edges. If the photo is a cut-out, keep the mask white on the lipstick's partly transparent edge.
 - **The shades** are a UTF-8 CSV file. Other columns are ignored.
 
       name,color,finish
@@ -62,15 +62,15 @@ The proofs begin with the decoded lines of the photo and the mask, and end with 
 
 | What holds | Claimed by | Where it stops, and tests take over |
 |-|-|-|
-| A mask pixel's coverage is its brightest channel times its alpha. A fully transparent pixel of the photo is outside the mask, and every other keeps the coverage that was drawn. | `masked_in`, `Mask.new`, `Product.new` | Decoding both files, and handing each line of the mask to `masked_in`. |
+| A mask pixel's coverage is its brightest channel times its alpha. A fully transparent pixel of the photo is outside the mask, and every other keeps the coverage that was drawn. | `masked_in`, `Mask.new`, `Product.new` | Decoding both files, handing each line of the mask to `masked_in`, and handing the results on to `Product.new` and `save_variants`. |
 | Two photos of one size and format that differ only outside the mask have the same swatch, and the layers are made from the swatch alone. | `outside_never_bleeds_in`, `Product.new` | That painting reads only the layers, and that the backdrop in a soft edge doesn't spread inward. |
 | Over the whole of a variant's picture, each byte outside the mask is the photo's. Each pixel inside has the color that was painted for it, and keeps its alpha. | `Product.paste`, `variant.make` | Which colors are painted. |
 | The template lets just the pasted pixels change. Its shared stretches and a variant's own have each byte of each line exactly once, in order, and together they're that whole picture, filtered as PNG's standard says. | The types `Product` and `Template`, `variant.make` | Compressing the stretches, and joining their chunks into a file with its header and checksums. |
 | A variant's average is the mean light of the pixels that it pasted, over the solid ones with no highlight. The sums are exact. | `variant.make`, `Tally.add`, `layers.separate` | Finding the highlights, and the table of each byte's light. |
-| Every shade of the list comes back from the batches once, in order. Its pigment is worked out from its own target and finish, and its picture, average and thumbnail are made from the same painted rows. | `variant.make`, `save_variants` | Lighting each row and painting it in that pigment, how close that comes to the target, and shrinking the thumbnail. |
-| A variant sends out its file's pieces with its own shade. A piece is written to the end of its shade's file, and that file gets the shade's name only after the writing has succeeded. | `Unfinished.write_band` and `finish`, `save_piece`, `save_picture` | The one-line callback in `save_batch` that joins these, and that no two shades' files have the same name. |
-| A shade has a warning exactly when its average isn't within tolerance, and one for each other shade that's too similar. Its row of the report has just those. Its card has them all, with its own preview and heading, and is marked as flagged exactly when there's one. The sheet that's saved has every card. | `Report.warnings` and `lines`, `sheet.card` and `page`, `run` | CIELAB and CIEDE2000, lining up and printing the rows, the summary's counts, and the markup within a preview or a heading. |
-| No output is saved or removed until its path has been found not to lead to an input. | `run` | That the pictures are saved in the folder that was checked. |
+| Every shade of the list comes back from the batches once, in order. Its pigment is worked out from its own target and finish, and its picture, average and thumbnail are made from the same painted rows. | `variant.make`, `save_variants` | How the pigment is worked out, lighting each row and painting it in that pigment, how close that comes to the target, and shrinking the thumbnail. |
+| A variant sends out its file's pieces with its own shade. A piece is written to the end of its shade's file, and that file gets the shade's name only after the writing has succeeded. | `Unfinished.write_band` and `finish`, `save_piece`, `save_picture` | That every piece is sent, in order, the one-line functions that join these (`pass_on`, `fill` and the callback in `save_batch`), and that no two shades' files have the same name. |
+| A shade has a warning exactly when its average isn't within tolerance, and one for each other shade that's too similar. Its row of the report has just those. Its card has them all, with its own preview and heading, and is marked as flagged exactly when there's one. The sheet that's saved has every card. | `Report.warnings` and `lines`, `sheet.card` and `page`, `run` | CIELAB and CIEDE2000, lining up and printing the rows, the summary's counts, and the markup within a preview, a heading or a warning. |
+| No output is saved or removed until its path has been found not to lead to an input. The only folder that's opened for the pictures is the one that was checked. | `run` | That no other code calls `save_picture`. |
 
 No variant is ever whole in memory, so the claims about its picture read a record that only proofs keep (src/history.stet).
 
@@ -80,7 +80,7 @@ Besides the last column above:
 
 - That the saved files keep the pixels outside the mask. The decoder is compared with a plain writer, and a script checks the demo's files, and a 24-megapixel one, with a reader of its own.
 - That the fast steps match the plain versions: inflating, the window filters, the layers, and each variant's pixels and thumbnail. The quick sRGB curve is tried on both sides of every boundary between two bytes.
-- That variants look real. The tests use drawn swatches whose layers are known, and no photo from a camera.
+- That variants look real. The tests use drawn swatches whose layers are known, some with noise and glare, and no photo from a camera.
 - Reading the list of shades, the cautions, and the pictures of `--layers`.
 
 ## What's checked as it runs
