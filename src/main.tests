@@ -305,3 +305,62 @@ test "a variant keeps the photo's profile, resolution and EXIF, but not its comm
     expect saved.appearance == tagged.appearance[..7]
   })
 }
+
+const two_shades = "rose,#8E4045,matte\nnude,#D3A088,satin\n"
+const red = color.opaque(0xad, 0x24, 0x30)
+const rose = color.opaque(0x8e, 0x40, 0x45)
+const nude = color.opaque(0xd3, 0xa0, 0x88)
+const white = color.opaque(255, 255, 255)
+
+const both_met = """
+  01 rose  matte  #8E4045 -> #8E4045  ΔE 0.00
+  02 nude  satin  #D3A088 -> #D3A088  ΔE 0.00
+  2 shades: 0 off target, 0 too similar to another
+
+  """
+
+// A picture of 60 by 20, in which each column has one color.
+fn columns(pixel: pure fn(Int) -> Pixel) -> Whole {
+  Whole { pixels: grid.filled_by(60, 20, (x, _) => pixel(x)), has_alpha: true }
+}
+
+fn run_on(picture: Whole, drawn_mask: Whole) -> CommandResult {
+  write_file("photo.png", picture.encode())
+  write_file("mask.png", drawn_mask.encode())
+  run_command(usual)
+}
+
+test "haze around a cut-out doesn't move the lipstick off its target" with scenarios {
+  haze = color.with_alpha(each(color.opaque(0xf0, 0xeb, 0xe6), 0), each(1, 20, 128, 249))
+  var hazy = columns(x => if x < 20 { red } else { haze })
+  if each(false, true) { hazy.low_bytes = hazy.pixels }
+
+  with_inputs(two_shades, () => {
+    ended = run_on(hazy, columns(_ => white))
+    for (path, target) in [("out/01-rose.png", rose), ("out/02-nude.png", nude)] {
+      expect saved_pixels(path)
+        == hazy.pixels.map(pixel => color.with_alpha(target, u8(pixel >> 24)))
+    }
+
+    expect ended.exit_code == 0 and ended.stdout == both_met
+  })
+}
+
+test "a photo that's too transparent is refused, and an earlier run's files stay" with scenarios {
+  with_inputs(two_shades, () => {
+    expect run_on(columns(_ => color.with_alpha(red, 250)), columns(_ => white)).stdout == both_met
+    expect saved_pixels("out/01-rose.png") == columns(_ => color.with_alpha(rose, 250)).pixels
+    expect saved_pixels("out/02-nude.png") == columns(_ => color.with_alpha(nude, 250)).pixels
+
+    paths: List<Text> = ["out/01-rose.png", "out/02-nude.png", "out/contact-sheet.html"]
+    earlier = paths.map(path => read_file_bytes(path))
+    for alpha in [249, 1, 0] {
+      expect run_on(columns(_ => color.with_alpha(red, u8(alpha))), columns(_ => white))
+        == refused(too_transparent)
+      expect paths.map(path => read_file_bytes(path)) == earlier
+    }
+  })
+}
+
+const too_transparent =
+  "mask.png: the photo is too transparent wherever this is white, so there's nothing to recolor"
