@@ -69,7 +69,7 @@ pub fn separate(take swatch: Swatch) -> Layers {
     result.measured.get(y) is some(marks)
       and marks.size == row.coverage.size
       and every at, is_measured in marks {
-        is_measured == (row.coverage[at] >= 250 and result.highlights.get(y)?.get(at) == 0.0)
+        is_measured == (swatch.is_solid_at(y, at) and result.highlights.get(y)?.get(at) == 0.0)
       }
   }
 

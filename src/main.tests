@@ -1,5 +1,6 @@
 // These tests run the real main on a simulated machine.
 import codec
+import random
 import server/scenarios { CommandResult, read_file_bytes, run_command, write_file }
 import ./color { Pixel }
 import ./finish { Finish }
@@ -364,3 +365,79 @@ test "a photo that's too transparent is refused, and an earlier run's files stay
 
 const too_transparent =
   "mask.png: the photo is too transparent wherever this is white, so there's nothing to recolor"
+
+// A coverage or an alpha, which is often at one of the limits.
+fn any_level(edit rng: random.Rng) -> u8 {
+  u8([0, 1, 249, 250, 255, 255, rng.below(256), rng.below(256)][rng.below(8)])
+}
+
+data Dot { coverage: u8, alpha: u8, other_color: Pixel }
+
+// A mask and an alpha for the scene that have nothing to do with each other.
+fn dots(seed: u16) -> Grid<Dot> {
+  var rng = random.new(seed)
+  rows = List.filled_by(scene.side, _ => List.filled_by(scene.side, _ => Dot {
+    coverage: any_level(edit rng),
+    alpha: any_level(edit rng),
+    other_color: u32.wrap(rng.next()),
+  }))
+
+  Grid { width: scene.side, rows }
+}
+
+data Outcome { ended: CommandResult, pixels: Grid<Pixel> }
+
+// Recolors the scene, after giving the dots that `is_changed` picks their other color.
+fn outcome(all: Grid<Dot>, is_deep: Bool, is_changed: pure fn(Dot) -> Bool) -> Outcome {
+  pixels = scene.swatch(scene.red).pixels.zip(all, (pixel, dot) => {
+    color.with_alpha(if is_changed(dot) { dot.other_color } else { pixel }, dot.alpha)
+  })
+
+  ended = run_on(
+    Whole { pixels, has_alpha: true, low_bytes: if is_deep { pixels.map(p => ~p) } else { none } },
+    Whole { pixels: all.map(dot => color.opaque(dot.coverage, dot.coverage, dot.coverage)) },
+  )
+
+  expect ended.exit_code == 0
+  Outcome { ended, pixels: saved_pixels("out/01-a.png") }
+}
+
+test "a partly transparent pixel's color changes no other pixel, average or flag" (
+  finish: Finish,
+  target: u32,
+  seed: u16,
+  is_deep: Bool,
+) with scenarios {
+  all = dots(seed)
+  with_inputs("a,{color.hex(target)},{finish.name}\n", () => {
+    first = outcome(all, is_deep, _ => false)
+    second = outcome(all, is_deep, dot => dot.alpha < 250)
+    expect first.ended == second.ended
+    for y, row in all.rows {
+      for x, dot in row {
+        expect second.pixels.at(x, y) >> 24 == dot.alpha
+        if dot.alpha >= 250 { expect first.pixels.at(x, y) == second.pixels.at(x, y) }
+      }
+    }
+  })
+}
+
+test "a run is refused just when no pixel is solid" with scenarios {
+  levels: [u8; 4] = [0, 249, 250, 255]
+  (covered, alpha) = (each(levels), each(levels))
+  with_inputs(two_shades, () => {
+    // The other columns are opaque, but the mask is only gray there.
+    ended = run_on(
+      columns(x => color.with_alpha(red, if x == 7 { alpha } else { 255 })),
+      columns(x => color.with_alpha(white, if x == 7 { covered } else { 249 })),
+    )
+
+    if covered < 250 {
+      expect ended == refused("mask.png: no part of it is white, so there's nothing to recolor")
+    } else if alpha < 250 {
+      expect ended == refused(too_transparent)
+    } else {
+      expect ended.stdout == both_met
+    }
+  })
+}

@@ -111,6 +111,12 @@ spec fn encloses(bounds: Bounds, rows: [Row], count: Int) -> Bool {
 // The masked pixels, in the smallest rectangle that holds them.
 pub data Swatch { region: Region, pixels: Packed<Pixel> }
 
+// Whether the mask's coverage and the photo's alpha are both at least 250 at this place in row `y`.
+pub spec fn Swatch.is_solid_at(self, y: Int, at: Int) -> Bool {
+  (@region.rows.get(y)?.coverage.get(at) else 0) >= 250
+    and (@pixels.get(y)?.get(at) else 0) >> 24 >= 250
+}
+
 pub fn Mask.cut(take self, photo: Picture) -> Swatch {
   claim result.region == @region and result.pixels.size == @region.rows.size
   claim every y, row in @region.rows {
