@@ -28,6 +28,8 @@ pub inline fn with_alpha(pixel: Pixel, alpha: u8) -> Pixel {
   (pixel & color_bits) | (u32(alpha) << 24)
 }
 
+pub inline fn alpha_of(pixel: Pixel) -> u8 { u8(pixel >> 24) }
+
 pub fn hex(pixel: Pixel) -> Text { "#{(pixel.swap_bytes() >> 8).hex(6).upper_ascii()}" }
 
 // sRGB's curve is a straight line below this much light.

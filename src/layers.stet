@@ -44,7 +44,7 @@ pub data Layers {
   highlights: Plane,  // reflected white light, which is exactly 0 away from highlights
   sheen: Plane,       // the highlights as a rough surface would scatter them
   peak: F32?,         // how bright the strong highlights are, if there are any
-  // the pixels that count toward an average: all lipstick, with no highlight
+  // the pixels that count toward an average: solid, with no highlight
   measured: Packed<Bool>,
   sample: List<Spot>,       // some of those, and at least one
   edges: List<List<Edge>>,  // for each row
@@ -58,9 +58,8 @@ pub data Edge { at: Size, shares: [F32; edge_size], backdrop: [[F32; edge_size];
 
 data SoftPixel { at: Size, pixel: Pixel }
 
-// Only solid pixels are read. Those on a soft edge are part backdrop, and get their layers from the
-// solid ones nearby. Each plane is dropped as soon as it can be, since they take most of the
-// memory.
+// Only solid pixels are read, and there has to be one. The others get their layers from the solid
+// ones nearby. Each plane is dropped as soon as it can be, since they take most of the memory.
 pub fn separate(take swatch: Swatch) -> Layers {
   claim result.region == swatch.region
 
@@ -73,8 +72,8 @@ pub fn separate(take swatch: Swatch) -> Layers {
       }
   }
 
+  solid = swatch.region.map_rows(y => swatch.solid_in(y))
   Swatch { region: area, pixels } = take swatch
-  solid = area.map_rows(y => solid_in(area.rows[y].coverage))
   counts = area.map_rows(y => count_of(solid[y]))
   spots = sample_of_solid(area, solid, counts, counts.sum().ceil_div(sample_size))
   body = median_color(spots.map(spot => Rgb.of(pixels[spot.y][spot.at])))
@@ -120,8 +119,6 @@ pub fn separate(take swatch: Swatch) -> Layers {
   }
 }
 
-simd fn solid_in(coverage: [u8]) -> List<Bool> { coverage.map(mask.is_solid) }
-
 simd fn clear_in(solid: [Bool], highlights: [F32]) -> List<Bool> {
   require highlights.size == solid.size
 
@@ -130,7 +127,7 @@ simd fn clear_in(solid: [Bool], highlights: [F32]) -> List<Bool> {
 
 simd fn soft_pixels(coverage: [u8], pixels: [Pixel]) -> List<SoftPixel> {
   var soft = List<SoftPixel>(), at = 0
-  while coverage[at..].find_where(c => (c > 0) & (not mask.is_solid(c))) is some(skipped) {
+  while coverage[at..].find_where(c => (c > 0) & (not mask.is_white(c))) is some(skipped) {
     at += skipped
     soft.push(SoftPixel { at, pixel: pixels[at] })
     at += 1

@@ -46,7 +46,7 @@ test "the backdrop in a soft edge reaches no layer" {
 
 test "a flat swatch has flat layers and no highlights" (pixel: u32) {
   layers = unpacked(plain.Swatch {
-    pixels: grid.filled_by(3, 2, (_, _) => pixel),
+    pixels: grid.filled_by(3, 2, (_, _) => pixel | color.alpha_bits),
     coverage: grid.filled_by(3, 2, (_, _) => u8(255)),
   })
 
@@ -58,7 +58,7 @@ test "a sample doesn't line up with stripes" {
   area = scene.region_of(grid.filled_by(80, 100, (_, _) => u8(255)))
   spots = sample_of_solid(
     area,
-    area.rows.map(row => solid_in(row.coverage)),
+    area.rows.map(row => row.coverage.map(mask.is_white)),
     List<Size>.filled(100, 80),
     8,
   )
@@ -96,12 +96,13 @@ fn masked(plane: grid.Plane, whole: plain.Swatch) -> grid.Plane {
 type Side = Int where 1 <= it <= 45
 
 test "the layers are exactly the plain version's" (width: Side, height: Side, seed: u16) {
-  expect matches_plain(scene.blotted(width, height, seed))
+  whole = scene.blotted(width, height, seed)
+  expect matches_plain(whole) and matches_plain(scene.cut_out(whole))
 }
 
 test "they're the same for a swatch that has several bands, and is sampled" {
   set_time_limit(120s)
   whole = scene.blotted(300, 290, 3)
-  expect whole.coverage.rows.sum(row => row.count(mask.is_solid)) > sample_size
+  expect whole.coverage.rows.sum(row => row.count(mask.is_white)) > sample_size
   expect matches_plain(whole)
 }

@@ -4,13 +4,19 @@ import ./color { Levels, Pixel }
 import ./png/picture { Form, Picture }
 import ./region { Packed, Region, Row, Span }
 
-// A pixel with this much coverage is all lipstick. It's a little under 255, since masks from
-// editors often are. A pixel with less is on a soft edge, and holds some of the backdrop's color.
-const solid_coverage = 250
+// This much coverage or alpha is as good as all of it. It's a little under 255, since masks and
+// cut-outs from editors often are.
+const nearly_full = 250
 
-pub inline fn is_solid(coverage: u8) -> Bool { coverage >= solid_coverage }
+// Where the mask is less than white, a pixel is on a soft edge.
+pub inline fn is_white(coverage: u8) -> Bool { coverage >= nearly_full }
 
-pub type NothingSolid {}
+// Only a solid pixel's color can be taken for the lipstick's. Any other may be backdrop, or haze.
+pub inline fn is_solid(coverage: u8, pixel: Pixel) -> Bool {
+  is_white(coverage) & (color.alpha_of(pixel) >= nearly_full)
+}
+
+pub type NothingWhite {}
 
 // `right` and `bottom` are just past the last column and row.
 pub data Bounds { left: Size, top: Size, right: Size, bottom: Size }
@@ -59,7 +65,7 @@ pub fn Mask.new(take rows: List<Row>) -> Mask {
     }
   }
 
-  if not rows.any(row => has_solid(row.coverage)) { fail NothingSolid {} }
+  if not rows.any(row => has_white(row.coverage)) { fail NothingWhite {} }
 
   spec drawn = rows
   bounds = bounds_of(rows)
@@ -74,7 +80,7 @@ pub fn Mask.new(take rows: List<Row>) -> Mask {
   Mask { region: Region { width: bounds.right - bounds.left, rows }, bounds }
 }
 
-simd fn has_solid(coverage: [u8]) -> Bool { coverage.any(c => is_solid(c)) }
+pub simd fn has_white(coverage: [u8]) -> Bool { coverage.any(c => is_white(c)) }
 
 fn bounds_of(rows: [Row]) -> Bounds {
   claim encloses(result, rows, rows.size)
@@ -115,6 +121,17 @@ pub data Swatch { region: Region, pixels: Packed<Pixel> }
 pub spec fn Swatch.is_solid_at(self, y: Int, at: Int) -> Bool {
   (@region.rows.get(y)?.coverage.get(at) else 0) >= 250
     and (@pixels.get(y)?.get(at) else 0) >> 24 >= 250
+}
+
+// Whether each pixel of row `y` is solid, packed.
+pub simd fn Swatch.solid_in(self, y: Size) -> List<Bool> {
+  coverage = @region.rows[y].coverage[..]
+  pixels = @pixels[y][..coverage.size]
+  List.filled_by(coverage.size, at => is_solid(coverage[at], pixels[at]))
+}
+
+pub fn Swatch.has_solid(self) -> Bool {
+  any y in 0..@region.height() { @solid_in(y).has(true) }
 }
 
 pub fn Mask.cut(take self, photo: Picture) -> Swatch {

@@ -64,5 +64,5 @@ test "a swatch is the mask's rectangle, without what's outside the mask" {
     == [[255, 0], [9, 255]]
 }
 
-expect Mask([Row.of([0, 249])]) fails NothingSolid {}
+expect Mask([Row.of([0, 249])]) fails NothingWhite {}
 expect Mask([Row.of([0, 250])]) succeeds

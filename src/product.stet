@@ -25,6 +25,9 @@ pub spec fn Product.mask(self) -> Mask { Mask { region: @layers.region, bounds: 
 
 pub data BadMask { reason: Text }
 
+const too_transparent =
+  "the photo is too transparent wherever this is white, so there's nothing to recolor"
+
 // `drawn_mask` is as wide as the mask's file, and has the `masked_in` each of its lines.
 pub fn Product.new(take photo: Picture, take drawn_mask: Region) -> Product {
   claim if succeeds { is_visible_part(result.mask(), drawn_mask, photo) }
@@ -42,6 +45,8 @@ pub fn Product.new(take photo: Picture, take drawn_mask: Region) -> Product {
   is_srgb = profile.is_srgb(photo.appearance)
   bounds = area.bounds
   swatch = area.cut(photo)
+  if not swatch.has_solid() { fail BadMask { reason: too_transparent } }
+
   (shared, plan) = prepare(photo, bounds, swatch.region)
   Product { template: shared, thumbnail: plan, bounds, layers: layers.separate(swatch), is_srgb }
 }
@@ -75,6 +80,10 @@ fn visible_mask(photo: Picture, take drawn: Region) -> Mask {
     }
   }
 
+  if not drawn.rows.any(row => mask.has_white(row.coverage)) {
+    fail BadMask { reason: "no part of it is white, so there's nothing to recolor" }
+  }
+
   var rows = take drawn.rows
   spec drawn_rows = rows
   if photo.form.has_alpha {
@@ -90,9 +99,7 @@ fn visible_mask(photo: Picture, take drawn: Region) -> Mask {
     })
   }
 
-  Mask(rows) catch _ {
-    fail BadMask { reason: "no part of it is white, so there's nothing to recolor" }
-  }
+  Mask(rows) catch _ { fail BadMask { reason: too_transparent } }
 }
 
 // This is the last use of the photo, so its memory is free for the layers.
@@ -174,8 +181,7 @@ inline fn coverage(red: u8, green: u8, blue: u8, alpha: u8) -> u8 {
   if alpha == 255 { brightness } else { u8(u16(brightness) * u16(alpha) / 255) }
 }
 
-// A transparent pixel of the photo is outside too, or its hidden color would count toward the
-// average.
+// A fully transparent pixel of the photo is outside too.
 fn visible_part(row: Row, form: Form, line: [u8]) -> Row {
   require form.has_alpha
 

@@ -21,13 +21,18 @@ test "a mask of any form gives its brightest channel times its alpha" {
 }
 
 test "a transparent pixel of the photo is outside the mask" {
-  photo = Whole { pixels: Grid { width: 2, rows: [[0x00ff_ffff, 0x0104_0506]] }, has_alpha: true }
-  expect Product(photo.picture(), Region { width: 2, rows: [Row.of([255, 255])] }).bounds.left == 1
+  photo = Whole {
+    pixels: Grid { width: 3, rows: [[0x00ff_ffff, 0x0104_0506, scene.red]] },
+    has_alpha: true,
+  }
+
+  expect Product(photo.picture(), Region { width: 3, rows: [Row.of([255, 255, 255])] }).bounds.left
+    == 1
 }
 
 test "a 16-bit photo keeps its low bytes outside the mask, and its alpha inside" {
   photo = Whole {
-    pixels: Grid { width: 2, rows: [[0x8001_0203, 0x9004_0506]] },
+    pixels: Grid { width: 2, rows: [[0x8001_0203, 0xfa04_0506]] },
     low_bytes: Grid { width: 2, rows: [[0x1112_1314, 0x2122_2324]] },
     has_alpha: true,
   }.picture()
@@ -36,12 +41,12 @@ test "a 16-bit photo keeps its low bytes outside the mask, and its alpha inside"
   var line = copy photo.lines.line(0)
   product.paste(0, pictures.levels_of([0xffaa_bbcc]), photo.form, edit line)
   expect line[..8] == photo.lines.line(0)[..8]
-  expect line[8..] == [0xcc, 0xcc, 0xbb, 0xbb, 0xaa, 0xaa, 0x90, 0x21]
+  expect line[8..] == [0xcc, 0xcc, 0xbb, 0xbb, 0xaa, 0xaa, 0xfa, 0x21]
 }
 
 test "a 16-bit pixel is only outside the mask if all of its alpha is 0" {
   photo = Whole {
-    pixels: Grid { width: 3, rows: [[0x0004_0506, 0x0004_0506, 0x0104_0506]] },
+    pixels: Grid { width: 3, rows: [[0x0004_0506, 0x0004_0506, 0xff04_0506]] },
     low_bytes: Grid { width: 3, rows: [[0, 0x0100_0000, 0]] },
     has_alpha: true,
   }.picture()

@@ -80,3 +80,13 @@ pub fn blotted(width: Size, height: Size, seed: Int) -> Swatch {
 
   Swatch { pixels: Grid { width, rows: pixels }, coverage: Grid { width, rows: coverage } }
 }
+
+// Makes some of its pixels partly transparent. Its first stays opaque.
+pub fn cut_out(whole: Swatch) -> Swatch {
+  alphas: [u8; 7] = [255, 155, 250, 55, 249, 255, 1]
+  pixels = grid.filled_by(whole.pixels.width, whole.pixels.height(), (x, y) => {
+    color.with_alpha(whole.pixels.at(x, y), alphas[(x + 2 * y) % 7])
+  })
+
+  Swatch { ..whole, pixels }
+}

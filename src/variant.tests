@@ -111,7 +111,9 @@ fn expect_plain_variant(
   is_deep: Bool,
 ) {
   // The photo has a border around the swatch.
-  swatch = scene.blotted(width, height, seed)
+  var swatch = scene.blotted(width, height, seed)
+  if has_alpha { swatch = scene.cut_out(swatch) }
+
   bounds = Bounds { left: 3, top: 2, right: 3 + width, bottom: 2 + height }
   coverage = grid.filled_by(
     width + 4,
@@ -119,8 +121,9 @@ fn expect_plain_variant(
     (x, y) => swatch.coverage.rows.get(y - 2)?.get(x - 3) else 0,
   )
   pixels = grid.filled_by(width + 4, height + 4, (x, y) => {
-    pixel = swatch.pixels.rows.get(y - 2)?.get(x - 3) else color.opaque(u8(x), u8(y), 9)
-    if has_alpha { color.with_alpha(pixel, u8(255 - x % 3 * 100)) } else { pixel }
+    alpha = u8(if has_alpha { 255 - x % 3 * 100 } else { 255 })
+    swatch.pixels.rows.get(y - 2)?.get(x - 3)
+      else color.with_alpha(color.opaque(u8(x), u8(y), 9), alpha)
   })
 
   photo = Whole {

@@ -3,7 +3,6 @@ import random
 import /src/color { Pixel, Rgb }
 import ./fill
 import /src/grid { Grid, Plane }
-import /src/mask
 import ./window { Window }
 
 // Estimates are made from about this many pixels, which puts a mean within a fraction of a percent.
@@ -35,21 +34,27 @@ pub data Layers {
   sample: List<Spot>,  // some of the pixels for which `is_measured` holds, and at least one
 }
 
-// Whether a pixel counts toward a variant's average color: it's all lipstick, with no highlight.
-pub inline fn is_measured(coverage: u8, highlight: F32) -> Bool {
-  mask.is_solid(coverage) & (highlight == 0.0)
+pub fn Swatch.is_solid(self, x: Int, y: Int) -> Bool {
+  @coverage.at(x, y) >= 250 and @pixels.at(x, y) >> 24 >= 250
 }
 
-// Only solid pixels are read. Those on a soft edge are part backdrop, and get their layers from the
-// solid ones nearby.
+// Whether a pixel counts toward a variant's average color.
+pub fn Layers.is_measured(self, x: Int, y: Int) -> Bool {
+  @swatch.is_solid(x, y) and @highlights.at(x, y) == 0.0
+}
+
+// Only solid pixels are read. The others get their layers from the solid ones nearby.
 pub fn separate(take swatch: Swatch) -> Layers {
-  area = swatch.coverage.rows.sum(row => row.count(mask.is_solid))
-  spots = sample_of_solid(swatch.coverage, area.ceil_div(sample_size))
+  solid = grid.filled_by(swatch.pixels.width, swatch.pixels.height(), (x, y) => {
+    F32(if swatch.is_solid(x, y) { 1 } else { 0 })
+  })
+
+  area = solid.rows.sum(row => row.count(weight => weight == 1.0))
+  spots = sample_of_solid(swatch, area.ceil_div(sample_size))
   body = median_color(spots.map(spot => Rgb.of(swatch.pixels.at(spot.x, spot.y))))
 
   // Windows grow with the swatch, so that a photo separates alike at any resolution.
   span = area.isqrt()
-  solid = swatch.coverage.map(coverage => F32(if mask.is_solid(coverage) { 1 } else { 0 }))
   broad_radius = max(span / 30, 2)
   broad = Window(broad_radius, solid)
 
@@ -82,11 +87,11 @@ pub fn separate(take swatch: Swatch) -> Layers {
 }
 
 // Takes about one solid pixel in `stride`. The gaps vary, or they could line up with a pattern.
-fn sample_of_solid(coverage: Grid<u8>, stride: Int) -> List<Spot> {
+fn sample_of_solid(swatch: Swatch, stride: Int) -> List<Spot> {
   var spots = List<Spot>(), rng = random.new(0), to_skip = 0
-  for y, row in coverage.rows {
-    for x, covered in row {
-      if not mask.is_solid(covered) { continue }
+  for y in 0..swatch.pixels.height() {
+    for x in 0..swatch.pixels.width {
+      if not swatch.is_solid(x, y) { continue }
       if to_skip == 0 {
         spots.push(Spot { x, y })
         to_skip = rng.below(2 * stride - 1)

@@ -3,7 +3,6 @@ import /src/color { Pixel, Rgb }
 import /src/finish { Finish }
 import /src/grid { Grid }
 import ./layers { Layers }
-import /src/mask
 
 // Brightening faint highlights by more than this would turn noise into gloss.
 const max_highlight_gain: F32 = 3.0
@@ -78,7 +77,7 @@ pub fn Surface.paint(self, pigment: Rgb) -> Grid<Pixel> {
   coverage = @layers.swatch.coverage
   grid.filled_by(coverage.width, coverage.height(), (x, y) => {
     if coverage.at(x, y) == 0 { return 0 }
-    if not mask.is_solid(coverage.at(x, y)) { return @paint_edge(x, y, pigment) }
+    if coverage.at(x, y) < 250 { return @paint_edge(x, y, pigment) }
     lighting = @lighting(x, y)
     pigment.map(channel => lighting.on(channel)).pixel()
   })

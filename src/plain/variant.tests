@@ -3,7 +3,7 @@ import math
 import /src/color { Pixel, Rgb }
 import /src/finish { Finish }
 import /src/grid { Grid }
-import ./layers { Layers, is_measured }
+import ./layers { Layers }
 import ./rebuild { Lighting, Surface }
 
 // A pigment may be a little brighter than white, to make up for its lit side clipping. Much more
@@ -41,10 +41,8 @@ fn pigment_for(wanted: F32, sample: [Lighting]) -> F32 {
 fn average_color(layers: Layers, pixels: Grid<Pixel>) -> Rgb {
   var red = 0.0, green = 0.0, blue = 0.0, count = 0
   for y, row in pixels.rows {
-    coverage = layers.swatch.coverage.rows[y]
-    highlights = layers.highlights.rows[y]
     for x in 0..row.size {
-      if not is_measured(coverage[x], highlights[x]) { continue }
+      if not layers.is_measured(x, y) { continue }
       light = Rgb.of(row[x])
       red += F64(light.red)
       green += F64(light.green)
