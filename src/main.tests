@@ -366,6 +366,21 @@ test "a photo that's too transparent is refused, and an earlier run's files stay
 const too_transparent =
   "mask.png: the photo is too transparent wherever this is white, so there's nothing to recolor"
 
+test "a cut-out's own alpha as the mask leaves no fringe of the old shade" with scenarios {
+  alphas = List.filled(20, u8(255)) + [192, 128, 64] + List.filled(37, u8(0))
+  cut_out = columns(x => color.with_alpha(red, alphas[x]))
+  with_inputs(two_shades, () => {
+    for levels in [alphas, List.filled(60, u8(255))] {
+      ended = run_on(cut_out, columns(x => color.opaque(levels[x], levels[x], levels[x])))
+      expect ended.exit_code == 0 and ended.stdout == both_met
+      for (path, target) in [("out/02-nude.png", nude), ("out/01-rose.png", rose)] {
+        expect saved_pixels(path)
+          == columns(x => color.with_alpha(if x < 23 { target } else { red }, alphas[x])).pixels
+      }
+    }
+  })
+}
+
 // A coverage or an alpha, which is often at one of the limits.
 fn any_level(edit rng: random.Rng) -> u8 {
   u8([0, 1, 249, 250, 255, 255, rng.below(256), rng.below(256)][rng.below(8)])
