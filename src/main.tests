@@ -437,6 +437,35 @@ test "a partly transparent pixel's color changes no other pixel, average or flag
   })
 }
 
+test "none of a pixel's old color is left where the mask covers as much as its alpha" (
+  finish: Finish,
+  target: u32,
+  seed: u16,
+  is_deep: Bool,
+) with scenarios {
+  all = dots(seed)
+  with_inputs("a,{color.hex(target)},{finish.name}\n", () => {
+    // A deep photo's low bytes keep every pixel here from being fully transparent.
+    changed = outcome(all, is_deep, dot => {
+      (dot.alpha > 0 or is_deep) and dot.alpha < 250 and dot.coverage >= max(dot.alpha, 1)
+    })
+
+    expect changed == outcome(all, is_deep, _ => false)
+  })
+}
+
+test "any cut-out's own alpha gives the picture and report that a white mask does" (
+  finish: Finish,
+  target: u32,
+  seed: u16,
+) with scenarios {
+  all = dots(seed)
+  with_inputs("a,{color.hex(target)},{finish.name}\n", () => {
+    expect outcome(all.map(dot => Dot { ..dot, coverage: dot.alpha }), false, _ => false)
+      == outcome(all.map(dot => Dot { ..dot, coverage: 255 }), false, _ => false)
+  })
+}
+
 test "a run is refused just when no pixel is solid" with scenarios {
   levels: [u8; 4] = [0, 249, 250, 255]
   (covered, alpha) = (each(levels), each(levels))

@@ -46,6 +46,30 @@ test "a soft edge keeps its backdrop, with no fringe of the old color" {
   expect worst_difference(recolored, real, scene.side - 1) < 5.0
 }
 
+type Gray = u8 where 1 <= it < 250
+type Alpha = u8 where it >= 1
+
+test "a soft edge of any alpha looks like a photo of the new shade on its backdrop" (
+  coverage: Gray,
+  alpha: Alpha,
+  backdrop: u32,
+) {
+  share = min(F32(coverage) / F32(alpha), 1.0)
+  [before, real] = [scene.red, teal].map(body => {
+    Rgb.of(body).zip(Rgb.of(backdrop), (front, back) => share * front + (1.0 - share) * back)
+  }) else panic("there are two")
+
+  swatch = Swatch {
+    pixels: Grid { width: 2, rows: [[scene.red, color.with_alpha(before.pixel(), alpha)]] },
+    coverage: Grid { width: 2, rows: [[255, coverage]] },
+  }
+
+  // Rounding to a byte, once in each picture, can move the light by up to 0.009.
+  for channel, light in Rgb.of(painted(swatch, :original, teal).at(1, 0)).channels() {
+    expect light.is_near(real.channels()[channel], 0.01)
+  }
+}
+
 test "highlights grow from matte to gloss, and stay the color of the light" {
   finishes: List<Finish> = [:matte, :velvet, :satin, :gloss]
   whites = finishes.map(finish => Rgb.of(painted(scene.swatch(scene.red), finish, 0).at(20, 10)))
