@@ -5,7 +5,6 @@
 - **Are two finishes of one color too similar?** They are flagged, since a small picture may not show the finish. The sheet says that the finish differs.
 - **What does "byte for byte" cover?** Each decoded pixel, with its alpha and all 16 bits if it has them, and not the compressed file. So pictures are PNG, in and out: JPEG can't keep this promise.
 - **Which color space?** Photos and targets are taken to be sRGB.
-- **What's behind a cut-out's soft edge?** Gray in the mask always means that the pixel's color is part backdrop. So using the photo's own alpha as the mask leaves a fringe of the old shade. Coverage could be divided by alpha instead.
 - **Should EXIF's rotation be followed?** It's kept, but the mask is laid on the pixels as they're stored, and the sheet shows those. So a mask that was drawn on a photo turned by 180° lands in the wrong place, with no caution. Such photos could be refused, or the mask turned.
 - **Should a folder hold just one run?** An earlier run's pictures stay beside the new ones. Two runs at once don't take turns, so one's sheet may describe the other's pictures. A run could lock its folder, and clear it.
 
@@ -17,13 +16,14 @@
 5. A variant still looks real: it keeps the photo's shading and texture, and its highlights stay the color of the light.
 6. My photo, mask and list of shades are never overwritten.
 7. The color of a partly transparent pixel, with alpha under 250, never changes a solid pixel of any variant, an average or a flag.
+8. Where my mask covers as much as the photo's alpha, none of the old shade is left.
 
 ## Other rules
 - A mask pixel's coverage is its brightest channel times its alpha, from 0 to 255 and rounded down. A 16-bit mask is read by its high bytes. Only 0 is outside, and 250 to 255 is white.
 - A pixel is solid if the mask is white there and the photo's alpha is at least 250, by its high byte if it has 16 bits. Any other masked pixel counts toward no filter or average, and is recolored with the lighting of the solid ones nearby.
 - With no solid pixel, the run is refused before anything is written or removed. The message names the mask, and says whether it has no white or the photo is too transparent there.
 - A fully transparent pixel of the photo is outside the mask. In a 16-bit photo, that takes all 16 bits of its alpha being 0. Recoloring never changes alpha.
-- A pixel on a soft edge keeps its own share of the backdrop.
+- A solid pixel is all lipstick. In any other, the lipstick's share is the mask's coverage divided by the photo's alpha, and at most the whole. The rest is backdrop, which it keeps. A 16-bit alpha goes by its high byte here too, and if that's 0, the pixel is all lipstick.
 - The average is taken in linear light, over the solid pixels where the photo has no highlight. They're the same pixels for every shade, so sheen and shimmer's flecks count.
 - A target that could only be met by flattening the shading or dropping the finish, such as black in shimmer, is still written, and is flagged.
 - A finish scales the highlights by how bright the strong ones are, and never by more than 3 times. Highlights on less than 1/4096 of the swatch may be taken for dust.

@@ -125,11 +125,13 @@ simd fn clear_in(solid: [Bool], highlights: [F32]) -> List<Bool> {
   List.filled_by(solid.size, i => solid[i] & (highlights[i] == 0.0))
 }
 
+// The pixels that are part backdrop. What's transparent in a pixel isn't backdrop, so it's all
+// lipstick if the mask covers as much as its alpha.
 simd fn soft_pixels(coverage: [u8], pixels: [Pixel]) -> List<SoftPixel> {
   var soft = List<SoftPixel>(), at = 0
   while coverage[at..].find_where(c => (c > 0) & (not mask.is_white(c))) is some(skipped) {
     at += skipped
-    soft.push(SoftPixel { at, pixel: pixels[at] })
+    if coverage[at] < color.alpha_of(pixels[at]) { soft.push(SoftPixel { at, pixel: pixels[at] }) }
     at += 1
   }
 
@@ -148,7 +150,7 @@ fn edges_in(
     start = block[0].at / edge_size * edge_size
     var edge = Edge { at: start, shares: [1.0; edge_size], backdrop: [[0.0; edge_size]; 3] }
     for SoftPixel { at, pixel } in block {
-      share = F32(coverage[at]) / 255.0
+      share = F32(coverage[at]) / F32(color.alpha_of(pixel))
       photographed = lighting(at)
 
       // The mask is only an estimate, so what's left is held to what a backdrop could have given.

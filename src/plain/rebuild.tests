@@ -77,7 +77,7 @@ pub fn Surface.paint(self, pigment: Rgb) -> Grid<Pixel> {
   coverage = @layers.swatch.coverage
   grid.filled_by(coverage.width, coverage.height(), (x, y) => {
     if coverage.at(x, y) == 0 { return 0 }
-    if coverage.at(x, y) < 250 { return @paint_edge(x, y, pigment) }
+    if not @layers.swatch.is_solid(x, y) { return @paint_edge(x, y, pigment) }
     lighting = @lighting(x, y)
     pigment.map(channel => lighting.on(channel)).pixel()
   })
@@ -86,7 +86,8 @@ pub fn Surface.paint(self, pigment: Rgb) -> Grid<Pixel> {
 // A pixel on a soft edge is part lipstick and part backdrop. Blending the new color over it would
 // leave a fringe of the old one, so the old lipstick's share is taken out first.
 fn Surface.paint_edge(self, x: Size, y: Size, pigment: Rgb) -> Pixel {
-  share = F32(@layers.swatch.coverage.at(x, y)) / 255.0
+  alpha = @layers.swatch.pixels.at(x, y) >> 24
+  share = min(F32(@layers.swatch.coverage.at(x, y)) / F32(alpha), 1.0)
   photographed = Lighting {
     diffuse: @layers.shading.at(x, y) * @layers.texture.at(x, y),
     white: @layers.highlights.at(x, y),
