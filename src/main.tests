@@ -485,3 +485,59 @@ test "a run is refused just when no pixel is solid" with scenarios {
     }
   })
 }
+
+// EXIF that has just this orientation.
+fn exif_of(orientation: u8) -> List<u8> {
+  digits = "4d4d 002a 00000008 0001 0112 0003 00000001 {orientation.hex(4)} 0000 00000000"
+  codec.from_hex(digits.replace(" ", "")) else panic("it's hex")
+}
+
+fn with_exif(image: Whole, body: [u8]) -> Whole {
+  Whole { ..image, appearance: [picture.Chunk { kind: "eXIf", body }] }
+}
+
+fn refused_as_turned(name: Str) -> CommandResult {
+  refused("{name}: its EXIF says to turn or flip it, so apply that rotation and save it again")
+}
+
+test "a turned photo or mask is refused, ahead of sizes that differ" with scenarios {
+  (flat, whole) = (columns(_ => red), columns(_ => white))
+  tall = Whole { pixels: grid.filled_by(20, 60, (_, _) => white) }
+  with_inputs(two_shades, () => {
+    expect run_on(with_exif(flat, exif_of(3)), whole) == refused_as_turned("photo.png")
+    expect run_on(with_exif(flat, exif_of(6)), tall) == refused_as_turned("photo.png")
+    expect run_on(flat, with_exif(whole, exif_of(3))) == refused_as_turned("mask.png")
+    expect run_on(flat, with_exif(tall, exif_of(6))) == refused_as_turned("mask.png")
+
+    // No folder was made.
+    expect run_command("out mask.png shades.csv -o other") == refused("out: no such file or folder")
+  })
+}
+
+test "EXIF that's upright, or can't be read, is kept" with scenarios {
+  tagged = with_exif(columns(_ => red), each(exif_of(1), copy exif_of(3)[..9]))
+  with_inputs(two_shades, () => {
+    expect run_on(tagged, columns(_ => white)).exit_code == 0
+    for path in ["out/01-rose.png", "out/02-nude.png"] {
+      saved = pictures.decode(read_file_bytes(path) else panic("the file is missing"))
+      expect saved.appearance == tagged.appearance
+    }
+  })
+}
+
+test "a bad list is named first, then a bad photo, then a bad mask" with scenarios {
+  with_inputs("rose,#8E404,matte\n", () => {
+    write_file("photo.png", "not a picture")
+    write_file("mask.png", "not a picture")
+    ended = run_command(usual)
+    expect ended.exit_code == 2 and ended.stdout == ""
+    expect ended.stderr.starts_with("shades: shades.csv: ")
+
+    write_file("shades.csv", "name,color,finish\n{two_shades}")
+    not_png = refused("photo.png: it isn't a PNG file, so export it as one")
+    expect run_command(usual) == not_png
+    expect run_command("photo.png absent.png shades.csv -o out") == not_png
+    expect run_command("absent.png mask.png shades.csv -o out")
+      == refused("absent.png: no such file or folder")
+  })
+}
