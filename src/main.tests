@@ -5,6 +5,7 @@ import server/scenarios { CommandResult, read_file_bytes, run_command, write_fil
 import ./color { Pixel }
 import ./finish { Finish }
 import ./grid { Grid }
+import ./plain/exif as plain_exif { Placed }
 import ./plain/pictures { Whole }
 import ./scene
 
@@ -539,5 +540,39 @@ test "a bad list is named first, then a bad photo, then a bad mask" with scenari
     expect run_command("photo.png absent.png shades.csv -o out") == not_png
     expect run_command("absent.png mask.png shades.csv -o out")
       == refused("absent.png: no such file or folder")
+  })
+}
+
+type Tags = List<Placed> where it.size <= 2
+
+test "the first file that's turned is refused, however its EXIF is written" (
+  in_photo: Tags,
+  in_mask: Tags,
+) with scenarios {
+  with_inputs(two_shades, () => {
+    write_file("photo.png", plain_exif.added_to(columns(_ => red).encode(), in_photo))
+    write_file("mask.png", plain_exif.added_to(columns(_ => white).encode(), in_mask))
+    write_file("out/contact-sheet.html", "an earlier run's")
+    ended = run_command(usual)
+    if not (in_photo + in_mask).any(placed => placed.exif.is_turned()) {
+      expect ended.exit_code == 0 and ended.stdout == both_met
+      return
+    }
+
+    is_photo = in_photo.any(placed => placed.exif.is_turned())
+    expect ended == refused_as_turned(if is_photo { "photo.png" } else { "mask.png" })
+    expect saved_sheet() == "an earlier run's" and read_file_bytes("out/01-rose.png") is none
+  })
+}
+
+test "a turned photo is named after a bad list, and before a bad mask" with scenarios {
+  with_inputs(two_shades, () => {
+    write_file("photo.png", with_exif(columns(_ => red), exif_of(3)).encode())
+    write_file("mask.png", "not a picture")
+    expect run_command(usual) == refused_as_turned("photo.png")
+    expect run_command("photo.png absent.png shades.csv -o out") == refused_as_turned("photo.png")
+
+    write_file("shades.csv", "name,color,finish\n")
+    expect run_command(usual) == refused("shades.csv: it has no shades")
   })
 }

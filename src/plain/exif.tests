@@ -1,0 +1,60 @@
+// Writes EXIF in the ways that cameras and editors do, as a check on src/png/exif.
+import /src/png/template
+
+pub type Few = Int where 0 <= it <= 3
+pub type Orientation = Int where 0 <= it <= 10
+
+pub data Exif {
+  orientation: Orientation,
+  is_big_endian: Bool = true,
+  is_long: Bool = false,     // The standard has 16 bits, but some writers use 32.
+  has_prefix: Bool = false,  // as in a JPEG
+  gap: Few = 0,              // bytes between the header and the tags
+  tags_before: Few = 0,
+  tags_after: Few = 0,
+}
+
+pub fn Exif.is_turned(self) -> Bool { 2 <= @orientation <= 8 }
+
+// Each other tag has a value that would be a turn, and the thumbnail is turned too.
+pub fn Exif.bytes(self) -> List<u8> {
+  entries = List.filled_by(@tags_before, i => @entry(0x100 + i, 3))
+    + [@entry(0x112, @orientation)]
+    + List.filled_by(@tags_after, i => @entry(0x128 + i, 2))
+  concat([
+    if @has_prefix { "Exif\0\0" } else { "" },
+    if @is_big_endian { "MM" } else { "II" },
+    @number(42, 2),
+    @number(8 + @gap, 4),
+    List.filled(@gap, u8(0)),
+    @directory(entries, 8 + @gap + 6 + 12 * entries.size),
+    @directory([@entry(0x112, 6)], 0),
+  ])
+}
+
+fn Exif.directory(self, entries: [List<u8>], next: Int) -> List<u8> {
+  @number(entries.size, 2) + entries.flatten() + @number(next, 4)
+}
+
+fn Exif.entry(self, tag: Int, value: Int) -> List<u8> {
+  (kind, field) = if @is_long { (4, @number(value, 4)) } else { (3, @number(value, 2) + [0, 0]) }
+  @number(tag, 2) + @number(kind, 2) + @number(1, 4) + field
+}
+
+fn Exif.number(self, value: Int, size: Size) -> List<u8> {
+  little = List.filled_by(size, i => u8.wrap(value >> (8 * i)))
+  if @is_big_endian { little.reversed() } else { little }
+}
+
+pub data Placed { exif: Exif, is_after_pixels: Bool }
+
+// A PNG file with these added, just after its header or just before its end.
+pub fn added_to(file: [u8], all: [Placed]) -> List<u8> {
+  var out = copy file
+  for Placed { exif, is_after_pixels } in all {
+    at = if is_after_pixels { out.size - 12 } else { 33 }
+    out = concat([out[..at], template.chunk("eXIf", exif.bytes()), out[at..]])
+  }
+
+  out
+}
