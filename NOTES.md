@@ -5,7 +5,6 @@
 - **Are two finishes of one color too similar?** They are flagged, since a small picture may not show the finish. The sheet says that the finish differs.
 - **What does "byte for byte" cover?** Each decoded pixel, with its alpha and all 16 bits if it has them, and not the compressed file. So pictures are PNG, in and out: JPEG can't keep this promise.
 - **Which color space?** Photos and targets are taken to be sRGB.
-- **Should EXIF's rotation be followed?** It's kept, but the mask is laid on the pixels as they're stored, and the sheet shows those. So a mask that was drawn on a photo turned by 180° lands in the wrong place, with no caution. Such photos could be refused, or the mask turned.
 - **Should a folder hold just one run?** An earlier run's pictures stay beside the new ones. Two runs at once don't take turns, so one's sheet may describe the other's pictures. A run could lock its folder, and clear it.
 
 ## Rules that must always hold
@@ -29,6 +28,8 @@
 - A finish scales the highlights by how bright the strong ones are, and never by more than 3 times. Highlights on less than 1/4096 of the swatch may be taken for dust.
 - Shades are compared by their measured colors, and not by their targets.
 - A variant keeps the photo's color profile, resolution and EXIF, but not its comments. A gray or indexed photo becomes RGB, and a gray one loses its profile, with no caution.
+- A photo or a mask whose EXIF has an orientation from 2 to 8 is refused before anything is written or removed. That goes for any EXIF in the file, in either byte order, before or after the pixels. The orientation of EXIF's own thumbnail doesn't count, and nor does EXIF that can't be read as far as the orientation.
+- A bad list is named first, then a bad photo, then a bad mask. A turned file counts as bad, ahead of sizes that differ.
 - A 16-bit photo stays 16-bit, but its swatch has 8 bits of precision.
 - A photo that isn't in sRGB, or whose highlights are missing or under a tenth of white, is still recolored, with a caution on the sheet and on standard error. A color profile counts as sRGB only if its three primaries and their curves are sRGB's. With no profile, a gamma of 2.2 counts too.
 - The list needs exactly one column each called name, color and finish, in any case, and each row needs a cell for every column. Blank rows are skipped.

@@ -1,9 +1,11 @@
-// Reads a PNG file of any color type and depth, interlaced or not.
+// Reads a PNG file of any color type and depth, interlaced or not. It refuses one that's shown
+// turned, since nothing says which way up a mask was drawn.
 import cursor
 import parallel
 import /src/color { Pixel, with_alpha }
 import /src/ranges { Range }
 import /src/zlib/inflate { Piece }
+import ./exif
 import ./lines { Lines }
 import ./picture { Chunk, Form, Picture }
 
@@ -15,6 +17,7 @@ pub table Problem | message: Str {
   unknown_chunk   | "it depends on a chunk that isn't part of PNG"
   bad_palette     | "its palette or transparency isn't valid"
   bad_pixels      | "its pixel data is damaged"
+  turned          | "its EXIF says to turn or flip it, so apply that rotation and save it again"
 }
 
 pub fn decode(take file: List<u8>) -> Picture fails Problem {
@@ -58,6 +61,7 @@ fn read(take file: List<u8>) -> Raster {
   header = read_header(chunks[0])
   format = read_format(header, chunks)
   passes = passes_of(header)
+  if chunks.any(exif.is_turned) { fail Problem.turned }
 
   // The IDAT chunks' bodies are joined where they are, over the rest of the file.
   var size = 0
