@@ -1,5 +1,9 @@
 // Writes EXIF in the ways that cameras and editors do, as a check on src/png/exif.
+import codec
+import /src/png/picture { Chunk }
 import /src/png/template
+import /src/zlib/adler
+import /src/zlib/deflate
 
 pub type Few = Int where 0 <= it <= 3
 pub type Orientation = Int where 0 <= it <= 10
@@ -46,14 +50,33 @@ fn Exif.number(self, value: Int, size: Size) -> List<u8> {
   if @is_big_endian { little.reversed() } else { little }
 }
 
-pub data Placed { exif: Exif, is_after_pixels: Bool }
+pub type Holder = own_chunk | text | zipped_text | utf8_text | zipped_utf8_text
+
+pub data Placed { exif: Exif, holder: Holder, is_app1: Bool = false, is_after_pixels: Bool = false }
+
+pub fn Placed.chunk(self) -> Chunk {
+  bytes = @exif.bytes()
+  name = if @is_app1 { "APP1" } else { "exif" }
+  lines = bytes.chunks(36).map(part => "{codec.hex(part)}\n").join("")
+  text = "\n{name}\n{"{bytes.size}".pad_start(8)}\n{lines}"
+  zipped = concat([deflate.header, deflate.segment(text), deflate.trailer(adler.of(text))])
+  keyword = "Raw profile type {name}\0"
+  match @holder {
+    :own_chunk => Chunk { kind: "eXIf", body: bytes }
+    :text => Chunk { kind: "tEXt", body: concat([keyword, text]) }
+    :zipped_text => Chunk { kind: "zTXt", body: concat([keyword, [0], zipped]) }
+    :utf8_text => Chunk { kind: "iTXt", body: concat([keyword, [0, 0], "en\0EXIF\0", text]) }
+    :zipped_utf8_text => Chunk { kind: "iTXt", body: concat([keyword, [1, 0, 0, 0], zipped]) }
+  }
+}
 
 // A PNG file with these added, just after its header or just before its end.
 pub fn added_to(file: [u8], all: [Placed]) -> List<u8> {
   var out = copy file
-  for Placed { exif, is_after_pixels } in all {
-    at = if is_after_pixels { out.size - 12 } else { 33 }
-    out = concat([out[..at], template.chunk("eXIf", exif.bytes()), out[at..]])
+  for placed in all {
+    Chunk { kind, body } = placed.chunk()
+    at = if placed.is_after_pixels { out.size - 12 } else { 33 }
+    out = concat([out[..at], template.chunk(kind, body), out[at..]])
   }
 
   out

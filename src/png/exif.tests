@@ -1,4 +1,4 @@
-import /src/plain/exif as plain { Exif }
+import /src/plain/exif as plain { Exif, Holder, Placed }
 
 fn turns(body: [u8]) -> Bool { is_turned(Chunk { kind: "eXIf", body }) }
 
@@ -6,6 +6,10 @@ test "every orientation from 2 to 8 is a turn, in either byte order, and no othe
   exif = Exif { orientation: each(0..=10), is_big_endian: each(false, true) }
   expect turns(exif.bytes()) == [2, 3, 4, 5, 6, 7, 8].has(exif.orientation)
   expect not is_turned(Chunk { kind: "tEXt", body: exif.bytes() })
+}
+
+test "EXIF is found in each kind of chunk that may hold it" (exif: Exif, is_app1: Bool) {
+  expect is_turned(Placed { exif, holder: each(Holder.all), is_app1 }.chunk()) == exif.is_turned()
 }
 
 test "EXIF that's cut short is read as far as it goes" (exif: Exif) {
