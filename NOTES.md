@@ -28,7 +28,7 @@
 - A finish scales the highlights by how bright the strong ones are, and never by more than 3 times. Highlights on less than 1/4096 of the swatch may be taken for dust.
 - Shades are compared by their measured colors, and not by their targets.
 - A variant keeps the photo's color profile, resolution and EXIF, but not its comments. A gray or indexed photo becomes RGB, and a gray one loses its profile, with no caution.
-- A photo or a mask whose EXIF has an orientation from 2 to 8 is refused before anything is written or removed. That goes for any EXIF in the file, in either byte order, before or after the pixels. The orientation of EXIF's own thumbnail doesn't count, and nor does EXIF that can't be read as far as the orientation.
+- A photo or a mask whose EXIF has an orientation from 2 to 8 is refused before anything is written or removed. That goes for any EXIF in the file, in either byte order, before or after the pixels, and even as a "Raw profile" in a text chunk, which is read up to 64 MB. The orientation of EXIF's own thumbnail doesn't count, and nor does EXIF that can't be read as far as the orientation.
 - A bad list is named first, then a bad photo, then a bad mask. A turned file counts as bad, ahead of sizes that differ.
 - A 16-bit photo stays 16-bit, but its swatch has 8 bits of precision.
 - A photo that isn't in sRGB, or whose highlights are missing or under a tenth of white, is still recolored, with a caution on the sheet and on standard error. A color profile counts as sRGB only if its three primaries and their curves are sRGB's. With no profile, a gamma of 2.2 counts too.

@@ -31,3 +31,12 @@ test "a damaged header, place, tag, type or count can't be read" {
     }
   }
 }
+
+test "text that's cut short or isn't hex can't be read" {
+  holder = each(Holder.all.filter(any_holder => any_holder is not :own_chunk))
+  Chunk { kind, body } = Placed { exif: Exif { orientation: 3 }, holder }.chunk()
+
+  // These sizes end at each place in the fields that come before the orientation.
+  for size in 0..60 { expect not is_turned(Chunk { kind, body: body[..size] }) }
+  expect not is_turned(Chunk { kind, body: concat([body[..body.size - 2], "zz"]) })
+}
