@@ -218,6 +218,12 @@ fn run(options: Options) {
     every shade in wanted { is_cleared(options, options.output(shade.file_name())) }
   }
 
+  // Nothing is made, written or removed until the photo and the mask have been accepted.
+  claim before io.make_folders(_, _) { read_product returned _ }
+  claim before io.remove(_, _) { read_product returned _ }
+  claim before io.save(_, _, _) { read_product returned _ }
+  claim before save_variants(_, _, _) { read_product returned _ }
+
   // The pictures go in the folder that was checked.
   claim before io.Folder.open_to_edit(path) { path == options.out.path() }
 

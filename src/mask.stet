@@ -125,12 +125,19 @@ pub spec fn Swatch.is_solid_at(self, y: Int, at: Int) -> Bool {
 
 // Whether each pixel of row `y` is solid, packed.
 pub simd fn Swatch.solid_in(self, y: Size) -> List<Bool> {
+  claim result.size == @region.rows[y].coverage.size
+  claim every at, is_marked in result { is_marked == @is_solid_at(y, at) }
+
   coverage = @region.rows[y].coverage[..]
   pixels = @pixels[y][..coverage.size]
   List.filled_by(coverage.size, at => is_solid(coverage[at], pixels[at]))
 }
 
 pub fn Swatch.has_solid(self) -> Bool {
+  claim result == any y, row in @region.rows {
+    any at in 0..row.coverage.size { @is_solid_at(y, at) }
+  }
+
   any y in 0..@region.height() { @solid_in(y).has(true) }
 }
 

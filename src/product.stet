@@ -30,6 +30,9 @@ const too_transparent =
 
 // `drawn_mask` is as wide as the mask's file, and has the `masked_in` each of its lines.
 pub fn Product.new(take photo: Picture, take drawn_mask: Region) -> Product {
+  // It's refused just when the sizes differ or no pixel is solid.
+  claim succeeds == (is_same_size(drawn_mask, photo) and has_solid_pixel(drawn_mask, photo))
+
   claim if succeeds { is_visible_part(result.mask(), drawn_mask, photo) }
 
   claim if succeeds {
@@ -49,6 +52,18 @@ pub fn Product.new(take photo: Picture, take drawn_mask: Region) -> Product {
 
   (shared, plan) = prepare(photo, bounds, swatch.region)
   Product { template: shared, thumbnail: plan, bounds, layers: layers.separate(swatch), is_srgb }
+}
+
+spec fn is_same_size(drawn: Region, photo: Picture) -> Bool {
+  drawn.width == photo.form.width and drawn.rows.size == photo.form.height
+}
+
+spec fn has_solid_pixel(drawn: Region, photo: Picture) -> Bool {
+  any y, row in drawn.rows {
+    any x in 0..photo.form.width {
+      row.coverage_at(x) >= 250 and photo.pixel_at(x, y) >> 24 >= 250
+    }
+  }
 }
 
 // Whether `area` leaves out the photo's transparent pixels, and has the drawn coverage elsewhere.
@@ -72,6 +87,9 @@ fn visible_mask(photo: Picture, take drawn: Region) -> Mask {
   claim if succeeds {
     result.fits(photo.form) and is_visible_part(result, drawn, photo)
   }
+
+  claim if succeeds { is_same_size(drawn, photo) }
+  claim if is_same_size(drawn, photo) and has_solid_pixel(drawn, photo) { succeeds }
 
   Form { width, height, .. } = photo.form
   if drawn.width != width or drawn.height() != height {
