@@ -1,14 +1,10 @@
 # Notes
 
 ## Open questions
-- **How close is close enough?** The spec gives no numbers. A variant meets its target within 1.0 CIEDE2000, and two are too similar under 2.0. Options change both.
-- **Are two finishes of one color too similar?** They are flagged, since a small picture may not show the finish. The sheet says that the finish differs.
-- **What does "byte for byte" cover?** Each decoded pixel, with its alpha and all 16 bits if it has them, and not the compressed file. So pictures are PNG, in and out: JPEG can't keep this promise.
-- **Which color space?** Photos and targets are taken to be sRGB.
-- **Should a folder hold just one run?** An earlier run's pictures stay beside the new ones. Two runs at once don't take turns, so one's sheet may describe the other's pictures. A run could lock its folder, and clear it.
+None.
 
 ## Rules that must always hold
-1. Everything outside my mask, including the packaging, stays byte for byte the same.
+1. Everything outside my mask, including the packaging, and every pixel's alpha, stays byte for byte the same.
 2. Colors outside my mask never bleed into the swatch.
 3. Each variant's average color away from highlights meets my target within tolerance, or it is flagged.
 4. Any two shades that are too similar to tell apart are both flagged on the contact sheet.
@@ -18,15 +14,17 @@
 8. Where my mask covers as much as the photo's alpha, none of the old shade is left.
 
 ## Other rules
+- "Byte for byte" means each decoded pixel, with all 16 bits if it has them, and not the compressed file. So pictures are PNG, in and out.
+- Photos and targets are taken to be sRGB.
 - A mask pixel's coverage is its brightest channel times its alpha, from 0 to 255 and rounded down. A 16-bit mask is read by its high bytes. Only 0 is outside, and 250 to 255 is white.
 - A pixel is solid if the mask is white there and the photo's alpha is at least 250, by its high byte if it has 16 bits. Any other masked pixel counts toward no filter or average, and is recolored with the lighting of the solid ones nearby.
 - With no solid pixel, the run is refused before anything is written or removed. The message names the mask, and says whether it has no white or the photo is too transparent there.
-- A fully transparent pixel of the photo is outside the mask. In a 16-bit photo, that takes all 16 bits of its alpha being 0. Recoloring never changes alpha.
+- A fully transparent pixel of the photo is outside the mask. In a 16-bit photo, that takes all 16 bits of its alpha being 0.
 - A solid pixel is all lipstick. In any other, the lipstick's share is the mask's coverage divided by the photo's alpha, and at most the whole. The rest is backdrop, which it keeps. A 16-bit alpha goes by its high byte here too, and if that's 0, the pixel is all lipstick.
 - The average is taken in linear light, over the solid pixels where the photo has no highlight. They're the same pixels for every shade, so sheen and shimmer's flecks count.
 - A target that could only be met by flattening the shading or dropping the finish, such as black in shimmer, is still written, and is flagged.
 - A finish scales the highlights by how bright the strong ones are, and never by more than 3 times. Highlights on less than 1/4096 of the swatch may be taken for dust.
-- Shades are compared by their measured colors, and not by their targets.
+- Shades are compared by their measured colors, and not by their targets. One color in two finishes is flagged too, and the sheet says that the finish differs.
 - A variant keeps the photo's color profile, resolution and EXIF, but not its comments. A gray or indexed photo becomes RGB, and a gray one loses its profile, with no caution.
 - A photo or a mask whose EXIF has an orientation from 2 to 8 is refused before anything is written or removed. That goes for any EXIF in the file, in either byte order, before or after the pixels, and even as a "Raw profile" in a text chunk, which is read up to 64 MB. The orientation of EXIF's own thumbnail doesn't count, and nor does EXIF that can't be read as far as the orientation.
 - A bad list is named first, then a bad photo, then a bad mask. A turned file counts as bad, ahead of sizes that differ.

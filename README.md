@@ -13,7 +13,8 @@ That draws a made-up photo and makes sixty shades of it. Open tmp/demo/out/conta
 ## Your own photo
 
 - **The photo** is a PNG in sRGB. Export a JPEG as PNG first, with any rotation applied. A well-lit shade of medium depth with some highlights works best. A very dark one gives grainy pale variants, and gloss can only brighten highlights that the photo has.
-- **The mask** is a PNG of the same size. It's white on the lipstick, black or transparent elsewhere, and gray on soft edges. If the photo is a cut-out, keep the mask white on the lipstick's partly transparent edge.
+- **The mask** is a PNG of the same size. It's white on the lipstick, black or transparent elsewhere, and gray on soft edges.
+- **To mask a cut-out** that has only the lipstick, use its alpha saved in gray, or a mask that's all white. For an 8-bit photo they give the same result. If it has packaging too, paint that black. The mask may be loose over haze: only a *solid* pixel, whose mask and alpha are both at least 250 of 255, counts toward the lipstick's color. The others are recolored, and keep their alpha.
 - **The shades** are a UTF-8 CSV file. Other columns are ignored.
 
       name,color,finish
@@ -35,9 +36,16 @@ That draws a made-up photo and makes sixty shades of it. Open tmp/demo/out/conta
 | `--similar N` | Flag two variants that are less than N apart. The default is 2. |
 | `--layers` | Also write pictures of the three layers, and of the pixels that averages are taken from. |
 
+Among the bad inputs, which are refused before anything is written or removed:
+
+- **A turned photo or mask,** whose EXIF has an orientation from 2 to 8, as a phone's often does. The files can't say which way up the mask was drawn, so apply the rotation and save the file again.
+- **No solid pixel,** because the mask has no white, or the photo is too transparent under all of it.
+
+A folder is for one run at a time. Two runs at once don't take turns, so one's sheet may describe the other's pictures. A run leaves any files that aren't its own.
+
 It exits with 0 when everything was written, even if shades are flagged, with 2 for a bad input, and with 3 if an output couldn't be saved or printed. If the report's reader stops early, as `head` does, it exits with 141, and the files are all there.
 
-On four cores with AVX-512, sixty shades of a 24-megapixel photo take about a second and 250 MB of memory if the mask covers a quarter of it, or 3 seconds and 630 MB if it covers all of it. Without AVX-512, allow up to twice as long.
+On four cores with AVX-512, sixty shades of a 24-megapixel photo take about a second and 250 MB of memory if the mask covers a quarter of it, or 3 seconds and 630 MB if it covers all of it. A cut-out that's mostly haze under such a mask takes about 4 seconds and 710 MB. Without AVX-512, allow up to twice as long.
 
 ## How it works
 
@@ -45,7 +53,7 @@ These modules in src/ are the steps, in order.
 
 | Module | Step |
 |-|-|
-| zlib/inflate, png/lines | Decode the photo and the mask, on all cores. |
+| zlib/inflate, png/lines | Decode the photo and the mask, on all cores. png/exif notices one that's turned. |
 | region, mask | Keep the mask as spans of each row, and cut out just their pixels. No later step spends time or memory on the rest. |
 | layers | Finds highlights by their lack of tint, and splits the rest into shading and texture. It uses the SIMD guided filter in window. |
 | png/template, png/division | Compress what's outside the mask once, for all the files. |
@@ -63,10 +71,11 @@ The proofs begin with the decoded lines of the photo and the mask, and end with 
 | What holds | Claimed by | Where it stops, and tests take over |
 |-|-|-|
 | A mask pixel's coverage is its brightest channel times its alpha. A fully transparent pixel of the photo is outside the mask, and every other keeps the coverage that was drawn. | `masked_in`, `Mask.new`, `Product.new` | Decoding both files, handing each line of the mask to `masked_in`, and handing the results on to `Product.new` and `save_variants`. |
+| A decoded photo and mask are refused exactly when their sizes differ or no pixel is solid. Nothing is made, written or removed until both have been accepted. | `Product.new`, `run` | What the message says, and refusing a file that's damaged or turned. |
 | Two photos of one size and format that differ only outside the mask have the same swatch, and the layers are made from the swatch alone. | `outside_never_bleeds_in`, `Product.new` | That painting reads only the layers, and that the backdrop in a soft edge doesn't spread inward. |
 | Over the whole of a variant's picture, each byte outside the mask is the photo's. Each pixel inside has the color that was painted for it, and keeps its alpha. | `Product.paste`, `variant.make` | Which colors are painted. |
 | The template lets just the pasted pixels change. Its shared stretches and a variant's own have each byte of each line exactly once, in order, and together they're that whole picture, filtered as PNG's standard says. | The types `Product` and `Template`, `variant.make` | Compressing the stretches, and joining their chunks into a file with its header and checksums. |
-| A variant's average is the mean light of the pixels that it pasted, over the solid ones with no highlight. The sums are exact. | `variant.make`, `Tally.add`, `layers.separate` | Finding the highlights, and the table of each byte's light. |
+| A variant's average is the mean light of the pixels that it pasted, over those with no highlight whose coverage and alpha are both at least 250. The sums are exact. | `variant.make`, `Tally.add`, `layers.separate` | Finding the highlights, and the table of each byte's light. |
 | Every shade of the list comes back from the batches once, in order. Its pigment is worked out from its own target and finish, and its picture, average and thumbnail are made from the same painted rows. | `variant.make`, `save_variants` | How the pigment is worked out, lighting each row and painting it in that pigment, how close that comes to the target, and shrinking the thumbnail. |
 | A variant sends out its file's pieces with its own shade. A piece is written to the end of its shade's file, and that file gets the shade's name only after the writing has succeeded. | `Unfinished.write_band` and `finish`, `save_piece`, `save_picture` | That every piece is sent, in order, the one-line functions that join these (`pass_on`, `fill` and the callback in `save_batch`), and that no two shades' files have the same name. |
 | A shade has a warning exactly when its average isn't within tolerance, and one for each other shade that's too similar. Its row of the report has just those. Its card has them all, with its own preview and heading, and is marked as flagged exactly when there's one. The sheet that's saved has every card. | `Report.warnings` and `lines`, `sheet.card` and `page`, `run` | CIELAB and CIEDE2000, lining up and printing the rows, the summary's counts, and the markup within a preview, a heading or a warning. |
@@ -80,8 +89,9 @@ Besides the last column above:
 
 - That the saved files keep the pixels outside the mask. The decoder is compared with a plain writer, and a script checks the demo's files, and a 24-megapixel one, with a reader of its own.
 - That the fast steps match the plain versions: inflating, the window filters, the layers, and each variant's pixels and thumbnail. The quick sRGB curve is tried on both sides of every boundary between two bytes.
+- That a partly transparent pixel's color changes no solid pixel, average or flag, and that none of the old shade is left where the mask covers as much as the alpha. The tests draw masks and alphas at random.
 - That variants look real. The tests use drawn swatches whose layers are known, some with noise and glare, and no photo from a camera.
-- Reading the list of shades, the cautions, and the pictures of `--layers`.
+- Reading the list of shades and EXIF's orientation, the cautions, and the pictures of `--layers`.
 
 ## What's checked as it runs
 
