@@ -1,6 +1,9 @@
 // A listing is a small picture of an exact size, for a shop's page. This is what the user asks for,
 // and where the photo goes in it.
+import ./color { Pixel }
 import ./png/picture { Form }
+
+pub const default_background: Pixel = color.opaque(255, 255, 255)
 
 pub type Side = Int where 1 <= it <= 3000
 

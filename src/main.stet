@@ -12,7 +12,7 @@ import ./layer_views { View }
 import ./png/decoder
 import ./png/encoder
 import ./png/picture { Picture }
-import ./product { Product, masked_in }
+import ./product { BadCrop, BadMask, Product, masked_in }
 import ./region { Region }
 import ./report { Report }
 import ./shades { Shade }
@@ -65,7 +65,12 @@ fn read_product(options: Options) -> Product {
     () => decode_mask(options.mask, mask_file.take()),
   )
 
-  Product(photo, mask) catch e { fail bad_input(options.mask, e.reason) }
+  Product(photo, mask) catch failure {
+    fail match failure {
+      BadMask(e) => bad_input(options.mask, e.reason)
+      BadCrop(e) => BadInput { message: "--listing {e.listing.size_name()}: {e.reason}" }
+    }
+  }
 }
 
 fn decode_photo(file: cli.File, take bytes: List<u8>) -> Picture {

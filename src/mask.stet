@@ -141,6 +141,24 @@ pub fn Swatch.has_solid(self) -> Bool {
   any y in 0..@region.height() { @solid_in(y).has(true) }
 }
 
+// The rectangle is counted from the swatch's corner, and may go past any of its sides.
+pub fn Swatch.has_solid_within(self, left: Int, top: Int, right: Int, bottom: Int) -> Bool {
+  claim result == any y, row in @region.rows {
+    top <= y < bottom and any x in left..right { row.has(x) and @is_solid_at(y, row.place(x)) }
+  }
+
+  for y in max(top, 0)..min(bottom, @region.height()) {
+    is_marked = @solid_in(y)
+    for span in @region.rows[y].spans {
+      for x in max(span.left, left)..min(span.right, right) {
+        if is_marked[span.at + x - span.left] { return true }
+      }
+    }
+  }
+
+  false
+}
+
 pub fn Mask.cut(take self, photo: Picture) -> Swatch {
   claim result.region == @region and result.pixels.size == @region.rows.size
   claim every y, row in @region.rows {

@@ -1,19 +1,22 @@
 // A product photo with its mask: all that the variants have in common.
 import parallel
-import ./color { Levels }
+import ./color { Levels, Pixel }
 import ./layers { Layers }
-import ./mask { Bounds, Mask }
+import ./listing { Crop, Listing }
+import ./mask { Bounds, Mask, Swatch }
 import ./png/picture { Form, Picture }
 import ./png/profile
 import ./png/template { Template }
 import ./ranges { Range }
 import ./region { Region, Row }
+import ./shrink { Shrinker }
 import ./thumbnail { Plan }
 
 // The photo itself isn't kept.
 pub type Product {
   pub readonly template: Template,
   pub readonly thumbnail: Plan,
+  pub readonly shrinker: Shrinker,
   pub readonly bounds: Bounds,
   pub readonly layers: Layers,
   is_srgb: Bool,
@@ -24,14 +27,27 @@ pub type Product {
 pub spec fn Product.mask(self) -> Mask { Mask { region: @layers.region, bounds: @bounds } }
 
 pub data BadMask { reason: Text }
+pub data BadCrop { listing: Listing, reason: Text }
 
 const too_transparent =
   "the photo is too transparent wherever this is white, so there's nothing to recolor"
 
 // `drawn_mask` is as wide as the mask's file, and has the `masked_in` each of its lines.
-pub fn Product.new(take photo: Picture, take drawn_mask: Region) -> Product {
-  // It's refused just when the sizes differ or no pixel is solid.
-  claim succeeds == (is_same_size(drawn_mask, photo) and has_solid_pixel(drawn_mask, photo))
+pub fn Product.new(
+  take photo: Picture,
+  take drawn_mask: Region,
+  listings: [Listing] = [],
+  background: Pixel = listing.default_background,
+) -> Product {
+  // The mask is refused just when the sizes differ or no pixel is solid. Otherwise a crop is, just
+  // when one goes past the edge or holds no solid pixel.
+  claim if not (is_same_size(drawn_mask, photo) and has_solid_pixel(drawn_mask, photo)) {
+    fails BadMask
+  } else if every wanted in listings { has_good_crop(wanted, drawn_mask, photo) } {
+    succeeds
+  } else {
+    fails BadCrop
+  }
 
   claim if succeeds { is_visible_part(result.mask(), drawn_mask, photo) }
 
@@ -49,9 +65,44 @@ pub fn Product.new(take photo: Picture, take drawn_mask: Region) -> Product {
   bounds = area.bounds
   swatch = area.cut(photo)
   if not swatch.has_solid() { fail BadMask { reason: too_transparent } }
+  for wanted in listings { check_crop(wanted, photo.form, bounds, swatch) }
 
+  shrinker = Shrinker(photo, bounds, swatch, listings, background)
   (shared, plan) = prepare(photo, bounds, swatch.region)
-  Product { template: shared, thumbnail: plan, bounds, layers: layers.separate(swatch), is_srgb }
+  Product {
+    template: shared,
+    thumbnail: plan,
+    shrinker,
+    bounds,
+    layers: layers.separate(swatch),
+    is_srgb,
+  }
+}
+
+spec fn has_good_crop(wanted: Listing, drawn: Region, photo: Picture) -> Bool {
+  Crop { left, top, width, height } = wanted.crop else return true
+  left + width <= photo.form.width
+    and top + height <= photo.form.height
+    and any y, row in drawn.rows {
+      top <= y < top + height and any x in left..left + width {
+        row.coverage_at(x) >= 250 and photo.pixel_at(x, y) >> 24 >= 250
+      }
+    }
+}
+
+fn check_crop(wanted: Listing, photo: Form, bounds: Bounds, swatch: Swatch) {
+  crop = wanted.crop else return
+  if not crop.is_within(photo) {
+    fail BadCrop {
+      listing: wanted,
+      reason: "its crop goes past the edge of the photo, which is {photo.width}x{photo.height}",
+    }
+  }
+
+  (left, top) = (crop.left - bounds.left, crop.top - bounds.top)
+  if not swatch.has_solid_within(left, top, left + crop.width, top + crop.height) {
+    fail BadCrop { listing: wanted, reason: "its crop holds no solid pixel of the lipstick" }
+  }
 }
 
 spec fn is_same_size(drawn: Region, photo: Picture) -> Bool {

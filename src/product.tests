@@ -81,3 +81,26 @@ test "however noisy a swatch is, it's cautioned just when it has no highlight" (
   shine: F32 = each(0.0, 0.5, 1.0)
   expect is_called_dull(body, F32(noise) / 100.0, shine) == (shine == 0.0)
 }
+
+test "a crop is refused just when it's past the edge or holds no solid pixel" {
+  // Only (3, 1) and (1, 2) are solid. (2, 1) has a gray mask, and (2, 2) is haze.
+  coverage: Grid<u8> = Grid {
+    width: 4,
+    rows: [[0, 0, 0, 0], [0, 0, 249, 250], [0, 255, 255, 0], [0, 0, 0, 0]],
+  }
+
+  pixels = grid.filled_by(4, 4, (x, y) => {
+    color.with_alpha(scene.red, if (x, y) == (2, 2) { 249 } else { 250 })
+  })
+
+  (left, top, width, height) = (each(0..5), each(0..5), each(1, 2, 4), each(1, 2, 4))
+  wanted = Listing { width: 2, height: 2, crop: Crop { left, top, width, height } }
+  photo = Whole { pixels, has_alpha: true }.picture()
+  listings = [Listing { width: 1, height: 1 }, wanted]
+  holds_solid = [(3, 1), (1, 2)].any(((x, y)) => 0 <= x - left < width and 0 <= y - top < height)
+  if left + width <= 4 and top + height <= 4 and holds_solid {
+    _ = Product(photo, scene.region_of(coverage), listings)
+  } else {
+    expect Product(photo, scene.region_of(coverage), listings) fails BadCrop { .. }
+  }
+}
