@@ -11,6 +11,7 @@ pub spec data History {
   lines: List<List<u8>>,     // the picture's lines
   contents: List<List<u8>>,  // what was compressed for each band
   small: Thumbnail,
+  listed: List<Levels>,  // the rows that its listings were shrunk from
 }
 
 // Whether each line is the photo's, with the painted colors in its masked pixels.

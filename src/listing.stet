@@ -2,8 +2,7 @@
 // and where the photo goes in it.
 import ./color { Pixel }
 import ./png/picture { Form }
-
-pub const default_background: Pixel = color.opaque(255, 255, 255)
+import ./shades { Shade }
 
 pub type Side = Int where 1 <= it <= 3000
 
@@ -19,6 +18,9 @@ pub data Listing { width: Side, height: Side, crop: Crop? = none }
 
 // This is its folder's name too.
 pub fn Listing.size_name(self) -> Text { "{@width}x{@height}" }
+
+// Within the output folder.
+pub fn Listing.path_for(self, shade: Shade) -> Text { "{@size_name()}/{shade.file_name()}" }
 
 Listing is Shown {
   fn text(self) -> Text {
@@ -49,6 +51,24 @@ fn numbers_in(text: Str, separator: u8) -> List<Size>? {
   var numbers = List<Size>()
   for digits in text.split(separator) { numbers.push(try digits.bytes.parse_size_clamped()) }
   numbers
+}
+
+pub type Listings = List<Listing>
+  where it.size <= 8, "can be given up to eight times",
+    Set.of(it.map(each => (each.width, each.height))).size == it.size,
+    "has to have a different size each time"
+
+// What shows around the shrunk crop, and through it.
+pub data Background { pixel: Pixel = color.opaque(255, 255, 255) }
+
+Background is Shown {
+  fn text(self) -> Text { color.hex(@pixel) }
+}
+
+pub Background is FromText {
+  misfit = "has to be six hex digits, such as #F0EBE6"
+
+  fn read(text: Str) -> Background? { Background { pixel: try shades.parse_color(text) } }
 }
 
 pub fn Listing.crop_in(self, photo: Form) -> Crop {

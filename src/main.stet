@@ -9,6 +9,7 @@ import system { FileId, OpenFile }
 import ./batching { Batch }
 import ./flags { Limits }
 import ./layer_views { View }
+import ./listing { Background, Listing, Listings }
 import ./png/decoder
 import ./png/encoder
 import ./png/picture { Picture }
@@ -31,10 +32,18 @@ data Options {
   tolerance: Difference = 1.0,
   similar: Difference = 2.0,  // flag two variants that are closer than this (CIEDE2000)
   layers: Bool,               // also write pictures of the separated layers
-}
+  // also write each shade at up to eight sizes, each WxH or WxH:LEFT,TOP,WIDTH,HEIGHT for a crop
+  listings: Listings,
+  background: Background?,  // the color around a listing and behind it, which is white by default
+} where background is none or not listings.is_empty(), "--background needs a --listing"
 
 Options is cli.Cli {
-  photo as "PHOTO", mask as "MASK", shades as "SHADES", out as "-o --out FOLDER"
+  photo as "PHOTO",
+  mask as "MASK",
+  shades as "SHADES",
+  out as "-o --out FOLDER",
+  listings as "--listing SIZE",
+  background as "--background COLOR"
 }
 
 data BadInput { message: Text }
@@ -65,7 +74,7 @@ fn read_product(options: Options) -> Product {
     () => decode_mask(options.mask, mask_file.take()),
   )
 
-  Product(photo, mask) catch failure {
+  Product(photo, mask, options.listings, options.background else Background {}) catch failure {
     fail match failure {
       BadMask(e) => bad_input(options.mask, e.reason)
       BadCrop(e) => BadInput { message: "--listing {e.listing.size_name()}: {e.reason}" }
@@ -87,6 +96,10 @@ fn decode_mask(file: cli.File, take bytes: List<u8>) -> Region {
 
 fn Options.output(self, name: Str) -> Path { "{@out.path()}/{name}" }
 
+fn Options.listing_output(self, wanted: Listing, shade: Shade) -> Path {
+  "{@out.path()}/{wanted.size_name()}/{shade.file_name()}"
+}
+
 // Whether this path has been found not to lead to any of the inputs.
 spec fn is_cleared(options: Options, path: Path) -> Bool {
   io.is_same_file(options.photo.path(), path) returned false
@@ -94,16 +107,34 @@ spec fn is_cleared(options: Options, path: Path) -> Bool {
     and io.is_same_file(options.shades.path(), path) returned false
 }
 
-fn protect_inputs(options: Options, output_names: [Text]) {
+spec fn are_listings_cleared(options: Options, wanted: [Shade]) -> Bool {
+  every each in options.listings {
+    every shade in wanted { is_cleared(options, options.listing_output(each, shade)) }
+  }
+}
+
+// `output_names` are the files that go in the output folder itself.
+fn protect_inputs(options: Options, output_names: [Text], wanted: [Shade]) {
   claim if succeeds {
     every name in output_names { is_cleared(options, options.output(name)) }
   }
 
-  for name in output_names {
-    for input in [options.photo, options.mask, options.shades] {
-      if io.is_same_file(input.path(), options.output(name)) {
-        fail bad_input(input, "the output {name} would overwrite it, so choose another --out")
-      }
+  claim if succeeds { are_listings_cleared(options, wanted) }
+
+  for name in output_names { protect_from(options, options.output(name), name) }
+  for each in options.listings {
+    for shade in wanted {
+      protect_from(options, options.listing_output(each, shade), each.path_for(shade))
+    }
+  }
+}
+
+fn protect_from(options: Options, output: Path, name: Str) {
+  claim if succeeds { is_cleared(options, output) }
+
+  for input in [options.photo, options.mask, options.shades] {
+    if io.is_same_file(input.path(), output) {
+      fail bad_input(input, "the output {name} would overwrite it, so choose another --out")
     }
   }
 }
@@ -168,6 +199,7 @@ fn save_batch(
     product,
     batch,
     (owner, piece) => save_piece(folder, edit files, owner, piece),
+    (owner, wanted, file) => save_listing(folder, owner, wanted, file),
   )
 
   save_picture(folder, shade, output => {
@@ -208,6 +240,11 @@ fn fill(output: Output, write: fn(Output) -> List<Variant> fails io.Error) -> Li
   write(output)
 }
 
+// As with a full picture, the file gets its name once it's whole, and no link is followed.
+fn save_listing(folder: io.Folder, shade: Shade, wanted: Listing, file: [u8]) {
+  folder.save(wanted.path_for(shade), file, durable: false)
+}
+
 spec fn is_report_of_run(results: Report, options: Options) -> Bool {
   identical(results.limits, Limits { tolerance: options.tolerance, similar: options.similar })
     and any save_variants(_, _, wanted) returned made {
@@ -223,7 +260,9 @@ fn run(options: Options) {
     every shade in wanted { is_cleared(options, options.output(shade.file_name())) }
   }
 
-  // Nothing is made, written or removed until the photo and the mask have been accepted.
+  claim before save_variants(_, _, wanted) { are_listings_cleared(options, wanted) }
+
+  // Nothing is made, written or removed until the photo, the mask and the crops are accepted.
   claim before io.make_folders(_, _) { read_product returned _ }
   claim before io.remove(_, _) { read_product returned _ }
   claim before io.save(_, _, _) { read_product returned _ }
@@ -240,6 +279,7 @@ fn run(options: Options) {
     io.Folder.open_to_edit,
     save_picture,
     save_piece,
+    save_listing,
   ]
 
   // The sheet and the printed lines are of all that was made, by the user's own limits.
@@ -257,11 +297,15 @@ fn run(options: Options) {
   product = read_product(options)
   views = View.all.filter(_ => options.layers)
   names = wanted.map(shade => shade.file_name()) + views.map(view => view.file_name())
-  protect_inputs(options, names + [sheet.file_name])
+  protect_inputs(options, names + [sheet.file_name], wanted)
 
   // The sheet goes first and comes back last, so a run that stops leaves none that's out of date.
   io.make_folders(options.out.path())
   io.remove(options.output(sheet.file_name))
+  for each in options.listings {
+    io.make_folders(options.output(each.size_name()), durable: false)
+  }
+
   for view in views {
     io.save(options.output(view.file_name()), encoder.encode(view.picture(product)), durable: false)
   }

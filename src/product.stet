@@ -1,8 +1,8 @@
 // A product photo with its mask: all that the variants have in common.
 import parallel
-import ./color { Levels, Pixel }
+import ./color { Levels }
 import ./layers { Layers }
-import ./listing { Crop, Listing }
+import ./listing { Background, Crop, Listing }
 import ./mask { Bounds, Mask, Swatch }
 import ./png/picture { Form, Picture }
 import ./png/profile
@@ -37,7 +37,7 @@ pub fn Product.new(
   take photo: Picture,
   take drawn_mask: Region,
   listings: [Listing] = [],
-  background: Pixel = listing.default_background,
+  background: Background = Background {},
 ) -> Product {
   // The mask is refused just when the sizes differ or no pixel is solid. Otherwise a crop is, just
   // when one goes past the edge or holds no solid pixel.
@@ -67,7 +67,7 @@ pub fn Product.new(
   if not swatch.has_solid() { fail BadMask { reason: too_transparent } }
   for wanted in listings { check_crop(wanted, photo.form, bounds, swatch) }
 
-  shrinker = Shrinker(photo, bounds, swatch, listings, background)
+  shrinker = Shrinker(photo, bounds, swatch, listings, background.pixel)
   (shared, plan) = prepare(photo, bounds, swatch.region)
   Product {
     template: shared,

@@ -77,7 +77,7 @@ fn read_shade(number: Size, cells: [Str], columns: Columns) -> Shade {
   Shade { number, name, target, finish }
 }
 
-fn parse_color(cell: Str) -> Pixel? {
+pub fn parse_color(cell: Str) -> Pixel? {
   digits = cell.trim_prefix("#")
   if digits.size != 6 { return none }
   [_, red, green, blue] = u32(try digits.parse_digits(16)).be_bytes()

@@ -7,6 +7,7 @@ import ./color { Levels, Rgb }
 import ./finish { Finish }
 import ./history { History }
 import ./layers { Lighting }
+import ./listing { Listing }
 import ./png/canvas { Canvas, OwnBytes }
 import ./png/encoder { Encoder }
 import ./png/layout
@@ -14,6 +15,7 @@ import ./png/template { Band, Row, Template }
 import ./product { Product }
 import ./rebuild { LitRow, Surface }
 import ./shades { Shade }
+import ./shrink { Drafts, OwnLight }
 import ./tally { Tally }
 import ./thumbnail { Thumbnail }
 
@@ -35,7 +37,7 @@ pub spec fn are_variants(made: [Variant], shades: [Shade], product: Product) -> 
     and every i, each in made { each.shade == shades[i] and each.is_made_from(product) }
 }
 
-// Whether its file, its average and its thumbnail all come from one painting of its own shade.
+// Whether its file, average, thumbnail and listings all come from one painting of its own shade.
 pub spec fn Variant.is_made_from(self, product: Product) -> Bool {
   opaque
 
@@ -45,6 +47,7 @@ pub spec fn Variant.is_made_from(self, product: Product) -> Bool {
     and tally.is_mean(@average, @history.painted, product.layers.measured)
     and @history.small.rows == @history.painted
     and file_of(@history.small) == @thumbnail
+    and @history.listed == @history.painted
 }
 
 // Only claims use this. It's optional so that they needn't know that it returns.
@@ -57,14 +60,24 @@ data Unfinished {
   file: Encoder,
   measured: Tally,
   small: Thumbnail,
+  listings: Drafts,
   painted: ProofOnly<List<Levels>> = proof_only([]),
 }
 
 // A batch's variants take turns with this.
-data Scratch { levels: Levels = Levels {}, own: OwnBytes = OwnBytes {} }
+data Scratch {
+  levels: Levels = Levels {},
+  own: OwnBytes = OwnBytes {},
+  light: OwnLight = OwnLight(),
+}
 
-// Passes `add` the pieces of each shade's PNG file.
-pub fn make<E>(product: Product, batch: Batch, add: fn(Shade, [u8]) fails E) -> List<Variant> {
+// Passes `add` the pieces of each shade's PNG file, and `save` the whole file of each listing.
+pub fn make<E>(
+  product: Product,
+  batch: Batch,
+  add: fn(Shade, [u8]) fails E,
+  save: fn(Shade, Listing, [u8]) fails E,
+) -> List<Variant> {
   claim if succeeds { are_variants(result, batch.shades, product) }
   claim if succeeds {
     every made in result {
@@ -111,7 +124,7 @@ pub fn make<E>(product: Product, batch: Batch, add: fn(Shade, [u8]) fails E) -> 
         and earlier.is_made_from(product)
     }
 
-    made.push(variant.finish(proof_only(product), add))
+    made.push(variant.finish(proof_only(product), add, save))
   }
 
   made
@@ -136,6 +149,7 @@ fn Unfinished.new(product: Product, shade: Shade, sample: [Lighting]) -> Unfinis
     file: Encoder(product.template),
     measured: Tally(),
     small: product.thumbnail.start(),
+    listings: product.shrinker.start(),
   }
 }
 
@@ -143,6 +157,7 @@ fn Unfinished.finish<E>(
   take self,
   product: ProofOnly<Product>,
   add: fn(Shade, [u8]) fails E,
+  save: fn(Shade, Listing, [u8]) fails E,
 ) -> Variant {
   proved require @has_bands(product, product.template.bands.size)
 
@@ -155,8 +170,9 @@ fn Unfinished.finish<E>(
   claim before pass_on(shade, _, _) { shade == @shade }
 
   history: ProofOnly<History> = proof_only(@history())
-  Unfinished { shade, file, measured, small, .. } = take self
+  Unfinished { shade, file, measured, small, listings, .. } = take self
   file.finish(piece => pass_on(shade, piece, add))
+  listings.finish((wanted, picture) => save(shade, wanted, encoder.encode(picture)))
   Variant { shade, average: measured.mean(), thumbnail: encoder.encode(small.finish()), history }
 }
 
@@ -212,6 +228,7 @@ fn Unfinished.draw_line(
     @painted = proof_only(@painted + [scratch.levels])
     @measured.add(scratch.levels, product.layers.measured[y])
     @small.add(y, scratch.levels)
+    @listings.add(y, product.layers.region.rows[y].spans, scratch.levels, edit scratch.light)
     product.paste(y, scratch.levels, product.template.form, edit @canvas.line())
   }
 

@@ -22,7 +22,8 @@ fn batch_of(targets: [Pixel], finish: Finish) -> Batch {
 fn painted(swatch: Swatch, target: Pixel, finish: Finish) -> plain.Variant {
   var file = List<u8>()
   product = Product(Whole { pixels: swatch.pixels }.picture(), scene.region_of(swatch.coverage))
-  made = make(product, batch_of([target], finish), (_, piece) => file.extend(piece))[0]
+  made =
+    make(product, batch_of([target], finish), (_, piece) => file.extend(piece), (_, _, _) => {})[0]
   plain.Variant { pixels: pictures.decode(file).pixels, average: made.average }
 }
 
@@ -138,6 +139,7 @@ fn expect_plain_variant(
     product,
     batch_of([~target, target], finish),
     (shade, piece) => files[shade.number - 1].extend(piece),
+    (_, _, _) => {},
   )[1]
 
   expected = plain.make(plain_layers.separate(swatch), target, finish)

@@ -12,6 +12,7 @@ spec fn Unfinished.history(self) -> History {
     lines: @canvas.lines,
     contents: @file.contents,
     small: @small,
+    listed: @listings.rows,
   }
 }
 
@@ -23,6 +24,7 @@ spec fn Unfinished.has_lines(self, product: Product, count: Int) -> Bool {
     and @history().is_written(product.template)
     and @measured.is_of(@painted, product.layers.measured)
     and @small.rows == @painted
+    and @listings.rows == @painted
 }
 
 spec fn Unfinished.has_bands(self, product: Product, count: Int) -> Bool {
