@@ -703,3 +703,85 @@ test "listings are of their own shade's picture, and change no picture, average 
     }
   })
 }
+
+test "a bad listing or background is named, ahead of any bad file" with scenarios {
+  nine = List.filled_by(9, i => "--listing {i + 1}x1")
+  with_inputs(two_shades, () => {
+    write_file("photo.png", "not a picture")
+    write_file("mask.png", "not a picture")
+    for (options, named) in [
+      ("--listing 800x3001", "--listing"),
+      ("--listing 800", "--listing"),
+      ("--listing 800x800:0,0,0,500", "--listing"),
+      ("--listing 800x800 --listing 800x800:0,0,500,500", "--listing"),
+      ("--listing 800x800 --listing 8x8 --listing 0800x800", "--listing"),
+      (nine.join(" "), "--listing"),
+      ("--listing 800x800 --background #FFFFF", "--background"),
+      ("--background #FFFFFF", "--background"),
+      (nine[1..].join(" "), "photo.png"),
+      ("--listing 1x3000 --listing 3000x1:99999,0,1,1 --background F0ebe6", "photo.png"),
+    ] {
+      ended = run_command("{usual} {options}")
+      expect ended.exit_code == 2 and ended.stdout == "" and ended.stderr.contains(named)
+    }
+
+    expect files_in("out").is_empty()
+  })
+}
+
+test "a bad crop is refused after a bad mask, and before anything is made" with scenarios {
+  with_lipstick_beside_blue(() => {
+    expect run_command("{usual} --listing 7x7 --listing 4x4:29,0,32,20")
+      == refused("--listing 4x4: its crop goes past the edge of the photo, which is 60x20")
+    expect run_command("{usual} --listing 04x4:30,0,30,20")
+      == refused("--listing 4x4: its crop holds no solid pixel of the lipstick")
+
+    write_file("photo.png", columns(_ => color.with_alpha(red, 249)).encode())
+    expect run_command("{usual} --listing 4x4:29,0,32,20") == refused(too_transparent)
+
+    // No folder was made.
+    expect run_command("out mask.png shades.csv -o other") == refused("out: no such file or folder")
+  })
+}
+
+test "no input is overwritten by a listing" with scenarios {
+  at = each(0..3)
+  with_lipstick_beside_blue(() => {
+    var inputs: List<Text> = ["photo.png", "mask.png", "shades.csv"]
+    bytes = read_file_bytes(inputs[at]) else panic("it was just written")
+    write_file("out/3x2/02-nude.png", bytes)
+    write_file("out/contact-sheet.html", "an earlier run's")
+    inputs[at] = "./out/3x2/02-nude.png"
+
+    expect run_command("{inputs.join(" ")} -o out --listing 7x7 --listing 03x2") == refused(
+      "{inputs[at]}: the output 3x2/02-nude.png would overwrite it, so choose another --out"
+    )
+    expect files_in("out") == ["3x2/02-nude.png", "contact-sheet.html"]
+    expect read_file_bytes("out/3x2/02-nude.png") == bytes
+  })
+}
+
+test "a listing that can't be saved leaves no sheet from the run before" with scenarios {
+  obstacle = each("out/3x2", "out/3x2/02-nude.png/in-the-way")
+  with_lipstick_beside_blue(() => {
+    expect run_command(usual).exit_code == 0
+    write_file(obstacle, "")
+    expect run_command("{usual} --listing 3x2").exit_code == 3
+    expect read_file_bytes("out/contact-sheet.html") is none
+  })
+}
+
+test "a full disk leaves each listing whole or missing, and no sheet" with scenarios {
+  quarters = each(0..4)
+  with_inputs("a,#112233,matte\n".repeat(8), () => {
+    expect run_command("photo.png mask.png shades.csv -o whole --listing 30x30").exit_code == 0
+    whole = read_file_bytes("whole/30x30/01-a.png") else panic("it was just saved")
+    full = read_file_bytes("whole/01-a.png") else panic("it was just saved")
+
+    room = (2 * quarters + 1) * (whole.size + full.size) - 1
+    scenarios.main_host().edit_disk((edit disk) => disk.free_bytes = room)
+    expect run_command("{usual} --listing 30x30").exit_code == 3
+    for path in files_in("out/30x30") { expect read_file_bytes("out/30x30/{path}") == whole }
+    expect read_file_bytes("out/contact-sheet.html") is none
+  })
+}
