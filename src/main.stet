@@ -283,10 +283,10 @@ fn run(options: Options) {
   ]
 
   // The sheet and the printed lines are of all that was made, by the user's own limits.
-  claim before sheet.page(results, _) { is_report_of_run(results, options) }
+  claim before sheet.page(results, _, _) { is_report_of_run(results, options) }
   claim before Report.lines(results) { is_report_of_run(results, options) }
   claim if succeeds {
-    any sheet.page(_, _) returned page {
+    any sheet.page(_, _, _) returned page {
       any io.save(path, bytes, _) returned _ {
         path == options.output(sheet.file_name) and bytes == page.text()
       }
@@ -313,7 +313,8 @@ fn run(options: Options) {
   cautions = product.cautions()
   variants = save_variants(options, product, wanted)
   results = Report(variants, Limits { tolerance: options.tolerance, similar: options.similar })
-  io.save(options.output(sheet.file_name), sheet.page(results, cautions).text(), durable: false)
+  page = sheet.page(results, cautions, options.listings)
+  io.save(options.output(sheet.file_name), page.text(), durable: false)
 
   printed = results.lines().map(line => "{printf.replace_control_chars(line)}\n").join("")
   io.write_stdout(printed) catch lost {

@@ -785,3 +785,27 @@ test "a full disk leaves each listing whole or missing, and no sheet" with scena
     expect read_file_bytes("out/contact-sheet.html") is none
   })
 }
+
+// Where each card's links lead, with its preview's first.
+fn saved_links() -> List<List<Text>> {
+  page = saved_sheet()
+  page.split_text("<figure ")[1..].map(card => {
+    card.split_text(`<a href="`)[1..].map(rest => "{rest.cut('"').0}")
+  })
+}
+
+test "each card links to its own listings in the order given, even if it's flagged" with scenarios {
+  with_inputs("豆沙,#A5575B,丝绒\nOnyx,#000000,shimmer\n", () => {
+    expect run_command("{usual} --listing 9x9 --listing 30x4:0,0,30,30").stdout
+      .contains("OFF TARGET")
+    for i, name in ["01-豆沙.png", "02-Onyx.png"] {
+      paths = saved_links()[i].map(link => link.percent_decode() else panic("it's a URL"))
+      expect paths == ["./{name}", "./9x9/{name}", "./30x4/{name}"]
+      expect saved_pixels("out/30x4/{name}").width == 30
+    }
+
+    expect saved_sheet().contains(`02-Onyx.png">30x4</a>`)
+    expect run_command(usual).exit_code == 0
+    expect saved_links().all(links => links.size == 1) and not saved_sheet().contains("Listings")
+  })
+}

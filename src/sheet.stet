@@ -4,7 +4,9 @@ import codec
 import markup
 import parallel
 import ./color
+import ./listing { Listing }
 import ./report { Report }
+import ./shades { Shade }
 import ./variant { Variant }
 
 pub const file_name = "contact-sheet.html"
@@ -17,10 +19,10 @@ spec fn is_flagged(card_html: Html) -> Bool {
   card_html.text().starts_with(`<figure class="flagged">`)
 }
 
-pub fn page(results: Report, cautions: [Text]) -> Html {
-  claim every index in 0..results.variants.size { shows(result, card(results, index)) }
+pub fn page(results: Report, cautions: [Text], listings: [Listing]) -> Html {
+  claim every index in 0..results.variants.size { shows(result, card(results, index, listings)) }
 
-  cards = parallel.filled_by(results.variants.size, index => card(results, index))
+  cards = parallel.filled_by(results.variants.size, index => card(results, index, listings))
   page_of(introduction(results, cautions), cards)
 }
 
@@ -52,23 +54,25 @@ fn introduction(results: Report, cautions: [Text]) -> Html {
     """
 }
 
-fn card(results: Report, index: Int) -> Html {
+fn card(results: Report, index: Int, listings: [Listing]) -> Html {
   claim is_flagged(result) == not results.warning_texts(index).is_empty()
   claim shows(result, preview(results.variants[index]))
   claim shows(result, heading(results.variants[index], results.miss(index)))
+  claim shows(result, links(results.variants[index].shade, listings))
   claim every text in results.warning_texts(index) { shows(result, warning(text)) }
 
   made = results.variants[index]
   figure(
     preview(made),
     heading(made, results.miss(index)),
+    links(made.shade, listings),
     results.warning_texts(index).map(warning),
   )
 }
 
-fn figure(picture: Html, title: Html, warnings: [Html]) -> Html {
+fn figure(picture: Html, title: Html, more: Html, warnings: [Html]) -> Html {
   claim is_flagged(result) == not warnings.is_empty()
-  claim shows(result, picture) and shows(result, title)
+  claim shows(result, picture) and shows(result, title) and shows(result, more)
   claim every each in warnings { shows(result, each) }
 
   start: Html = if warnings.is_empty() {
@@ -81,7 +85,7 @@ fn figure(picture: Html, title: Html, warnings: [Html]) -> Html {
     {start}
       {picture}
       <figcaption>
-        {title}
+        {title}{more}
         {joined(warnings)}
       </figcaption>
     </figure>
@@ -105,6 +109,16 @@ fn heading(made: Variant, miss: Str) -> Html {
     <h2>{made.shade.label()} <small>{made.shade.finish.name}</small></h2>
     <p>{color.hex(made.shade.target)} → {color.hex(made.average.pixel())} · {miss}</p>
     """
+}
+
+fn links(shade: Shade, listings: [Listing]) -> Html {
+  if listings.is_empty() { return "" }
+  all = listings.map(wanted => link(shade, wanted))
+  "<p>Listings:{all}</p>"
+}
+
+fn link(shade: Shade, wanted: Listing) -> Html {
+  " <a href=\"./{wanted.size_name()}/{shade.file_name()}\">{wanted.size_name()}</a>"
 }
 
 fn warning(text: Text) -> Html { "<p class='warning'>{text}</p>" }
