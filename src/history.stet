@@ -34,6 +34,7 @@ pub spec fn History.is_written(self, shared: Template) -> Bool {
 
 pub spec fn History.is_whole(self, product: Product) -> Bool {
   @painted.size == product.layers.region.rows.size
-    and @lines.size == product.template.form.height
-    and @contents.size == product.template.bands.size
+    and if product.outputs.has_full_picture {
+      @lines.size == product.template.form.height and @contents.size == product.template.bands.size
+    }
 }

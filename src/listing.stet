@@ -71,6 +71,13 @@ pub Background is FromText {
   fn read(text: Str) -> Background? { Background { pixel: try shades.parse_color(text) } }
 }
 
+// What to make of each shade.
+pub data Outputs {
+  listings: List<Listing> = [],
+  background: Background = Background {},
+  has_full_picture: Bool = true,
+} where has_full_picture or not listings.is_empty()
+
 pub fn Listing.crop_in(self, photo: Form) -> Crop {
   @crop else Crop { left: 0, top: 0, width: photo.width, height: photo.height }
 }

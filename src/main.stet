@@ -9,7 +9,7 @@ import system { FileId, OpenFile }
 import ./batching { Batch }
 import ./flags { Limits }
 import ./layer_views { View }
-import ./listing { Background, Listing, Listings }
+import ./listing { Background, Listing, Listings, Outputs }
 import ./png/decoder
 import ./png/encoder
 import ./png/picture { Picture }
@@ -35,7 +35,10 @@ data Options {
   // also write each shade at up to eight sizes, each WxH or WxH:LEFT,TOP,WIDTH,HEIGHT for a crop
   listings: Listings,
   background: Background?,  // the color around a listing and behind it, which is white by default
-} where background is none or not listings.is_empty(), "--background needs a --listing"
+  only_listings: Bool,      // leave out the full pictures
+}
+  where background is none or not listings.is_empty(), "--background needs a --listing",
+    not only_listings or not listings.is_empty(), "--only-listings needs a --listing"
 
 Options is cli.Cli {
   photo as "PHOTO",
@@ -44,6 +47,14 @@ Options is cli.Cli {
   out as "-o --out FOLDER",
   listings as "--listing SIZE",
   background as "--background COLOR"
+}
+
+fn Options.outputs(self) -> Outputs {
+  Outputs {
+    listings: @listings,
+    background: @background else Background {},
+    has_full_picture: not @only_listings,
+  }
 }
 
 data BadInput { message: Text }
@@ -63,6 +74,8 @@ fn read_shades(file: cli.File) -> List<Shade> {
 
 // The two files are decoded side by side. If both are bad, it's the photo that's named.
 fn read_product(options: Options) -> Product {
+  claim if succeeds { result.outputs == options.outputs() }
+
   var photo_file = read_input(options.photo)
   var mask_file = read_input(options.mask) catch unreadable {
     _ = decode_photo(options.photo, photo_file)
@@ -74,7 +87,7 @@ fn read_product(options: Options) -> Product {
     () => decode_mask(options.mask, mask_file.take()),
   )
 
-  Product(photo, mask, options.listings, options.background else Background {}) catch failure {
+  Product(photo, mask, options.outputs()) catch failure {
     fail match failure {
       BadMask(e) => bad_input(options.mask, e.reason)
       BadCrop(e) => BadInput { message: "--listing {e.listing.size_name()}: {e.reason}" }
@@ -193,9 +206,12 @@ fn save_batch(
   edit files: List<Output>,
 ) -> List<Variant> {
   claim if succeeds { variant.are_variants(result, batch.shades, product) }
-  claim before save_picture(_, shade, _) { batch.shades.has(shade) }
+  claim before save_picture(_, shade, _) {
+    product.outputs.has_full_picture and batch.shades.has(shade)
+  }
 
-  shade = batch.shades.get(files.size) else return variant.make(
+  next = if product.outputs.has_full_picture { batch.shades.get(files.size) } else { none }
+  shade = next else return variant.make(
     product,
     batch,
     (owner, piece) => save_piece(folder, edit files, owner, piece),
@@ -256,11 +272,15 @@ fn run(options: Options) {
   // No file is written or removed unless it was first found not to be an input.
   claim before io.save(path, _, _) { is_cleared(options, path) }
   claim before io.remove(path, _) { is_cleared(options, path) }
-  claim before save_variants(_, _, wanted) {
-    every shade in wanted { is_cleared(options, options.output(shade.file_name())) }
+  claim before save_variants(_, product, wanted) {
+    product.outputs == options.outputs() and are_listings_cleared(options, wanted)
   }
 
-  claim before save_variants(_, _, wanted) { are_listings_cleared(options, wanted) }
+  claim before save_variants(_, product, wanted) {
+    if product.outputs.has_full_picture {
+      every shade in wanted { is_cleared(options, options.output(shade.file_name())) }
+    }
+  }
 
   // Nothing is made, written or removed until the photo, the mask and the crops are accepted.
   claim before io.make_folders(_, _) { read_product returned _ }
@@ -296,7 +316,8 @@ fn run(options: Options) {
   wanted = read_shades(options.shades)
   product = read_product(options)
   views = View.all.filter(_ => options.layers)
-  names = wanted.map(shade => shade.file_name()) + views.map(view => view.file_name())
+  pictures = if options.only_listings { [] } else { wanted.map(shade => shade.file_name()) }
+  names = pictures + views.map(view => view.file_name())
   protect_inputs(options, names + [sheet.file_name], wanted)
 
   // The sheet goes first and comes back last, so a run that stops leaves none that's out of date.
@@ -313,7 +334,7 @@ fn run(options: Options) {
   cautions = product.cautions()
   variants = save_variants(options, product, wanted)
   results = Report(variants, Limits { tolerance: options.tolerance, similar: options.similar })
-  page = sheet.page(results, cautions, options.listings)
+  page = sheet.page(results, cautions, options.outputs())
   io.save(options.output(sheet.file_name), page.text(), durable: false)
 
   printed = results.lines().map(line => "{printf.replace_control_chars(line)}\n").join("")

@@ -688,17 +688,18 @@ test "listings are of their own shade's picture, and change no picture, average 
     },
   ]
 
-  options = listings.map(each => "--listing {each}").join(" ")
+  options =
+    listings.map(each => "--listing {each}").join(" ") + " --background {color.hex(background)}"
   with_inputs("a,#A5575B,{finish.name}\nb,#000000,{finish.name}\n", () => {
     without = outcome(all, is_deep, _ => false).ended
-    expect run_command(
-      "photo.png mask.png shades.csv -o with {options} --background {color.hex(background)}"
-    ) == without
+    expect run_command("photo.png mask.png shades.csv -o with {options}") == without
+    expect run_command("photo.png mask.png shades.csv -o only {options} --only-listings") == without
     for name in ["01-a.png", "02-b.png"] {
       expect read_file_bytes("with/{name}") == read_file_bytes("out/{name}")
       for wanted in listings {
         made = saved_pixels("with/{wanted.size_name()}/{name}")
         plain_shrink.expect_listing(made, saved_pixels("out/{name}"), wanted, background)
+        expect saved_pixels("only/{wanted.size_name()}/{name}") == made
       }
     }
   })
@@ -718,8 +719,13 @@ test "a bad listing or background is named, ahead of any bad file" with scenario
       (nine.join(" "), "--listing"),
       ("--listing 800x800 --background #FFFFF", "--background"),
       ("--background #FFFFFF", "--background"),
+      ("--only-listings", "--only-listings"),
       (nine[1..].join(" "), "photo.png"),
-      ("--listing 1x3000 --listing 3000x1:99999,0,1,1 --background F0ebe6", "photo.png"),
+      ("--listing 8x8 --background f0ebe6", "photo.png"),
+      (
+        "--listing 1x3000 --listing 3000x1:99999,0,1,1 --background #F0EBE6 --only-listings",
+        "photo.png",
+      ),
     ] {
       ended = run_command("{usual} {options}")
       expect ended.exit_code == 2 and ended.stdout == "" and ended.stderr.contains(named)
@@ -745,7 +751,7 @@ test "a bad crop is refused after a bad mask, and before anything is made" with 
 }
 
 test "no input is overwritten by a listing" with scenarios {
-  at = each(0..3)
+  (at, only) = (each(0..3), each("", " --only-listings"))
   with_lipstick_beside_blue(() => {
     var inputs: List<Text> = ["photo.png", "mask.png", "shades.csv"]
     bytes = read_file_bytes(inputs[at]) else panic("it was just written")
@@ -753,7 +759,7 @@ test "no input is overwritten by a listing" with scenarios {
     write_file("out/contact-sheet.html", "an earlier run's")
     inputs[at] = "./out/3x2/02-nude.png"
 
-    expect run_command("{inputs.join(" ")} -o out --listing 7x7 --listing 03x2") == refused(
+    expect run_command("{inputs.join(" ")} -o out --listing 7x7 --listing 03x2{only}") == refused(
       "{inputs[at]}: the output 3x2/02-nude.png would overwrite it, so choose another --out"
     )
     expect files_in("out") == ["3x2/02-nude.png", "contact-sheet.html"]
@@ -807,5 +813,34 @@ test "each card links to its own listings in the order given, even if it's flagg
     expect saved_sheet().contains(`02-Onyx.png">30x4</a>`)
     expect run_command(usual).exit_code == 0
     expect saved_links().all(links => links.size == 1) and not saved_sheet().contains("Listings")
+  })
+}
+
+test "--only-listings leaves out the full pictures, and previews link to the first listing"
+    with scenarios {
+  with_lipstick_beside_blue(() => {
+    both = run_command("photo.png mask.png shades.csv -o both --listing 7x7 --listing 3x2")
+    expect run_command("{usual} --listing 7x7 --listing 3x2 --only-listings") == both
+
+    listed: List<Text> = [
+      "3x2/01-rose.png", "3x2/02-nude.png", "7x7/01-rose.png", "7x7/02-nude.png",
+    ]
+    expect files_in("out") == listed + ["contact-sheet.html"]
+    for path in listed {
+      expect saved_pixels("out/{path}") == saved_pixels("both/{path}")
+    }
+
+    expect saved_links()[0] == ["./7x7/01-rose.png", "./7x7/01-rose.png", "./3x2/01-rose.png"]
+  })
+}
+
+test "--only-listings still writes the layers, and leaves a file with a full picture's name"
+    with scenarios {
+  with_inputs("a,#112233,matte\n", () => {
+    write_file("out/01-a.png", photo(0))
+    options = "--listing 7x7 --only-listings --layers"
+    expect run_command("out/01-a.png mask.png shades.csv -o out {options}").exit_code == 0
+    expect read_file_bytes("out/01-a.png") == photo(0)
+    expect saved_pixels("out/layer-shading.png").width == scene.side
   })
 }

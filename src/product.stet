@@ -2,7 +2,7 @@
 import parallel
 import ./color { Levels }
 import ./layers { Layers }
-import ./listing { Background, Crop, Listing }
+import ./listing { Crop, Listing, Outputs }
 import ./mask { Bounds, Mask, Swatch }
 import ./png/picture { Form, Picture }
 import ./png/profile
@@ -14,6 +14,7 @@ import ./thumbnail { Plan }
 
 // The photo itself isn't kept.
 pub type Product {
+  pub readonly outputs: Outputs,
   pub readonly template: Template,
   pub readonly thumbnail: Plan,
   pub readonly shrinker: Shrinker,
@@ -36,19 +37,19 @@ const too_transparent =
 pub fn Product.new(
   take photo: Picture,
   take drawn_mask: Region,
-  listings: [Listing] = [],
-  background: Background = Background {},
+  outputs: Outputs = Outputs {},
 ) -> Product {
   // The mask is refused just when the sizes differ or no pixel is solid. Otherwise a crop is, just
   // when one goes past the edge or holds no solid pixel.
   claim if not (is_same_size(drawn_mask, photo) and has_solid_pixel(drawn_mask, photo)) {
     fails BadMask
-  } else if every wanted in listings { has_good_crop(wanted, drawn_mask, photo) } {
+  } else if every wanted in outputs.listings { has_good_crop(wanted, drawn_mask, photo) } {
     succeeds
   } else {
     fails BadCrop
   }
 
+  claim if succeeds { result.outputs == outputs }
   claim if succeeds { is_visible_part(result.mask(), drawn_mask, photo) }
 
   claim if succeeds {
@@ -65,11 +66,12 @@ pub fn Product.new(
   bounds = area.bounds
   swatch = area.cut(photo)
   if not swatch.has_solid() { fail BadMask { reason: too_transparent } }
-  for wanted in listings { check_crop(wanted, photo.form, bounds, swatch) }
+  for wanted in outputs.listings { check_crop(wanted, photo.form, bounds, swatch) }
 
-  shrinker = Shrinker(photo, bounds, swatch, listings, background.pixel)
+  shrinker = Shrinker(photo, bounds, swatch, outputs.listings, outputs.background.pixel)
   (shared, plan) = prepare(photo, bounds, swatch.region)
   Product {
+    outputs,
     template: shared,
     thumbnail: plan,
     shrinker,

@@ -96,11 +96,11 @@ test "a crop is refused just when it's past the edge or holds no solid pixel" {
   (left, top, width, height) = (each(0..5), each(0..5), each(1, 2, 4), each(1, 2, 4))
   wanted = Listing { width: 2, height: 2, crop: Crop { left, top, width, height } }
   photo = Whole { pixels, has_alpha: true }.picture()
-  listings = [Listing { width: 1, height: 1 }, wanted]
+  outputs = Outputs { listings: [Listing { width: 1, height: 1 }, wanted] }
   holds_solid = [(3, 1), (1, 2)].any(((x, y)) => 0 <= x - left < width and 0 <= y - top < height)
   if left + width <= 4 and top + height <= 4 and holds_solid {
-    _ = Product(photo, scene.region_of(coverage), listings)
+    _ = Product(photo, scene.region_of(coverage), outputs)
   } else {
-    expect Product(photo, scene.region_of(coverage), listings) fails BadCrop { .. }
+    expect Product(photo, scene.region_of(coverage), outputs) fails BadCrop { .. }
   }
 }

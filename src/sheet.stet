@@ -4,7 +4,7 @@ import codec
 import markup
 import parallel
 import ./color
-import ./listing { Listing }
+import ./listing { Listing, Outputs }
 import ./report { Report }
 import ./shades { Shade }
 import ./variant { Variant }
@@ -19,10 +19,10 @@ spec fn is_flagged(card_html: Html) -> Bool {
   card_html.text().starts_with(`<figure class="flagged">`)
 }
 
-pub fn page(results: Report, cautions: [Text], listings: [Listing]) -> Html {
-  claim every index in 0..results.variants.size { shows(result, card(results, index, listings)) }
+pub fn page(results: Report, cautions: [Text], outputs: Outputs) -> Html {
+  claim every index in 0..results.variants.size { shows(result, card(results, index, outputs)) }
 
-  cards = parallel.filled_by(results.variants.size, index => card(results, index, listings))
+  cards = parallel.filled_by(results.variants.size, index => card(results, index, outputs))
   page_of(introduction(results, cautions), cards)
 }
 
@@ -54,18 +54,18 @@ fn introduction(results: Report, cautions: [Text]) -> Html {
     """
 }
 
-fn card(results: Report, index: Int, listings: [Listing]) -> Html {
+fn card(results: Report, index: Int, outputs: Outputs) -> Html {
   claim is_flagged(result) == not results.warning_texts(index).is_empty()
-  claim shows(result, preview(results.variants[index]))
+  claim shows(result, preview(results.variants[index], outputs))
   claim shows(result, heading(results.variants[index], results.miss(index)))
-  claim shows(result, links(results.variants[index].shade, listings))
+  claim shows(result, links(results.variants[index].shade, outputs.listings))
   claim every text in results.warning_texts(index) { shows(result, warning(text)) }
 
   made = results.variants[index]
   figure(
-    preview(made),
+    preview(made, outputs),
     heading(made, results.miss(index)),
-    links(made.shade, listings),
+    links(made.shade, outputs.listings),
     results.warning_texts(index).map(warning),
   )
 }
@@ -92,11 +92,18 @@ fn figure(picture: Html, title: Html, more: Html, warnings: [Html]) -> Html {
     """
 }
 
-fn preview(made: Variant) -> Html {
+fn preview(made: Variant, outputs: Outputs) -> Html {
   Variant { shade, average, thumbnail, .. } = made
   source = Url.picture("data:image/png;base64,{codec.base64(thumbnail)}") else panic("it's a PNG")
+  image: Html = "<img src=\"{source}\" alt=\"{shade.name}\">"
+  linked: Html = if outputs.has_full_picture {
+    "<a href=\"./{shade.file_name()}\">{image}</a>"
+  } else {
+    link(shade, outputs.listings[0], image)
+  }
+
   """
-    <a href="./{shade.file_name()}"><img src="{source}" alt="{shade.name}"></a>
+    {linked}
     <svg aria-hidden="true">
       <rect width="50%" height="100%" fill="{color.hex(shade.target)}"/>
       <rect x="50%" width="50%" height="100%" fill="{color.hex(average.pixel())}"/>
@@ -113,12 +120,13 @@ fn heading(made: Variant, miss: Str) -> Html {
 
 fn links(shade: Shade, listings: [Listing]) -> Html {
   if listings.is_empty() { return "" }
-  all = listings.map(wanted => link(shade, wanted))
+  var all: Html = ""
+  for wanted in listings { all.add(" {link(shade, wanted, "{wanted.size_name()}")}") }
   "<p>Listings:{all}</p>"
 }
 
-fn link(shade: Shade, wanted: Listing) -> Html {
-  " <a href=\"./{wanted.size_name()}/{shade.file_name()}\">{wanted.size_name()}</a>"
+fn link(shade: Shade, wanted: Listing, label: Html) -> Html {
+  "<a href=\"./{wanted.size_name()}/{shade.file_name()}\">{label}</a>"
 }
 
 fn warning(text: Text) -> Html { "<p class='warning'>{text}</p>" }

@@ -71,7 +71,8 @@ data Scratch {
   light: OwnLight = OwnLight(),
 }
 
-// Passes `add` the pieces of each shade's PNG file, and `save` the whole file of each listing.
+// Passes `add` the pieces of each shade's full picture, if that's wanted, and `save` the whole file
+// of each listing.
 pub fn make<E>(
   product: Product,
   batch: Batch,
@@ -111,8 +112,12 @@ pub fn make<E>(
       }
 
       edit variant = variants[index]
-      variant.draw_band(product, band, lit, first, edit scratch)
-      variant.write_band(proof_only(product), band, scratch.own, add)
+      if product.outputs.has_full_picture {
+        variant.draw_band(product, band, lit, first, edit scratch)
+        variant.write_band(proof_only(product), band, scratch.own, add)
+      } else {
+        variant.paint_band(product, lit, first, end, edit scratch)
+      }
     }
   }
 
@@ -124,7 +129,7 @@ pub fn make<E>(
         and earlier.is_made_from(product)
     }
 
-    made.push(variant.finish(proof_only(product), add, save))
+    made.push(variant.finish(product, add, save))
   }
 
   made
@@ -155,7 +160,7 @@ fn Unfinished.new(product: Product, shade: Shade, sample: [Lighting]) -> Unfinis
 
 fn Unfinished.finish<E>(
   take self,
-  product: ProofOnly<Product>,
+  product: Product,
   add: fn(Shade, [u8]) fails E,
   save: fn(Shade, Listing, [u8]) fails E,
 ) -> Variant {
@@ -171,13 +176,40 @@ fn Unfinished.finish<E>(
 
   history: ProofOnly<History> = proof_only(@history())
   Unfinished { shade, file, measured, small, listings, .. } = take self
-  file.finish(piece => pass_on(shade, piece, add))
+  if product.outputs.has_full_picture { file.finish(piece => pass_on(shade, piece, add)) }
   listings.finish((wanted, picture) => save(shade, wanted, encoder.encode(picture)))
   Variant { shade, average: measured.mean(), thumbnail: encoder.encode(small.finish()), history }
 }
 
 // Pieces go through here so that claims can say whose they are.
 fn pass_on<E>(shade: Shade, piece: [u8], add: fn(Shade, [u8]) fails E) { add(shade, piece) }
+
+// Paints row `y` of the swatch in `scratch`, and adds it to the average, thumbnail and listings.
+inline fn Unfinished.paint_row(
+  edit self,
+  product: Product,
+  y: Int,
+  lit: LitRow,
+  edit scratch: Scratch,
+) {
+  lit.paint(product.layers.edges[y], @pigment, edit scratch.levels)
+  @painted = proof_only(@painted + [scratch.levels])
+  @measured.add(scratch.levels, product.layers.measured[y])
+  @small.add(y, scratch.levels)
+  @listings.add(y, product.layers.region.rows[y].spans, scratch.levels, edit scratch.light)
+}
+
+// With no full picture, this takes the place of drawing and writing a band.
+fn Unfinished.paint_band(
+  edit self,
+  product: Product,
+  lit: [LitRow],
+  first: Size,
+  end: Int,
+  edit scratch: Scratch,
+) {
+  for y in first..end { @paint_row(product, y, lit[y - first], edit scratch) }
+}
 
 // `lit` has the swatch's rows from `first` on.
 fn Unfinished.draw_band(
@@ -188,6 +220,7 @@ fn Unfinished.draw_band(
   first: Size,
   edit scratch: Scratch,
 ) {
+  proved require product.outputs.has_full_picture
   proved require @has_lines(product, band.top) and product.template.layout.is_band(band)
 
   claim @has_lines(product, band.top + band.rows.size) and @canvas.has_filtered(band, scratch.own)
@@ -215,6 +248,7 @@ fn Unfinished.draw_line(
   edit scratch: Scratch,
 ) {
   spec done = product.bounds.top + y
+  proved require product.outputs.has_full_picture
   proved require band.top <= done and product.template.layout.is_row(done, row)
   proved require @has_lines(product, done) and @canvas.has_filtered(band, scratch.own)
 
@@ -224,11 +258,7 @@ fn Unfinished.draw_line(
   @canvas.restore(row)
   spec restored = @canvas.line()
   if 0 <= y < product.layers.region.height() {
-    lit[y - first].paint(product.layers.edges[y], @pigment, edit scratch.levels)
-    @painted = proof_only(@painted + [scratch.levels])
-    @measured.add(scratch.levels, product.layers.measured[y])
-    @small.add(y, scratch.levels)
-    @listings.add(y, product.layers.region.rows[y].spans, scratch.levels, edit scratch.light)
+    @paint_row(product, y, lit[y - first], edit scratch)
     product.paste(y, scratch.levels, product.template.form, edit @canvas.line())
   }
 
@@ -250,6 +280,7 @@ fn Unfinished.write_band<E>(
   add: fn(Shade, [u8]) fails E,
 ) {
   spec done = (old @file.contents).size
+  proved require product.outputs.has_full_picture
   proved require done < product.template.bands.size
     and identical(band, product.template.bands[done])
   proved require @has_lines(product, band.top + band.rows.size) and @canvas.has_filtered(band, own)

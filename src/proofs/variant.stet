@@ -18,7 +18,7 @@ spec fn Unfinished.history(self) -> History {
 
 spec fn Unfinished.has_lines(self, product: Product, count: Int) -> Bool {
   @canvas.layout == product.template.layout
-    and @canvas.lines.size == count
+    and @canvas.lines.size == (if product.outputs.has_full_picture { count } else { 0 })
     and @painted.size == max(min(count, product.bounds.bottom) - product.bounds.top, 0)
     and @history().is_pasted(product)
     and @history().is_written(product.template)
@@ -28,7 +28,7 @@ spec fn Unfinished.has_lines(self, product: Product, count: Int) -> Bool {
 }
 
 spec fn Unfinished.has_bands(self, product: Product, count: Int) -> Bool {
-  @file.contents.size == count
+  @file.contents.size == (if product.outputs.has_full_picture { count } else { 0 })
     and @has_lines(product, layout.lines_before(product.template.bands, count))
 }
 
