@@ -6,6 +6,8 @@
 // once, from the photo with its swatch painted black, and each variant adds its own light to that.
 import arrays
 import parallel
+import cpu/simd
+import cpu/simd512
 import ./color { Levels, Pixel }
 import ./listing { Crop, Listing, Placement }
 import ./mask { Bounds, Swatch }
@@ -18,8 +20,8 @@ import ./region { Packed, Span }
 // darkest step of a byte is 20 of them.
 const unit = 65_535
 
-const units: List<u16> = color.light_of_byte.map(
-  light => u16((F64(light) * F64(unit)).round().to_int() else panic("light is at most 1"))
+const units: List<u32> = color.light_of_byte.map(
+  light => u32((F64(light) * F64(unit)).round().to_int() else panic("light is at most 1"))
 )
 
 // A row of values for each of red, green and blue.
@@ -125,10 +127,10 @@ fn fixed_row(
 simd fn laid_over(pixels: [Pixel], background: Pixel, channel: Int) -> List<u32> {
   require 0 <= channel < 3
 
-  behind = u32(units[u8.wrap(background >> (8 * channel))])
+  behind = units[u8.wrap(background >> (8 * channel))]
   pixels.map(pixel => {
     alpha = u32(color.alpha_of(pixel))
-    alpha * u32(units[u8.wrap(pixel >> (8 * channel))]) + (255 - alpha) * behind
+    alpha * units[u8.wrap(pixel >> (8 * channel))] + (255 - alpha) * behind
   })
 }
 
@@ -137,6 +139,7 @@ simd fn add_weighted(edit totals: [Int], light: [u32], weight: u16) {
 
   claim every x, total in totals { total == (old totals)[x] + weight * light[x] }
 
+  simd512.enable()
   for x in 0..totals.size { totals[x] += Int(weight) * Int(light[x]) }
 }
 
@@ -147,8 +150,11 @@ pub type Drafts {
   pub readonly rows: ProofOnly<List<Levels>> = proof_only([]),  // those that have been added
 }
 
-// `lines` are the shrunk rows that have ended, and `columns` has the totals for the next.
-data Draft { columns: Channels<Int>, lines: List<List<u8>> = [] }
+data Draft {
+  lines: List<List<u8>> = [],  // the shrunk rows that have ended
+  columns: Channels<Int>,      // the variant's own light in the next
+  has_light: Bool = false,     // whether any has been added to that
+}
 
 // What a packed row of the swatch adds, in 255ths of a unit. Variants may take turns with one.
 pub type OwnLight { channels: Channels<u32> }
@@ -177,12 +183,20 @@ pub fn Drafts.add(edit self, y: Int, spans: [Span], levels: Levels, edit light: 
   }
 }
 
-simd fn find_light(levels: [u8], alphas: [u8], edit out: List<u32>) {
-  require levels.size == alphas.size
+const lanes = 16
 
+simd fn find_light(levels: [u8], alphas: [u8], edit out: List<u32>) {
+  require levels.size == alphas.size, levels.size % lanes == 0
+
+  simd.enable_gathers()
   out.grow_to(levels.size, 0)
   edit light = out[..levels.size]
-  for at in 0..levels.size { light[at] = u32(alphas[at]) * u32(units[levels[at]]) }
+  for block in 0..levels.size / lanes {
+    at = lanes * block
+    var found = [u32(0); lanes]
+    for k in 0..lanes { found[k] = units[levels[at + k]] }
+    for k in 0..lanes { light[at + k] = u32(alphas[at + k]) * found[k] }
+  }
 }
 
 // `y` and the spans are counted from the corner of `swatch`. A line may be in two shrunk rows.
@@ -194,6 +208,7 @@ fn Draft.add(edit self, plan: Plan, swatch: Bounds, y: Int, spans: [Span], light
     for span in spans {
       (start, end) = (max(span.left + shift, 0), min(span.right + shift, crop.width))
       if weight == 0 or start >= end { continue }
+      @has_light = true
       at = span.at + start - shift - span.left
       for channel in 0..3 {
         own = light.channels[channel][at..][..end - start]
@@ -207,18 +222,26 @@ fn Draft.add(edit self, plan: Plan, swatch: Bounds, y: Int, spans: [Span], light
 }
 
 fn Draft.end_row(edit self, plan: Plan) {
-  own = arrays.map(@columns, totals => plan.grid.means(totals))
-  @lines.push(bytes_of(plan.fixed[@lines.size], own))
-  for edit totals in @columns { totals.fill(0) }
+  var light = copy plan.fixed[@lines.size]
+  if @has_light {
+    for channel, edit totals in @columns {
+      for x, own in plan.grid.means(totals) { light[channel][x] += own }
+      totals.fill(0)
+    }
+  }
+
+  @lines.push(bytes_of(light))
+  @has_light = false
 }
 
-simd fn bytes_of(fixed: Channels<F32>, own: Channels<F32>) -> List<u8> {
-  width = fixed[0].size
+simd fn bytes_of(light: Channels<F32>) -> List<u8> {
+  width = light[0].size
+  red = light[0].map(color.to_byte)
+  green = light[1][..width].map(color.to_byte)
+  blue = light[2][..width].map(color.to_byte)
   var bytes = List.filled(3 * width, u8(0))
-  for channel in 0..3 {
-    (shared, added) = (fixed[channel][..width], own[channel][..width])
-    levels = List.filled_by(width, x => color.to_byte(shared[x] + added[x]))
-    for x, level in levels { bytes[3 * x + channel] = level }
+  for x in 0..width {
+    (bytes[3 * x], bytes[3 * x + 1], bytes[3 * x + 2]) = (red[x], green[x], blue[x])
   }
 
   bytes
