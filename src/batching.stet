@@ -10,22 +10,27 @@ const max_batch = 10
 // Each variant of a batch has a file open, and some systems allow only a few hundred.
 const max_open_files = 96
 
+// Each variant's listings are in memory until it's done, so large ones are made fewer at a time.
+const max_held_bytes = 256 << 20
+
 // Shades of one finish, which are made together so that the layers are read and mixed only once.
 pub data Batch { finish: Finish, shades: List<Shade> }
   where every shade in shades { shade.finish == finish }
 
 // The batches get smaller toward the end, so that this many cores finish at about the same time.
-pub fn batches(wanted: [Shade], cores: Int) -> List<Batch> {
+// `held_bytes` is the memory that one variant's listings take.
+pub fn batches(wanted: [Shade], cores: Int, held_bytes: Size = 0) -> List<Batch> {
   require cores >= 1
 
   claim is_permutation(shades_in(result), wanted)
 
+  at_once = min(max_open_files, max_held_bytes / max(held_bytes, 1))
   var all = List<Batch>(), left = wanted.size
   for at, finish in reverse Finish.all {
     invariant is_permutation(shades_in(all), wanted.filter(shade => Int(shade.finish) >= at))
 
     shades = wanted.filter(shade => shade.finish == finish)
-    most = min(left.ceil_div(cores), max_open_files / cores).clamp(1, max_batch)
+    most = min(left.ceil_div(cores), at_once / cores).clamp(1, max_batch)
     all.append(split(shades, finish, shades.size.ceil_div(most)))
     left -= shades.size
   }

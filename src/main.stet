@@ -159,7 +159,7 @@ fn save_variants(options: Options, take product: Product, wanted: [Shade]) -> Li
   claim if succeeds { variant.are_variants(result, wanted, product) }
 
   folder = io.Folder.open_to_edit(options.out.path())
-  batches = batching.batches(wanted, cores.count())
+  batches = batching.batches(wanted, cores.count(), product.shrinker.drafts_size())
   made = cores.map(batches, batch => {
     var files = List<Output>()
     save_batch(folder, product, batch, edit files)

@@ -161,6 +161,11 @@ pub type OwnLight { channels: Channels<u32> }
 
 pub fn OwnLight.new() -> OwnLight { OwnLight { channels: [List<u32>(); 3] } }
 
+// About how many bytes one variant's drafts hold when they're done.
+pub fn Shrinker.drafts_size(self) -> Size {
+  @plans.sum(plan => 3 * (plan.grid.across.count * plan.grid.down.count + 8 * plan.grid.crop.width))
+}
+
 pub fn Shrinker.start(self) -> Drafts {
   Drafts { shrinker: self, drafts: @plans.map(plan => Draft { columns: plan.grid.no_light() }) }
 }
