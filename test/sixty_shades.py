@@ -18,6 +18,8 @@ sys.dont_write_bytecode = True
 sys.path.insert(0, str(DEMO))
 import draw
 
+LIGHT = [v / 255 / 12.92 if v <= 10 else ((v / 255 + 0.055) / 1.055) ** 2.4 for v in range(256)]
+
 
 def filtered_lines(path):
     """Checks every checksum on the way."""
@@ -44,8 +46,8 @@ def guess(kind, left, above, corner):
     return left if to_left <= min(to_above, to_corner) else above if to_above <= to_corner else corner
 
 
-def read_pixels(path):
-    lines, stride = filtered_lines(path), 3 * draw.WIDTH + 1
+def read_pixels(path, width=draw.WIDTH):
+    lines, stride = filtered_lines(path), 3 * width + 1
     rows, above = [], bytes(stride + 2)
     for start in range(0, len(lines), stride):
         row = bytearray(3) + lines[start + 1 : start + stride]
@@ -56,9 +58,12 @@ def read_pixels(path):
     return triples(rows)
 
 
+def mean_light(pixels):
+    return [sum(LIGHT[value] for value in channel) / len(pixels) for channel in zip(*pixels)]
+
+
 def mean_lab(pixels):
-    light = [v / 255 / 12.92 if v <= 10 else ((v / 255 + 0.055) / 1.055) ** 2.4 for v in range(256)]
-    rgb = [sum(light[value] for value in channel) / len(pixels) for channel in zip(*pixels)]
+    rgb = mean_light(pixels)
     matrix = [(0.4124, 0.3576, 0.1805), (0.2126, 0.7152, 0.0722), (0.0193, 0.1192, 0.9505)]
     shares = [sum(weight * value for weight, value in zip(row, rgb)) / sum(row) for row in matrix]
     x, y, z = [t ** (1 / 3) if t > 0.008856 else 7.787 * t + 16 / 116 for t in shares]
@@ -142,7 +147,8 @@ def check_lost_report():
         assert ended.returncode == 141 and b"no highlights" in ended.stderr, ended
 
 
-check_lost_report()
-drawn = draw.draw()
-check_demo(*drawn)
-check_24_megapixels(*drawn)
+if __name__ == "__main__":
+    check_lost_report()
+    drawn = draw.draw()
+    check_demo(*drawn)
+    check_24_megapixels(*drawn)
