@@ -89,6 +89,15 @@ pub fn Listing.place(self, crop: Crop) -> Placement {
   // Nothing is cut off or enlarged.
   claim result.width <= min(@width, crop.width) and result.height <= min(@height, crop.height)
 
+  // Both sides are shrunk by the smallest of the three scales.
+  spec scales = [(Int(@width), Int(crop.width)), (@height, crop.height), (1, 1)]
+  claim every (to, from) in scales {
+    if every other in scales { to * other.1 <= other.0 * from } {
+      is_nearest(result.width, crop.width * to, from)
+        and is_nearest(result.height, crop.height * to, from)
+    }
+  }
+
   // It's centered, with an odd spare pixel on the right or at the bottom.
   claim @width - result.width - 2 * result.left is 0 | 1
   claim @height - result.height - 2 * result.top is 0 | 1
@@ -97,6 +106,13 @@ pub fn Listing.place(self, crop: Crop) -> Placement {
   width = min(min(@width, scaled(crop.width, @height, crop.height)), crop.width)
   height = min(min(@height, scaled(crop.height, @width, crop.width)), crop.height)
   Placement { left: (@width - width) / 2, top: (@height - height) / 2, width, height }
+}
+
+// Whether `side` is `over / under` to the nearest pixel, with halves up, or else 1 in place of 0.
+spec fn is_nearest(side: Int, over: Int, under: Int) -> Bool {
+  side >= 1
+    and (side == 1 or (2 * side - 1) * under <= 2 * over)
+    and 2 * over < (2 * side + 1) * under
 }
 
 // `side` times `to` over `from`, to the nearest pixel with halves up, and at least 1.

@@ -210,6 +210,10 @@ fn save_batch(
     product.outputs.has_full_picture and batch.shades.has(shade)
   }
 
+  claim before save_listing(_, shade, wanted, _) {
+    batch.shades.has(shade) and product.outputs.listings.has(wanted)
+  }
+
   next = if product.outputs.has_full_picture { batch.shades.get(files.size) } else { none }
   shade = next else return variant.make(
     product,

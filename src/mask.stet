@@ -148,15 +148,20 @@ pub fn Swatch.has_solid_within(self, left: Int, top: Int, right: Int, bottom: In
   }
 
   for y in max(top, 0)..min(bottom, @region.height()) {
-    is_marked = @solid_in(y)
-    for span in @region.rows[y].spans {
-      for x in max(span.left, left)..min(span.right, right) {
-        if is_marked[span.at + x - span.left] { return true }
-      }
-    }
+    if @row_has_solid(y, left, right) { return true }
   }
 
   false
+}
+
+fn Swatch.row_has_solid(self, y: Size, left: Int, right: Int) -> Bool {
+  spec row = @region.rows[y]
+  claim result == any x in left..right { row.has(x) and @is_solid_at(y, row.place(x)) }
+
+  is_marked = @solid_in(y)
+  @region.rows[y].spans.any(span => {
+    any x in max(span.left, left)..min(span.right, right) { is_marked[span.at + x - span.left] }
+  })
 }
 
 pub fn Mask.cut(take self, photo: Picture) -> Swatch {

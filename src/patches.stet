@@ -37,7 +37,14 @@ pub fn Patches.totals(self, values: [Int]) -> List<Int> {
   // `missing` is how much of the patch that's under way is still to come.
   var totals = List<Int>(), total = 0, missing: Int = @pixels
   totals.reserve_exact(@count)
-  for value in values {
+  for done, value in values {
+    invariant missing == (totals.size + 1) * @pixels - done * @count and 0 < missing <= @pixels
+    invariant total == @weighted(totals.size, values, done)
+    invariant every patch, ended in totals { ended == @weighted(patch, values, done) }
+    invariant every patch in totals.size + 1..@count + 2 { @weighted(patch, values, done) == 0 }
+
+    prove @overlap(totals.size, done) == min(missing, @count)
+    prove @overlap(totals.size + 1, done) == max(@count - missing, 0)
     if missing > @count {
       total += @count * value
       missing -= @count

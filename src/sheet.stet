@@ -119,10 +119,14 @@ fn heading(made: Variant, miss: Str) -> Html {
 }
 
 fn links(shade: Shade, listings: [Listing]) -> Html {
+  claim every wanted in listings { shows(result, sized_link(shade, wanted)) }
+
   if listings.is_empty() { return "" }
-  var all: Html = ""
-  for wanted in listings { all.add(" {link(shade, wanted, "{wanted.size_name()}")}") }
-  "<p>Listings:{all}</p>"
+  "<p>Listings:{joined(listings.map(wanted => sized_link(shade, wanted)))}</p>"
+}
+
+fn sized_link(shade: Shade, wanted: Listing) -> Html {
+  " {link(shade, wanted, "{wanted.size_name()}")}"
 }
 
 fn link(shade: Shade, wanted: Listing, label: Html) -> Html {

@@ -252,12 +252,10 @@ simd fn bytes_of(light: Channels<F32>) -> List<u8> {
   bytes
 }
 
-// Passes `save` each listing's picture, in order.
-pub fn Drafts.finish<E>(take self, save: fn(Listing, take Picture) fails E) {
+// Passes `save` each listing's index and picture, in order.
+pub fn Drafts.finish<E>(take self, save: fn(Size, take Picture) fails E) {
   shrinker = @shrinker
-  for i, draft in take @drafts {
-    save(shrinker.plans[i].listing, draft.finish(shrinker.plans[i], shrinker))
-  }
+  for i, draft in take @drafts { save(i, draft.finish(shrinker.plans[i], shrinker)) }
 }
 
 fn Draft.finish(take self, plan: Plan, shrinker: Shrinker) -> Picture {

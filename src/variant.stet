@@ -116,7 +116,7 @@ pub fn make<E>(
         variant.draw_band(product, band, lit, first, edit scratch)
         variant.write_band(proof_only(product), band, scratch.own, add)
       } else {
-        variant.paint_band(product, lit, first, end, edit scratch)
+        variant.paint_band(product, band, lit, first, edit scratch)
       }
     }
   }
@@ -177,7 +177,7 @@ fn Unfinished.finish<E>(
   history: ProofOnly<History> = proof_only(@history())
   Unfinished { shade, file, measured, small, listings, .. } = take self
   if product.outputs.has_full_picture { file.finish(piece => pass_on(shade, piece, add)) }
-  listings.finish((wanted, picture) => save(shade, wanted, encoder.encode(picture)))
+  listings.finish((i, picture) => save(shade, product.outputs.listings[i], encoder.encode(picture)))
   Variant { shade, average: measured.mean(), thumbnail: encoder.encode(small.finish()), history }
 }
 
@@ -185,13 +185,11 @@ fn Unfinished.finish<E>(
 fn pass_on<E>(shade: Shade, piece: [u8], add: fn(Shade, [u8]) fails E) { add(shade, piece) }
 
 // Paints row `y` of the swatch in `scratch`, and adds it to the average, thumbnail and listings.
-inline fn Unfinished.paint_row(
-  edit self,
-  product: Product,
-  y: Int,
-  lit: LitRow,
-  edit scratch: Scratch,
-) {
+fn Unfinished.paint_row(edit self, product: Product, y: Int, lit: LitRow, edit scratch: Scratch) {
+  proved require y == @painted.size and @has_added_painted(product)
+
+  claim @painted == old @painted + [scratch.levels] and @has_added_painted(product)
+
   lit.paint(product.layers.edges[y], @pigment, edit scratch.levels)
   @painted = proof_only(@painted + [scratch.levels])
   @measured.add(scratch.levels, product.layers.measured[y])
@@ -203,12 +201,25 @@ inline fn Unfinished.paint_row(
 fn Unfinished.paint_band(
   edit self,
   product: Product,
+  band: Band,
   lit: [LitRow],
   first: Size,
-  end: Int,
   edit scratch: Scratch,
 ) {
-  for y in first..end { @paint_row(product, y, lit[y - first], edit scratch) }
+  proved require not product.outputs.has_full_picture and @has_lines(product, band.top)
+
+  claim @has_lines(product, band.top + band.rows.size)
+  claim @is_same_as(old self) and @file.contents == old @file.contents
+
+  for i in 0..band.rows.size {
+    invariant @has_lines(product, band.top + i)
+    invariant @is_same_as(old self) and @file.contents == old @file.contents
+
+    y = band.top + i - product.bounds.top
+    if 0 <= y < product.layers.region.height() {
+      @paint_row(product, y, lit[y - first], edit scratch)
+    }
+  }
 }
 
 // `lit` has the swatch's rows from `first` on.

@@ -22,7 +22,11 @@ spec fn Unfinished.has_lines(self, product: Product, count: Int) -> Bool {
     and @painted.size == max(min(count, product.bounds.bottom) - product.bounds.top, 0)
     and @history().is_pasted(product)
     and @history().is_written(product.template)
-    and @measured.is_of(@painted, product.layers.measured)
+    and @has_added_painted(product)
+}
+
+spec fn Unfinished.has_added_painted(self, product: Product) -> Bool {
+  @measured.is_of(@painted, product.layers.measured)
     and @small.rows == @painted
     and @listings.rows == @painted
 }
