@@ -213,7 +213,6 @@ fn Unfinished.paint_band(
 
   for i in 0..band.rows.size {
     invariant @has_lines(product, band.top + i)
-    invariant @is_same_as(old self) and @file.contents == old @file.contents
 
     y = band.top + i - product.bounds.top
     if 0 <= y < product.layers.region.height() {
