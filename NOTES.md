@@ -39,5 +39,5 @@ None.
 - A listing's numbers are plain digits, and leading zeros are dropped, so 0800x800 repeats 800x800. A crop's numbers have no limit but the photo's edge.
 - A listing's crop is shrunk by the smallest of listing width over crop width, listing height over crop height, and 1. Each shrunk side is rounded to the nearest pixel, halves up, and is at least 1. An odd spare pixel goes on the right, or at the bottom.
 - The crop is divided evenly into one patch for each shrunk pixel, which is that patch's average in linear light, with each pixel counted by its area there. Each is first laid over the background by its alpha, also in linear light. A 16-bit picture goes by its high bytes.
-- A listing keeps the full picture's color profile, and no resolution or EXIF. It's saved under the same rules as a full picture, and a flagged shade gets its listings too.
+- A listing keeps the full picture's color profile, and no resolution or EXIF. It's saved under the same rules as a full picture, so neither it nor its size's folder may be a symbolic link, and a flagged shade gets its listings too.
 - `--only-listings` leaves out just the full pictures, so `--layers` still writes its own. Since no full picture is written, an input may have the name of one.

@@ -1,6 +1,6 @@
 # Lipstick shade previews
 
-A command that recolors one product photo into a whole range of shades. It separates the swatch into broad shading, fine texture and highlights, rebuilds it in each color and finish, and corrects each variant's average color. A contact sheet flags the shades that miss their target or are too similar to tell apart.
+A command that recolors one product photo into a whole range of shades. It separates the swatch into broad shading, fine texture and highlights, rebuilds it in each color and finish, and corrects each variant's average color. A contact sheet flags the shades that miss their target or are too similar to tell apart. It can also make small listing pictures for a shop's pages.
 
 ## Try it
 
@@ -35,17 +35,26 @@ That draws a made-up photo and makes sixty shades of it. Open tmp/demo/out/conta
 | `--tolerance N` | Flag a variant whose average is more than N from its target, in CIEDE2000. The default is 1. |
 | `--similar N` | Flag two variants that are less than N apart. The default is 2. |
 | `--layers` | Also write pictures of the three layers, and of the pixels that averages are taken from. |
+| `--listing 800x800` | Also write a listing of each shade, of exactly this width and height, each from 1 to 3000. Give up to eight, of different sizes. |
+| `--listing 750x1000:200,100,3000,3800` | The same, from a crop: its left, top, width and height in the photo's pixels, counted from 0. |
+| `--background COLOR` | What shows around a listing's picture, and through its transparent parts. The default is `'#FFFFFF'`. |
+| `--only-listings` | Leave out the full pictures. |
+
+A *listing* shows the whole photo or crop, shrunk to fit and centered, and never cut off or enlarged. It's an 8-bit RGB PNG with the photo's color profile, and no alpha, resolution or EXIF. Each size has its own folder, as in 800x800/11-豆沙.png, and each card on the sheet links to its listings.
 
 Among the bad inputs, which are refused before anything is written or removed:
 
 - **A turned photo or mask,** whose EXIF has an orientation from 2 to 8, as a phone's often does. The files can't say which way up the mask was drawn, so apply the rotation and save the file again.
 - **No solid pixel,** because the mask has no white, or the photo is too transparent under all of it.
+- **A crop** that goes past the photo's edge, or holds no solid pixel.
 
 A folder is for one run at a time. Two runs at once don't take turns, so one's sheet may describe the other's pictures. A run leaves any files that aren't its own.
 
 It exits with 0 when everything was written, even if shades are flagged, with 2 for a bad input, and with 3 if an output couldn't be saved or printed. If the report's reader stops early, as `head` does, it exits with 141, and the files are all there.
 
 On four cores with AVX-512, sixty shades of a 24-megapixel photo take about a second and 250 MB of memory if the mask covers a quarter of it, or 3 seconds and 630 MB if it covers all of it. A cut-out that's mostly haze under such a mask takes about 4 seconds and 710 MB. Without AVX-512, allow up to twice as long.
+
+Listings of 800x800 and 750x1000 bring that to about 3 seconds, or 8 if the mask covers everything, and take 50 MB more. The most that can be asked for, eight listings of about 3000x3000 under such a mask, takes 40 seconds and 1.9 GB.
 
 ## How it works
 
@@ -57,7 +66,8 @@ These modules in src/ are the steps, in order.
 | region, mask | Keep the mask as spans of each row, and cut out just their pixels. No later step spends time or memory on the rest. |
 | layers | Finds highlights by their lack of tint, and splits the rest into shading and texture. It uses the SIMD guided filter in window. |
 | png/template, png/division | Compress what's outside the mask once, for all the files. |
-| batching | Deals the shades out to the cores, up to ten of one finish at a time. |
+| listing, patches, shrink | Fit each crop in its listing, and divide it into a patch for each shrunk pixel. What no shade changes is averaged once, and each variant adds its own masked pixels as they're painted. |
+| batching | Deals the shades out to the cores, up to ten of one finish at a time, or fewer if their listings are large. |
 | rebuild | Mixes the layers around a new pigment, as the table in finish says. curve turns the light into bytes. |
 | variant | Fits the pigment to the target. Then it makes a batch's shades together, a band of rows at a time: each band is rebuilt, measured by tally, pasted on a png/canvas, compressed and saved, so no variant is ever whole in memory. |
 | flags, report, sheet | Judge the measurements, and show them. |
@@ -66,20 +76,22 @@ src/plain/ has slow, simple versions of the fast steps. Only the tests use them.
 
 ## What's proved
 
-The proofs begin with the decoded lines of the photo and the mask, and end with the bytes that are compressed. They cover runs that finish.
+The proofs begin with the decoded lines of the photo and the mask, and end with the bytes that are compressed. They cover runs that finish. With `--only-listings` there's no full picture, and what they say of the painted rows still holds.
 
 | What holds | Claimed by | Where it stops, and tests take over |
 |-|-|-|
 | A mask pixel's coverage is its brightest channel times its alpha. A fully transparent pixel of the photo is outside the mask, and every other keeps the coverage that was drawn. | `masked_in`, `Mask.new`, `Product.new` | Decoding both files, handing each line of the mask to `masked_in`, and handing the results on to `Product.new` and `save_variants`. |
-| A decoded photo and mask are refused exactly when their sizes differ or no pixel is solid. Nothing is made, written or removed until both have been accepted. | `Product.new`, `run` | What the message says, and refusing a file that's damaged or turned. |
+| A decoded photo and mask are refused exactly when their sizes differ or no pixel is solid. Otherwise, the crops are refused exactly when one goes past the edge or holds no solid pixel. Nothing is made, written or removed until all have been accepted. | `Product.new`, `run` | What the message says, refusing a file that's damaged or turned, and reading the options. |
 | Two photos of one size and format that differ only outside the mask have the same swatch, and the layers are made from the swatch alone. | `outside_never_bleeds_in`, `Product.new` | That painting reads only the layers, and that the backdrop in a soft edge doesn't spread inward. |
 | Over the whole of a variant's picture, each byte outside the mask is the photo's. Each pixel inside has the color that was painted for it, and keeps its alpha. | `Product.paste`, `variant.make` | Which colors are painted. |
 | The template lets just the pasted pixels change. Its shared stretches and a variant's own have each byte of each line exactly once, in order, and together they're that whole picture, filtered as PNG's standard says. | The types `Product` and `Template`, `variant.make` | Compressing the stretches, and joining their chunks into a file with its header and checksums. |
 | A variant's average is the mean light of the pixels that it pasted, over those with no highlight whose coverage and alpha are both at least 250. The sums are exact. | `variant.make`, `Tally.add`, `layers.separate` | Finding the highlights, and the table of each byte's light. |
 | Every shade of the list comes back from the batches once, in order. Its pigment is worked out from its own target and finish, and its picture, average and thumbnail are made from the same painted rows. | `variant.make`, `save_variants` | How the pigment is worked out, lighting each row and painting it in that pigment, how close that comes to the target, and shrinking the thumbnail. |
+| A crop is shrunk by the smallest of the three scales, with each side rounded as it should be, and its place is the center of its listing. | `Listing.place` | Drawing it there, on the background. |
+| Along a line, a patch's total is exactly the sum of each pixel's value times how much of that pixel is in the patch, with nothing from beyond it. A variant's listings are handed every row that was painted for it, in order. | `Patches.totals`, `weight` and `reach`, `variant.make` | All that lies between those rows and the listing's pixels: the light of each pixel over the background, adding up the lines, and turning the totals into bytes. |
 | A variant sends out its file's pieces with its own shade. A piece is written to the end of its shade's file, and that file gets the shade's name only after the writing has succeeded. | `Unfinished.write_band` and `finish`, `save_piece`, `save_picture` | That every piece is sent, in order, the one-line functions that join these (`pass_on`, `fill` and the callback in `save_batch`), and that no two shades' files have the same name. |
-| A shade has a warning exactly when its average isn't within tolerance, and one for each other shade that's too similar. Its row of the report has just those. Its card has them all, with its own preview and heading, and is marked as flagged exactly when there's one. The sheet that's saved has every card. | `Report.warnings` and `lines`, `sheet.card` and `page`, `run` | CIELAB and CIEDE2000, lining up and printing the rows, the summary's counts, and the markup within a preview, a heading or a warning. |
-| No output is saved or removed until its path has been found not to lead to an input. The only folder that's opened for the pictures is the one that was checked. | `run` | That no other code calls `save_picture`. |
+| A shade has a warning exactly when its average isn't within tolerance, and one for each other shade that's too similar. Its row of the report has just those. Its card has them all, with its own preview, heading and a link for each listing, and is marked as flagged exactly when there's one. The sheet that's saved has every card. | `Report.warnings` and `lines`, `sheet.card` and `page`, `run` | CIELAB and CIEDE2000, lining up and printing the rows, the summary's counts, and the order of the links, and the markup within a preview, a heading, a link or a warning. |
+| No output is saved or removed until its path has been found not to lead to an input. The only folder that's opened for the pictures is the one that was checked. | `run`, `save_batch` | That only `save_batch` calls `save_picture` and `save_listing`, that it gets the shades that were checked, and that a listing is saved at the path that was checked for it. |
 
 No variant is ever whole in memory, so the claims about its picture read a record that only proofs keep (src/history.stet).
 
@@ -89,6 +101,8 @@ Besides the last column above:
 
 - That the saved files keep the pixels outside the mask. The decoder is compared with a plain writer, and a script checks the demo's files, and a 24-megapixel one, with a reader of its own.
 - That the fast steps match the plain versions: inflating, the window filters, the layers, and each variant's pixels and thumbnail. The quick sRGB curve is tried on both sides of every boundary between two bytes.
+- That each listing pixel is within 1 of its patch's true average, that a patch of one opaque color is exact, and that a patch with no masked pixel is the same in every shade. The tests compare random photos, masks and crops with a plain version in floats, and a script checks listings of 24 megapixels.
+- That asking for listings changes no full picture, average or flag, that `--only-listings` changes no listing, and which of the photo's chunks a listing keeps.
 - That a partly transparent pixel's color changes no solid pixel, average or flag, and that none of the old shade is left where the mask covers as much as the alpha. The tests draw masks and alphas at random.
 - That variants look real. The tests use drawn swatches whose layers are known, some with noise and glare, and no photo from a camera.
 - Reading the list of shades and EXIF's orientation, the cautions, and the pictures of `--layers`.
