@@ -4,7 +4,6 @@
 //
 // and a variant changes only the first term, in the masked pixels. So all the rest is averaged just
 // once, from the photo with its swatch painted black, and each variant adds its own light to that.
-import arrays
 import parallel
 import cpu/simd
 import cpu/simd512
@@ -120,7 +119,7 @@ fn fixed_row(
     }
   }
 
-  arrays.map(columns, totals => grid.means(totals))
+  [grid.means(columns[0]), grid.means(columns[1]), grid.means(columns[2])]
 }
 
 // One channel's light, in 255ths of a unit.

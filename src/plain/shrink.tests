@@ -1,12 +1,11 @@
 // Shrinks a whole picture in floats, with the true sRGB curve, as a check on src/shrink.
-import arrays
 import colors
 import /src/color { Pixel }
 import /src/grid { Grid }
 import /src/listing { Crop, Listing }
 
 // The red, green and blue of each pixel of the listing, before they're rounded.
-pub fn levels(picture: Grid<Pixel>, wanted: Listing, background: Pixel) -> Grid<[F64; 3]> {
+pub fn levels(picture: Grid<Pixel>, wanted: Listing, background: Pixel) -> Grid<List<F64>> {
   crop = wanted.crop else Crop { left: 0, top: 0, width: picture.width, height: picture.height() }
   scales: [(Int, Int); 3] = [(wanted.width, crop.width), (wanted.height, crop.height), (1, 1)]
   (to, from) = scales.min_by(scale => F64(scale.0) / F64(scale.1)) else panic("there are three")
@@ -16,7 +15,7 @@ pub fn levels(picture: Grid<Pixel>, wanted: Listing, background: Pixel) -> Grid<
   grid.filled_by(wanted.width, wanted.height, (x, y) => {
     (column, row) = (x - (wanted.width - width) / 2, y - (wanted.height - height) / 2)
     if not (0 <= column < width and 0 <= row < height) {
-      return arrays.map(bytes_of(background), byte => F64(byte))
+      return bytes_of(background).map(byte => F64(byte))
     }
 
     var sums = [0.0; 3], area = 0.0
@@ -31,7 +30,7 @@ pub fn levels(picture: Grid<Pixel>, wanted: Listing, background: Pixel) -> Grid<
       }
     }
 
-    arrays.map(sums, sum => 255.0 * colors.linear_to_srgb(sum / area))
+    sums.map(sum => 255.0 * colors.linear_to_srgb(sum / area))
   })
 }
 
