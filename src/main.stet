@@ -9,6 +9,7 @@ import system { FileId, OpenFile }
 import ./batching { Batch }
 import ./flags { Limits }
 import ./layer_views { View }
+import ./leftovers
 import ./listing { Background, Listing, Listings, Outputs }
 import ./png/decoder
 import ./png/encoder
@@ -35,7 +36,8 @@ data Options {
   // also write each shade at up to eight sizes, each WxH or WxH:LEFT,TOP,WIDTH,HEIGHT for a crop
   listings: Listings,
   background: Background?,  // the color around a listing and behind it, which is white by default
-  only_listings: Bool,      // leave out the full pictures
+  only_listings: Bool,  // leave out the full pictures
+  clean: Bool,  // remove the files that are named like pictures, and that this run doesn't write
 }
   where background is none or not listings.is_empty(), "--background needs a --listing",
     not only_listings or not listings.is_empty(), "--only-listings needs a --listing"
@@ -113,6 +115,11 @@ fn Options.listing_output(self, wanted: Listing, shade: Shade) -> Path {
   "{@out.path()}/{wanted.size_name()}/{shade.file_name()}"
 }
 
+// `path` may be in a size's folder.
+fn Options.output_at(self, path: Str) -> Path {
+  @out.path().inside(path) else panic("it's made of files' names")
+}
+
 // Whether this path has been found not to lead to any of the inputs.
 spec fn is_cleared(options: Options, path: Path) -> Bool {
   io.is_same_file(options.photo.path(), path) returned false
@@ -134,22 +141,65 @@ fn protect_inputs(options: Options, output_names: [Text], wanted: [Shade]) {
 
   claim if succeeds { are_listings_cleared(options, wanted) }
 
-  for name in output_names { protect_from(options, options.output(name), name) }
+  for name in output_names {
+    protect_from(options, options.output(name), overwriting(name))
+  }
+
   for each in options.listings {
     for shade in wanted {
-      protect_from(options, options.listing_output(each, shade), each.path_for(shade))
+      protect_from(options, options.listing_output(each, shade), overwriting(each.path_for(shade)))
     }
   }
 }
 
-fn protect_from(options: Options, output: Path, name: Str) {
+fn overwriting(name: Str) -> Text { "the output {name} would overwrite it" }
+
+fn protect_from(options: Options, output: Path, threat: Str) {
   claim if succeeds { is_cleared(options, output) }
 
   for input in [options.photo, options.mask, options.shades] {
     if io.is_same_file(input.path(), output) {
-      fail bad_input(input, "the output {name} would overwrite it, so choose another --out")
+      fail bad_input(input, "{threat}, so choose another --out")
     }
   }
+}
+
+// What `--clean` will remove, as paths within the output folder.
+data Cleanup {
+  files: List<Text>,
+  size_folders: List<Text>,  // Each goes only if it ends up empty.
+}
+
+// `own` are the pictures that this run writes. It's refused if a leftover is one of the inputs.
+fn plan_cleanup(options: Options, own: [Text]) -> Cleanup {
+  folder = io.Folder.open_to_read(options.out.path())
+  var paths = folder.list_names()
+  size_folders =
+    paths.filter(name => leftovers.is_size_name(name) and folder.stat(name)?.kind == :folder)
+  for size in size_folders {
+    paths += folder.list_names(size).map(name => "{size}/{name}")
+  }
+
+  written = Set.of(own)
+  var files = List<Text>()
+  for path in paths {
+    if leftovers.is_picture_path(path)
+        and not written.has(path)
+        and folder.stat(path)?.kind == :file {
+      protect_from(options, options.output_at(path), "--clean would remove it as {path}")
+      files.push(path)
+    }
+  }
+
+  Cleanup { files, size_folders }
+}
+
+// Returns how many pictures it removed.
+fn clean_up(options: Options, plan: Cleanup) -> Size {
+  folder = io.Folder.open_to_edit(options.out.path())
+  for path in plan.files { folder.remove(path, durable: false) }
+  for size in plan.size_folders { _ = folder.remove_folder_if_empty(size, durable: false) }
+  plan.files.size
 }
 
 // It drops the product, whose memory is then free for the sheet.
@@ -305,6 +355,8 @@ fn run(options: Options) {
     save_picture,
     save_piece,
     save_listing,
+    io.Folder.remove,
+    io.Folder.remove_folder_if_empty,
   ]
 
   // The sheet and the printed lines are of all that was made, by the user's own limits.
@@ -325,8 +377,11 @@ fn run(options: Options) {
   names = pictures + views.map(view => view.file_name())
   protect_inputs(options, names + [sheet.file_name], wanted)
 
-  // The sheet goes first and comes back last, so a run that stops leaves none that's out of date.
   io.make_folders(options.out.path())
+  own = names + options.listings.flat_map(each => wanted.map(shade => each.path_for(shade)))
+  cleanup = if options.clean { plan_cleanup(options, own) } else { none }
+
+  // The sheet goes first and comes back last, so a run that stops leaves none that's out of date.
   io.remove(options.output(sheet.file_name))
   for each in options.listings {
     io.make_folders(options.output(each.size_name()), durable: false)
@@ -338,11 +393,13 @@ fn run(options: Options) {
 
   cautions = product.cautions()
   variants = save_variants(options, product, wanted)
+  removed = if cleanup is some(plan) { clean_up(options, plan) } else { none }
   results = Report(variants, Limits { tolerance: options.tolerance, similar: options.similar })
   page = sheet.page(results, cautions, options.outputs())
   io.save(options.output(sheet.file_name), page.text(), durable: false)
 
-  printed = results.lines().map(line => "{printf.replace_control_chars(line)}\n").join("")
+  var printed = results.lines().map(line => "{printf.replace_control_chars(line)}\n").join("")
+  if removed is some(count) { printed.add("Removed {count.with_noun("old picture")}\n") }
   io.write_stdout(printed) catch lost {
     log_cautions(cautions)
     fail lost

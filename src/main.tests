@@ -844,3 +844,133 @@ test "--only-listings still writes the layers, and leaves a file with a full pic
     expect saved_pixels("out/layer-shading.png").width == scene.side
   })
 }
+
+const both_sizes = "--listing 7x7 --listing 3x2"
+const cleaning = "{usual} --listing 7x7 --clean"
+
+const old_pictures: List<Text> = [
+  "01-rose.png", "02-nude.png", "3x2/01-rose.png", "3x2/02-nude.png", "7x7/01-rose.png",
+  "7x7/02-nude.png",
+]
+
+const nude_alone: List<Text> = ["01-nude.png", "7x7/01-nude.png", "contact-sheet.html"]
+
+// A first run has made both shades in two sizes, and now the list has only the second.
+fn with_rose_dropped(steps: fn()) {
+  with_lipstick_beside_blue(() => {
+    expect run_command("{usual} {both_sizes}").exit_code == 0
+    write_file("shades.csv", "name,color,finish\nnude,#D3A088,satin\n")
+    steps()
+  })
+}
+
+fn cleaned(how_many: Str, report: Str = nude_met) -> Text { "{report}Removed {how_many}\n" }
+
+const nude_met = """
+  01 nude  satin  #D3A088 -> #D3A088  ΔE 0.00
+  1 shade: 0 off target, 0 too similar to another
+
+  """
+
+fn is_folder(path: Str) -> Bool {
+  scenarios.main_host().edit_disk(disk => disk.is_folder(path))
+}
+
+fn contents_of(folder: Str) -> List<(Text, List<u8>?)> {
+  files_in(folder).map(path => (path, read_file_bytes("{folder}/{path}")))
+}
+
+test "--clean removes a dropped shade's pictures, and a size that's no longer wanted"
+    with scenarios {
+  with_rose_dropped(() => {
+    expect is_folder("out/3x2")
+    ended = run_command(cleaning)
+    expect ended.exit_code == 0 and ended.stdout == cleaned("6 old pictures")
+    expect files_in("out") == nude_alone and not is_folder("out/3x2")
+
+    expect run_command(cleaning).stdout == cleaned("0 old pictures")
+    write_file("out/7x7/02-nude.png", "")
+    expect run_command(cleaning).stdout == cleaned("1 old picture")
+    expect files_in("out") == nude_alone
+
+    fresh = run_command("photo.png mask.png shades.csv -o fresh --listing 7x7 --clean")
+    expect fresh.stdout == cleaned("0 old pictures") and contents_of("fresh") == contents_of("out")
+  })
+}
+
+test "without --clean the old pictures stay, and the summary is the last line" with scenarios {
+  with_rose_dropped(() => {
+    expect run_command("{usual} --listing 7x7").stdout == nude_met
+    expect files_in("out") == (old_pictures + nude_alone).sorted()
+  })
+}
+
+test "--only-listings makes leftovers of the full pictures, and layers are unless asked for"
+    with scenarios {
+  (more, count, layers_left) = each(("", 6, 0), (" --layers", 2, 4))
+  with_lipstick_beside_blue(() => {
+    expect run_command("{usual} {both_sizes} --layers").exit_code == 0
+    expect run_command("{usual} {both_sizes} --only-listings --clean{more}").stdout
+      == cleaned("{count} old pictures", both_met)
+
+    left = files_in("out")
+    expect left[..5] == old_pictures[2..] + ["contact-sheet.html"] and left.size == 5 + layers_left
+  })
+}
+
+test "a run that's refused removes no leftover" with scenarios {
+  with_rose_dropped(() => {
+    earlier = contents_of("out")
+    expect run_command("{cleaning} --listing 4x4:30,0,30,20")
+      == refused("--listing 4x4: its crop holds no solid pixel of the lipstick")
+
+    write_file("photo.png", "not a picture")
+    write_file("mask.png", "not a picture")
+    write_file("none.csv", "name,color,finish\n")
+    for (command, named) in [
+      ("photo.png mask.png none.csv --out out --clean", "none.csv"),
+      ("--clean {usual} --listing 800x800", "photo.png"),
+      ("{usual} --clean --only-listings", "--only-listings"),
+      ("{usual} --clean --listing 800x0", "--listing"),
+    ] {
+      ended = run_command(command)
+      expect ended.exit_code == 2 and ended.stdout == "" and ended.stderr.contains(named)
+    }
+
+    expect contents_of("out") == earlier
+  })
+}
+
+test "a run that can't save a picture removes no leftover" with scenarios {
+  obstacle = each("7x7/01-nude.png", "01-nude.png", "layer-texture.png")
+  with_rose_dropped(() => {
+    write_file("out/{obstacle}/in-the-way", "")
+    ended = run_command("{cleaning} --layers")
+    expect ended.exit_code == 3 and ended.stdout == ""
+    expect old_pictures.all(path => files_in("out").has(path))
+  })
+}
+
+test "--clean is refused if it would remove an input" with scenarios {
+  at = each(0..3)
+  path = each("2027-01-08.png", "01-nude.png", "layer-measured.png", "7x7/02-a.png", "3x2/02-a.png")
+  with_rose_dropped(() => {
+    var inputs: List<Text> = ["photo.png", "mask.png", "shades.csv"]
+    write_file("out/{path}", read_file_bytes(inputs[at]) else panic("it was just written"))
+    inputs[at] = "./out/{path}"
+    earlier = contents_of("out")
+
+    expect run_command("{inputs.join(" ")} -o out --listing 7x7 --only-listings --clean")
+      == refused("./out/{path}: --clean would remove it as {path}, so choose another --out")
+    expect contents_of("out") == earlier
+  })
+}
+
+test "--clean leaves inputs in the output folder that aren't named like pictures" with scenarios {
+  with_rose_dropped(() => {
+    write_file("02-nude.png", "")
+    expect run_command("photo.png mask.png shades.csv -o . --clean").stdout
+      == cleaned("1 old picture")
+    expect run_command(cleaning).stdout == cleaned("6 old pictures")
+  })
+}
