@@ -1,5 +1,6 @@
 // These tests run the real main on a simulated machine.
 import codec
+import file_details
 import random
 import server/scenarios { CommandResult, read_file_bytes, run_command, write_file }
 import ./color { Pixel }
@@ -972,5 +973,152 @@ test "--clean leaves inputs in the output folder that aren't named like pictures
     expect run_command("photo.png mask.png shades.csv -o . --clean").stdout
       == cleaned("1 old picture")
     expect run_command(cleaning).stdout == cleaned("6 old pictures")
+  })
+}
+
+fn make_link(target: Path, at: Path) {
+  scenarios.main_host().edit_disk((edit disk) => {
+    with Fs, Disk, FileInfo, FileControl = edit disk {
+      file_details.make_symlink(target, at) catch e { panic("{e}") }
+    }
+  })
+}
+
+fn is_link(path: Path) -> Bool {
+  scenarios.main_host().edit_disk((edit disk) => {
+    with Fs, Disk, FileInfo, FileControl = edit disk {
+      (file_details.metadata(path, follow: false) catch e { panic("{e}") })?.kind == :link
+    }
+  })
+}
+
+fn set_mode(path: Path, mode: Int) {
+  scenarios.main_host().edit_disk((edit disk) => {
+    with Fs, Disk, FileInfo, FileControl = edit disk {
+      file_details.chmod(path, mode) catch e { panic("{e}") }
+    }
+  })
+}
+
+test "--clean leaves other files, folders and links" with scenarios {
+  others: List<Text> = [
+    "notes.txt", "1-a.png", "03-.png", "03-a.PNG", "03-a.png.bak", "layer-mine.png",
+    "keep/03-a.png", "07x7/03-a.png", "3001x1/03-a.png", "7x7/old/03-a.png", "04-a.png/05-a.png",
+    "3x2/notes.txt",
+  ]
+
+  with_rose_dropped(() => {
+    for path in others + ["100-豆沙.png"] { write_file("out/{path}", "mine") }
+    make_link("keep", "out/9x9")
+    make_link("notes.txt", "out/06-a.png")
+    make_link("nowhere", "out/7x7/06-a.png")
+
+    expect run_command(cleaning).stdout == cleaned("7 old pictures")
+    expect files_in("out") == (others + nude_alone).sorted()
+    expect is_link("out/9x9") and is_link("out/06-a.png") and is_link("out/7x7/06-a.png")
+  })
+}
+
+test "--clean is refused if an input is a link to a leftover" with scenarios {
+  with_rose_dropped(() => {
+    make_link("out/3x2/02-nude.png", "small.png")
+    earlier = contents_of("out")
+    expect run_command("small.png small.png shades.csv -o out --clean")
+      == refused("small.png: --clean would remove it as 3x2/02-nude.png, so choose another --out")
+    expect contents_of("out") == earlier
+  })
+}
+
+test "a leftover that can't be removed is named, and leaves no sheet" with scenarios {
+  with_rose_dropped(() => {
+    set_mode("out/3x2", 0o555)
+    ended = run_command(cleaning)
+    expect ended.exit_code == 3
+      and ended.stdout == ""
+      and ended.stderr.contains("out/3x2/01-rose.png")
+    expect nude_alone.filter(path => files_in("out").has(path)) == nude_alone[..2]
+  })
+}
+
+test "a size's folder that can't be read is named, but no other is looked into" with scenarios {
+  with_rose_dropped(() => {
+    write_file("out/keep/03-a.png", "mine")
+    set_mode("out/keep", 0)
+    set_mode("out/3x2", 0)
+    earlier = contents_of("out")
+    ended = run_command(cleaning)
+    expect ended.exit_code == 3 and ended.stderr.contains("out/3x2")
+    expect contents_of("out") == earlier
+
+    set_mode("out/3x2", 0o755)
+    expect run_command(cleaning).stdout == cleaned("6 old pictures")
+  })
+}
+
+test "whichever change to the disk fails, leftovers go after the pictures and before the sheet"
+    with scenarios {
+  changes = each(0..24)
+  with_rose_dropped(() => {
+    scenarios.main_host().edit_disk((edit disk) => disk.failing_changes = [changes])
+    ended = run_command(cleaning)
+    left = files_in("out")
+    if ended.exit_code == 0 {
+      expect left == nude_alone and ended.stdout == cleaned("6 old pictures")
+      return
+    }
+
+    // The last choice is past the end of the run, so every change has had its turn.
+    expect ended.exit_code == 3 and changes < 23
+    if not old_pictures.all(path => left.has(path)) {
+      expect nude_alone.filter(path => left.has(path)) == nude_alone[..2]
+    }
+  })
+}
+
+type ShadeName = rose | nude | plum
+type ShadeNames = List<ShadeName> where 1 <= it.size <= 3
+
+data Request {
+  names: ShadeNames,
+  is_square: Bool,
+  is_wide: Bool,
+  layers: Bool,
+  only_listings: Bool,
+}
+
+fn run_request(request: Request, more: Str) -> CommandResult {
+  rows = request.names.map(
+    shade => "{shade.name},#{(0x70_4050 + 0x20_2020 * Int(shade)).hex(6)},matte\n"
+  )
+  write_file("shades.csv", "name,color,finish\n{rows.join("")}")
+
+  var command = "photo.png mask.png shades.csv {more}"
+  if request.is_square { command.add(" --listing 7x7") }
+  if request.is_wide { command.add(" --listing 03x2") }
+  if request.layers { command.add(" --layers") }
+  if request.only_listings and (request.is_square or request.is_wide) {
+    command.add(" --only-listings")
+  }
+
+  run_command(command)
+}
+
+test "after any earlier runs, --clean leaves just what a run into a new folder makes" (
+  first: Request,
+  second: Request,
+  last: Request,
+) with scenarios {
+  with_lipstick_beside_blue(() => {
+    for request in [first, second] { expect run_request(request, "-o out").exit_code == 0 }
+    earlier = files_in("out")
+
+    fresh = run_request(last, "-o fresh")
+    ended = run_request(last, "-o out --clean")
+    expect contents_of("out") == contents_of("fresh")
+    expect is_folder("out/7x7") == last.is_square and is_folder("out/3x2") == last.is_wide
+
+    gone = earlier.count(path => not files_in("out").has(path))
+    expect ended
+      == CommandResult { ..fresh, stdout: cleaned(gone.with_noun("old picture"), fresh.stdout) }
   })
 }
