@@ -164,42 +164,53 @@ fn protect_from(options: Options, output: Path, threat: Str) {
   }
 }
 
-// What `--clean` will remove, as paths within the output folder.
+// What `--clean` found, as paths within the output folder.
 data Cleanup {
-  files: List<Text>,
+  own: Set<Text>,            // the pictures that this run writes
+  files: List<Text>,         // the other files that are named like pictures
   size_folders: List<Text>,  // Each goes only if it ends up empty.
 }
 
-// `own` are the pictures that this run writes. It's refused if a leftover is one of the inputs.
-fn plan_cleanup(options: Options, own: [Text]) -> Cleanup {
+// It's refused if a leftover is one of the inputs.
+fn plan_cleanup(options: Options, take own: Set<Text>) -> Cleanup {
   folder = io.Folder.open_to_read(options.out.path())
-  var paths = folder.list_names()
-  size_folders =
-    paths.filter(name => leftovers.is_size_name(name) and folder.stat(name)?.kind == :folder)
+  var paths = folder.list_names(), sizes = paths.filter(leftovers.is_size_name)
+
+  // A disk that ignores case may list the folder for 7x7 as 7X7.
+  for each in options.listings { sizes.push_unique(each.size_name()) }
+  size_folders = sizes.filter(size => folder.stat(size)?.kind == :folder)
   for size in size_folders {
     paths += folder.list_names(size).map(name => "{size}/{name}")
   }
 
-  written = Set.of(own)
   var files = List<Text>()
   for path in paths {
-    if leftovers.is_picture_path(path)
-        and not written.has(path)
-        and folder.stat(path)?.kind == :file {
+    if not leftovers.is_picture_path(path) or own.has(path) { continue }
+    if folder.stat(path)?.kind == :file {
       protect_from(options, options.output_at(path), "--clean would remove it as {path}")
       files.push(path)
     }
   }
 
-  Cleanup { files, size_folders }
+  Cleanup { own, files, size_folders }
 }
 
 // Returns how many pictures it removed.
 fn clean_up(options: Options, plan: Cleanup) -> Size {
   folder = io.Folder.open_to_edit(options.out.path())
-  for path in plan.files { folder.remove(path, durable: false) }
+
+  // A disk that ignores case may have saved the new 01-rose.png as the old 01-Rose.png.
+  saved = Set.of(plan.own.filter_map(path => file_identity(folder, path)))
+  stale = plan.files.filter(path => file_identity(folder, path) is some(id) and not saved.has(id))
+  for path in stale { folder.remove(path, durable: false) }
   for size in plan.size_folders { _ = folder.remove_folder_if_empty(size, durable: false) }
-  plan.files.size
+  stale.size
+}
+
+// It's the same under all of a file's names, and none unless there's a regular file at `path`.
+fn file_identity(folder: io.Folder, path: Str) -> (Int, Int)? {
+  found = try folder.stat(path)
+  if found.kind is :file { (found.device, found.inode) } else { none }
 }
 
 // It drops the product, whose memory is then free for the sheet.
@@ -379,7 +390,7 @@ fn run(options: Options) {
 
   io.make_folders(options.out.path())
   own = names + options.listings.flat_map(each => wanted.map(shade => each.path_for(shade)))
-  cleanup = if options.clean { plan_cleanup(options, own) } else { none }
+  cleanup = if options.clean { plan_cleanup(options, Set.of(own)) } else { none }
 
   // The sheet goes first and comes back last, so a run that stops leaves none that's out of date.
   io.remove(options.output(sheet.file_name))

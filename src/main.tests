@@ -1122,3 +1122,41 @@ test "after any earlier runs, --clean leaves just what a run into a new folder m
       == CommandResult { ..fresh, stdout: cleaned(gone.with_noun("old picture"), fresh.stdout) }
   })
 }
+
+test "a disk that ignores case keeps the picture of a shade that was respelled" with scenarios {
+  (before, after) = each(("Rose", "rose"), ("Rose\u{301}", "Ros\u{e9}"))
+  with_lipstick_beside_blue(() => {
+    scenarios.main_host().edit_disk((edit disk) => disk.ignores_case = true)
+    write_file("shades.csv", "name,color,finish\n{before},#8E4045,matte\nb,#000000,matte\n")
+    expect run_command("{usual} --listing 7x7").exit_code == 0
+
+    write_file("shades.csv", "name,color,finish\n{after},#D3A088,satin\n")
+    expect run_command(cleaning).stdout.ends_with("\nRemoved 2 old pictures\n")
+    expect files_in("out") == ["01-{before}.png", "7x7/01-{before}.png", "contact-sheet.html"]
+    expect saved_pixels("out/01-{before}.png").at(0, 0) == nude
+  })
+}
+
+test "a size that's asked for is cleared, however the disk spells its folder" with scenarios {
+  with_rose_dropped(() => {
+    scenarios.main_host().edit_disk((edit disk) => disk.ignores_case = true)
+    write_file("out/9X9/02-nude.png", "an old listing")
+    expect run_command("{cleaning} --listing 9x9").stdout == cleaned("7 old pictures")
+    expect files_in("out/9X9") == ["01-nude.png"]
+  })
+}
+
+test "a layer isn't saved through a link, to be removed as a leftover" with scenarios {
+  with_rose_dropped(() => {
+    make_link("02-nude.png", "out/layer-measured.png")
+    expect run_command("{cleaning} --layers").exit_code == 3
+    expect is_link("out/layer-measured.png") and saved_pixels("out/02-nude.png").at(0, 0) == nude
+  })
+}
+
+test "a size's folder may be another disk" with scenarios {
+  with_rose_dropped(() => {
+    scenarios.main_host().edit_disk((edit disk) => disk.mount("out/7x7"))
+    expect run_command(cleaning).stdout == cleaned("6 old pictures")
+  })
+}
