@@ -1154,9 +1154,16 @@ test "a layer isn't saved through a link, to be removed as a leftover" with scen
   })
 }
 
-test "a size's folder may be another disk" with scenarios {
+// Linux refuses to remove a mount, or a folder in a locked one, before it asks whether it's empty.
+test "a size's folder that can't be removed is named only if it's empty" with scenarios {
+  (sizes, named) = each(("--listing 7x7", "out/3x2"), (both_sizes, "out/contact-sheet.html"))
   with_rose_dropped(() => {
-    scenarios.main_host().edit_disk((edit disk) => disk.mount("out/7x7"))
-    expect run_command(cleaning).stdout == cleaned("6 old pictures")
+    for path in ["01-rose.png", "02-nude.png", "contact-sheet.html"] {
+      scenarios.remove_file("out/{path}")
+    }
+
+    set_mode("out", 0o555)
+    ended = run_command("{usual} {sizes} --only-listings --clean")
+    expect ended.exit_code == 3 and ended.stderr.contains("\"{named}\"")
   })
 }
