@@ -13,6 +13,12 @@ pub fn is_picture_path(path: Str) -> Bool {
 pub fn is_size_name(name: Str) -> Bool { Listing.read(name)?.size_name() == name }
 
 fn is_shade_name(name: Str) -> Bool {
+  // Two or more digits, a dash, at least one more character, and the extension.
+  claim result
+    == (name.ends_with(".png") and any dash in 2..name.size - 5 {
+      name[dash] == '-' and every at in 0..dash { name[at] is '0'..='9' }
+    })
+
   stem = name.strip_suffix(".png") else return false
   (number, some(label)) = stem.cut('-') else return false
   number.size >= 2 and number.bytes.all(byte => byte.is_digit()) and not label.is_empty()

@@ -164,6 +164,21 @@ fn protect_from(options: Options, output: Path, threat: Str) {
   }
 }
 
+// `names` are the pictures that go in the output folder itself.
+fn own_pictures(options: Options, names: [Text], wanted: [Shade]) -> Set<Text> {
+  claim every name in names { result.has(name) }
+  claim every each in options.listings {
+    every shade in wanted { result.has(each.path_for(shade)) }
+  }
+
+  var own = Set.of(names)
+  for each in options.listings {
+    for shade in wanted { own.add(each.path_for(shade)) }
+  }
+
+  own
+}
+
 // What `--clean` found, as paths within the output folder.
 data Cleanup {
   own: Set<Text>,            // the pictures that this run writes
@@ -173,12 +188,25 @@ data Cleanup {
 
 // It's refused if a leftover is one of the inputs.
 fn plan_cleanup(options: Options, take own: Set<Text>) -> Cleanup {
+  claim if succeeds {
+    every name in result.size_folders { leftovers.is_size_name(name) }
+  }
+
+  claim if succeeds {
+    every path in result.files {
+      leftovers.is_picture_path(path)
+        and not own.has(path)
+        and is_cleared(options, options.output_at(path))
+    }
+  }
+
   folder = io.Folder.open_to_read(options.out.path())
-  var paths = folder.list_names(), sizes = paths.filter(leftovers.is_size_name)
+  var paths = folder.list_names()
 
   // A disk that ignores case may list the folder for 7x7 as 7X7.
-  for each in options.listings { sizes.push_unique(each.size_name()) }
-  size_folders = sizes.filter(size => folder.stat(size)?.kind == :folder)
+  for each in options.listings { paths.push_unique(each.size_name()) }
+  size_folders =
+    paths.filter(name => leftovers.is_size_name(name) and folder.stat(name)?.kind == :folder)
   for size in size_folders {
     paths += folder.list_names(size).map(name => "{size}/{name}")
   }
@@ -197,6 +225,9 @@ fn plan_cleanup(options: Options, take own: Set<Text>) -> Cleanup {
 
 // Returns how many pictures it removed.
 fn clean_up(options: Options, plan: Cleanup) -> Size {
+  claim before io.Folder.remove(_, path, _) { plan.files.has(path) }
+  claim before io.Folder.remove_folder_if_empty(_, name, _) { plan.size_folders.has(name) }
+
   folder = io.Folder.open_to_edit(options.out.path())
 
   // A disk that ignores case may have saved the new 01-rose.png as the old 01-Rose.png.
@@ -334,10 +365,19 @@ spec fn is_report_of_run(results: Report, options: Options) -> Bool {
     }
 }
 
+spec fn is_own_picture(options: Options, wanted: [Shade], path: Str) -> Bool {
+  (options.layers and any view in View.all { path == view.file_name() })
+    or (not options.only_listings and any shade in wanted { path == shade.file_name() })
+    or any each in options.listings {
+      any shade in wanted { path == each.path_for(shade) }
+    }
+}
+
 fn run(options: Options) {
   // No file is written or removed unless it was first found not to be an input.
   claim before io.save(path, _, _) { is_cleared(options, path) }
   claim before io.remove(path, _) { is_cleared(options, path) }
+  claim before io.Folder.remove(_, path, _) { is_cleared(options, options.output_at(path)) }
   claim before save_variants(_, product, wanted) {
     product.outputs == options.outputs() and are_listings_cleared(options, wanted)
   }
@@ -353,6 +393,22 @@ fn run(options: Options) {
   claim before io.remove(_, _) { read_product returned _ }
   claim before io.save(_, _, _) { read_product returned _ }
   claim before save_variants(_, _, _) { read_product returned _ }
+
+  // Only `--clean` removes leftovers, once all the pictures are saved and before the sheet is made.
+  claim before clean_up(_, _) {
+    options.clean and save_variants returned _ and sheet.page never called
+  }
+
+  claim if succeeds and options.clean { clean_up returned _ }
+  claim never uses io.Folder.remove except [clean_up]
+  claim never uses io.Folder.remove_folder_if_empty except [clean_up]
+
+  // What goes is named like a picture or a size, and isn't one of the run's own.
+  claim before io.Folder.remove_folder_if_empty(_, name, _) { leftovers.is_size_name(name) }
+  claim before io.Folder.remove(_, path, _) {
+    leftovers.is_picture_path(path)
+      and any save_variants(_, _, wanted) returned _ { not is_own_picture(options, wanted, path) }
+  }
 
   // The pictures go in the folder that was checked.
   claim before io.Folder.open_to_edit(path) { path == options.out.path() }
@@ -386,11 +442,22 @@ fn run(options: Options) {
   views = View.all.filter(_ => options.layers)
   pictures = if options.only_listings { [] } else { wanted.map(shade => shade.file_name()) }
   names = pictures + views.map(view => view.file_name())
+  prove every view in views { names.has(view.file_name()) }
+  prove every view in View.all {
+    if options.layers { names.has(view.file_name()) }
+  }
+
+  prove every shade in wanted { options.only_listings or names.has(shade.file_name()) }
   protect_inputs(options, names + [sheet.file_name], wanted)
+  prove every name in names { is_cleared(options, options.output(name)) }
+  prove every view in views { is_cleared(options, options.output(view.file_name())) }
 
   io.make_folders(options.out.path())
-  own = names + options.listings.flat_map(each => wanted.map(shade => each.path_for(shade)))
-  cleanup = if options.clean { plan_cleanup(options, Set.of(own)) } else { none }
+  cleanup = if options.clean {
+    plan_cleanup(options, own_pictures(options, names, wanted))
+  } else {
+    none
+  }
 
   // The sheet goes first and comes back last, so a run that stops leaves none that's out of date.
   io.remove(options.output(sheet.file_name))
