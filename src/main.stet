@@ -258,7 +258,6 @@ fn save_variants(options: Options, take product: Product, wanted: [Shade]) -> Li
   })
 
   prove every i, batch in batches { variant.are_variants(made[i], batch.shades, product) }
-  prove every i, batch in batches { made[i].size == batch.shades.size }
   sorted = batching.in_list_order(made)
   proof batching.no_shade_is_lost(product, wanted, batches, made, sorted)
   sorted

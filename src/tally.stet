@@ -45,6 +45,7 @@ pub fn Tally.add(edit self, levels: Levels, is_counted: [Bool]) {
 
   var at: Size = 0
   while at < is_counted.size {
+    // The pixels before `at` have been added.
     invariant at <= is_counted.size and @has_added(old self, levels, is_counted[..at])
 
     marks = is_counted[at..].first_items(max_pixels)

@@ -238,8 +238,10 @@ fn Unfinished.draw_band(
 
   scratch.own.start(band)
   for i, row in band.rows {
-    // Every line so far has been pasted, measured and filtered, and none of this band is written.
+    // Every line so far has been pasted, measured and filtered.
     invariant @has_lines(product, band.top + i) and @canvas.has_filtered(band, scratch.own)
+
+    // None of this band is written yet.
     invariant @is_same_as(old self) and @file.contents == old @file.contents
 
     @draw_line(product, band, row, band.top + i - product.bounds.top, lit, first, edit scratch)
