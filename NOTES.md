@@ -46,4 +46,4 @@
 - A leftover is a regular file, so a pipe stays, as do a killed run's hidden files. If it's the same file as an input, even by a link of either kind, the run is refused before anything is written or removed.
 - A file that the run wrote is never a leftover, even if the disk has it under another name, as one that ignores case keeps 01-Rose.png when 01-rose.png is saved.
 - Leftovers are looked for before anything is written, and a size's folder that can't be read then exits with 3. They go once all the new pictures are saved, and before the sheet is written. The first one that can't be removed stops the run, which leaves no sheet, and so does an empty size's folder that can't be.
-- `--clean` removes a size's folder that was already empty, too.
+- `--clean` removes a size's folder that was already empty, too. Its count has commas from 1,000 up, as the summary's count of shades does.

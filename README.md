@@ -39,18 +39,29 @@ That draws a made-up photo and makes sixty shades of it. Open tmp/demo/out/conta
 | `--listing 750x1000:200,100,3000,3800` | The same, from a crop: its left, top, width and height in the photo's pixels, counted from 0. |
 | `--background COLOR` | What shows around a listing's picture, and through its transparent parts. The default is `'#FFFFFF'`. |
 | `--only-listings` | Leave out the full pictures. |
+| `--clean` | Remove the old pictures from the output folder. Read the warning below first. |
 
 A *listing* shows the whole photo or crop, shrunk to fit and centered, and never cut off or enlarged. It's an 8-bit RGB PNG with the photo's color profile, and no alpha, resolution or EXIF. Each size has its own folder, as in 800x800/11-豆沙.png, and each card on the sheet links to its listings.
+
+`--clean` removes the *leftovers*, and prints how many after the summary. A leftover is a file that this run doesn't write, and is one of these:
+
+- **A shade's picture,** directly in the output folder or in a size's folder there. Its name is two or more digits, a dash, at least one more character, and `.png` in lower case. With `--only-listings`, that includes an earlier run's full pictures.
+- **A picture of `--layers`,** directly in the output folder.
+
+A size's folder is any whose name `--listing` could give it, whether or not this run asks for that size, and it goes too if it ends up empty. Other files and folders stay, and no symbolic link there is removed or followed. A run that's refused, or can't save a picture, removes no leftover.
+
+**Warning: names alone decide what `--clean` removes.** A file of your own called 2027-01-08.png or 800x800/01-banner.png is removed for good, so keep such files out of the output folder.
 
 Among the bad inputs, which are refused before anything is written or removed:
 
 - **A turned photo or mask,** whose EXIF has an orientation from 2 to 8, as a phone's often does. The files can't say which way up the mask was drawn, so apply the rotation and save the file again.
 - **No solid pixel,** because the mask has no white, or the photo is too transparent under all of it.
 - **A crop** that goes past the photo's edge, or holds no solid pixel.
+- **A photo, mask or list that `--clean` would remove.** Move it, rename it or choose another folder.
 
-A folder is for one run at a time. Two runs at once don't take turns, so one's sheet may describe the other's pictures. A run leaves any files that aren't its own.
+A folder is for one run at a time. Two runs at once don't take turns, so one's sheet may describe the other's pictures. Without `--clean`, a run leaves any files that aren't its own.
 
-It exits with 0 when everything was written, even if shades are flagged, with 2 for a bad input, and with 3 if an output couldn't be saved or printed. If the report's reader stops early, as `head` does, it exits with 141, and the files are all there.
+It exits with 0 when everything was written, even if shades are flagged, with 2 for a bad input, and with 3 if an output couldn't be saved or printed, or a leftover couldn't be removed. If the report's reader stops early, as `head` does, it exits with 141, and the files are all there.
 
 On four cores with AVX-512, sixty shades of a 24-megapixel photo take about a second and 250 MB of memory if the mask covers a quarter of it, or 3 seconds and 630 MB if it covers all of it. A cut-out that's mostly haze under such a mask takes about 4 seconds and 710 MB. Without AVX-512, allow up to twice as long.
 
@@ -70,6 +81,7 @@ These modules in src/ are the steps, in order.
 | batching | Deals the shades out to the cores, up to ten of one finish at a time, or fewer if their listings are large. |
 | rebuild | Mixes the layers around a new pigment, as the table in finish says. curve turns the light into bytes. |
 | variant | Fits the pigment to the target. Then it makes a batch's shades together, a band of rows at a time: each band is rebuilt, measured by tally, pasted on a png/canvas, compressed and saved, so no variant is ever whole in memory. |
+| leftovers | Says which names `--clean` takes for pictures. main finds those files and removes them. |
 | flags, report, sheet | Judge the measurements, and show them. |
 
 src/plain/ has slow, simple versions of the fast steps. Only the tests use them. history, png/layout and the proofs/ folders hold only definitions and lemmas for the claims.
@@ -91,7 +103,8 @@ The proofs begin with the decoded lines of the photo and the mask, and end with 
 | Along a line, a patch's total is exactly the sum of each pixel's value times how much of that pixel is in the patch, with nothing from beyond it. A variant's listings are handed every row that was painted for it, in order. | `Patches.totals`, `weight` and `reach`, `variant.make` | All that lies between those rows and the listing's pixels: the light of each pixel over the background, adding up the lines, and turning the totals into bytes. |
 | A variant sends out its file's pieces with its own shade. A piece is written to the end of its shade's file, and that file gets the shade's name only after the writing has succeeded. | `Unfinished.write_band` and `finish`, `save_piece`, `save_picture` | That every piece is sent, in order, the one-line functions that join these (`pass_on`, `fill` and the callback in `save_batch`), and that no two shades' files have the same name. |
 | A shade has a warning exactly when its average isn't within tolerance, and one for each other shade that's too similar. Its row of the report has just those. Its card has them all, with its own preview, heading and a link for each listing, and is marked as flagged exactly when there's one. The sheet that's saved has every card. | `Report.warnings` and `lines`, `sheet.card` and `page`, `run` | CIELAB and CIEDE2000, lining up and printing the rows, the summary's counts, and the order of the links, and the markup within a preview, a heading, a link or a warning. |
-| No output is saved or removed until its path has been found not to lead to an input. The only folder that's opened for the pictures is the one that was checked. | `run`, `save_batch` | That only `save_batch` calls `save_picture` and `save_listing`, that it gets the shades that were checked, and that a listing is saved at the path that was checked for it. |
+| No output is saved or removed, and no leftover is removed, until its path has been found not to lead to an input. The only folder that's opened for the pictures is the one that was checked. | `run`, `save_batch` | That only `save_batch` calls `save_picture` and `save_listing`, that it gets the shades that were checked, and that a listing is saved, or a leftover removed, at the path that was checked for it. |
+| Leftovers are removed only with `--clean`, after the shades' pictures are saved and before the sheet is made. Each passed the test of names, and none has the path of one of the run's own pictures. That test takes a name for a shade's exactly when it has the form given above. | `run`, `is_shade_name` | The rest of that test: the names of sizes and layers, and how deep a file may be. That every leftover is found, removed and counted, that links and folders with files in them stay, and that a picture stays if the disk spells its name another way. |
 
 No variant is ever whole in memory, so the claims about its picture read a record that only proofs keep (src/history.stet).
 
@@ -103,10 +116,11 @@ Besides the last column above:
 - That the fast steps match the plain versions: inflating, the window filters, the layers, and each variant's pixels and thumbnail. The quick sRGB curve is tried on both sides of every boundary between two bytes.
 - That each listing pixel is within 1 of its patch's true average, that a patch of one opaque color is exact, and that a patch with no masked pixel is the same in every shade. The tests compare random photos, masks and crops with a plain version in floats, and a script checks listings of 24 megapixels.
 - That asking for listings changes no full picture, average or flag, that `--only-listings` changes no listing, and which of the photo's chunks a listing keeps.
+- That `--clean` leaves exactly one listing of each shade in each size that was asked for, and changes no picture, average or flag. The tests compare a folder that random runs have used with a new one. A disk that ignores case is only simulated.
 - That a partly transparent pixel's color changes no solid pixel, average or flag, and that none of the old shade is left where the mask covers as much as the alpha. The tests draw masks and alphas at random.
 - That variants look real. The tests use drawn swatches whose layers are known, some with noise and glare, and no photo from a camera.
 - Reading the list of shades and EXIF's orientation, the cautions, and the pictures of `--layers`.
 
 ## What's checked as it runs
 
-Whether an output would overwrite an input is asked of the file system once, before anything is written, so a file that another program moves afterward isn't covered. Many indexes, sizes and sums are checked as it runs, so it isn't proved never to panic.
+Whether an output would overwrite an input, or a leftover is one, is asked of the file system once, before anything is written, so a file that another program moves afterward isn't covered. Many indexes, sizes and sums are checked as it runs, so it isn't proved never to panic.
