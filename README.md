@@ -84,29 +84,25 @@ These modules in src/ are the steps, in order.
 | leftovers | Says which names `--clean` takes for pictures. main finds those files and removes them. |
 | flags, report, sheet | Judge the measurements, and show them. |
 
-src/plain/ has slow, simple versions of the fast steps. Only the tests use them. history, png/layout and the proofs/ folders hold only definitions and lemmas for the claims.
+src/plain/ has slow, simple versions of the fast steps. Only the tests use them. history, png/layout and the proofs/ folders hold only definitions and lemmas for the claims. No variant is ever whole in memory, so the claims about its picture read a record of it that only proofs keep.
 
 ## What's proved
 
-The proofs begin with the decoded lines of the photo and the mask, and end with the bytes that are compressed. They cover runs that finish. With `--only-listings` there's no full picture, and what they say of the painted rows still holds.
+The proofs begin with the decoded photo and mask, and end before a picture is compressed. So reading the files and options, compressing, and putting each PNG file together are only tested. So is the code that hands one proved step's result to the next, such as the decoded mask to `Product.new`, or a piece of a picture to its file.
 
-| What holds | Claimed by | Where it stops, and tests take over |
+| What's proved | Claimed by | What's only tested |
 |-|-|-|
-| A mask pixel's coverage is its brightest channel times its alpha. A fully transparent pixel of the photo is outside the mask, and every other keeps the coverage that was drawn. | `masked_in`, `Mask.new`, `Product.new` | Decoding both files, handing each line of the mask to `masked_in`, and handing the results on to `Product.new` and `save_variants`. |
-| A decoded photo and mask are refused exactly when their sizes differ or no pixel is solid. Otherwise, the crops are refused exactly when one goes past the edge or holds no solid pixel. Nothing is made, written or removed until all have been accepted. | `Product.new`, `run` | What the message says, refusing a file that's damaged or turned, and reading the options. |
-| Two photos of one size and format that differ only outside the mask have the same swatch, and the layers are made from the swatch alone. | `outside_never_bleeds_in`, `Product.new` | That painting reads only the layers, and that the backdrop in a soft edge doesn't spread inward. |
-| Over the whole of a variant's picture, each byte outside the mask is the photo's. Each pixel inside has the color that was painted for it, and keeps its alpha. | `Product.paste`, `variant.make` | Which colors are painted. |
-| The template lets just the pasted pixels change. Its shared stretches and a variant's own have each byte of each line exactly once, in order, and together they're that whole picture, filtered as PNG's standard says. | The types `Product` and `Template`, `variant.make` | Compressing the stretches, and joining their chunks into a file with its header and checksums. |
-| A variant's average is the mean light of the pixels that it pasted, over those with no highlight whose coverage and alpha are both at least 250. The sums are exact. | `variant.make`, `Tally.add`, `layers.separate` | Finding the highlights, and the table of each byte's light. |
-| Every shade of the list comes back from the batches once, in order. Its pigment is worked out from its own target and finish, and its picture, average and thumbnail are made from the same painted rows. | `variant.make`, `save_variants` | How the pigment is worked out, lighting each row and painting it in that pigment, how close that comes to the target, and shrinking the thumbnail. |
-| A crop is shrunk by the smallest of the three scales, with each side rounded as it should be, and its place is the center of its listing. | `Listing.place` | Drawing it there, on the background. |
-| Along a line, a patch's total is exactly the sum of each pixel's value times how much of that pixel is in the patch, with nothing from beyond it. A variant's listings are handed every row that was painted for it, in order. | `Patches.totals`, `weight` and `reach`, `variant.make` | All that lies between those rows and the listing's pixels: the light of each pixel over the background, adding up the lines, and turning the totals into bytes. |
-| A variant sends out its file's pieces with its own shade. A piece is written to the end of its shade's file, and that file gets the shade's name only after the writing has succeeded. | `Unfinished.write_band` and `finish`, `save_piece`, `save_picture` | That every piece is sent, in order, the one-line functions that join these (`pass_on`, `fill` and the callback in `save_batch`), and that no two shades' files have the same name. |
-| A shade has a warning exactly when its average isn't within tolerance, and one for each other shade that's too similar. Its row of the report has just those. Its card has them all, with its own preview, heading and a link for each listing, and is marked as flagged exactly when there's one. The sheet that's saved has every card. | `Report.warnings` and `lines`, `sheet.card` and `page`, `run` | CIELAB and CIEDE2000, lining up and printing the rows, the summary's counts, and the order of the links, and the markup within a preview, a heading, a link or a warning. |
-| No output is saved or removed, and no leftover is removed, until its path has been found not to lead to an input. The only folder that's opened for the pictures is the one that was checked. | `run`, `save_batch` | That only `save_batch` calls `save_picture` and `save_listing`, that it gets the shades that were checked, and that a listing is saved, or a leftover removed, at the path that was checked for it. |
-| Leftovers are removed only with `--clean`, after the shades' pictures are saved and before the sheet is made. Each passed the test of names, and none has the path of one of the run's own pictures. That test takes a name for a shade's exactly when it has the form given above. | `run`, `is_shade_name` | The rest of that test: the names of sizes and layers, and how deep a file may be. That every leftover is found, removed and counted, that links and folders with files in them stay, and that a picture stays if the disk spells its name another way. |
-
-No variant is ever whole in memory, so the claims about its picture read a record that only proofs keep (src/history.stet).
+| **The mask is used as you drew it.** A pixel's coverage is the mask's brightest channel times the mask's alpha. Where the photo is fully transparent, it's outside the mask. | `masked_in`, `Mask.new`, `Product.new` | |
+| **A photo and mask are refused** exactly when their sizes differ or no pixel is solid, and a crop exactly when it goes past the edge or holds no solid pixel. Nothing is written or removed until all are accepted. | `Product.new`, `run` | The messages, and refusing a file that's damaged or turned. |
+| **Colors outside the mask don't reach the layers.** Shading, texture and highlights are made from the masked pixels alone. | `outside_never_bleeds_in`, `Product.new` | That painting reads only the layers, and that the backdrop in a soft edge doesn't spread inward. |
+| **Outside the mask, a full picture is the photo,** byte for byte. Each pixel inside gets the color that was painted for it, and keeps its alpha. Exactly that picture goes to be compressed. | `Product.paste`, `variant.make`, the types `Product` and `Template` | Which colors are painted. |
+| **A shade's average is measured on its finished pixels.** It's the mean light of the solid ones that weren't taken for highlights. | `variant.make`, `Tally.add`, `layers.separate` | Turning bytes into light, and finding the highlights. A large part of the swatch can be mistaken for one, and its color then goes unchecked (see REVIEWS.md). `--layers` shows what was measured. |
+| **Every shade of the list is made once,** and the results are in the list's order. Its pigment is worked out from its own target and finish. Its picture, average, thumbnail and listings all start from the same painted pixels. | `variant.make`, `save_variants` | That it's painted in that pigment, how close it comes to the target, and shrinking the thumbnail. |
+| **A listing's layout is right:** the crop is shrunk to fit, to the nearest pixel, centered and never enlarged. When a line is shrunk, each pixel counts by how much of it lies in the new one. | `Listing.place`, `Patches.totals`, `weight` and `reach` | Drawing the listing, and so its pixels' colors. |
+| **A full picture is written to its own shade's file,** which gets its name only after the writing has succeeded. | `Unfinished.write_band` and `finish`, `save_piece`, `save_picture` | That every picture and listing does get saved, whole, that a failed save stops the run, and that no two shades have the same file name. |
+| **A shade is flagged** exactly when its average isn't within tolerance, or is too similar to another's. Its row of the report and its card have each of its warnings, and the saved sheet has every card, with its preview, heading and links. | `Report.warnings` and `lines`, `sheet.card` and `page`, `run` | The color difference itself (CIELAB and CIEDE2000), the summary's counts, printing the rows, and the HTML within each part of a card. |
+| **Each output and leftover is checked against your inputs** before it's saved or removed, and the run goes on only if it's none of them. | `run`, `save_batch` | That the pictures and leftovers that were checked are the very files that get saved or removed. |
+| **The step that removes leftovers** runs only with `--clean`, after the step that saves the pictures and before the sheet is made. It removes nothing at the path of one of the run's own pictures. The check for a shade's name accepts exactly the form given above. | `run`, `is_shade_name` | Which files go: that only those with a picture's name, in the places given above, are removed, and that links and other folders stay. That every leftover is removed and counted. That without `--clean`, only the old sheet is removed. |
 
 ## What's only tested
 
