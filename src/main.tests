@@ -1167,3 +1167,25 @@ test "a size's folder that can't be removed is named only if it's empty" with sc
     expect ended.exit_code == 3 and ended.stderr.contains("\"{named}\"")
   })
 }
+
+test "blank rows above the titles are skipped, and still count as lines" with scenarios {
+  (list, named) = each(
+    (",,\nname,color,finish\n{two_shades}", "photo.png"),
+    (
+      "\u{feff},,,\r\n\r\n , ,\"\",\r\nfinish,name,color,stock\r\nmatte,rose,#8E4045,12\r\n,,,\r\n",
+      "photo.png",
+    ),
+    (",,\n,,\nname,color,finish\nrose,#8E404,matte\n", "shades.csv: line 4"),
+    (",,\nname,color,finish\n,,\n", "shades.csv: it has no shades"),
+    (",,\nAutumn range,,\nname,color,finish\nrose,#8E4045,matte\n", "shades.csv: line 2"),
+    (",,\n,,\n", "shades.csv"),
+  )
+
+  with_inputs("", () => {
+    write_file("shades.csv", list)
+    write_file("photo.png", "not a picture")
+    write_file("mask.png", "not a picture")
+    ended = run_command(usual)
+    expect ended.exit_code == 2 and ended.stdout == "" and ended.stderr.contains(named)
+  })
+}
