@@ -89,3 +89,26 @@ test "a list is read just when it has each of its columns once, however they're 
 }
 
 expect row_refusal("b,#000000,matte,gloss").contains("line 3")
+
+table Blank | line: Str {
+  empty     | ""
+  commas    | ",,"
+  short     | ","
+  spaces    | " ,\u{3000},\t, "
+  quoted    | `"","",""`
+}
+
+test "blank rows anywhere change nothing but the numbers of the lines" (
+  above: List<Blank>,
+  between: List<Blank>,
+  below: List<Blank>,
+) {
+  [top, middle, bottom] = [above, between, below].map(rows => {
+    rows.map(row => "{row.line}\n").join("")
+  }) else panic("there are three")
+
+  start = "{top}name,color,finish\n{middle}"
+  expect parse("{start}a,#112233,matte\n{bottom}") == parse("name,color,finish\na,#112233,matte\n")
+  expect refusal("{start},#112233,matte\n{bottom}")
+    == "line {above.size + between.size + 2}: the name is blank"
+}
