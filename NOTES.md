@@ -35,7 +35,7 @@
 - A bad list is named before a bad photo, and that before a bad mask. A turned file counts as bad, ahead of sizes that differ. A bad option comes before all of those. After them comes the first bad crop, then an output that would overwrite an input, and then an input that `--clean` would remove.
 - A 16-bit photo stays 16-bit, but its swatch has 8 bits of precision.
 - A photo that isn't in sRGB, or whose highlights are missing or under a tenth of white, is still recolored, with a caution on the sheet and on standard error. A color profile counts as sRGB only if its three primaries and their curves are sRGB's. With no profile, a gamma of 2.2 counts too.
-- The list needs exactly one column each called name, color and finish, in any case, and each row needs a cell for every column. Blank rows are skipped.
+- The list needs exactly one column each called name, color and finish, in any case, and each row needs a cell for every column. Blank rows are skipped wherever they are, so the first row that isn't blank has the titles. Messages count the file's own lines.
 - A file is named by the shade's place in the list and the first 120 bytes of its name, with dashes for ASCII spaces and punctuation.
 - A run replaces its own files. Without `--clean` it leaves any others, even an earlier run's. It removes the old contact sheet first, and writes the new one last. A picture gets its name only once it's whole, and pictures are made up to ten at a time, so a run that fails may leave any of them unwritten. A run that's killed leaves hidden files, which the next run of that list removes. Saves don't wait for the disk, so run it again after a power cut.
 - A listing's numbers are plain digits, and leading zeros are dropped, so 0800x800 repeats 800x800. A crop's numbers have no limit but the photo's edge.

@@ -27,16 +27,21 @@ pub fn parse(file: [u8]) -> List<Shade> fails Invalid {
 
 fn read_rows(text: Str) -> List<Shade> {
   var reader = csv.reader(text, ','), shades = List<Shade>()
-  titles: List<Text> = if reader.next() { reader.row } else { [] }
-  columns = Columns {
-    name: find_column(titles, "name"),
-    color: find_column(titles, "color"),
-    finish: find_column(titles, "finish"),
+  titles: List<Text> = if next_row(edit reader) { reader.row } else { [] }
+  place = if titles.is_empty() or reader.line == 1 {
+    "its first line"
+  } else {
+    "line {reader.line}"
   }
 
-  while reader.next() {
+  columns = Columns {
+    name: find_column(titles, "name", place),
+    color: find_column(titles, "color", place),
+    finish: find_column(titles, "finish", place),
+  }
+
+  while next_row(edit reader) {
     cells = reader.row.map(cell => unicode.trim(cell))
-    if cells.all(cell => cell.is_empty()) { continue }
     if cells.size != titles.size {
       fail Invalid { reason: "line {reader.line}: it doesn't have one cell for each column" }
     }
@@ -51,15 +56,24 @@ fn read_rows(text: Str) -> List<Shade> {
   shades
 }
 
-data Columns { name: Size, color: Size, finish: Size }
-
-fn find_column(titles: [Text], wanted: Str) -> Size {
-  is_wanted = titles.map(title => unicode.trim(title).equals_no_case_ascii(wanted))
-  if is_wanted.count(is_match => is_match) > 1 {
-    fail Invalid { reason: "its first line has more than one column called {wanted}" }
+// Moves on to the next row that isn't blank, if there is one.
+fn next_row(edit reader: csv.Reader) -> Bool {
+  while reader.next() {
+    if reader.row.any(cell => not unicode.trim(cell).is_empty()) { return true }
   }
 
-  is_wanted.find(true) else fail Invalid { reason: "its first line has no column called {wanted}" }
+  false
+}
+
+data Columns { name: Size, color: Size, finish: Size }
+
+fn find_column(titles: [Text], wanted: Str, place: Str) -> Size {
+  is_wanted = titles.map(title => unicode.trim(title).equals_no_case_ascii(wanted))
+  if is_wanted.count(is_match => is_match) > 1 {
+    fail Invalid { reason: "{place} has more than one column called {wanted}" }
+  }
+
+  is_wanted.find(true) else fail Invalid { reason: "{place} has no column called {wanted}" }
 }
 
 fn read_shade(number: Size, cells: [Str], columns: Columns) -> Shade {
