@@ -1189,3 +1189,56 @@ test "blank rows above the titles are skipped, and still count as lines" with sc
     expect ended.exit_code == 2 and ended.stdout == "" and ended.stderr.contains(named)
   })
 }
+
+const cherry = color.opaque(0x4e, 0x14, 0x20)
+const wine = color.opaque(0x8c, 0x1f, 0x28)
+const glint = color.opaque(0xf0, 0xd0, 0xd0)
+const dark_shades = "a,#4E1420,original\nb,#8C1F28,gloss\n"
+const dark_pictures: List<(Text, Pixel)> = [("out/01-a.png", cherry), ("out/02-b.png", wine)]
+
+fn wide(pixel: pure fn(Int, Int) -> Pixel) -> Whole {
+  Whole { pixels: grid.filled_by(200, 100, pixel) }
+}
+
+fn wide_mask(level: pure fn(Int) -> u8) -> Whole {
+  wide((x, _) => color.opaque(level(x), level(x), level(x)))
+}
+
+fn distance(light: color.Rgb, target: Pixel) -> F64 {
+  light.lab().difference(color.Rgb.of(target).lab())
+}
+
+// Red, with a highlight that ends at its middle.
+fn glint_at_middle() -> Whole {
+  wide((x, y) => if 90 <= x < 100 and 40 <= y < 60 { glint } else { red })
+}
+
+// Runs on that photo, with this mask or this alpha on its right half.
+fn run_with_right_half(level: u8, is_alpha: Bool) -> CommandResult {
+  if not is_alpha {
+    return run_on(glint_at_middle(), wide_mask(x => if x < 100 { 255 } else { level }))
+  }
+
+  opaque = glint_at_middle().pixels
+  cut_out = wide((x, y) => color.with_alpha(opaque.at(x, y), if x < 100 { 255 } else { level }))
+  run_on(Whole { ..cut_out, has_alpha: true }, wide_mask(_ => 255))
+}
+
+test "a half that's nearly solid comes out in its shade, and not gray" with scenarios {
+  with_inputs(dark_shades, () => {
+    expect run_with_right_half(249, each(false, true)).exit_code == 0
+    for (path, target) in dark_pictures {
+      lights = saved_pixels(path).map(color.Rgb.of)
+      half = lights.rows.flat_map(row => copy row[100..])
+      total = color.Rgb {
+        red: half.sum(light => light.red),
+        green: half.sum(light => light.green),
+        blue: half.sum(light => light.blue),
+      }
+
+      for light in [lights.at(110, 50), lights.at(190, 10), total.map(sum => sum / 10_000.0)] {
+        expect distance(light, target) <= 2.0
+      }
+    }
+  })
+}
