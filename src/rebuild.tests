@@ -166,3 +166,67 @@ test "flecks grow with the swatch" {
   separated = Layers { ..scene.separated(scene.swatch(scene.red)), span }
   expect (1 << Surface(separated, :shimmer).fleck_shift) == width
 }
+
+type Place = Int where 0 <= it < scene.side
+type Cut = Int where 12 <= it <= 34
+type Shine = Int where 10 <= it <= 60
+
+data Glint { x: Place, y: Place, percent: Shine }
+
+type Glints = List<Glint> where it.size <= 3
+
+// Evenly lit red, with a small square of white around each glint, where the swatch is solid.
+fn glinting(
+  glints: [Glint],
+  is_solid: pure fn(Int, Int) -> Bool,
+  coverage: u8,
+  alpha: u8,
+) -> Swatch {
+  pixels = grid.filled_by(scene.side, scene.side, (x, y) => {
+    if not is_solid(x, y) { return color.with_alpha(scene.red, alpha) }
+    near = glints.first_where(glint => (glint.x - x).abs() <= 3 and (glint.y - y).abs() <= 3)
+    Rgb.of(scene.red).map(light => light + F32(near?.percent else 0) / 100.0).pixel()
+  })
+
+  Swatch {
+    pixels,
+    coverage: grid.filled_by(scene.side, scene.side, (x, y) => {
+      if is_solid(x, y) { 255 } else { coverage }
+    }),
+  }
+}
+
+test "a part that isn't solid looks the same, whatever highlights the rest has" (
+  glints: Glints,
+  cut: Cut,
+  is_below: Bool,
+  level: Gray,
+  is_alpha: Bool,
+  finish: Finish,
+  pigment: u32,
+) {
+  (coverage, alpha): (u8, u8) = if is_alpha { (255, level) } else { (level, 255) }
+  [shiny, dull] = [glints[..], []].map(some_glints => {
+    swatch = glinting(some_glints, (x, y) => (if is_below { y } else { x }) < cut, coverage, alpha)
+    painted(swatch, finish, pigment)
+  }) else panic("there are two")
+
+  for along in 0..scene.side {
+    for across in cut..scene.side {
+      (x, y) = if is_below { (along, across) } else { (across, along) }
+      expect Rgb.of(shiny.at(x, y)).lab().difference(Rgb.of(dull.at(x, y)).lab()) < 1.0
+    }
+  }
+}
+
+test "a highlight runs on over a speck or a thin edge that isn't solid" {
+  (gap_x, gap_y) = (20, each(20, scene.side - 1))
+  swatch = glinting(
+    [Glint { x: gap_x, y: gap_y, percent: 40 }],
+    (x, y) => y < scene.side - 1 and (x, y) != (gap_x, gap_y),
+    255,
+    249,
+  )
+
+  expect Rgb.of(painted(swatch, :original, 0).at(gap_x, gap_y)).red.is_near(0.4, 0.1)
+}
