@@ -22,7 +22,7 @@
 - "Byte for byte" means each decoded pixel, with all 16 bits if it has them, and not the compressed file. So pictures are PNG, in and out.
 - Photos and targets are taken to be sRGB.
 - A mask pixel's coverage is its brightest channel times its alpha, from 0 to 255 and rounded down. A 16-bit mask is read by its high bytes. Only 0 is outside, and 250 to 255 is white.
-- A pixel is solid if the mask is white there and the photo's alpha is at least 250, by its high byte if it has 16 bits. Any other masked pixel counts toward no filter or average, and is recolored with the lighting of the solid ones nearby.
+- A pixel is solid if the mask is white there and the photo's alpha is at least 250, by its high byte if it has 16 bits. Any other masked pixel counts toward no filter or average, and is recolored with the shading of the solid ones nearby. It gets their highlights and sheen only if at least half of the masked pixels around it are solid, within a thirtieth of the swatch's side, as on a thin edge or a speck.
 - With no solid pixel, the run is refused before anything is written or removed. The message names the mask, and says whether it has no white or the photo is too transparent there.
 - A fully transparent pixel of the photo is outside the mask. In a 16-bit photo, that takes all 16 bits of its alpha being 0.
 - A solid pixel is all lipstick. In any other, the lipstick's share is the mask's coverage divided by the photo's alpha, and at most the whole. The rest is backdrop, which it keeps. A 16-bit alpha goes by its high byte here too, and if that's 0, the pixel is all lipstick.

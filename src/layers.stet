@@ -59,7 +59,8 @@ pub data Edge { at: Size, shares: [F32; edge_size], backdrop: [[F32; edge_size];
 data SoftPixel { at: Size, pixel: Pixel }
 
 // Only solid pixels are read, and there has to be one. The others get their layers from the solid
-// ones nearby. Each plane is dropped as soon as it can be, since they take most of the memory.
+// ones nearby, but a whole part that isn't solid gets no highlight or sheen. Each plane is dropped
+// as soon as it can be, since they take most of the memory.
 pub fn separate(take swatch: Swatch) -> Layers {
   claim result.region == swatch.region
 
@@ -91,6 +92,8 @@ pub fn separate(take swatch: Swatch) -> Layers {
   var highlights = steady_white(luminance, tints, body, wide, fine)
   keep_what_stands_out(edit highlights, spots, body)
   fill.gaps(area, edit highlights, solid)
+  shiny = among_solid(broad)
+  keep_only(edit highlights, shiny)
   measured = area.map_rows(y => clear_in(solid[y], highlights[y]))
 
   var stops = stops_of_light(luminance, highlights, body, Window { ..broad, chosen: measured })
@@ -98,7 +101,8 @@ pub fn separate(take swatch: Swatch) -> Layers {
   var shading = broad.smooth(stops, crease_stops)
   parallel.each_index(area.height(), y => to_factors(edit shading[y], edit stops[y]))
 
-  sheen = broad.mean(broad.mean(highlights))  // One mean alone would leave square edges.
+  var sheen = broad.mean(broad.mean(highlights))  // One mean alone would leave square edges.
+  keep_only(edit sheen, shiny)
   edges = area.map_rows(y => edges_in(soft[y], area.rows[y].coverage, body, at => Lighting {
     diffuse: shading[y][at] * stops[y][at],
     white: highlights[y][at],
@@ -123,6 +127,39 @@ simd fn clear_in(solid: [Bool], highlights: [F32]) -> List<Bool> {
   require highlights.size == solid.size
 
   List.filled_by(solid.size, i => solid[i] & (highlights[i] == 0.0))
+}
+
+// The solid pixels, which `around` chooses, and any other whose masked neighbors are at least half
+// solid. So a highlight runs on over a thin edge or a speck, but not into a whole part.
+fn among_solid(around: Window) -> Packed<Bool> {
+  (area, solid) = (around.region, around.chosen)
+  masked = area.map_rows(y => masked_in(area.rows[y].coverage))
+  votes = area.map_rows(y => votes_in(solid[y]))
+  Window { ..around, chosen: masked }.map_means(votes, (y, leads) => winners_in(solid[y], leads))
+}
+
+simd fn masked_in(coverage: [u8]) -> List<Bool> { coverage.map(c => c > 0) }
+
+simd fn votes_in(solid: [Bool]) -> List<F32> {
+  solid.map(is_solid => F32(if is_solid { 1 } else { -1 }))
+}
+
+simd fn winners_in(solid: [Bool], leads: [F32]) -> List<Bool> {
+  require leads.size == solid.size
+
+  List.filled_by(solid.size, i => solid[i] | (leads[i] >= 0.0))
+}
+
+fn keep_only(edit plane: Plane, is_kept: Packed<Bool>) {
+  plane.parallel_each((y, edit row) => keep_only_in(edit row, is_kept[y]))
+}
+
+simd fn keep_only_in(edit values: [F32], is_kept: [Bool]) {
+  require is_kept.size == values.size
+
+  for i in 0..values.size {
+    values[i] = if is_kept[i] { values[i] } else { 0.0 }
+  }
 }
 
 // The pixels that are part backdrop. What's transparent in a pixel isn't backdrop, so it's all

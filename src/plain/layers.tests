@@ -62,7 +62,8 @@ pub fn separate(take swatch: Swatch) -> Layers {
   surround = Window(max(span / 5, 3), solid).mean(luminance)
   white = swatch.pixels.zip(surround, (pixel, around) => reflected_white(pixel, around, body))
   steady_white = Window(max(span / 300, 1), solid).smooth(white, highlight_rim)
-  highlights = fill.gaps(standing_out(steady_white, spots, body), solid)
+  shiny = may_shine(swatch, broad_radius)
+  highlights = only_where(shiny, fill.gaps(standing_out(steady_white, spots, body), solid))
 
   stops = stops_of_light(luminance, highlights, solid, body, broad_radius)
   broad_stops = broad.smooth(stops, crease_stops)
@@ -75,7 +76,8 @@ pub fn separate(take swatch: Swatch) -> Layers {
     body,
     shading: broad_stops.map(level => level.exp2()),
     texture: stops.zip(broad_stops, (level, broad_level) => (level - broad_level).exp2()),
-    sheen: broad.mean(broad.mean(highlights)),  // One mean alone would leave square edges.
+    // One mean alone would leave square edges.
+    sheen: only_where(shiny, broad.mean(broad.mean(highlights))),
     peak: if strengths.is_empty() {
       none
     } else {
@@ -84,6 +86,28 @@ pub fn separate(take swatch: Swatch) -> Layers {
     sample: spots.filter(spot => highlights.at(spot.x, spot.y) == 0.0),
     highlights,
   }
+}
+
+// A pixel that isn't solid has no highlight, unless at least half the masked ones around it are.
+fn may_shine(swatch: Swatch, radius: Size) -> Grid<Bool> {
+  (width, height) = (swatch.coverage.width, swatch.coverage.height())
+  grid.filled_by(width, height, (x, y) => {
+    if swatch.is_solid(x, y) { return true }
+
+    var masked = 0, solid = 0
+    for near_y in max(y - radius, 0)..min(y + radius + 1, height) {
+      for near_x in max(x - radius, 0)..min(x + radius + 1, width) {
+        masked += Int(swatch.coverage.at(near_x, near_y) > 0)
+        solid += Int(swatch.is_solid(near_x, near_y))
+      }
+    }
+
+    2 * solid >= masked
+  })
+}
+
+fn only_where(is_kept: Grid<Bool>, plane: Plane) -> Plane {
+  plane.zip(is_kept, (value, keeps) => if keeps { value } else { 0.0 })
 }
 
 // Takes about one solid pixel in `stride`. The gaps vary, or they could line up with a pattern.
