@@ -14,13 +14,13 @@ GOLD = (0.8, 0.52, 0.16)
 PAPER = (0.86, 0.82, 0.78)
 
 
-def save_png(path, width, rows):
-    """Saves rows of RGB bytes."""
+def save_png(path, width, rows, has_alpha=False):
+    """Saves rows of RGB or RGBA bytes."""
 
     def chunk(kind, body):
         return struct.pack(">I", len(body)) + kind + body + struct.pack(">I", zlib.crc32(kind + body))
 
-    header = struct.pack(">IIBBBBB", width, len(rows), 8, 2, 0, 0, 0)
+    header = struct.pack(">IIBBBBB", width, len(rows), 8, 6 if has_alpha else 2, 0, 0, 0)
     lines = zlib.compress(b"".join(b"\0" + row for row in rows), 1)
     chunks = chunk(b"IHDR", header) + chunk(b"IDAT", lines) + chunk(b"IEND", b"")
     Path(path).write_bytes(b"\x89PNG\r\n\x1a\n" + chunks)

@@ -1242,3 +1242,29 @@ test "a half that's nearly solid comes out in its shade, and not gray" with scen
     }
   })
 }
+
+// Whether a run that succeeded has a caution with this word, which the sheet has to agree on.
+fn is_cautioned(ended: CommandResult, word: Str) -> Bool {
+  expect ended.exit_code == 0
+  is_logged = ended.stderr.contains(word)
+  expect saved_sheet().split_text("</h1>")[1].split_text("<main>")[0].contains(word) == is_logged
+  is_logged
+}
+
+test "a half that's nearly solid gets a caution, and no flag" with scenarios {
+  is_alpha = each(false, true)
+  with_inputs(dark_shades, () => {
+    ended = run_with_right_half(249, is_alpha)
+    expect is_cautioned(ended, "solid") and ended.stdout.contains(": 0 off target, 0 too similar")
+    expect run_with_right_half(250, is_alpha).stderr == ""
+  })
+}
+
+test "exactly a tenth of the weight may be in pixels that aren't solid" with scenarios {
+  soft = each(25, 26)
+  with_inputs(dark_shades, () => {
+    drawn = wide_mask(x => if x < 135 { 255 } else if x < 135 + soft { 153 } else { 0 })
+    ended = run_on(glint_at_middle(), drawn)
+    expect is_cautioned(ended, "solid") == (soft == 26) and ended.stderr.is_empty() == (soft == 25)
+  })
+}

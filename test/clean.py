@@ -31,7 +31,7 @@ def check_dropped_shade(photo, mask):
 def check_odd_files():
     def clean():
         dot = [b"\xff\xff\xff"]
-        return run(1, dot, dot, "one.csv", "--out", "linked", "--listing=7x7", "--clean")[-1]
+        return run(1, dot, dot, "one.csv", "--out", "linked", "--listing=7x7", "--clean", caution="no highlights")[-1]
 
     Path("one.csv").write_text("name,color,finish\na,#A5575B,gloss\n")
     for folder in ["odd", "elsewhere"]:

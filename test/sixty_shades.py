@@ -70,11 +70,14 @@ def mean_lab(pixels):
     return 116 * y - 16, 500 * (x - y), 200 * (y - z)
 
 
-def run(width, photo, mask, shades, *options):
+def run(width, photo, mask, shades, *options, caution=None):
+    """Returns the report's lines. `caution` is a word of the one that's expected, if any is."""
     draw.save_png("photo.png", width, photo)
     draw.save_png("mask.png", width, mask)
     command = [os.environ["PROGRAM"], "photo.png", "mask.png", shades, *options]
-    return subprocess.check_output(command, encoding="utf-8").splitlines()
+    ended = subprocess.run(command, capture_output=True, encoding="utf-8", check=True)
+    assert caution in ended.stderr if caution else not ended.stderr, ended.stderr
+    return ended.stdout.splitlines()
 
 
 class Sheet(html.parser.HTMLParser):
@@ -103,6 +106,29 @@ def check_demo(photo, mask):
         average = mean_lab([pixel for pixel, mark in zip(after, measured) if mark[0]])
         target = mean_lab([bytes.fromhex(shades[index]["color"][1:])])
         assert (math.dist(average, target) > 1) == ("OFF TARGET" in lines[index]), lines[index]
+
+
+def check_nearly_white_tail(photo, mask):
+    """Under a mask of 245 the smear's tail isn't gray, and the solid part keeps its gloss."""
+    Path("one.csv").write_text("name,color,finish\na,#4E1420,gloss\n")
+    capped = [row[: 3 * 600] + bytes(min(cover, 245) for cover in row[3 * 600 :]) for row in mask]
+    run(draw.WIDTH, photo, capped, "one.csv", "--out", "tail", caution="solid")
+    pixels = list(zip(triples(photo), read_pixels("tail/01-a.png"), (cover for cover, _, _ in triples(capped))))
+    assert sum(min(new) > 200 for _, new, cover in pixels if cover == 255) > 1000
+
+    # Where the photo has a highlight, the 4% that the mask leaves of it is rightly a little gray.
+    tail = [pixel for i, pixel in enumerate(pixels) if i % draw.WIDTH >= 600]
+    plain = [new for old, new, cover in tail if cover == 245 and old[1] < 50]
+    assert len(plain) > 9000 and all(2 * green <= red for red, green, _ in plain)
+
+
+def check_cut_out_as_mask(photo, mask):
+    """A cut-out's colors are read as its coverage, so hardly any of it is solid."""
+    draw.save_png("photo.png", draw.WIDTH, photo)
+    rows = [b"".join(row[i : i + 3] + covers[i : i + 1] for i in range(0, len(row), 3)) for row, covers in zip(photo, mask)]
+    draw.save_png("cut-out.png", draw.WIDTH, rows, has_alpha=True)
+    command = [os.environ["PROGRAM"], "photo.png", "cut-out.png", DEMO / "shades.csv", "--out", "cut"]
+    assert b"solid" in subprocess.run(command, capture_output=True, check=True).stderr
 
 
 def with_noise(rows):
@@ -151,4 +177,6 @@ if __name__ == "__main__":
     check_lost_report()
     drawn = draw.draw()
     check_demo(*drawn)
+    check_nearly_white_tail(*drawn)
+    check_cut_out_as_mask(*drawn)
     check_24_megapixels(*drawn)
