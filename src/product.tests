@@ -104,3 +104,57 @@ test "a crop is refused just when it's past the edge or holds no solid pixel" {
     expect Product(photo, scene.region_of(coverage), outputs) fails BadCrop { .. }
   }
 }
+
+// Pixels side by side that are alike. Their levels are often at one of the limits.
+data Stretch { size: Int where 1 <= it <= 30, levels: [Level; 5] }
+
+type Level = full | nearly_full | just_under | other(u8)
+
+table byte_of(level: Level) -> u8 {
+  :full        => 255
+  :nearly_full => 250
+  :just_under  => 249
+  :other(byte) => byte
+}
+
+data Dot { pixel: Pixel, coverage: u8 }
+
+fn Dot.is_solid(self) -> Bool { @coverage >= 250 and @pixel >> 24 >= 250 }
+
+// The first is solid, so that the photo is accepted.
+fn dots_of(stretches: [Stretch]) -> List<Dot> {
+  [Dot { pixel: scene.red, coverage: 255 }] + stretches.flat_map(stretch => {
+    [red, green, blue, alpha, coverage] = stretch.levels.map(byte_of) else panic("there are five")
+    pixel = color.with_alpha(color.opaque(red, green, blue), alpha)
+    List.filled(stretch.size, Dot { pixel, coverage })
+  })
+}
+
+// The dots fill rows of 70, and the rest of the last row is outside the mask.
+fn has_caution(dots: [Dot], is_deep: Bool, word: Str) -> Bool {
+  all = grid.filled_by(70, dots.size.ceil_div(70), (x, y) => {
+    dots.get(70 * y + x) else Dot { pixel: scene.red, coverage: 0 }
+  })
+
+  pixels = all.map(dot => dot.pixel)
+  low_bytes = if is_deep { pixels.map(pixel => ~pixel) } else { none }
+  photo = Whole { pixels, low_bytes, has_alpha: true }.picture()
+  product = Product(photo, scene.region_of(all.map(dot => dot.coverage)))
+  product.cautions().any(caution => caution.contains(word))
+}
+
+test "any swatch is cautioned just when over a tenth of its weight isn't solid" (
+  stretches: List<Stretch>,
+  plain: u8,
+  is_deep: Bool,
+) {
+  dots = dots_of(stretches) + List.filled(plain, Dot { pixel: scene.red, coverage: 255 })
+  var weight = 0, soft_weight = 0
+  for dot in dots {
+    own = min(Int(dot.coverage), Int(dot.pixel >> 24))
+    weight += own
+    if not dot.is_solid() { soft_weight += own }
+  }
+
+  expect has_caution(dots, is_deep, "solid") == (10 * soft_weight > weight)
+}
