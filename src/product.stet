@@ -1,6 +1,7 @@
 // A product photo with its mask: all that the variants have in common.
 import parallel
 import ./color { Levels }
+import ./defects
 import ./layers { Layers }
 import ./listing { Crop, Listing, Outputs }
 import ./mask { Bounds, Mask, Swatch }
@@ -20,6 +21,7 @@ pub type Product {
   pub readonly shrinker: Shrinker,
   pub readonly bounds: Bounds,
   pub readonly layers: Layers,
+  pub readonly is_too_soft: Bool,
   is_srgb: Bool,
 }
   claim Mask { region: @layers.region, bounds: @bounds }.fits(@template.form)
@@ -76,6 +78,7 @@ pub fn Product.new(
     thumbnail: plan,
     shrinker,
     bounds,
+    is_too_soft: defects.is_too_soft(swatch),
     layers: layers.separate(swatch),
     is_srgb,
   }
@@ -298,12 +301,18 @@ spec fn is_transparent(form: Form, line: [u8], x: Int) -> Bool {
 // Noise alone makes fainter highlights than this, and no finish can brighten those to satin's.
 const min_peak: F32 = 0.1
 
+const soft_caution: Text = "Much of the swatch isn't solid, so it loses its gloss and texture. "
+  + "Paint the mask pure white on all the lipstick, and keep the photo opaque there. "
+  + "For a cut-out, use its alpha as the mask, and not its colors."
+
 // What the user should know about this photo before trusting any of its variants.
 pub fn Product.cautions(self) -> List<Text> {
   var cautions = List<Text>()
   if not @is_srgb {
     cautions.push("The photo isn't in sRGB, so no shade will show as its target. Convert it first.")
   }
+
+  if @is_too_soft { cautions.push(soft_caution) }
 
   if (@layers.peak else 0.0) < min_peak {
     cautions.push("The swatch has no highlights, or only faint ones, so gloss will look dull.")

@@ -1,0 +1,35 @@
+// What can be wrong with a swatch that recoloring can't make up for, so that it gets a caution.
+import ./color { Pixel }
+import ./mask { Swatch }
+
+// Whether the pixels that aren't solid have more than a tenth of the weight.
+pub fn is_too_soft(swatch: Swatch) -> Bool {
+  10 * total_of(swatch, :soft_weight) > total_of(swatch, :weight)
+}
+
+// Something to add up over the masked pixels.
+type Measure = weight | soft_weight
+
+fn total_of(swatch: Swatch, measure: Measure) -> Int {
+  swatch.region
+    .map_rows(y => total_in(swatch.region.rows[y].coverage, swatch.pixels[y], measure))
+    .sum()
+}
+
+// A row's padding has no coverage, so it adds nothing.
+simd fn total_in(coverage: [u8], pixels: [Pixel], measure: Measure) -> Int {
+  require pixels.size == coverage.size
+
+  var sum = 0
+  for at in 0..coverage.size { sum += amount_of(coverage[at], pixels[at], measure) }
+  sum
+}
+
+inline fn amount_of(coverage: u8, pixel: Pixel, measure: Measure) -> u8 {
+  is_solid = mask.is_solid(coverage, pixel)
+  weight = min(coverage, color.alpha_of(pixel))
+  match measure {
+    :weight => weight
+    :soft_weight => if is_solid { 0 } else { weight }
+  }
+}
