@@ -1268,3 +1268,28 @@ test "exactly a tenth of the weight may be in pixels that aren't solid" with sce
     expect is_cautioned(ended, "solid") == (soft == 26) and ended.stderr.is_empty() == (soft == 25)
   })
 }
+
+fn times(pixel: Pixel, light: F32) -> Pixel {
+  color.Rgb.of(pixel).map(channel => channel * light).pixel()
+}
+
+test "a coral whose red reaches 255 gets a caution, and no flag" with scenarios {
+  exposure: F32 = each(1.0, 0.7)
+  coral = wide((x, _) => times(color.opaque(0xf0, 0x78, 0x64), exposure * (0.5 + F32(x) / 200.0)))
+  with_inputs("c,#4E1420,satin\n", () => {
+    ended = run_on(coral, wide_mask(_ => 255))
+    expect is_cautioned(ended, "overexposed") == (exposure == 1.0)
+    expect ended.stdout.contains(": 0 off target")
+  })
+}
+
+test "exactly 1 in 20 solid pixels may be cut off, and white ones don't count" with scenarios {
+  clipped = color.opaque(0xff, 0x24, 0x30)
+  (bright, count, is_over) =
+    each((clipped, 1000, false), (clipped, 1001, true), (white, 2000, false))
+  with_inputs(dark_shades, () => {
+    ended =
+      run_on(wide((x, y) => if 100 * x + y < count { bright } else { red }), wide_mask(_ => 255))
+    expect is_cautioned(ended, "overexposed") == is_over
+  })
+}
