@@ -158,3 +158,14 @@ test "any swatch is cautioned just when over a tenth of its weight isn't solid" 
 
   expect has_caution(dots, is_deep, "solid") == (10 * soft_weight > weight)
 }
+
+test "any swatch is cautioned just when over 1 in 20 of its solid pixels are cut off" (
+  stretches: List<Stretch>,
+  plain: u8,
+  is_deep: Bool,
+) {
+  dots = dots_of(stretches) + List.filled(2 * Int(plain), Dot { pixel: scene.red, coverage: 255 })
+  solid = dots.filter(dot => dot.is_solid())
+  cut_off = solid.count(dot => 1 <= dot.pixel.le_bytes()[..3].count(level => level == 255) <= 2)
+  expect has_caution(dots, is_deep, "overexposed") == (20 * cut_off > solid.size)
+}
