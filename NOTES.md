@@ -17,7 +17,7 @@
 11. Asking for listings changes no full picture, average or flag.
 12. After a run with `--clean` that exits with 0, each size's folder that I asked for has exactly one listing for each shade of my list.
 13. `--clean` changes none of the run's own pictures, averages or flags.
-14. A photo or mask that's over the limit on pixels that aren't solid always gets its caution.
+14. A photo or mask that's over the limit on pixels that aren't solid, or on those that are overexposed, always gets its caution.
 
 ## Other rules
 - "Byte for byte" means each decoded pixel, with all 16 bits if it has them, and not the compressed file. So pictures are PNG, in and out.
@@ -36,7 +36,9 @@
 - A bad list is named before a bad photo, and that before a bad mask. A turned file counts as bad, ahead of sizes that differ. A bad option comes before all of those. After them comes the first bad crop, then an output that would overwrite an input, and then an input that `--clean` would remove.
 - A 16-bit photo stays 16-bit, but its swatch has 8 bits of precision.
 - A photo that isn't in sRGB, or whose highlights are missing or under a tenth of white, is still recolored, with a caution on the sheet and on standard error. A color profile counts as sRGB only if its three primaries and their curves are sRGB's. With no profile, a gamma of 2.2 counts too.
-- Each masked pixel weighs the smaller of its coverage and the photo's alpha, by its high byte if it has 16 bits. If those that aren't solid have more than a tenth of the weight, a caution says so, and how to mend the mask. No caution changes a flag or the exit.
+- Each masked pixel weighs the smaller of its coverage and the photo's alpha, by its high byte if it has 16 bits. If those that aren't solid have more than a tenth of the weight, a caution says so, and how to mend the mask.
+- If more than 1 in 20 of the solid pixels have a channel at 255 without being pure white, a caution says that the swatch is overexposed. A 16-bit photo goes by its high bytes.
+- Every caution goes on the sheet and on standard error, and changes no flag or exit.
 - The list needs exactly one column each called name, color and finish, in any case, and each row needs a cell for every column. Blank rows are skipped wherever they are, so the first row that isn't blank has the titles. Messages count the file's own lines.
 - A file is named by the shade's place in the list and the first 120 bytes of its name, with dashes for ASCII spaces and punctuation.
 - A run replaces its own files. Without `--clean` it leaves any others, even an earlier run's. It removes the old contact sheet first, and writes the new one last. A picture gets its name only once it's whole, and pictures are made up to ten at a time, so a run that fails may leave any of them unwritten. A run that's killed leaves hidden files, which the next run of that list removes. Saves don't wait for the disk, so run it again after a power cut.

@@ -7,8 +7,13 @@ pub fn is_too_soft(swatch: Swatch) -> Bool {
   10 * total_of(swatch, :soft_weight) > total_of(swatch, :weight)
 }
 
+// Whether more than 1 in 20 of the solid pixels have a channel at 255, and aren't pure white.
+pub fn is_overexposed(swatch: Swatch) -> Bool {
+  20 * total_of(swatch, :cut_off) > total_of(swatch, :solid)
+}
+
 // Something to add up over the masked pixels.
-type Measure = weight | soft_weight
+type Measure = weight | soft_weight | solid | cut_off
 
 fn total_of(swatch: Swatch, measure: Measure) -> Int {
   swatch.region
@@ -28,8 +33,11 @@ simd fn total_in(coverage: [u8], pixels: [Pixel], measure: Measure) -> Int {
 inline fn amount_of(coverage: u8, pixel: Pixel, measure: Measure) -> u8 {
   is_solid = mask.is_solid(coverage, pixel)
   weight = min(coverage, color.alpha_of(pixel))
+  (red, green, blue) = (u8.wrap(pixel), u8.wrap(pixel >> 8), u8.wrap(pixel >> 16))
   match measure {
     :weight => weight
     :soft_weight => if is_solid { 0 } else { weight }
+    :solid => u8(is_solid)
+    :cut_off => u8(is_solid & (max(red, max(green, blue)) == 255) & ((red & green & blue) != 255))
   }
 }

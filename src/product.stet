@@ -22,6 +22,7 @@ pub type Product {
   pub readonly bounds: Bounds,
   pub readonly layers: Layers,
   pub readonly is_too_soft: Bool,
+  pub readonly is_overexposed: Bool,
   is_srgb: Bool,
 }
   claim Mask { region: @layers.region, bounds: @bounds }.fits(@template.form)
@@ -79,6 +80,7 @@ pub fn Product.new(
     shrinker,
     bounds,
     is_too_soft: defects.is_too_soft(swatch),
+    is_overexposed: defects.is_overexposed(swatch),
     layers: layers.separate(swatch),
     is_srgb,
   }
@@ -305,6 +307,9 @@ const soft_caution: Text = "Much of the swatch isn't solid, so it loses its glos
   + "Paint the mask pure white on all the lipstick, and keep the photo opaque there. "
   + "For a cut-out, use its alpha as the mask, and not its colors."
 
+const exposure_caution: Text = "The swatch is overexposed, so dark shades may turn gray "
+  + "on its lit side. Photograph it again with less light."
+
 // What the user should know about this photo before trusting any of its variants.
 pub fn Product.cautions(self) -> List<Text> {
   var cautions = List<Text>()
@@ -313,6 +318,7 @@ pub fn Product.cautions(self) -> List<Text> {
   }
 
   if @is_too_soft { cautions.push(soft_caution) }
+  if @is_overexposed { cautions.push(exposure_caution) }
 
   if (@layers.peak else 0.0) < min_peak {
     cautions.push("The swatch has no highlights, or only faint ones, so gloss will look dull.")
