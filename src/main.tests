@@ -1293,3 +1293,21 @@ test "exactly 1 in 20 solid pixels may be cut off, and white ones don't count" w
     expect is_cautioned(ended, "overexposed") == is_over
   })
 }
+
+fn glint_at_left(pixel: pure fn(Int) -> Pixel) -> Whole {
+  wide((x, y) => if 40 <= x < 50 and 40 <= y < 50 { glint } else { pixel(x) })
+}
+
+test "a part that's a little more orange comes out in the shade, and not grayish" with scenarios {
+  two_tones = glint_at_left(x => if x < 120 { red } else { color.opaque(0xb4, 0x3c, 0x24) })
+  with_inputs(dark_shades, () => {
+    ended = run_on(two_tones, wide_mask(_ => 255))
+    expect ended.exit_code == 0 and ended.stderr == ""
+    for (path, target) in dark_pictures {
+      lights = saved_pixels(path).map(color.Rgb.of)
+      expect distance(lights.at(10, 50), target) <= 3.0
+      expect distance(lights.at(170, 50), target) <= 3.0
+      expect lights.at(45, 45).green > 0.5
+    }
+  })
+}
