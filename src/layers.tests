@@ -106,3 +106,38 @@ test "they're the same for a swatch that has several bands, and is sampled" {
   expect whole.coverage.rows.sum(row => row.count(mask.is_white)) > sample_size
   expect matches_plain(whole)
 }
+
+type Columns = Int where 1 <= it <= 16
+type Gain = Int where 0 <= it <= 24
+type Loss = Int where 0 <= it <= 16
+
+// It has no more blue. A tone that has is paler, just as the first one is under a white glare.
+test "a second tone that's more orange is no highlight, and hides none" (
+  is_nude: Bool,
+  gain: Gain,
+  loss: Loss,
+  columns: Columns,
+) {
+  body = if is_nude { scene.nude } else { scene.red }
+  [red, green, blue, _] = body.le_bytes()
+  tone = color.opaque(red, green + u8(gain), blue - u8(loss))
+  pixels = grid.filled_by(scene.side, scene.side, (x, y) => {
+    scene.light(if x < columns { tone } else { body }, x, y).pixel()
+  })
+
+  found = unpacked(plain.Swatch { ..scene.swatch(body), pixels })
+  expect found.highlights.map(white => white > 0.0)
+    == grid.filled_by(scene.side, scene.side, (x, y) => scene.highlight(x, y) > 0.0)
+}
+
+test "a warm light's highlight is still found, even on a nude" {
+  (body, white) = each((color.opaque(0xad, 0x24, 0x30), 0.3), (scene.nude, 0.12))
+  warm = Rgb { red: 0.5, green: 0.35, blue: 0.15 }
+  pixels = grid.filled_by(scene.side, scene.side, (x, y) => {
+    if scene.highlight(x, y) == 0.0 { return body }
+    Rgb.of(body).zip(warm, (pigment, light) => pigment + light).pixel()
+  })
+
+  found = unpacked(plain.Swatch { ..scene.swatch(body), pixels })
+  expect found.highlights.at(20, 10).is_near(F32(white), 0.01)
+}
