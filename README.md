@@ -67,6 +67,10 @@ On four cores with AVX-512, sixty shades of a 24-megapixel photo take about a se
 
 Listings of 800x800 and 750x1000 bring that to about 3 seconds, or 8 if the mask covers everything, and take 50 MB more. The most that can be asked for, eight listings of about 3000x3000 under such a mask, takes 40 seconds and 1.9 GB.
 
+## What can fool it
+
+- **A second tone,** as when a bullet and its smear differ. Light is taken for a highlight only if each of red, green and blue gains at least a quarter of it. So a part that's more orange, with no more blue, comes out in the shade, a little lighter or darker. But one that's paler or pinker, or far brighter than what's around it, can't be told from a highlight. It comes out grayish with no caution, and isn't measured. Check layer-highlights.png, and mask such a part for a run of its own.
+
 ## How it works
 
 These modules in src/ are the steps, in order.

@@ -24,6 +24,9 @@ const crease_stops: F32 = 0.5
 // A step of this much white is the rim of a highlight. Smaller ones are noise.
 const highlight_rim: F32 = 0.02
 
+// A highlight is at most this many times what it adds to its weakest channel, even in a warm light.
+const max_imbalance: F32 = 4.0
+
 // Up to one pixel in this many may be a speck of dust, which says nothing of the lipstick's shine.
 const pixels_per_speck = 4096
 
@@ -88,8 +91,8 @@ pub fn separate(take swatch: Swatch) -> Layers {
   // A column of luminances adds up exactly, so this window can have bands to suit its size.
   wide = Window { ..broad, radius: max(span / 5, 3), band_height: area.height().ceil_div(8) }
 
-  (luminance, tints) = luminance_and_tints(pixels, body)
-  var highlights = steady_white(luminance, tints, body, wide, fine)
+  luminance = area.map_rows(y => luminance_in(pixels[y]))
+  var highlights = fine.smooth(white_of(pixels, luminance, body, wide), highlight_rim)
   keep_what_stands_out(edit highlights, spots, body)
   fill.gaps(area, edit highlights, solid)
   shiny = among_solid(broad)
@@ -264,48 +267,39 @@ inline fn tint_of(body: Rgb) -> Rgb {
   body.map(channel => channel - (body.red + body.green + body.blue) / 3.0)
 }
 
-// A pixel's tint is how much it has of the body's.
-fn luminance_and_tints(take pixels: Packed<Pixel>, body: Rgb) -> (Plane, Plane) {
-  region.unzip(parallel.map(pixels, row => luminance_and_tints_in(row, tint_of(body))))
+simd fn luminance_in(pixels: [Pixel]) -> List<F32> {
+  pixels.map(pixel => Rgb.of(pixel).luminance())
 }
 
-simd fn luminance_and_tints_in(pixels: [Pixel], tint: Rgb) -> (List<F32>, List<F32>) {
-  var luminance = List.filled(pixels.size, F32(0)), tints = List.filled(pixels.size, F32(0))
-  for i, pixel in pixels {
-    rgb = Rgb.of(pixel)
-    (luminance[i], tints[i]) = (rgb.luminance(), rgb.dot(tint))
-  }
-
-  (luminance, tints)
-}
-
-fn steady_white(
-  luminance: Plane,
-  take tints: Plane,
-  body: Rgb,
-  wide: Window,
-  fine: Window,
-) -> Plane {
-  tints = wide.map_means(
-    luminance,
-    (y, surround) => reflected_white(luminance[y], tints[y], surround, body),
-  )
-  fine.smooth(tints, highlight_rim)
+// This is the last use of the pixels, so their memory is free for the filters.
+fn white_of(take pixels: Packed<Pixel>, luminance: Plane, body: Rgb, wide: Window) -> Plane {
+  wide.map_means(luminance, (y, surround) => reflected_white(pixels[y], surround, body))
 }
 
 // How much of each pixel's luminance the pigment doesn't explain. White has no tint, so the pixel's
 // share of the body's tint says how well the pigment is lit. A gray or black lipstick has no tint
 // to go by, and there a highlight is whatever is far brighter than its surround.
-simd fn reflected_white(luminance: [F32], tints: [F32], surround: [F32], body: Rgb) -> List<F32> {
-  require tints.size == luminance.size, surround.size == luminance.size
+simd fn reflected_white(pixels: [Pixel], surround: [F32], body: Rgb) -> List<F32> {
+  require surround.size == pixels.size
 
   faint_tint = 0.15 * body.luminance() + 5.0 * noise_floor
   doubt = faint_tint * faint_tint
-  full_tint = tint_of(body).dot(tint_of(body))
-  List.filled_by(luminance.size, i => {
-    by_tint = body.luminance() * tints[i]
-    by_surround = doubt * min(luminance[i], 1.4 * surround[i])
-    luminance[i] - (by_tint + by_surround) / (full_tint + doubt)
+  tint = tint_of(body)
+  hue = body.map(channel => channel / (body.luminance() + noise_floor))
+  List.filled_by(pixels.size, i => {
+    rgb = Rgb.of(pixels[i])
+    far_brighter = 1.4 * surround[i]
+    by_tint = body.luminance() * rgb.dot(tint)
+    by_surround = doubt * min(rgb.luminance(), far_brighter)
+    explained = (by_tint + by_surround) / (tint.dot(tint) + doubt)
+
+    // A highlight adds to every channel, but a second tone gains in one and loses in another.
+    // What's far brighter than its surround counts as a gain, so that a warm light still shines on
+    // a nude.
+    gains = rgb.zip(hue, (seen, share) => seen - share * min(explained, far_brighter))
+    least_gain = min(gains.red, min(gains.green, gains.blue))
+    white = rgb.luminance() - explained
+    if white <= max_imbalance * least_gain { white } else { min(white, 0.0) }
   })
 }
 

@@ -154,7 +154,17 @@ inline fn reflected_white(pixel: Pixel, surround: F32, body: Rgb) -> F32 {
 
   by_tint = body.luminance() * rgb.dot(tint)
   by_surround = doubt * min(rgb.luminance(), 1.4 * surround)
-  rgb.luminance() - (by_tint + by_surround) / (tint.dot(tint) + doubt)
+  explained = (by_tint + by_surround) / (tint.dot(tint) + doubt)
+
+  // No channel may have gained less than a quarter of the white, or it's a second tone.
+  white = rgb.luminance() - explained
+  for channel, seen in rgb.channels() {
+    share = body.channels()[channel] / (body.luminance() + noise_floor)
+    gain = seen - share * min(explained, 1.4 * surround)
+    if white > 0.0 and 4.0 * gain < white { return 0.0 }
+  }
+
+  white
 }
 
 // Keeps the white that's clearly more than the typical pixel's, and fades it in to avoid an
