@@ -1311,3 +1311,32 @@ test "a part that's a little more orange comes out in the shade, and not grayish
     }
   })
 }
+
+const brightest_shades = "a,#FF0000,original\nb,#FFFFFF,original\n"
+
+// Red whose light rises evenly across it, to as far above 1 as it starts below.
+fn lit_from(least: F32) -> Whole {
+  glint_at_left(x => times(red, least + 2.0 * (1.0 - least) * F32(x) / 199.0))
+}
+
+test "the brightest targets keep a soft light's shading" with scenarios {
+  with_inputs(brightest_shades, () => {
+    expect run_on(lit_from(0.88), wide_mask(_ => 255)).exit_code == 0
+    for path in ["out/01-a.png", "out/02-b.png"] {
+      reds = saved_pixels(path).map(pixel => Int(u8.wrap(pixel)))
+      expect reds.at(0, 80) <= 244 and reds.at(50, 80) >= reds.at(0, 80) + 4
+    }
+  })
+}
+
+test "they're flagged in a stronger light, and met exactly with no shading" with scenarios {
+  with_inputs(brightest_shades, () => {
+    missed = run_on(lit_from(0.7), wide_mask(_ => 255))
+    expect missed.exit_code == 0 and missed.stdout.contains(": 2 off target")
+
+    met = run_on(wide((_, _) => red), wide_mask(_ => 255))
+    expect met.exit_code == 0 and met.stdout.contains(": 0 off target, 0 too similar")
+    expect saved_pixels("out/01-a.png") == wide((_, _) => color.opaque(255, 0, 0)).pixels
+    expect saved_pixels("out/02-b.png") == wide((_, _) => white).pixels
+  })
+}
