@@ -147,3 +147,54 @@ fn expect_plain_variant(
   expect pictures.decode(files[1]) == whole and made.average == expected.average
   expect pictures.decode(made.thumbnail).pixels == plain_thumbnail.of(whole.pixels, bounds)
 }
+
+type Contrast = Int where 10 <= it <= 100
+type Columns = Int where 1 <= it < scene.side
+
+// The light rises by this many percent, from the last column in shadow to the first that's lit.
+data Slope { shadowed: Columns, rising: Columns, percent: Contrast }
+
+fn lit_by(slope: Slope) -> Swatch {
+  pixels = grid.filled_by(scene.side, scene.side, (x, _) => {
+    rising = min(slope.rising, scene.side - slope.shadowed)
+    rise = F32((x + 1 - slope.shadowed).clamp(0, rising)) / F32(rising)
+    Rgb.of(scene.red).map(light => light * (1.0 + rise * F32(slope.percent) / 100.0)).pixel()
+  })
+
+  Swatch { ..scene.swatch(scene.red), pixels }
+}
+
+// Each column's darkest red, which is one with no fleck.
+fn column_reds(made: plain.Variant) -> List<u8> {
+  List.filled_by(scene.side, x => {
+    made.pixels.rows.map(row => u8.wrap(row[x])).min() else panic("it has rows")
+  })
+}
+
+// A dim variant, in which nothing is cut off, shows what the shading should be.
+test "no target flattens a swatch's shading, however it's lit" (
+  slope: Slope,
+  dimmed: u8,
+  others: u32,
+  finish: Finish,
+) {
+  target = color.opaque(255 - dimmed % 16, u8.wrap(others), u8.wrap(others >> 8))
+  bright = column_reds(painted(lit_by(slope), target, finish))
+  dim = column_reds(painted(lit_by(slope), scene.red, finish))
+
+  // The shadow is as far below 255 as it should be below the average, to a step of the dim bytes.
+  average = dim.sum(level => color.light_of_byte[level]) / F32(scene.side)
+  expect color.light_of_byte[bright[0]] <= color.light_of_byte[dim[0]] / average + 0.015
+
+  // A column was cut off if it should be clearly brighter than one that's 255.
+  first_full = bright.find(255) else return
+  expect dim.count(level => level > Int(dim[first_full]) + 1) <= scene.side / 2
+}
+
+test "a swatch with no shading reaches any color" (target: u32, finish: Finish) {
+  // Flecks are brighter than black.
+  if finish is :shimmer { return }
+  flat = Swatch { ..scene.swatch(scene.red), pixels: grid.filled_by(40, 40, (_, _) => scene.red) }
+  wanted = target | color.alpha_bits
+  expect painted(flat, wanted, finish).pixels == flat.pixels.map(_ => wanted)
+}
