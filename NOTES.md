@@ -18,6 +18,7 @@
 12. After a run with `--clean` that exits with 0, each size's folder that I asked for has exactly one listing for each shade of my list.
 13. `--clean` changes none of the run's own pictures, averages or flags.
 14. A photo or mask that's over the limit on pixels that aren't solid, or on those that are overexposed, always gets its caution.
+15. No variant meets its target by flattening the photo's shading.
 
 ## Other rules
 - "Byte for byte" means each decoded pixel, with all 16 bits if it has them, and not the compressed file. So pictures are PNG, in and out.
@@ -29,6 +30,7 @@
 - A solid pixel is all lipstick. In any other, the lipstick's share is the mask's coverage divided by the photo's alpha, and at most the whole. The rest is backdrop, which it keeps. A 16-bit alpha goes by its high byte here too, and if that's 0, the pixel is all lipstick.
 - The average is taken in linear light, over the solid pixels where the photo has no highlight. They're the same pixels for every shade, so sheen and shimmer's flecks count.
 - A target that could only be met by flattening the shading or dropping the finish, such as black in shimmer, is still written, and is flagged.
+- No more than about half of a variant's measured pixels have a channel cut off at 255, and nor does a pixel in the swatch's average light. A variant that then misses its target is flagged as usual. A photo with no shading can reach any color.
 - A finish scales the highlights by how bright the strong ones are, and never by more than 3 times. Highlights on less than 1/4096 of the swatch may be taken for dust.
 - Shades are compared by their measured colors, and not by their targets. One color in two finishes is flagged too, and the sheet says that the finish differs.
 - A variant keeps the photo's color profile, resolution and EXIF, but not its comments. A gray or indexed photo becomes RGB, and a gray one loses its profile, with no caution.

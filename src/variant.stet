@@ -19,8 +19,7 @@ import ./shrink { Drafts, OwnLight }
 import ./tally { Tally }
 import ./thumbnail { Thumbnail }
 
-// A pigment may be a little brighter than white, to make up for its lit side clipping. Much more
-// would reach the target by clipping all the shading away, so such a shade is flagged instead.
+// A pigment may be a little brighter than white, to make up for a swatch that's mostly in shadow.
 const max_pigment: F32 = 1.15
 
 // Enough to find a pigment to well within the darkest step of a byte.
@@ -305,14 +304,22 @@ fn Unfinished.write_band<E>(
 }
 
 // Shading, sheen and clipping all move a channel's mean away from its pigment. But the mean never
-// falls as the pigment rises, so bisection finds the pigment that comes closest.
+// falls as the pigment rises, so bisection finds the pigment that comes closest without flattening.
 simd fn pigment_for(wanted: F32, sample: [Lighting]) -> F32 {
   var low = F32(0), high = max_pigment
   for _ in 0..bisections {
     middle = (low + high) / 2.0
     total = math.sum_of(sample, lighting => min(lighting.on(middle), 1.0))
-    if total < wanted * F32(sample.size) { low = middle } else { high = middle }
+    is_short = total < wanted * F32(sample.size)
+    if is_short and not flattens(middle, sample) { low = middle } else { high = middle }
   }
 
   high
+}
+
+// Whether more than half of the pixels are cut off, or one in the average light would be. Without
+// the second, a large even shadow could be raised to 255, where its lit side already is.
+simd fn flattens(pigment: F32, sample: [Lighting]) -> Bool {
+  2 * sample.count(lighting => lighting.on(pigment) > 1.0) > sample.size
+    or pigment * math.sum_of(sample, lighting => lighting.diffuse) > F32(sample.size)
 }

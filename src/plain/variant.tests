@@ -6,8 +6,7 @@ import /src/grid { Grid }
 import ./layers { Layers }
 import ./rebuild { Lighting, Surface }
 
-// A pigment may be a little brighter than white, to make up for its lit side clipping. Much more
-// would reach the target by clipping all the shading away, so such a shade is flagged instead.
+// A pigment may be a little brighter than white, to make up for a swatch that's mostly in shadow.
 const max_pigment: F32 = 1.15
 
 // Enough to find a pigment to well within the darkest step of a byte.
@@ -25,13 +24,17 @@ pub fn make(layers: Layers, target: Pixel, finish: Finish) -> Variant {
 }
 
 // Shading, sheen and clipping all move a channel's mean away from its pigment. But the mean never
-// falls as the pigment rises, so bisection finds the pigment that comes closest.
+// falls as the pigment rises, so bisection finds the pigment that comes closest. It stops short of
+// cutting off more than half of the pixels, or one that's in the average light.
 fn pigment_for(wanted: F32, sample: [Lighting]) -> F32 {
   var low = F32(0), high = max_pigment
   for _ in 0..bisections {
     middle = (low + high) / 2.0
     total = math.sum_of(sample, lighting => min(lighting.on(middle), 1.0))
-    if total < wanted * F32(sample.size) { low = middle } else { high = middle }
+    cut_off = sample.filter(lighting => lighting.on(middle) > 1.0)
+    lit = middle * math.sum_of(sample, lighting => lighting.diffuse)
+    may_rise = cut_off.size <= sample.size / 2 and lit <= F32(sample.size)
+    if may_rise and total < wanted * F32(sample.size) { low = middle } else { high = middle }
   }
 
   high
