@@ -364,6 +364,10 @@ spec fn is_report_of_run(results: Report, options: Options) -> Bool {
     }
 }
 
+spec fn are_cautions_of_run(cautions: [Text]) -> Bool {
+  any read_product(_) returned product { cautions == product.cautions() }
+}
+
 spec fn is_own_picture(options: Options, wanted: [Shade], path: Str) -> Bool {
   (options.layers and any view in View.all { path == view.file_name() })
     or (not options.only_listings and any shade in wanted { path == shade.file_name() })
@@ -434,6 +438,12 @@ fn run(options: Options) {
         path == options.output(sheet.file_name) and bytes == page.text()
       }
     }
+  }
+
+  // The photo's own cautions go on that sheet, and are logged.
+  claim before sheet.page(_, cautions, _) { are_cautions_of_run(cautions) }
+  claim if succeeds {
+    any log_cautions(cautions) returned _ { are_cautions_of_run(cautions) }
   }
 
   wanted = read_shades(options.shades)

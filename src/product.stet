@@ -64,6 +64,12 @@ pub fn Product.new(
     identical(result.layers, layers.separate(result.mask().cut(photo)))
   }
 
+  // It notices just when what was cut out is over a limit.
+  claim if succeeds {
+    result.is_too_soft == defects.is_over_soft_limit(result.mask().cut(photo))
+      and result.is_overexposed == defects.is_over_exposure_limit(result.mask().cut(photo))
+  }
+
   area = visible_mask(photo, drawn_mask)
   is_srgb = profile.is_srgb(photo.appearance)
   bounds = area.bounds
@@ -312,6 +318,9 @@ const exposure_caution: Text = "The swatch is overexposed, so dark shades may tu
 
 // What the user should know about this photo before trusting any of its variants.
 pub fn Product.cautions(self) -> List<Text> {
+  claim result.has(soft_caution) == @is_too_soft
+  claim result.has(exposure_caution) == @is_overexposed
+
   var cautions = List<Text>()
   if not @is_srgb {
     cautions.push("The photo isn't in sRGB, so no shade will show as its target. Convert it first.")

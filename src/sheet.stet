@@ -21,13 +21,14 @@ spec fn is_flagged(card_html: Html) -> Bool {
 
 pub fn page(results: Report, cautions: [Text], outputs: Outputs) -> Html {
   claim every index in 0..results.variants.size { shows(result, card(results, index, outputs)) }
+  claim every caution in cautions { shows(result, warning(caution)) }
 
   cards = parallel.filled_by(results.variants.size, index => card(results, index, outputs))
   page_of(introduction(results, cautions), cards)
 }
 
 fn page_of(start: Html, cards: [Html]) -> Html {
-  claim every each in cards { shows(result, each) }
+  claim shows(result, start) and every each in cards { shows(result, each) }
 
   """
     {start}
@@ -39,6 +40,8 @@ fn page_of(start: Html, cards: [Html]) -> Html {
 }
 
 fn introduction(results: Report, cautions: [Text]) -> Html {
+  claim every caution in cautions { shows(result, warning(caution)) }
+
   """
     <!doctype html>
     <html lang="en">
@@ -47,7 +50,7 @@ fn introduction(results: Report, cautions: [Text]) -> Html {
     <title>Shade previews</title>
     {style}
     <h1>{results.summary()}</h1>
-    {cautions.map(warning)}
+    {joined(cautions.map(warning))}
     <p>Colors are averaged away from highlights, and compared by CIEDE2000. A shade is off target
     above ΔE {results.limits.tolerance}, and two are too similar below ΔE {results.limits.similar}.
     Each bar has the target on its left and the result on its right.</p>
