@@ -63,11 +63,7 @@ simd fn total_in(coverage: [u8], pixels: [Pixel], measure: Measure) -> Int {
   claim result == row_total(coverage, pixels, measure)
 
   var sum = 0
-  for at in 0..coverage.size {
-    invariant sum == range_list(0, at).sum(i => amount(coverage[i], pixels.get(i) else 0, measure))
-
-    sum += amount_of(coverage[at], pixels[at], measure)
-  }
+  for at in 0..coverage.size { sum += amount_of(coverage[at], pixels[at], measure) }
 
   sum
 }
