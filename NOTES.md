@@ -1,14 +1,14 @@
 # Notes
 
 ## Open questions
-- What should `--clean` do when my photo, mask or list is itself a leftover, as a photo called 2027-01-08.png in the output folder is? The ticket would remove it, which rule 6 forbids. For now the run is refused, since passing over the file could break rule 12.
+- May a bright shade be flagged with less than half of it cut off? The ticket's limit of a half lets white flatten a swatch that's mostly in one even shadow, which rule 15 forbids. For now a pixel in the swatch's average light may not be cut off either, so a very bright shade is flagged a little sooner on a photo that's mostly in shadow.
 
 ## Rules that must always hold
 1. In a full picture, everything outside my mask, including the packaging, and every pixel's alpha, stays byte for byte the same.
 2. Colors outside my mask never bleed into the swatch. A listing's patch that crosses the mask's edge mixes both sides, which isn't bleeding.
 3. Each variant's average color away from highlights meets my target within tolerance, or it is flagged.
 4. Any two shades that are too similar to tell apart are both flagged on the contact sheet.
-5. A variant still looks real: it keeps the photo's shading and texture, and its highlights stay the color of the light.
+5. A variant still looks real: it keeps the photo's shading and texture, and its highlights come out white, whatever the light's color.
 6. My photo, mask and list of shades are never overwritten or removed.
 7. The color of a partly transparent pixel, with alpha under 250, never changes a solid pixel of any variant, an average or a flag.
 8. Where my mask covers as much as the photo's alpha, none of the old shade is left.
@@ -19,6 +19,7 @@
 13. `--clean` changes none of the run's own pictures, averages or flags.
 14. A photo or mask that's over the limit on pixels that aren't solid, or on those that are overexposed, always gets its caution.
 15. No variant meets its target by flattening the photo's shading.
+16. The demo's sixty shades keep their flags and their gloss, and get no caution.
 
 ## Other rules
 - "Byte for byte" means each decoded pixel, with all 16 bits if it has them, and not the compressed file. So pictures are PNG, in and out.
@@ -33,7 +34,7 @@
 - No more than about half of a variant's measured pixels have a channel cut off at 255, and nor does a pixel in the swatch's average light. A variant that then misses its target is flagged as usual. A photo with no shading can reach any color.
 - A finish scales the highlights by how bright the strong ones are, and never by more than 3 times. Highlights on less than 1/4096 of the swatch may be taken for dust.
 - Shades are compared by their measured colors, and not by their targets. One color in two finishes is flagged too, and the sheet says that the finish differs.
-- A variant keeps the photo's color profile, resolution and EXIF, but not its comments. A gray or indexed photo becomes RGB, and a gray one loses its profile, with no caution.
+- A variant keeps the photo's color profile, resolution and eXIf chunk, but no text chunk, even one that holds EXIF. A gray or indexed photo becomes RGB, and a gray one loses its profile, with no caution.
 - A photo or a mask whose EXIF has an orientation from 2 to 8 is refused before anything is written or removed. That goes for any EXIF in the file, in either byte order, before or after the pixels, and even as a "Raw profile" in a text chunk, which is read up to 64 MB. The orientation of EXIF's own thumbnail doesn't count, and nor does EXIF that can't be read as far as the orientation.
 - A bad list is named before a bad photo, and that before a bad mask. A turned file counts as bad, ahead of sizes that differ. A bad option comes before all of those. After them comes the first bad crop, then an output that would overwrite an input, and then an input that `--clean` would remove.
 - A 16-bit photo stays 16-bit, but its swatch has 8 bits of precision.
@@ -43,7 +44,7 @@
 - Every caution goes on the sheet and on standard error, and changes no flag or exit.
 - The list needs exactly one column each called name, color and finish, in any case, and each row needs a cell for every column. Blank rows are skipped wherever they are, so the first row that isn't blank has the titles. Messages count the file's own lines.
 - A file is named by the shade's place in the list and the first 120 bytes of its name, with dashes for ASCII spaces and punctuation.
-- A run replaces its own files. Without `--clean` it leaves any others, even an earlier run's. It removes the old contact sheet first, and writes the new one last. A picture gets its name only once it's whole, and pictures are made up to ten at a time, so a run that fails may leave any of them unwritten. A run that's killed leaves hidden files, which the next run of that list removes. Saves don't wait for the disk, so run it again after a power cut.
+- A run replaces its own files. Without `--clean` it leaves any others, even an earlier run's. It removes the old contact sheet first, or a link at its name, and writes the new one last. A picture gets its name only once it's whole, and pictures are made up to ten at a time, so a run that fails may leave any of them unwritten. A run that's killed leaves hidden files, which the next run of that list removes. Saves don't wait for the disk, so run it again after a power cut.
 - A listing's numbers are plain digits, and leading zeros are dropped, so 0800x800 repeats 800x800. A crop's numbers have no limit but the photo's edge.
 - A listing's crop is shrunk by the smallest of listing width over crop width, listing height over crop height, and 1. Each shrunk side is rounded to the nearest pixel, halves up, and is at least 1. An odd spare pixel goes on the right, or at the bottom.
 - The crop is divided evenly into one patch for each shrunk pixel, which is that patch's average in linear light, with each pixel counted by its area there. Each is first laid over the background by its alpha, also in linear light. A 16-bit picture goes by its high bytes.

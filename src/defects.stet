@@ -64,7 +64,6 @@ simd fn total_in(coverage: [u8], pixels: [Pixel], measure: Measure) -> Int {
 
   var sum = 0
   for at in 0..coverage.size { sum += amount_of(coverage[at], pixels[at], measure) }
-
   sum
 }
 

@@ -70,7 +70,7 @@ test "a soft edge of any alpha looks like a photo of the new shade on its backdr
   }
 }
 
-test "highlights grow from matte to gloss, and stay the color of the light" {
+test "highlights grow from matte to gloss, and are white" {
   finishes: List<Finish> = [:matte, :velvet, :satin, :gloss]
   whites = finishes.map(finish => Rgb.of(painted(scene.swatch(scene.red), finish, 0).at(20, 10)))
   for i in 1..whites.size { expect whites[i].red > 2.0 * whites[i - 1].red }
