@@ -70,12 +70,17 @@ pub fn Product.new(
       and result.is_overexposed == defects.is_over_exposure_limit(result.mask().cut(photo))
   }
 
+  spec drawn = drawn_mask
   area = visible_mask(photo, drawn_mask)
   is_srgb = profile.is_srgb(photo.appearance)
   bounds = area.bounds
   swatch = area.cut(photo)
   if not swatch.has_solid() { fail BadMask { reason: too_transparent } }
   for wanted in outputs.listings { check_crop(wanted, photo.form, bounds, swatch) }
+
+  // These steady a slow proof, by settling it before the rest is made.
+  prove has_solid_pixel(drawn, photo)
+  prove every wanted in outputs.listings { has_good_crop(wanted, drawn, photo) }
 
   shrinker = Shrinker(photo, bounds, swatch, outputs.listings, outputs.background.pixel)
   (shared, plan) = prepare(photo, bounds, swatch.region)
