@@ -1,8 +1,5 @@
 # Notes
 
-## Open questions
-- May a bright shade be flagged with less than half of it cut off? The ticket's limit of a half lets white flatten a swatch that's mostly in one even shadow, which rule 15 forbids. For now a pixel in the swatch's average light may not be cut off either, so a very bright shade is flagged a little sooner on a photo that's mostly in shadow.
-
 ## Rules that must always hold
 1. In a full picture, everything outside my mask, including the packaging, and every pixel's alpha, stays byte for byte the same.
 2. Colors outside my mask never bleed into the swatch. A listing's patch that crosses the mask's edge mixes both sides, which isn't bleeding.
@@ -31,7 +28,7 @@
 - A solid pixel is all lipstick. In any other, the lipstick's share is the mask's coverage divided by the photo's alpha, and at most the whole. The rest is backdrop, which it keeps. A 16-bit alpha goes by its high byte here too, and if that's 0, the pixel is all lipstick.
 - The average is taken in linear light, over the solid pixels where the photo has no highlight. They're the same pixels for every shade, so sheen and shimmer's flecks count.
 - A target that could only be met by flattening the shading or dropping the finish, such as black in shimmer, is still written, and is flagged.
-- No more than about half of a variant's measured pixels have a channel cut off at 255, and nor does a pixel in the swatch's average light. A variant that then misses its target is flagged as usual. A photo with no shading can reach any color.
+- No more than about half of a variant's measured pixels have a channel cut off at 255, and nor does a pixel in the swatch's average light. A variant that then misses its target is flagged as usual, even if less than half of it is cut off. A photo with no shading can reach any color.
 - A finish scales the highlights by how bright the strong ones are, and never by more than 3 times. Highlights on less than 1/4096 of the swatch may be taken for dust.
 - Shades are compared by their measured colors, and not by their targets. One color in two finishes is flagged too, and the sheet says that the finish differs.
 - A variant keeps the photo's color profile, resolution and eXIf chunk, but no text chunk, even one that holds EXIF. A gray or indexed photo becomes RGB, and a gray one loses its profile, with no caution.
