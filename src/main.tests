@@ -1340,3 +1340,57 @@ test "they're flagged in a stronger light, and met exactly with no shading" with
     expect saved_pixels("out/02-b.png") == wide((_, _) => white).pixels
   })
 }
+
+test "a photo that deserves all four cautions gets them in order, and no flag" with scenarios {
+  linear = picture.Chunk { kind: "gAMA", body: u32(100_000).be_bytes()[..] }
+  clipped = Whole { ..wide((_, _) => color.opaque(0xff, 0x24, 0x30)), appearance: [linear] }
+  with_inputs("a,#4E1420,matte\n", () => {
+    ended = run_on(clipped, wide_mask(x => if x < 100 { 255 } else { 249 }))
+    expect ended.exit_code == 0
+    expect ended.stdout.lines()[0] == "01 a  matte  #4E1420 -> #4E1420  ΔE 0.00"
+
+    page = saved_sheet()
+    (logged, shown) = (ended.stderr.lines(), page.split_text("<p class='warning'>"))
+    expect logged.size == 4 and shown.size == 5
+    for i, word in ["sRGB", "solid", "overexposed", "no highlights"] {
+      expect logged[i].contains(word) and shown[i + 1].cut('<').0.contains(word)
+    }
+  })
+}
+
+test "white is flagged sooner than it would flatten a swatch that's mostly in shadow"
+    with scenarios {
+  shadowed = wide((x, _) => if x < 120 { color.opaque(0x8c, 0x1c, 0x26) } else { red })
+  with_inputs("a,#FFFFFF,original\n", () => {
+    ended = run_on(shadowed, wide_mask(_ => 255))
+    expect ended.exit_code == 0
+    expect ended.stdout.contains("#FFFFFF -> #F2F2F2") and ended.stdout.contains("OFF TARGET")
+
+    saved = saved_pixels("out/01-a.png")
+    expect color.hex(saved.at(10, 50)) == "#E9E9E9" and saved.at(190, 50) == white
+  })
+}
+
+// The photo is bad too, so it's named if the list and the options are accepted.
+test "a list or an option is refused for its own fault" with scenarios {
+  (list, options, named) = each(
+    ("SKU,Finish,NAME,Color\nA1,丝绒,豆沙,a5575b\nA2,镜面,\"Red, hot\",#FF0010\n", "", "photo.png"),
+    ("name,color,finish\nrose,#8E4045,matte\nnude,#D3A088,wet\n", "", "line 3: the finish"),
+    (
+      ",,,\nname,Color,color,finish\nrose,#8E4045,#8E4045,matte\n",
+      "",
+      "line 2 has more than one column called color",
+    ),
+    ("name,color,finish\nrose,#8E4045\n", "", "line 2: it doesn't have one cell for each column"),
+    ("name,color,finish\n", " --tolerance=-1", "--tolerance"),
+    ("name,color,finish\n{two_shades}", " --background #F0EBE6", "--background needs a --listing"),
+  )
+
+  with_inputs("", () => {
+    write_file("shades.csv", list)
+    write_file("photo.png", "not a picture")
+    write_file("mask.png", "not a picture")
+    ended = run_command("{usual}{options}")
+    expect ended.exit_code == 2 and ended.stdout == "" and ended.stderr.contains(named)
+  })
+}
