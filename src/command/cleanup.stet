@@ -1,0 +1,67 @@
+// What `--clean` does: it finds the leftovers before anything is written, and removes them later.
+part of main
+
+// What `--clean` found, as paths within the output folder.
+data Cleanup {
+  own: Set<Text>,            // the pictures that this run writes
+  files: List<Text>,         // the other files that are named like pictures
+  size_folders: List<Text>,  // Each goes only if it ends up empty.
+}
+
+// It's refused if a leftover is one of the inputs.
+fn plan_cleanup(options: Options, take own: Set<Text>) -> Cleanup {
+  claim if succeeds {
+    every name in result.size_folders { leftovers.is_size_name(name) }
+  }
+
+  claim if succeeds {
+    every path in result.files {
+      leftovers.is_picture_path(path)
+        and not own.has(path)
+        and is_cleared(options, options.output_at(path))
+    }
+  }
+
+  folder = io.Folder.open_to_read(options.out.path())
+  var paths = folder.list_names()
+
+  // A disk that ignores case may list the folder for 7x7 as 7X7.
+  for each in options.listings { paths.push_unique(each.size_name()) }
+  size_folders =
+    paths.filter(name => leftovers.is_size_name(name) and folder.stat(name)?.kind == :folder)
+  for size in size_folders {
+    paths += folder.list_names(size).map(name => "{size}/{name}")
+  }
+
+  var files = List<Text>()
+  for path in paths {
+    if not leftovers.is_picture_path(path) or own.has(path) { continue }
+    if folder.stat(path)?.kind == :file {
+      protect_from(options, options.output_at(path), "--clean would remove it as {path}")
+      files.push(path)
+    }
+  }
+
+  Cleanup { own, files, size_folders }
+}
+
+// Returns how many pictures it removed.
+fn clean_up(options: Options, plan: Cleanup) -> Size {
+  claim before io.Folder.remove(_, path, _) { plan.files.has(path) }
+  claim before io.Folder.remove_folder_if_empty(_, name, _) { plan.size_folders.has(name) }
+
+  folder = io.Folder.open_to_edit(options.out.path())
+
+  // A disk that ignores case may have saved the new 01-rose.png as the old 01-Rose.png.
+  saved = Set.of(plan.own.filter_map(path => file_identity(folder, path)))
+  stale = plan.files.filter(path => file_identity(folder, path) is some(id) and not saved.has(id))
+  for path in stale { folder.remove(path, durable: false) }
+  for size in plan.size_folders { _ = folder.remove_folder_if_empty(size, durable: false) }
+  stale.size
+}
+
+// It's the same under all of a file's names, and none unless there's a regular file at `path`.
+fn file_identity(folder: io.Folder, path: Str) -> (Int, Int)? {
+  found = try folder.stat(path)
+  if found.kind is :file { (found.device, found.inode) } else { none }
+}
