@@ -34,11 +34,25 @@ spec fn are_cautions_of_run(cautions: [Text]) -> Bool {
   any read_product(_) returned product { cautions == product.cautions() }
 }
 
+spec fn are_listings_cleared(options: Options, wanted: [Shade]) -> Bool {
+  every each in options.listings {
+    every shade in wanted { is_cleared(options, options.output(each.path_for(shade))) }
+  }
+}
+
+spec fn is_own_picture(options: Options, wanted: [Shade], path: Str) -> Bool {
+  (options.layers and any view in View.all { path == view.file_name() })
+    or (not options.only_listings and any shade in wanted { path == shade.file_name() })
+    or any each in options.listings {
+      any shade in wanted { path == each.path_for(shade) }
+    }
+}
+
 fn run(options: Options) {
   // No file is written or removed unless it was first found not to be an input.
   claim before io.save(path, _, _) { is_cleared(options, path) }
   claim before io.remove(path, _) { is_cleared(options, path) }
-  claim before io.Folder.remove(_, path, _) { is_cleared(options, options.output_at(path)) }
+  claim before io.Folder.remove(_, path, _) { is_cleared(options, options.output(path)) }
   claim before save_variants(_, product, wanted) {
     product.outputs == options.outputs() and are_listings_cleared(options, wanted)
   }
@@ -106,25 +120,12 @@ fn run(options: Options) {
 
   wanted = read_shades(options.shades)
   product = read_product(options)
-  views = View.all.filter(_ => options.layers)
-  pictures = if options.only_listings { [] } else { wanted.map(shade => shade.file_name()) }
-  names = pictures + views.map(view => view.file_name())
-  prove every view in views { names.has(view.file_name()) }
-  prove every view in View.all {
-    if options.layers { names.has(view.file_name()) }
-  }
-
-  prove every shade in wanted { options.only_listings or names.has(shade.file_name()) }
-  protect_inputs(options, names + [sheet.file_name], wanted)
-  prove every name in names { is_cleared(options, options.output(name)) }
-  prove every view in views { is_cleared(options, options.output(view.file_name())) }
+  own = own_files(options, wanted)
+  protect_inputs(options, own)
+  prove every view in options.views() { own.has(view.file_name()) }
 
   io.make_folders(options.out.path())
-  cleanup = if options.clean {
-    plan_cleanup(options, own_pictures(options, names, wanted))
-  } else {
-    none
-  }
+  cleanup = if options.clean { plan_cleanup(options, Set.of(own)) } else { none }
 
   // The sheet goes first and comes back last, so a run that stops leaves none that's out of date.
   io.remove(options.output(sheet.file_name))
@@ -132,7 +133,7 @@ fn run(options: Options) {
     io.make_folders(options.output(each.size_name()), durable: false)
   }
 
-  for view in views {
+  for view in options.views() {
     io.save(options.output(view.file_name()), encoder.encode(view.picture(product)), durable: false)
   }
 

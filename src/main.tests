@@ -768,6 +768,17 @@ test "no input is overwritten by a listing" with scenarios {
   })
 }
 
+test "a link that leads out of a size's folder stops the run before anything is changed"
+    with scenarios {
+  with_lipstick_beside_blue(() => {
+    expect run_command(usual).exit_code == 0
+    write_file("out/7x7/notes.txt", "mine")
+    make_link("../02-nude.png", "out/7x7/01-rose.png")
+    earlier = contents_of("out")
+    expect run_command("{usual} --listing 7x7").exit_code == 3 and contents_of("out") == earlier
+  })
+}
+
 test "a listing that can't be saved leaves no sheet from the run before" with scenarios {
   obstacle = each("out/3x2", "out/3x2/02-nude.png/in-the-way")
   with_lipstick_beside_blue(() => {

@@ -99,14 +99,14 @@ fn preview(made: Variant, outputs: Outputs) -> Html {
   Variant { shade, average, thumbnail, .. } = made
   source = Url.picture("data:image/png;base64,{codec.base64(thumbnail)}") else panic("it's a PNG")
   image: Html = "<img src=\"{source}\" alt=\"{shade.name}\">"
-  linked: Html = if outputs.has_full_picture {
-    "<a href=\"./{shade.file_name()}\">{image}</a>"
+  path = if outputs.has_full_picture {
+    shade.file_name()
   } else {
-    link(shade, outputs.listings[0], image)
+    outputs.listings[0].path_for(shade)
   }
 
   """
-    {linked}
+    {link(path, image)}
     <svg aria-hidden="true">
       <rect width="50%" height="100%" fill="{color.hex(shade.target)}"/>
       <rect x="50%" width="50%" height="100%" fill="{color.hex(average.pixel())}"/>
@@ -129,11 +129,15 @@ fn links(shade: Shade, listings: [Listing]) -> Html {
 }
 
 fn sized_link(shade: Shade, wanted: Listing) -> Html {
-  " {link(shade, wanted, "{wanted.size_name()}")}"
+  " {link(wanted.path_for(shade), "{wanted.size_name()}")}"
 }
 
-fn link(shade: Shade, wanted: Listing, label: Html) -> Html {
-  "<a href=\"./{wanted.size_name()}/{shade.file_name()}\">{label}</a>"
+// `path` is within the output folder. Its names are added one by one, or its slash would be
+// escaped.
+fn link(path: Str, label: Html) -> Html {
+  (first, rest) = path.cut('/')
+  address: Url = if rest is some(name) { "./{first}/{name}" } else { "./{path}" }
+  "<a href=\"{address}\">{label}</a>"
 }
 
 fn warning(text: Text) -> Html { "<p class='warning'>{text}</p>" }

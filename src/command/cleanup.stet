@@ -3,7 +3,7 @@ part of main
 
 // What `--clean` found, as paths within the output folder.
 data Cleanup {
-  own: Set<Text>,            // the pictures that this run writes
+  own: Set<Text>,            // the files that this run writes
   files: List<Text>,         // the other files that are named like pictures
   size_folders: List<Text>,  // Each goes only if it ends up empty.
 }
@@ -18,7 +18,7 @@ fn plan_cleanup(options: Options, take own: Set<Text>) -> Cleanup {
     every path in result.files {
       leftovers.is_picture_path(path)
         and not own.has(path)
-        and is_cleared(options, options.output_at(path))
+        and is_cleared(options, options.output(path))
     }
   }
 
@@ -37,7 +37,7 @@ fn plan_cleanup(options: Options, take own: Set<Text>) -> Cleanup {
   for path in paths {
     if not leftovers.is_picture_path(path) or own.has(path) { continue }
     if folder.stat(path)?.kind == :file {
-      protect_from(options, options.output_at(path), "--clean would remove it as {path}")
+      protect_from(options, options.output(path), "--clean would remove it as {path}")
       files.push(path)
     }
   }

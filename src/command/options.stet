@@ -38,3 +38,5 @@ fn Options.outputs(self) -> Outputs {
     has_full_picture: not @only_listings,
   }
 }
+
+fn Options.views(self) -> List<View> { View.all.filter(_ => @layers) }

@@ -1,15 +1,32 @@
 // Which files a run writes, and the check that none of them is an input.
 part of main
 
-fn Options.output(self, name: Str) -> Path { "{@out.path()}/{name}" }
+// They're paths within the output folder. If several would overwrite an input, the first is named.
+fn own_files(options: Options, wanted: [Shade]) -> List<Text> {
+  claim lists_own_files(result, options, wanted)
 
-fn Options.listing_output(self, wanted: Listing, shade: Shade) -> Path {
-  "{@out.path()}/{wanted.size_name()}/{shade.file_name()}"
+  var paths = List<Text>()
+  if not options.only_listings { paths += wanted.map(shade => shade.file_name()) }
+  paths += options.views().map(view => view.file_name())
+  paths.push(sheet.file_name)
+  for each in options.listings { paths += wanted.map(shade => each.path_for(shade)) }
+  paths
 }
 
-// `path` may be in a size's folder.
-fn Options.output_at(self, path: Str) -> Path {
-  @out.path().inside(path) else panic("it's made of files' names")
+spec fn lists_own_files(paths: [Text], options: Options, wanted: [Shade]) -> Bool {
+  (options.only_listings or every shade in wanted { paths.has(shade.file_name()) })
+    and (not options.layers or every view in View.all { paths.has(view.file_name()) })
+    and paths.has(sheet.file_name)
+    and every each in options.listings {
+      every shade in wanted { paths.has(each.path_for(shade)) }
+    }
+}
+
+// Where a path within the output folder is on the disk. Each of its names is added by itself, so a
+// link can't lead out of the folder that it's in, even if that's a size's folder.
+fn Options.output(self, path: Str) -> Path {
+  (first, rest) = path.cut('/')
+  if rest is some(name) { "{@out.path()}/{first}/{name}" } else { "{@out.path()}/{path}" }
 }
 
 // Whether this path has been found not to lead to any of the inputs.
@@ -19,32 +36,15 @@ spec fn is_cleared(options: Options, path: Path) -> Bool {
     and io.is_same_file(options.shades.path(), path) returned false
 }
 
-spec fn are_listings_cleared(options: Options, wanted: [Shade]) -> Bool {
-  every each in options.listings {
-    every shade in wanted { is_cleared(options, options.listing_output(each, shade)) }
-  }
-}
-
-// `output_names` are the files that go in the output folder itself.
-fn protect_inputs(options: Options, output_names: [Text], wanted: [Shade]) {
+fn protect_inputs(options: Options, own: [Text]) {
   claim if succeeds {
-    every name in output_names { is_cleared(options, options.output(name)) }
+    every path in own { is_cleared(options, options.output(path)) }
   }
 
-  claim if succeeds { are_listings_cleared(options, wanted) }
-
-  for name in output_names {
-    protect_from(options, options.output(name), overwriting(name))
-  }
-
-  for each in options.listings {
-    for shade in wanted {
-      protect_from(options, options.listing_output(each, shade), overwriting(each.path_for(shade)))
-    }
+  for path in own {
+    protect_from(options, options.output(path), "the output {path} would overwrite it")
   }
 }
-
-fn overwriting(name: Str) -> Text { "the output {name} would overwrite it" }
 
 fn protect_from(options: Options, output: Path, threat: Str) {
   claim if succeeds { is_cleared(options, output) }
@@ -54,27 +54,4 @@ fn protect_from(options: Options, output: Path, threat: Str) {
       fail bad_input(input, "{threat}, so choose another --out")
     }
   }
-}
-
-// `names` are the pictures that go in the output folder itself.
-fn own_pictures(options: Options, names: [Text], wanted: [Shade]) -> Set<Text> {
-  claim every name in names { result.has(name) }
-  claim every each in options.listings {
-    every shade in wanted { result.has(each.path_for(shade)) }
-  }
-
-  var own = Set.of(names)
-  for each in options.listings {
-    for shade in wanted { own.add(each.path_for(shade)) }
-  }
-
-  own
-}
-
-spec fn is_own_picture(options: Options, wanted: [Shade], path: Str) -> Bool {
-  (options.layers and any view in View.all { path == view.file_name() })
-    or (not options.only_listings and any shade in wanted { path == shade.file_name() })
-    or any each in options.listings {
-      any shade in wanted { path == each.path_for(shade) }
-    }
 }
