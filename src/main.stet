@@ -1,5 +1,6 @@
 // The command. Only this module touches files, and its parts in command/ share its imports.
 part command/options, command/inputs, command/own_files, command/saving, command/cleanup
+part proofs/main
 
 import cli
 import cores
@@ -23,100 +24,23 @@ import ./shades { Shade }
 import ./sheet
 import ./variant { Variant }
 
-spec fn is_report_of_run(results: Report, options: Options) -> Bool {
-  identical(results.limits, Limits { tolerance: options.tolerance, similar: options.similar })
-    and any save_variants(_, _, wanted) returned made {
-      identical(made, results.variants) and any read_shades(_) returned listed { listed == wanted }
+fn main() -> u8 {
+  cores.use_huge_pages()
+  options = read_options() catch e { return cli.report(e) }
+  run(options) catch failure {
+    return match failure {
+      BadInput(e) => io.report(2, "shades: {system.unquoted_line(e.message)}")
+      io.Error(e) if e.reason is :closed => 141  // as other commands do after `| head`
+      io.Error(e) => io.report(3, "shades: the output is incomplete: {e}")
     }
-}
-
-spec fn are_cautions_of_run(cautions: [Text]) -> Bool {
-  any read_product(_) returned product { cautions == product.cautions() }
-}
-
-spec fn are_listings_cleared(options: Options, wanted: [Shade]) -> Bool {
-  every each in options.listings {
-    every shade in wanted { is_cleared(options, options.output(each.path_for(shade))) }
   }
-}
 
-spec fn is_own_picture(options: Options, wanted: [Shade], path: Str) -> Bool {
-  (options.layers and any view in View.all { path == view.file_name() })
-    or (not options.only_listings and any shade in wanted { path == shade.file_name() })
-    or any each in options.listings {
-      any shade in wanted { path == each.path_for(shade) }
-    }
+  0
 }
 
 fn run(options: Options) {
-  // No file is written or removed unless it was first found not to be an input.
-  claim before io.save(path, _, _) { is_cleared(options, path) }
-  claim before io.remove(path, _) { is_cleared(options, path) }
-  claim before io.Folder.remove(_, path, _) { is_cleared(options, options.output(path)) }
-  claim before save_variants(_, product, wanted) {
-    product.outputs == options.outputs() and are_listings_cleared(options, wanted)
-  }
-
-  claim before save_variants(_, product, wanted) {
-    if product.outputs.has_full_picture {
-      every shade in wanted { is_cleared(options, options.output(shade.file_name())) }
-    }
-  }
-
-  // Nothing is made, written or removed until the photo, the mask and the crops are accepted.
-  claim before io.make_folders(_, _) { read_product returned _ }
-  claim before io.remove(_, _) { read_product returned _ }
-  claim before io.save(_, _, _) { read_product returned _ }
-  claim before save_variants(_, _, _) { read_product returned _ }
-
-  // Only `--clean` removes leftovers, once all the pictures are saved and before the sheet is made.
-  claim before clean_up(_, _) {
-    options.clean and save_variants returned _ and sheet.page never called
-  }
-
+  claim if succeeds { is_sheet_saved(options) and are_cautions_logged() }
   claim if succeeds and options.clean { clean_up returned _ }
-  claim never uses io.Folder.remove except [clean_up]
-  claim never uses io.Folder.remove_folder_if_empty except [clean_up]
-
-  // What goes is named like a picture or a size, and isn't one of the run's own.
-  claim before io.Folder.remove_folder_if_empty(_, name, _) { leftovers.is_size_name(name) }
-  claim before io.Folder.remove(_, path, _) {
-    leftovers.is_picture_path(path)
-      and any save_variants(_, _, wanted) returned _ { not is_own_picture(options, wanted, path) }
-  }
-
-  // The pictures go in the folder that was checked.
-  claim before io.Folder.open_to_edit(path) { path == options.out.path() }
-
-  claim never uses files except [
-    files.read,
-    io.make_folders,
-    io.save,
-    io.remove,
-    io.Folder.open_to_edit,
-    save_picture,
-    save_piece,
-    save_listing,
-    io.Folder.remove,
-    io.Folder.remove_folder_if_empty,
-  ]
-
-  // The sheet and the printed lines are of all that was made, by the user's own limits.
-  claim before sheet.page(results, _, _) { is_report_of_run(results, options) }
-  claim before Report.lines(results) { is_report_of_run(results, options) }
-  claim if succeeds {
-    any sheet.page(_, _, _) returned page {
-      any io.save(path, bytes, _) returned _ {
-        path == options.output(sheet.file_name) and bytes == page.text()
-      }
-    }
-  }
-
-  // The photo's own cautions go on that sheet, and are logged.
-  claim before sheet.page(_, cautions, _) { are_cautions_of_run(cautions) }
-  claim if succeeds {
-    any log_cautions(cautions) returned _ { are_cautions_of_run(cautions) }
-  }
 
   wanted = read_shades(options.shades)
   product = read_product(options)
@@ -143,7 +67,12 @@ fn run(options: Options) {
   results = Report(variants, Limits { tolerance: options.tolerance, similar: options.similar })
   page = sheet.page(results, cautions, options.outputs())
   io.save(options.output(sheet.file_name), page.text(), durable: false)
+  print_report(results, removed, cautions)
+}
 
+// `removed` is how many leftovers `--clean` removed. The cautions are logged even if printing
+// fails.
+fn print_report(results: Report, removed: Size?, cautions: [Text]) {
   var printed = results.lines().map(line => "{printf.replace_control_chars(line)}\n").join("")
   if removed is some(count) { printed.add("Removed {count.with_noun("old picture")}\n") }
   io.write_stdout(printed) catch lost {
@@ -158,16 +87,61 @@ fn log_cautions(cautions: [Text]) {
   for caution in cautions { Log.line("shades: {system.unquoted_line(caution)}") }
 }
 
-fn main() -> u8 {
-  cores.use_huge_pages()
-  options = cli.read<Options>("shades") catch e { return cli.report(e) }
-  run(options) catch failure {
-    return match failure {
-      BadInput(e) => io.report(2, "shades: {system.unquoted_line(e.message)}")
-      io.Error(e) if e.reason is :closed => 141  // as other commands do after `| head`
-      io.Error(e) => io.report(3, "shades: the output is incomplete: {e}")
-    }
-  }
+// The rest of this file is proved of every run. Its terms are defined in proofs/main.
 
-  0
+// No file is written or removed unless it was first found not to be an input.
+claim before io.save(path, _, _) { is_not_an_input(path) }
+claim before io.remove(path, _) { is_not_an_input(path) }
+
+claim before io.Folder.remove(_, path, _) {
+  last read_options() returned options and is_cleared(options, options.output(path))
 }
+
+claim before save_variants(_, product, wanted) {
+  last read_options() returned options and are_pictures_cleared(options, product, wanted)
+}
+
+// The pictures go in the folder that was checked, and there's no other way to change a file.
+claim before io.Folder.open_to_edit(path) {
+  last read_options() returned options and path == options.out.path()
+}
+
+claim never uses files except [
+  files.read,
+  io.make_folders,
+  io.save,
+  io.remove,
+  io.Folder.open_to_edit,
+  save_picture,
+  save_piece,
+  save_listing,
+  io.Folder.remove,
+  io.Folder.remove_folder_if_empty,
+]
+
+// Nothing is made, written or removed until the photo, the mask and the crops are accepted.
+claim before io.make_folders(_, _) { read_product returned _ }
+claim before io.remove(_, _) { read_product returned _ }
+claim before io.save(_, _, _) { read_product returned _ }
+claim before save_variants(_, _, _) { read_product returned _ }
+
+// Only `--clean` removes leftovers, once all the pictures are saved and before the sheet is made.
+claim before clean_up(_, _) {
+  last read_options() returned options
+    and options.clean
+    and save_variants returned _
+    and sheet.page never called
+}
+
+claim never uses io.Folder.remove except [clean_up]
+claim never uses io.Folder.remove_folder_if_empty except [clean_up]
+
+// What goes is named like a picture or a size, and isn't one of the run's own.
+claim before io.Folder.remove(_, path, _) { is_leftover(path) }
+claim before io.Folder.remove_folder_if_empty(_, name, _) { leftovers.is_size_name(name) }
+
+// The sheet and the printed lines are of all that was made, by the user's own limits. The sheet has
+// the photo's own cautions.
+claim before sheet.page(results, _, _) { is_report_of_run(results) }
+claim before Report.lines(results) { is_report_of_run(results) }
+claim before sheet.page(_, cautions, _) { are_cautions_of_run(cautions) }

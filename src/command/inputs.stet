@@ -12,6 +12,8 @@ fn read_input(file: cli.File) -> List<u8> {
 }
 
 fn read_shades(file: cli.File) -> List<Shade> {
+  claim if succeeds { shades.are_numbered(result) }
+
   bytes = read_input(file)
   shades.parse(bytes) catch e { fail bad_input(file, e.reason) }
 }

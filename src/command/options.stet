@@ -31,6 +31,8 @@ Options is cli.Cli {
   background as "--background COLOR"
 }
 
+fn read_options() -> Options { cli.read<Options>("shades") }
+
 fn Options.outputs(self) -> Outputs {
   Outputs {
     listings: @listings,
