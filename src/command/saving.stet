@@ -47,7 +47,10 @@ fn save_piece(folder: io.Folder, edit files: [Output], shade: Shade, piece: [u8]
   output.size += piece.size
 }
 
-// `files` are open for the batch's first shades, and each call opens one more.
+// A batch's variants are made together, so all of their files have to be open at once. This can't
+// be a loop, since a file is only open inside the closure that `save_picture` calls, and is thrown
+// away if that fails. So each call opens one more file and goes on inside its closure, and the
+// innermost one makes the variants. `files` are those that are open so far.
 fn save_batch(
   folder: io.Folder,
   product: Product,
