@@ -12,7 +12,6 @@ import system { FileId, OpenFile }
 import ./batching { Batch }
 import ./flags { Limits }
 import ./layer_views { View }
-import ./leftovers
 import ./listing { Background, Listing, Listings, Outputs }
 import ./png/decoder
 import ./png/encoder
@@ -138,7 +137,7 @@ claim never uses io.Folder.remove_folder_if_empty except [clean_up]
 
 // What goes is named like a picture or a size, and isn't one of the run's own.
 claim before io.Folder.remove(_, path, _) { is_leftover(path) }
-claim before io.Folder.remove_folder_if_empty(_, name, _) { leftovers.is_size_name(name) }
+claim before io.Folder.remove_folder_if_empty(_, name, _) { is_size_name(name) }
 
 // The sheet and the printed lines are of all that was made, by the user's own limits. The sheet has
 // the photo's own cautions.

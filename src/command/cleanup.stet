@@ -1,5 +1,28 @@
-// What `--clean` does: it finds the leftovers before anything is written, and removes them later.
+// All of `--clean`. A leftover is a file that's named like a picture, and that the run doesn't
+// write. They're found before anything is written, and removed once the new pictures are saved.
 part of main
+
+// `path` is within the output folder.
+fn is_picture_path(path: Str) -> Bool {
+  (first, rest) = path.cut('/')
+  name = rest else return is_shade_name(path) or View.all.any(view => view.file_name() == path)
+  is_size_name(first) and not name.has('/') and is_shade_name(name)
+}
+
+// Whether `--listing` could give a folder this name.
+fn is_size_name(name: Str) -> Bool { Listing.read(name)?.size_name() == name }
+
+fn is_shade_name(name: Str) -> Bool {
+  // Two or more digits, a dash, at least one more character, and the extension.
+  claim result
+    == (name.ends_with(".png") and any dash in 2..name.size - 5 {
+      name[dash] == '-' and every at in 0..dash { name[at] is '0'..='9' }
+    })
+
+  stem = name.strip_suffix(".png") else return false
+  (number, some(label)) = stem.cut('-') else return false
+  number.size >= 2 and number.bytes.all(byte => byte.is_digit()) and not label.is_empty()
+}
 
 // What `--clean` found, as paths within the output folder.
 data Cleanup {
@@ -11,14 +34,12 @@ data Cleanup {
 // It's refused if a leftover is one of the inputs.
 fn plan_cleanup(options: Options, take own: Set<Text>) -> Cleanup {
   claim if succeeds {
-    every name in result.size_folders { leftovers.is_size_name(name) }
+    every name in result.size_folders { is_size_name(name) }
   }
 
   claim if succeeds {
     every path in result.files {
-      leftovers.is_picture_path(path)
-        and not own.has(path)
-        and is_cleared(options, options.output(path))
+      is_picture_path(path) and not own.has(path) and is_cleared(options, options.output(path))
     }
   }
 
@@ -27,15 +48,14 @@ fn plan_cleanup(options: Options, take own: Set<Text>) -> Cleanup {
 
   // A disk that ignores case may list the folder for 7x7 as 7X7.
   for each in options.listings { paths.push_unique(each.size_name()) }
-  size_folders =
-    paths.filter(name => leftovers.is_size_name(name) and folder.stat(name)?.kind == :folder)
+  size_folders = paths.filter(name => is_size_name(name) and folder.stat(name)?.kind == :folder)
   for size in size_folders {
     paths += folder.list_names(size).map(name => "{size}/{name}")
   }
 
   var files = List<Text>()
   for path in paths {
-    if not leftovers.is_picture_path(path) or own.has(path) { continue }
+    if not is_picture_path(path) or own.has(path) { continue }
     if folder.stat(path)?.kind == :file {
       protect_from(options, options.output(path), "--clean would remove it as {path}")
       files.push(path)

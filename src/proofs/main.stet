@@ -17,7 +17,7 @@ spec fn are_pictures_cleared(options: Options, product: Product, wanted: [Shade]
 
 // Whether it's named like a picture, and isn't one that this run has saved.
 spec fn is_leftover(path: Str) -> Bool {
-  leftovers.is_picture_path(path)
+  is_picture_path(path)
     and last read_options() returned options
     and any save_variants(_, _, wanted) returned _ { not is_own_picture(options, wanted, path) }
 }

@@ -1,5 +1,3 @@
-import ./shades { Shade }
-
 test "a shade's picture has two or more digits, a dash, something more and .png" {
   folder = each("", "7x7/")
   for name in [
