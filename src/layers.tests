@@ -131,7 +131,7 @@ test "a second tone that's more orange is no highlight, and hides none" (
 }
 
 test "a warm light's highlight is still found, even on a nude" {
-  (body, white) = each((color.opaque(0xad, 0x24, 0x30), 0.3), (scene.nude, 0.12))
+  (body, white) = each((scene.crimson, 0.3), (scene.nude, 0.12))
   warm = Rgb { red: 0.5, green: 0.35, blue: 0.15 }
   pixels = grid.filled_by(scene.side, scene.side, (x, y) => {
     if scene.highlight(x, y) == 0.0 { return body }

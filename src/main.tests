@@ -9,7 +9,8 @@ import ./grid { Grid }
 import ./plain/exif as plain_exif { Placed }
 import ./plain/pictures { Whole }
 import ./plain/shrink as plain_shrink
-import ./scene
+import ./runs/drawing { Frame, gray, square, strip, white, wide }
+import ./scene { crimson }
 
 // A disc with a soft edge, and a hole in it.
 fn coverage(x: Int, y: Int) -> u8 {
@@ -20,25 +21,20 @@ fn coverage(x: Int, y: Int) -> u8 {
   }
 }
 
-fn png_of(pixel: pure fn(Int, Int) -> Pixel) -> List<u8> {
-  Whole { pixels: grid.filled_by(scene.side, scene.side, pixel) }.encode()
-}
-
 // The swatch on packaging of wild colors, which differ for each seed.
 fn photo(seed: u32) -> List<u8> {
-  png_of((x, y) => {
+  drawn = square.draw((x, y) => {
     if coverage(x, y) > 0 { return scene.light(scene.red, x, y).pixel() }
     ((seed +% u32(x + 40 * y)) *% 0x9e37_79b1) | color.alpha_bits
   })
+
+  drawn.encode()
 }
 
 fn with_inputs(rows: Str, steps: fn()) {
   scenarios.run(main, autostart: false, () => {
     write_file("photo.png", photo(0))
-    write_file(
-      "mask.png",
-      png_of((x, y) => color.opaque(coverage(x, y), coverage(x, y), coverage(x, y))),
-    )
+    write_file("mask.png", square.draw((x, y) => gray(coverage(x, y))).encode())
     write_file("shades.csv", "name,color,finish\n{rows}")
     steps()
   })
@@ -105,10 +101,10 @@ test "a bad input is named, and nothing is written" with scenarios {
       == refused("shades.csv: it isn't a PNG file, so export it as one")
     expect run_command("{usual} --tolerance=-1").exit_code == 2
 
-    write_file("mask.png", png_of((_, _) => color.opaque(0, 0, 0)))
+    write_file("mask.png", square.flat(gray(0)).encode())
     expect run_command(usual)
       == refused("mask.png: no part of it is white, so there's nothing to recolor")
-    write_file("mask.png", Whole { pixels: Grid { width: 1, rows: [[0]] } }.encode())
+    write_file("mask.png", Frame { width: 1, height: 1 }.flat(0).encode())
     expect run_command(usual) == refused("mask.png: it's 1x1, but the photo is 40x40")
     write_file("shades.csv", "name,color,finish\n")
     expect run_command(usual) == refused("shades.csv: it has no shades")
@@ -184,7 +180,7 @@ test "the layers are written only when they're asked for" with scenarios {
     expect run_command("{usual} --layers").exit_code == 0
     expect saved_pixels("out/layer-measured.png") == grid.filled_by(40, 40, (x, y) => {
       level: u8 = if coverage(x, y) == 255 and scene.highlight(x, y) == 0.0 { 255 } else { 0 }
-      color.opaque(level, level, level)
+      gray(level)
     })
 
     expect saved_pixels("out/layer-shading.png").map(pixel => u8.wrap(pixel) > 0)
@@ -199,7 +195,7 @@ test "a flat photo in another color space gets both cautions" with scenarios {
     expect run_command(usual).stderr == ""
 
     linear = picture.Chunk { kind: "gAMA", body: u32(100_000).be_bytes()[..] }
-    flat = Whole { pixels: grid.filled_by(40, 40, (_, _) => scene.red), appearance: [linear] }
+    flat = Whole { ..square.flat(scene.red), appearance: [linear] }
     write_file("photo.png", flat.encode())
     for text in [run_command(usual).stderr, saved_sheet()] {
       expect text.contains("in sRGB") and text.contains("no highlights")
@@ -269,7 +265,7 @@ test "a missed shade shows its target, its result and the default limits" with s
       .filter(pair => pair.1 > 0)
       .map(pair => color.Rgb.of(pair.0).red)
     level = color.to_byte(lights.sum() / F32(lights.size))
-    reached = color.hex(color.opaque(level, level, level))
+    reached = color.hex(gray(level))
     expect level > 0 and printed.contains("#000000 -> {reached}")
 
     page = saved_sheet()
@@ -311,10 +307,8 @@ test "a variant keeps the photo's profile, resolution and EXIF, but not its comm
 }
 
 const two_shades = "rose,#8E4045,matte\nnude,#D3A088,satin\n"
-const red = color.opaque(0xad, 0x24, 0x30)
-const rose = color.opaque(0x8e, 0x40, 0x45)
-const nude = color.opaque(0xd3, 0xa0, 0x88)
-const white = color.opaque(255, 255, 255)
+const rose_target = color.opaque(0x8e, 0x40, 0x45)
+const nude_target = color.opaque(0xd3, 0xa0, 0x88)
 
 const both_met = """
   01 rose  matte  #8E4045 -> #8E4045  ΔE 0.00
@@ -322,11 +316,6 @@ const both_met = """
   2 shades: 0 off target, 0 too similar to another
 
   """
-
-// A picture of 60 by 20, in which each column has one color.
-fn columns(pixel: pure fn(Int) -> Pixel) -> Whole {
-  Whole { pixels: grid.filled_by(60, 20, (x, _) => pixel(x)), has_alpha: true }
-}
 
 fn run_on(picture: Whole, drawn_mask: Whole) -> CommandResult {
   write_file("photo.png", picture.encode())
@@ -336,12 +325,12 @@ fn run_on(picture: Whole, drawn_mask: Whole) -> CommandResult {
 
 test "haze around a cut-out doesn't move the lipstick off its target" with scenarios {
   haze = color.with_alpha(each(color.opaque(0xf0, 0xeb, 0xe6), 0), each(1, 20, 128, 249))
-  var hazy = columns(x => if x < 20 { red } else { haze })
+  var hazy = strip.draw((x, _) => if x < 20 { crimson } else { haze })
   if each(false, true) { hazy.low_bytes = hazy.pixels }
 
   with_inputs(two_shades, () => {
-    ended = run_on(hazy, columns(_ => white))
-    for (path, target) in [("out/01-rose.png", rose), ("out/02-nude.png", nude)] {
+    ended = run_on(hazy, strip.flat(white))
+    for (path, target) in [("out/01-rose.png", rose_target), ("out/02-nude.png", nude_target)] {
       expect saved_pixels(path)
         == hazy.pixels.map(pixel => color.with_alpha(target, u8(pixel >> 24)))
     }
@@ -352,14 +341,14 @@ test "haze around a cut-out doesn't move the lipstick off its target" with scena
 
 test "a photo that's too transparent is refused, and an earlier run's files stay" with scenarios {
   with_inputs(two_shades, () => {
-    expect run_on(columns(_ => color.with_alpha(red, 250)), columns(_ => white)).stdout == both_met
-    expect saved_pixels("out/01-rose.png") == columns(_ => color.with_alpha(rose, 250)).pixels
-    expect saved_pixels("out/02-nude.png") == columns(_ => color.with_alpha(nude, 250)).pixels
+    expect run_on(strip.flat(color.with_alpha(crimson, 250)), strip.flat(white)).stdout == both_met
+    expect saved_pixels("out/01-rose.png") == strip.flat(color.with_alpha(rose_target, 250)).pixels
+    expect saved_pixels("out/02-nude.png") == strip.flat(color.with_alpha(nude_target, 250)).pixels
 
     paths: List<Text> = ["out/01-rose.png", "out/02-nude.png", "out/contact-sheet.html"]
     earlier = paths.map(path => read_file_bytes(path))
     for alpha in [249, 1, 0] {
-      expect run_on(columns(_ => color.with_alpha(red, u8(alpha))), columns(_ => white))
+      expect run_on(strip.flat(color.with_alpha(crimson, u8(alpha))), strip.flat(white))
         == refused(too_transparent)
       expect paths.map(path => read_file_bytes(path)) == earlier
     }
@@ -371,14 +360,17 @@ const too_transparent =
 
 test "a cut-out's own alpha as the mask leaves no fringe of the old shade" with scenarios {
   alphas = List.filled(20, u8(255)) + [192, 128, 64] + List.filled(37, u8(0))
-  cut_out = columns(x => color.with_alpha(red, alphas[x]))
+  cut_out = strip.draw((x, _) => color.with_alpha(crimson, alphas[x]))
   with_inputs(two_shades, () => {
     for levels in [alphas, List.filled(60, u8(255))] {
-      ended = run_on(cut_out, columns(x => color.opaque(levels[x], levels[x], levels[x])))
+      ended = run_on(cut_out, strip.draw((x, _) => gray(levels[x])))
       expect ended.exit_code == 0 and ended.stdout == both_met
-      for (path, target) in [("out/02-nude.png", nude), ("out/01-rose.png", rose)] {
-        expect saved_pixels(path)
-          == columns(x => color.with_alpha(if x < 23 { target } else { red }, alphas[x])).pixels
+      for (path, target) in [("out/02-nude.png", nude_target), ("out/01-rose.png", rose_target)] {
+        expected = strip.draw((x, _) => {
+          color.with_alpha(if x < 23 { target } else { crimson }, alphas[x])
+        })
+
+        expect saved_pixels(path) == expected.pixels
       }
     }
   })
@@ -413,7 +405,7 @@ fn outcome(all: Grid<Dot>, is_deep: Bool, is_changed: pure fn(Dot) -> Bool) -> O
 
   ended = run_on(
     Whole { pixels, has_alpha: true, low_bytes: if is_deep { pixels.map(p => ~p) } else { none } },
-    Whole { pixels: all.map(dot => color.opaque(dot.coverage, dot.coverage, dot.coverage)) },
+    Whole { pixels: all.map(dot => gray(dot.coverage)) },
   )
 
   expect ended.exit_code == 0
@@ -475,8 +467,8 @@ test "a run is refused just when no pixel is solid" with scenarios {
   with_inputs(two_shades, () => {
     // The other columns are opaque, but the mask is only gray there.
     ended = run_on(
-      columns(x => color.with_alpha(red, if x == 7 { alpha } else { 255 })),
-      columns(x => color.with_alpha(white, if x == 7 { covered } else { 249 })),
+      strip.draw((x, _) => color.with_alpha(crimson, if x == 7 { alpha } else { 255 })),
+      strip.draw((x, _) => color.with_alpha(white, if x == 7 { covered } else { 249 })),
     )
 
     if covered < 250 {
@@ -504,8 +496,8 @@ fn refused_as_turned(name: Str) -> CommandResult {
 }
 
 test "a turned photo or mask is refused, ahead of sizes that differ" with scenarios {
-  (flat, whole) = (columns(_ => red), columns(_ => white))
-  tall = Whole { pixels: grid.filled_by(20, 60, (_, _) => white) }
+  (flat, whole) = (strip.flat(crimson), strip.flat(white))
+  tall = Frame { width: 20, height: 60 }.flat(white)
   with_inputs(two_shades, () => {
     expect run_on(with_exif(flat, exif_of(3)), whole) == refused_as_turned("photo.png")
     expect run_on(with_exif(flat, exif_of(6)), tall) == refused_as_turned("photo.png")
@@ -518,9 +510,9 @@ test "a turned photo or mask is refused, ahead of sizes that differ" with scenar
 }
 
 test "EXIF that's upright, or can't be read, is kept" with scenarios {
-  tagged = with_exif(columns(_ => red), each(exif_of(1), copy exif_of(3)[..9]))
+  tagged = with_exif(strip.flat(crimson), each(exif_of(1), copy exif_of(3)[..9]))
   with_inputs(two_shades, () => {
-    expect run_on(tagged, columns(_ => white)).exit_code == 0
+    expect run_on(tagged, strip.flat(white)).exit_code == 0
     for path in ["out/01-rose.png", "out/02-nude.png"] {
       saved = pictures.decode(read_file_bytes(path) else panic("the file is missing"))
       expect saved.appearance == tagged.appearance
@@ -552,8 +544,8 @@ test "the first file that's turned is refused, however its EXIF is written" (
   in_mask: Tags,
 ) with scenarios {
   with_inputs(two_shades, () => {
-    write_file("photo.png", plain_exif.added_to(columns(_ => red).encode(), in_photo))
-    write_file("mask.png", plain_exif.added_to(columns(_ => white).encode(), in_mask))
+    write_file("photo.png", plain_exif.added_to(strip.flat(crimson).encode(), in_photo))
+    write_file("mask.png", plain_exif.added_to(strip.flat(white).encode(), in_mask))
     write_file("out/contact-sheet.html", "an earlier run's")
     ended = run_command(usual)
     if not (in_photo + in_mask).any(placed => placed.exif.is_turned()) {
@@ -569,7 +561,7 @@ test "the first file that's turned is refused, however its EXIF is written" (
 
 test "a turned photo is named after a bad list, and before a bad mask" with scenarios {
   with_inputs(two_shades, () => {
-    write_file("photo.png", with_exif(columns(_ => red), exif_of(3)).encode())
+    write_file("photo.png", with_exif(strip.flat(crimson), exif_of(3)).encode())
     write_file("mask.png", "not a picture")
     expect run_command(usual) == refused_as_turned("photo.png")
     expect run_command("photo.png absent.png shades.csv -o out") == refused_as_turned("photo.png")
@@ -581,16 +573,11 @@ test "a turned photo is named after a bad list, and before a bad mask" with scen
 
 const blue = color.opaque(0x20, 0x40, 0x60)
 
-// A photo of 60 by 20, whose first 30 columns are the lipstick.
-fn lipstick_beside(rest: pure fn(Int, Int) -> Pixel) -> Whole {
-  pixels = grid.filled_by(60, 20, (x, y) => if x < 30 { red } else { rest(x, y) })
-  Whole { pixels, has_alpha: true }
-}
-
+// The photo is a strip, whose first 30 columns are the lipstick.
 fn with_lipstick_beside_blue(steps: fn()) {
   with_inputs(two_shades, () => {
-    write_file("photo.png", lipstick_beside((_, _) => blue).encode())
-    write_file("mask.png", columns(x => if x < 30 { white } else { 0 }).encode())
+    write_file("photo.png", strip.draw((x, _) => if x < 30 { crimson } else { blue }).encode())
+    write_file("mask.png", strip.draw((x, _) => if x < 30 { white } else { 0 }).encode())
     steps()
   })
 }
@@ -645,8 +632,13 @@ test "a listing may show a crop" with scenarios {
 
 test "a listing is averaged in linear light, over the background" with scenarios {
   is_deep = each(false, true)
-  checkered = lipstick_beside((x, y) => if (x + y) % 2 == 0 { white } else { color.alpha_bits })
-  hazy = lipstick_beside((x, _) => if x < 40 { color.with_alpha(blue, 128) } else { 0x00_ff00 })
+  checkered = strip.draw((x, y) => if x < 30 { crimson } else { [white, gray(0)][(x + y) % 2] })
+  hazy = strip.draw((x, _) => match x {
+    0..=29 => crimson
+    30..=39 => color.with_alpha(blue, 128)
+    else => 0x00_ff00
+  })
+
   with_lipstick_beside_blue(() => {
     for (drawn, options, path, rows) in [
       (checkered, "6x2", "6x2", [row_of([(3, "#8E4045"), (3, "#BCBCBC")]); 2]),
@@ -743,7 +735,7 @@ test "a bad crop is refused after a bad mask, and before anything is made" with 
     expect run_command("{usual} --listing 04x4:30,0,30,20")
       == refused("--listing 4x4: its crop holds no solid pixel of the lipstick")
 
-    write_file("photo.png", columns(_ => color.with_alpha(red, 249)).encode())
+    write_file("photo.png", strip.flat(color.with_alpha(crimson, 249)).encode())
     expect run_command("{usual} --listing 4x4:29,0,32,20") == refused(too_transparent)
 
     // No folder was made.
@@ -1144,7 +1136,7 @@ test "a disk that ignores case keeps the picture of a shade that was respelled" 
     write_file("shades.csv", "name,color,finish\n{after},#D3A088,satin\n")
     expect run_command(cleaning).stdout.ends_with("\nRemoved 2 old pictures\n")
     expect files_in("out") == ["01-{before}.png", "7x7/01-{before}.png", "contact-sheet.html"]
-    expect saved_pixels("out/01-{before}.png").at(0, 0) == nude
+    expect saved_pixels("out/01-{before}.png").at(0, 0) == nude_target
   })
 }
 
@@ -1161,7 +1153,8 @@ test "a layer isn't saved through a link, to be removed as a leftover" with scen
   with_rose_dropped(() => {
     make_link("02-nude.png", "out/layer-measured.png")
     expect run_command("{cleaning} --layers").exit_code == 3
-    expect is_link("out/layer-measured.png") and saved_pixels("out/02-nude.png").at(0, 0) == nude
+    expect is_link("out/layer-measured.png")
+      and saved_pixels("out/02-nude.png").at(0, 0) == nude_target
   })
 }
 
@@ -1207,32 +1200,25 @@ const glint = color.opaque(0xf0, 0xd0, 0xd0)
 const dark_shades = "a,#4E1420,original\nb,#8C1F28,gloss\n"
 const dark_pictures: List<(Text, Pixel)> = [("out/01-a.png", cherry), ("out/02-b.png", wine)]
 
-fn wide(pixel: pure fn(Int, Int) -> Pixel) -> Whole {
-  Whole { pixels: grid.filled_by(200, 100, pixel) }
-}
-
-fn wide_mask(level: pure fn(Int) -> u8) -> Whole {
-  wide((x, _) => color.opaque(level(x), level(x), level(x)))
-}
-
 fn distance(light: color.Rgb, target: Pixel) -> F64 {
   light.lab().difference(color.Rgb.of(target).lab())
 }
 
-// Red, with a highlight that ends at its middle.
+// Crimson, with a highlight that ends at its middle.
 fn glint_at_middle() -> Whole {
-  wide((x, y) => if 90 <= x < 100 and 40 <= y < 60 { glint } else { red })
+  wide.draw((x, y) => if 90 <= x < 100 and 40 <= y < 60 { glint } else { crimson })
 }
 
 // Runs on that photo, with this mask or this alpha on its right half.
 fn run_with_right_half(level: u8, is_alpha: Bool) -> CommandResult {
   if not is_alpha {
-    return run_on(glint_at_middle(), wide_mask(x => if x < 100 { 255 } else { level }))
+    return run_on(glint_at_middle(), wide.draw((x, _) => if x < 100 { white } else { gray(level) }))
   }
 
   opaque = glint_at_middle().pixels
-  cut_out = wide((x, y) => color.with_alpha(opaque.at(x, y), if x < 100 { 255 } else { level }))
-  run_on(Whole { ..cut_out, has_alpha: true }, wide_mask(_ => 255))
+  cut_out =
+    wide.draw((x, y) => color.with_alpha(opaque.at(x, y), if x < 100 { 255 } else { level }))
+  run_on(Whole { ..cut_out, has_alpha: true }, wide.flat(white))
 }
 
 test "a half that's nearly solid comes out in its shade, and not gray" with scenarios {
@@ -1274,7 +1260,7 @@ test "a half that's nearly solid gets a caution, and no flag" with scenarios {
 test "exactly a tenth of the weight may be in pixels that aren't solid" with scenarios {
   soft = each(25, 26)
   with_inputs(dark_shades, () => {
-    drawn = wide_mask(x => if x < 135 { 255 } else if x < 135 + soft { 153 } else { 0 })
+    drawn = wide.draw((x, _) => gray(if x < 135 { 255 } else if x < 135 + soft { 153 } else { 0 }))
     ended = run_on(glint_at_middle(), drawn)
     expect is_cautioned(ended, "solid") == (soft == 26) and ended.stderr.is_empty() == (soft == 25)
   })
@@ -1286,9 +1272,10 @@ fn times(pixel: Pixel, light: F32) -> Pixel {
 
 test "a coral whose red reaches 255 gets a caution, and no flag" with scenarios {
   exposure: F32 = each(1.0, 0.7)
-  coral = wide((x, _) => times(color.opaque(0xf0, 0x78, 0x64), exposure * (0.5 + F32(x) / 200.0)))
+  coral =
+    wide.draw((x, _) => times(color.opaque(0xf0, 0x78, 0x64), exposure * (0.5 + F32(x) / 200.0)))
   with_inputs("c,#4E1420,satin\n", () => {
-    ended = run_on(coral, wide_mask(_ => 255))
+    ended = run_on(coral, wide.flat(white))
     expect is_cautioned(ended, "overexposed") == (exposure == 1.0)
     expect ended.stdout.contains(": 0 off target")
   })
@@ -1299,20 +1286,22 @@ test "exactly 1 in 20 solid pixels may be cut off, and white ones don't count" w
   (bright, count, is_over) =
     each((clipped, 1000, false), (clipped, 1001, true), (white, 2000, false))
   with_inputs(dark_shades, () => {
-    ended =
-      run_on(wide((x, y) => if 100 * x + y < count { bright } else { red }), wide_mask(_ => 255))
+    ended = run_on(
+      wide.draw((x, y) => if 100 * x + y < count { bright } else { crimson }),
+      wide.flat(white),
+    )
     expect is_cautioned(ended, "overexposed") == is_over
   })
 }
 
 fn glint_at_left(pixel: pure fn(Int) -> Pixel) -> Whole {
-  wide((x, y) => if 40 <= x < 50 and 40 <= y < 50 { glint } else { pixel(x) })
+  wide.draw((x, y) => if 40 <= x < 50 and 40 <= y < 50 { glint } else { pixel(x) })
 }
 
 test "a part that's a little more orange comes out in the shade, and not grayish" with scenarios {
-  two_tones = glint_at_left(x => if x < 120 { red } else { color.opaque(0xb4, 0x3c, 0x24) })
+  two_tones = glint_at_left(x => if x < 120 { crimson } else { color.opaque(0xb4, 0x3c, 0x24) })
   with_inputs(dark_shades, () => {
-    ended = run_on(two_tones, wide_mask(_ => 255))
+    ended = run_on(two_tones, wide.flat(white))
     expect ended.exit_code == 0 and ended.stderr == ""
     for (path, target) in dark_pictures {
       lights = saved_pixels(path).map(color.Rgb.of)
@@ -1325,14 +1314,14 @@ test "a part that's a little more orange comes out in the shade, and not grayish
 
 const brightest_shades = "a,#FF0000,original\nb,#FFFFFF,original\n"
 
-// Red whose light rises evenly across it, to as far above 1 as it starts below.
+// Crimson whose light rises evenly across it, to as far above 1 as it starts below.
 fn lit_from(least: F32) -> Whole {
-  glint_at_left(x => times(red, least + 2.0 * (1.0 - least) * F32(x) / 199.0))
+  glint_at_left(x => times(crimson, least + 2.0 * (1.0 - least) * F32(x) / 199.0))
 }
 
 test "the brightest targets keep a soft light's shading" with scenarios {
   with_inputs(brightest_shades, () => {
-    expect run_on(lit_from(0.88), wide_mask(_ => 255)).exit_code == 0
+    expect run_on(lit_from(0.88), wide.flat(white)).exit_code == 0
     for path in ["out/01-a.png", "out/02-b.png"] {
       reds = saved_pixels(path).map(pixel => Int(u8.wrap(pixel)))
       expect reds.at(0, 80) <= 244 and reds.at(50, 80) >= reds.at(0, 80) + 4
@@ -1342,21 +1331,21 @@ test "the brightest targets keep a soft light's shading" with scenarios {
 
 test "they're flagged in a stronger light, and met exactly with no shading" with scenarios {
   with_inputs(brightest_shades, () => {
-    missed = run_on(lit_from(0.7), wide_mask(_ => 255))
+    missed = run_on(lit_from(0.7), wide.flat(white))
     expect missed.exit_code == 0 and missed.stdout.contains(": 2 off target")
 
-    met = run_on(wide((_, _) => red), wide_mask(_ => 255))
+    met = run_on(wide.flat(crimson), wide.flat(white))
     expect met.exit_code == 0 and met.stdout.contains(": 0 off target, 0 too similar")
-    expect saved_pixels("out/01-a.png") == wide((_, _) => color.opaque(255, 0, 0)).pixels
-    expect saved_pixels("out/02-b.png") == wide((_, _) => white).pixels
+    expect saved_pixels("out/01-a.png") == wide.flat(color.opaque(255, 0, 0)).pixels
+    expect saved_pixels("out/02-b.png") == wide.flat(white).pixels
   })
 }
 
 test "a photo that deserves all four cautions gets them in order, and no flag" with scenarios {
   linear = picture.Chunk { kind: "gAMA", body: u32(100_000).be_bytes()[..] }
-  clipped = Whole { ..wide((_, _) => color.opaque(0xff, 0x24, 0x30)), appearance: [linear] }
+  clipped = Whole { ..wide.flat(color.opaque(0xff, 0x24, 0x30)), appearance: [linear] }
   with_inputs("a,#4E1420,matte\n", () => {
-    ended = run_on(clipped, wide_mask(x => if x < 100 { 255 } else { 249 }))
+    ended = run_on(clipped, wide.draw((x, _) => if x < 100 { white } else { gray(249) }))
     expect ended.exit_code == 0
     expect ended.stdout.lines()[0] == "01 a  matte  #4E1420 -> #4E1420  ΔE 0.00"
 
@@ -1371,9 +1360,9 @@ test "a photo that deserves all four cautions gets them in order, and no flag" w
 
 test "white is flagged sooner than it would flatten a swatch that's mostly in shadow"
     with scenarios {
-  shadowed = wide((x, _) => if x < 120 { color.opaque(0x8c, 0x1c, 0x26) } else { red })
+  shadowed = wide.draw((x, _) => if x < 120 { color.opaque(0x8c, 0x1c, 0x26) } else { crimson })
   with_inputs("a,#FFFFFF,original\n", () => {
-    ended = run_on(shadowed, wide_mask(_ => 255))
+    ended = run_on(shadowed, wide.flat(white))
     expect ended.exit_code == 0
     expect ended.stdout.contains("#FFFFFF -> #F2F2F2") and ended.stdout.contains("OFF TARGET")
 

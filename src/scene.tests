@@ -10,6 +10,7 @@ import ./region { Region, Row }
 
 pub const side = 40
 pub const red = color.opaque(0xb2, 0x22, 0x34)
+pub const crimson = color.opaque(0xad, 0x24, 0x30)
 pub const nude = color.opaque(0xb8, 0x80, 0x70)
 pub const gray = color.opaque(0x50, 0x50, 0x50)
 
