@@ -1,7 +1,7 @@
 // These tests run the real main on a simulated machine.
 import codec
 import file_details
-import random
+import unix
 import server/scenarios { CommandResult, read_file_bytes, run_command, write_file }
 import ./color { Pixel }
 import ./finish { Finish }
@@ -10,7 +10,7 @@ import ./plain/exif as plain_exif { Placed }
 import ./plain/pictures { Whole }
 import ./plain/shrink as plain_shrink
 import ./runs/drawing { Frame, gray, square, strip, white, wide }
-import ./scene { crimson }
+import ./scene { Dot, crimson }
 
 // A disc with a soft edge, and a hole in it.
 fn coverage(x: Int, y: Int) -> u8 {
@@ -190,7 +190,7 @@ test "the layers are written only when they're asked for" with scenarios {
   })
 }
 
-test "a flat photo in another color space gets both cautions" with scenarios {
+test "a flat photo in another color space gets those two cautions" with scenarios {
   with_inputs("a,#112233,gloss\n", () => {
     expect run_command(usual).stderr == ""
 
@@ -376,31 +376,13 @@ test "a cut-out's own alpha as the mask leaves no fringe of the old shade" with 
   })
 }
 
-// A coverage or an alpha, which is often at one of the limits.
-fn any_level(edit rng: random.Rng) -> u8 {
-  u8([0, 1, 249, 250, 255, 255, rng.below(256), rng.below(256)][rng.below(8)])
-}
-
-data Dot { coverage: u8, alpha: u8, other_color: Pixel }
-
-// A mask and an alpha for the scene that have nothing to do with each other.
-fn dots(seed: u16) -> Grid<Dot> {
-  var rng = random.new(seed)
-  rows = List.filled_by(scene.side, _ => List.filled_by(scene.side, _ => Dot {
-    coverage: any_level(edit rng),
-    alpha: any_level(edit rng),
-    other_color: u32.wrap(rng.next()),
-  }))
-
-  Grid { width: scene.side, rows }
-}
-
 data Outcome { ended: CommandResult, pixels: Grid<Pixel> }
 
-// Recolors the scene, after giving the dots that `is_changed` picks their other color.
+// Recolors the scene under the dots' mask and alpha. Those that `is_changed` picks have their own
+// color in place of the scene's.
 fn outcome(all: Grid<Dot>, is_deep: Bool, is_changed: pure fn(Dot) -> Bool) -> Outcome {
   pixels = scene.swatch(scene.red).pixels.zip(all, (pixel, dot) => {
-    color.with_alpha(if is_changed(dot) { dot.other_color } else { pixel }, dot.alpha)
+    color.with_alpha(if is_changed(dot) { dot.pixel } else { pixel }, dot.alpha())
   })
 
   ended = run_on(
@@ -418,15 +400,15 @@ test "a partly transparent pixel's color changes no other pixel, average or flag
   seed: u16,
   is_deep: Bool,
 ) with scenarios {
-  all = dots(seed)
+  all = scene.dots(seed)
   with_inputs("a,{color.hex(target)},{finish.name}\n", () => {
     first = outcome(all, is_deep, _ => false)
-    second = outcome(all, is_deep, dot => dot.alpha < 250)
+    second = outcome(all, is_deep, dot => dot.alpha() < 250)
     expect first.ended == second.ended
     for y, row in all.rows {
       for x, dot in row {
-        expect second.pixels.at(x, y) >> 24 == dot.alpha
-        if dot.alpha >= 250 { expect first.pixels.at(x, y) == second.pixels.at(x, y) }
+        expect second.pixels.at(x, y) >> 24 == dot.alpha()
+        if dot.alpha() >= 250 { expect first.pixels.at(x, y) == second.pixels.at(x, y) }
       }
     }
   })
@@ -438,11 +420,11 @@ test "none of a pixel's old color is left where the mask covers as much as its a
   seed: u16,
   is_deep: Bool,
 ) with scenarios {
-  all = dots(seed)
+  all = scene.dots(seed)
   with_inputs("a,{color.hex(target)},{finish.name}\n", () => {
     // A deep photo's low bytes keep every pixel here from being fully transparent.
     changed = outcome(all, is_deep, dot => {
-      (dot.alpha > 0 or is_deep) and dot.alpha < 250 and dot.coverage >= max(dot.alpha, 1)
+      (dot.alpha() > 0 or is_deep) and dot.alpha() < 250 and dot.coverage >= max(dot.alpha(), 1)
     })
 
     expect changed == outcome(all, is_deep, _ => false)
@@ -454,9 +436,9 @@ test "any cut-out's own alpha gives the picture and report that a white mask doe
   target: u32,
   seed: u16,
 ) with scenarios {
-  all = dots(seed)
+  all = scene.dots(seed)
   with_inputs("a,{color.hex(target)},{finish.name}\n", () => {
-    expect outcome(all.map(dot => Dot { ..dot, coverage: dot.alpha }), false, _ => false)
+    expect outcome(all.map(dot => Dot { ..dot, coverage: dot.alpha() }), false, _ => false)
       == outcome(all.map(dot => Dot { ..dot, coverage: 255 }), false, _ => false)
   })
 }
@@ -503,9 +485,7 @@ test "a turned photo or mask is refused, ahead of sizes that differ" with scenar
     expect run_on(with_exif(flat, exif_of(6)), tall) == refused_as_turned("photo.png")
     expect run_on(flat, with_exif(whole, exif_of(3))) == refused_as_turned("mask.png")
     expect run_on(flat, with_exif(tall, exif_of(6))) == refused_as_turned("mask.png")
-
-    // No folder was made.
-    expect run_command("out mask.png shades.csv -o other") == refused("out: no such file or folder")
+    expect not is_folder("out")
   })
 }
 
@@ -671,7 +651,7 @@ test "listings are of their own shade's picture, and change no picture, average 
   is_deep: Bool,
   background: u32,
 ) with scenarios {
-  all = dots(seed)
+  all = scene.dots(seed)
   listings = [
     Listing { width, height },
     Listing {
@@ -737,9 +717,7 @@ test "a bad crop is refused after a bad mask, and before anything is made" with 
 
     write_file("photo.png", strip.flat(color.with_alpha(crimson, 249)).encode())
     expect run_command("{usual} --listing 4x4:29,0,32,20") == refused(too_transparent)
-
-    // No folder was made.
-    expect run_command("out mask.png shades.csv -o other") == refused("out: no such file or folder")
+    expect not is_folder("out")
   })
 }
 
@@ -979,28 +957,30 @@ test "--clean leaves inputs in the output folder that aren't named like pictures
   })
 }
 
-fn make_link(target: Path, at: Path) {
+fn make_link(target: Path, at: Path) { _ = on_disk(at, :link_to(target)) }
+fn set_mode(path: Path, mode: Int) { _ = on_disk(path, :set_mode(mode)) }
+fn is_link(path: Path) -> Bool { on_disk(path, :look)?.kind == :link }
+
+// It's data and not a closure, since a closure wouldn't see the `with` below.
+type DiskStep = link_to(Path) | set_mode(Int) | look
+
+// Returns what's at `path` after the step.
+fn on_disk(path: Path, step: DiskStep) -> unix.Metadata? {
   scenarios.main_host().edit_disk((edit disk) => {
     with Fs, Disk, FileInfo, FileControl = edit disk {
-      file_details.make_symlink(target, at) catch e { panic("{e}") }
+      take_step(path, step) catch e { panic("{e}") }
     }
   })
 }
 
-fn is_link(path: Path) -> Bool {
-  scenarios.main_host().edit_disk((edit disk) => {
-    with Fs, Disk, FileInfo, FileControl = edit disk {
-      (file_details.metadata(path, follow: false) catch e { panic("{e}") })?.kind == :link
-    }
-  })
-}
+fn take_step(path: Path, step: DiskStep) -> unix.Metadata? {
+  match step {
+    :link_to(target) => file_details.make_symlink(target, path)
+    :set_mode(mode) => file_details.chmod(path, mode)
+    :look => {}
+  }
 
-fn set_mode(path: Path, mode: Int) {
-  scenarios.main_host().edit_disk((edit disk) => {
-    with Fs, Disk, FileInfo, FileControl = edit disk {
-      file_details.chmod(path, mode) catch e { panic("{e}") }
-    }
-  })
+  file_details.metadata(path, follow: false)
 }
 
 test "--clean leaves other files, folders and links" with scenarios {

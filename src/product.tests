@@ -2,7 +2,7 @@ import random
 import ./color { Pixel }
 import ./grid { Grid }
 import ./plain/pictures { Whole }
-import ./scene
+import ./scene { Dot, Level }
 
 expect coverage(255, 255, 255, 255) == 255
 expect coverage(128, 128, 128, 255) == 128 and coverage(255, 255, 255, 128) == 128
@@ -108,23 +108,11 @@ test "a crop is refused just when it's past the edge or holds no solid pixel" {
 // Pixels side by side that are alike. Their levels are often at one of the limits.
 data Stretch { size: Int where 1 <= it <= 30, levels: [Level; 5] }
 
-type Level = full | nearly_full | just_under | other(u8)
-
-table byte_of(level: Level) -> u8 {
-  :full        => 255
-  :nearly_full => 250
-  :just_under  => 249
-  :other(byte) => byte
-}
-
-data Dot { pixel: Pixel, coverage: u8 }
-
-fn Dot.is_solid(self) -> Bool { @coverage >= 250 and @pixel >> 24 >= 250 }
-
 // The first is solid, so that the photo is accepted.
 fn dots_of(stretches: [Stretch]) -> List<Dot> {
   [Dot { pixel: scene.red, coverage: 255 }] + stretches.flat_map(stretch => {
-    [red, green, blue, alpha, coverage] = stretch.levels.map(byte_of) else panic("there are five")
+    [red, green, blue, alpha, coverage] =
+      stretch.levels.map(scene.byte_of) else panic("there are five")
     pixel = color.with_alpha(color.opaque(red, green, blue), alpha)
     List.filled(stretch.size, Dot { pixel, coverage })
   })
@@ -151,7 +139,7 @@ test "any swatch is cautioned just when over a tenth of its weight isn't solid" 
   dots = dots_of(stretches) + List.filled(plain, Dot { pixel: scene.red, coverage: 255 })
   var weight = 0, soft_weight = 0
   for dot in dots {
-    own = min(Int(dot.coverage), Int(dot.pixel >> 24))
+    own = min(Int(dot.coverage), Int(dot.alpha()))
     weight += own
     if not dot.is_solid() { soft_weight += own }
   }

@@ -91,3 +91,38 @@ pub fn cut_out(whole: Swatch) -> Swatch {
 
   Swatch { ..whole, pixels }
 }
+
+// A coverage, an alpha or a channel, which is often at one of the limits.
+pub type Level = full | nearly_full | just_under | other(u8)
+
+pub table byte_of(level: Level) -> u8 {
+  :full        => 255
+  :nearly_full => 250
+  :just_under  => 249
+  :other(byte) => byte
+}
+
+fn any_level(edit rng: random.Rng) -> u8 {
+  limits: List<Level> = [:other(0), :other(1), :just_under, :nearly_full, :full, :full]
+  levels = limits + List.filled_by(2, _ => Level.other(u8(rng.below(256))))
+  byte_of(levels[rng.below(levels.size)])
+}
+
+// A pixel of a photo, with the mask's coverage there.
+pub data Dot { pixel: Pixel, coverage: u8 }
+
+pub fn Dot.alpha(self) -> u8 { u8(@pixel >> 24) }
+
+pub fn Dot.is_solid(self) -> Bool { @coverage >= 250 and @alpha() >= 250 }
+
+// A mask, alphas and colors of the scene's size, which have nothing to do with each other.
+pub fn dots(seed: u16) -> Grid<Dot> {
+  var rng = random.new(seed)
+  rows = List.filled_by(side, _ => List.filled_by(side, _ => {
+    coverage = any_level(edit rng)
+    alpha = any_level(edit rng)
+    Dot { pixel: color.with_alpha(u32.wrap(rng.next()), alpha), coverage }
+  }))
+
+  Grid { width: side, rows }
+}
