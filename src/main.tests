@@ -68,7 +68,8 @@ test "the packaging stays the same, and has no effect on the swatch" (
 }
 
 // Onyx can't be met, since its flecks lighten it.
-const range = "豆沙,#A5575B,丝绒\nRose,#A6585B,satin\nOnyx,#000000,shimmer\nPlum,#5A2040,gloss\n"
+pub const range =
+  "豆沙,#A5575B,丝绒\nRose,#A6585B,satin\nOnyx,#000000,shimmer\nPlum,#5A2040,gloss\n"
 
 test "each shade is reported with its flags" with scenarios {
   with_inputs(range, () => {
@@ -93,13 +94,6 @@ pub fn refused(message: Str) -> CommandResult {
   CommandResult { exit_code: 2, stderr: "shades: {message}\n" }
 }
 
-test "a folder that can't be made is reported" with scenarios {
-  with_inputs(range, () => {
-    write_file("out", "a file")
-    expect run_command(usual).exit_code == 3
-  })
-}
-
 pub fn saved_sheet() -> Text {
   scenarios.read_file("out/contact-sheet.html") else panic("there's no sheet")
 }
@@ -116,16 +110,6 @@ test "the sheet has a card for each shade, with its flags" with scenarios {
     expect cards[3].contains("OFF TARGET")
     expect cards[4].contains(`<a href="./04-Plum.png"><img src="data:image/png;base64,iVBOR`)
     expect cards[5].contains("05 &lt;b&gt;#1") and not page.contains("<b>")
-  })
-}
-
-test "a run that fails partway leaves no sheet from the run before" with scenarios {
-  with_inputs("a,#112233,matte\n", () => {
-    expect run_command(usual).exit_code == 0
-    write_file("shades.csv", "name,color,finish\na,#445566,matte\nb,#778899,matte\n")
-    write_file("out/02-b.png/in-the-way", "")
-    expect run_command(usual).exit_code == 3
-    expect read_file_bytes("out/contact-sheet.html") is none
   })
 }
 
@@ -170,23 +154,6 @@ test "shades that are made together get the files that they would alone" with sc
       expect run_command("photo.png mask.png one.csv -o alone").exit_code == 0
       expect saved_pixels("out/{(i + 1).zero_pad(2)}-a.png") == saved_pixels("alone/01-a.png")
     }
-  })
-}
-
-test "a full disk leaves each picture whole or missing, and no sheet" with scenarios {
-  quarters = each(0..4)
-  with_inputs("a,#112233,matte\n".repeat(8), () => {
-    expect run_command("photo.png mask.png shades.csv -o whole").exit_code == 0
-    whole = read_file_bytes("whole/01-a.png") else panic("it was just saved")
-
-    scenarios.main_host()
-      .edit_disk((edit disk) => disk.free_bytes = (2 * quarters + 1) * whole.size - 1)
-    expect run_command(usual).exit_code == 3
-    for number in 1..=8 {
-      expect (read_file_bytes("out/0{number}-a.png") else whole) == whole
-    }
-
-    expect read_file_bytes("out/contact-sheet.html") is none
   })
 }
 
@@ -529,42 +496,6 @@ test "listings are of their own shade's picture, and change no picture, average 
   })
 }
 
-test "a link that leads out of a size's folder stops the run before anything is changed"
-    with scenarios {
-  with_lipstick_beside_blue(() => {
-    expect run_command(usual).exit_code == 0
-    write_file("out/7x7/notes.txt", "mine")
-    make_link("../02-nude.png", "out/7x7/01-rose.png")
-    earlier = contents_of("out")
-    expect run_command("{usual} --listing 7x7").exit_code == 3 and contents_of("out") == earlier
-  })
-}
-
-test "a listing that can't be saved leaves no sheet from the run before" with scenarios {
-  obstacle = each("out/3x2", "out/3x2/02-nude.png/in-the-way")
-  with_lipstick_beside_blue(() => {
-    expect run_command(usual).exit_code == 0
-    write_file(obstacle, "")
-    expect run_command("{usual} --listing 3x2").exit_code == 3
-    expect read_file_bytes("out/contact-sheet.html") is none
-  })
-}
-
-test "a full disk leaves each listing whole or missing, and no sheet" with scenarios {
-  quarters = each(0..4)
-  with_inputs("a,#112233,matte\n".repeat(8), () => {
-    expect run_command("photo.png mask.png shades.csv -o whole --listing 30x30").exit_code == 0
-    whole = read_file_bytes("whole/30x30/01-a.png") else panic("it was just saved")
-    full = read_file_bytes("whole/01-a.png") else panic("it was just saved")
-
-    room = (2 * quarters + 1) * (whole.size + full.size) - 1
-    scenarios.main_host().edit_disk((edit disk) => disk.free_bytes = room)
-    expect run_command("{usual} --listing 30x30").exit_code == 3
-    for path in files_in("out/30x30") { expect read_file_bytes("out/30x30/{path}") == whole }
-    expect read_file_bytes("out/contact-sheet.html") is none
-  })
-}
-
 // Where each card's links lead, with its preview's first.
 fn saved_links() -> List<List<Text>> {
   page = saved_sheet()
@@ -618,15 +549,7 @@ test "--only-listings still writes the layers, and leaves a file with a full pic
   })
 }
 
-const both_sizes = "--listing 7x7 --listing 3x2"
-const cleaning = "{usual} --listing 7x7 --clean"
-
-const old_pictures: List<Text> = [
-  "01-rose.png", "02-nude.png", "3x2/01-rose.png", "3x2/02-nude.png", "7x7/01-rose.png",
-  "7x7/02-nude.png",
-]
-
-const nude_alone: List<Text> = ["01-nude.png", "7x7/01-nude.png", "contact-sheet.html"]
+pub const both_sizes = "--listing 7x7 --listing 3x2"
 
 // A first run has made both shades in two sizes, and now the list has only the second.
 pub fn with_rose_dropped(steps: fn()) {
@@ -637,14 +560,6 @@ pub fn with_rose_dropped(steps: fn()) {
   })
 }
 
-fn cleaned(how_many: Str, report: Str = nude_met) -> Text { "{report}Removed {how_many}\n" }
-
-const nude_met = """
-  01 nude  satin  #D3A088 -> #D3A088  ΔE 0.00
-  1 shade: 0 off target, 0 too similar to another
-
-  """
-
 pub fn is_folder(path: Str) -> Bool {
   scenarios.main_host().edit_disk(disk => disk.is_folder(path))
 }
@@ -653,89 +568,9 @@ pub fn contents_of(folder: Str) -> List<(Text, List<u8>?)> {
   files_in(folder).map(path => (path, read_file_bytes("{folder}/{path}")))
 }
 
-test "--clean removes a dropped shade's pictures, and a size that's no longer wanted"
-    with scenarios {
-  with_rose_dropped(() => {
-    expect is_folder("out/3x2")
-    ended = run_command(cleaning)
-    expect ended.exit_code == 0 and ended.stdout == cleaned("6 old pictures")
-    expect files_in("out") == nude_alone and not is_folder("out/3x2")
-
-    expect run_command(cleaning).stdout == cleaned("0 old pictures")
-    write_file("out/7x7/02-nude.png", "")
-    expect run_command(cleaning).stdout == cleaned("1 old picture")
-    expect files_in("out") == nude_alone
-
-    fresh = run_command("photo.png mask.png shades.csv -o fresh --listing 7x7 --clean")
-    expect fresh.stdout == cleaned("0 old pictures") and contents_of("fresh") == contents_of("out")
-  })
-}
-
-test "without --clean the old pictures stay, and the summary is the last line" with scenarios {
-  with_rose_dropped(() => {
-    expect run_command("{usual} --listing 7x7").stdout == nude_met
-    expect files_in("out") == (old_pictures + nude_alone).sorted()
-  })
-}
-
-test "--only-listings makes leftovers of the full pictures, and layers are unless asked for"
-    with scenarios {
-  (more, count, layers_left) = each(("", 6, 0), (" --layers", 2, 4))
-  with_lipstick_beside_blue(() => {
-    expect run_command("{usual} {both_sizes} --layers").exit_code == 0
-    expect run_command("{usual} {both_sizes} --only-listings --clean{more}").stdout
-      == cleaned("{count} old pictures", both_met)
-
-    left = files_in("out")
-    expect left[..5] == old_pictures[2..] + ["contact-sheet.html"] and left.size == 5 + layers_left
-  })
-}
-
-test "a run that's refused removes no leftover" with scenarios {
-  with_rose_dropped(() => {
-    earlier = contents_of("out")
-    expect run_command("{cleaning} --listing 4x4:30,0,30,20")
-      == refused("--listing 4x4: its crop holds no solid pixel of the lipstick")
-
-    write_file("photo.png", "not a picture")
-    write_file("mask.png", "not a picture")
-    write_file("none.csv", "name,color,finish\n")
-    for (command, named) in [
-      ("photo.png mask.png none.csv --out out --clean", "none.csv"),
-      ("--clean {usual} --listing 800x800", "photo.png"),
-      ("{usual} --clean --only-listings", "--only-listings"),
-      ("{usual} --clean --listing 800x0", "--listing"),
-    ] {
-      ended = run_command(command)
-      expect ended.exit_code == 2 and ended.stdout == "" and ended.stderr.contains(named)
-    }
-
-    expect contents_of("out") == earlier
-  })
-}
-
-test "a run that can't save a picture removes no leftover" with scenarios {
-  obstacle = each("7x7/01-nude.png", "01-nude.png", "layer-texture.png")
-  with_rose_dropped(() => {
-    write_file("out/{obstacle}/in-the-way", "")
-    ended = run_command("{cleaning} --layers")
-    expect ended.exit_code == 3 and ended.stdout == ""
-    expect old_pictures.all(path => files_in("out").has(path))
-  })
-}
-
-test "--clean leaves inputs in the output folder that aren't named like pictures" with scenarios {
-  with_rose_dropped(() => {
-    write_file("02-nude.png", "")
-    expect run_command("photo.png mask.png shades.csv -o . --clean").stdout
-      == cleaned("1 old picture")
-    expect run_command(cleaning).stdout == cleaned("6 old pictures")
-  })
-}
-
 pub fn make_link(target: Path, at: Path) { _ = on_disk(at, :link_to(target)) }
-fn set_mode(path: Path, mode: Int) { _ = on_disk(path, :set_mode(mode)) }
-fn is_link(path: Path) -> Bool { on_disk(path, :look)?.kind == :link }
+pub fn set_mode(path: Path, mode: Int) { _ = on_disk(path, :set_mode(mode)) }
+pub fn is_link(path: Path) -> Bool { on_disk(path, :look)?.kind == :link }
 
 // It's data and not a closure, since a closure wouldn't see the `with` below.
 type DiskStep = link_to(Path) | set_mode(Int) | look
@@ -757,165 +592,6 @@ fn take_step(path: Path, step: DiskStep) -> unix.Metadata? {
   }
 
   file_details.metadata(path, follow: false)
-}
-
-test "--clean leaves other files, folders and links" with scenarios {
-  others: List<Text> = [
-    "notes.txt", "1-a.png", "03-.png", "03-a.PNG", "03-a.png.bak", "layer-mine.png",
-    "keep/03-a.png", "07x7/03-a.png", "3001x1/03-a.png", "7x7/old/03-a.png", "04-a.png/05-a.png",
-    "3x2/notes.txt",
-  ]
-
-  with_rose_dropped(() => {
-    for path in others + ["100-豆沙.png"] { write_file("out/{path}", "mine") }
-    make_link("keep", "out/9x9")
-    make_link("notes.txt", "out/06-a.png")
-    make_link("nowhere", "out/7x7/06-a.png")
-
-    expect run_command(cleaning).stdout == cleaned("7 old pictures")
-    expect files_in("out") == (others + nude_alone).sorted()
-    expect is_link("out/9x9") and is_link("out/06-a.png") and is_link("out/7x7/06-a.png")
-  })
-}
-
-test "a leftover that can't be removed is named, and leaves no sheet" with scenarios {
-  with_rose_dropped(() => {
-    set_mode("out/3x2", 0o555)
-    ended = run_command(cleaning)
-    expect ended.exit_code == 3
-      and ended.stdout == ""
-      and ended.stderr.contains("out/3x2/01-rose.png")
-    expect nude_alone.filter(path => files_in("out").has(path)) == nude_alone[..2]
-  })
-}
-
-test "a size's folder that can't be read is named, but no other is looked into" with scenarios {
-  with_rose_dropped(() => {
-    write_file("out/keep/03-a.png", "mine")
-    set_mode("out/keep", 0)
-    set_mode("out/3x2", 0)
-    earlier = contents_of("out")
-    ended = run_command(cleaning)
-    expect ended.exit_code == 3 and ended.stderr.contains("out/3x2")
-    expect contents_of("out") == earlier
-
-    set_mode("out/3x2", 0o755)
-    expect run_command(cleaning).stdout == cleaned("6 old pictures")
-  })
-}
-
-test "whichever change to the disk fails, leftovers go after the pictures and before the sheet"
-    with scenarios {
-  changes = each(0..24)
-  with_rose_dropped(() => {
-    scenarios.main_host().edit_disk((edit disk) => disk.failing_changes = [changes])
-    ended = run_command(cleaning)
-    left = files_in("out")
-    if ended.exit_code == 0 {
-      expect left == nude_alone and ended.stdout == cleaned("6 old pictures")
-      return
-    }
-
-    // The last choice is past the end of the run, so every change has had its turn.
-    expect ended.exit_code == 3 and changes < 23
-    if not old_pictures.all(path => left.has(path)) {
-      expect nude_alone.filter(path => left.has(path)) == nude_alone[..2]
-    }
-  })
-}
-
-type ShadeName = rose | nude | plum
-type ShadeNames = List<ShadeName> where 1 <= it.size <= 3
-
-data Request {
-  names: ShadeNames,
-  is_square: Bool,
-  is_wide: Bool,
-  layers: Bool,
-  only_listings: Bool,
-}
-
-fn run_request(request: Request, more: Str) -> CommandResult {
-  rows = request.names.map(
-    shade => "{shade.name},#{(0x70_4050 + 0x20_2020 * Int(shade)).hex(6)},matte\n"
-  )
-  write_file("shades.csv", "name,color,finish\n{rows.join("")}")
-
-  var command = "photo.png mask.png shades.csv {more}"
-  if request.is_square { command.add(" --listing 7x7") }
-  if request.is_wide { command.add(" --listing 03x2") }
-  if request.layers { command.add(" --layers") }
-  if request.only_listings and (request.is_square or request.is_wide) {
-    command.add(" --only-listings")
-  }
-
-  run_command(command)
-}
-
-test "after any earlier runs, --clean leaves just what a run into a new folder makes" (
-  first: Request,
-  second: Request,
-  last: Request,
-) with scenarios {
-  with_lipstick_beside_blue(() => {
-    for request in [first, second] { expect run_request(request, "-o out").exit_code == 0 }
-    earlier = files_in("out")
-
-    fresh = run_request(last, "-o fresh")
-    ended = run_request(last, "-o out --clean")
-    expect contents_of("out") == contents_of("fresh")
-    expect is_folder("out/7x7") == last.is_square and is_folder("out/3x2") == last.is_wide
-
-    gone = earlier.count(path => not files_in("out").has(path))
-    expect ended
-      == CommandResult { ..fresh, stdout: cleaned(gone.with_noun("old picture"), fresh.stdout) }
-  })
-}
-
-test "a disk that ignores case keeps the picture of a shade that was respelled" with scenarios {
-  (before, after) = each(("Rose", "rose"), ("Rose\u{301}", "Ros\u{e9}"))
-  with_lipstick_beside_blue(() => {
-    scenarios.main_host().edit_disk((edit disk) => disk.ignores_case = true)
-    write_file("shades.csv", "name,color,finish\n{before},#8E4045,matte\nb,#000000,matte\n")
-    expect run_command("{usual} --listing 7x7").exit_code == 0
-
-    write_file("shades.csv", "name,color,finish\n{after},#D3A088,satin\n")
-    expect run_command(cleaning).stdout.ends_with("\nRemoved 2 old pictures\n")
-    expect files_in("out") == ["01-{before}.png", "7x7/01-{before}.png", "contact-sheet.html"]
-    expect saved_pixels("out/01-{before}.png").at(0, 0) == nude_target
-  })
-}
-
-test "a size that's asked for is cleared, however the disk spells its folder" with scenarios {
-  with_rose_dropped(() => {
-    scenarios.main_host().edit_disk((edit disk) => disk.ignores_case = true)
-    write_file("out/9X9/02-nude.png", "an old listing")
-    expect run_command("{cleaning} --listing 9x9").stdout == cleaned("7 old pictures")
-    expect files_in("out/9X9") == ["01-nude.png"]
-  })
-}
-
-test "a layer isn't saved through a link, to be removed as a leftover" with scenarios {
-  with_rose_dropped(() => {
-    make_link("02-nude.png", "out/layer-measured.png")
-    expect run_command("{cleaning} --layers").exit_code == 3
-    expect is_link("out/layer-measured.png")
-      and saved_pixels("out/02-nude.png").at(0, 0) == nude_target
-  })
-}
-
-// Linux refuses to remove a mount, or a folder in a locked one, before it asks whether it's empty.
-test "a size's folder that can't be removed is named only if it's empty" with scenarios {
-  (sizes, named) = each(("--listing 7x7", "out/3x2"), (both_sizes, "out/contact-sheet.html"))
-  with_rose_dropped(() => {
-    for path in ["01-rose.png", "02-nude.png", "contact-sheet.html"] {
-      scenarios.remove_file("out/{path}")
-    }
-
-    set_mode("out", 0o555)
-    ended = run_command("{usual} {sizes} --only-listings --clean")
-    expect ended.exit_code == 3 and ended.stderr.contains("\"{named}\"")
-  })
 }
 
 const cherry = color.opaque(0x4e, 0x14, 0x20)
