@@ -7,7 +7,6 @@ import ./color { Pixel }
 import ./finish { Finish }
 import ./grid { Grid }
 import ./plain/pictures { Whole }
-import ./plain/shrink as plain_shrink
 import ./runs/drawing { gray, square, strip, white, wide }
 import ./scene { Dot, crimson }
 
@@ -71,46 +70,12 @@ test "the packaging stays the same, and has no effect on the swatch" (
 pub const range =
   "豆沙,#A5575B,丝绒\nRose,#A6585B,satin\nOnyx,#000000,shimmer\nPlum,#5A2040,gloss\n"
 
-test "each shade is reported with its flags" with scenarios {
-  with_inputs(range, () => {
-    printed = run_command(usual).stdout
-    lines = printed.lines()
-    expect lines[..2] == [
-      "01 豆沙  velvet   #A5575B -> #A5575B  ΔE 0.01  TOO SIMILAR to 02 Rose (ΔE 0.51, another finish)",
-      "02 Rose  satin    #A6585B -> #A6585B  ΔE 0.01  TOO SIMILAR to 01 豆沙 (ΔE 0.51, another finish)",
-    ]
-    expect lines[2].starts_with("03 Onyx") and lines[2].ends_with("OFF TARGET")
-    expect lines[3..] == [
-      "04 Plum  gloss    #5A2040 -> #5A2040  ΔE 0.01",
-      "4 shades: 1 off target, 2 too similar to another",
-    ]
-
-    loose = run_command("{usual} --tolerance 10 --similar 0.1")
-    expect loose.stdout.ends_with("4 shades: 0 off target, 0 too similar to another\n")
-  })
-}
-
 pub fn refused(message: Str) -> CommandResult {
   CommandResult { exit_code: 2, stderr: "shades: {message}\n" }
 }
 
 pub fn saved_sheet() -> Text {
   scenarios.read_file("out/contact-sheet.html") else panic("there's no sheet")
-}
-
-test "the sheet has a card for each shade, with its flags" with scenarios {
-  with_inputs("{range}<b>#1,#D08060,matte\n", () => {
-    expect run_command(usual).exit_code == 0
-    page = saved_sheet()
-    cards = page.split_text("<figure ")
-    expect cards[1..].map(card => card.starts_with(`class="flagged"`))
-      == [true, true, true, false, false]
-    expect cards[1].contains("01 豆沙") and cards[1].contains("TOO SIMILAR to 02 Rose")
-    expect cards[2].contains("TOO SIMILAR to 01 豆沙")
-    expect cards[3].contains("OFF TARGET")
-    expect cards[4].contains(`<a href="./04-Plum.png"><img src="data:image/png;base64,iVBOR`)
-    expect cards[5].contains("05 &lt;b&gt;#1") and not page.contains("<b>")
-  })
 }
 
 test "the layers are written only when they're asked for" with scenarios {
@@ -157,65 +122,6 @@ test "shades that are made together get the files that they would alone" with sc
   })
 }
 
-test "each line and card of a long list has its own shade's average and picture" with scenarios {
-  targets = List.filled_by(30, i => "#{(0x70_4050 + 0x04_0201 * i).hex(6).upper_ascii()}")
-  rows = List.filled_by(30, i => "a,{targets[i]},{Finish.all[i % 3].name}\n")
-  with_inputs(rows.join(""), () => {
-    printed = run_command(usual).stdout
-    page = saved_sheet()
-    (lines, cards) = (printed.lines(), page.split_text("<figure "))
-    expect lines.size == 31 and cards.size == 31
-    for i, target in targets {
-      (number, card) = ((i + 1).zero_pad(2), cards[i + 1])
-      expect lines[i].starts_with("{number} a") and lines[i].contains("{target} -> {target}")
-      expect card.contains("./{number}-a.png") and card.contains("{target} → {target}")
-
-      // A swatch this small isn't shrunk.
-      (encoded, _) = card.split_text("base64,")[1].cut('"')
-      small = pictures.decode(codec.from_base64(encoded) else panic("it isn't base64")).pixels
-      saved = saved_pixels("out/{number}-a.png")
-      expect small == grid.filled_by(33, 33, (x, y) => saved.at(x + 4, y + 2))
-    }
-  })
-}
-
-test "a missed shade shows its target, its result and the default limits" with scenarios {
-  with_inputs("Onyx,#000000,shimmer\n", () => {
-    printed = run_command("{usual} --layers").stdout
-    (saved, measured) = (saved_pixels("out/01-Onyx.png"), saved_pixels("out/layer-measured.png"))
-    lights = saved
-      .zip(measured, (pixel, mark) => (pixel, u8.wrap(mark))).rows
-      .flatten()
-      .filter(pair => pair.1 > 0)
-      .map(pair => color.Rgb.of(pair.0).red)
-    level = color.to_byte(lights.sum() / F32(lights.size))
-    reached = color.hex(gray(level))
-    expect level > 0 and printed.contains("#000000 -> {reached}")
-
-    page = saved_sheet()
-    expect page.contains("#000000 → {reached}")
-    expect page.contains(`<rect width="50%" height="100%" fill="#000000"/>`)
-    expect page.contains("<rect x=\"50%\" width=\"50%\" height=\"100%\" fill=\"{reached}\"/>")
-    expect page.contains("above ΔE 1, and two are too similar below ΔE 2.\n")
-  })
-}
-
-test "every shade of a crowd of lookalikes names all the others" with scenarios {
-  with_inputs("Plum,#5A2040,gloss\n" + "a,#A5575B,matte\n".repeat(5), () => {
-    printed = run_command(usual).stdout
-    expect printed.ends_with("6 shades: 0 off target, 5 too similar to another\n")
-
-    page = saved_sheet()
-    for one in 1..=6 {
-      for text in [printed.lines()[one - 1], page.split_text("<figure ")[one]] {
-        for other in 2..=6 {
-          expect text.contains("TOO SIMILAR to 0{other} a (ΔE 0.00)") == (one != 1 and one != other)
-        }
-      }
-    }
-  })
-}
-
 test "a variant keeps the photo's profile, resolution and EXIF, but not its comments"
     with scenarios {
   with_inputs("a,#112233,matte\n", () => {
@@ -247,45 +153,11 @@ pub fn run_on(picture: Whole, drawn_mask: Whole) -> CommandResult {
   run_command(usual)
 }
 
-test "haze around a cut-out doesn't move the lipstick off its target" with scenarios {
-  haze = color.with_alpha(each(color.opaque(0xf0, 0xeb, 0xe6), 0), each(1, 20, 128, 249))
-  var hazy = strip.draw((x, _) => if x < 20 { crimson } else { haze })
-  if each(false, true) { hazy.low_bytes = hazy.pixels }
-
-  with_inputs(two_shades, () => {
-    ended = run_on(hazy, strip.flat(white))
-    for (path, target) in [("out/01-rose.png", rose_target), ("out/02-nude.png", nude_target)] {
-      expect saved_pixels(path)
-        == hazy.pixels.map(pixel => color.with_alpha(target, u8(pixel >> 24)))
-    }
-
-    expect ended.exit_code == 0 and ended.stdout == both_met
-  })
-}
-
-test "a cut-out's own alpha as the mask leaves no fringe of the old shade" with scenarios {
-  alphas = List.filled(20, u8(255)) + [192, 128, 64] + List.filled(37, u8(0))
-  cut_out = strip.draw((x, _) => color.with_alpha(crimson, alphas[x]))
-  with_inputs(two_shades, () => {
-    for levels in [alphas, List.filled(60, u8(255))] {
-      ended = run_on(cut_out, strip.draw((x, _) => gray(levels[x])))
-      expect ended.exit_code == 0 and ended.stdout == both_met
-      for (path, target) in [("out/02-nude.png", nude_target), ("out/01-rose.png", rose_target)] {
-        expected = strip.draw((x, _) => {
-          color.with_alpha(if x < 23 { target } else { crimson }, alphas[x])
-        })
-
-        expect saved_pixels(path) == expected.pixels
-      }
-    }
-  })
-}
-
-data Outcome { ended: CommandResult, pixels: Grid<Pixel> }
+pub data Outcome { ended: CommandResult, pixels: Grid<Pixel> }
 
 // Recolors the scene under the dots' mask and alpha. Those that `is_changed` picks have their own
 // color in place of the scene's.
-fn outcome(all: Grid<Dot>, is_deep: Bool, is_changed: pure fn(Dot) -> Bool) -> Outcome {
+pub fn outcome(all: Grid<Dot>, is_deep: Bool, is_changed: pure fn(Dot) -> Bool) -> Outcome {
   pixels = scene.swatch(scene.red).pixels.zip(all, (pixel, dot) => {
     color.with_alpha(if is_changed(dot) { dot.pixel } else { pixel }, dot.alpha())
   })
@@ -297,55 +169,6 @@ fn outcome(all: Grid<Dot>, is_deep: Bool, is_changed: pure fn(Dot) -> Bool) -> O
 
   expect ended.exit_code == 0
   Outcome { ended, pixels: saved_pixels("out/01-a.png") }
-}
-
-test "a partly transparent pixel's color changes no other pixel, average or flag" (
-  finish: Finish,
-  target: u32,
-  seed: u16,
-  is_deep: Bool,
-) with scenarios {
-  all = scene.dots(seed)
-  with_inputs("a,{color.hex(target)},{finish.name}\n", () => {
-    first = outcome(all, is_deep, _ => false)
-    second = outcome(all, is_deep, dot => dot.alpha() < 250)
-    expect first.ended == second.ended
-    for y, row in all.rows {
-      for x, dot in row {
-        expect second.pixels.at(x, y) >> 24 == dot.alpha()
-        if dot.alpha() >= 250 { expect first.pixels.at(x, y) == second.pixels.at(x, y) }
-      }
-    }
-  })
-}
-
-test "none of a pixel's old color is left where the mask covers as much as its alpha" (
-  finish: Finish,
-  target: u32,
-  seed: u16,
-  is_deep: Bool,
-) with scenarios {
-  all = scene.dots(seed)
-  with_inputs("a,{color.hex(target)},{finish.name}\n", () => {
-    // A deep photo's low bytes keep every pixel here from being fully transparent.
-    changed = outcome(all, is_deep, dot => {
-      (dot.alpha() > 0 or is_deep) and dot.alpha() < 250 and dot.coverage >= max(dot.alpha(), 1)
-    })
-
-    expect changed == outcome(all, is_deep, _ => false)
-  })
-}
-
-test "any cut-out's own alpha gives the picture and report that a white mask does" (
-  finish: Finish,
-  target: u32,
-  seed: u16,
-) with scenarios {
-  all = scene.dots(seed)
-  with_inputs("a,{color.hex(target)},{finish.name}\n", () => {
-    expect outcome(all.map(dot => Dot { ..dot, coverage: dot.alpha() }), false, _ => false)
-      == outcome(all.map(dot => Dot { ..dot, coverage: 255 }), false, _ => false)
-  })
 }
 
 // EXIF that has just this orientation.
@@ -369,7 +192,7 @@ test "EXIF that's upright, or can't be read, is kept" with scenarios {
   })
 }
 
-const blue = color.opaque(0x20, 0x40, 0x60)
+pub const blue = color.opaque(0x20, 0x40, 0x60)
 
 // The photo is a strip, whose first 30 columns are the lipstick.
 pub fn with_lipstick_beside_blue(steps: fn()) {
@@ -380,14 +203,6 @@ pub fn with_lipstick_beside_blue(steps: fn()) {
   })
 }
 
-fn saved_rows(path: Str) -> List<Text> {
-  saved_pixels(path).rows.map(row => row.map(color.hex).join(" "))
-}
-
-fn row_of(runs: [(Int, Str)]) -> Text {
-  runs.flat_map(((count, hex)) => List.filled(count, "{hex}")).join(" ")
-}
-
 // Every file in the folder, or below it.
 pub fn files_in(folder: Str) -> List<Text> {
   var paths = List<Text>()
@@ -395,157 +210,11 @@ pub fn files_in(folder: Str) -> List<Text> {
   paths.filter_map(path => path.cut_text("{folder}/").1.map(rest => "{rest}")).sorted()
 }
 
-test "a listing shows the whole photo, shrunk to fit and centered" with scenarios {
-  with_lipstick_beside_blue(() => {
-    ended = run_command("{usual} --listing 7x7 --listing 3x2 --listing 63x21")
-    expect ended.exit_code == 0 and ended.stdout == both_met
-    expect files_in("out") == [
-      "01-rose.png", "02-nude.png", "3x2/01-rose.png", "3x2/02-nude.png", "63x21/01-rose.png",
-      "63x21/02-nude.png", "7x7/01-rose.png", "7x7/02-nude.png", "contact-sheet.html",
-    ]
-
-    blank = row_of([(7, "#FFFFFF")])
-    shrunk = row_of([(3, "#8E4045"), (1, "#694054"), (3, "#204060")])
-    expect saved_rows("out/7x7/01-rose.png") == [blank, blank, shrunk, shrunk, blank, blank, blank]
-    expect saved_rows("out/3x2/01-rose.png")
-      == ["#8E4045 #694054 #204060", "#FFFFFF #FFFFFF #FFFFFF"]
-    expect saved_rows("out/3x2/02-nude.png")[0] == "#D3A088 #9C7C76 #204060"
-
-    full = saved_pixels("out/01-rose.png")
-    expect saved_pixels("out/63x21/01-rose.png")
-      == grid.filled_by(63, 21, (x, y) => full.rows.get(y)?.get(x - 1) else white)
-  })
-}
-
-test "a listing may show a crop" with scenarios {
-  with_lipstick_beside_blue(() => {
-    crops = "--listing 2x2:28,0,3,3 --listing 09x009:0,0,60,10 --listing 4x4:29,0,31,20"
-    expect run_command("{usual} {crops}").exit_code == 0
-    expect saved_rows("out/2x2/01-rose.png") == ["#8E4045 #594058", "#8E4045 #594058"]
-    for y, row in saved_pixels("out/9x9/01-rose.png").rows {
-      expect row.all(pixel => (pixel == white) == (y is not 3 | 4))
-    }
-  })
-}
-
-test "a listing is averaged in linear light, over the background" with scenarios {
-  is_deep = each(false, true)
-  checkered = strip.draw((x, y) => if x < 30 { crimson } else { [white, gray(0)][(x + y) % 2] })
-  hazy = strip.draw((x, _) => match x {
-    0..=29 => crimson
-    30..=39 => color.with_alpha(blue, 128)
-    else => 0x00_ff00
-  })
-
-  with_lipstick_beside_blue(() => {
-    for (drawn, options, path, rows) in [
-      (checkered, "6x2", "6x2", [row_of([(3, "#8E4045"), (3, "#BCBCBC")]); 2]),
-      (hazy, "6x2", "6x2", [row_of([(3, "#8E4045"), (1, "#BCBFC5"), (2, "#FFFFFF")]); 2]),
-      (
-        hazy,
-        "3x2 --background #F0EBE6",
-        "3x2",
-        ["#8E4045 #A1888A #F0EBE6", row_of([(3, "#F0EBE6")])],
-      ),
-    ] {
-      low_bytes = if is_deep { drawn.pixels.map(pixel => ~pixel) } else { none }
-      write_file("photo.png", Whole { ..drawn, low_bytes }.encode())
-      expect run_command("{usual} --listing {options}").exit_code == 0
-
-      // That blue is truly 138.4997, and a mixed color may be off by 1.
-      found = saved_rows("out/{path}/01-rose.png").map(row => row.replace("#A1888B", "#A1888A"))
-      expect found == rows[..]
-    }
-  })
-}
-
-type Small = Int where 1 <= it <= 45
-
-test "listings are of their own shade's picture, and change no picture, average or flag" (
-  width: Small,
-  height: Small,
-  finish: Finish,
-  seed: u16,
-  is_deep: Bool,
-  background: u32,
-) with scenarios {
-  all = scene.dots(seed)
-  listings = [
-    Listing { width, height },
-    Listing {
-      width: width + 1,
-      height,
-      crop: listing.Crop { left: 3, top: 9, width: 31, height: 22 },
-    },
-  ]
-
-  options =
-    listings.map(each => "--listing {each}").join(" ") + " --background {color.hex(background)}"
-  with_inputs("a,#A5575B,{finish.name}\nb,#000000,{finish.name}\n", () => {
-    without = outcome(all, is_deep, _ => false).ended
-    expect run_command("photo.png mask.png shades.csv -o with {options}") == without
-    expect run_command("photo.png mask.png shades.csv -o only {options} --only-listings") == without
-    for name in ["01-a.png", "02-b.png"] {
-      expect read_file_bytes("with/{name}") == read_file_bytes("out/{name}")
-      for wanted in listings {
-        made = saved_pixels("with/{wanted.size_name()}/{name}")
-        plain_shrink.expect_listing(made, saved_pixels("out/{name}"), wanted, background)
-        expect saved_pixels("only/{wanted.size_name()}/{name}") == made
-      }
-    }
-  })
-}
-
 // Where each card's links lead, with its preview's first.
-fn saved_links() -> List<List<Text>> {
+pub fn saved_links() -> List<List<Text>> {
   page = saved_sheet()
   page.split_text("<figure ")[1..].map(card => {
     card.split_text(`<a href="`)[1..].map(rest => "{rest.cut('"').0}")
-  })
-}
-
-test "each card links to its own listings in the order given, even if it's flagged" with scenarios {
-  with_inputs("豆沙,#A5575B,丝绒\nOnyx,#000000,shimmer\n", () => {
-    expect run_command("{usual} --listing 9x9 --listing 30x4:0,0,30,30").stdout
-      .contains("OFF TARGET")
-    for i, name in ["01-豆沙.png", "02-Onyx.png"] {
-      paths = saved_links()[i].map(link => link.percent_decode() else panic("it's a URL"))
-      expect paths == ["./{name}", "./9x9/{name}", "./30x4/{name}"]
-      expect saved_pixels("out/30x4/{name}").width == 30
-    }
-
-    expect saved_sheet().contains(`02-Onyx.png">30x4</a>`)
-    expect run_command(usual).exit_code == 0
-    expect saved_links().all(links => links.size == 1) and not saved_sheet().contains("Listings")
-  })
-}
-
-test "--only-listings leaves out the full pictures, and previews link to the first listing"
-    with scenarios {
-  with_lipstick_beside_blue(() => {
-    both = run_command("photo.png mask.png shades.csv -o both --listing 7x7 --listing 3x2")
-    expect run_command("{usual} --listing 7x7 --listing 3x2 --only-listings") == both
-
-    listed: List<Text> = [
-      "3x2/01-rose.png", "3x2/02-nude.png", "7x7/01-rose.png", "7x7/02-nude.png",
-    ]
-    expect files_in("out") == listed + ["contact-sheet.html"]
-    for path in listed {
-      expect saved_pixels("out/{path}") == saved_pixels("both/{path}")
-    }
-
-    expect saved_links()[0] == ["./7x7/01-rose.png", "./7x7/01-rose.png", "./3x2/01-rose.png"]
-  })
-}
-
-test "--only-listings still writes the layers, and leaves a file with a full picture's name"
-    with scenarios {
-  with_inputs("a,#112233,matte\n", () => {
-    write_file("out/01-a.png", photo(0))
-    options = "--listing 7x7 --only-listings --layers"
-    expect run_command("out/01-a.png mask.png shades.csv -o out {options}").exit_code == 0
-    expect read_file_bytes("out/01-a.png") == photo(0)
-    expect saved_pixels("out/layer-shading.png").width == scene.side
   })
 }
 
