@@ -1,13 +1,12 @@
 // Which photos get which cautions, on standard error and on the sheet.
 import server/scenarios { CommandResult, run_command, write_file }
 import /src/color
-import /src/main {
-  dark_shades, glint_at_middle, run_on, run_with_right_half, saved_sheet, times, usual, with_inputs,
-}
+import /src/main { dark_shades, run_on, run_with_right_half, usual, with_inputs }
 import /src/plain/pictures { Whole }
 import /src/png/picture
-import ./drawing { gray, square, white, wide }
 import /src/scene { crimson }
+import ./disk { saved_sheet }
+import ./drawing { glint_at_middle, gray, square, times, white, wide }
 
 test "a photo that deserves all four cautions gets them in order, and no flag" with scenarios {
   linear = picture.Chunk { kind: "gAMA", body: u32(100_000).be_bytes()[..] }

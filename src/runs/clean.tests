@@ -1,9 +1,9 @@
 // What `--clean` removes, and what it leaves.
 import server/scenarios { CommandResult, run_command, write_file }
 import /src/main {
-  both_met, both_sizes, contents_of, files_in, is_folder, is_link, make_link, nude_target, refused,
-  saved_pixels, set_mode, usual, with_lipstick_beside_blue, with_rose_dropped,
+  both_met, both_sizes, nude_target, refused, usual, with_lipstick_beside_blue, with_rose_dropped,
 }
+import ./disk { contents_of, files_in, is_folder, is_link, make_link, saved_pixels, set_mode }
 
 // What goes.
 

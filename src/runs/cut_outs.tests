@@ -2,11 +2,10 @@
 import server/scenarios
 import /src/color
 import /src/finish { Finish }
-import /src/main {
-  both_met, nude_target, outcome, rose_target, run_on, saved_pixels, two_shades, with_inputs,
-}
-import ./drawing { gray, strip, white }
+import /src/main { both_met, nude_target, outcome, rose_target, run_on, two_shades, with_inputs }
 import /src/scene { Dot, crimson }
+import ./disk { saved_pixels }
+import ./drawing { gray, strip, white }
 
 test "haze around a cut-out doesn't move the lipstick off its target" with scenarios {
   haze = color.with_alpha(each(color.opaque(0xf0, 0xeb, 0xe6), 0), each(1, 20, 128, 249))

@@ -1,8 +1,7 @@
 // A run that can't save exits with 3, and leaves no part of a picture and no old sheet.
 import server/scenarios { read_file_bytes, run_command, write_file }
-import /src/main {
-  contents_of, files_in, make_link, range, usual, with_inputs, with_lipstick_beside_blue,
-}
+import /src/main { range, usual, with_inputs, with_lipstick_beside_blue }
+import ./disk { contents_of, files_in, make_link }
 
 test "a folder that can't be made is reported" with scenarios {
   with_inputs(range, () => {

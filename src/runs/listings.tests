@@ -4,14 +4,12 @@ import /src/color
 import /src/finish { Finish }
 import /src/grid
 import /src/listing { Listing }
-import /src/main {
-  blue, both_met, files_in, outcome, photo, saved_links, saved_pixels, usual, with_inputs,
-  with_lipstick_beside_blue,
-}
+import /src/main { both_met, outcome, photo, usual, with_inputs, with_lipstick_beside_blue }
 import /src/plain/pictures { Whole }
 import /src/plain/shrink as plain_shrink
-import ./drawing { gray, strip, white }
 import /src/scene { crimson }
+import ./disk { files_in, saved_links, saved_pixels }
+import ./drawing { blue, gray, strip, white }
 
 fn saved_rows(path: Str) -> List<Text> {
   saved_pixels(path).rows.map(row => row.map(color.hex).join(" "))

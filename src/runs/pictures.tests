@@ -4,13 +4,13 @@ import /src/color { Pixel }
 import /src/finish { Finish }
 import /src/grid
 import /src/main {
-  coverage, dark_shades, exif_of, glint, photo, run_on, run_with_right_half, saved_pixels, times,
-  two_shades, usual, with_exif, with_inputs,
+  coverage, dark_shades, photo, run_on, run_with_right_half, two_shades, usual, with_inputs,
 }
 import /src/plain/pictures { Whole }
 import /src/png/picture
-import ./drawing { gray, strip, white, wide }
 import /src/scene { crimson }
+import ./disk { saved_pixels }
+import ./drawing { exif_of, glint, gray, strip, times, white, wide, with_exif }
 
 // The files.
 
@@ -158,7 +158,8 @@ test "the brightest targets keep a soft light's shading" with scenarios {
   })
 }
 
-test "they're flagged in a stronger light, and met exactly with no shading" with scenarios {
+test "the brightest targets are flagged in a stronger light, and met exactly with no shading"
+    with scenarios {
   with_inputs(brightest_shades, () => {
     missed = run_on(lit_from(0.7), wide.flat(white))
     expect missed.exit_code == 0 and missed.stdout.contains(": 2 off target")

@@ -2,13 +2,13 @@
 import server/scenarios { CommandResult, read_file_bytes, run_command, write_file }
 import /src/color
 import /src/main {
-  both_met, contents_of, exif_of, files_in, is_folder, make_link, nude_target, photo, refused,
-  rose_target, run_on, saved_pixels, saved_sheet, two_shades, usual, with_exif, with_inputs,
+  both_met, nude_target, photo, refused, rose_target, run_on, two_shades, usual, with_inputs,
   with_lipstick_beside_blue, with_rose_dropped,
 }
 import /src/plain/exif as plain_exif { Placed }
-import ./drawing { Frame, gray, square, strip, white }
 import /src/scene { crimson }
+import ./disk { contents_of, files_in, is_folder, make_link, saved_pixels, saved_sheet }
+import ./drawing { Frame, exif_of, gray, square, strip, white, with_exif }
 
 // Options and lists.
 

@@ -4,8 +4,9 @@ import server/scenarios { run_command }
 import /src/color
 import /src/finish { Finish }
 import /src/grid
-import /src/main { range, saved_links, saved_pixels, saved_sheet, usual, with_inputs }
+import /src/main { range, usual, with_inputs }
 import /src/plain/pictures
+import ./disk { saved_links, saved_pixels, saved_sheet }
 import ./drawing { gray }
 
 test "each shade is reported with its flags" with scenarios {
