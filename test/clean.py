@@ -6,7 +6,7 @@ import sys
 from pathlib import Path
 
 sys.dont_write_bytecode = True
-from sixty_shades import DEMO, Sheet, draw, run
+from helpers import DEMO, Sheet, draw, run
 
 SIZES = [f"--listing={side}x{side}" for side in range(20, 100, 10)]
 

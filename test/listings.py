@@ -7,7 +7,7 @@ import sys
 from pathlib import Path
 
 sys.dont_write_bytecode = True
-from sixty_shades import DEMO, Sheet, draw, filtered_lines, mean_light, read_pixels, run
+from helpers import DEMO, Sheet, draw, filtered_lines, mean_light, read_pixels, run
 
 ONE_SHADE = "name,color,finish\na,#A5575B,gloss\n"
 
