@@ -10,6 +10,7 @@ import parallel
 import printf
 import system { FileId, OpenFile }
 import ./batching { Batch }
+import ./cautions { Caution }
 import ./flags { Limits }
 import ./layer_views { View }
 import ./listing { Background, Listing, Listings, Outputs }
@@ -60,7 +61,7 @@ fn run(options: Options) {
     io.save(options.output(view.file_name()), encoder.encode(view.picture(product)), durable: false)
   }
 
-  cautions = product.cautions()
+  cautions = copy product.cautions
   variants = save_variants(options, product, wanted)
   removed = if cleanup is some(plan) { clean_up(options, plan) } else { none }
   results = Report(variants, Limits { tolerance: options.tolerance, similar: options.similar })
@@ -71,7 +72,7 @@ fn run(options: Options) {
 
 // `removed` is how many leftovers `--clean` removed. The cautions are logged even if printing
 // fails.
-fn print_report(results: Report, removed: Size?, cautions: [Text]) {
+fn print_report(results: Report, removed: Size?, cautions: [Caution]) {
   var printed = results.lines().map(line => "{printf.replace_control_chars(line)}\n").join("")
   if removed is some(count) { printed.add("Removed {count.with_noun("old picture")}\n") }
   io.write_stdout(printed) catch lost {
@@ -82,8 +83,10 @@ fn print_report(results: Report, removed: Size?, cautions: [Text]) {
   log_cautions(cautions)
 }
 
-fn log_cautions(cautions: [Text]) {
-  for caution in cautions { Log.line("shades: {system.unquoted_line(caution)}") }
+fn log_cautions(cautions: [Caution]) {
+  for caution in cautions {
+    Log.line("shades: {system.unquoted_line(caution.message())}")
+  }
 }
 
 // The rest of this file is proved of every run. Its terms are defined in proofs/main.

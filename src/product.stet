@@ -1,7 +1,7 @@
 // A product photo with its mask: all that the variants have in common.
 import parallel
+import ./cautions { Caution, Evidence, Totals }
 import ./color { Levels }
-import ./defects
 import ./layers { Layers }
 import ./listing { Crop, Listing, Outputs }
 import ./mask { Bounds, Mask, Swatch }
@@ -21,9 +21,7 @@ pub type Product {
   pub readonly shrinker: Shrinker,
   pub readonly bounds: Bounds,
   pub readonly layers: Layers,
-  pub readonly is_too_soft: Bool,
-  pub readonly is_overexposed: Bool,
-  is_srgb: Bool,
+  pub readonly cautions: List<Caution>,
 }
   claim Mask { region: @layers.region, bounds: @bounds }.fits(@template.form)
   claim changes_just(@template, Mask { region: @layers.region, bounds: @bounds })
@@ -64,10 +62,11 @@ pub fn Product.new(
     identical(result.layers, layers.separate(result.mask().cut(photo)))
   }
 
-  // It notices just when what was cut out is over a limit.
+  // It gets each of these cautions just when what was cut out is over its limit.
   claim if succeeds {
-    result.is_too_soft == defects.is_over_soft_limit(result.mask().cut(photo))
-      and result.is_overexposed == defects.is_over_exposure_limit(result.mask().cut(photo))
+    result.cautions.has(:too_soft) == cautions.is_over_soft_limit(result.mask().cut(photo))
+      and result.cautions.has(:overexposed)
+        == cautions.is_over_exposure_limit(result.mask().cut(photo))
   }
 
   spec drawn = drawn_mask
@@ -84,16 +83,16 @@ pub fn Product.new(
 
   shrinker = Shrinker(photo, bounds, swatch, outputs.listings, outputs.background.pixel)
   (shared, plan) = prepare(photo, bounds, swatch.region)
+  totals = Totals.of(swatch)
+  separated = layers.separate(swatch)
   Product {
     outputs,
     template: shared,
     thumbnail: plan,
     shrinker,
     bounds,
-    is_too_soft: defects.is_too_soft(swatch),
-    is_overexposed: defects.is_overexposed(swatch),
-    layers: layers.separate(swatch),
-    is_srgb,
+    cautions: cautions.deserved(Evidence { is_srgb, totals, peak: separated.peak }),
+    layers: separated,
   }
 }
 
@@ -309,36 +308,6 @@ spec fn is_visible_row(visible: Row, drawn: Row, form: Form, line: [u8]) -> Bool
 spec fn is_transparent(form: Form, line: [u8], x: Int) -> Bool {
   at = x * form.pixel_size() + 3 * form.sample_size()
   form.has_alpha and line.get(at) == 0 and (not form.is_deep or line.get(at + 1) == 0)
-}
-
-// Noise alone makes fainter highlights than this, and no finish can brighten those to satin's.
-const min_peak: F32 = 0.1
-
-const soft_caution: Text = "Much of the swatch isn't solid, so it loses its gloss and texture. "
-  + "Paint the mask pure white on all the lipstick, and keep the photo opaque there. "
-  + "For a cut-out, use its alpha as the mask, and not its colors."
-
-const exposure_caution: Text = "The swatch is overexposed, so dark shades may turn gray "
-  + "on its lit side. Photograph it again with less light."
-
-// What the user should know about this photo before trusting any of its variants.
-pub fn Product.cautions(self) -> List<Text> {
-  claim result.has(soft_caution) == @is_too_soft
-  claim result.has(exposure_caution) == @is_overexposed
-
-  var cautions = List<Text>()
-  if not @is_srgb {
-    cautions.push("The photo isn't in sRGB, so no shade will show as its target. Convert it first.")
-  }
-
-  if @is_too_soft { cautions.push(soft_caution) }
-  if @is_overexposed { cautions.push(exposure_caution) }
-
-  if (@layers.peak else 0.0) < min_peak {
-    cautions.push("The swatch has no highlights, or only faint ones, so gloss will look dull.")
-  }
-
-  cautions
 }
 
 // Pastes row `y` of a swatch into its line of a picture that's as wide as the photo.

@@ -67,7 +67,7 @@ fn is_called_dull(body: Pixel, noise: F32, shine: F32) -> Bool {
 
   photo = Whole { pixels: Grid { width: scene.side, rows } }
   product = Product(photo.picture(), scene.region_of(scene.swatch(body).coverage))
-  product.cautions().any(caution => caution.contains("no highlights"))
+  product.cautions.any(caution => caution.message().contains("no highlights"))
 }
 
 test "a camera's noise doesn't count as something to shine with" {
@@ -128,7 +128,7 @@ fn has_caution(dots: [Dot], is_deep: Bool, word: Str) -> Bool {
   low_bytes = if is_deep { pixels.map(pixel => ~pixel) } else { none }
   photo = Whole { pixels, low_bytes, has_alpha: true }.picture()
   product = Product(photo, scene.region_of(all.map(dot => dot.coverage)))
-  product.cautions().any(caution => caution.contains(word))
+  product.cautions.any(caution => caution.message().contains(word))
 }
 
 test "any swatch is cautioned just when over a tenth of its weight isn't solid" (

@@ -3,6 +3,7 @@
 import codec
 import markup
 import parallel
+import ./cautions { Caution }
 import ./color
 import ./listing { Listing, Outputs }
 import ./report { Report }
@@ -19,9 +20,9 @@ spec fn is_flagged(card_html: Html) -> Bool {
   card_html.text().starts_with(`<figure class="flagged">`)
 }
 
-pub fn page(results: Report, cautions: [Text], outputs: Outputs) -> Html {
+pub fn page(results: Report, cautions: [Caution], outputs: Outputs) -> Html {
   claim every index in 0..results.variants.size { shows(result, card(results, index, outputs)) }
-  claim every caution in cautions { shows(result, warning(caution)) }
+  claim every caution in cautions { shows(result, warning(caution.message())) }
 
   cards = parallel.filled_by(results.variants.size, index => card(results, index, outputs))
   page_of(introduction(results, cautions), cards)
@@ -39,8 +40,8 @@ fn page_of(start: Html, cards: [Html]) -> Html {
     """
 }
 
-fn introduction(results: Report, cautions: [Text]) -> Html {
-  claim every caution in cautions { shows(result, warning(caution)) }
+fn introduction(results: Report, cautions: [Caution]) -> Html {
+  claim every caution in cautions { shows(result, warning(caution.message())) }
 
   """
     <!doctype html>
@@ -50,7 +51,7 @@ fn introduction(results: Report, cautions: [Text]) -> Html {
     <title>Shade previews</title>
     {style}
     <h1>{results.summary()}</h1>
-    {joined(cautions.map(warning))}
+    {joined(cautions.map(caution => warning(caution.message())))}
     <p>Colors are averaged away from highlights, and compared by CIEDE2000. A shade is off target
     above ΔE {results.limits.tolerance}, and two are too similar below ΔE {results.limits.similar}.
     Each bar has the target on its left and the result on its right.</p>

@@ -38,8 +38,8 @@ spec fn is_report_of_run(results: Report) -> Bool {
     }
 }
 
-spec fn are_cautions_of_run(cautions: [Text]) -> Bool {
-  any read_product(_) returned product { cautions == product.cautions() }
+spec fn are_cautions_of_run(cautions: [Caution]) -> Bool {
+  any read_product(_) returned product { cautions == product.cautions }
 }
 
 spec fn is_sheet_saved(options: Options) -> Bool {
