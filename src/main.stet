@@ -14,10 +14,11 @@ import ./cautions { Caution }
 import ./flags { Limits }
 import ./layer_views { View }
 import ./listing { Background, Listing, Listings, Outputs }
+import ./mask { drawn_row }
 import ./png/decoder
 import ./png/encoder
 import ./png/picture { Picture }
-import ./product { BadCrop, BadMask, Product, masked_in }
+import ./product { BadCrop, BadMask, Product }
 import ./region { Region }
 import ./report { Report }
 import ./shades { Shade }

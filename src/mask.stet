@@ -1,5 +1,6 @@
-// The mask, and the only two ways across it: `cut` takes the swatch out of a photo, and
-// `paste_row` puts a recolored one back. Recoloring only ever sees what was cut.
+// The mask, as it's read from its lines, and the only two ways across it: `cut` takes the swatch
+// out of a photo, and `paste_row` puts a recolored one back. Recoloring only ever sees what was
+// cut.
 import ./color { Levels, Pixel }
 import ./png/picture { Form, Picture }
 import ./region { Packed, Region, Row, Span }
@@ -42,6 +43,55 @@ pub spec fn Mask.place(self, x: Int, y: Int) -> Int {
 pub spec fn Mask.fits(self, form: Form) -> Bool {
   @bounds.top + @region.rows.size == @bounds.bottom <= form.height
     and every row in @region.rows { row.fits(form.width - @bounds.left) }
+}
+
+// A line of the mask's file, as the spans that it covers.
+pub fn drawn_row(form: Form, line: [u8]) -> Row {
+  require line.size == form.line_size()
+
+  claim every x in 0..form.width {
+    drawn = drawn_coverage(form, line, x)
+    result.has(x) == (drawn > 0) and result.coverage_at(x) == drawn
+  }
+
+  Row.of(coverage_in(form, line))
+}
+
+// A mask pixel's brightest channel, times its alpha.
+spec fn drawn_coverage(form: Form, line: [u8], x: Int) -> Int {
+  brightness =
+    max(form.sample_in(line, x, 0), max(form.sample_in(line, x, 1), form.sample_in(line, x, 2)))
+  if form.has_alpha { brightness * form.sample_in(line, x, 3) / 255 } else { brightness }
+}
+
+simd fn coverage_in(form: Form, line: [u8]) -> List<u8> {
+  require line.size == form.line_size()
+
+  claim result.size == form.width
+  claim every x in 0..form.width { result[x] == drawn_coverage(form, line, x) }
+
+  match form.pixel_size() {
+    3 => List.filled_by(
+      line.size / 3,
+      x => pixel_coverage(line[3 * x], line[3 * x + 1], line[3 * x + 2], 255),
+    )
+    4 => List.filled_by(
+      line.size / 4,
+      x => pixel_coverage(line[4 * x], line[4 * x + 1], line[4 * x + 2], line[4 * x + 3]),
+    )
+    else => List.filled_by(form.width, x => {
+      [red, green, blue, alpha] = form.pixel(line, x).le_bytes()
+      pixel_coverage(red, green, blue, alpha)
+    })
+  }
+}
+
+// White is inside the mask, and black or transparent is outside.
+inline fn pixel_coverage(red: u8, green: u8, blue: u8, alpha: u8) -> u8 {
+  claim result == max(red, max(green, blue)) * alpha / 255
+
+  brightness = max(red, max(green, blue))
+  if alpha == 255 { brightness } else { u8(u16(brightness) * u16(alpha) / 255) }
 }
 
 // `rows` are the picture's, from top to bottom.

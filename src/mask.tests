@@ -2,6 +2,22 @@ import random
 import ./grid { Grid }
 import ./plain/pictures { Whole }
 
+expect pixel_coverage(255, 255, 255, 255) == 255
+expect pixel_coverage(128, 128, 128, 255) == 128 and pixel_coverage(255, 255, 255, 128) == 128
+
+test "a mask of any form gives its brightest channel times its alpha" {
+  pixels: Grid<Pixel> = Grid { width: 3, rows: [[0x80ff_0000, 0xff00_1020, 0x0000_ff00]] }
+  has_alpha = each(false, true)
+  drawn = Whole {
+    pixels,
+    has_alpha,
+    low_bytes: if each(false, true) { pixels.map(pixel => ~pixel) } else { none },
+  }.picture()
+
+  expect coverage_in(drawn.form, drawn.lines.line(0))
+    == if has_alpha { [128, 32, 0] } else { [255, 32, 255] }
+}
+
 table Cover | coverage: u8 {
   outside   | 0
   faint     | 1

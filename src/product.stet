@@ -34,7 +34,7 @@ pub data BadCrop { listing: Listing, reason: Text }
 const too_transparent =
   "the photo is too transparent wherever this is white, so there's nothing to recolor"
 
-// `drawn_mask` is as wide as the mask's file, and has the `masked_in` each of its lines.
+// `drawn_mask` is as wide as the mask's file, and has the `mask.drawn_row` of each of its lines.
 pub fn Product.new(
   take photo: Picture,
   take drawn_mask: Region,
@@ -216,55 +216,6 @@ fn masked_ranges(bounds: Bounds, area: Region, y: Size) -> List<Range> {
 
   row = area.rows.get(y - bounds.top) else return []
   row.spans.map(span => Range { start: bounds.left + span.left, end: bounds.left + span.right })
-}
-
-pub fn masked_in(form: Form, line: [u8]) -> Row {
-  require line.size == form.line_size()
-
-  claim every x in 0..form.width {
-    drawn = drawn_coverage(form, line, x)
-    result.has(x) == (drawn > 0) and result.coverage_at(x) == drawn
-  }
-
-  Row.of(coverage_in(form, line))
-}
-
-// A mask pixel's brightest channel, times its alpha.
-spec fn drawn_coverage(form: Form, line: [u8], x: Int) -> Int {
-  brightness =
-    max(form.sample_in(line, x, 0), max(form.sample_in(line, x, 1), form.sample_in(line, x, 2)))
-  if form.has_alpha { brightness * form.sample_in(line, x, 3) / 255 } else { brightness }
-}
-
-simd fn coverage_in(form: Form, line: [u8]) -> List<u8> {
-  require line.size == form.line_size()
-
-  claim result.size == form.width
-  claim every x in 0..form.width { result[x] == drawn_coverage(form, line, x) }
-
-  match form.pixel_size() {
-    3 => List.filled_by(
-      line.size / 3,
-      x => coverage(line[3 * x], line[3 * x + 1], line[3 * x + 2], 255),
-    )
-    4 => List.filled_by(
-      line.size / 4,
-      x => coverage(line[4 * x], line[4 * x + 1], line[4 * x + 2], line[4 * x + 3]),
-    )
-    else => List.filled_by(form.width, x => {
-      [red, green, blue, alpha] = form.pixel(line, x).le_bytes()
-      coverage(red, green, blue, alpha)
-    })
-  }
-}
-
-// White is inside the mask, and black or transparent is outside.
-inline fn coverage(red: u8, green: u8, blue: u8, alpha: u8) -> u8 {
-  claim if (red == 0 and green == 0 and blue == 0) or alpha == 0 { result == 0 }
-  claim result == max(red, max(green, blue)) * alpha / 255
-
-  brightness = max(red, max(green, blue))
-  if alpha == 255 { brightness } else { u8(u16(brightness) * u16(alpha) / 255) }
 }
 
 // A fully transparent pixel of the photo is outside too.

@@ -4,22 +4,6 @@ import ./grid { Grid }
 import ./plain/pictures { Whole }
 import ./scene { Dot, Level }
 
-expect coverage(255, 255, 255, 255) == 255
-expect coverage(128, 128, 128, 255) == 128 and coverage(255, 255, 255, 128) == 128
-
-test "a mask of any form gives its brightest channel times its alpha" {
-  pixels: Grid<Pixel> = Grid { width: 3, rows: [[0x80ff_0000, 0xff00_1020, 0x0000_ff00]] }
-  has_alpha = each(false, true)
-  drawn = Whole {
-    pixels,
-    has_alpha,
-    low_bytes: if each(false, true) { pixels.map(pixel => ~pixel) } else { none },
-  }.picture()
-
-  expect coverage_in(drawn.form, drawn.lines.line(0))
-    == if has_alpha { [128, 32, 0] } else { [255, 32, 255] }
-}
-
 test "a transparent pixel of the photo is outside the mask" {
   photo = Whole {
     pixels: Grid { width: 3, rows: [[0x00ff_ffff, 0x0104_0506, scene.red]] },

@@ -46,7 +46,7 @@ fn decode_photo(file: cli.File, take bytes: List<u8>) -> Picture {
 }
 
 fn decode_mask(file: cli.File, take bytes: List<u8>) -> Region {
-  (form, rows) = decoder.decode_with(bytes, masked_in) catch problem {
+  (form, rows) = decoder.decode_with(bytes, drawn_row) catch problem {
     fail bad_input(file, problem.message)
   }
 
