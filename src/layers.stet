@@ -86,28 +86,23 @@ pub fn separate(take swatch: Swatch) -> Layers {
   // Windows grow with the swatch, so that a photo separates alike at any resolution.
   span = counts.sum().isqrt()
   broad = Window { region: area, chosen: solid, radius: max(span / 30, 2) }
-  fine = Window { ..broad, radius: max(span / 300, 1) }
 
-  // A column of luminances adds up exactly, so this window can have bands to suit its size.
-  wide = Window { ..broad, radius: max(span / 5, 3), band_height: area.height().ceil_div(8) }
-
+  // The highlights come first, since the pigment can only be seen once they're taken away.
   luminance = area.map_rows(y => luminance_in(pixels[y]))
-  var highlights = fine.smooth(white_of(pixels, luminance, body, wide), highlight_rim)
-  keep_what_stands_out(edit highlights, spots, body)
-  fill.gaps(area, edit highlights, solid)
-  shiny = among_solid(broad)
-  keep_only(edit highlights, shiny)
+  var highlights = highlights_of(pixels, luminance, body, spots, broad, span)
+  may_shine = solid_or_surrounded(broad)
+  keep_only(edit highlights, may_shine)
   measured = area.map_rows(y => clear_in(solid[y], highlights[y]))
 
-  var stops = stops_of_light(luminance, highlights, body, Window { ..broad, chosen: measured })
-  fill.gaps(area, edit stops, solid)
-  var shading = broad.smooth(stops, crease_stops)
-  parallel.each_index(area.height(), y => to_factors(edit shading[y], edit stops[y]))
+  // What's left is the light on the pigment. Its broad part is shading, and the rest is texture.
+  stops = stops_of_light(luminance, highlights, body, Window { ..broad, chosen: measured })
+  (shading, texture) = shading_and_texture(stops, broad)
 
   var sheen = broad.mean(broad.mean(highlights))  // One mean alone would leave square edges.
-  keep_only(edit sheen, shiny)
+  keep_only(edit sheen, may_shine)
+
   edges = area.map_rows(y => edges_in(soft[y], area.rows[y].coverage, body, at => Lighting {
-    diffuse: shading[y][at] * stops[y][at],
+    diffuse: shading[y][at] * texture[y][at],
     white: highlights[y][at],
   }))
 
@@ -116,7 +111,7 @@ pub fn separate(take swatch: Swatch) -> Layers {
     span,
     body,
     shading,
-    texture: stops,
+    texture,
     sheen,
     peak: peak_of(spots.map(spot => highlights[spot.y][spot.at])),
     sample: spots.filter(spot => measured[spot.y][spot.at]),
@@ -134,23 +129,29 @@ simd fn clear_in(solid: [Bool], highlights: [F32]) -> List<Bool> {
 
 // The solid pixels, which `around` chooses, and any other whose masked neighbors are at least half
 // solid. So a highlight runs on over a thin edge or a speck, but not into a whole part.
-fn among_solid(around: Window) -> Packed<Bool> {
+fn solid_or_surrounded(around: Window) -> Packed<Bool> {
   (area, solid) = (around.region, around.chosen)
-  masked = area.map_rows(y => masked_in(area.rows[y].coverage))
-  votes = area.map_rows(y => votes_in(solid[y]))
-  Window { ..around, chosen: masked }.map_means(votes, (y, leads) => winners_in(solid[y], leads))
+  covered = area.map_rows(y => covered_in(area.rows[y].coverage))
+  signs = area.map_rows(y => signs_of(solid[y]))
+  Window { ..around, chosen: covered }.map_means(
+    signs,
+    (y, means) => solid_or_surrounded_in(solid[y], means),
+  )
 }
 
-simd fn masked_in(coverage: [u8]) -> List<Bool> { coverage.map(c => c > 0) }
+// This leaves out just the row's padding.
+simd fn covered_in(coverage: [u8]) -> List<Bool> { coverage.map(c => c > 0) }
 
-simd fn votes_in(solid: [Bool]) -> List<F32> {
+// A solid pixel is 1 and any other is -1, so a mean is at least 0 just when half or more are solid.
+// That's exact, where a mean of ones and zeros could be rounded to just under a half.
+simd fn signs_of(solid: [Bool]) -> List<F32> {
   solid.map(is_solid => F32(if is_solid { 1 } else { -1 }))
 }
 
-simd fn winners_in(solid: [Bool], leads: [F32]) -> List<Bool> {
-  require leads.size == solid.size
+simd fn solid_or_surrounded_in(solid: [Bool], mean_signs: [F32]) -> List<Bool> {
+  require mean_signs.size == solid.size
 
-  List.filled_by(solid.size, i => solid[i] | (leads[i] >= 0.0))
+  List.filled_by(solid.size, i => solid[i] | (mean_signs[i] >= 0.0))
 }
 
 fn keep_only(edit plane: Plane, is_kept: Packed<Bool>) {
@@ -271,6 +272,31 @@ simd fn luminance_in(pixels: [Pixel]) -> List<F32> {
   pixels.map(pixel => Rgb.of(pixel).luminance())
 }
 
+// The reflected white that stands out. `broad` chooses the solid pixels, and the others get theirs
+// from those nearby.
+fn highlights_of(
+  take pixels: Packed<Pixel>,
+  luminance: Plane,
+  body: Rgb,
+  spots: [Spot],
+  broad: Window,
+  span: Size,
+) -> Plane {
+  fine = Window { ..broad, radius: max(span / 300, 1) }
+
+  // A column of luminances adds up exactly, so this window can have bands to suit its size.
+  wide = Window {
+    ..broad,
+    radius: max(span / 5, 3),
+    band_height: broad.region.height().ceil_div(8),
+  }
+
+  var highlights = fine.smooth(white_of(pixels, luminance, body, wide), highlight_rim)
+  keep_what_stands_out(edit highlights, spots, body)
+  fill.gaps(broad.region, edit highlights, broad.chosen)
+  highlights
+}
+
 // This is the last use of the pixels, so their memory is free for the filters.
 fn white_of(take pixels: Packed<Pixel>, luminance: Plane, body: Rgb, wide: Window) -> Plane {
   wide.map_means(luminance, (y, surround) => reflected_white(pixels[y], surround, body))
@@ -369,12 +395,22 @@ simd fn see_beneath(
   }
 }
 
-// Turns the broad stops into shading, and all the stops into texture.
-simd fn to_factors(edit broad: [F32], edit stops: [F32]) {
-  require stops.size == broad.size
+// Both are factors. They take over the memory of the stops that they're made from.
+fn shading_and_texture(take stops: Plane, broad: Window) -> (Plane, Plane) {
+  fill.gaps(broad.region, edit stops, broad.chosen)
+  var shading = broad.smooth(stops, crease_stops)
+  var texture = take stops
+  parallel.each_index(shading.size, y => to_factors(edit shading[y], edit texture[y]))
+  (shading, texture)
+}
 
-  for i in 0..broad.size {
-    (broad[i], stops[i]) = (broad[i].exp2(), (stops[i] - broad[i]).exp2())
+// `shading` begins as the smoothed stops, and `texture` as all of the stops.
+simd fn to_factors(edit shading: [F32], edit texture: [F32]) {
+  require texture.size == shading.size
+
+  for i in 0..shading.size {
+    (smoothed, stops) = (shading[i], texture[i])
+    (shading[i], texture[i]) = (smoothed.exp2(), (stops - smoothed).exp2())
   }
 }
 
