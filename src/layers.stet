@@ -27,6 +27,21 @@ const highlight_rim: F32 = 0.02
 // A highlight is at most this many times what it adds to its weakest channel, even in a warm light.
 const max_imbalance: F32 = 4.0
 
+// A pixel with more than this many times its surround's luminance is far brighter than it.
+const max_contrast: F32 = 1.4
+
+// A tint is too faint to go by if it's under this share of the body's luminance, plus the floor.
+const faint_tint_share: F32 = 0.15
+const faint_tint_floor: F32 = 5.0 * noise_floor
+
+// White stands out if it's above the typical pixel's by this share of the body's luminance, plus
+// the floor. Less than that may be grain or noise.
+const margin_share: F32 = 0.04
+const margin_floor: F32 = 0.004
+
+// The peak is at least this share of the brightest highlight that can't be dust.
+const min_peak_share: F32 = 0.75
+
 // Up to one pixel in this many may be a speck of dust, which says nothing of the lipstick's shine.
 const pixels_per_speck = 4096
 
@@ -255,17 +270,13 @@ fn peak_of(highlights: [F32]) -> F32? {
 
   typical = percentile(strengths, 95)
   brightest = strengths.get(highlights.size / pixels_per_speck) else return typical
-  max(typical, 0.75 * brightest)
+  max(typical, min_peak_share * brightest)
 }
 
 fn median_color(colors: [Rgb]) -> Rgb {
   medians =
     parallel.filled_by(3, channel => percentile(colors.map(rgb => rgb.channels()[channel]), 50))
   Rgb { red: medians[0], green: medians[1], blue: medians[2] }
-}
-
-inline fn tint_of(body: Rgb) -> Rgb {
-  body.map(channel => channel - (body.red + body.green + body.blue) / 3.0)
 }
 
 simd fn luminance_in(pixels: [Pixel]) -> List<F32> {
@@ -302,38 +313,62 @@ fn white_of(take pixels: Packed<Pixel>, luminance: Plane, body: Rgb, wide: Windo
   wide.map_means(luminance, (y, surround) => reflected_white(pixels[y], surround, body))
 }
 
-// How much of each pixel's luminance the pigment doesn't explain. White has no tint, so the pixel's
-// share of the body's tint says how well the pigment is lit. A gray or black lipstick has no tint
-// to go by, and there a highlight is whatever is far brighter than its surround.
+// How much of each pixel's luminance is white light that its surface reflects.
 simd fn reflected_white(pixels: [Pixel], surround: [F32], body: Rgb) -> List<F32> {
   require surround.size == pixels.size
 
-  faint_tint = 0.15 * body.luminance() + 5.0 * noise_floor
-  doubt = faint_tint * faint_tint
-  tint = tint_of(body)
-  hue = body.map(channel => channel / (body.luminance() + noise_floor))
+  pigment = Pigment.of(body)
   List.filled_by(pixels.size, i => {
     rgb = Rgb.of(pixels[i])
-    far_brighter = 1.4 * surround[i]
-    by_tint = body.luminance() * rgb.dot(tint)
-    by_surround = doubt * min(rgb.luminance(), far_brighter)
-    explained = (by_tint + by_surround) / (tint.dot(tint) + doubt)
+    far_brighter = max_contrast * surround[i]
+    explained = pigment.explains(rgb, far_brighter)
+    white = rgb.luminance() - explained
 
     // A highlight adds to every channel, but a second tone gains in one and loses in another.
-    // What's far brighter than its surround counts as a gain, so that a warm light still shines on
-    // a nude.
-    gains = rgb.zip(hue, (seen, share) => seen - share * min(explained, far_brighter))
-    least_gain = min(gains.red, min(gains.green, gains.blue))
-    white = rgb.luminance() - explained
-    if white <= max_imbalance * least_gain { white } else { min(white, 0.0) }
+    is_highlight = white <= max_imbalance * pigment.least_gain(rgb, explained, far_brighter)
+    if is_highlight { white } else { min(white, 0.0) }
   })
+}
+
+// The body color, in the terms that tell it from white.
+data Pigment {
+  luminance: F32,
+  tint: Rgb,   // how far each channel is from their mean
+  hue: Rgb,    // each channel's light for a luminance of 1
+  doubt: F32,  // how much the surround counts, where the tint counts by its square
+}
+
+inline fn Pigment.of(body: Rgb) -> Pigment {
+  faint_tint = faint_tint_share * body.luminance() + faint_tint_floor
+  Pigment {
+    luminance: body.luminance(),
+    tint: body.map(channel => channel - (body.red + body.green + body.blue) / 3.0),
+    hue: body.map(channel => channel / (body.luminance() + noise_floor)),
+    doubt: faint_tint * faint_tint,
+  }
+}
+
+// How much of a pixel's luminance the pigment explains. White has no tint, so the pixel's share of
+// the tint says how well the pigment is lit. A gray or black lipstick has no tint to go by, and
+// there it explains whatever isn't far brighter than the surround.
+inline fn Pigment.explains(self, rgb: Rgb, far_brighter: F32) -> F32 {
+  by_tint = @luminance * rgb.dot(@tint)
+  by_surround = @doubt * min(rgb.luminance(), far_brighter)
+  (by_tint + by_surround) / (@tint.dot(@tint) + @doubt)
+}
+
+// The least that any of a pixel's channels has beyond the pigment's light. What's far brighter than
+// the surround counts as a gain, so that a warm light still shines on a nude.
+inline fn Pigment.least_gain(self, rgb: Rgb, explained: F32, far_brighter: F32) -> F32 {
+  gains = rgb.zip(@hue, (seen, share) => seen - share * min(explained, far_brighter))
+  min(gains.red, min(gains.green, gains.blue))
 }
 
 // Keeps the white that's clearly more than the typical pixel's, and fades it in to avoid an
 // outline. So at least half of the spots are left with no highlight.
 fn keep_what_stands_out(edit white: Plane, spots: [Spot], body: Rgb) {
   typical = max(percentile(spots.map(spot => white[spot.y][spot.at]), 50), 0.0)
-  margin = 0.004 + 0.04 * body.luminance()
+  margin = margin_floor + margin_share * body.luminance()
   white.parallel_each((_, edit row) => keep_excess(edit row, typical, margin))
 }
 
