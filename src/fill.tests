@@ -1,14 +1,15 @@
+import ./grid
 import ./scene
 
 fn whole_filled(values: grid.Plane, trust: grid.Plane) -> grid.Plane {
   area = scene.region_of(values.map(_ => u8(255)))
-  var packed = area.map_rows(y => area.rows[y].pack(values.rows[y], 0.0))
+  var packed = area.map_rows(y => region.pack(area.rows[y], values.rows[y], 0.0))
   gaps(
     area,
     edit packed,
-    area.map_rows(y => area.rows[y].pack(trust.rows[y].map(weight => weight > 0.0), false)),
+    area.map_rows(y => region.pack(area.rows[y], trust.rows[y].map(weight => weight > 0.0), false)),
   )
-  area.unpack(packed, 0.0)
+  region.unpack(area, packed, 0.0)
 }
 
 type Side = Int where 1 <= it <= 20

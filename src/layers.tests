@@ -9,10 +9,10 @@ fn unpacked(whole: plain.Swatch) -> plain.Layers {
     swatch: whole,
     span: found.span,
     body: found.body,
-    shading: found.region.unpack(found.shading, 0.0),
-    texture: found.region.unpack(found.texture, 0.0),
-    highlights: found.region.unpack(found.highlights, 0.0),
-    sheen: found.region.unpack(found.sheen, 0.0),
+    shading: region.unpack(found.region, found.shading, 0.0),
+    texture: region.unpack(found.region, found.texture, 0.0),
+    highlights: region.unpack(found.region, found.highlights, 0.0),
+    sheen: region.unpack(found.region, found.sheen, 0.0),
     peak: found.peak,
     sample: found.sample.map(spot => plain.Spot { x: spot.x, y: spot.y }),
   }

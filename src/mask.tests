@@ -75,8 +75,8 @@ test "a swatch is the mask's rectangle, without what's outside the mask" {
       has_alpha: true,
     }.picture()
   )
-  expect swatch.region.unpack(swatch.pixels, 0).rows == [[5, 0], [8, 9]]
-  expect swatch.region.unpack(swatch.region.rows.map(row => copy row.coverage), 0).rows
+  expect region.unpack(swatch.region, swatch.pixels, 0).rows == [[5, 0], [8, 9]]
+  expect region.unpack(swatch.region, swatch.region.rows.map(row => copy row.coverage), 0).rows
     == [[255, 0], [9, 255]]
 }
 

@@ -19,7 +19,7 @@ fn painted(swatch: Swatch, finish: Finish, pigment: Pixel) -> Grid<Pixel> {
     pictures.pixels_of(levels)
   })
 
-  separated.region.unpack(rows, 0)
+  region.unpack(separated.region, rows, 0)
 }
 
 fn worst_difference(first: Grid<Pixel>, second: Grid<Pixel>, y: Int) -> F64 {

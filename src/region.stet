@@ -1,7 +1,6 @@
 // The masked pixels of a rectangle. A value for each of them is kept in packed rows, which skip the
 // other pixels, so no time or memory goes to what's outside the mask.
 import parallel
-import ./grid { Grid }
 
 // A packed row is padded to a multiple of this, so that a vector loop has nothing left over.
 pub const row_unit = 64
@@ -109,15 +108,6 @@ pub spec fn Row.is_shifted(self, from: Row, left: Int) -> Bool {
   }
 }
 
-// Takes the masked pixels out of a whole row.
-pub inline fn Row.pack<T: Plain>(self, whole: [T], padding: T) -> List<T> {
-  var packed = List<T>()
-  packed.reserve_exact(@coverage.size)
-  for span in @spans { packed.extend(whole[span.left..span.right]) }
-  packed.grow_to(@coverage.size, padding)
-  packed
-}
-
 pub inline fn Row.unpack<T: Plain>(self, packed: [T], width: Size, outside: T) -> List<T> {
   claim result.size == width
   claim every x in 0..width {
@@ -134,10 +124,6 @@ pub inline fn Row.unpack<T: Plain>(self, packed: [T], width: Size, outside: T) -
   }
 
   whole
-}
-
-pub fn Region.unpack<T: Plain>(self, packed: [List<T>], outside: T) -> Grid<T> {
-  grid.from_rows(@width, @height(), y => @rows[y].unpack(packed[y], @width, outside))
 }
 
 pub inline fn Region.map_rows<T>(self, row: pure fn(Int) -> T) -> List<T> {

@@ -53,9 +53,10 @@ fn filtered(
   filter: fn(Window, Plane) -> Plane,
 ) -> grid.Plane {
   area = scene.region_of(plane.map(_ => u8(255)))
-  marks = area.map_rows(y => area.rows[y].pack(chosen.rows[y].map(mark => mark > 0.0), false))
-  packed = area.map_rows(y => area.rows[y].pack(plane.rows[y], 0.0))
-  area.unpack(filter(Window { region: area, chosen: marks, radius }, packed), 0.0)
+  marks =
+    area.map_rows(y => region.pack(area.rows[y], chosen.rows[y].map(mark => mark > 0.0), false))
+  packed = area.map_rows(y => region.pack(area.rows[y], plane.rows[y], 0.0))
+  region.unpack(area, filter(Window { region: area, chosen: marks, radius }, packed), 0.0)
 }
 
 fn matches_plain(width: Size, height: Size, radius: Size, seed: Int) -> Bool {

@@ -133,12 +133,6 @@ pub fn Coder.put_segment(self, bytes: [u8], edit out: [u8]) -> Size {
   bits.position / 8
 }
 
-pub fn segment(bytes: [u8]) -> List<u8> {
-  var out = List.filled(room_for(bytes.size), u8(0))
-  out.truncate(Coder(bytes).put_segment(bytes, edit out))
-  out
-}
-
 // The code for sizes is always the same: a repeat is a 0, and a size is a 1 and four more bits.
 fn put_block_header(edit out: [u8], edit bits: Bits, sizes: [CodeSize]) {
   bits.put(edit out, 0b100, 3)  // not the last block, and with codes of its own

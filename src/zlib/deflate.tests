@@ -1,6 +1,13 @@
 import random
 import ./inflate
 
+// One segment, in a code of its own. Other tests use it to write a stream by hand.
+pub fn segment(bytes: [u8]) -> List<u8> {
+  var out = List.filled(room_for(bytes.size), u8(0))
+  out.truncate(Coder(bytes).put_segment(bytes, edit out))
+  out
+}
+
 fn reads_back(parts: [List<u8>]) -> Bool {
   whole = parts.flat_map(part => copy part)
   stream = concat([header, parts.flat_map(part => segment(part)), trailer(adler.of(whole))])
