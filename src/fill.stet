@@ -2,8 +2,13 @@
 //
 // A gap takes its values from a copy of half the size, and that from a smaller one, so the work
 // doesn't depend on how wide the gaps are. In those copies, a NaN marks a gap.
-import ./grid { Grid }
+import parallel
 import ./region { Packed, Plane, Region, Row }
+
+// One of those copies. It's a whole rectangle, and isn't packed.
+data Miniature { width: Size, rows: List<List<F32>> } where every row in rows { row.size == width }
+
+inline fn Miniature.height(self) -> Size { @rows.size }
 
 // Replaces each value that isn't known. At least one has to be.
 pub fn gaps(area: Region, edit values: Plane, is_known: Packed<Bool>) {
@@ -27,7 +32,7 @@ simd fn with_gaps(row: Row, values: [F32], is_known: [Bool], width: Size) -> Lis
   whole
 }
 
-simd fn fill_row(row: Row, edit values: [F32], is_known: [Bool], coarse: Grid<F32>, y: Size) {
+simd fn fill_row(row: Row, edit values: [F32], is_known: [Bool], coarse: Miniature, y: Size) {
   for span in row.spans {
     known = is_known[span.at..][..span.size()]
     var done = 0
@@ -39,7 +44,7 @@ simd fn fill_row(row: Row, edit values: [F32], is_known: [Bool], coarse: Grid<F3
   }
 }
 
-fn filled(take level: Grid<F32>) -> Grid<F32> {
+fn filled(take level: Miniature) -> Miniature {
   if level.width <= 1 and level.height() <= 1 { return level }
 
   coarse = filled(halved(level.width, level.height(), y => {
@@ -51,10 +56,10 @@ fn filled(take level: Grid<F32>) -> Grid<F32> {
   width = level.width
   var rows = take level.rows
   rows.parallel_each((y, edit row) => fill_whole_row(edit row, coarse, y))
-  Grid { width, rows }
+  Miniature { width, rows }
 }
 
-simd fn fill_whole_row(edit row: [F32], coarse: Grid<F32>, y: Size) {
+simd fn fill_whole_row(edit row: [F32], coarse: Miniature, y: Size) {
   var estimates = List.filled(row.size, F32(0))
   enlarge(coarse, 0, y, edit estimates)
   for x in 0..row.size {
@@ -63,8 +68,8 @@ simd fn fill_whole_row(edit row: [F32], coarse: Grid<F32>, y: Size) {
 }
 
 // `row` gives a row with a gap added, if that's needed to make its size even.
-fn halved(width: Size, height: Size, row: pure fn(Int) -> List<F32>) -> Grid<F32> {
-  grid.from_rows(width.ceil_div(2), height.ceil_div(2), y => {
+fn halved(width: Size, height: Size, row: pure fn(Int) -> List<F32>) -> Miniature {
+  rows = parallel.filled_by(height.ceil_div(2), y => {
     lower = if 2 * y + 1 < height {
       row(2 * y + 1)
     } else {
@@ -73,6 +78,8 @@ fn halved(width: Size, height: Size, row: pure fn(Int) -> List<F32>) -> Grid<F32
 
     halve(row(2 * y), lower)
   })
+
+  Miniature { width: width.ceil_div(2), rows }
 }
 
 simd fn halve(upper: [F32], lower: [F32]) -> List<F32> {
@@ -90,7 +97,7 @@ inline fn if_known(value: F32, amount: F32) -> F32 {
 }
 
 // Sets `out` to the values from (left, y) on, if `coarse` were doubled by bilinear interpolation.
-inline fn enlarge(coarse: Grid<F32>, left: Size, y: Size, edit out: [F32]) {
+inline fn enlarge(coarse: Miniature, left: Size, y: Size, edit out: [F32]) {
   near = coarse.rows[y / 2][..]
   far = coarse.rows[second_nearest(y, coarse.height())][..]
 

@@ -1,7 +1,7 @@
-import ./grid
+import ./plain/grid { Grid }
 import ./scene
 
-fn whole_filled(values: grid.Plane, trust: grid.Plane) -> grid.Plane {
+fn whole_filled(values: Grid<F32>, trust: Grid<F32>) -> Grid<F32> {
   area = scene.region_of(values.map(_ => u8(255)))
   var packed = area.map_rows(y => region.pack(area.rows[y], values.rows[y], 0.0))
   gaps(

@@ -1,4 +1,4 @@
-import ./grid
+import ./plain/grid { Grid }
 import ./plain/layers as plain
 import ./scene
 
@@ -89,7 +89,7 @@ fn matches_plain(whole: plain.Swatch) -> Bool {
   }
 }
 
-fn masked(plane: grid.Plane, whole: plain.Swatch) -> grid.Plane {
+fn masked(plane: Grid<F32>, whole: plain.Swatch) -> Grid<F32> {
   plane.zip(whole.coverage, (value, coverage) => if coverage > 0 { value } else { 0.0 })
 }
 

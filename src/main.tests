@@ -2,7 +2,7 @@
 // themselves are in runs/, by subject.
 import server/scenarios { CommandResult, run_command, write_file }
 import ./color { Pixel }
-import ./grid { Grid }
+import ./plain/grid { Grid }
 import ./plain/pictures { Whole }
 import ./runs/disk { saved_pixels }
 import ./runs/drawing { blue, glint_at_middle, gray, square, strip, white, wide }

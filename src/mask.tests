@@ -1,5 +1,5 @@
 import random
-import ./grid { Grid }
+import ./plain/grid { Grid }
 import ./plain/pictures { Whole }
 
 expect pixel_coverage(255, 255, 255, 255) == 255

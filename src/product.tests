@@ -1,6 +1,6 @@
 import random
 import ./color { Pixel }
-import ./grid { Grid }
+import ./plain/grid { Grid }
 import ./plain/pictures { Whole }
 import ./scene { Dot, Level }
 

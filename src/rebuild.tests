@@ -1,6 +1,6 @@
 import random
 import ./color { Pixel }
-import ./grid { Grid }
+import ./plain/grid { Grid }
 import ./plain/layers as plain_layers { Swatch }
 import ./plain/pictures
 import ./mask

@@ -1,4 +1,4 @@
-import ./grid { Grid }
+import ./plain/grid { Grid }
 
 // Takes the masked pixels out of a whole row.
 pub fn pack<T: Plain>(row: Row, whole: [T], padding: T) -> List<T> {

@@ -1,9 +1,9 @@
 // A small made-up swatch whose shading, texture and highlight are known.
 import random
 import ./color { Pixel, Rgb }
-import ./grid { Grid }
 import ./layers { Layers }
 import ./mask { Mask }
+import ./plain/grid { Grid }
 import ./plain/layers as plain_layers { Swatch }
 import ./plain/pictures { Whole }
 import ./region { Region, Row }

@@ -1,6 +1,6 @@
 import random
-import ./grid { Grid }
 import ./mask { Mask }
+import ./plain/grid { Grid }
 import ./plain/pictures { Whole }
 import ./plain/shrink as plain
 import ./scene

@@ -2,7 +2,6 @@
 // variant's rows as they go by, and the cells that have no masked pixel are only worked out once.
 import parallel
 import ./color { Levels, Pixel, Rgb }
-import ./grid { Grid }
 import ./mask { Bounds }
 import ./png/lines { Lines }
 import ./png/picture { Form, Picture }
@@ -14,7 +13,7 @@ const max_side = 360
 const max_taps = 4
 
 // `base` has the cells that no variant changes, and `scans` are in the order of their rows.
-pub type Plan { base: Grid<Pixel>, taps: Size, scans: List<Scan> }
+pub type Plan { width: Size, base: List<List<Pixel>>, taps: Size, scans: List<Scan> }
 
 // What one row of the photo adds to some cells of a row of the thumbnail.
 data Scan {
@@ -55,7 +54,7 @@ pub fn Plan.new(photo: Picture, swatch: Bounds, area: Region) -> Plan {
     (unchanged_row(whole), changing_part(whole))
   }))
 
-  Plan { base: Grid { width: xs.size / taps, rows }, taps, scans: scans.flatten() }
+  Plan { width: xs.size / taps, base: rows, taps, scans: scans.flatten() }
 }
 
 // The taps of each cell in turn, along one side.
@@ -172,14 +171,14 @@ fn Thumbnail.scan_to(edit self, y: Int, levels: Levels) {
 
 pub fn Thumbnail.finish(take self) -> Picture {
   @scan_to(Int.max_value(), Levels {})
-  var rows = copy @plan.base.rows, next = 0
+  var rows = copy @plan.base, next = 0
   for scan in @plan.scans {
     if not scan.is_last { continue }
     for i, column in scan.columns { rows[scan.row][column] = @changed[next + i] }
     next += scan.columns.size
   }
 
-  form = Form { width: @plan.base.width, height: rows.size }
+  form = Form { width: @plan.width, height: rows.size }
   Picture { form, lines: Lines.of(form.line_size(), rows.map(row => bytes_of(row))) }
 }
 

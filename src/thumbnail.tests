@@ -1,5 +1,6 @@
 import random
 import ./mask { Mask }
+import ./plain/grid { Grid }
 import ./plain/pictures { Whole }
 import ./plain/thumbnail as plain
 

@@ -1,6 +1,6 @@
 import ./color { Pixel }
-import ./grid { Grid }
 import ./mask { Bounds }
+import ./plain/grid { Grid }
 import ./plain/layers as plain_layers { Swatch }
 import ./plain/pictures { Whole }
 import ./plain/thumbnail as plain_thumbnail

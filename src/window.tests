@@ -1,24 +1,24 @@
 import random
-import ./grid { Grid }
+import ./plain/grid { Grid }
 import ./scene
 
 type Side = Int where 1 <= it <= 20
 type Radius = Int where 0 <= it <= 6
 
-fn noise(width: Size, height: Size, seed: Int) -> grid.Plane {
+fn noise(width: Size, height: Size, seed: Int) -> Grid<F32> {
   var rng = random.new(seed)
   Grid { width, rows: List.filled_by(height, _ => List.filled_by(width, _ => F32(rng.float()))) }
 }
 
-fn coin_flips(width: Size, height: Size, seed: Int) -> grid.Plane {
+fn coin_flips(width: Size, height: Size, seed: Int) -> Grid<F32> {
   noise(width, height, seed + 1000).map(value => value.round())
 }
 
-fn is_close(first: grid.Plane, second: grid.Plane) -> Bool {
+fn is_close(first: Grid<F32>, second: Grid<F32>) -> Bool {
   first.zip(second, (a, b) => a.is_near(b, 0.0001)).rows.all(row => not row.has(false))
 }
 
-fn plain_mean(plane: grid.Plane, chosen: grid.Plane, radius: Int) -> grid.Plane {
+fn plain_mean(plane: Grid<F32>, chosen: Grid<F32>, radius: Int) -> Grid<F32> {
   grid.filled_by(plane.width, plane.height(), (center_x, center_y) => {
     var total = 0.0, count = 0
     for y in max(center_y - radius, 0)..min(center_y + radius + 1, plane.height()) {
@@ -35,7 +35,7 @@ fn plain_mean(plane: grid.Plane, chosen: grid.Plane, radius: Int) -> grid.Plane 
 }
 
 // The guided filter as its paper writes it: q = mean(a) p + mean(b).
-fn plain_smooth(p: grid.Plane, chosen: grid.Plane, radius: Int, edge: F32) -> grid.Plane {
+fn plain_smooth(p: Grid<F32>, chosen: Grid<F32>, radius: Int, edge: F32) -> Grid<F32> {
   means = plain_mean(p, chosen, radius)
   variances = plain_mean(p.map(v => v * v), chosen, radius).zip(means, (s, m) => s - m * m)
   a = variances.map(variance => variance / (variance + edge * edge))
@@ -47,11 +47,11 @@ fn plain_smooth(p: grid.Plane, chosen: grid.Plane, radius: Int, edge: F32) -> gr
 }
 
 fn filtered(
-  plane: grid.Plane,
-  chosen: grid.Plane,
+  plane: Grid<F32>,
+  chosen: Grid<F32>,
   radius: Size,
   filter: fn(Window, Plane) -> Plane,
-) -> grid.Plane {
+) -> Grid<F32> {
   area = scene.region_of(plane.map(_ => u8(255)))
   marks =
     area.map_rows(y => region.pack(area.rows[y], chosen.rows[y].map(mark => mark > 0.0), false))

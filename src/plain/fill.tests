@@ -1,16 +1,17 @@
+import ./grid { Grid }
+
 // Fills every gap of a whole rectangle, as a check on src/fill.
-import /src/grid { Grid, Plane }
 
 // `trust` runs from 0 for a value that's unknown to 1 for one that's kept as it is. Some value has
 // to have some trust. A gap takes its values from a copy of half the size, and that from a smaller
 // one, so the work doesn't depend on how wide the gaps are.
-pub fn gaps(values: Plane, trust: Plane) -> Plane {
+pub fn gaps(values: Grid<F32>, trust: Grid<F32>) -> Grid<F32> {
   spread(values.zip(trust, (value, weight) => Known { weighted: value * weight, weight }))
 }
 
 data Known { weighted: F32, weight: F32 }
 
-fn spread(level: Grid<Known>) -> Plane {
+fn spread(level: Grid<Known>) -> Grid<F32> {
   if level.width <= 1 and level.height() <= 1 {
     return level.map(known => known.weighted / known.weight)
   }
@@ -37,7 +38,7 @@ fn halved(level: Grid<Known>) -> Grid<Known> {
 }
 
 // The value at (x, y) if `coarse` were doubled in size by bilinear interpolation.
-fn enlarged(coarse: Plane, x: Int, y: Int) -> F32 {
+fn enlarged(coarse: Grid<F32>, x: Int, y: Int) -> F32 {
   far_x = second_nearest(x, coarse.width)
   far_y = second_nearest(y, coarse.height())
   beside = coarse.at(far_x, y / 2) + coarse.at(x / 2, far_y)

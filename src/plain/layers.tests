@@ -2,7 +2,7 @@
 import random
 import /src/color { Pixel, Rgb }
 import ./fill
-import /src/grid { Grid, Plane }
+import ./grid { Grid }
 import ./window { Window }
 
 // Estimates are made from about this many pixels, which puts a mean within a fraction of a percent.
@@ -24,14 +24,14 @@ pub data Spot { x: Size, y: Size }
 
 pub data Layers {
   swatch: Swatch,
-  span: Size,          // the side of a square with as many pixels as are solid
-  body: Rgb,           // the lipstick's typical color
-  shading: Plane,      // broad light and shadow, as a factor around 1
-  texture: Plane,      // fine grain and streaks, as a factor around 1
-  highlights: Plane,   // reflected white light, which is exactly 0 away from highlights
-  sheen: Plane,        // the highlights as a rough surface would scatter them
-  peak: F32?,          // how bright the strong highlights are, if there are any
-  sample: List<Spot>,  // some of the pixels for which `is_measured` holds, and at least one
+  span: Size,             // the side of a square with as many pixels as are solid
+  body: Rgb,              // the lipstick's typical color
+  shading: Grid<F32>,     // broad light and shadow, as a factor around 1
+  texture: Grid<F32>,     // fine grain and streaks, as a factor around 1
+  highlights: Grid<F32>,  // reflected white light, which is exactly 0 away from highlights
+  sheen: Grid<F32>,       // the highlights as a rough surface would scatter them
+  peak: F32?,             // how bright the strong highlights are, if there are any
+  sample: List<Spot>,     // some of the pixels for which `is_measured` holds, and at least one
 }
 
 pub fn Swatch.is_solid(self, x: Int, y: Int) -> Bool {
@@ -106,7 +106,7 @@ fn may_shine(swatch: Swatch, radius: Size) -> Grid<Bool> {
   })
 }
 
-fn only_where(is_kept: Grid<Bool>, plane: Plane) -> Plane {
+fn only_where(is_kept: Grid<Bool>, plane: Grid<F32>) -> Grid<F32> {
   plane.zip(is_kept, (value, keeps) => if keeps { value } else { 0.0 })
 }
 
@@ -169,7 +169,7 @@ inline fn reflected_white(pixel: Pixel, surround: F32, body: Rgb) -> F32 {
 
 // Keeps the white that's clearly more than the typical pixel's, and fades it in to avoid an
 // outline. So at least half of the spots are left with no highlight.
-fn standing_out(white: Plane, spots: [Spot], body: Rgb) -> Plane {
+fn standing_out(white: Grid<F32>, spots: [Spot], body: Rgb) -> Grid<F32> {
   typical = max(percentile(spots.map(spot => white.at(spot.x, spot.y)), 50), 0.0)
   margin = 0.004 + 0.04 * body.luminance()
   white.map(amount => {
@@ -180,12 +180,12 @@ fn standing_out(white: Plane, spots: [Spot], body: Rgb) -> Plane {
 
 // The light on the pigment, in stops above the body color.
 fn stops_of_light(
-  luminance: Plane,
-  highlights: Plane,
-  solid: Plane,
+  luminance: Grid<F32>,
+  highlights: Grid<F32>,
+  solid: Grid<F32>,
   body: Rgb,
   radius: Size,
-) -> Plane {
+) -> Grid<F32> {
   usual = body.luminance() + noise_floor
   seen = luminance.map(light => stops_above(light, usual))
   clear = solid.zip(highlights, (weight, white) => if white == 0.0 { weight } else { 0.0 })

@@ -1,6 +1,6 @@
 // Pictures as whole grids of pixels, which are easier to make and compare than lines of bytes.
 import /src/color { Levels, Pixel }
-import /src/grid { Grid }
+import ./grid { Grid }
 import /src/mask { Bounds }
 import /src/png/decoder
 import /src/png/encoder

@@ -1,7 +1,7 @@
 // Paints a pixel at a time, as a check on src/rebuild.
 import /src/color { Pixel, Rgb }
 import /src/finish { Finish }
-import /src/grid { Grid }
+import ./grid { Grid }
 import ./layers { Layers }
 
 // Brightening faint highlights by more than this would turn noise into gloss.

@@ -1,7 +1,7 @@
 // Shrinks a whole picture in floats, with the true sRGB curve, as a check on src/shrink.
 import colors
 import /src/color { Pixel }
-import /src/grid { Grid }
+import ./grid { Grid }
 import /src/listing { Crop, Listing }
 
 // The red, green and blue of each pixel of the listing, before they're rounded.

@@ -1,6 +1,6 @@
 // Shrinks a whole picture, as a check on src/thumbnail.
 import /src/color { Pixel, Rgb }
-import /src/grid { Grid }
+import ./grid { Grid }
 import /src/mask { Bounds }
 
 const max_side = 360

@@ -2,7 +2,7 @@
 import math
 import /src/color { Pixel, Rgb }
 import /src/finish { Finish }
-import /src/grid { Grid }
+import ./grid { Grid }
 import ./layers { Layers }
 import ./rebuild { Lighting, Surface }
 

@@ -1,23 +1,23 @@
 // The window filters over whole rectangles, as a check on src/window.
 import parallel
-import /src/grid { Grid, Plane }
+import ./grid { Grid }
 
 // The rows that one core sums at a time. It's fixed, so that any number of cores rounds alike.
 const band_height = 128
 
 pub type Window {
   radius: Size,
-  chosen: Plane,  // 1 for a pixel that counts, and 0 for one that doesn't
-  shares: Plane,  // 1 over the count of chosen pixels in each window, or 0 if it has none
+  chosen: Grid<F32>,  // 1 for a pixel that counts, and 0 for one that doesn't
+  shares: Grid<F32>,  // 1 over the count of chosen pixels in each window, or 0 if it has none
 }
 
-pub fn Window.new(radius: Size, take chosen: Plane) -> Window {
+pub fn Window.new(radius: Size, take chosen: Grid<F32>) -> Window {
   shares = sums(chosen, radius).map(count => if count > 0.0 { 1.0 / count } else { 0.0 })
   Window { radius, chosen, shares }
 }
 
 // The mean of the chosen pixels around each pixel, or 0 where there are none.
-pub fn Window.mean(self, plane: Plane) -> Plane {
+pub fn Window.mean(self, plane: Grid<F32>) -> Grid<F32> {
   counted = plane.zip(@chosen, (value, chosen) => if chosen > 0.0 { value } else { 0.0 })
   sums(counted, @radius).zip(@shares, (sum, share) => sum * share)
 }
@@ -25,7 +25,7 @@ pub fn Window.mean(self, plane: Plane) -> Plane {
 // Smooths away differences well under `edge`, and keeps those well over it sharp. This is the
 // guided filter of He, Sun and Tang (2010), with the plane as its own guide. It leaves the pixels
 // that aren't chosen as they are.
-pub fn Window.smooth(self, plane: Plane, edge: F32) -> Plane {
+pub fn Window.smooth(self, plane: Grid<F32>, edge: F32) -> Grid<F32> {
   require edge > 0.0
 
   means = @mean(plane)
@@ -42,7 +42,7 @@ pub fn Window.smooth(self, plane: Plane, edge: F32) -> Plane {
   plane.zip(pulls, (value, pull) => value + pull)
 }
 
-fn sums(plane: Plane, radius: Size) -> Plane {
+fn sums(plane: Grid<F32>, radius: Size) -> Grid<F32> {
   bands = parallel.filled_by(plane.height().ceil_div(band_height), band => {
     top = band * band_height
     band_sums(plane, radius, top, min(top + band_height, plane.height()))
@@ -55,7 +55,7 @@ fn sums(plane: Plane, radius: Size) -> Plane {
 
 // Slides the window down, with a running total for each column. Those are F64s, so that a row which
 // has left the window leaves no visible rounding behind.
-fn band_sums(plane: Plane, radius: Size, top: Int, bottom: Int) -> List<List<F32>> {
+fn band_sums(plane: Grid<F32>, radius: Size, top: Int, bottom: Int) -> List<List<F32>> {
   var columns = List.filled(plane.width, 0.0), rows = List<List<F32>>()
   for y in max(top - radius, 0)..min(top + radius, plane.height()) {
     add_row(edit columns, plane.rows[y], 1.0)

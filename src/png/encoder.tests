@@ -1,6 +1,6 @@
 import random
 import /src/color { Pixel }
-import /src/grid { Grid }
+import /src/plain/grid { Grid }
 import /src/plain/pictures { Whole }
 import ./canvas { Canvas, OwnBytes }
 

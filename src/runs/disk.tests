@@ -3,7 +3,7 @@ import file_details
 import unix
 import server/scenarios { read_file_bytes }
 import /src/color { Pixel }
-import /src/grid { Grid }
+import /src/plain/grid { Grid }
 import /src/plain/pictures
 
 // Every file in the folder, or below it.

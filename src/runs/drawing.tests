@@ -1,7 +1,7 @@
 // How the tests of whole runs draw their photos and masks.
 import codec
 import /src/color { Pixel }
-import /src/grid
+import /src/plain/grid
 import /src/plain/pictures { Whole }
 import /src/png/picture
 import /src/scene { crimson }

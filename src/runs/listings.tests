@@ -2,9 +2,9 @@
 import server/scenarios { read_file_bytes, run_command, write_file }
 import /src/color
 import /src/finish { Finish }
-import /src/grid
 import /src/listing { Listing }
 import /src/main { both_met, outcome, photo, usual, with_inputs, with_lipstick_beside_blue }
+import /src/plain/grid
 import /src/plain/pictures { Whole }
 import /src/plain/shrink as plain_shrink
 import /src/scene { crimson }

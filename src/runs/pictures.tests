@@ -2,10 +2,10 @@
 import server/scenarios { read_file_bytes, run_command, write_file }
 import /src/color { Pixel }
 import /src/finish { Finish }
-import /src/grid
 import /src/main {
   coverage, dark_shades, photo, run_on, run_with_right_half, two_shades, usual, with_inputs,
 }
+import /src/plain/grid
 import /src/plain/pictures { Whole }
 import /src/png/picture
 import /src/scene { crimson }

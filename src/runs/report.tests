@@ -3,8 +3,8 @@ import codec
 import server/scenarios { run_command }
 import /src/color
 import /src/finish { Finish }
-import /src/grid
 import /src/main { range, usual, with_inputs }
+import /src/plain/grid
 import /src/plain/pictures
 import ./disk { saved_links, saved_pixels, saved_sheet }
 import ./drawing { gray }

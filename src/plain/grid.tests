@@ -1,11 +1,8 @@
-// A rectangle of values. Each row is a list of its own, so that rows can be made on all cores and
-// handed whole to vector loops. The program keeps only small pictures so: see `region` for the
-// large ones. Most of the methods here serve the tests, and the plain versions in plain/.
+// A whole rectangle of values, as the tests and the plain versions keep their pictures and layers.
+// The program keeps only the masked pixels, in a `region`.
 import parallel
 
 pub data Grid<T> { width: Size, rows: List<List<T>> } where every row in rows { row.size == width }
-
-pub type Plane = Grid<F32>
 
 pub inline fn Grid.height(self) -> Size { @rows.size }
 
