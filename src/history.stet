@@ -27,8 +27,8 @@ pub spec fn History.is_pasted(self, product: Product) -> Bool {
 pub spec fn History.is_written(self, shared: Template) -> Bool {
   every i, content in @contents {
     shared.bands.get(i) is some(band)
-      and band.top + band.rows.size <= @lines.size
-      and content == shared.layout.filtered_band(band, @lines[..band.top + band.rows.size])
+      and band.top + band.stencils.size <= @lines.size
+      and content == shared.layout.filtered_band(band, @lines[..band.top + band.stencils.size])
   }
 }
 

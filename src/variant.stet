@@ -11,7 +11,7 @@ import ./listing { Listing }
 import ./png/canvas { Canvas, OwnBytes }
 import ./png/encoder { Encoder }
 import ./png/layout
-import ./png/template { Band, Row, Template }
+import ./png/template { Band, Stencil, Template }
 import ./product { Product }
 import ./rebuild { LitRow, Surface }
 import ./shades { Shade }
@@ -101,7 +101,7 @@ pub fn make<E>(
 
     // These rows are counted from the top of the swatch.
     first = max(band.top - product.bounds.top, 0)
-    end = min(band.top + band.rows.size, product.bounds.bottom) - product.bounds.top
+    end = min(band.top + band.stencils.size, product.bounds.bottom) - product.bounds.top
     lit.grow_to(max(end - first, 0), LitRow {})
     for y in first..end { surface.light(y, edit lit[y - first]) }
 
@@ -207,10 +207,10 @@ fn Unfinished.paint_band(
 ) {
   proved require not product.outputs.has_full_picture and @has_lines(product, band.top)
 
-  claim @has_lines(product, band.top + band.rows.size)
+  claim @has_lines(product, band.top + band.stencils.size)
   claim @is_same_as(old self) and @file.contents == old @file.contents
 
-  for i in 0..band.rows.size {
+  for i in 0..band.stencils.size {
     invariant @has_lines(product, band.top + i)
 
     y = band.top + i - product.bounds.top
@@ -232,18 +232,19 @@ fn Unfinished.draw_band(
   proved require product.outputs.has_full_picture
   proved require @has_lines(product, band.top) and product.template.layout.is_band(band)
 
-  claim @has_lines(product, band.top + band.rows.size) and @canvas.has_filtered(band, scratch.own)
+  claim @has_lines(product, band.top + band.stencils.size)
+    and @canvas.has_filtered(band, scratch.own)
   claim @is_same_as(old self) and @file.contents == old @file.contents
 
   scratch.own.start(band)
-  for i, row in band.rows {
+  for i, stencil in band.stencils {
     // Every line so far has been pasted, measured and filtered.
     invariant @has_lines(product, band.top + i) and @canvas.has_filtered(band, scratch.own)
 
     // None of this band is written yet.
     invariant @is_same_as(old self) and @file.contents == old @file.contents
 
-    @draw_line(product, band, row, band.top + i - product.bounds.top, lit, first, edit scratch)
+    @draw_line(product, band, stencil, band.top + i - product.bounds.top, lit, first, edit scratch)
   }
 }
 
@@ -252,7 +253,7 @@ fn Unfinished.draw_line(
   edit self,
   product: Product,
   band: Band,
-  row: Row,
+  stencil: Stencil,
   y: Int,
   lit: [LitRow],
   first: Size,
@@ -260,13 +261,13 @@ fn Unfinished.draw_line(
 ) {
   spec done = product.bounds.top + y
   proved require product.outputs.has_full_picture
-  proved require band.top <= done and product.template.layout.is_row(done, row)
+  proved require band.top <= done and product.template.layout.is_stencil(done, stencil)
   proved require @has_lines(product, done) and @canvas.has_filtered(band, scratch.own)
 
   claim @has_lines(product, done + 1) and @canvas.has_filtered(band, scratch.own)
   claim @is_same_as(old self) and @file.contents == old @file.contents
 
-  @canvas.restore(row)
+  @canvas.restore(stencil)
   spec restored = @canvas.line()
   if 0 <= y < product.layers.region.height() {
     @paint_row(product, y, lit[y - first], edit scratch)
@@ -280,7 +281,7 @@ fn Unfinished.draw_line(
     restored,
     @canvas.line(),
   )
-  @canvas.end_line(band, row, edit scratch.own)
+  @canvas.end_line(band, stencil, edit scratch.own)
 }
 
 fn Unfinished.write_band<E>(
@@ -294,7 +295,8 @@ fn Unfinished.write_band<E>(
   proved require product.outputs.has_full_picture
   proved require done < product.template.bands.size
     and identical(band, product.template.bands[done])
-  proved require @has_lines(product, band.top + band.rows.size) and @canvas.has_filtered(band, own)
+  proved require @has_lines(product, band.top + band.stencils.size)
+    and @canvas.has_filtered(band, own)
 
   claim if succeeds { @is_same_as(old self) and @has_bands(product, done + 1) }
   claim before pass_on(shade, _, _) { shade == old @shade }

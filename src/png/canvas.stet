@@ -5,7 +5,7 @@ part proofs/canvas
 import ./filter { Filter, slack }
 import ./layout { Layout, filtered, places }
 import ./line_pair { LinePair, offsets_in }
-import ./template { Band, Row, Template }
+import ./template { Band, Stencil, Template }
 
 // Only the pixels that a variant's own filtering reads are ever in memory. For proofs, `lines` has
 // the whole of each line that has ended.
@@ -43,36 +43,43 @@ pub fn Canvas.new(shared: Template) -> Canvas {
 pub fn Canvas.line(self) -> edit [u8] { @pair.line() }
 
 // Copies in what the next line needs of the picture.
-pub fn Canvas.restore(edit self, row: Row) {
-  proved require @layout.is_row(@lines.size, row)
+pub fn Canvas.restore(edit self, stencil: Stencil) {
+  proved require @layout.is_stencil(@lines.size, stencil)
 
   claim @layout == old @layout and @lines == old @lines
   claim @layout.is_restored(@lines.size, @line())
 
-  copy_kept(row, @pair.step, edit @pair.line(), proof_only(@layout.lines.get(@lines.size) else []))
+  copy_kept(
+    stencil,
+    @pair.step,
+    edit @pair.line(),
+    proof_only(@layout.lines.get(@lines.size) else []),
+  )
 }
 
-fn copy_kept(row: Row, step: Size, edit line: [u8], original: ProofOnly<List<u8>>) {
-  proved require row.bytes == layout.bytes_in(original, row.kept, step)
+fn copy_kept(stencil: Stencil, step: Size, edit line: [u8], original: ProofOnly<List<u8>>) {
+  proved require stencil.bytes == layout.bytes_in(original, stencil.kept, step)
 
-  claim every range in row.kept {
+  claim every range in stencil.kept {
     every i in range.start * step..range.end * step { line.get(i) == (original.get(i) else 0) }
   }
 
   var copied = 0
-  for done, range in row.kept {
-    invariant copied == layout.bytes_in(original, row.kept[..done], step).size
-    invariant every earlier in row.kept[..done] {
+  for done, range in stencil.kept {
+    invariant copied == layout.bytes_in(original, stencil.kept[..done], step).size
+    invariant every earlier in stencil.kept[..done] {
       every i in earlier.start * step..earlier.end * step {
         line.get(i) == (original.get(i) else 0)
       }
     }
 
-    prove row.bytes
-      == layout.bytes_in(original, row.kept[..done], step)
+    prove stencil.bytes
+      == layout.bytes_in(original, stencil.kept[..done], step)
         + layout.bytes_in(original, [range], step)
-        + layout.bytes_in(original, row.kept[done + 1..], step)
-    line[range.start * step..range.end * step].copy_from(row.bytes[copied..][..range.size() * step])
+        + layout.bytes_in(original, stencil.kept[done + 1..], step)
+    line[range.start * step..range.end * step].copy_from(
+      stencil.bytes[copied..][..range.size() * step]
+    )
     copied += range.size() * step
   }
 }
@@ -88,19 +95,19 @@ pub spec fn Canvas.has_filtered(self, band: Band, own: OwnBytes) -> Bool {
     )
 }
 
-pub fn Canvas.end_line(edit self, band: Band, row: Row, edit own: OwnBytes) {
+pub fn Canvas.end_line(edit self, band: Band, stencil: Stencil, edit own: OwnBytes) {
   spec plan = old @layout
   spec y = (old @lines).size
-  proved require band.top <= y and plan.is_row(y, row) and @has_filtered(band, own)
+  proved require band.top <= y and plan.is_stencil(y, stencil) and @has_filtered(band, own)
   proved require plan.is_undisturbed(y, @line())
 
   claim @layout == plan and @lines == old @lines + [plan.completed(y, (old self).line())]
   claim @has_filtered(band, own)
 
   spec line = @layout.completed(@lines.size, @pair.line())
-  proof filters_the_whole_line(@layout, @pair, band.filter, @lines + [line], row)
+  proof filters_the_whole_line(@layout, @pair, band.filter, @lines + [line], stencil)
   proof earlier_bytes_stay(@layout, band.filter, band.top, @lines, line)
-  @pair.filter(band.filter, row.own, edit own.bytes, edit own.size)
+  @pair.filter(band.filter, stencil.own, edit own.bytes, edit own.size)
   @lines = proof_only(@lines + [line])
   @pair.advance()
 }

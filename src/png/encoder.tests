@@ -44,8 +44,8 @@ fn written(
   var own = OwnBytes {}
   for band in shared.bands {
     own.start(band)
-    for i, row in band.rows {
-      drawn.restore(row)
+    for i, stencil in band.stencils {
+      drawn.restore(stencil)
       line = wanted.lines.line(band.top + i)
       for range in changes[band.top + i] {
         for x in range.start..range.end {
@@ -53,7 +53,7 @@ fn written(
         }
       }
 
-      drawn.end_line(band, row, edit own)
+      drawn.end_line(band, stencil, edit own)
     }
 
     encoder.write_band(band, own.bytes[..own.size], piece => pieces.push(piece))

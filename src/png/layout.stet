@@ -3,7 +3,7 @@ import /src/ranges { Range }
 import ./filter { Filter }
 import ./line_pair { offsets, offsets_in }
 import ./picture { Form }
-import ./template { Band, Row, Stretch }
+import ./template { Band, Stencil, Stretch }
 
 // A picture's lines, with the pixels of each that a variant changes, and those that it filters.
 pub spec data Layout {
@@ -83,13 +83,13 @@ pub spec fn Layout.shares_no_change(self) -> Bool {
   }
 }
 
-// Whether `row` has all that a variant reads of line `y`, apart from the colors that it sets.
-pub spec fn Layout.is_row(self, y: Int, row: Row) -> Bool {
-  @owns.get(y) == row.own
-    and ranges.fit(row.own, @form.width)
-    and row.bytes == bytes_in(@lines.get(y) else [], row.kept, @form.pixel_size())
+// Whether `stencil` has all that a variant reads of line `y`, apart from the colors that it sets.
+pub spec fn Layout.is_stencil(self, y: Int, stencil: Stencil) -> Bool {
+  @owns.get(y) == stencil.own
+    and ranges.fit(stencil.own, @form.width)
+    and stencil.bytes == bytes_in(@lines.get(y) else [], stencil.kept, @form.pixel_size())
     and every x in 0..@form.width {
-      if @is_kept(x, y) { ranges.has(row.kept, x) }
+      if @is_kept(x, y) { ranges.has(stencil.kept, x) }
     }
 }
 
@@ -128,7 +128,12 @@ pub spec fn filtered(chosen: Filter, step: Int, lines: [List<u8>], wanted: [Plac
 }
 
 pub spec fn Layout.filtered_band(self, band: Band, lines: [List<u8>]) -> [u8] {
-  filtered(band.filter, @form.pixel_size(), lines, @all_places(band.top, band.top + band.rows.size))
+  filtered(
+    band.filter,
+    @form.pixel_size(),
+    lines,
+    @all_places(band.top, band.top + band.stencils.size),
+  )
 }
 
 // Which bytes a stretch stands for: some shared ones, and then some of a variant's own.
@@ -144,13 +149,13 @@ pub spec fn all_own(extents: [Extent]) -> [Place] { extents.flat_map(extent => e
 pub spec fn Layout.is_band(self, band: Band) -> Bool {
   opaque
 
-  (every i, row in band.rows { @is_row(band.top + i, row) }) and @is_divided(band)
+  (every i, stencil in band.stencils { @is_stencil(band.top + i, stencil) }) and @is_divided(band)
 }
 
 // Whether the shared and the own stretches, taken in turn, have each byte of the band's lines
 // exactly once, and in order.
 pub spec fn Layout.is_divided(self, band: Band) -> Bool {
-  bottom = band.top + band.rows.size
+  bottom = band.top + band.stencils.size
   in_order(band.extents) == @all_places(band.top, bottom)
     and all_own(band.extents) == @own_places(band.top, bottom)
     and (every place in all_shared(band.extents) { @is_shared(place) })
@@ -173,7 +178,7 @@ pub spec fn are_stretches(
 // How many lines come before band `index`.
 pub spec fn lines_before(bands: [Band], index: Int) -> Int {
   band = bands.get(index - 1) else return 0
-  band.top + band.rows.size
+  band.top + band.stencils.size
 }
 
 // Whether each of a picture's lines is in just one of the bands, and they're in order.
@@ -192,7 +197,7 @@ pub spec fn woven(stretches: [Stretch], own: [u8]) -> [u8] {
 
 // A variant's own bytes and the shared ones add up to its whole lines, filtered.
 pub proof fn sharing_loses_nothing(plan: Layout, band: Band, lines: [List<u8>]) {
-  spec (step, bottom) = (plan.form.pixel_size(), band.top + band.rows.size)
+  spec (step, bottom) = (plan.form.pixel_size(), band.top + band.stencils.size)
 
   require plan.is_valid(), plan.is_divided(band), plan.allows(lines)
   require bottom <= lines.size <= plan.form.height

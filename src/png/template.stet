@@ -31,15 +31,16 @@ pub type Template {
 pub data Band {
   top: Size,
   filter: Filter,
-  rows: List<Row>,
-  chunks: List<u8>,  // the shared stretches, each as a whole IDAT chunk
+  stencils: List<Stencil>,  // for each of its lines
+  chunks: List<u8>,         // the shared stretches, each as a whole IDAT chunk
   stretches: List<Stretch>,
   extents: ProofOnly<List<Extent>>,  // for each stretch
 }
 
-// `own` are the pixels that a variant filters itself, with the filter's number if they start the
-// line. `kept` are the pixels that it needs from the picture for that, and `bytes` are theirs.
-pub data Row { own: List<Range>, kept: List<Range>, bytes: List<u8> }
+// What a variant needs to draw one line. `own` are the pixels that it filters itself, with the
+// filter's number if they start the line. `kept` are the pixels that it needs from the picture for
+// that, and `bytes` are theirs.
+pub data Stencil { own: List<Range>, kept: List<Range>, bytes: List<u8> }
 
 // A shared stretch, which may be empty, and the size of the variant's own that follows it. `bytes`
 // are what its chunk was compressed from.
@@ -113,8 +114,8 @@ fn make_group(
 
   var scratch = Scratch { pair: LinePair(base.form) }, bands = List<Band>()
   for ys in heights {
-    rows = List.filled_by(ys.size(), i => make_row(base, changes, owns, ys.start + i))
-    bands.push(make_band(base, ys.start, rows, edit scratch, proof_only(plan)))
+    stencils = List.filled_by(ys.size(), i => make_stencil(base, changes, owns, ys.start + i))
+    bands.push(make_band(base, ys.start, stencils, edit scratch, proof_only(plan)))
   }
 
   bands
@@ -174,11 +175,16 @@ fn band_rows(form: Form, owns: [List<Range>], counts: ByteCounts) -> List<Range>
 // Skipping fewer pixels than this would take longer than copying them.
 const min_skip = 64
 
-fn make_row(base: Picture, all_changes: [List<Range>], owns: [List<Range>], y: Size) -> Row {
+fn make_stencil(
+  base: Picture,
+  all_changes: [List<Range>],
+  owns: [List<Range>],
+  y: Size,
+) -> Stencil {
   require all_changes.size == base.form.height, owns.size == base.form.height
   proved require every row in owns { ranges.fit(row, base.form.width) }
 
-  claim layout_of(base, all_changes, owns).is_row(y, result)
+  claim layout_of(base, all_changes, owns).is_stencil(y, result)
 
   (form, line, changes, own) = (base.form, base.lines.line(y), all_changes[y][..], owns[y][..])
   both = ranges.union(own, if y + 1 < form.height { owns[y + 1][..] } else { [] }, 2)
@@ -186,7 +192,7 @@ fn make_row(base: Picture, all_changes: [List<Range>], owns: [List<Range>], y: S
   kept =
     ranges.without(needed, changes.filter(range => range.size() >= min_skip and not form.has_alpha))
 
-  Row { own, kept, bytes: kept_bytes(line, kept, form.pixel_size()) }
+  Stencil { own, kept, bytes: kept_bytes(line, kept, form.pixel_size()) }
 }
 
 fn kept_bytes(line: [u8], kept: [Range], step: Size) -> List<u8> {
@@ -202,7 +208,7 @@ fn kept_bytes(line: [u8], kept: [Range], step: Size) -> List<u8> {
 fn make_band(
   base: Picture,
   top: Size,
-  take rows: List<Row>,
+  take stencils: List<Stencil>,
   edit scratch: Scratch,
   plan: ProofOnly<Layout>,
 ) -> Band {
@@ -210,23 +216,23 @@ fn make_band(
     and plan.lines == base.all_lines()
     and plan.owns.size == base.form.height
   proved require scratch.pair.is_for(base.form)
-  proved require every i, row in rows { plan.is_row(top + i, row) }
+  proved require every i, stencil in stencils { plan.is_stencil(top + i, stencil) }
 
-  claim result.top == top and result.rows == rows and plan.is_band(result)
+  claim result.top == top and result.stencils == stencils and plan.is_band(result)
   claim scratch.pair.is_for(base.form)
 
   step = base.form.pixel_size()
   edit pair = scratch.pair
   edit shared = scratch.filtered
-  middle = top + rows.size / 2
+  middle = top + stencils.size / 2
   load(edit pair, base, middle - 1)
   load(edit pair, base, middle)
   chosen = pair.best_filter()
 
   load(edit pair, base, top - 1)
   var filled: Size = 0, divided = Division()
-  shared.grow_to(rows.size * (base.form.line_size() + 1) + slack, 0)
-  for i, row in rows {
+  shared.grow_to(stencils.size * (base.form.line_size() + 1) + slack, 0)
+  for i, stencil in stencils {
     invariant pair.is_for(base.form) and is_line(pair.line(), base, top + i - 1)
     invariant in_order(divided.extents) == plan.all_places(top, top + i)
     invariant all_own(divided.extents) == plan.own_places(top, top + i)
@@ -235,7 +241,7 @@ fn make_band(
       and shared[..filled] == filtered(chosen, step, plan.lines, all_shared(divided.extents))
 
     load(edit pair, base, top + i)
-    gaps = divided.add_line(top + i, row.own, base.form.width, step)
+    gaps = divided.add_line(top + i, stencil.own, base.form.width, step)
     pair.filter(chosen, gaps, edit shared, edit filled)
     proof filters_the_picture(pair, chosen, base, top + i, line_pair.offsets_in(gaps, step))
     proof gaps_are_shared(plan, top + i, gaps)
@@ -248,7 +254,7 @@ fn make_band(
     division.stretch_of_shared(divided, i)
   }
 
-  Band { top, filter: chosen, rows, chunks, stretches, extents: divided.extents }
+  Band { top, filter: chosen, stencils, chunks, stretches, extents: divided.extents }
 }
 
 // Moves the pair down to line `y`.

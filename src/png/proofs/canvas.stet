@@ -7,18 +7,18 @@ proof fn filters_the_whole_line(
   pair: LinePair,
   chosen: Filter,
   lines: [List<u8>],
-  row: Row,
+  stencil: Stencil,
 ) {
   spec y = lines.size - 1
 
-  require y >= 0, pair.is_for(plan.form), plan.is_row(y, row)
+  require y >= 0, pair.is_for(plan.form), plan.is_stencil(y, stencil)
   require stands_for(plan, y, pair.line(), lines[y])
   require stands_for(plan, y - 1, pair.above(), lines.get(y - 1) else [])
 
-  spec wanted = offsets_in(row.own, pair.step)
+  spec wanted = offsets_in(stencil.own, pair.step)
   claim pair.filtered(chosen, wanted) == filtered(chosen, pair.step, lines, places(y, wanted))
 
-  prove every at in offsets_in(row.own, pair.step) {
+  prove every at in offsets_in(stencil.own, pair.step) {
     at == 0
       or (0 < at <= pair.line().size
         and plan.is_own((at - 1) / plan.form.pixel_size(), lines.size - 1))

@@ -8,7 +8,7 @@ spec fn layout_of(base: Picture, changes: [List<Range>], owns: [List<Range>]) ->
 spec fn are_bands(plan: Layout, bands: [Band], heights: [Range]) -> Bool {
   bands.size == heights.size and every i, band in bands {
     band.top == heights[i].start
-      and band.top + band.rows.size == heights[i].end
+      and band.top + band.stencils.size == heights[i].end
       and plan.is_band(band)
   }
 }
