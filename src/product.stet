@@ -11,13 +11,13 @@ import ./png/template { Template }
 import ./ranges { Range }
 import ./region { Region, Row }
 import ./shrink { Shrinker }
-import ./thumbnail { Plan }
+import ./thumbnail { ThumbnailPlan }
 
 // The photo itself isn't kept.
 pub type Product {
   pub readonly outputs: Outputs,
   pub readonly template: Template,
-  pub readonly thumbnail: Plan,
+  pub readonly thumbnail: ThumbnailPlan,
   pub readonly shrinker: Shrinker,
   pub readonly bounds: Bounds,
   pub readonly layers: Layers,
@@ -189,7 +189,7 @@ fn visible_mask(photo: Picture, take drawn: Region) -> Mask {
 }
 
 // This is the last use of the photo, so its memory is free for the layers.
-fn prepare(take photo: Picture, bounds: Bounds, area: Region) -> (Template, Plan) {
+fn prepare(take photo: Picture, bounds: Bounds, area: Region) -> (Template, ThumbnailPlan) {
   spec masked = Mask { region: area, bounds }
   proved require masked.fits(photo.form)
 
@@ -197,7 +197,7 @@ fn prepare(take photo: Picture, bounds: Bounds, area: Region) -> (Template, Plan
   claim changes_just(result.0, masked)
 
   changes = parallel.filled_by(photo.form.height, y => masked_ranges(bounds, area, y))
-  (Template(photo, changes), Plan(photo, bounds, area))
+  (Template(photo, changes), ThumbnailPlan(photo, bounds, area))
 }
 
 // Whether the pixels that the template lets a variant change are just those that get pasted.

@@ -15,12 +15,13 @@ import ./png/lines { Lines }
 import ./png/picture { Chunk, Form, Picture }
 import ./region { Packed, Span }
 
-// Light is rounded to these parts of 1, and then sums are exact, however large a patch is. The
+// Light is rounded to this many parts of 1, and then sums are exact, however large a patch is. The
 // darkest step of a byte is 20 of them.
-const unit = 65_535
+const rounded_parts = 65_535
 
-const units: List<u32> = color.light_of_byte.map(
-  light => u32((F64(light) * F64(unit)).round().to_int() else panic("light is at most 1"))
+// Each byte's light, in those parts.
+const rounded_light: List<u32> = color.light_of_byte.map(
+  light => u32((F64(light) * F64(rounded_parts)).round().to_int() else panic("light is at most 1"))
 )
 
 // A row of values for each of red, green and blue.
@@ -28,7 +29,7 @@ type Channels<T> = [List<T>; 3]
 
 // What the variants' listings have in common. `alphas` are the swatch's, which is at `bounds`.
 pub type Shrinker {
-  plans: List<Plan>,
+  plans: List<ListingPlan>,
   bounds: Bounds,
   alphas: Packed<u8>,
   background: Pixel,
@@ -36,7 +37,7 @@ pub type Shrinker {
 }
 
 // `fixed` has each shrunk row's light, apart from what a variant adds.
-data Plan { listing: Listing, grid: PatchGrid, fixed: List<Channels<F32>> }
+data ListingPlan { listing: Listing, grid: PatchGrid, fixed: List<Channels<F32>> }
 
 data PatchGrid { crop: Crop, across: Patches, down: Patches }
 
@@ -54,7 +55,7 @@ pub fn Shrinker.new(
       fixed_row(grid, row, photo.form, background, y => blackened(photo, bounds, swatch, y))
     })
 
-    Plan { listing, grid, fixed }
+    ListingPlan { listing, grid, fixed }
   })
 
   Shrinker {
@@ -85,7 +86,7 @@ fn PatchGrid.no_light(self) -> Channels<Int> { [List.filled(@crop.width, 0); 3] 
 
 // The mean light of each patch in a row, from the totals of its columns.
 fn PatchGrid.means(self, columns: [Int]) -> List<F32> {
-  scale = 1.0 / (255.0 * F64(unit) * F64(@crop.width) * F64(@crop.height))
+  scale = 1.0 / (255.0 * F64(rounded_parts) * F64(@crop.width) * F64(@crop.height))
   @across.totals(columns).map(total => F32(F64(total) * scale))
 }
 
@@ -122,14 +123,14 @@ fn fixed_row(
   [grid.means(columns[0]), grid.means(columns[1]), grid.means(columns[2])]
 }
 
-// One channel's light, in 255ths of a unit.
+// One channel's light, in 255ths of a rounded part.
 simd fn laid_over(pixels: [Pixel], background: Pixel, channel: Int) -> List<u32> {
   require 0 <= channel < 3
 
-  behind = units[u8.wrap(background >> (8 * channel))]
+  behind = rounded_light[u8.wrap(background >> (8 * channel))]
   pixels.map(pixel => {
     alpha = u32(color.alpha_of(pixel))
-    alpha * units[u8.wrap(pixel >> (8 * channel))] + (255 - alpha) * behind
+    alpha * rounded_light[u8.wrap(pixel >> (8 * channel))] + (255 - alpha) * behind
   })
 }
 
@@ -155,7 +156,8 @@ data Draft {
   has_light: Bool = false,     // whether any has been added to that
 }
 
-// What a packed row of the swatch adds, in 255ths of a unit. Variants may take turns with one.
+// What a packed row of the swatch adds, in 255ths of a rounded part. Variants may take turns with
+// one.
 pub type OwnLight { channels: Channels<u32> }
 
 pub fn OwnLight.new() -> OwnLight { OwnLight { channels: [List<u32>(); 3] } }
@@ -198,13 +200,13 @@ simd fn find_light(levels: [u8], alphas: [u8], edit out: List<u32>) {
   for block in 0..levels.size / lanes {
     at = lanes * block
     var found = [u32(0); lanes]
-    for k in 0..lanes { found[k] = units[levels[at + k]] }
+    for k in 0..lanes { found[k] = rounded_light[levels[at + k]] }
     for k in 0..lanes { light[at + k] = u32(alphas[at + k]) * found[k] }
   }
 }
 
 // `y` and the spans are counted from the corner of `swatch`. A line may be in two shrunk rows.
-fn Draft.add(edit self, plan: Plan, swatch: Bounds, y: Int, spans: [Span], light: OwnLight) {
+fn Draft.add(edit self, plan: ListingPlan, swatch: Bounds, y: Int, spans: [Span], light: OwnLight) {
   PatchGrid { crop, down, .. } = plan.grid
   (line, shift) = (swatch.top + y - crop.top, swatch.left - crop.left)
   while @lines.size < down.count {
@@ -225,7 +227,7 @@ fn Draft.add(edit self, plan: Plan, swatch: Bounds, y: Int, spans: [Span], light
   }
 }
 
-fn Draft.end_row(edit self, plan: Plan) {
+fn Draft.end_row(edit self, plan: ListingPlan) {
   var light = copy plan.fixed[@lines.size]
   if @has_light {
     for channel, edit totals in @columns {
@@ -257,7 +259,7 @@ pub fn Drafts.finish<E>(take self, save: fn(Size, take Picture) fails E) {
   for i, draft in take @drafts { save(i, draft.finish(shrinker.plans[i], shrinker)) }
 }
 
-fn Draft.finish(take self, plan: Plan, shrinker: Shrinker) -> Picture {
+fn Draft.finish(take self, plan: ListingPlan, shrinker: Shrinker) -> Picture {
   while @lines.size < plan.grid.down.count { @end_row(plan) }
 
   form = Form { width: plan.listing.width, height: plan.listing.height }

@@ -6,10 +6,11 @@ import ./color { Levels, Rgb }
 import ./dot
 
 // Every byte's light is a whole number of these parts of 1, so totals are exact.
-const unit = 1 << 35
+const exact_parts = 1 << 35
 
-const units: List<Int> = color.light_of_byte.map(
-  light => (F64(light) * F64(unit)).to_int() else panic("light is at most 1")
+// Each byte's light, in those parts.
+const exact_light: List<Int> = color.light_of_byte.map(
+  light => (F64(light) * F64(exact_parts)).to_int() else panic("light is at most 1")
 )
 
 // That number's five bytes, for each level.
@@ -17,7 +18,7 @@ const digits: [[u8; 256]; 5] = digits_of_light()
 
 fn digits_of_light() -> [[u8; 256]; 5] {
   var table = [[u8(0); 256]; 5]
-  for level, light in units {
+  for level, light in exact_light {
     for digit in 0..5 { table[digit][level] = u8.wrap(light >> (8 * digit)) }
   }
 
@@ -27,7 +28,7 @@ fn digits_of_light() -> [[u8; 256]; 5] {
 // The light of the levels that are counted.
 pub spec fn total_light(levels: [u8], is_counted: [Bool]) -> Int {
   range_list(0, is_counted.size)
-    .sum(i => if is_counted[i] { units[levels.get(i) else 0] } else { 0 })
+    .sum(i => if is_counted[i] { exact_light[levels.get(i) else 0] } else { 0 })
 }
 
 // The digits of this many pixels add up within an i32.
@@ -83,9 +84,9 @@ pub spec fn Tally.is_of(self, rows: [Levels], is_counted: [List<Bool>]) -> Bool 
 pub spec fn is_mean(average: Rgb, rows: [Levels], is_counted: [List<Bool>]) -> Bool {
   any exact: Tally {
     exact.is_of(rows, is_counted)
-      and identical(average.red, F32(F64(exact.totals[0]) / F64(unit)) / F32(exact.count))
-      and identical(average.green, F32(F64(exact.totals[1]) / F64(unit)) / F32(exact.count))
-      and identical(average.blue, F32(F64(exact.totals[2]) / F64(unit)) / F32(exact.count))
+      and identical(average.red, F32(F64(exact.totals[0]) / F64(exact_parts)) / F32(exact.count))
+      and identical(average.green, F32(F64(exact.totals[1]) / F64(exact_parts)) / F32(exact.count))
+      and identical(average.blue, F32(F64(exact.totals[2]) / F64(exact_parts)) / F32(exact.count))
   }
 }
 
@@ -93,7 +94,9 @@ pub fn Tally.mean(self) -> Rgb {
   Rgb { red: @mean_of(0), green: @mean_of(1), blue: @mean_of(2) }
 }
 
-fn Tally.mean_of(self, channel: Int) -> F32 { F32(F64(@totals[channel]) / F64(unit)) / F32(@count) }
+fn Tally.mean_of(self, channel: Int) -> F32 {
+  F32(F64(@totals[channel]) / F64(exact_parts)) / F32(@count)
+}
 
 pub simd fn count_of(marks: [Bool]) -> Size {
   claim result == marks.count(is_marked => is_marked)

@@ -1,6 +1,8 @@
 import random
 
-expect color.light_of_byte.all(light => (F64(light) * F64(unit)).floor() == F64(light) * F64(unit))
+expect color.light_of_byte.all(
+  light => (F64(light) * F64(exact_parts)).floor() == F64(light) * F64(exact_parts)
+)
 
 test "the mean is a plain loop's, whether or not neighbors are alike" (
   seed: u16,

@@ -13,7 +13,7 @@ const max_side = 360
 const max_taps = 4
 
 // `base` has the cells that no variant changes, and `scans` are in the order of their rows.
-pub type Plan { width: Size, base: List<List<Pixel>>, taps: Size, scans: List<Scan> }
+pub type ThumbnailPlan { width: Size, base: List<List<Pixel>>, taps: Size, scans: List<Scan> }
 
 // What one row of the photo adds to some cells of a row of the thumbnail.
 data Scan {
@@ -29,7 +29,7 @@ data Tap { pixel: Pixel, at: u32 }
 
 const unmasked = u32.max_value()
 
-pub fn Plan.new(photo: Picture, swatch: Bounds, area: Region) -> Plan {
+pub fn ThumbnailPlan.new(photo: Picture, swatch: Bounds, area: Region) -> ThumbnailPlan {
   margin = max(swatch.right - swatch.left, swatch.bottom - swatch.top) / 16
   (left, right) = (max(swatch.left - margin, 0), min(swatch.right + margin, photo.form.width))
   (top, bottom) = (max(swatch.top - margin, 0), min(swatch.bottom + margin, photo.form.height))
@@ -54,7 +54,7 @@ pub fn Plan.new(photo: Picture, swatch: Bounds, area: Region) -> Plan {
     (unchanged_row(whole), changing_part(whole))
   }))
 
-  Plan { width: xs.size / taps, base: rows, taps, scans: scans.flatten() }
+  ThumbnailPlan { width: xs.size / taps, base: rows, taps, scans: scans.flatten() }
 }
 
 // The taps of each cell in turn, along one side.
@@ -130,14 +130,14 @@ simd fn means(totals: [Rgb], taps: Size) -> List<Pixel> {
 
 // `totals` are for the cells of the row that's under way, and `changed` has those of earlier rows.
 pub type Thumbnail {
-  plan: read Plan,
+  plan: read ThumbnailPlan,
   done: Size = 0,
   totals: List<Rgb> = [],
   changed: List<Pixel> = [],
   pub readonly rows: ProofOnly<List<Levels>> = proof_only([]),  // those that have been added
 }
 
-pub fn Plan.start(self) -> Thumbnail { Thumbnail { plan: self } }
+pub fn ThumbnailPlan.start(self) -> Thumbnail { Thumbnail { plan: self } }
 
 // Each row of the swatch has to be added, in order.
 pub fn Thumbnail.add(edit self, y: Int, levels: Levels) {

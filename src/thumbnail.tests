@@ -8,7 +8,8 @@ import ./plain/thumbnail as plain
 fn streamed(photo: Grid<Pixel>, painted: Grid<Pixel>, coverage: Grid<u8>) -> Grid<Pixel> {
   area = Mask(coverage.rows.map(row => region.Row.of(row)))
   swatch = area.cut(Whole { pixels: painted, has_alpha: true }.picture())
-  plan = Plan(Whole { pixels: photo, has_alpha: true }.picture(), area.bounds, swatch.region)
+  plan =
+    ThumbnailPlan(Whole { pixels: photo, has_alpha: true }.picture(), area.bounds, swatch.region)
   var thumbnail = plan.start()
   for y, row in swatch.pixels { thumbnail.add(y, pictures.levels_of(row)) }
   pictures.of(thumbnail.finish()).pixels

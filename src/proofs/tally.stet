@@ -30,7 +30,7 @@ spec fn digits_below(digit: Int, bytes: [u8; 64], counted: [u8; 64], limit: Int)
 }
 
 proof fn digits_make_light(level: u8) {
-  claim units[level]
+  claim exact_light[level]
     == digits[0][level] + 256 * (
       digits[1][level]
         + 256 * (digits[2][level] + 256 * (digits[3][level] + 256 * digits[4][level]))
@@ -48,7 +48,7 @@ proof fn digits_make_total(levels: [u8], is_counted: [Bool], size: Int) {
     digits_make_light(levels.get(size - 1) else 0)
     prove total_light(levels, is_counted[..size])
       == total_light(levels, is_counted[..size - 1])
-        + if is_counted[size - 1] { units[levels.get(size - 1) else 0] } else { 0 }
+        + if is_counted[size - 1] { exact_light[levels.get(size - 1) else 0] } else { 0 }
     prove every digit in 0..5 {
       total_digits(digit, levels, is_counted, 0, size)
         == total_digits(digit, levels, is_counted, 0, size - 1)
