@@ -47,6 +47,8 @@ fn run(options: Options) {
   product = read_product(options)
   own = own_files(options, wanted)
   protect_inputs(options, own)
+
+  // This shows the prover that the pictures of the layers were checked too.
   prove every view in options.views() { own.has(view.file_name()) }
 
   io.make_folders(options.out.path())
